@@ -1,0 +1,60 @@
+# Notes
+
+## Open questions
+
+- **What happens to the sponsorships of someone who is removed from a team?** The brief says that
+  only a teammate's sponsorship keeps a task alive, and also that nobody withdraws another's support.
+  Here they all end with the membership. The lead is first told how many tasks would lapse, and each
+  task's history says why it lost its sponsor.
+- **Can a started task go back to the backlog?** Not here. Starting frees its sponsorships, so
+  starting it and putting it back would be a way to withdraw other people's support. It can be handed
+  to a teammate, or dropped.
+- **Does a new grace period apply to older tasks?** Not here. A task keeps the deadline that it was
+  given, so the lead can't make tasks lapse, or bring them back, by changing a setting.
+- **Who takes over if a lead vanishes?** Nobody can. The team can go on working, but its settings
+  stay as they are and nobody can be removed.
+
+## Rules that always hold
+
+### Who may see and do what
+- A **visitor** can only create an account and sign in.
+- **Anyone who is signed in** can start a team, which they then lead, or join one by its current
+  invitation link. That link shows the team's name, its lead, its size and its settings.
+- A **member** sees all of their team's tasks, sponsors and history. They add tasks, comment, sponsor,
+  withdraw their own sponsorships, start live tasks, reopen closed ones, and can leave.
+- A task's **author** can reword it. Its **worker** can finish it, drop it or hand it to a teammate.
+- The **lead** is a member who can also do what any author or worker can. Only they change the
+  settings, see and replace the invitation link, remove members and pass on the lead.
+- The site's **staff and admins** look after accounts. That gives them nothing in any team.
+- Nobody outside a team sees or changes its tasks, and that includes someone who has left.
+
+### Sponsorships
+- Nobody holds more sponsorships in a team than its limit, not even after the limit is changed.
+- Nobody sponsors a task in someone else's name.
+- Nobody withdraws someone else's sponsorship, not even the lead. It ends only when its holder
+  withdraws it, when the task is started, or when its holder is no longer on the team.
+- Only teammates hold sponsorships.
+- Starting a task frees all of its sponsorships.
+
+### Tasks
+- An unstarted task is live exactly when it's within its grace period or has a sponsor. Otherwise
+  it's on the shelf.
+- A task gets the grace period that the team had when it was added, and that never changes.
+- Only a live task can be started, and a started task never goes back to the backlog or the shelf.
+- No task is ever deleted, and its history is never rewritten.
+- A team always has one lead, who is one of its members.
+
+## Other rules
+
+- A task lapses at the very moment that its grace period ends. A day is 24 hours.
+- "Lapsing soon" means that a task has no sponsor, and three days or less of grace.
+- "On a single sponsor" lists every unstarted task with exactly one, those past their grace first.
+- Sponsoring a task on the shelf brings it back, with no new grace period.
+- A person can put only one sponsorship on a task, and may sponsor their own.
+- The grace period is from 1 to 90 days, and the limit from 1 to 10. Each team counts separately.
+- The limit can't be lowered below what someone holds. The lead is told who has to withdraw first.
+- Whoever reopens a finished or dropped task becomes its worker.
+- Work that's in progress stays in its worker's name if they leave, until the lead hands it on.
+- Removing a member turns the invitation link off, so that they can't use it to come back.
+- The lead has to pass on the lead before leaving.
+- Disabling an account doesn't take it off its teams, so its sponsorships last until a lead does.
