@@ -1,0 +1,60 @@
+// The first screen: the teams that someone is on, and a form to start one.
+import avatar { Avatar }
+import ../../src/teams { TeamSummary }
+import ./layout { Field, HomeLayout }
+
+view HomeScreen() at "/" in HomeLayout {
+  live my_teams = await Server.teams.mine()
+
+  <title>"Your teams"</title>
+  <h1>"Your teams"</h1>
+  <div class="with-aside">
+    <ul class="team-cards">
+      for team in @my_teams { <TeamCard team={team}/> }
+      if @my_teams.is_empty() {
+        <li class="empty">
+          "You aren't on a team yet. Start one here, or ask your lead for an invitation link."
+        </li>
+      }
+    </ul>
+    <NewTeamForm/>
+  </div>
+}
+
+view TeamCard(team: TeamSummary) {
+  <li class="card stack team-card">
+    <div class="row">
+      <h2>{team.settings.name}</h2>
+      if team.is_lead { <span class="badge end">"You lead"</span> }
+    </div>
+    <p class="muted">
+      "{team.settings.grace_days.with_noun("day", "days")} of grace · "
+      "{team.settings.limit.with_noun("sponsorship", "sponsorships")} each"
+    </p>
+    <div class="faces">
+      for i, name in team.member_names key i { <Avatar name={name}/> }
+    </div>
+  </li>
+}
+
+view NewTeamForm() {
+  <form
+    class="card"
+    on.submit={
+      _ = await Server.teams.create(form)
+      form.reset()
+    }
+  >
+    <h2>"Start a team"</h2>
+    <Field label="Team name" name="name" required autocomplete="off"/>
+    <Field
+      label="Days of grace for a new task"
+      name="grace_days"
+      type="number"
+      value="14"
+      required
+    />
+    <Field label="Sponsorships for each person" name="limit" type="number" value="3" required/>
+    <button class="primary">"Create team"</button>
+  </form>
+}

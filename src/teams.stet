@@ -1,0 +1,34 @@
+// Starting a team, and finding one's teams.
+import server/backend { Tx, User }
+import server/private_rows { Private }
+import ./access
+import ./account
+import ./state { State }
+import ./team { Team }
+
+pub type Settings = team.Settings
+
+pub data TeamSummary { key id: Text, settings: Settings, member_names: List<Text>, is_lead: Bool }
+
+export query mine(user: User, db: State) -> List<TeamSummary> {
+  team_ids = db.teams.all_with_key(it => it.member, user.id).keys()
+  team_ids.map(team_id => summarize(db, access.teammate(db, user, team_id)))
+}
+
+fn summarize(db: State, me: access.Teammate) -> TeamSummary {
+  TeamSummary {
+    id: me.team_id,
+    settings: me.team.settings,
+    member_names: me.team.members.map(id => account.name_of(db, id)),
+    is_lead: me.is_lead(),
+  }
+}
+
+// Returns the id of the new team, which the user leads.
+export mutation create(user: User, edit db: State, edit tx: Tx, settings: Settings) -> Text {
+  team_id = tx.new_id()
+  var members = Set<Text>()
+  members.add(user.id)
+  db.teams.insert(team_id, Private(team_id, Team { settings, lead_id: user.id, members }))
+  team_id
+}
