@@ -1,0 +1,120 @@
+// A task as it's saved, and what decides whether it's alive. Lapsing is never saved, but worked out
+// from the time whenever someone asks, so it's exact even if the server was down.
+
+pub type Title = Text
+  where not it.is_blank() and it.char_count() <= 120, "Enter a title of up to 120 characters."
+
+pub type Notes = Text where it.char_count() <= 4_000, "Keep the notes to 4,000 characters."
+
+pub data Wording { title: Title, notes: Notes }
+
+pub type Outcome = finished | dropped
+pub data Closing { outcome: Outcome, at: Moment }
+pub data Work { worker_id: Text, started_at: Moment, closing: Closing? = none }
+
+// A started task has nowhere to keep a sponsor, so starting it can't help but free them all.
+pub type Stage = unstarted(sponsors: Set<Text>) | started(Work)
+
+pub data Task {
+  wording: Wording,
+  author_id: Text,
+  added_at: Moment,
+  grace_ends: Moment,
+  stage: Stage,
+  last_withdrawal: Moment? = none,
+}
+
+pub type Status =
+  | lapsing_soon
+  | in_grace
+  | single_sponsor
+  | well_backed
+  | lapsed
+  | in_progress
+  | finished
+  | dropped
+
+// Whether a task with this status is in the backlog.
+pub fn Status.is_live(self) -> Bool {
+  self is :lapsing_soon | :in_grace | :single_sponsor | :well_backed
+}
+
+const warning_period = 72h
+
+pub fn Task.new(wording: Wording, author_id: Str, now: Moment, grace_days: Int) -> Task {
+  grace_ends = now + 24h * grace_days
+  Task { wording, author_id, added_at: now, grace_ends, stage: :unstarted(Set<Text>()) }
+}
+
+pub fn Task.status(self, now: Moment) -> Status {
+  // An unstarted task is live exactly when it's within its grace period or has a sponsor.
+  claim result.is_live()
+    == (@stage is :unstarted(sponsors) and (now < @grace_ends or sponsors.size > 0))
+
+  // It's otherwise on the shelf, and work that has been started never ends up there.
+  claim (result is :lapsed) == (@stage is :unstarted(_) and not result.is_live())
+  claim (result is :single_sponsor) == (@stage is :unstarted(sponsors) and sponsors.size == 1)
+
+  match @stage {
+    :unstarted(sponsors) if sponsors.size > 1 => :well_backed
+    :unstarted(sponsors) if sponsors.size == 1 => :single_sponsor
+    :unstarted(_) if now >= @grace_ends => :lapsed
+    :unstarted(_) if @grace_ends - now <= warning_period => :lapsing_soon
+    :unstarted(_) => :in_grace
+    :started(work) => match work.closing?.outcome {
+      none => :in_progress
+      some(:finished) => :finished
+      some(:dropped) => :dropped
+    }
+  }
+}
+
+// A task that's left alone never lapses unannounced, and the warning is never a false alarm.
+pub proof fn lapsing_is_announced(task: Task, now: Moment) {
+  claim (task.status(now) is :lapsing_soon)
+    == (task.status(now).is_live() and task.status(now + 72h) is :lapsed)
+}
+
+pub fn Task.sponsors(self) -> Set<Text> {
+  if @stage is :unstarted(sponsors) { sponsors } else { Set<Text>() }
+}
+
+pub fn Task.is_sponsored_by(self, member_id: Str) -> Bool {
+  claim result == (@stage is :unstarted(sponsors) and sponsors.has(member_id))
+
+  @sponsors().has(member_id)
+}
+
+pub fn Task.work(self) -> Work? {
+  if @stage is :started(work) { work } else { none }
+}
+
+// For a task that has no sponsor, this is when it left the backlog, or when it will.
+pub fn Task.lapses_at(self) -> Moment { max(@grace_ends, @last_withdrawal else @grace_ends) }
+
+pub fn Task.add_sponsor(edit self, member_id: Str) {
+  if edit @stage is :unstarted(sponsors) { sponsors.add(member_id) }
+}
+
+pub fn Task.remove_sponsor(edit self, member_id: Str, now: Moment) {
+  if not @is_sponsored_by(member_id) { return }
+  if edit @stage is :unstarted(sponsors) { sponsors.swap_remove(member_id) }
+  @last_withdrawal = now
+}
+
+// Whether this member's sponsorship is all that keeps the task off the shelf.
+pub fn Task.hangs_on(self, member_id: Str, now: Moment) -> Bool {
+  @is_sponsored_by(member_id) and @sponsors().size == 1 and now >= @grace_ends
+}
+
+// The page asks before a withdrawal when `hangs_on` is true, so that has to be exactly when the
+// task would lapse.
+pub proof fn last_sponsor_is_known(task: Task, member_id: Text, now: Moment) {
+  claim task.hangs_on(member_id, now)
+    == (task.status(now).is_live() and without(task, member_id, now).status(now) is :lapsed)
+}
+
+fn without(take task: Task, member_id: Str, now: Moment) -> Task {
+  task.remove_sponsor(member_id, now)
+  task
+}

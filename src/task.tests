@@ -1,0 +1,41 @@
+fn day(number: Int) -> Moment { Moment.epoch() + 24h * number }
+
+// Its grace period ends on day 7.
+fn sample_task() -> Task {
+  Task(Wording { title: "Fix search", notes: "" }, "ann", day(0), 7)
+}
+
+test "with no sponsor, a task is flagged for three days, and lapses as its grace ends" {
+  task = sample_task()
+  expect task.status(day(4) - 1ms) is :in_grace
+  expect task.status(day(4)) is :lapsing_soon
+  expect task.status(day(7) - 1ms) is :lapsing_soon
+  expect task.status(day(7)) is :lapsed
+  expect task.lapses_at() == day(7)
+}
+
+test "sponsors keep a task alive for ever, and it lapses when the last one goes" {
+  var task = sample_task()
+  task.add_sponsor("ann")
+  task.add_sponsor("bo")
+  expect task.status(day(100_000)) is :well_backed
+  expect not task.hangs_on("bo", day(20))
+
+  task.remove_sponsor("ann", day(20))
+  expect task.status(day(20)) is :single_sponsor
+  expect task.hangs_on("bo", day(20)) and not task.hangs_on("ann", day(20))
+
+  task.remove_sponsor("bo", day(30))
+  expect task.status(day(30)) is :lapsed
+  expect task.lapses_at() == day(30)
+}
+
+test "a sponsor who comes and goes doesn't change the grace period" {
+  var task = sample_task()
+  task.add_sponsor("bo")
+  task.add_sponsor("bo")
+  expect task.status(day(1)) is :single_sponsor and not task.hangs_on("bo", day(1))
+  task.remove_sponsor("bo", day(2))
+  expect task.status(day(2)) is :in_grace
+  expect task.lapses_at() == day(7)
+}
