@@ -2,12 +2,19 @@
 // with the one after it, and `actor` is the user who made it.
 import server/private_rows { Private }
 import ./state { State }
+import ./team { Team }
 
 // The claim in main.stet keeps any query or mutation from calling this.
 fn opened<T>(stored: Private<T>) -> read T {
   from stored
 
   stored.read(private_rows.read_as(stored.owner)) else panic("a row's owner can read it")
+}
+
+fn team_in(db: State, team_id: Str) -> Team? { opened(try db.teams.get(team_id)) }
+
+fn is_member(db: State, team_id: Str, user_id: Str) -> Bool {
+  team_in(db, team_id) is some(team) and team.members.has(user_id)
 }
 
 // ## Teams
@@ -20,5 +27,73 @@ pub fn lead_controls_team(before: State, after: State, actor: Str) -> Bool {
     only_actor_left = earlier.members.all(id => id == actor or team.members.has(id))
     is_otherwise_same = team.settings == earlier.settings and team.lead_id == earlier.lead_id
     only_actor_joined and (earlier.lead_id == actor or (only_actor_left and is_otherwise_same))
+  })
+}
+
+// ## Tasks
+
+pub fn only_teammates_change_tasks(before: State, after: State, actor: Str) -> Bool {
+  after.tasks.all_changes(before.tasks, ((team_id, _), _, new_row) => {
+    is_member(before, team_id, actor) and new_row is some(stored) and stored.owner == team_id
+  })
+}
+
+pub fn grace_is_fixed(before: State, after: State, actor: Str, now: Moment) -> Bool {
+  after.tasks.all_changes(before.tasks, ((team_id, _), old_row, new_row) => {
+    task = opened(new_row else return false)
+    if old_row is some(stored) {
+      earlier = opened(stored)
+      return task.author_id == earlier.author_id and task.grace_ends == earlier.grace_ends
+    }
+
+    team = team_in(before, team_id) else return false
+    task.author_id == actor and task.grace_ends == now + 24h * team.settings.grace_days
+  })
+}
+
+pub fn only_live_tasks_start(before: State, after: State, now: Moment) -> Bool {
+  after.tasks.all_changes(before.tasks, (_, old_row, new_row) => {
+    is_started = opened(new_row else return true).stage is :started(_)
+    earlier = opened(old_row else return not is_started)
+    match earlier.stage {
+      :unstarted(sponsors) => not is_started or now < earlier.grace_ends or sponsors.size > 0
+      :started(_) => is_started
+    }
+  })
+}
+
+pub fn history_only_grows(before: State, after: State, actor: Str) -> Bool {
+  after.history.all_changes(before.history, ((team_id, _, _), old_row, new_row) => {
+    stored = new_row else return false
+    old_row is none
+      and stored.owner == team_id
+      and opened(stored).actor_id == actor
+      and is_member(before, team_id, actor)
+  })
+}
+
+// ## Sponsorships
+
+pub fn new_sponsorships_fit(before: State, after: State, actor: Str) -> Bool {
+  after.tasks.all_changes(before.tasks, ((team_id, _), old_row, new_row) => {
+    opened(new_row else return true).sponsors().all(id => {
+      (old_row is some(stored) and opened(stored).is_sponsored_by(id))
+        or (id == actor and is_within_limit(after, team_id, actor))
+    })
+  })
+}
+
+fn is_within_limit(db: State, team_id: Str, member_id: Str) -> Bool {
+  team = team_in(db, team_id) else return false
+  team.members.has(member_id) and db.sponsorships_held(team_id, member_id) <= team.settings.limit
+}
+
+pub fn support_stays(before: State, after: State, actor: Str) -> Bool {
+  after.tasks.all_changes(before.tasks, ((team_id, _), old_row, new_row) => {
+    earlier = opened(old_row else return true)
+    task = opened(new_row else return false)
+    task.stage is :started(_) or earlier.sponsors().all(id => {
+      task.is_sponsored_by(id) or id == actor or not is_member(after, team_id, id)
+    })
   })
 }

@@ -2,9 +2,18 @@
 // would notice if a rule were weakened or removed.
 import server/saved_state
 import ./roles { Role }
+import ./event { Event }
+import ./task { Task, Wording, Work }
 import ./team { Settings, Team }
 
-// Ann leads the team "web", and Bo and Cy are on it.
+const today = Moment.epoch() + 24h * 100
+
+fn new_task(author_id: Str, added_at: Moment, grace_days: Int = 7) -> Private<Task> {
+  Private("web", Task(Wording { title: "A task", notes: "" }, author_id, added_at, grace_days))
+}
+
+// Ann leads the team "web", and Bo and Cy are on it. Its tasks' grace has just ended. Bo has used
+// both of their sponsorships, on "search" and "export", and "logo" has lapsed.
 fn sample_state() -> State {
   var db = State {}
   settings = Settings { name: "Web", grace_days: 7, limit: 2 }
@@ -15,13 +24,23 @@ fn sample_state() -> State {
     members: Set.of(members),
   }))
 
+  for id in ["search", "export", "logo"] {
+    db.tasks.insert(("web", id), new_task("ann", today - 24h * 7))
+  }
+
+  for id in ["search", "export"] { edit_task(edit db, id, task => task.add_sponsor("bo")) }
+  db.history.insert(("web", "logo", "1"), event_by("ann"))
   db
+}
+
+fn event_by(actor_id: Str) -> Private<Event> {
+  Private("web", Event { actor_id, at: today, happening: :added })
 }
 
 // Returns the name of the rule that this edit would break, if any.
 fn broken_by(actor: Str, role: Int = 0, make_edit: fn(edit State)) -> Text? {
   before = sample_state()
-  var after = copy before, tx = saved_state.fake_tx(actor, Moment.epoch(), role)
+  var after = copy before, tx = saved_state.fake_tx(actor, today, role)
   make_edit(edit after)
   saved_state.run_rules(before, after, edit tx)
   tx.broken_rule.map(rule => "{rule.text()}")
@@ -31,6 +50,12 @@ fn edit_team(edit db: State, change: fn(edit Team)) {
   var team = copy opened(db.teams.get("web") else panic("the sample has it"))
   change(edit team)
   db.teams.put("web", Private("web", team))
+}
+
+fn edit_task(edit db: State, id: Str, change: fn(edit Task)) {
+  var task = copy opened(db.tasks.get(("web", id)) else panic("the sample has it"))
+  change(edit task)
+  db.tasks.put(("web", id), Private("web", task))
 }
 
 test "only staff can set someone else's name" {
@@ -58,4 +83,62 @@ test "people join and leave by themselves, and no team is removed" {
   expect broken_by("cy", db => edit_team(edit db, team => { team.members.swap_remove("cy") }))
     is none
   expect broken_by("ann", db => db.teams.remove("web")) is not none
+}
+
+test "only teammates change a team's tasks" {
+  expect broken_by("di", db => edit_task(edit db, "logo", task => { task.wording.title = "Mine" }))
+    == "only teammates change a team's tasks"
+}
+
+test "a task gets the team's grace period, keeps it, and is never deleted" {
+  rule = "a task keeps its author and its grace period, and is never deleted"
+  expect broken_by("bo", db => db.tasks.put(("web", "new"), new_task("bo", today))) is none
+  expect broken_by("bo", db => db.tasks.put(("web", "new"), new_task("cy", today))) == rule
+  expect broken_by("bo", db => db.tasks.put(("web", "new"), new_task("bo", today, 8))) == rule
+  expect broken_by("ann", db => edit_task(edit db, "logo", task => { task.grace_ends += 1h }))
+    == rule
+  expect broken_by("ann", db => db.tasks.remove(("web", "logo"))) is not none
+}
+
+fn start_as_cy(edit db: State, id: Str) {
+  edit_task(edit db, id, task => {
+    task.stage = :started(Work { worker_id: "cy", started_at: today })
+  })
+}
+
+test "only a live task is started, and it never goes back" {
+  expect broken_by("cy", db => start_as_cy(edit db, "search")) is none
+  expect broken_by("cy", db => start_as_cy(edit db, "logo"))
+    == "only a live task is started, and it never goes back"
+
+  var before = sample_state()
+  start_as_cy(edit before, "search")
+  var after = copy before
+  edit_task(edit after, "search", task => { task.stage = :unstarted(Set<Text>()) })
+  expect not only_live_tasks_start(before, after, today)
+}
+
+test "people sponsor in their own name, and within their limit" {
+  rule = "people sponsor in their own name, and within their limit"
+  expect broken_by("cy", db => edit_task(edit db, "logo", task => task.add_sponsor("cy"))) is none
+  expect broken_by("ann", db => edit_task(edit db, "logo", task => task.add_sponsor("cy"))) == rule
+  expect broken_by("bo", db => edit_task(edit db, "logo", task => task.add_sponsor("bo"))) == rule
+}
+
+fn withdraw_bo(edit db: State, id: Str) {
+  edit_task(edit db, id, task => task.remove_sponsor("bo", today))
+}
+
+test "nobody withdraws someone else's sponsorship, not even the lead" {
+  expect broken_by("bo", db => withdraw_bo(edit db, "search")) is none
+  expect broken_by(each("ann", "cy"), db => withdraw_bo(edit db, "search"))
+    == "nobody withdraws someone else's sponsorship"
+}
+
+test "history is only added to, by teammates and in their own name" {
+  expect broken_by("bo", db => db.history.put(("web", "logo", "2"), event_by("bo"))) is none
+  expect broken_by("bo", db => db.history.put(("web", "logo", "2"), event_by("cy"))) is not none
+  expect broken_by("di", db => db.history.put(("web", "logo", "2"), event_by("di"))) is not none
+  expect broken_by("bo", db => db.history.put(("web", "logo", "1"), event_by("bo"))) is not none
+  expect broken_by("ann", db => db.history.remove(("web", "logo", "1"))) is not none
 }

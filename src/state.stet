@@ -4,8 +4,10 @@ import server/members
 import server/private_rows { Private }
 import server/saved_state
 import server/store
+import ./event { Event }
 import ./roles { Role }
 import ./rules
+import ./task { Task }
 import ./team { Team }
 
 // A form shows the message that follows each `where`.
@@ -20,14 +22,48 @@ pub TeamIndexes is store.Indexes<Text, Private<Team>> {
   }
 }
 
+// A team's id and a task's.
+pub type TaskKey = (Text, Text)
+
+// Each key begins with the team's id.
+pub data TaskIndexes {
+  sponsor: store.Index<(Text, Text)>,
+  sponsored: store.Index<Text>,
+  unsponsored: store.Index<(Text, Moment)>,  // by the end of the grace period
+  in_progress: store.Index<Text>,
+  closed: store.Index<Text>,
+}
+
+pub TaskIndexes is store.Indexes<TaskKey, Private<Task>> {
+  fn add_keys(edit self, key: TaskKey, stored: Private<Task>) {
+    team_id = key.0
+    task = stored.read_for_index(@sponsor)
+    for member_id in task.sponsors() { @sponsor.add((team_id, member_id)) }
+
+    match task.stage {
+      :unstarted(sponsors) if sponsors.is_empty() => @unsponsored.add((team_id, task.grace_ends))
+      :unstarted(_) => @sponsored.add(team_id)
+      :started(work) if work.closing is none => @in_progress.add(team_id)
+      :started(_) => @closed.add(team_id)
+    }
+  }
+}
+
 // Each private row belongs to a team, and only access.stet can look inside one.
 pub type State {
   // By user id. Show these to others, and not email addresses.
   pub names: store.Table<Text, UserName> = store.Table(),
   pub teams: store.Table<Text, Private<Team>, store.InMemory, TeamIndexes> = store.Table(),
+  pub tasks: store.Table<TaskKey, Private<Task>, store.InMemory, TaskIndexes> = store.Table(),
+  // By the ids of the team, the task and the event.
+  pub history: store.Table<(Text, Text, Text), Private<Event>> = store.Table(),
 }
 
 pub State is store.Tables
+
+pub fn State.sponsorships_held(self, team_id: Str, member_id: Str) -> Int {
+  @tasks.count_by(it => it.sponsor, (team_id, member_id))
+}
 
 pub const database = saved_state.Database<State>.new()
 
@@ -51,7 +87,7 @@ pub State is saved_state.Stored {
   // nothing is saved. Each `proved require` also has `stet prove` show that no mutation breaks it.
   fn rules(before: State, after: State, edit tx: saved_state.Tx) {
     // A new table won't compile until it's listed here. Give it a rule, or write `name: _`.
-    State { names, teams: _ } = after
+    State { names, teams: _, tasks: _, history: _ } = after
 
     only_own_name = names.all_changes(before.names, (member_id, _, _) => member_id == tx.user_id)
     tx.guard_rule(
@@ -64,5 +100,41 @@ pub State is saved_state.Stored {
       rules.lead_controls_team(before, after, tx.user_id),
     )
     proved require kept_control
+
+    kept_teams_apart = tx.keeps_rule(
+      "only teammates change a team's tasks",
+      rules.only_teammates_change_tasks(before, after, tx.user_id),
+    )
+    proved require kept_teams_apart
+
+    kept_grace = tx.keeps_rule(
+      "a task keeps its author and its grace period, and is never deleted",
+      rules.grace_is_fixed(before, after, tx.user_id, tx.now),
+    )
+    proved require kept_grace
+
+    kept_starts = tx.keeps_rule(
+      "only a live task is started, and it never goes back",
+      rules.only_live_tasks_start(before, after, tx.now),
+    )
+    proved require kept_starts
+
+    kept_limit = tx.keeps_rule(
+      "people sponsor in their own name, and within their limit",
+      rules.new_sponsorships_fit(before, after, tx.user_id),
+    )
+    proved require kept_limit
+
+    kept_support = tx.keeps_rule(
+      "nobody withdraws someone else's sponsorship",
+      rules.support_stays(before, after, tx.user_id),
+    )
+    proved require kept_support
+
+    kept_history = tx.keeps_rule(
+      "history is only added to, by teammates and in their own name",
+      rules.history_only_grows(before, after, tx.user_id),
+    )
+    proved require kept_history
   }
 }

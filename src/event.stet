@@ -1,0 +1,20 @@
+// One line of a task's history, as it's saved.
+
+pub type Comment = Text
+  where not it.is_blank() and it.char_count() <= 2_000, "Write a comment of up to 2,000 characters."
+
+pub type Happening =
+  | added
+  | reworded(old_title: Text)
+  | commented(Comment)
+  | sponsored
+  | revived
+  | withdrew
+  | sponsor_left(member_id: Text)
+  | started(freed: Int)
+  | handed_over(member_id: Text)
+  | finished
+  | dropped
+  | reopened
+
+pub data Event { actor_id: Text, at: Moment, happening: Happening }
