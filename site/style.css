@@ -22,6 +22,11 @@
 
 /* Your teams */
 .team-cards { display: grid; gap: 1rem; margin: 0; padding: 0; list-style: none }
+.team-card { position: relative; --gap: 0.5rem }
+.team-card:hover { border-color: var(--primary) }
+.team-card a { color: inherit; text-decoration: none }
+.team-card a::after { content: ""; position: absolute; inset: 0 }
+.invitation { max-width: 28rem; margin: 3rem auto }
 
 /* Signing in */
 .sign-in { width: 100%; max-width: 24rem; margin-inline: auto }

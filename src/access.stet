@@ -37,3 +37,24 @@ pub fn teammate(db: State, user: User, team_id: Str) -> Teammate {
 }
 
 pub fn Teammate.is_lead(self) -> Bool { @team.lead_id == @id }
+
+pub fn lead(db: State, user: User, team_id: Str) -> Teammate {
+  claim if succeeds { result.team.lead_id == user.id }
+
+  me = teammate(db, user, team_id)
+  if not me.is_lead() { fail calls.forbidden("Only the team's lead can do that.") }
+  me
+}
+
+// A link's holder gets the team's own row, and no way to read its tasks.
+pub fn inviting_team(db: State, team_id: Str, code: Str) -> Team {
+  claim if succeeds { result.invitation_code is some(current) and current == code }
+
+  if db.teams.get(team_id) is some(stored)
+      and stored.read(private_rows.read_as(team_id)) is some(team)
+      and team.invitation_code == code {
+    return team
+  }
+
+  fail calls.not_found("This invitation link no longer works. Ask the team's lead for a new one.")
+}

@@ -6,13 +6,16 @@ import ./main { play }
 import ./people { invited }
 
 // This fails if a user can see or change what's another's, or use what's only for staff. It finds
-// each export by itself, so keep it when you replace the example. If the app is meant to share
-// something, list that here.
+// each export by itself. If the app is meant to share something, list that here.
 test "each route keeps users apart" with scenarios {
   set_time_limit(5m)
   access_test.run(play, set_up_users, [
     :shared("/_calls/account/join"),
     :shared("/_calls/reset/*"),
+    // A link works for whoever has it. invitations.tests tries the wrong ones.
+    :shared("/_calls/invitations/preview"),
+    :shared_input("/_calls/invitations/accept", "team_id"),
+    :shared_input("/_calls/invitations/accept", "code"),
   ])
 }
 

@@ -18,7 +18,11 @@ import ./routes
 import ./state { database }
 
 // Only these can look inside a team's rows. This doesn't cover a copy that one of them gives out.
-claim never uses private_rows.read_as except [access.teammate, state.State.rules]
+claim never uses private_rows.read_as except [
+  access.teammate,
+  access.inviting_team,
+  state.State.rules,
+]
 
 fn main() {
   system.private_file_modes()  // so that this machine's other users can't read what it saves

@@ -10,4 +10,10 @@ pub type SponsorshipLimit = Int where 1 <= it <= 10, "Choose from 1 to 10 sponso
 // What the lead decides. `limit` is how many tasks each member may sponsor at a time.
 pub data Settings { name: TeamName, grace_days: GraceDays, limit: SponsorshipLimit }
 
-pub data Team { settings: Settings, lead_id: Text, members: Set<Text> } where members.has(lead_id)
+// `invitation_code` is the secret in the link to join, and is none while there's no link.
+pub data Team {
+  settings: Settings,
+  lead_id: Text,
+  members: Set<Text>,
+  invitation_code: Text? = none,
+} where members.has(lead_id)

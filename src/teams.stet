@@ -15,6 +15,10 @@ export query mine(user: User, db: State) -> List<TeamSummary> {
   team_ids.map(team_id => summarize(db, access.teammate(db, user, team_id)))
 }
 
+export query one(user: User, db: State, team_id: Text) -> TeamSummary {
+  summarize(db, access.teammate(db, user, team_id))
+}
+
 fn summarize(db: State, me: access.Teammate) -> TeamSummary {
   TeamSummary {
     id: me.team_id,

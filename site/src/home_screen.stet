@@ -1,5 +1,6 @@
 // The first screen: the teams that someone is on, and a form to start one.
 import avatar { Avatar }
+import router
 import ../../src/teams { TeamSummary }
 import ./layout { Field, HomeLayout }
 
@@ -24,7 +25,7 @@ view HomeScreen() at "/" in HomeLayout {
 view TeamCard(team: TeamSummary) {
   <li class="card stack team-card">
     <div class="row">
-      <h2>{team.settings.name}</h2>
+      <h2><a href="/teams/{team.id}/members">{team.settings.name}</a></h2>
       if team.is_lead { <span class="badge end">"You lead"</span> }
     </div>
     <p class="muted">
@@ -41,8 +42,8 @@ view NewTeamForm() {
   <form
     class="card"
     on.submit={
-      _ = await Server.teams.create(form)
-      form.reset()
+      team_id = await Server.teams.create(form)
+      router.push("/teams/{team_id}/members")
     }
   >
     <h2>"Start a team"</h2>
