@@ -28,6 +28,32 @@
 .team-card a::after { content: ""; position: absolute; inset: 0 }
 .invitation { max-width: 28rem; margin: 3rem auto }
 
+/* The backlog. Each group has a --tone, which colors its heading's dot and its rows' fuses. */
+.groups { display: grid; gap: 1.75rem; grid-template-columns: minmax(0, 1fr) }
+.group { --tone: var(--muted-foreground) }
+#lapsing_soon { --tone: var(--destructive) }
+.group > hgroup { display: flex; flex-wrap: wrap; align-items: baseline; gap: 0 0.75rem; margin-block-end: 0.6rem }
+.group > hgroup > p { margin: 0; font-size: 0.875rem }
+.group h2::before { content: ""; display: inline-block; width: 0.5em; height: 0.5em; margin: 0 0.45em 0.08em 0; border-radius: 50%; background: var(--tone) }
+
+.task-list { margin: 0; padding: 0; list-style: none; border: 1px solid var(--border); border-radius: var(--radius); background: var(--card) }
+.task-list > li { display: flex; flex-wrap: wrap; align-items: center; gap: 0.5rem 1rem; margin: 0; padding: 0.7rem 1rem }
+.task-list > li + li { border-block-start: 1px solid var(--border) }
+.task-heading { flex: 1 1 14rem; min-width: 0 }
+.task-heading h3 { margin: 0; font: 550 1rem / 1.35 var(--font-sans); overflow-wrap: anywhere }
+
+.lifeline { display: grid; gap: 0.3rem; width: 9rem; font-size: 0.8125rem; font-variant-numeric: tabular-nums }
+.fuse { height: 5px; border-radius: 3px; background: var(--border) }
+.fuse > div { height: 100%; min-width: 5px; max-width: 100%; border-radius: inherit; background: var(--tone, var(--primary)) }
+
+/* What's about to lapse has already begun to fade. */
+#lapsing_soon .task-list { background: none; border-style: dashed; border-color: var(--input) }
+#lapsing_soon li + li { border-block-start-style: dashed }
+#lapsing_soon h3 { color: var(--muted-foreground) }
+#lapsing_soon .lifeline { color: var(--tone); font-weight: 550 }
+
+.wide-dialog { width: 34rem }
+
 /* Signing in */
 .sign-in { width: 100%; max-width: 24rem; margin-inline: auto }
 .signed-out { visibility: hidden }

@@ -4,7 +4,10 @@ import calls
 import server/backend { User }
 import server/private_rows { Reader }
 import ./state { State }
+import ./task { Task }
 import ./team { Team }
+
+// ## Teams
 
 // Someone who is on a team right now. Only `teammate` makes one, and it can't be saved, so each
 // call tests the membership afresh.
@@ -57,4 +60,15 @@ pub fn inviting_team(db: State, team_id: Str, code: Str) -> Team {
   }
 
   fail calls.not_found("This invitation link no longer works. Ask the team's lead for a new one.")
+}
+
+// ## Tasks
+
+// Every member may see all of their team's tasks.
+pub fn Teammate.task(self, db: State, id: Str) -> Task {
+  if db.tasks.get((@team_id, id)) is some(stored) and stored.read(@reader) is some(found) {
+    return found
+  }
+
+  fail calls.not_found("This team has no such task.")
 }

@@ -1,7 +1,11 @@
 // The team that most scenes begin with.
+import test_tabs { BrowserTab, css }
 import server/scenarios { TestClient }
 import ./account { joined }
+import ./backlog
 import ./invitations
+import ./task { Title, Wording }
+import ./tasks
 import ./team { GraceDays, SponsorshipLimit }
 import ./teams { Settings }
 
@@ -21,3 +25,17 @@ pub fn new_code(lead: TestClient, team_id: Str) -> Text {
   lead.send(Server.invitations.renew(team_id))
   lead.send(Server.invitations.current_code(team_id)) else panic("it has just been made")
 }
+
+pub fn Crew.path(self, rest: Str = "") -> Text { "/teams/{@id}{rest}" }
+
+// Has Cy add a task, and returns its id.
+pub fn Crew.add(self, title: Title, notes: task.Notes = "") -> Text {
+  @cy.send(Server.tasks.add(@id, Wording { title, notes }))
+}
+
+pub fn Crew.live_titles(self) -> List<Text> {
+  @ann.send(Server.backlog.live_tasks(@id)).map(card => Text(card.wording.title))
+}
+
+// The titles of the tasks in one part of a screen.
+pub fn titles(tab: BrowserTab, part: Str) -> List<Text> { tab.texts(css("{part} h3")) }

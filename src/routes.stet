@@ -3,10 +3,12 @@ import server/backend
 import server/http
 import ./account
 import ./account_mail
+import ./backlog
 import ./invitations
 import ./people
 import ./reset
 import ./state { database }
+import ./tasks
 import ./teams
 
 // To keep one user from filling the server, add `calls_per_tenant` (`stet doc OVERLOAD`).
@@ -19,9 +21,11 @@ pub fn config() -> http.Config {
 // A file's add_routes serves its queries and mutations.
 pub fn add(edit router: backend.Router) {
   account.add_routes(edit router)
+  backlog.add_routes(edit router)
   invitations.add_routes(edit router)
   people.add_routes(edit router)
   reset.add_routes(edit router)
+  tasks.add_routes(edit router)
   teams.add_routes(edit router)
   backend.add_sign_out(edit router, database)
   router.background(() => account_mail.send_codes(database))

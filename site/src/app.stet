@@ -4,6 +4,7 @@ import calls { CallError }
 import site
 import ./layout { Layout }
 import ./account_screen
+import ./backlog_screen
 import ./home_screen
 import ./invitation
 import ./people_screen

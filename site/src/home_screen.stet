@@ -25,7 +25,7 @@ view HomeScreen() at "/" in HomeLayout {
 view TeamCard(team: TeamSummary) {
   <li class="card stack team-card">
     <div class="row">
-      <h2><a href="/teams/{team.id}/members">{team.settings.name}</a></h2>
+      <h2><a href="/teams/{team.id}">{team.settings.name}</a></h2>
       if team.is_lead { <span class="badge end">"You lead"</span> }
     </div>
     <p class="muted">

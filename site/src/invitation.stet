@@ -70,13 +70,13 @@ view JoinScreen(team_id: Text, code: Text) at "/join/{team_id}/{code}" in HomeLa
     </p>
     if @invitation.is_member {
       <p class="muted">"You're already on this team."</p>
-      <a class="button primary" href="/teams/{team_id}/members">"Open the team"</a>
+      <a class="button primary" href="/teams/{team_id}">"Open the team"</a>
     } else {
       <button
         class="primary"
         on.click={
           await Server.invitations.accept(team_id, code)
-          router.replace("/teams/{team_id}/members")
+          router.replace("/teams/{team_id}")
         }
       >
         "Join the team"

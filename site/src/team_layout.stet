@@ -19,6 +19,9 @@ pub view TeamLayout(team_id: Text, children: view()) at "/teams/{team_id}" in La
         <Icon name={icons.flame}/>{@team.settings.name}
       </a>
       <nav>
+        <a href="/teams/{team_id}" aria-current={if is_open("") { "page" }}>
+          <Icon name={icons.list_todo}/>"Backlog"
+        </a>
         <a href="/teams/{team_id}/members" aria-current={if is_open("members") { "page" }}>
           <Icon name={icons.users}/>"Team"
         </a>

@@ -1,0 +1,63 @@
+// The living list, with the tasks that are nearest to lapsing at the top.
+import icons { Icon }
+import ../../src/backlog
+import ../../src/cards { Card, Status }
+import ../../src/teams
+import ./new_task { NewTaskDialog }
+import ./task_row { TaskRow }
+import ./team_layout { TeamLayout }
+
+view BacklogScreen(team_id: Text) at "/teams/{team_id}" in TeamLayout {
+  live team = await Server.teams.one(team_id)
+  live tasks = await Server.backlog.live_tasks(team_id)
+  live grace = @team.settings.grace_days.with_noun("day", "days")
+  var is_adding = false
+
+  <title>"Backlog · {@team.settings.name}"</title>
+  <header>
+    <hgroup>
+      <h1>"Backlog"</h1>
+      <p>"A new task has {@grace}. After that, it stays only while someone sponsors it."</p>
+    </hgroup>
+    <button class="primary" on.click={@is_adding = true}>
+      <Icon name={icons.plus}/>"Add a task"
+    </button>
+  </header>
+  <dl class="stats">
+    <div><dt>"Live tasks"</dt><dd>"{@tasks.size}"</dd></div>
+    <div><dt>"Lapsing soon"</dt><dd>"{@tasks.count(it => it.status is :lapsing_soon)}"</dd></div>
+  </dl>
+  <div class="with-aside">
+    <div class="groups">
+      if @tasks.is_empty() {
+        <p class="empty">"Nothing is live right now. Add the first thing that comes to mind."</p>
+      }
+      <Group tasks={@tasks} status={:lapsing_soon} title="Lapsing soon">
+        "No sponsor, and three days or less to find one."
+      </Group>
+      <Group tasks={@tasks} status={:in_grace} title="In their grace period">
+        "No sponsor yet, and no hurry."
+      </Group>
+    </div>
+  </div>
+  if @is_adding {
+    <NewTaskDialog team_id={team_id} on.close={@is_adding = false}/>
+  }
+}
+
+// Lists the tasks that have this status, if there are any.
+view Group(tasks: List<Card>, status: Status, title: Str, children: view()) {
+  live members = tasks.filter(card => card.status == status)
+
+  if not @members.is_empty() {
+    <section class="group" id={status.name}>
+      <hgroup>
+        <h2>{title}</h2>
+        <p>children()</p>
+      </hgroup>
+      <ul class="task-list">
+        for card in @members { <TaskRow card={card}/> }
+      </ul>
+    </section>
+  }
+}

@@ -1,0 +1,40 @@
+// A task as the page is shown it, in any list or on its own screen.
+import time
+import ./access { Teammate }
+import ./account
+import ./state { State }
+import ./task { Task }
+
+pub type Status = task.Status
+pub type Wording = task.Wording
+
+pub data Card {
+  key id: Text,
+  team_id: Text,
+  wording: Wording,
+  author_name: Text,
+  added_at: Moment,
+  status: Status,
+  lapses_at: Moment,
+  grace: time.Seconds,
+  // This is in whole minutes, so that a page that follows it isn't sent a new card every second.
+  grace_left: time.Seconds,
+}
+
+pub fn Card.new(db: State, me: Teammate, id: Str, task: Task, now: Moment) -> Card {
+  Card {
+    id,
+    team_id: me.team_id,
+    wording: task.wording,
+    author_name: account.name_of(db, task.author_id),
+    added_at: task.added_at,
+    status: task.status(now),
+    lapses_at: task.lapses_at(),
+    grace: task.grace_ends - task.added_at,
+    grace_left: max(task.grace_ends - now, 0s).round_up(1m),
+  }
+}
+
+pub fn for_keys(db: State, me: Teammate, keys: [state.TaskKey], now: Moment) -> List<Card> {
+  keys.map(((_, id)) => Card(db, me, id, me.task(db, id), now))
+}
