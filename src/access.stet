@@ -72,3 +72,46 @@ pub fn Teammate.task(self, db: State, id: Str) -> Task {
 
   fail calls.not_found("This team has no such task.")
 }
+
+// Returns the task if this member may do `action` to it. Otherwise the page shows why they may not.
+pub fn Teammate.task_to(self, action: Action, db: State, id: Str, now: Moment) -> Task {
+  found = @task(db, id)
+  if @refusal(action, found, now) is some(reason) { fail calls.forbidden(reason) }
+  found
+}
+
+pub fn Teammate.check_has_free_sponsorship(self, db: State) {
+  claim succeeds == (db.sponsorships_held(@team_id, @id) < @team.settings.limit)
+
+  if @free_sponsorships(db) <= 0 {
+    fail calls.forbidden("You've used all of your sponsorships. Withdraw one, and try again.")
+  }
+}
+
+pub fn Teammate.free_sponsorships(self, db: State) -> Int {
+  @team.settings.limit - db.sponsorships_held(@team_id, @id)
+}
+
+pub type Action = sponsor | withdraw
+
+// Returns why this member may not do `action` to the task, or none if they may. Each card asks this
+// too, so that the page offers only what the server would allow.
+pub fn Teammate.refusal(self, action: Action, task: Task, now: Moment) -> Str? {
+  // `State.rules` would hold if everything were refused, so these say just when an action isn't.
+  claim if action is :sponsor {
+    (result is none) == (task.stage is :unstarted(sponsors) and not sponsors.has(@id))
+  }
+
+  claim if action is :withdraw {
+    (result is none) == (task.stage is :unstarted(sponsors) and sponsors.has(@id))
+  }
+
+  status = task.status(now)
+  is_started = status is :in_progress | :finished | :dropped
+  match action {
+    :sponsor | :withdraw if is_started => "This task has been started, so it has no sponsors now."
+    :sponsor if task.is_sponsored_by(@id) => "You already sponsor this task."
+    :withdraw if not task.is_sponsored_by(@id) => "You don't sponsor this task."
+    else => none
+  }
+}

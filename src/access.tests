@@ -1,9 +1,16 @@
+import calls { Seen }
 import server/access_test { Customer }
-import server/scenarios { anonymous }
+import server/scenarios { TestClient, anonymous }
 import server/two_worlds
 import ./account { joined, signed_in }
+import ./crew { new_code }
 import ./main { play }
 import ./people { invited }
+import ./sponsoring
+import ./task { Wording }
+import ./tasks
+import ./teams { Settings }
+import ./invitations
 
 // This fails if a user can see or change what's another's, or use what's only for staff. It finds
 // each export by itself. If the app is meant to share something, list that here.
@@ -48,11 +55,23 @@ fn set_up_users(name: Str) -> Customer {
   expect signed_out.post("/_calls/sign_out", "").status() == 204
   ((clerk, _), (leaver, leaver_id)) =
     (invited("clerk-{name}", :staff), invited("left-{name}", :staff))
+  team_id = user.send(Server.teams.create(Settings { name, grace_days: 1, limit: 2 }))
+  teammate = joined("mate-{name}")
+  teammate.send(Server.invitations.accept(team_id, new_code(user, team_id)))
+  use_backlog(user, team_id, name)
   Customer {
-    people: [user],
+    people: [user, teammate],
     staff: [copy admin, copy clerk],  // They may see every user's data.
     staff_only: ["/_calls/people/*"],
     refused: [(signed_out, "/_calls/account/my_name"), (clerk, only_for_admins)],
     leavers: [(leaver, admin.new_call(Server.people.set_disabled(leaver_id, true)))],
   }
+}
+
+// Sends the calls that the test can't make up by itself.
+fn use_backlog(member: TestClient, team_id: Str, name: Str) {
+  wording = Wording { title: "{name}'s task", notes: "{name}'s notes" }
+  ids = List.filled_by(4, _ => member.send(Server.tasks.add(team_id, wording)))
+  member.send(Server.sponsoring.sponsor(team_id, ids[0], Seen.of(wording)))
+  _ = member.send(Server.sponsoring.move(team_id, ids[0], ids[1], Seen.of(wording)))
 }

@@ -5,6 +5,7 @@ import ./account
 import ./state { State }
 import ./task { Task }
 
+pub type Action = access.Action
 pub type Status = task.Status
 pub type Wording = task.Wording
 
@@ -19,6 +20,9 @@ pub data Card {
   grace: time.Seconds,
   // This is in whole minutes, so that a page that follows it isn't sent a new card every second.
   grace_left: time.Seconds,
+  sponsor_names: List<Text>,
+  hangs_on_me: Bool,
+  offers: List<Action>,
 }
 
 pub fn Card.new(db: State, me: Teammate, id: Str, task: Task, now: Moment) -> Card {
@@ -32,6 +36,9 @@ pub fn Card.new(db: State, me: Teammate, id: Str, task: Task, now: Moment) -> Ca
     lapses_at: task.lapses_at(),
     grace: task.grace_ends - task.added_at,
     grace_left: max(task.grace_ends - now, 0s).round_up(1m),
+    sponsor_names: task.sponsors().map(member_id => account.name_of(db, member_id)).sorted(),
+    hangs_on_me: task.hangs_on(me.id, now),
+    offers: Action.all.filter(action => me.refusal(action, task, now) is none),
   }
 }
 

@@ -1,9 +1,12 @@
 // The team that most scenes begin with.
+import calls { ExportCall, Seen }
 import test_tabs { BrowserTab, css }
 import server/scenarios { TestClient }
 import ./account { joined }
 import ./backlog
+import ./cards { Card }
 import ./invitations
+import ./sponsoring
 import ./task { Title, Wording }
 import ./tasks
 import ./team { GraceDays, SponsorshipLimit }
@@ -31,6 +34,13 @@ pub fn Crew.path(self, rest: Str = "") -> Text { "/teams/{@id}{rest}" }
 // Has Cy add a task, and returns its id.
 pub fn Crew.add(self, title: Title, notes: task.Notes = "") -> Text {
   @cy.send(Server.tasks.add(@id, Wording { title, notes }))
+}
+
+// The task as Ann is shown it.
+pub fn Crew.card(self, id: Str) -> Card { @ann.send(Server.tasks.one(@id, id)) }
+
+pub fn Crew.sponsor(self, id: Str) -> ExportCall<()> {
+  Server.sponsoring.sponsor(@id, id, Seen.of(@card(id).wording))
 }
 
 pub fn Crew.live_titles(self) -> List<Text> {

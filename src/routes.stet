@@ -7,6 +7,7 @@ import ./backlog
 import ./invitations
 import ./people
 import ./reset
+import ./sponsoring
 import ./state { database }
 import ./tasks
 import ./teams
@@ -25,6 +26,7 @@ pub fn add(edit router: backend.Router) {
   invitations.add_routes(edit router)
   people.add_routes(edit router)
   reset.add_routes(edit router)
+  sponsoring.add_routes(edit router)
   tasks.add_routes(edit router)
   teams.add_routes(edit router)
   backend.add_sign_out(edit router, database)

@@ -2,6 +2,7 @@
 // with the one after it, and `actor` is the user who made it.
 import server/private_rows { Private }
 import ./state { State }
+import ./task { Task }
 import ./team { Team }
 
 // The claim in main.stet keeps any query or mutation from calling this.
@@ -74,13 +75,24 @@ pub fn history_only_grows(before: State, after: State, actor: Str) -> Bool {
 
 // ## Sponsorships
 
+pub fn people_sponsor_as_themselves(before: State, after: State, actor: Str) -> Bool {
+  after.tasks.all_changes(before.tasks, (_, old_row, new_row) => {
+    task = opened(new_row else return true)
+    earlier = opened(old_row else return task.sponsors().is_empty())
+    earlier.has_sponsors_of(task, actor)
+  })
+}
+
+// By the rule above, the actor is the only one who can have gained a sponsorship.
 pub fn new_sponsorships_fit(before: State, after: State, actor: Str) -> Bool {
   after.tasks.all_changes(before.tasks, ((team_id, _), old_row, new_row) => {
-    opened(new_row else return true).sponsors().all(id => {
-      (old_row is some(stored) and opened(stored).is_sponsored_by(id))
-        or (id == actor and is_within_limit(after, team_id, actor))
-    })
+    is_new = has_sponsor(new_row, actor) and not has_sponsor(old_row, actor)
+    not is_new or is_within_limit(after, team_id, actor)
   })
+}
+
+fn has_sponsor(row: Private<Task>?, member_id: Str) -> Bool {
+  row is some(stored) and opened(stored).is_sponsored_by(member_id)
 }
 
 fn is_within_limit(db: State, team_id: Str, member_id: Str) -> Bool {

@@ -119,10 +119,11 @@ test "only a live task is started, and it never goes back" {
 }
 
 test "people sponsor in their own name, and within their limit" {
-  rule = "people sponsor in their own name, and within their limit"
   expect broken_by("cy", db => edit_task(edit db, "logo", task => task.add_sponsor("cy"))) is none
-  expect broken_by("ann", db => edit_task(edit db, "logo", task => task.add_sponsor("cy"))) == rule
-  expect broken_by("bo", db => edit_task(edit db, "logo", task => task.add_sponsor("bo"))) == rule
+  expect broken_by("ann", db => edit_task(edit db, "logo", task => task.add_sponsor("cy")))
+    == "nobody sponsors a task in someone else's name"
+  expect broken_by("bo", db => edit_task(edit db, "logo", task => task.add_sponsor("bo")))
+    == "nobody sponsors more tasks than their limit"
 }
 
 fn withdraw_bo(edit db: State, id: Str) {

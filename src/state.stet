@@ -36,6 +36,12 @@ pub data TaskIndexes {
 
 pub TaskIndexes is store.Indexes<TaskKey, Private<Task>> {
   fn add_keys(edit self, key: TaskKey, stored: Private<Task>) {
+    // The limit is tested by counting these keys, so there's one for each sponsor and no other.
+    claim every id: Text {
+      @sponsor.has((key.0, id))
+        == (old @sponsor.has((key.0, id)) or stored.read_for_index(@sponsor).is_sponsored_by(id))
+    }
+
     team_id = key.0
     task = stored.read_for_index(@sponsor)
     for member_id in task.sponsors() { @sponsor.add((team_id, member_id)) }
@@ -119,8 +125,14 @@ pub State is saved_state.Stored {
     )
     proved require kept_starts
 
+    kept_own_name = tx.keeps_rule(
+      "nobody sponsors a task in someone else's name",
+      rules.people_sponsor_as_themselves(before, after, tx.user_id),
+    )
+    proved require kept_own_name
+
     kept_limit = tx.keeps_rule(
-      "people sponsor in their own name, and within their limit",
+      "nobody sponsors more tasks than their limit",
       rules.new_sponsorships_fit(before, after, tx.user_id),
     )
     proved require kept_limit

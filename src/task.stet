@@ -85,6 +85,11 @@ pub fn Task.is_sponsored_by(self, member_id: Str) -> Bool {
   @sponsors().has(member_id)
 }
 
+// Whether everyone who sponsors `other` also sponsors this, apart from one member.
+pub fn Task.has_sponsors_of(self, other: Task, apart_from: Str) -> Bool {
+  other.sponsors().all(id => id == apart_from or @is_sponsored_by(id))
+}
+
 pub fn Task.work(self) -> Work? {
   if @stage is :started(work) { work } else { none }
 }
@@ -93,10 +98,16 @@ pub fn Task.work(self) -> Work? {
 pub fn Task.lapses_at(self) -> Moment { max(@grace_ends, @last_withdrawal else @grace_ends) }
 
 pub fn Task.add_sponsor(edit self, member_id: Str) {
+  claim @has_sponsors_of(old self, member_id) and (old self).has_sponsors_of(self, member_id)
+  claim @is_sponsored_by(member_id) == (@stage is :unstarted(_))
+
   if edit @stage is :unstarted(sponsors) { sponsors.add(member_id) }
 }
 
 pub fn Task.remove_sponsor(edit self, member_id: Str, now: Moment) {
+  claim @has_sponsors_of(old self, member_id) and (old self).has_sponsors_of(self, member_id)
+  claim not @is_sponsored_by(member_id)
+
   if not @is_sponsored_by(member_id) { return }
   if edit @stage is :unstarted(sponsors) { sponsors.swap_remove(member_id) }
   @last_withdrawal = now
@@ -107,8 +118,8 @@ pub fn Task.hangs_on(self, member_id: Str, now: Moment) -> Bool {
   @is_sponsored_by(member_id) and @sponsors().size == 1 and now >= @grace_ends
 }
 
-// The page asks before a withdrawal when `hangs_on` is true, so that has to be exactly when the
-// task would lapse.
+// The page tells a sponsor when a task hangs on them, so that has to be exactly when withdrawing
+// would make it lapse.
 pub proof fn last_sponsor_is_known(task: Task, member_id: Text, now: Moment) {
   claim task.hangs_on(member_id, now)
     == (task.status(now).is_live() and without(task, member_id, now).status(now) is :lapsed)

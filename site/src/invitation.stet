@@ -25,8 +25,10 @@ pub view InvitationCard(team_id: Text) {
 }
 
 view InvitationLink(team_id: Text, code: Text) {
-  var origin = window.origin
+  var origin = ""
   live link: Text = "{@origin}/join/{team_id}/{code}"
+
+  task find_origin { @origin = window.origin }
 
   <p class="muted">"Anyone who has this link can join."</p>
   <input aria-label="Invitation link" readonly value={@link}/>
