@@ -32,6 +32,8 @@
 .groups { display: grid; gap: 1.75rem; grid-template-columns: minmax(0, 1fr) }
 .group { --tone: var(--muted-foreground) }
 #lapsing_soon { --tone: var(--destructive) }
+#single_sponsor { --tone: var(--warning-mark) }
+#well_backed { --tone: var(--success-mark) }
 .group > hgroup { display: flex; flex-wrap: wrap; align-items: baseline; gap: 0 0.75rem; margin-block-end: 0.6rem }
 .group > hgroup > p { margin: 0; font-size: 0.875rem }
 .group h2::before { content: ""; display: inline-block; width: 0.5em; height: 0.5em; margin: 0 0.45em 0.08em 0; border-radius: 50%; background: var(--tone) }
@@ -42,9 +44,15 @@
 .task-heading { flex: 1 1 14rem; min-width: 0 }
 .task-heading h3 { margin: 0; font: 550 1rem / 1.35 var(--font-sans); overflow-wrap: anywhere }
 
-.lifeline { display: grid; gap: 0.3rem; width: 9rem; font-size: 0.8125rem; font-variant-numeric: tabular-nums }
+.lifeline { display: grid; gap: 0.3rem; width: 10.5rem; font-size: 0.8125rem; font-variant-numeric: tabular-nums }
 .fuse { height: 5px; border-radius: 3px; background: var(--border) }
 .fuse > div { height: 100%; min-width: 5px; max-width: 100%; border-radius: inherit; background: var(--tone, var(--primary)) }
+.sponsors { display: flex; align-items: center; gap: 0.5rem }
+.sponsors .faces { flex-wrap: nowrap; gap: 0 }
+.sponsors .avatar { box-shadow: 0 0 0 2px var(--card) }
+.sponsors .avatar + .avatar { margin-inline-start: -0.3rem }
+.caption { display: grid; line-height: 1.25 }
+.caption > * { overflow: hidden; text-overflow: ellipsis; white-space: nowrap }
 
 /* What's about to lapse has already begun to fade. */
 #lapsing_soon .task-list { background: none; border-style: dashed; border-color: var(--input) }
@@ -53,6 +61,19 @@
 #lapsing_soon .lifeline { color: var(--tone); font-weight: 550 }
 
 .wide-dialog { width: 34rem }
+
+/* Sponsorships */
+.task-buttons { display: flex; flex-wrap: wrap; gap: 0.4rem; margin-inline-start: auto }
+button.sponsor, button.sponsoring { min-width: 6.5rem }
+button.sponsor svg { color: var(--primary-text) }
+button.sponsoring { border-color: transparent; background: var(--selected); color: var(--primary-text); box-shadow: none }
+button.sponsoring svg, .lit { color: var(--primary-text); fill: currentColor }
+.my-sponsorships { --gap: 0.6rem }
+.my-sponsorships ul { display: grid; gap: 0.5rem; margin: 0; padding: 0; list-style: none }
+.slot { display: flex; align-items: center; gap: 0.75rem; min-height: 3.5rem; margin: 0; padding: 0.6rem 0.9rem; border-radius: var(--radius); background: var(--selected) }
+.slot svg { flex: none; width: 1.25rem; height: 1.25rem }
+.slot h3 { margin: 0; font: 550 0.9375rem / 1.3 var(--font-sans); overflow-wrap: anywhere }
+.slot.free { border: 1px dashed var(--input); background: none; color: var(--muted-foreground) }
 
 /* Signing in */
 .sign-in { width: 100%; max-width: 24rem; margin-inline: auto }

@@ -85,6 +85,7 @@ pub fn Teammate.check_has_free_sponsorship(self, db: State) {
 
   if @free_sponsorships(db) <= 0 {
     fail calls.forbidden("You've used all of your sponsorships. Withdraw one, and try again.")
+      .with_code("none_left")
   }
 }
 

@@ -1,12 +1,17 @@
 // Spending a sponsorship and taking it back. No mutation here names a member, so people can only
 // act on their own.
 import calls { Seen }
-import server/backend { Tx, User }
+import server/backend { Now, Tx, User }
 import ./access { Teammate }
-import ./cards { Wording }
+import ./cards { Card, Wording }
 import ./state { State }
 import ./task { Task }
 import ./tasks
+
+export query mine(user: User, db: State, now: Now, team_id: Text) -> List<Card> {
+  me = access.teammate(db, user, team_id)
+  cards.for_keys(db, me, db.tasks.all_with_key(it => it.sponsor, (team_id, me.id)).keys(), now)
+}
 
 // `seen` is what the sponsor read, so that they don't back a task that has been reworded since.
 export mutation sponsor(

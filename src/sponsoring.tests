@@ -1,6 +1,7 @@
 import tasks as concurrently
-import server/scenarios { day, move_clock }
-import ./crew { Crew }
+import test_tabs { css }
+import server/scenarios { becomes_true, day, move_clock }
+import ./crew { Crew, titles }
 import ./main { play }
 import ./teams { Settings }
 
@@ -92,5 +93,68 @@ test "a move is saved whole and once, even if the server crashes or its disk fai
     expect web.card(search).sponsor_names + web.card(logo).sponsor_names == ["Bo"]
     _ = same_call.send(moving)
     expect web.card(logo).sponsor_names == ["Bo"] and web.card(search).sponsor_names.is_empty()
+  })
+}
+
+// ## Through the page
+
+test "the backlog groups tasks by their sponsors, and shows what hangs on the reader"
+    with test_tabs {
+  play(() => {
+    web = Crew(limit: 4)
+    (search, export, logo, _) =
+      (web.add("Search"), web.add("Export"), web.add("Logo"), web.add("Gone"))
+    move_clock(day * 8)
+    (fresh, _) = (web.add("Fresh"), web.add("Idle"))
+    for id in [fresh, search, copy export] { web.bo.send(web.sponsor(id)) }
+    for id in [export, logo] { web.ann.send(web.sponsor(id)) }
+
+    tab = web.bo.open_tab(web.path())
+    expect tab.texts(css(".stats dd")) == ["5", "0", "3", "1 of 4"]
+    expect titles(tab, "#single_sponsor") == ["Search", "Logo", "Fresh"]
+    expect tab.texts(css("#single_sponsor .caption > *")) == ["Bo", "Ann", "Bo", "7d 0h of grace"]
+    expect titles(tab, "#well_backed") == ["Export"] and tab.is_visible("2 sponsors")
+    expect tab.attribute(css("#well_backed .sponsors"), "data-tip") == "Sponsored by Ann and Bo"
+    expect titles(tab, ".my-sponsorships") == ["Search", "Export", "Fresh"]
+    expect tab.texts(css(".slot small"))
+      == ["It would lapse without you", "It has 1 other sponsor", "It's still in its grace period"]
+    expect tab.count(css(".slot.free")) == 1
+    expect tab.is_visible("Sponsor Logo") and not tab.is_visible("Withdraw from Logo")
+  })
+}
+
+test "someone at their limit is offered a move, and is told what has lapsed" with test_tabs {
+  play(() => {
+    web = Crew(limit: 1)
+    web.bo.send(web.sponsor(web.add("Search")))
+    move_clock(day * 8)
+    _ = web.add("Logo")
+    tab = web.bo.open_tab(web.path())
+    tab.click("Sponsor Logo")
+    expect tab.has_text(css("dialog"), "It would lapse without you")
+    tab.click("Take it from Search")
+    expect titles(tab, ".groups") == ["Logo"] and titles(tab, ".my-sponsorships") == ["Logo"]
+    expect tab.is_visible("“Search” has lapsed, and is on the shelf.")
+  })
+}
+
+test "if both sponsors withdraw at once, the last is told that it has lapsed, and can undo"
+    with test_tabs {
+  play(() => {
+    web = Crew()
+    search = web.add("Search")
+    web.ann.send(web.sponsor(search))
+    web.bo.send(web.sponsor(search))
+    move_clock(day * 8)
+    (ann, bo) = (web.ann.open_tab(web.path()), web.bo.open_tab(web.path()))
+    bo.set_network(:late_request(2s))
+    bo.click("Withdraw from Search")
+    ann.click("Withdraw from Search")
+    expect becomes_true(5s, () => bo.is_visible("“Search” has lapsed, and is on the shelf."))
+    expect web.live_titles().is_empty() and not ann.is_visible("Undo")
+
+    bo.set_network(:ok)
+    bo.click("Undo")
+    expect web.card(search).sponsor_names == ["Bo"]
   })
 }

@@ -2,7 +2,9 @@
 import icons { Icon }
 import ../../src/backlog
 import ../../src/cards { Card, Status }
+import ../../src/sponsoring
 import ../../src/teams
+import ./my_sponsorships { MySponsorships }
 import ./new_task { NewTaskDialog }
 import ./task_row { TaskRow }
 import ./team_layout { TeamLayout }
@@ -10,6 +12,8 @@ import ./team_layout { TeamLayout }
 view BacklogScreen(team_id: Text) at "/teams/{team_id}" in TeamLayout {
   live team = await Server.teams.one(team_id)
   live tasks = await Server.backlog.live_tasks(team_id)
+  live sponsored = await Server.sponsoring.mine(team_id)
+  live limit = @team.settings.limit
   live grace = @team.settings.grace_days.with_noun("day", "days")
   var is_adding = false
 
@@ -26,6 +30,10 @@ view BacklogScreen(team_id: Text) at "/teams/{team_id}" in TeamLayout {
   <dl class="stats">
     <div><dt>"Live tasks"</dt><dd>"{@tasks.size}"</dd></div>
     <div><dt>"Lapsing soon"</dt><dd>"{@tasks.count(it => it.status is :lapsing_soon)}"</dd></div>
+    <div>
+      <dt>"On a single sponsor"</dt><dd>"{@tasks.count(it => it.status is :single_sponsor)}"</dd>
+    </div>
+    <div><dt>"Yours to spend"</dt><dd>"{@limit - @sponsored.size} of {@limit}"</dd></div>
   </dl>
   <div class="with-aside">
     <div class="groups">
@@ -35,10 +43,17 @@ view BacklogScreen(team_id: Text) at "/teams/{team_id}" in TeamLayout {
       <Group tasks={@tasks} status={:lapsing_soon} title="Lapsing soon">
         "No sponsor, and three days or less to find one."
       </Group>
+      <Group tasks={@tasks} status={:single_sponsor} title="On a single sponsor">
+        "After its grace period, each lasts only as long as one person wants."
+      </Group>
+      <Group tasks={@tasks} status={:well_backed} title="Well backed">
+        "Starting one of these frees several sponsorships."
+      </Group>
       <Group tasks={@tasks} status={:in_grace} title="In their grace period">
         "No sponsor yet, and no hurry."
       </Group>
     </div>
+    <aside><MySponsorships sponsored={@sponsored} limit={@limit}/></aside>
   </div>
   if @is_adding {
     <NewTaskDialog team_id={team_id} on.close={@is_adding = false}/>

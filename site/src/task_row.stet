@@ -1,6 +1,9 @@
 // One task in the backlog.
+import avatar { Avatar }
+import locale
 import widgets/relative_time { RelativeTime }
 import ../../src/cards { Card }
+import ./sponsor_buttons { SponsorButton, WithdrawButton }
 
 pub view TaskRow(card: Card) {
   <li tabindex="-1">
@@ -11,15 +14,45 @@ pub view TaskRow(card: Card) {
       </small>
     </div>
     <Lifeline card={card}/>
+    <TaskButtons card={card}/>
   </li>
 }
 
+pub view TaskButtons(card: Card) {
+  <div class="task-buttons">
+    if card.offers.has(:sponsor) { <SponsorButton card={card}/> }
+    if card.offers.has(:withdraw) { <WithdrawButton card={card}/> }
+  </div>
+}
+
 // Shows what's keeping a live task alive.
-pub view Lifeline(card: Card) {
-  <div class="lifeline">
+view Lifeline(card: Card) {
+  if card.sponsor_names.is_empty() { <Fuse card={card}/> } else { <Sponsors card={card}/> }
+}
+
+pub view Fuse(card: Card) {
+  <div class="lifeline" data-tip="Its grace ends on {locale.date_time(card.lapses_at)}">
     <span>"Lapses in {countdown(card.grace_left)}"</span>
     <div class="fuse" aria-hidden="true">
       <div style.width="{card.grace_left * 100 / card.grace}%"></div>
+    </div>
+  </div>
+}
+
+view Sponsors(card: Card) {
+  live names = card.sponsor_names
+
+  <div class="lifeline sponsors" data-tip="Sponsored by {locale.list(@names)}">
+    <div class="faces">
+      for i, name in @names if i < 3 key i { <Avatar name={name}/> }
+    </div>
+    <div class="caption">
+      <span>
+        if @names is [only] { {only} } else { "{@names.size} sponsors" }
+      </span>
+      if card.grace_left > 0s {
+        <small class="muted">"{countdown(card.grace_left)} of grace"</small>
+      }
     </div>
   </div>
 }

@@ -3,6 +3,7 @@ import icons { Icon }
 import router
 import widgets/dialog
 import widgets/toasts
+import widgets/tooltips
 import ../../src/account
 import ../../src/teams
 import ./layout { AccountLinks, Brand, Layout }
@@ -33,6 +34,7 @@ pub view TeamLayout(team_id: Text, children: view()) at "/teams/{team_id}" in La
   </div>
   <dialog.ConfirmDialog/>
   <toasts.ToastList/>
+  <tooltips.Tooltips/>
 }
 
 // `section` is what follows the team's id in the address.

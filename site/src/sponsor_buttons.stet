@@ -1,0 +1,104 @@
+// The buttons that give and withdraw a sponsorship.
+import calls { Seen }
+import icons { Icon }
+import widgets/dialog
+import widgets/toasts
+import ../../src/cards { Card }
+import ../../src/sponsoring
+
+// If the person has no sponsorship left, this offers to move one.
+pub view SponsorButton(card: Card) {
+  live decision = calls.deciding_on(card.wording)
+  live verb = if card.status is :lapsed { "Revive" } else { "Sponsor" }
+  var is_moving = false
+
+  <button
+    class="small sponsor"
+    aria-label="{@verb} {card.wording.title}"
+    on.click={
+      was_lapsed = card.status is :lapsed
+      await Server.sponsoring.sponsor(card.team_id, card.id, @decision.seen) catch refusal {
+        if refusal.code != "none_left" { fail refusal }
+        @is_moving = true
+        return
+      }
+
+      if was_lapsed {
+        toasts.show("“{card.wording.title}” is back in the backlog.", kind: :success)
+      }
+    }
+  >
+    <Icon name={icons.flame}/>{@verb}
+  </button>
+  if @is_moving {
+    <MoveDialog target={card} on.close={@is_moving = false}/>
+  }
+}
+
+view MoveDialog(target: Card, on.close) {
+  live mine = Server.sponsoring.mine(target.team_id)
+  live decision = calls.deciding_on(target.wording)
+
+  <dialog.Dialog aria-label="Move a sponsorship" class="wide-dialog" on.close={on.close()}>
+    <div class="stack">
+      <hgroup>
+        <h2>"You've used all of your sponsorships"</h2>
+        <p>"To back “{target.wording.title}”, take one from another task."</p>
+      </hgroup>
+      <ul class="list">
+        for source in @mine else [] {
+          <li>
+            <div>{source.wording.title} <Stake card={source}/></div>
+            <button
+              class="small"
+              aria-label="Take it from {source.wording.title}"
+              on.click={
+                has_lapsed =
+                  await Server.sponsoring.move(target.team_id, source.id, target.id, @decision.seen)
+                if has_lapsed { toasts.show(lapse_notice(source)) }
+                await on.close()
+              }
+            >
+              "Take this one"
+            </button>
+          </li>
+        }
+      </ul>
+      <div class="row"><button class="end" autofocus on.click={on.close()}>"Cancel"</button></div>
+    </div>
+  </dialog.Dialog>
+}
+
+pub view WithdrawButton(card: Card) {
+  <button
+    class="small sponsoring"
+    aria-label="Withdraw from {card.wording.title}"
+    on.click={if await Server.sponsoring.withdraw(card.team_id, card.id) { offer_undo(card) }}
+  >
+    <Icon name={icons.flame}/>"Withdraw"
+  </button>
+}
+
+// This isn't in a view, since the task's row goes when it lapses.
+action offer_undo(card: Card) {
+  overlap if running
+
+  if await toasts.show_with_button(lapse_notice(card), "Undo") {
+    await Server.sponsoring.sponsor(card.team_id, card.id, Seen.of(card.wording))
+  }
+}
+
+fn lapse_notice(card: Card) -> Text { "“{card.wording.title}” has lapsed, and is on the shelf." }
+
+// Says how much a task depends on the reader's own sponsorship.
+pub view Stake(card: Card) {
+  others = card.sponsor_names.size - 1
+
+  if card.hangs_on_me {
+    <small class="warning">"It would lapse without you"</small>
+  } else if others > 0 {
+    <small class="muted">"It has {others.with_noun("other sponsor", "other sponsors")}"</small>
+  } else {
+    <small class="muted">"It's still in its grace period"</small>
+  }
+}
