@@ -41,6 +41,10 @@ pub fn teammate(db: State, user: User, team_id: Str) -> Teammate {
 
 pub fn Teammate.is_lead(self) -> Bool { @team.lead_id == @id }
 
+pub fn Teammate.check_is_teammate(self, member_id: Str) {
+  if not @team.members.has(member_id) { fail calls.invalid("That person isn't on the team.") }
+}
+
 pub fn lead(db: State, user: User, team_id: Str) -> Teammate {
   claim if succeeds { result.team.lead_id == user.id }
 
@@ -93,7 +97,7 @@ pub fn Teammate.free_sponsorships(self, db: State) -> Int {
   @team.settings.limit - db.sponsorships_held(@team_id, @id)
 }
 
-pub type Action = sponsor | withdraw
+pub type Action = sponsor | withdraw | start | close | hand_over | reopen
 
 // Returns why this member may not do `action` to the task, or none if they may. Each card asks this
 // too, so that the page offers only what the server would allow.
@@ -107,12 +111,27 @@ pub fn Teammate.refusal(self, action: Action, task: Task, now: Moment) -> Str? {
     (result is none) == (task.stage is :unstarted(sponsors) and sponsors.has(@id))
   }
 
+  claim if action is :start { (result is none) == task.status(now).is_live() }
+  claim if action is :close | :hand_over {
+    (result is none)
+      == (task.stage is :started(work)
+        and work.closing is none
+        and (work.worker_id == @id or @team.lead_id == @id))
+  }
+
   status = task.status(now)
   is_started = status is :in_progress | :finished | :dropped
   match action {
     :sponsor | :withdraw if is_started => "This task has been started, so it has no sponsors now."
     :sponsor if task.is_sponsored_by(@id) => "You already sponsor this task."
     :withdraw if not task.is_sponsored_by(@id) => "You don't sponsor this task."
+    :start if is_started => "Someone has already started this task."
+    :start if status is :lapsed =>
+      "This task has lapsed. It needs a sponsor before it can be started."
+    :close | :hand_over if status is not :in_progress => "This task isn't in progress."
+    :close | :hand_over if task.work()?.worker_id != @id and not @is_lead() =>
+      "Only the person who is working on this, or the lead, can do that."
+    :reopen if status is not :finished | :dropped => "This task is already open."
     else => none
   }
 }

@@ -11,6 +11,7 @@ import ./task { Wording }
 import ./tasks
 import ./teams { Settings }
 import ./invitations
+import ./work
 
 // This fails if a user can see or change what's another's, or use what's only for staff. It finds
 // each export by itself. If the app is meant to share something, list that here.
@@ -74,4 +75,9 @@ fn use_backlog(member: TestClient, team_id: Str, name: Str) {
   ids = List.filled_by(4, _ => member.send(Server.tasks.add(team_id, wording)))
   member.send(Server.sponsoring.sponsor(team_id, ids[0], Seen.of(wording)))
   _ = member.send(Server.sponsoring.move(team_id, ids[0], ids[1], Seen.of(wording)))
+  member.send(Server.work.start(team_id, ids[2], Seen.of(wording)))
+  seen = Seen.of(member.send(Server.tasks.one(team_id, ids[2])).work else panic("it's started"))
+  member.send(Server.work.hand_over(team_id, ids[2], seen, seen.value.worker_id))
+  member.send(Server.work.close(team_id, ids[2], seen, :finished))
+  member.send(Server.work.reopen(team_id, ids[2]))
 }

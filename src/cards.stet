@@ -8,6 +8,7 @@ import ./task { Task }
 pub type Action = access.Action
 pub type Status = task.Status
 pub type Wording = task.Wording
+pub type Work = task.Work
 
 pub data Card {
   key id: Text,
@@ -22,6 +23,8 @@ pub data Card {
   grace_left: time.Seconds,
   sponsor_names: List<Text>,
   hangs_on_me: Bool,
+  work: Work?,
+  worker_name: Text?,
   offers: List<Action>,
 }
 
@@ -38,6 +41,8 @@ pub fn Card.new(db: State, me: Teammate, id: Str, task: Task, now: Moment) -> Ca
     grace_left: max(task.grace_ends - now, 0s).round_up(1m),
     sponsor_names: task.sponsors().map(member_id => account.name_of(db, member_id)).sorted(),
     hangs_on_me: task.hangs_on(me.id, now),
+    work: task.work(),
+    worker_name: task.work().map(work => account.name_of(db, work.worker_id)),
     offers: Action.all.filter(action => me.refusal(action, task, now) is none),
   }
 }

@@ -7,10 +7,11 @@ import ./backlog
 import ./cards { Card }
 import ./invitations
 import ./sponsoring
-import ./task { Title, Wording }
+import ./task { Notes, Outcome, Title, Wording, Work }
 import ./tasks
 import ./team { GraceDays, SponsorshipLimit }
 import ./teams { Settings }
+import ./work
 
 // Ann is the lead.
 pub data Crew { id: Text, code: Text, ann: TestClient, bo: TestClient, cy: TestClient }
@@ -32,7 +33,7 @@ pub fn new_code(lead: TestClient, team_id: Str) -> Text {
 pub fn Crew.path(self, rest: Str = "") -> Text { "/teams/{@id}{rest}" }
 
 // Has Cy add a task, and returns its id.
-pub fn Crew.add(self, title: Title, notes: task.Notes = "") -> Text {
+pub fn Crew.add(self, title: Title, notes: Notes = "") -> Text {
   @cy.send(Server.tasks.add(@id, Wording { title, notes }))
 }
 
@@ -41,6 +42,18 @@ pub fn Crew.card(self, id: Str) -> Card { @ann.send(Server.tasks.one(@id, id)) }
 
 pub fn Crew.sponsor(self, id: Str) -> ExportCall<()> {
   Server.sponsoring.sponsor(@id, id, Seen.of(@card(id).wording))
+}
+
+pub fn Crew.start(self, id: Str) -> ExportCall<()> {
+  Server.work.start(@id, id, Seen.of(@card(id).wording))
+}
+
+pub fn Crew.close(self, id: Str, outcome: Outcome = :finished) -> ExportCall<()> {
+  Server.work.close(@id, id, @seen_work(id), outcome)
+}
+
+pub fn Crew.seen_work(self, id: Str) -> Seen<Work> {
+  Seen.of(@card(id).work else panic("it hasn't been started"))
 }
 
 pub fn Crew.live_titles(self) -> List<Text> {

@@ -1,0 +1,85 @@
+// Starting a task, and all that follows.
+import calls { Seen }
+import server/backend { Now, Tx, User }
+import ./access
+import ./cards { Card, Wording, Work }
+import ./state { State }
+import ./task { Closing, Task }
+import ./tasks
+
+pub type Outcome = task.Outcome
+
+// The oldest work comes first.
+export query in_progress(user: User, db: State, now: Now, team_id: Text) -> List<Card> {
+  me = access.teammate(db, user, team_id)
+  keys = db.tasks.all_with_key(it => it.in_progress, team_id).keys()
+  cards.for_keys(db, me, keys, now).sorted_by(card => card.work?.started_at else card.added_at)
+}
+
+export mutation start(
+  user: User,
+  edit db: State,
+  edit tx: Tx,
+  team_id: Text,
+  id: Text,
+  seen: Seen<Wording>,
+) {
+  me = access.teammate(db, user, team_id)
+  var task = me.task_to(:start, db, id, tx.now)
+  seen.check_unchanged(task.wording)
+  freed = task.sponsors().size
+  task.stage = :started(Work { worker_id: me.id, started_at: tx.now })
+  tasks.save(edit db, edit tx, me, id, task, :started(freed))
+}
+
+export mutation close(
+  user: User,
+  edit db: State,
+  edit tx: Tx,
+  team_id: Text,
+  id: Text,
+  seen: Seen<Work>,
+  outcome: Outcome,
+) {
+  me = access.teammate(db, user, team_id)
+  var task = me.task_to(:close, db, id, tx.now)
+  task.stage =
+    :started(Work { ..unchanged_work(task, seen), closing: Closing { outcome, at: tx.now } })
+  tasks.save(
+    edit db,
+    edit tx,
+    me,
+    id,
+    task,
+    if outcome is :finished { :finished } else { :dropped },
+  )
+}
+
+export mutation hand_over(
+  user: User,
+  edit db: State,
+  edit tx: Tx,
+  team_id: Text,
+  id: Text,
+  seen: Seen<Work>,
+  worker_id: Text,
+) {
+  me = access.teammate(db, user, team_id)
+  var task = me.task_to(:hand_over, db, id, tx.now)
+  me.check_is_teammate(worker_id)
+  task.stage = :started(Work { ..unchanged_work(task, seen), worker_id })
+  tasks.save(edit db, edit tx, me, id, task, :handed_over(worker_id))
+}
+
+export mutation reopen(user: User, edit db: State, edit tx: Tx, team_id: Text, id: Text) {
+  me = access.teammate(db, user, team_id)
+  var task = me.task_to(:reopen, db, id, tx.now)
+  task.stage = :started(Work { worker_id: me.id, started_at: tx.now })
+  tasks.save(edit db, edit tx, me, id, task, :reopened)
+}
+
+fn unchanged_work(task: Task, seen: Seen<Work>) -> Work {
+  work = task.work() else panic("only a started task is closed or handed over")
+  seen.check_unchanged(work)
+  work
+}
