@@ -2,7 +2,7 @@
 // test the user themselves.
 import calls
 import server/backend { User }
-import server/private_rows { Reader }
+import server/private_rows { Private, Reader }
 import ./state { State }
 import ./task { Task }
 import ./team { Team }
@@ -16,7 +16,7 @@ pub check Teammate {
   pub readonly team_id: Text,
   pub readonly team: Team,
   reader: Reader,
-}
+} where reader.owner == team_id
 
 // A stranger gets the same answer whether or not the team exists.
 pub fn teammate(db: State, user: User, team_id: Str) -> Teammate {
@@ -68,11 +68,15 @@ pub fn inviting_team(db: State, team_id: Str, code: Str) -> Team {
 
 // ## Tasks
 
-// Every member may see all of their team's tasks.
+// Every member may see all of their team's tasks and history. This is none for another team's row.
+pub fn Teammate.read<T>(self, stored: Private<T>) -> read T? {
+  from stored
+
+  stored.read(@reader)
+}
+
 pub fn Teammate.task(self, db: State, id: Str) -> Task {
-  if db.tasks.get((@team_id, id)) is some(stored) and stored.read(@reader) is some(found) {
-    return found
-  }
+  if db.tasks.get((@team_id, id)) is some(stored) and @read(stored) is some(found) { return found }
 
   fail calls.not_found("This team has no such task.")
 }

@@ -1,4 +1,4 @@
-import calls { Seen }
+import calls { ExportCall, Seen }
 import server/access_test { Customer }
 import server/scenarios { TestClient, anonymous }
 import server/two_worlds
@@ -12,6 +12,7 @@ import ./tasks
 import ./teams { Settings }
 import ./invitations
 import ./work
+import ./roster
 
 // This fails if a user can see or change what's another's, or use what's only for staff. It finds
 // each export by itself. If the app is meant to share something, list that here.
@@ -49,6 +50,11 @@ const only_for_admins = """
   /_calls/people/set_disabled
   """
 
+const only_for_leads = """
+  /_calls/invitations/* /_calls/roster/* except /_calls/invitations/preview
+  /_calls/invitations/accept /_calls/roster/members /_calls/roster/leave
+  """
+
 // This is called for each of two users, on one server. If the test can't make an export work, it
 // prints a line to add here, and a release waits for that.
 fn set_up_users(name: Str) -> Customer {
@@ -57,16 +63,35 @@ fn set_up_users(name: Str) -> Customer {
   ((clerk, _), (leaver, leaver_id)) =
     (invited("clerk-{name}", :staff), invited("left-{name}", :staff))
   team_id = user.send(Server.teams.create(Settings { name, grace_days: 1, limit: 2 }))
-  teammate = joined("mate-{name}")
-  teammate.send(Server.invitations.accept(team_id, new_code(user, team_id)))
+  (teammate, spare, removed) =
+    (joined("mate-{name}"), joined("spare-{name}"), joined("gone-{name}"))
+  code = new_code(user, team_id)
+  for member in [copy teammate, copy spare, copy removed, copy leaver] {
+    member.send(Server.invitations.accept(team_id, code))
+  }
+
+  user.send(removal_of(removed, team_id))
+  admin.send(Server.people.invite("new-{name}", "new-{name}@example.com", :member))
   use_backlog(user, team_id, name)
   Customer {
-    people: [user, teammate],
+    people: [copy user, copy teammate],
     staff: [copy admin, copy clerk],  // They may see every user's data.
     staff_only: ["/_calls/people/*"],
-    refused: [(signed_out, "/_calls/account/my_name"), (clerk, only_for_admins)],
-    leavers: [(leaver, admin.new_call(Server.people.set_disabled(leaver_id, true)))],
+    refused: [
+      (signed_out, "/_calls/account/my_name"),
+      (clerk, only_for_admins),
+      (teammate, only_for_leads),
+    ],
+    leavers: [
+      (leaver, admin.new_call(Server.people.set_disabled(leaver_id, true))),
+      (copy spare, user.new_call(removal_of(spare, team_id))),
+    ],
   }
+}
+
+fn removal_of(member: TestClient, team_id: Str) -> ExportCall<()> {
+  everyone = member.send(Server.roster.members(team_id))
+  Server.roster.remove(team_id, everyone.filter(it => it.is_me)[0].id, Seen.of(0))
 }
 
 // Sends the calls that the test can't make up by itself.

@@ -12,6 +12,7 @@ import ./tasks
 import ./team { GraceDays, SponsorshipLimit }
 import ./teams { Settings }
 import ./work
+import ./roster
 
 // Ann is the lead.
 pub data Crew { id: Text, code: Text, ann: TestClient, bo: TestClient, cy: TestClient }
@@ -31,6 +32,11 @@ pub fn new_code(lead: TestClient, team_id: Str) -> Text {
 }
 
 pub fn Crew.path(self, rest: Str = "") -> Text { "/teams/{@id}{rest}" }
+
+pub fn Crew.id_of(self, name: Str) -> Text {
+  everyone = @cy.send(Server.roster.members(@id))
+  everyone.first_where(member => member.name == name)?.id else panic("they aren't on the team")
+}
 
 // Has Cy add a task, and returns its id.
 pub fn Crew.add(self, title: Title, notes: Notes = "") -> Text {

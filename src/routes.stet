@@ -7,6 +7,7 @@ import ./backlog
 import ./invitations
 import ./people
 import ./reset
+import ./roster
 import ./sponsoring
 import ./state { database }
 import ./tasks
@@ -27,6 +28,7 @@ pub fn add(edit router: backend.Router) {
   invitations.add_routes(edit router)
   people.add_routes(edit router)
   reset.add_routes(edit router)
+  roster.add_routes(edit router)
   sponsoring.add_routes(edit router)
   tasks.add_routes(edit router)
   teams.add_routes(edit router)

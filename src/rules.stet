@@ -109,3 +109,11 @@ pub fn support_stays(before: State, after: State, actor: Str) -> Bool {
     })
   })
 }
+
+pub fn leavers_hold_nothing(before: State, after: State) -> Bool {
+  after.teams.all_changes(before.teams, (team_id, old_row, new_row) => {
+    earlier = opened(old_row else return true)
+    team = opened(new_row else return false)
+    earlier.members.all(id => team.members.has(id) or after.sponsorships_held(team_id, id) == 0)
+  })
+}

@@ -143,3 +143,14 @@ test "history is only added to, by teammates and in their own name" {
   expect broken_by("bo", db => db.history.put(("web", "logo", "1"), event_by("bo"))) is not none
   expect broken_by("ann", db => db.history.remove(("web", "logo", "1"))) is not none
 }
+
+test "someone who leaves a team keeps no sponsorships in it" {
+  expect broken_by("ann", db => remove_bo(edit db, ["search", "export"])) is none
+  expect broken_by("ann", db => remove_bo(edit db, ["search"]))
+    == "someone who leaves a team keeps no sponsorships in it"
+}
+
+fn remove_bo(edit db: State, withdrawn_from: [Str]) {
+  edit_team(edit db, team => { team.members.swap_remove("bo") })
+  for id in withdrawn_from { withdraw_bo(edit db, id) }
+}

@@ -10,7 +10,7 @@ import ./tasks
 
 export query mine(user: User, db: State, now: Now, team_id: Text) -> List<Card> {
   me = access.teammate(db, user, team_id)
-  cards.for_keys(db, me, db.tasks.all_with_key(it => it.sponsor, (team_id, me.id)).keys(), now)
+  cards.for_keys(db, me, db.tasks_sponsored_by(team_id, me.id), now)
 }
 
 // `seen` is what the sponsor read, so that they don't back a task that has been reworded since.

@@ -25,6 +25,8 @@ pub TeamIndexes is store.Indexes<Text, Private<Team>> {
 // A team's id and a task's.
 pub type TaskKey = (Text, Text)
 
+pub type Tasks = store.Table<TaskKey, Private<Task>, store.InMemory, TaskIndexes>
+
 // Each key begins with the team's id.
 pub data TaskIndexes {
   sponsor: store.Index<(Text, Text)>,
@@ -55,20 +57,28 @@ pub TaskIndexes is store.Indexes<TaskKey, Private<Task>> {
   }
 }
 
+// A task's key, and then the event's id, which sorts after earlier ones.
+pub type EventKey = (Text, Text, Text)
+
+pub type History = store.Table<EventKey, Private<Event>>
+
 // Each private row belongs to a team, and only access.stet can look inside one.
 pub type State {
   // By user id. Show these to others, and not email addresses.
   pub names: store.Table<Text, UserName> = store.Table(),
   pub teams: store.Table<Text, Private<Team>, store.InMemory, TeamIndexes> = store.Table(),
-  pub tasks: store.Table<TaskKey, Private<Task>, store.InMemory, TaskIndexes> = store.Table(),
-  // By the ids of the team, the task and the event.
-  pub history: store.Table<(Text, Text, Text), Private<Event>> = store.Table(),
+  pub tasks: Tasks = store.Table(),
+  pub history: History = store.Table(),
 }
 
 pub State is store.Tables
 
 pub fn State.sponsorships_held(self, team_id: Str, member_id: Str) -> Int {
   @tasks.count_by(it => it.sponsor, (team_id, member_id))
+}
+
+pub fn State.tasks_sponsored_by(self, team_id: Str, member_id: Str) -> List<TaskKey> {
+  @tasks.all_with_key(it => it.sponsor, (team_id, member_id)).keys()
 }
 
 pub const database = saved_state.Database<State>.new()
@@ -142,6 +152,11 @@ pub State is saved_state.Stored {
       rules.support_stays(before, after, tx.user_id),
     )
     proved require kept_support
+
+    tx.guard_rule(
+      "someone who leaves a team keeps no sponsorships in it",
+      rules.leavers_hold_nothing(before, after),
+    )
 
     kept_history = tx.keeps_rule(
       "history is only added to, by teammates and in their own name",

@@ -84,6 +84,7 @@ action offer_undo(card: Card) {
   overlap if running
 
   if await toasts.show_with_button(lapse_notice(card), "Undo") {
+    // allow(unchecked-edit): This card is the one that they withdrew from, and no refresh changes it.
     await Server.sponsoring.sponsor(card.team_id, card.id, Seen.of(card.wording))
   }
 }

@@ -1,0 +1,90 @@
+// Who is on a team, and how they come off it.
+import calls { Seen }
+import text_search
+import server/backend { Now, Tx, User }
+import server/private_rows { Private }
+import ./access { Teammate }
+import ./account
+import ./departure
+import ./state { State, TaskKey }
+import ./task { Task }
+import ./team { Team }
+
+pub data Member {
+  key id: Text,
+  name: Text,
+  is_lead: Bool,
+  is_me: Bool,
+  sponsorships: Int,
+  // How many tasks would lapse if they left now.
+  would_lapse: Int,
+}
+
+export query members(user: User, db: State, now: Now, team_id: Text) -> List<Member> {
+  me = access.teammate(db, user, team_id)
+  everyone = me.team.members.map(id => Member {
+    id,
+    name: account.name_of(db, id),
+    is_lead: id == me.team.lead_id,
+    is_me: id == me.id,
+    sponsorships: db.sponsorships_held(team_id, id),
+    would_lapse: count_hanging_on(db, me, id, now),
+  })
+
+  everyone.sorted_by(member => text_search.fold(member.name))
+}
+
+fn count_hanging_on(db: State, me: Teammate, member_id: Str, now: Moment) -> Int {
+  db.tasks_sponsored_by(me.team_id, member_id)
+    .count(((_, id)) => me.task(db, id).hangs_on(member_id, now))
+}
+
+export mutation pass_lead(user: User, edit db: State, team_id: Text, member_id: Text) {
+  me = access.lead(db, user, team_id)
+  me.check_is_teammate(member_id)
+  db.teams.put(team_id, Private(team_id, Team { ..me.team, lead_id: member_id }))
+}
+
+// `would_lapse` is the number that the lead was warned of.
+export mutation remove(
+  user: User,
+  edit db: State,
+  edit tx: Tx,
+  team_id: Text,
+  member_id: Text,
+  would_lapse: Seen<Int>,
+) {
+  me = access.lead(db, user, team_id)
+  var team = without(me, member_id)
+  would_lapse.check_unchanged(count_hanging_on(db, me, member_id, tx.now))
+
+  // They may still have the link that they joined by.
+  team.invitation_code = none
+  db.teams.put(team_id, Private(team_id, team))
+  departure.end_sponsorships(edit db, edit tx, me, member_id)
+}
+
+export mutation leave(
+  user: User,
+  edit db: State,
+  edit tx: Tx,
+  team_id: Text,
+  would_lapse: Seen<Int>,
+) {
+  me = access.teammate(db, user, team_id)
+  team = without(me, me.id)
+  would_lapse.check_unchanged(count_hanging_on(db, me, me.id, tx.now))
+  db.teams.put(team_id, Private(team_id, team))
+  departure.end_sponsorships(edit db, edit tx, me, me.id)
+}
+
+fn without(me: Teammate, member_id: Str) -> Team {
+  me.check_is_teammate(member_id)
+  if member_id == me.team.lead_id {
+    fail calls.forbidden("Make someone else the lead before you leave.")
+  }
+
+  var team = copy me.team
+  team.members.swap_remove(member_id)
+  team
+}
