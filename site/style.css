@@ -75,6 +75,13 @@ button.sponsoring svg, .lit { color: var(--primary-text); fill: currentColor }
 .slot h3 { margin: 0; font: 550 0.9375rem / 1.3 var(--font-sans); overflow-wrap: anywhere }
 .slot.free { border: 1px dashed var(--input); background: none; color: var(--muted-foreground) }
 
+/* Tables */
+.person { display: flex; align-items: center; gap: 0.6rem }
+.person strong { font-weight: 550; overflow-wrap: anywhere }
+.flames { display: flex; flex-wrap: wrap; align-items: center; color: var(--input) }
+.flames small { margin-inline-start: 0.5rem; color: var(--muted-foreground) }
+.cell-buttons { display: flex; justify-content: end; gap: 0.25rem }
+
 /* Signing in */
 .sign-in { width: 100%; max-width: 24rem; margin-inline: auto }
 .signed-out { visibility: hidden }

@@ -70,9 +70,10 @@ fn set_up_users(name: Str) -> Customer {
     member.send(Server.invitations.accept(team_id, code))
   }
 
-  user.send(removal_of(removed, team_id))
   admin.send(Server.people.invite("new-{name}", "new-{name}@example.com", :member))
   use_backlog(user, team_id, name)
+  removing_spare = user.new_call(removal_of(spare, team_id))
+  user.send(removal_of(removed, team_id))
   Customer {
     people: [copy user, copy teammate],
     staff: [copy admin, copy clerk],  // They may see every user's data.
@@ -84,7 +85,7 @@ fn set_up_users(name: Str) -> Customer {
     ],
     leavers: [
       (leaver, admin.new_call(Server.people.set_disabled(leaver_id, true))),
-      (copy spare, user.new_call(removal_of(spare, team_id))),
+      (spare, removing_spare),
     ],
   }
 }

@@ -1,5 +1,6 @@
 // Who is on a team, and how they come off it.
 import calls { Seen }
+import fields
 import text_search
 import server/backend { Now, Tx, User }
 import server/private_rows { Private }
@@ -19,6 +20,8 @@ pub data Member {
   // How many tasks would lapse if they left now.
   would_lapse: Int,
 }
+
+pub Member is fields.Fields
 
 export query members(user: User, db: State, now: Now, team_id: Text) -> List<Member> {
   me = access.teammate(db, user, team_id)

@@ -1,4 +1,5 @@
-import server/scenarios { day, move_clock }
+import test_tabs { css }
+import server/scenarios { becomes_true, day, move_clock }
 import ./crew { Crew }
 import ./main { play }
 import ./backlog
@@ -60,5 +61,38 @@ test "only the lead removes people or passes on the lead, which they do before l
     expect web.ann.send(Server.invitations.renew(web.id)) fails e and e.message == only_lead
     web.ann.send(Server.roster.leave(web.id, Seen.of(0)))
     expect web.bo.send(Server.teams.one(web.id)).is_lead
+  })
+}
+
+// ## Through the page
+
+test "the lead sees what each person holds, and is warned before a removal" with test_tabs {
+  play(() => {
+    web = crew_that_needs_bo()
+    (ann, bo) = (web.ann.open_tab(web.path("/members")), web.bo.open_tab(web.path()))
+    expect ann.texts(css(".person strong")) == ["Ann", "Bo", "Cy"]
+    expect ann.texts(css(".flames")) == ["0 of 3", "2 of 3", "1 of 3"]
+    expect ann.count(css(".flames .lit")) == 3 and ann.count(css(".flames svg")) == 9
+    ann.click("Remove Bo")
+    expect ann.has_text(css("dialog"), "Their sponsorships end, so 1 task will lapse.")
+    ann.click("Remove them")
+    expect ann.texts(css(".person strong")) == ["Ann", "Cy"]
+    expect becomes_true(10s, () => bo.screen().contains("You aren't on this team."))
+    expect not bo.screen().contains("Export")
+  })
+}
+
+test "a lead who passes it on loses the lead's controls, and can leave" with test_tabs {
+  play(() => {
+    web = Crew()
+    tab = web.ann.open_tab(web.path("/members"))
+    expect not tab.is_visible("Leave the team")
+    tab.click("Make Bo the lead")
+    tab.click("Pass it on")
+    expect not tab.is_visible("Save settings") and not tab.is_visible("Remove Cy")
+    expect not tab.screen().contains("Only the team's lead")
+    tab.click("Leave the team")
+    tab.click("Leave")
+    expect tab.address() == "/" and tab.has_text(css("main"), "You aren't on a team yet.")
   })
 }

@@ -100,6 +100,15 @@ fn is_within_limit(db: State, team_id: Str, member_id: Str) -> Bool {
   team.members.has(member_id) and db.sponsorships_held(team_id, member_id) <= team.settings.limit
 }
 
+pub fn new_limit_fits(before: State, after: State) -> Bool {
+  after.teams.all_changes(before.teams, (team_id, old_row, new_row) => {
+    old_limit = opened(old_row else return true).settings.limit
+    team = opened(new_row else return false)
+    team.settings.limit >= old_limit
+      or team.members.all(id => after.sponsorships_held(team_id, id) <= team.settings.limit)
+  })
+}
+
 pub fn support_stays(before: State, after: State, actor: Str) -> Bool {
   after.tasks.all_changes(before.tasks, ((team_id, _), old_row, new_row) => {
     earlier = opened(old_row else return true)

@@ -126,6 +126,11 @@ test "people sponsor in their own name, and within their limit" {
     == "nobody sponsors more tasks than their limit"
 }
 
+test "a limit isn't lowered below what someone holds" {
+  expect broken_by("ann", db => edit_team(edit db, team => { team.settings.limit = 1 }))
+    == "a limit isn't lowered below what someone holds"
+}
+
 fn withdraw_bo(edit db: State, id: Str) {
   edit_task(edit db, id, task => task.remove_sponsor("bo", today))
 }

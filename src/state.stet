@@ -147,6 +147,12 @@ pub State is saved_state.Stored {
     )
     proved require kept_limit
 
+    kept_new_limit = tx.keeps_rule(
+      "a limit isn't lowered below what someone holds",
+      rules.new_limit_fits(before, after),
+    )
+    proved require kept_new_limit
+
     kept_support = tx.keeps_rule(
       "nobody withdraws someone else's sponsorship",
       rules.support_stays(before, after, tx.user_id),

@@ -1,4 +1,5 @@
-// Starting a team, and finding one's teams.
+// Starting a team, finding one's teams, and changing a team's settings.
+import calls { Edit }
 import server/backend { Tx, User }
 import server/private_rows { Private }
 import ./access
@@ -35,4 +36,30 @@ export mutation create(user: User, edit db: State, edit tx: Tx, settings: Settin
   members.add(user.id)
   db.teams.insert(team_id, Private(team_id, Team { settings, lead_id: user.id, members }))
   team_id
+}
+
+export mutation change_settings(
+  user: User,
+  edit db: State,
+  team_id: Text,
+  change: Edit<Settings>,
+) -> Settings {
+  var team = copy access.lead(db, user, team_id).team
+  team.settings = change.over(team.settings)
+  limit = team.settings.limit
+
+  // The only other way to keep everyone within the limit would be to withdraw for them.
+  if not team.members.all(id => db.sponsorships_held(team_id, id) <= limit) {
+    fail calls.invalid(too_low_message(db, team_id, team))
+  }
+
+  db.teams.put(team_id, Private(team_id, team))
+  team.settings
+}
+
+fn too_low_message(db: State, team_id: Str, team: Team) -> Text {
+  limit = team.settings.limit
+  over = team.members.filter(id => db.sponsorships_held(team_id, id) > limit)
+  names = over.map(id => account.name_of(db, id)).join(" and ")
+  "The limit can't be lower than what someone holds. Ask {names} to withdraw down to {limit} first."
 }

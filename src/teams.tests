@@ -1,7 +1,9 @@
 import test_tabs { css, open_tab }
-import server/scenarios
+import server/scenarios { day, move_clock }
 import ./account { join_by_form, joined }
+import ./crew { Crew }
 import ./main { play }
+import ./sponsoring
 
 test "a newcomer starts a team, which nobody else is shown" with scenarios, test_tabs {
   play(() => {
@@ -19,5 +21,39 @@ test "a newcomer starts a team, which nobody else is shown" with scenarios, test
     expect tab.texts(css(".team-card h2")) == ["Web"]
     expect tab.is_visible("10 days of grace · 3 sponsorships each") and tab.is_visible("You lead")
     expect joined("bo").send(Server.teams.mine()).is_empty()
+  })
+}
+
+test "the lead can't lower the limit until those above it have withdrawn"
+    with scenarios, test_tabs {
+  play(() => {
+    web = Crew(limit: 2)
+    (search, logo) = (web.add("Search"), web.add("Logo"))
+    web.bo.send(web.sponsor(search))
+    web.bo.send(web.sponsor(logo))
+    web.cy.send(web.sponsor(logo))
+    tab = web.ann.open_tab(web.path("/members"))
+    tab.type("Sponsorships for each person", "1")
+    tab.click("Save settings")
+    expect tab.has_text(css("form"), "Ask Bo to withdraw down to 1 first.")
+
+    _ = web.bo.send(Server.sponsoring.withdraw(web.id, logo))
+    tab.click("Save settings")
+    expect tab.texts(css(".flames")) == ["0 of 1", "1 of 1", "1 of 1"]
+  })
+}
+
+test "only the lead sets the grace period, and older tasks keep theirs" with scenarios {
+  play(() => {
+    web = Crew(grace_days: 7)
+    _ = web.add("Old")
+    settings = web.bo.send(Server.teams.one(web.id)).settings
+    change = Edit.of(settings, Settings { ..settings, grace_days: 2 })
+    expect web.bo.send(Server.teams.change_settings(web.id, change)) fails e
+      and e.kind is :forbidden
+    _ = web.ann.send(Server.teams.change_settings(web.id, change))
+    _ = web.add("New")
+    move_clock(day * 3)
+    expect web.live_titles() == ["Old"]
   })
 }

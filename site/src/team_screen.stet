@@ -1,20 +1,61 @@
 // Who is on the team, and what its lead can change.
-import avatar { Avatar }
-import ../../src/teams
+import editing { Draft }
+import widgets/toasts
+import ../../src/roster
+import ../../src/teams { Settings }
 import ./invitation { InvitationCard }
+import ./layout { Field }
+import ./member_table { MemberTable }
 import ./team_layout { TeamLayout }
 
 view TeamScreen(team_id: Text) at "/teams/{team_id}/members" in TeamLayout {
   live team = await Server.teams.one(team_id)
+  live members = await Server.roster.members(team_id)
+  live settings = @team.settings
 
-  <title>"Team"</title>
-  <h1>"Team"</h1>
-  <div class="with-aside">
-    <ul class="list">
-      for i, name in @team.member_names key i { <li><Avatar name={name}/><div>{name}</div></li> }
-    </ul>
-    <aside class="stack">
-      if @team.is_lead { <InvitationCard team_id={team_id}/> }
-    </aside>
+  <title>"Team · {@settings.name}"</title>
+  <header>
+    <hgroup>
+      <h1>"Team"</h1>
+      <p>
+        "Each person has {@settings.limit.with_noun("sponsorship", "sponsorships")}, "
+        "and a new task gets {@settings.grace_days.with_noun("day", "days")} of grace."
+      </p>
+    </hgroup>
+  </header>
+  <div class.with-aside={@team.is_lead}>
+    <MemberTable team={@team} members={@members}/>
+    if @team.is_lead {
+      <aside class="stack">
+        <InvitationCard team_id={team_id}/>
+        <SettingsForm team_id={team_id} settings={@settings}/>
+      </aside>
+    }
   </div>
+}
+
+view SettingsForm(team_id: Text, settings: Settings) {
+  var draft = Draft.of(settings)
+
+  <form
+    class="card"
+    edits={edit @draft}
+    key={team_id}
+    on.submit={
+      await Server.teams.change_settings(team_id, form)
+      toasts.show("The settings are saved.", kind: :success)
+    }
+  >
+    <h2>"Settings"</h2>
+    <Field label="Team name" value={edit @draft.name} required/>
+    <Field
+      label="Days of grace for a new task"
+      type="number"
+      value={edit @draft.grace_days}
+      required
+    />
+    <Field label="Sponsorships for each person" type="number" value={edit @draft.limit} required/>
+    <small class="muted">"Tasks that are already here keep their deadlines."</small>
+    <button>"Save settings"</button>
+  </form>
 }
