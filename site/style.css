@@ -61,6 +61,8 @@
 #lapsing_soon .lifeline { color: var(--tone); font-weight: 550 }
 
 .wide-dialog { width: 34rem }
+.similar { padding: 0.6rem 0.9rem; border-radius: var(--radius); background: var(--warning-soft); font-size: 0.875rem }
+.similar ul { margin: 0.25rem 0 0 }
 
 /* Sponsorships */
 .task-buttons { display: flex; flex-wrap: wrap; gap: 0.4rem; margin-inline-start: auto }
@@ -80,6 +82,9 @@ button.sponsoring svg, .lit { color: var(--primary-text); fill: currentColor }
 .person strong { font-weight: 550; overflow-wrap: anywhere }
 .flames { display: flex; flex-wrap: wrap; align-items: center; color: var(--input) }
 .flames small { margin-inline-start: 0.5rem; color: var(--muted-foreground) }
+.archive input[type=search] { width: 24rem; max-width: 100% }
+.excerpt { display: -webkit-box; -webkit-box-orient: vertical; -webkit-line-clamp: 1; overflow: hidden; overflow-wrap: anywhere }
+.archive .task-heading { white-space: normal }
 .cell-buttons { display: flex; justify-content: end; gap: 0.25rem }
 
 /* Signing in */

@@ -1,4 +1,5 @@
 // A task as the page is shown it, in any list or on its own screen.
+import fields
 import time
 import ./access { Teammate }
 import ./account
@@ -27,6 +28,8 @@ pub data Card {
   worker_name: Text?,
   offers: List<Action>,
 }
+
+pub Card is fields.Fields
 
 pub fn Card.new(db: State, me: Teammate, id: Str, task: Task, now: Moment) -> Card {
   Card {

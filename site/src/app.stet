@@ -9,6 +9,7 @@ import ./home_screen
 import ./invitation
 import ./people_screen
 import ./reset_screens
+import ./shelf_screen
 import ./sign_in { SignInForm }
 import ./team_screen
 

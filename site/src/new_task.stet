@@ -1,9 +1,14 @@
 // The dialog for adding a task.
+import calls
+import extra/data_table { Query }
 import widgets/dialog
+import ../../src/archive
 import ../../src/tasks
 import ./layout { Field }
 
 pub view NewTaskDialog(team_id: Text, on.close) {
+  var title = ""
+
   <dialog.Dialog aria-label="New task" class="wide-dialog" on.close={on.close()}>
     <form
       on.submit={
@@ -13,7 +18,15 @@ pub view NewTaskDialog(team_id: Text, on.close) {
       }
     >
       <h2>"New task"</h2>
-      <Field label="Title" name="title" required autofocus autocomplete="off"/>
+      <Field
+        label="Title"
+        name="title"
+        required
+        autofocus
+        autocomplete="off"
+        on.input={@title = value}
+      />
+      if @title.trim().char_count() >= 3 { <SimilarIdeas team_id={team_id} title={@title}/> }
       <div>
         <label>
           "Why it matters" <textarea name="notes" rows="4" placeholder="Optional"></textarea>
@@ -25,4 +38,19 @@ pub view NewTaskDialog(team_id: Text, on.close) {
       </footer>
     </form>
   </dialog.Dialog>
+}
+
+// An idea that comes up again may be better revived than added twice.
+view SimilarIdeas(team_id: Text, title: Text) {
+  live latest = Server.archive.shelf(team_id, Query { search: title, page_size: 3 })
+  live found = calls.keep_previous(@latest)
+
+  if @found.value is some(page) and page.total > 0 {
+    <div class="similar" role="status">
+      <strong>"Already on the shelf"</strong>
+      <ul>
+        for card in page.rows { <li>{card.wording.title}</li> }
+      </ul>
+    </div>
+  }
 }

@@ -23,6 +23,9 @@ pub view TeamLayout(team_id: Text, children: view()) at "/teams/{team_id}" in La
         <a href="/teams/{team_id}" aria-current={if is_open("") { "page" }}>
           <Icon name={icons.list_todo}/>"Backlog"
         </a>
+        <a href="/teams/{team_id}/shelf" aria-current={if is_open("shelf") { "page" }}>
+          <Icon name={icons.archive}/>"Shelf"
+        </a>
         <a href="/teams/{team_id}/members" aria-current={if is_open("members") { "page" }}>
           <Icon name={icons.users}/>"Team"
         </a>

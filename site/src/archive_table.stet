@@ -1,0 +1,54 @@
+// A searchable table of tasks, which the server sends a page at a time.
+import locale
+import extra/data_table { Query, ServerPage }
+import ../../src/cards { Card }
+import ./task_row { TaskButtons }
+
+pub view ArchiveTable(
+  found: ServerPage<Card>,
+  query: Query,
+  label: Str,
+  person_heading: Str,
+  date_heading: Str,
+  empty: Str,
+  on.query: Query,
+) {
+  live columns = [
+    data_table.column("title", "Task"),
+    data_table.column("person", person_heading, width: 170),
+    data_table.column("date", date_heading, width: 140),
+    data_table.actions_column("Actions", width: 140),
+  ]
+  live table = data_table.table(
+    found.rows,
+    card => card.id,
+    @columns,
+    query,
+    default_sort: "-date",
+    server_total: found.total,
+    is_loading: found.query != query,
+    on.query: on.query(value),
+  )
+
+  <div class="stack archive">
+    <data_table.Search table={@table} label="Search titles, notes and names"/>
+    <data_table.Table table={@table} label={label} empty={empty}>
+      view cell(card, field) {
+        match field {
+          "title" => <Summary card={card}/>
+          "person" => "{card.author_name}"
+          "date" => "{locale.moment_date(card.lapses_at)}"
+          else => <TaskButtons card={card}/>
+        }
+      }
+    </data_table.Table>
+    <data_table.Footer table={@table}/>
+  </div>
+}
+
+view Summary(card: Card) {
+  <div class="task-heading">
+    <h3>{card.wording.title}</h3>
+    <small class="muted excerpt">{card.wording.notes}</small>
+  </div>
+}

@@ -1,0 +1,52 @@
+// The lists that only grow, and so are searched and sent a page at a time.
+import text_search
+import extra/data_table { Query, ServerPage }
+import server/backend { Now, User }
+import ./access { Teammate }
+import ./account
+import ./cards { Card }
+import ./state { State, TaskKey }
+import ./task { Task }
+
+// The tasks that have lapsed.
+export query shelf(
+  user: User,
+  db: State,
+  now: Now,
+  team_id: Text,
+  query: Query,
+) -> ServerPage<Card> {
+  me = access.teammate(db, user, team_id)
+  keys = db.tasks.all_by(it => it.unsponsored).under(team_id).through((team_id, now)).keys()
+  search(db, me, keys, query, now)
+}
+
+// What a task is sorted by.
+data Entry { key: TaskKey, title: Text, person: Text, date: Moment }
+
+fn search(db: State, me: Teammate, keys: [TaskKey], query: Query, now: Moment) -> ServerPage<Card> {
+  words = query.search_words()
+  var found = keys.filter_map(key => entry_if_matching(db, key, me.task(db, key.1), words))
+  order = query.order("-date")
+  match order.field {
+    "title" => found.sort_by(entry => entry.title)
+    "person" => found.sort_by(entry => entry.person)
+    else => found.sort_by(entry => entry.date)
+  }
+
+  if order.is_descending { found.reverse() }
+  page = query.page_of(found.map(entry => entry.key))
+  ServerPage { rows: cards.for_keys(db, me, page.rows, now), total: page.total, query }
+}
+
+// Each word has to be in the task's title, its notes or its author's name.
+fn entry_if_matching(db: State, key: TaskKey, task: Task, words: [Text]) -> Entry? {
+  title = text_search.fold(task.wording.title)
+  person = text_search.fold(account.name_of(db, task.author_id))
+  if not words.is_empty() {
+    text = "{title} {person} {text_search.fold(task.wording.notes)}"
+    if not words.all(word => text.contains(word)) { return none }
+  }
+
+  Entry { key, title, person, date: task.lapses_at() }
+}

@@ -1,0 +1,90 @@
+import test_tabs { BrowserTab, css }
+import server/scenarios { day, move_clock, wait }
+import ./crew { Crew, titles }
+import ./main { play }
+import ./task { Wording }
+import ./team { SponsorshipLimit }
+import ./tasks
+import ./sponsoring
+
+with scenarios
+
+// Café menu lapses on March 8, Logo on March 10, and Export when Bo lets go on March 13.
+fn crew_with_shelf(limit: SponsorshipLimit = 2) -> Crew {
+  web = Crew(limit: limit)
+  (export, kept, started) = (web.add("Export"), web.add("Kept"), web.add("Started"))
+  _ = web.add("Café menu", "With a dark theme")
+  web.bo.send(web.sponsor(export))
+  web.ann.send(web.sponsor(kept))
+  web.ann.send(web.start(started))
+  move_clock(day * 2)
+  _ = web.bo.send(Server.tasks.add(web.id, Wording { title: "Logo", notes: "Dark and light" }))
+  move_clock(day * 10)
+  _ = web.bo.send(Server.sponsoring.withdraw(web.id, export))
+  _ = web.add("Fresh")
+  web
+}
+
+test "the shelf has just what has lapsed, latest first, and can be searched" with test_tabs {
+  play(() => {
+    web = crew_with_shelf()
+    tab = web.cy.open_tab(web.path("/shelf"))
+    expect titles(tab, "tbody") == ["Export", "Logo", "Café menu"]
+    expect tab.texts(css("tbody td:nth-child(2)")) == ["Cy", "Bo", "Cy"]
+    expect tab.texts(css("tbody td:nth-child(3)"))
+      == ["Mar 13, 2027", "Mar 10, 2027", "Mar 8, 2027"]
+
+    expect found_by(tab, "dark") == ["Logo", "Café menu"]
+    expect found_by(tab, "DARK cafe") == ["Café menu"]
+    expect found_by(tab, "bo") == ["Logo"]
+    expect found_by(tab, "kept").is_empty()
+  })
+}
+
+fn found_by(tab: BrowserTab, words: Str) -> List<Text> {
+  tab.type("Search titles, notes and names", words)
+  wait(1s)
+  titles(tab, "tbody")
+}
+
+test "a sponsorship brings a task back from the shelf, even one that has to be moved"
+    with test_tabs {
+  play(() => {
+    web = crew_with_shelf(limit: 1)
+    tab = web.cy.open_tab(web.path("/shelf"))
+    tab.click("Revive Logo")
+    expect titles(tab, "tbody") == ["Export", "Café menu"]
+    expect tab.is_visible("“Logo” is back in the backlog.")
+    expect web.live_titles() == ["Kept", "Logo", "Fresh"]
+
+    wait(1s)
+    tab.click("Revive Export")
+    tab.click("Take it from Logo")
+    expect titles(tab, "tbody") == ["Logo", "Café menu"]
+    expect tab.count(css("dialog")) == 0
+  })
+}
+
+test "each page of the shelf starts where the last one ended" {
+  play(() => {
+    web = Crew()
+    for number in 1..=12 { _ = web.add("Idea {number.zero_pad(2)}") }
+    move_clock(day * 8)
+    second =
+      web.bo.send(Server.archive.shelf(web.id, Query { sort: "title", page: 2, page_size: 10 }))
+    expect second.total == 12
+    expect second.rows.map(card => Text(card.wording.title)) == ["Idea 11", "Idea 12"]
+  })
+}
+
+test "someone who is adding a task is shown similar ones on the shelf" with test_tabs {
+  play(() => {
+    web = crew_with_shelf()
+    tab = web.cy.open_tab(web.path())
+    tab.click("Add a task")
+    expect not tab.is_visible("Already on the shelf")
+    tab.type("Title", "logo")
+    wait(1s)
+    expect tab.texts(css(".similar li")) == ["Logo"]
+  })
+}
