@@ -33,7 +33,8 @@
 .group { --tone: var(--muted-foreground) }
 #lapsing_soon { --tone: var(--destructive) }
 #single_sponsor { --tone: var(--warning-mark) }
-#well_backed { --tone: var(--success-mark) }
+#in_progress { --tone: var(--primary) }
+#well_backed, #closed { --tone: var(--success-mark) }
 .group > hgroup { display: flex; flex-wrap: wrap; align-items: baseline; gap: 0 0.75rem; margin-block-end: 0.6rem }
 .group > hgroup > p { margin: 0; font-size: 0.875rem }
 .group h2::before { content: ""; display: inline-block; width: 0.5em; height: 0.5em; margin: 0 0.45em 0.08em 0; border-radius: 50%; background: var(--tone) }
@@ -47,10 +48,10 @@
 .lifeline { display: grid; gap: 0.3rem; width: 10.5rem; font-size: 0.8125rem; font-variant-numeric: tabular-nums }
 .fuse { height: 5px; border-radius: 3px; background: var(--border) }
 .fuse > div { height: 100%; min-width: 5px; max-width: 100%; border-radius: inherit; background: var(--tone, var(--primary)) }
-.sponsors { display: flex; align-items: center; gap: 0.5rem }
-.sponsors .faces { flex-wrap: nowrap; gap: 0 }
-.sponsors .avatar { box-shadow: 0 0 0 2px var(--card) }
-.sponsors .avatar + .avatar { margin-inline-start: -0.3rem }
+.people { display: flex; align-items: center; gap: 0.5rem }
+.people .faces { flex-wrap: nowrap; gap: 0 }
+.people .avatar { box-shadow: 0 0 0 2px var(--card) }
+.people .avatar + .avatar { margin-inline-start: -0.3rem }
 .caption { display: grid; line-height: 1.25 }
 .caption > * { overflow: hidden; text-overflow: ellipsis; white-space: nowrap }
 

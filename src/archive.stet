@@ -21,7 +21,20 @@ export query shelf(
   search(db, me, keys, query, now)
 }
 
-// What a task is sorted by.
+// The tasks that have been finished or dropped.
+export query closed(
+  user: User,
+  db: State,
+  now: Now,
+  team_id: Text,
+  query: Query,
+) -> ServerPage<Card> {
+  me = access.teammate(db, user, team_id)
+  search(db, me, db.tasks.all_with_key(it => it.closed, team_id).keys(), query, now)
+}
+
+// What a task is sorted by. A closed one has its worker and the time that it was closed, and a
+// lapsed one has its author and the time that it lapsed.
 data Entry { key: TaskKey, title: Text, person: Text, date: Moment }
 
 fn search(db: State, me: Teammate, keys: [TaskKey], query: Query, now: Moment) -> ServerPage<Card> {
@@ -39,14 +52,14 @@ fn search(db: State, me: Teammate, keys: [TaskKey], query: Query, now: Moment) -
   ServerPage { rows: cards.for_keys(db, me, page.rows, now), total: page.total, query }
 }
 
-// Each word has to be in the task's title, its notes or its author's name.
+// Each word has to be in the task's title, its notes or its person's name.
 fn entry_if_matching(db: State, key: TaskKey, task: Task, words: [Text]) -> Entry? {
   title = text_search.fold(task.wording.title)
-  person = text_search.fold(account.name_of(db, task.author_id))
+  person = text_search.fold(account.name_of(db, task.work()?.worker_id else task.author_id))
   if not words.is_empty() {
     text = "{title} {person} {text_search.fold(task.wording.notes)}"
     if not words.all(word => text.contains(word)) { return none }
   }
 
-  Entry { key, title, person, date: task.lapses_at() }
+  Entry { key, title, person, date: task.work()?.closing?.at else task.lapses_at() }
 }

@@ -114,7 +114,7 @@ test "the backlog groups tasks by their sponsors, and shows what hangs on the re
     expect titles(tab, "#single_sponsor") == ["Search", "Logo", "Fresh"]
     expect tab.texts(css("#single_sponsor .caption > *")) == ["Bo", "Ann", "Bo", "7d 0h of grace"]
     expect titles(tab, "#well_backed") == ["Export"] and tab.is_visible("2 sponsors")
-    expect tab.attribute(css("#well_backed .sponsors"), "data-tip") == "Sponsored by Ann and Bo"
+    expect tab.attribute(css("#well_backed .people"), "data-tip") == "Sponsored by Ann and Bo"
     expect titles(tab, ".my-sponsorships") == ["Search", "Export", "Fresh"]
     expect tab.texts(css(".slot small"))
       == ["It would lapse without you", "It has 1 other sponsor", "It's still in its grace period"]

@@ -1,6 +1,7 @@
 import tasks as concurrently
-import server/scenarios { day, move_clock }
-import ./crew { Crew }
+import test_tabs { css }
+import server/scenarios { becomes_true, day, move_clock, wait }
+import ./crew { Crew, titles }
 import ./main { play }
 import ./sponsoring
 
@@ -81,5 +82,73 @@ test "a lead whose screen is behind can't close work that someone has reopened" 
     web.cy.send(Server.work.reopen(web.id, search))
     expect web.ann.send(closing) fails e and e.code == "changed_elsewhere"
     expect web.card(search).worker_name == "Cy" and web.card(search).status is :in_progress
+  })
+}
+
+// ## Through the page
+
+test "a member starts a task and hands it on, and the teammate finishes it" with test_tabs {
+  play(() => {
+    web = Crew()
+    search = web.add("Search")
+    web.ann.send(web.sponsor(search))
+    web.cy.send(web.sponsor(search))
+    cy = web.cy.open_tab(web.path())
+    cy.click("Start Search")
+    expect cy.has_text(css("dialog"), "Its 2 sponsorships are freed.")
+    cy.click("Start it")
+    expect cy.texts(css(".stats dd")) == ["0", "0", "0", "2 of 2"]
+
+    cy.click("Work")
+    cy.click("More for Search")
+    cy.click("Hand to Bo")
+    expect cy.texts(css(".caption span")) == ["Bo"] and not cy.is_visible("Finish Search")
+
+    move_clock(day * 2)
+    bo = web.bo.open_tab(web.path("/work"))
+    bo.click("Finish Search")
+    expect titles(bo, "#in_progress").is_empty()
+    expect bo.texts(css("tbody td"))[..3] == ["Search", "Bo", "Mar 3, 2027"]
+  })
+}
+
+test "a task that's dropped says so, and anyone can reopen it" with test_tabs {
+  play(() => {
+    web = Crew()
+    web.bo.send(web.start(web.add("Search")))
+    bo = web.bo.open_tab(web.path("/work"))
+    bo.click("More for Search")
+    bo.click("Drop it unfinished")
+    expect titles(bo, "#closed") == ["Search"] and bo.is_visible("Dropped")
+
+    cy = web.cy.open_tab(web.path("/work"))
+    cy.click("Reopen Search")
+    expect titles(cy, "#closed").is_empty() and cy.is_visible("Finish Search")
+  })
+}
+
+test "someone who is beaten to a task while they confirm is told so" with test_tabs {
+  play(() => {
+    web = Crew()
+    search = web.add("Search")
+    cy = web.cy.open_tab(web.path())
+    cy.click("Start Search")
+    web.bo.send(web.start(search))
+    wait(5s)
+    expect not cy.is_visible("Start it") and cy.screen().contains("This page changed before you")
+  })
+}
+
+test "someone whose start is overtaken on its way is told so" with test_tabs {
+  play(() => {
+    web = Crew()
+    search = web.add("Search")
+    cy = web.cy.open_tab(web.path())
+    cy.click("Start Search")
+    cy.set_network(:late_request(2s))
+    cy.click("Start it")
+    web.bo.send(web.start(search))
+    expect becomes_true(5s, () => cy.is_visible("Someone has already started this task."))
+    expect web.card(search).worker_name == "Bo"
   })
 }

@@ -12,6 +12,7 @@ import ./reset_screens
 import ./shelf_screen
 import ./sign_in { SignInForm }
 import ./team_screen
+import ./work_screen
 
 // The page's settings, which an ordinary app leaves as they are.
 const config = site.Config {}

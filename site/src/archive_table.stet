@@ -36,8 +36,8 @@ pub view ArchiveTable(
       view cell(card, field) {
         match field {
           "title" => <Summary card={card}/>
-          "person" => "{card.author_name}"
-          "date" => "{locale.moment_date(card.lapses_at)}"
+          "person" => "{card.worker_name else card.author_name}"
+          "date" => "{locale.moment_date(card.work?.closing?.at else card.lapses_at)}"
           else => <TaskButtons card={card}/>
         }
       }
@@ -49,6 +49,10 @@ pub view ArchiveTable(
 view Summary(card: Card) {
   <div class="task-heading">
     <h3>{card.wording.title}</h3>
-    <small class="muted excerpt">{card.wording.notes}</small>
+    if card.status is :dropped {
+      <span class="badge">"Dropped"</span>
+    } else {
+      <small class="muted excerpt">{card.wording.notes}</small>
+    }
   </div>
 }

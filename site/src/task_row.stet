@@ -1,9 +1,10 @@
-// One task in the backlog.
+// One task in the backlog or in progress.
 import avatar { Avatar }
 import locale
 import widgets/relative_time { RelativeTime }
 import ../../src/cards { Card }
 import ./sponsor_buttons { SponsorButton, WithdrawButton }
+import ./work_buttons { ReopenButton, StartButton, WorkerButtons }
 
 pub view TaskRow(card: Card) {
   <li tabindex="-1">
@@ -22,12 +23,33 @@ pub view TaskButtons(card: Card) {
   <div class="task-buttons">
     if card.offers.has(:sponsor) { <SponsorButton card={card}/> }
     if card.offers.has(:withdraw) { <WithdrawButton card={card}/> }
+    if card.offers.has(:start) { <StartButton card={card}/> }
+    if card.offers.has(:close) and card.work is some(work) {
+      <WorkerButtons card={card} assignment={work}/>
+    }
+    if card.offers.has(:reopen) { <ReopenButton card={card}/> }
   </div>
 }
 
-// Shows what's keeping a live task alive.
+// Shows what's keeping a task off the shelf.
 view Lifeline(card: Card) {
-  if card.sponsor_names.is_empty() { <Fuse card={card}/> } else { <Sponsors card={card}/> }
+  if card.work is some(work) and card.worker_name is some(name) {
+    <Worker name={name} started_at={work.started_at}/>
+  } else if card.sponsor_names.is_empty() {
+    <Fuse card={card}/>
+  } else {
+    <Sponsors card={card}/>
+  }
+}
+
+view Worker(name: Str, started_at: Moment) {
+  <div class="lifeline people">
+    <Avatar name={name}/>
+    <div class="caption">
+      <span>{name}</span>
+      <small class="muted">"started " <RelativeTime at={started_at} is_past={true}/></small>
+    </div>
+  </div>
 }
 
 pub view Fuse(card: Card) {
@@ -42,7 +64,7 @@ pub view Fuse(card: Card) {
 view Sponsors(card: Card) {
   live names = card.sponsor_names
 
-  <div class="lifeline sponsors" data-tip="Sponsored by {locale.list(@names)}">
+  <div class="lifeline people" data-tip="Sponsored by {locale.list(@names)}">
     <div class="faces">
       for i, name in @names if i < 3 key i { <Avatar name={name}/> }
     </div>

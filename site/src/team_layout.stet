@@ -20,15 +20,18 @@ pub view TeamLayout(team_id: Text, children: view()) at "/teams/{team_id}" in La
         <Icon name={icons.flame}/>{@team.settings.name}
       </a>
       <nav>
-        <a href="/teams/{team_id}" aria-current={if is_open("") { "page" }}>
+        <NavLink section="" href="/teams/{team_id}">
           <Icon name={icons.list_todo}/>"Backlog"
-        </a>
-        <a href="/teams/{team_id}/shelf" aria-current={if is_open("shelf") { "page" }}>
+        </NavLink>
+        <NavLink section="work" href="/teams/{team_id}/work">
+          <Icon name={icons.hammer}/>"Work"
+        </NavLink>
+        <NavLink section="shelf" href="/teams/{team_id}/shelf">
           <Icon name={icons.archive}/>"Shelf"
-        </a>
-        <a href="/teams/{team_id}/members" aria-current={if is_open("members") { "page" }}>
+        </NavLink>
+        <NavLink section="members" href="/teams/{team_id}/members">
           <Icon name={icons.users}/>"Team"
-        </a>
+        </NavLink>
         <a href="/" class="wide-only"><Icon name={icons.arrow_left_right}/>"Switch team"</a>
       </nav>
       <AccountLinks name={@name}/>
@@ -41,4 +44,10 @@ pub view TeamLayout(team_id: Text, children: view()) at "/teams/{team_id}" in La
 }
 
 // `section` is what follows the team's id in the address.
-fn is_open(section: Str) -> Bool { (router.segments().get(2) else "") == section }
+view NavLink(section: Str, children: view(), ...a) {
+  live is_open = (router.segments().get(2) else "") == section
+
+  <a aria-current={if @is_open { "page" }} ...>
+    children()
+  </a>
+}

@@ -1,0 +1,74 @@
+// The buttons that start a task, and those for what follows.
+import calls
+import icons { Icon }
+import widgets/dialog
+import widgets/menus
+import widgets/toasts
+import ../../src/cards { Card, Work }
+import ../../src/roster
+import ../../src/work { Outcome }
+
+pub view StartButton(card: Card) {
+  live decision = calls.deciding_on(card.wording)
+
+  fn start() {
+    title = copy card.wording.title
+    if await dialog.confirm(
+      "Start “{title}”?",
+      detail: effect_of_starting(card),
+      accept: "Start it",
+    ) {
+      await Server.work.start(card.team_id, card.id, @decision.seen)
+      toasts.show("You're working on “{title}”.", kind: :success)
+    }
+  }
+
+  <button class="ghost small" aria-label="Start {card.wording.title}" on.click={await start()}>
+    <Icon name={icons.play}/>"Start"
+  </button>
+}
+
+fn effect_of_starting(card: Card) -> Text {
+  freed = match card.sponsor_names.size {
+    0 => ""
+    1 => " Its sponsorship is freed."
+    else => " Its {card.sponsor_names.size} sponsorships are freed."
+  }
+
+  "It becomes yours, and can't go back to the backlog.{freed}"
+}
+
+// For the task's worker and the lead.
+pub view WorkerButtons(card: Card, assignment: Work) {
+  live decision = calls.deciding_on(assignment)
+  live members = Server.roster.members(card.team_id)
+
+  fn close(outcome: Outcome) {
+    await Server.work.close(card.team_id, card.id, @decision.seen, outcome)
+  }
+
+  <button class="small" aria-label="Finish {card.wording.title}" on.click={await close(:finished)}>
+    <Icon name={icons.check}/>"Finish"
+  </button>
+  <menus.Menu class="ghost icon small" aria-label="More for {card.wording.title}">
+    view label() { <Icon name={icons.ellipsis}/> }
+    for member in @members else [] if member.id != assignment.worker_id {
+      <menus.MenuItem
+        on.click={await Server.work.hand_over(card.team_id, card.id, @decision.seen, member.id)}
+      >
+        "Hand to {member.name}"
+      </menus.MenuItem>
+    }
+    <menus.MenuItem on.click={await close(:dropped)}>"Drop it unfinished"</menus.MenuItem>
+  </menus.Menu>
+}
+
+pub view ReopenButton(card: Card) {
+  <button
+    class="ghost small"
+    aria-label="Reopen {card.wording.title}"
+    on.click={await Server.work.reopen(card.team_id, card.id)}
+  >
+    <Icon name={icons.rotate_ccw}/>"Reopen"
+  </button>
+}
