@@ -28,26 +28,30 @@
 .team-card a::after { content: ""; position: absolute; inset: 0 }
 .invitation { max-width: 28rem; margin: 3rem auto }
 
-/* The backlog. Each group has a --tone, which colors its heading's dot and its rows' fuses. */
+/* Each status has a --tone, which colors a heading's dot and a fuse. */
+.in_grace, .lapsed, .dropped { --tone: var(--input) }
+.lapsing_soon { --tone: var(--destructive) }
+.single_sponsor { --tone: var(--warning-mark) }
+.well_backed, .finished { --tone: var(--success-mark) }
+.in_progress { --tone: var(--primary) }
+
+/* The backlog */
 .groups { display: grid; gap: 1.75rem; grid-template-columns: minmax(0, 1fr) }
-.group { --tone: var(--muted-foreground) }
-#lapsing_soon { --tone: var(--destructive) }
-#single_sponsor { --tone: var(--warning-mark) }
-#in_progress { --tone: var(--primary) }
-#well_backed, #closed { --tone: var(--success-mark) }
 .group > hgroup { display: flex; flex-wrap: wrap; align-items: baseline; gap: 0 0.75rem; margin-block-end: 0.6rem }
 .group > hgroup > p { margin: 0; font-size: 0.875rem }
-.group h2::before { content: ""; display: inline-block; width: 0.5em; height: 0.5em; margin: 0 0.45em 0.08em 0; border-radius: 50%; background: var(--tone) }
+.group > hgroup > h2::before, .standing > h2::before { content: ""; display: inline-block; width: 0.5em; height: 0.5em; margin: 0 0.45em 0.08em 0; border-radius: 50%; background: var(--tone) }
 
 .task-list { margin: 0; padding: 0; list-style: none; border: 1px solid var(--border); border-radius: var(--radius); background: var(--card) }
 .task-list > li { display: flex; flex-wrap: wrap; align-items: center; gap: 0.5rem 1rem; margin: 0; padding: 0.7rem 1rem }
 .task-list > li + li { border-block-start: 1px solid var(--border) }
 .task-heading { flex: 1 1 14rem; min-width: 0 }
-.task-heading h3 { margin: 0; font: 550 1rem / 1.35 var(--font-sans); overflow-wrap: anywhere }
+.task-link a { color: inherit; text-decoration: none }
+.task-link a:hover { text-decoration: underline }
+.task-link { margin: 0; font: 550 1rem / 1.35 var(--font-sans); overflow-wrap: anywhere }
 
 .lifeline { display: grid; gap: 0.3rem; width: 10.5rem; font-size: 0.8125rem; font-variant-numeric: tabular-nums }
 .fuse { height: 5px; border-radius: 3px; background: var(--border) }
-.fuse > div { height: 100%; min-width: 5px; max-width: 100%; border-radius: inherit; background: var(--tone, var(--primary)) }
+.fuse > div { height: 100%; min-width: 5px; max-width: 100%; border-radius: inherit; background: var(--tone) }
 .people { display: flex; align-items: center; gap: 0.5rem }
 .people .faces { flex-wrap: nowrap; gap: 0 }
 .people .avatar { box-shadow: 0 0 0 2px var(--card) }
@@ -56,10 +60,10 @@
 .caption > * { overflow: hidden; text-overflow: ellipsis; white-space: nowrap }
 
 /* What's about to lapse has already begun to fade. */
-#lapsing_soon .task-list { background: none; border-style: dashed; border-color: var(--input) }
-#lapsing_soon li + li { border-block-start-style: dashed }
-#lapsing_soon h3 { color: var(--muted-foreground) }
-#lapsing_soon .lifeline { color: var(--tone); font-weight: 550 }
+.lapsing_soon .task-list { background: none; border-style: dashed; border-color: var(--input) }
+.lapsing_soon li + li { border-block-start-style: dashed }
+.lapsing_soon h3 { color: var(--muted-foreground) }
+.lapsing_soon .lifeline { color: var(--tone); font-weight: 550 }
 
 .wide-dialog { width: 34rem }
 .similar { padding: 0.6rem 0.9rem; border-radius: var(--radius); background: var(--warning-soft); font-size: 0.875rem }
@@ -75,8 +79,21 @@ button.sponsoring svg, .lit { color: var(--primary-text); fill: currentColor }
 .my-sponsorships ul { display: grid; gap: 0.5rem; margin: 0; padding: 0; list-style: none }
 .slot { display: flex; align-items: center; gap: 0.75rem; min-height: 3.5rem; margin: 0; padding: 0.6rem 0.9rem; border-radius: var(--radius); background: var(--selected) }
 .slot svg { flex: none; width: 1.25rem; height: 1.25rem }
-.slot h3 { margin: 0; font: 550 0.9375rem / 1.3 var(--font-sans); overflow-wrap: anywhere }
+.slot .task-link { font-size: 0.9375rem }
 .slot.free { border: 1px dashed var(--input); background: none; color: var(--muted-foreground) }
+
+/* One task */
+.task-screen { grid-template-rows: auto 1fr }
+.task-title { display: flex; align-items: baseline; justify-content: space-between; gap: 1rem }
+.task-title h1 { overflow-wrap: anywhere }
+.as-typed { white-space: pre-wrap; overflow-wrap: anywhere }
+.standing { grid-row: span 2; --gap: 0.75rem }
+.standing .lifeline { width: auto }
+.standing .task-buttons { margin: 0 }
+.task-buttons:empty { display: none }
+.history ol { display: grid; gap: 0.75rem; margin: 0; padding: 0; list-style: none }
+.history li { display: grid; grid-template-columns: auto minmax(0, 1fr); align-items: baseline; gap: 0.75rem; margin: 0 }
+.comment { margin: 0.4rem 0 0; padding: 0.6rem 0.9rem; border-radius: var(--radius); background: var(--secondary) }
 
 /* Tables */
 .person { display: flex; align-items: center; gap: 0.6rem }

@@ -101,7 +101,7 @@ pub fn Teammate.free_sponsorships(self, db: State) -> Int {
   @team.settings.limit - db.sponsorships_held(@team_id, @id)
 }
 
-pub type Action = sponsor | withdraw | start | close | hand_over | reopen
+pub type Action = reword | sponsor | withdraw | start | close | hand_over | reopen
 
 // Returns why this member may not do `action` to the task, or none if they may. Each card asks this
 // too, so that the page offers only what the server would allow.
@@ -126,6 +126,8 @@ pub fn Teammate.refusal(self, action: Action, task: Task, now: Moment) -> Str? {
   status = task.status(now)
   is_started = status is :in_progress | :finished | :dropped
   match action {
+    :reword if task.author_id != @id and not @is_lead() =>
+      "Only the task's author or the lead can edit it."
     :sponsor | :withdraw if is_started => "This task has been started, so it has no sponsors now."
     :sponsor if task.is_sponsored_by(@id) => "You already sponsor this task."
     :withdraw if not task.is_sponsored_by(@id) => "You don't sponsor this task."

@@ -5,7 +5,8 @@ pub type Comment = Text
 
 pub type Happening =
   | added
-  | reworded(old_title: Text)
+  | renamed(old_title: Text)
+  | notes_edited
   | commented(Comment)
   | sponsored
   | revived

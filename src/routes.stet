@@ -5,6 +5,7 @@ import ./account
 import ./account_mail
 import ./archive
 import ./backlog
+import ./history
 import ./invitations
 import ./people
 import ./reset
@@ -27,6 +28,7 @@ pub fn add(edit router: backend.Router) {
   account.add_routes(edit router)
   archive.add_routes(edit router)
   backlog.add_routes(edit router)
+  history.add_routes(edit router)
   invitations.add_routes(edit router)
   people.add_routes(edit router)
   reset.add_routes(edit router)

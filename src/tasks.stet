@@ -1,9 +1,11 @@
-// Adding a task, and saving what happens to it.
+// Adding, reading and rewording a task.
+import calls { Edit }
 import server/backend { Now, Tx, User }
 import server/private_rows { Private }
 import ./access { Teammate }
 import ./cards { Card, Wording }
-import ./event { Event, Happening }
+import ./event { Happening }
+import ./history
 import ./state { State }
 import ./task { Task }
 
@@ -24,17 +26,37 @@ export mutation add(
   id = tx.new_id()
   task = Task(wording, me.id, tx.now, me.team.settings.grace_days)
   db.tasks.insert((team_id, id), Private(team_id, task))
-  record(edit db, edit tx, me, id, :added)
+  history.record(edit db, edit tx, me, id, :added)
   id
+}
+
+export mutation reword(
+  user: User,
+  edit db: State,
+  edit tx: Tx,
+  team_id: Text,
+  id: Text,
+  change: Edit<Wording>,
+) -> Wording {
+  me = access.teammate(db, user, team_id)
+  task = me.task_to(:reword, db, id, tx.now)
+  wording = change.over(task.wording)
+  if wording != task.wording {
+    old_title = task.wording.title
+    happening: Happening = if wording.title == old_title {
+      :notes_edited
+    } else {
+      :renamed(old_title)
+    }
+
+    save(edit db, edit tx, me, id, Task { ..task, wording }, happening)
+  }
+
+  wording
 }
 
 // Saves a task, with a line in its history that says what was done to it.
 pub fn save(edit db: State, edit tx: Tx, me: Teammate, id: Str, task: Task, happening: Happening) {
   db.tasks.put((me.team_id, id), Private(me.team_id, task))
-  record(edit db, edit tx, me, id, happening)
-}
-
-fn record(edit db: State, edit tx: Tx, me: Teammate, id: Str, happening: Happening) {
-  event = Event { actor_id: me.id, at: tx.now, happening }
-  db.history.insert((me.team_id, id, tx.new_id()), Private(me.team_id, event))
+  history.record(edit db, edit tx, me, id, happening)
 }

@@ -11,6 +11,7 @@ import ./people_screen
 import ./reset_screens
 import ./shelf_screen
 import ./sign_in { SignInForm }
+import ./task_screen
 import ./team_screen
 import ./work_screen
 

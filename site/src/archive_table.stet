@@ -2,7 +2,7 @@
 import locale
 import extra/data_table { Query, ServerPage }
 import ../../src/cards { Card }
-import ./task_row { TaskButtons }
+import ./task_row { TaskButtons, TaskLink }
 
 pub view ArchiveTable(
   found: ServerPage<Card>,
@@ -48,7 +48,7 @@ pub view ArchiveTable(
 
 view Summary(card: Card) {
   <div class="task-heading">
-    <h3>{card.wording.title}</h3>
+    <TaskLink card={card}/>
     if card.status is :dropped {
       <span class="badge">"Dropped"</span>
     } else {

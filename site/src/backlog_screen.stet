@@ -65,7 +65,7 @@ view Group(tasks: List<Card>, status: Status, title: Str, children: view()) {
   live members = tasks.filter(card => card.status == status)
 
   if not @members.is_empty() {
-    <section class="group" id={status.name}>
+    <section class="group {status.name}" id={status.name}>
       <hgroup>
         <h2>{title}</h2>
         <p>children()</p>

@@ -2,6 +2,7 @@
 import icons { Icon }
 import ../../src/cards { Card }
 import ./sponsor_buttons { Stake }
+import ./task_row { TaskLink }
 
 pub view MySponsorships(sponsored: List<Card>, limit: Int) {
   <div class="stack my-sponsorships">
@@ -11,7 +12,7 @@ pub view MySponsorships(sponsored: List<Card>, limit: Int) {
         <li class="slot">
           <Icon name={icons.flame} class="lit"/>
           <div>
-            <h3>{card.wording.title}</h3>
+            <TaskLink card={card}/>
             <Stake card={card}/>
           </div>
         </li>

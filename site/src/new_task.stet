@@ -49,7 +49,9 @@ view SimilarIdeas(team_id: Text, title: Text) {
     <div class="similar" role="status">
       <strong>"Already on the shelf"</strong>
       <ul>
-        for card in page.rows { <li>{card.wording.title}</li> }
+        for card in page.rows {
+          <li><a href="/teams/{team_id}/tasks/{card.id}">{card.wording.title}</a></li>
+        }
       </ul>
     </div>
   }

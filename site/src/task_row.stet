@@ -9,7 +9,7 @@ import ./work_buttons { ReopenButton, StartButton, WorkerButtons }
 pub view TaskRow(card: Card) {
   <li tabindex="-1">
     <div class="task-heading">
-      <h3>{card.wording.title}</h3>
+      <TaskLink card={card}/>
       <small class="muted">
         "{card.author_name} · " <RelativeTime at={card.added_at} is_past={true}/>
       </small>
@@ -17,6 +17,12 @@ pub view TaskRow(card: Card) {
     <Lifeline card={card}/>
     <TaskButtons card={card}/>
   </li>
+}
+
+pub view TaskLink(card: Card) {
+  <h3 class="task-link">
+    <a href="/teams/{card.team_id}/tasks/{card.id}">{card.wording.title}</a>
+  </h3>
 }
 
 pub view TaskButtons(card: Card) {

@@ -30,7 +30,7 @@ view WorkScreen(
     </hgroup>
   </header>
   <div class="groups">
-    <section class="group" id="in_progress">
+    <section class="group in_progress" id="in_progress">
       <hgroup><h2>"In progress"</h2></hgroup>
       if @in_progress.is_empty() {
         <p class="empty">"Nobody is working on anything. Start a task from the backlog."</p>
@@ -40,7 +40,7 @@ view WorkScreen(
         </ul>
       }
     </section>
-    <section class="group" id="closed">
+    <section class="group finished" id="closed">
       <hgroup><h2>"Done"</h2></hgroup>
       <ArchiveTable
         found={@closed}

@@ -1,0 +1,66 @@
+// What has happened to a task, and what people have said about it.
+import server/backend { Tx, User }
+import server/private_rows { Private }
+import ./access { Teammate }
+import ./account
+import ./event { Event, Happening }
+import ./state { State }
+
+pub type Comment = event.Comment
+
+// `deed` follows the name, as in "Ann" and "sponsored it".
+pub data Line { key id: Text, actor_name: Text, at: Moment, deed: Text, comment: Text? }
+
+// The oldest line comes first.
+export query of_task(user: User, db: State, team_id: Text, id: Text) -> List<Line> {
+  me = access.teammate(db, user, team_id)
+  db.history.all().under((team_id, id)).map(row => {
+    stored = row.value()
+    Event { actor_id, at, happening } = me.read(stored) else panic("it's under this team's key")
+    Line {
+      id: row.key().2,
+      actor_name: account.name_of(db, actor_id),
+      at,
+      deed: describe(db, actor_id, happening),
+      comment: if happening is :commented(text) { text } else { none },
+    }
+  })
+}
+
+fn describe(db: State, actor_id: Str, happening: Happening) -> Text {
+  match happening {
+    :added => "added this task"
+    :renamed(old_title) => "renamed it from “{old_title}”"
+    :notes_edited => "edited its notes"
+    :commented(_) => "commented"
+    :sponsored => "sponsored it"
+    :revived => "sponsored it, which brought it back from the shelf"
+    :withdrew => "withdrew their sponsorship"
+    :sponsor_left(id) if id == actor_id => "left the team, which ended their sponsorship"
+    :sponsor_left(id) => "removed its sponsor {account.name_of(db, id)} from the team"
+    :started(0) => "started it"
+    :started(freed) => "started it, which freed {freed.with_noun("sponsorship", "sponsorships")}"
+    :handed_over(id) => "handed it to {account.name_of(db, id)}"
+    :finished => "finished it"
+    :dropped => "dropped it"
+    :reopened => "reopened it"
+  }
+}
+
+export mutation comment(
+  user: User,
+  edit db: State,
+  edit tx: Tx,
+  team_id: Text,
+  id: Text,
+  text: Comment,
+) {
+  me = access.teammate(db, user, team_id)
+  _ = me.task(db, id)  // This fails if there's no such task.
+  record(edit db, edit tx, me, id, :commented(text))
+}
+
+pub fn record(edit db: State, edit tx: Tx, me: Teammate, id: Str, happening: Happening) {
+  event = Event { actor_id: me.id, at: tx.now, happening }
+  db.history.insert((me.team_id, id, tx.new_id()), Private(me.team_id, event))
+}

@@ -1,0 +1,84 @@
+import test_tabs { css }
+import server/scenarios { day, move_clock, wait }
+import ./crew { Crew }
+import ./main { play }
+import ./roster
+
+with scenarios
+
+test "a task's screen tells its whole story" with test_tabs {
+  play(() => {
+    web = Crew()
+    (search, _) = (web.add("Search", "It's slow"), web.add("Logo"))
+    move_clock(day * 8)
+    tab = web.cy.open_tab(web.path("/shelf"))
+    tab.click("Search")
+    expect tab.has_text(css(".standing"), "It lapsed on Mar 8, 2027")
+      and tab.is_visible("It's slow")
+    tab.type("Your comment", "Customers keep asking")
+    tab.click("Comment")
+    tab.click("Revive Search")
+    web.bo.send(web.sponsor(search))
+    wait(3s)
+    expect tab.texts(css(".standing strong")) == ["Bo", "Cy"] and tab.is_visible("Well backed")
+
+    web.ann.send(Server.roster.remove(web.id, web.id_of("Bo"), calls.Seen.of(0)))
+    web.ann.send(web.start(search))
+    wait(3s)
+    expect tab.is_visible("Ann is working on it.") and tab.is_visible("Customers keep asking")
+    expect tab.texts(css(".deed")) == [
+      "Cy added this task",
+      "Cy commented",
+      "Cy sponsored it, which brought it back from the shelf",
+      "Bo sponsored it",
+      "Ann removed its sponsor Bo from the team",
+      "Ann started it, which freed 1 sponsorship",
+    ]
+  })
+}
+
+test "only its author or the lead rewords a task, and neither that nor a comment buys it time" {
+  play(() => {
+    web = Crew()
+    search = web.add("Search")
+    move_clock(day * 6)
+    change = Edit.of(web.card(search).wording, Wording { title: "Faster search", notes: "" })
+    expect web.bo.send(Server.tasks.reword(web.id, search, change)) fails e
+      and e.message == "Only the task's author or the lead can edit it."
+    _ = each(copy web.ann, copy web.cy).send(Server.tasks.reword(web.id, search, change))
+    web.bo.send(Server.history.comment(web.id, search, "Please!"))
+    expect web.live_titles() == ["Faster search"]
+    move_clock(day)
+    expect web.live_titles().is_empty()
+  })
+}
+
+test "a task that has been reworded isn't sponsored or started from a screen that's behind" {
+  play(() => {
+    web = Crew()
+    search = web.add("Search")
+    outdated = each(web.sponsor(search), web.start(search))
+    change = Edit.of(web.card(search).wording, Wording { title: "Rewrite it all", notes: "" })
+    _ = web.cy.send(Server.tasks.reword(web.id, search, change))
+    expect web.bo.send(outdated) fails e and e.code == "changed_elsewhere"
+  })
+}
+
+test "an edit doesn't overwrite someone else's until the person says so" with test_tabs {
+  play(() => {
+    web = Crew()
+    address = web.path("/tasks/{web.add("Search")}")
+    (ann, cy) = (web.ann.open_tab(address), web.cy.open_tab(address))
+    expect not web.bo.open_tab(address).is_visible("Edit")
+    for tab in [ann, cy] { tab.click("Edit") }
+    ann.type("Title", "Fuzzy search")
+    cy.type("Title", "Faster search")
+    ann.click("Save")
+    cy.click("Save")
+    expect cy.screen().contains("This changed to “Fuzzy search” while you were editing")
+    expect web.live_titles() == ["Fuzzy search"]
+    cy.click("Keep mine")
+    cy.click("Save")
+    expect cy.texts(css(".deed")).last() == "Cy renamed it from “Fuzzy search”"
+  })
+}
