@@ -26,7 +26,7 @@
 .team-card:hover { border-color: var(--primary) }
 .team-card a { color: inherit; text-decoration: none }
 .team-card a::after { content: ""; position: absolute; inset: 0 }
-.invitation { max-width: 28rem; margin: 3rem auto }
+.lone-card { max-width: 28rem; margin: 3rem auto }
 
 /* Each status has a --tone, which colors a heading's dot and a fuse. */
 .in_grace, .lapsed, .dropped { --tone: var(--input) }
@@ -106,6 +106,12 @@ button.sponsoring svg, .lit { color: var(--primary-text); fill: currentColor }
 .cell-buttons { display: flex; justify-content: end; gap: 0.25rem }
 
 /* Signing in */
+.welcome { display: grid; grid-template-columns: repeat(auto-fit, minmax(min(22rem, 100%), 1fr)); place-content: center; align-items: center; gap: 2rem 4rem; max-width: 64rem; min-height: 100dvh; margin-inline: auto; padding: 1.5rem }
+.welcome .brand { display: flex; align-items: center; gap: 0.5rem; color: var(--primary-text); font-weight: 600; text-decoration: none }
+.welcome ol { display: grid; gap: 0.5rem; margin: 0; padding: 0; list-style: none; color: var(--muted-foreground) }
+.welcome strong { color: var(--foreground) }
+.pitch { font: 600 clamp(2rem, 5vw, 3.25rem) / 1.1 var(--font-heading) }
+.pitch span { background: linear-gradient(to right, var(--primary), var(--input)); background-clip: text; color: transparent }
 .sign-in { width: 100%; max-width: 24rem; margin-inline: auto }
 .signed-out { visibility: hidden }
 .sign-in-again { width: 26rem; border: 0; background: none; box-shadow: none }

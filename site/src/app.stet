@@ -10,9 +10,9 @@ import ./invitation
 import ./people_screen
 import ./reset_screens
 import ./shelf_screen
-import ./sign_in { SignInForm }
 import ./task_screen
 import ./team_screen
+import ./welcome { Welcome }
 import ./work_screen
 
 // The page's settings, which an ordinary app leaves as they are.
@@ -23,9 +23,11 @@ const config = site.Config {}
 view ErrorPage(error: CallError) at else in Layout {
   // If a session has just ended, the layout is already offering a sign-in.
   if error.kind is :signed_out and not Server.session_ended {
-    <SignInForm/>
+    <Welcome/>
   } else {
-    <h1>{error.message}</h1>
-    <a href="/">"Go to your teams"</a>
+    <main class="card stack lone-card">
+      <h1>{error.message}</h1>
+      <a class="button" href="/">"Go to your teams"</a>
+    </main>
   }
 }

@@ -59,7 +59,7 @@ view JoinScreen(team_id: Text, code: Text) at "/join/{team_id}/{code}" in HomeLa
   live settings = @invitation.settings
 
   <title>"Join {@settings.name}"</title>
-  <div class="card stack invitation">
+  <div class="card stack lone-card">
     <hgroup>
       <h1>{@settings.name}</h1>
       <p>
