@@ -9,14 +9,14 @@
 }
 
 /* The frame */
-.account-links { flex-wrap: nowrap; margin-inline-start: auto }
+.account-links { flex-wrap: nowrap; justify-content: space-between }
 .account-links > a { display: flex; align-items: center; gap: 0.5rem; min-width: 0; color: inherit; text-decoration: none }
 .account-links .wide-only { overflow: hidden; text-overflow: ellipsis; white-space: nowrap }
-.with-aside { display: grid; grid-template-columns: minmax(0, 1fr) 19rem; gap: 2rem; align-items: start }
+.with-aside { display: grid; grid-template-columns: minmax(0, 1fr) 17rem; gap: 2rem; align-items: start }
 .short-form { max-width: 28rem }
 .faces { display: flex; flex-wrap: wrap; gap: 2px }
 
-@media (width < 68rem) {
+@media (width < 72rem) {
   .with-aside { grid-template-columns: minmax(0, 1fr) }
 }
 
@@ -36,32 +36,38 @@
 .in_progress { --tone: var(--primary) }
 
 /* The backlog */
+.stats + .with-aside { margin-block-start: 2rem }
 .groups { display: grid; gap: 1.75rem; grid-template-columns: minmax(0, 1fr) }
 .group > hgroup { display: flex; flex-wrap: wrap; align-items: baseline; gap: 0 0.75rem; margin-block-end: 0.6rem }
+.group > hgroup > h2 { font-size: 1.125rem }
 .group > hgroup > p { margin: 0; font-size: 0.875rem }
 .group > hgroup > h2::before, .standing > h2::before { content: ""; display: inline-block; width: 0.5em; height: 0.5em; margin: 0 0.45em 0.08em 0; border-radius: 50%; background: var(--tone) }
 
-.task-list { margin: 0; padding: 0; list-style: none; border: 1px solid var(--border); border-radius: var(--radius); background: var(--card) }
-.task-list > li { display: flex; flex-wrap: wrap; align-items: center; gap: 0.5rem 1rem; margin: 0; padding: 0.7rem 1rem }
+.task-list { container-type: inline-size; margin: 0; padding: 0; list-style: none; border: 1px solid var(--border); border-radius: var(--radius); background: var(--card) }
+.task-list > li { display: grid; grid-template-columns: minmax(0, 1fr) 10.5rem minmax(11.25rem, auto); align-items: center; gap: 0.5rem 1rem; margin: 0; padding: 0.7rem 1rem }
 .task-list > li + li { border-block-start: 1px solid var(--border) }
-.task-heading { flex: 1 1 14rem; min-width: 0 }
 .task-link a { color: inherit; text-decoration: none }
 .task-link a:hover { text-decoration: underline }
-.task-link { margin: 0; font: 550 1rem / 1.35 var(--font-sans); overflow-wrap: anywhere }
+.task-link { margin: 0; font: 550 0.9375rem / 1.35 var(--font-sans); overflow-wrap: anywhere }
 
-.lifeline { display: grid; gap: 0.3rem; width: 10.5rem; font-size: 0.8125rem; font-variant-numeric: tabular-nums }
+.lifeline { display: grid; gap: 0.3rem; font-size: 0.8125rem; font-variant-numeric: tabular-nums }
 .fuse { height: 5px; border-radius: 3px; background: var(--border) }
 .fuse > div { height: 100%; min-width: 5px; max-width: 100%; border-radius: inherit; background: var(--tone) }
 .people { display: flex; align-items: center; gap: 0.5rem }
 .people .faces { flex-wrap: nowrap; gap: 0 }
-.people .avatar { box-shadow: 0 0 0 2px var(--card) }
+.people .avatar { width: 1.6rem; height: 1.6rem; box-shadow: 0 0 0 2px var(--card) }
 .people .avatar + .avatar { margin-inline-start: -0.3rem }
 .caption { display: grid; line-height: 1.25 }
 .caption > * { overflow: hidden; text-overflow: ellipsis; white-space: nowrap }
 
+@container (width < 36rem) {
+  .task-list > li { grid-template-columns: minmax(0, 1fr) auto; column-gap: 0.5rem; padding-inline: 0.75rem }
+  .task-list .task-heading { grid-column: span 2 }
+}
+
 /* What's about to lapse has already begun to fade. */
 .lapsing_soon .task-list { background: none; border-style: dashed; border-color: var(--input) }
-.lapsing_soon li + li { border-block-start-style: dashed }
+.lapsing_soon .task-list > li + li { border-block-start-style: dashed }
 .lapsing_soon h3 { color: var(--muted-foreground) }
 .lapsing_soon .lifeline { color: var(--tone); font-weight: 550 }
 
@@ -70,7 +76,7 @@
 .similar ul { margin: 0.25rem 0 0 }
 
 /* Sponsorships */
-.task-buttons { display: flex; flex-wrap: wrap; gap: 0.4rem; margin-inline-start: auto }
+.task-buttons { display: flex; justify-content: end; gap: 0.25rem }
 button.sponsor, button.sponsoring { min-width: 6.5rem }
 button.sponsor svg { color: var(--primary-text) }
 button.sponsoring { border-color: transparent; background: var(--selected); color: var(--primary-text); box-shadow: none }
@@ -78,8 +84,9 @@ button.sponsoring svg, .lit { color: var(--primary-text); fill: currentColor }
 .my-sponsorships { --gap: 0.6rem }
 .my-sponsorships ul { display: grid; gap: 0.5rem; margin: 0; padding: 0; list-style: none }
 .slot { display: flex; align-items: center; gap: 0.75rem; min-height: 3.5rem; margin: 0; padding: 0.6rem 0.9rem; border-radius: var(--radius); background: var(--selected) }
+small.warning { color: var(--warning) }
 .slot svg { flex: none; width: 1.25rem; height: 1.25rem }
-.slot .task-link { font-size: 0.9375rem }
+aside .task-link { font-size: 0.875rem }
 .slot.free { border: 1px dashed var(--input); background: none; color: var(--muted-foreground) }
 
 /* One task */
@@ -88,8 +95,7 @@ button.sponsoring svg, .lit { color: var(--primary-text); fill: currentColor }
 .task-title h1 { overflow-wrap: anywhere }
 .as-typed { white-space: pre-wrap; overflow-wrap: anywhere }
 .standing { grid-row: span 2; --gap: 0.75rem }
-.standing .lifeline { width: auto }
-.standing .task-buttons { margin: 0 }
+.standing .task-buttons { justify-content: start }
 .task-buttons:empty { display: none }
 .history ol { display: grid; gap: 0.75rem; margin: 0; padding: 0; list-style: none }
 .history li { display: grid; grid-template-columns: auto minmax(0, 1fr); align-items: baseline; gap: 0.75rem; margin: 0 }
@@ -101,8 +107,8 @@ button.sponsoring svg, .lit { color: var(--primary-text); fill: currentColor }
 .flames { display: flex; flex-wrap: wrap; align-items: center; color: var(--input) }
 .flames small { margin-inline-start: 0.5rem; color: var(--muted-foreground) }
 .archive input[type=search] { width: 24rem; max-width: 100% }
-.excerpt { display: -webkit-box; -webkit-box-orient: vertical; -webkit-line-clamp: 1; overflow: hidden; overflow-wrap: anywhere }
-.archive .task-heading { white-space: normal }
+.excerpt { width: 100%; display: -webkit-box; -webkit-box-orient: vertical; -webkit-line-clamp: 1; overflow: hidden; overflow-wrap: anywhere }
+.archive .task-heading { display: flex; flex-wrap: wrap; align-items: center; gap: 0 0.5rem; white-space: normal }
 .cell-buttons { display: flex; justify-content: end; gap: 0.25rem }
 
 /* Signing in */

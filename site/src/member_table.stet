@@ -16,7 +16,7 @@ pub view MemberTable(team: TeamSummary, members: List<Member>) {
   ]
   live table = data_table.table(members, member => member.id, @columns, is_paged: false)
 
-  <data_table.Table table={@table} label="Members" class="in-pane">
+  <data_table.Table table={@table} label="Members">
     view cell(member, field) {
       match field {
         "name" => <Name member={member}/>

@@ -32,7 +32,7 @@ pub view TaskHistory(team_id: Text, id: Text, lines: List<Line>) {
           required
         ></textarea>
       </div>
-      <footer><button>"Comment"</button></footer>
+      <button>"Comment"</button>
     </form>
   </div>
 }

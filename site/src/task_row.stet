@@ -11,7 +11,7 @@ pub view TaskRow(card: Card) {
     <div class="task-heading">
       <TaskLink card={card}/>
       <small class="muted">
-        "{card.author_name} · " <RelativeTime at={card.added_at} is_past={true}/>
+        "Added by {card.author_name} · " <RelativeTime at={card.added_at} is_past={true}/>
       </small>
     </div>
     <Lifeline card={card}/>
@@ -79,7 +79,7 @@ view Sponsors(card: Card) {
         if @names is [only] { {only} } else { "{@names.size} sponsors" }
       </span>
       if card.grace_left > 0s {
-        <small class="muted">"{countdown(card.grace_left)} of grace"</small>
+        <small class="muted">"{countdown(card.grace_left)} grace"</small>
       }
     </div>
   </div>
