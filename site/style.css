@@ -68,9 +68,10 @@
 /* What's about to lapse has already begun to fade. */
 .lapsing_soon .task-list { background: none; border-style: dashed; border-color: var(--input) }
 .lapsing_soon .task-list > li + li { border-block-start-style: dashed }
-.lapsing_soon h3 { color: var(--muted-foreground) }
+.lapsing_soon h3, .latest-lapses h3 { color: var(--muted-foreground) }
 .lapsing_soon .lifeline { color: var(--tone); font-weight: 550 }
 
+.latest-lapses { margin-block-start: 1.75rem }
 .wide-dialog { width: 34rem }
 .similar { padding: 0.6rem 0.9rem; border-radius: var(--radius); background: var(--warning-soft); font-size: 0.875rem }
 .similar ul { margin: 0.25rem 0 0 }
@@ -105,11 +106,17 @@ aside .task-link { font-size: 0.875rem }
 .person { display: flex; align-items: center; gap: 0.6rem }
 .person strong { font-weight: 550; overflow-wrap: anywhere }
 .flames { display: flex; flex-wrap: wrap; align-items: center; color: var(--input) }
+td .person { padding-block: 0.3rem }
 .flames small { margin-inline-start: 0.5rem; color: var(--muted-foreground) }
 .archive input[type=search] { width: 24rem; max-width: 100% }
 .excerpt { width: 100%; display: -webkit-box; -webkit-box-orient: vertical; -webkit-line-clamp: 1; overflow: hidden; overflow-wrap: anywhere }
 .archive .task-heading { display: flex; flex-wrap: wrap; align-items: center; gap: 0 0.5rem; white-space: normal }
 .cell-buttons { display: flex; justify-content: end; gap: 0.25rem }
+
+/* The table puts a number's heading at the end of its column. */
+@media (width >= 48rem) {
+  .flames { justify-content: end }
+}
 
 /* Signing in */
 .welcome { display: grid; grid-template-columns: repeat(auto-fit, minmax(min(22rem, 100%), 1fr)); place-content: center; align-items: center; gap: 2rem 4rem; max-width: 64rem; min-height: 100dvh; margin-inline: auto; padding: 1.5rem }

@@ -34,9 +34,11 @@ test "tasks burn down, are flagged, and leave a screen that stays open" with tes
     expect tab.attribute(css("#lapsing_soon .fuse div"), "style") == "width: 20%;"
     expect tab.attribute(css("#in_grace .fuse div"), "style") == "width: 70%;"
     expect tab.texts(css(".stats dd"))[..2] == ["2", "1"]
+    expect web.cy.open_tab("/").texts(css(".team-card .badge")) == ["2 live", "1 lapsing soon"]
 
     move_clock(day * 2 + 2h)
     expect becomes_true(10s, () => titles(tab, ".groups") == ["New"])
+    expect becomes_true(5s, () => titles(tab, ".latest-lapses") == ["Old"])
   })
 }
 

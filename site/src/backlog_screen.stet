@@ -1,18 +1,22 @@
 // The living list, with the tasks that are nearest to lapsing at the top.
 import icons { Icon }
+import extra/data_table { Query }
+import widgets/relative_time { RelativeTime }
+import ../../src/archive
 import ../../src/backlog
 import ../../src/cards { Card, Status }
 import ../../src/sponsoring
 import ../../src/teams
 import ./my_sponsorships { MySponsorships }
 import ./new_task { NewTaskDialog }
-import ./task_row { TaskRow }
+import ./task_row { TaskLink, TaskRow }
 import ./team_layout { TeamLayout }
 
 view BacklogScreen(team_id: Text) at "/teams/{team_id}" in TeamLayout {
   live team = await Server.teams.one(team_id)
   live tasks = await Server.backlog.live_tasks(team_id)
   live sponsored = await Server.sponsoring.mine(team_id)
+  live lapsed = await Server.archive.shelf(team_id, Query { page_size: 3 })
   live limit = @team.settings.limit
   live grace = @team.settings.grace_days.with_noun("day", "days")
   var is_adding = false
@@ -53,7 +57,10 @@ view BacklogScreen(team_id: Text) at "/teams/{team_id}" in TeamLayout {
         "No sponsor yet, and no hurry."
       </Group>
     </div>
-    <aside><MySponsorships sponsored={@sponsored} limit={@limit}/></aside>
+    <aside>
+      <MySponsorships sponsored={@sponsored} limit={@limit}/>
+      if @lapsed.total > 0 { <LatestLapses tasks={@lapsed.rows}/> }
+    </aside>
   </div>
   if @is_adding {
     <NewTaskDialog team_id={team_id} on.close={@is_adding = false}/>
@@ -75,4 +82,20 @@ view Group(tasks: List<Card>, status: Status, title: Str, children: view()) {
       </ul>
     </section>
   }
+}
+
+// Without this, a task would leave the screen with no trace.
+view LatestLapses(tasks: List<Card>) {
+  <div class="latest-lapses">
+    <h2>"Last to lapse"</h2>
+    <ul class="list">
+      for card in tasks {
+        <li>
+          <div>
+            <TaskLink card={card}/><small><RelativeTime at={card.lapses_at} is_past={true}/></small>
+          </div>
+        </li>
+      }
+    </ul>
+  </div>
 }

@@ -1,6 +1,7 @@
 // The first screen: the teams that someone is on, and a form to start one.
 import avatar { Avatar }
 import router
+import ../../src/backlog
 import ../../src/teams { TeamSummary }
 import ./layout { Field, HomeLayout }
 
@@ -23,9 +24,16 @@ view HomeScreen() at "/" in HomeLayout {
 }
 
 view TeamCard(team: TeamSummary) {
+  live tasks = Server.backlog.live_tasks(team.id)
+
   <li class="card stack team-card">
     <div class="row">
       <h2><a href="/teams/{team.id}">{team.settings.name}</a></h2>
+      if @tasks is some(tasks) {
+        lapsing = tasks.count(card => card.status is :lapsing_soon)
+        <span class="badge">"{tasks.size} live"</span>
+        if lapsing > 0 { <span class="badge danger">"{lapsing} lapsing soon"</span> }
+      }
       if team.is_lead { <span class="badge end">"You lead"</span> }
     </div>
     <p class="muted">

@@ -2,6 +2,7 @@
 import calls
 import extra/data_table { Query }
 import widgets/dialog
+import widgets/toasts
 import ../../src/archive
 import ../../src/tasks
 import ./layout { Field }
@@ -14,6 +15,7 @@ pub view NewTaskDialog(team_id: Text, on.close) {
       on.submit={
         _ = await Server.tasks.add(team_id, form)
         form.reset()
+        toasts.show("Your task is in the backlog.", kind: :success)
         await on.close()
       }
     >
