@@ -1,9 +1,10 @@
 import calls { ExportCall, Seen }
+import extra/data_table { Query }
 import server/access_test { Customer }
-import server/scenarios { TestClient, anonymous }
+import server/scenarios { TestClient, anonymous, day, move_clock }
 import server/two_worlds
 import ./account { joined, signed_in }
-import ./crew { new_code }
+import ./crew { Crew, new_code }
 import ./main { play }
 import ./people { invited }
 import ./sponsoring
@@ -13,6 +14,8 @@ import ./teams { Settings }
 import ./invitations
 import ./work
 import ./roster
+import ./history
+import ./archive
 
 // This fails if a user can see or change what's another's, or use what's only for staff. It finds
 // each export by itself. If the app is meant to share something, list that here.
@@ -29,8 +32,7 @@ test "each route keeps users apart" with scenarios {
 }
 
 // The test above lets a `:shared` route send anything. This one plays a scene twice, changing only
-// a secret, and fails if any route then sends an outsider something different. Copy it for each
-// thing that your app hides, such as a private title or a bid.
+// a secret, and fails if any route then sends an outsider something different.
 test "only staff can tell what a member's email address is" with scenarios {
   set_time_limit(5m)
   two_worlds.run(play, worlds => {
@@ -41,6 +43,37 @@ test "only staff can tell what a member's email address is" with scenarios {
       () => admin.post_call(Server.people.invite("Ann", "ann@example.com", :member)),
       () => admin.post_call(Server.people.invite("Ann", "amy@example.com", :member)),
     )
+  })
+}
+
+test "nobody outside a team can tell what its tasks say, not even an admin" with scenarios {
+  set_time_limit(5m)
+  two_worlds.run(play, worlds => {
+    web = Crew()
+    web.ann.send(removal_of(web.bo, web.id))
+    _ = worlds.secretly_either(
+      owner: web.cy,
+      outsiders: [copy web.bo, signed_in("admin"), anonymous()],
+      () => web.cy.post_call(Server.tasks.add(web.id, Wording { title: "Merge", notes: "" })),
+      () => web.cy.post_call(Server.tasks.add(web.id, Wording { title: "Split", notes: "" })),
+    )
+  })
+}
+
+test "someone on two teams can't reach one's tasks through the other" with scenarios {
+  play(() => {
+    web = Crew()
+    search = web.add("Search")
+    ops = web.bo.send(Server.teams.create(Settings { name: "Ops", grace_days: 7, limit: 10 }))
+    _ = web.bo.send(Server.tasks.add(ops, Wording { title: "Backups", notes: "" }))
+    expect web.bo.send(
+      Server.sponsoring.sponsor(ops, search, Seen.of(web.card(search).wording))
+    ) fails e and e.message == "This team has no such task."
+    expect web.bo.send(Server.history.comment(ops, search, "Hello")) fails e
+      and e.kind is :not_found
+    expect web.live_titles() == ["Search"]
+    move_clock(day * 8)
+    expect web.bo.send(Server.archive.shelf(ops, Query {})).total == 1
   })
 }
 
