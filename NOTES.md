@@ -49,8 +49,12 @@
 - A task lapses at the very moment that its grace period ends. A day is 24 hours.
 - "Lapsing soon" means that a task has no sponsor, and three days or less of grace.
 - "On a single sponsor" lists every unstarted task with exactly one, those past their grace first.
+- A search finds the tasks that have each of its words in their title, their notes or the name shown
+  beside them, ignoring case and accents.
+- Someone who has no sponsorship free is offered to move one, which happens whole or not at all.
 - Sponsoring a task on the shelf brings it back, with no new grace period.
 - A person can put only one sponsorship on a task, and may sponsor their own.
+- Rewording a task keeps its sponsors. Comments can't be edited or deleted.
 - The grace period is from 1 to 90 days, and the limit from 1 to 10. Each team counts separately.
 - The limit can't be lowered below what someone holds. The lead is told who has to withdraw first.
 - Whoever reopens a finished or dropped task becomes its worker.
