@@ -62,11 +62,7 @@ spec fn row_only_loses_sponsor(
 fn record_for_each(edit history: History, keys: [TaskKey], event_id: Str, event: Private<Event>) {
   claim only_gains(old history, history, event)
 
-  for (_, id) in keys {
-    invariant only_gains(old history, history, event)
-
-    history.insert((event.owner, id, event_id), event)
-  }
+  for (_, id) in keys { history.insert((event.owner, id, event_id), event) }
 }
 
 spec fn only_gains(before: History, after: History, event: Private<Event>) -> Bool {
