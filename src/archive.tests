@@ -41,6 +41,16 @@ test "the shelf has just what has lapsed, latest first, and can be searched" wit
   })
 }
 
+test "the shelf can be sorted by title, or by who added each task" with test_tabs {
+  play(() => {
+    web = crew_with_shelf()
+    tab = web.cy.open_tab(web.path("/shelf?sort=title"))
+    expect titles(tab, "tbody") == ["Café menu", "Export", "Logo"]
+    tab.click("Added by")
+    expect tab.texts(css("tbody td:nth-child(2)")) == ["Bo", "Cy", "Cy"]
+  })
+}
+
 fn found_by(tab: BrowserTab, words: Str) -> List<Text> {
   tab.type("Search titles, notes and names", words)
   wait(1s)

@@ -8,7 +8,8 @@ import ./teams
 
 with scenarios
 
-// Bo alone sponsors Search, and shares Export with Cy. Both are past their grace.
+// Bo alone sponsors Search, and shares Export with Cy. Both are past their grace. Bo also
+// sponsors Logo, which isn't, so only Search would lapse without them.
 fn crew_that_needs_bo() -> Crew {
   web = Crew(limit: 3)
   (search, export) = (web.add("Search"), web.add("Export"))
@@ -16,6 +17,7 @@ fn crew_that_needs_bo() -> Crew {
   web.bo.send(web.sponsor(export))
   web.cy.send(web.sponsor(export))
   move_clock(day * 8)
+  web.bo.send(web.sponsor(web.add("Logo")))
   web
 }
 
@@ -26,7 +28,7 @@ test "someone who is removed loses their sponsorships, their access and their li
     expect web.ann.send(Server.roster.remove(web.id, bo_id, Seen.of(0))) fails e
       and e.code == "changed_elsewhere"
     web.ann.send(Server.roster.remove(web.id, bo_id, Seen.of(1)))
-    expect web.live_titles() == ["Export"]
+    expect web.live_titles() == ["Export", "Logo"]
     expect web.bo.send(Server.backlog.live_tasks(web.id)) fails e and e.kind is :not_found
     expect web.bo.send(Server.invitations.accept(web.id, web.code)) fails e and e.kind is :not_found
   })
@@ -71,8 +73,8 @@ test "the lead sees what each person holds, and is warned before a removal" with
     web = crew_that_needs_bo()
     (ann, bo) = (web.ann.open_tab(web.path("/members")), web.bo.open_tab(web.path()))
     expect ann.texts(css(".person strong")) == ["Ann", "Bo", "Cy"]
-    expect ann.texts(css(".flames")) == ["0 of 3", "2 of 3", "1 of 3"]
-    expect ann.count(css(".flames .lit")) == 3 and ann.count(css(".flames svg")) == 9
+    expect ann.texts(css(".flames")) == ["0 of 3", "3 of 3", "1 of 3"]
+    expect ann.count(css(".flames .lit")) == 4 and ann.count(css(".flames svg")) == 9
     ann.click("Remove Bo")
     expect ann.has_text(css("dialog"), "Their sponsorships end, so 1 task will lapse.")
     ann.click("Remove them")

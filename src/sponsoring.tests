@@ -158,3 +158,19 @@ test "if both sponsors withdraw at once, the last is told that it has lapsed, an
     expect web.card(search).sponsor_names == ["Bo"]
   })
 }
+
+test "the best backed task comes first, even if it's the newest" with test_tabs {
+  play(() => {
+    web = Crew()
+    (older, newer) = (web.add("Older"), web.add("Newer"))
+    for id in [older, copy newer] {
+      web.ann.send(web.sponsor(id))
+      web.bo.send(web.sponsor(id))
+    }
+
+    web.cy.send(web.sponsor(newer))
+    tab = web.bo.open_tab(web.path())
+    expect titles(tab, "#well_backed") == ["Newer", "Older"]
+    expect tab.texts(css(".caption span")) == ["3 sponsors", "2 sponsors"]
+  })
+}

@@ -37,6 +37,19 @@ test "a task's screen tells its whole story" with test_tabs {
   })
 }
 
+test "a task's screen says what it's waiting for, or what it depends on" with test_tabs {
+  play(() => {
+    web = Crew()
+    tab = web.bo.open_tab(web.path("/tasks/{web.add("Search")}"))
+    expect tab.has_text(css(".standing"), "It needs a sponsor by Mar 8, 2027")
+    tab.click("Sponsor Search")
+    expect tab.has_text(css(".standing"), "Its grace period ends on Mar 8, 2027")
+    move_clock(day * 8)
+    wait(5s)
+    expect tab.is_visible("Its grace period is over, so it depends on:")
+  })
+}
+
 test "only its author or the lead rewords a task, and neither that nor a comment buys it time" {
   play(() => {
     web = Crew()

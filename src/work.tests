@@ -152,3 +152,20 @@ test "someone whose start is overtaken on its way is told so" with test_tabs {
     expect web.card(search).worker_name == "Bo"
   })
 }
+
+test "work is listed by when it was started or closed, and not added" with test_tabs {
+  play(() => {
+    web = Crew()
+    ids = ["A", "B", "C", "D"].map(title => web.add(title))
+    for call in ids.reversed().map(id => web.start(id)) {
+      web.bo.send(call)
+      move_clock(1h)
+    }
+
+    web.bo.send(web.close(ids[3]))
+    move_clock(1h)
+    web.bo.send(web.close(ids[2]))
+    tab = web.cy.open_tab(web.path("/work"))
+    expect titles(tab, "#in_progress") == ["B", "A"] and titles(tab, "#closed") == ["C", "D"]
+  })
+}
