@@ -5,6 +5,7 @@ import server/backend { Now, User }
 import ./access { Teammate }
 import ./account
 import ./cards { Card }
+import ./lists
 import ./state { State, TaskKey }
 import ./task { Task }
 
@@ -16,9 +17,17 @@ export query shelf(
   team_id: Text,
   query: Query,
 ) -> ServerPage<Card> {
+  // It searches just the team's lapsed tasks, and all of them.
+  claim if succeeds { search called }
+  claim before search(_, _, keys, _, _) {
+    every key: TaskKey {
+      keys.has(key)
+        == (key.0 == team_id and db.saved_task(key) is some(task) and task.status(now) is :lapsed)
+    }
+  }
+
   me = access.teammate(db, user, team_id)
-  keys = db.tasks.all_by(it => it.unsponsored).under(team_id).through((team_id, now)).keys()
-  search(db, me, keys, query, now)
+  search(db, me, lists.lapsed(db.tasks, team_id, now), query, now)
 }
 
 // The tasks that have been finished or dropped.

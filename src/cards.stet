@@ -51,5 +51,15 @@ pub fn Card.new(db: State, me: Teammate, id: Str, task: Task, now: Moment) -> Ca
 }
 
 pub fn for_keys(db: State, me: Teammate, keys: [state.TaskKey], now: Moment) -> List<Card> {
+  claim if succeeds {
+    result.size == keys.size and every i in 0..keys.size { result[i].id == keys[i].1 }
+  }
+  claim if succeeds { every card in result { card.is_true_to(db, me.team_id, now) } }
+
   keys.map(((_, id)) => Card(db, me, id, me.task(db, id), now))
+}
+
+// The page groups the cards by their status.
+pub spec fn Card.is_true_to(self, db: State, team_id: Text, now: Moment) -> Bool {
+  db.saved_task((team_id, @id)) is some(task) and @status == task.status(now)
 }

@@ -46,15 +46,25 @@ pub TaskIndexes is store.Indexes<TaskKey, Private<Task>> {
 
     team_id = key.0
     task = stored.read_for_index(@sponsor)
-    for member_id in task.sponsors() { @sponsor.add((team_id, member_id)) }
-
     match task.stage {
       :unstarted(sponsors) if sponsors.is_empty() => @unsponsored.add((team_id, task.grace_ends))
-      :unstarted(_) => @sponsored.add(team_id)
+      :unstarted(sponsors) => {
+        @sponsored.add(team_id)
+        add_sponsors(edit @sponsor, team_id, sponsors)
+      }
       :started(work) if work.closing is none => @in_progress.add(team_id)
       :started(_) => @closed.add(team_id)
     }
   }
+}
+
+// A proof can't follow a walk in an index's order if `add_keys` has a loop of its own.
+fn add_sponsors(edit index: store.Index<(Text, Text)>, team_id: Text, sponsors: Set<Text>) {
+  claim every key: (Text, Text) {
+    index.has(key) == (old index.has(key) or (key.0 == team_id and sponsors.has(key.1)))
+  }
+
+  for member_id in sponsors { index.add((team_id, member_id)) }
 }
 
 // A task's key, and then the event's id, which sorts after earlier ones.
@@ -72,6 +82,14 @@ pub type State {
 }
 
 pub State is store.Tables
+
+// These are for claims, which may look inside any row.
+pub spec fn unlocked<T: Copy>(row: Private<T>?) -> T? {
+  stored = try row
+  stored.read(private_rows.read_as(stored.owner))
+}
+
+pub spec fn State.saved_task(self, key: TaskKey) -> Task? { unlocked(@tasks.row(key)) }
 
 pub fn State.sponsorships_held(self, team_id: Str, member_id: Str) -> Int {
   @tasks.count_by(it => it.sponsor, (team_id, member_id))

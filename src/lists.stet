@@ -1,0 +1,103 @@
+// Finds a team's tasks for the backlog and the shelf. That's done by index, without `Task.status`,
+// so these claims say just which tasks are found, and the queries' claims that the two agree.
+import ./state { TaskKey, Tasks, unlocked }
+
+pub fn sponsored(tasks: Tasks, team_id: Text) -> List<TaskKey> {
+  claim every key: TaskKey {
+    result.has(key)
+      == (key.0 == team_id
+        and unlocked(tasks.row(key)) is some(task)
+        and task.stage is :unstarted(sponsors)
+        and sponsors.size > 0)
+  }
+
+  tasks.all_with_key(it => it.sponsored, team_id).keys()
+}
+
+pub fn in_grace(tasks: Tasks, team_id: Text, now: Moment) -> List<TaskKey> {
+  claim every key: TaskKey {
+    result.has(key) == (key.0 == team_id and deadline(tasks, key) is some(end) and now < end)
+  }
+
+  keys = tasks.all_by(it => it.unsponsored).after((team_id, now)).through(team_id).keys()
+
+  // Two steps say which of the index's keys the walk covers, and two which tasks have those keys.
+  prove every key: TaskKey {
+    every end: Moment {
+      if tasks.rows_with(it => it.unsponsored, (team_id, end)).has(key) and now < end {
+        keys.has(key)
+      }
+    }
+  }
+
+  prove every key: TaskKey {
+    if keys.has(key) {
+      any end: Moment {
+        tasks.rows_with(it => it.unsponsored, (team_id, end)).has(key) and now < end
+      }
+    }
+  }
+
+  prove every key: TaskKey {
+    every end: Moment {
+      if tasks.rows_with(it => it.unsponsored, (team_id, end)).has(key) {
+        key.0 == team_id and deadline(tasks, key) == some(end)
+      }
+    }
+  }
+
+  prove every key: TaskKey {
+    if key.0 == team_id and deadline(tasks, key) is some(end) {
+      tasks.rows_with(it => it.unsponsored, (team_id, end)).has(key)
+    }
+  }
+
+  keys
+}
+
+pub fn lapsed(tasks: Tasks, team_id: Text, now: Moment) -> List<TaskKey> {
+  claim every key: TaskKey {
+    result.has(key) == (key.0 == team_id and deadline(tasks, key) is some(end) and end <= now)
+  }
+
+  keys = tasks.all_by(it => it.unsponsored).through((team_id, now)).from(team_id).keys()
+
+  // These are the same steps, for the other side of `now`.
+  prove every key: TaskKey {
+    every end: Moment {
+      if tasks.rows_with(it => it.unsponsored, (team_id, end)).has(key) and end <= now {
+        keys.has(key)
+      }
+    }
+  }
+
+  prove every key: TaskKey {
+    if keys.has(key) {
+      any end: Moment {
+        tasks.rows_with(it => it.unsponsored, (team_id, end)).has(key) and end <= now
+      }
+    }
+  }
+
+  prove every key: TaskKey {
+    every end: Moment {
+      if tasks.rows_with(it => it.unsponsored, (team_id, end)).has(key) {
+        key.0 == team_id and deadline(tasks, key) == some(end)
+      }
+    }
+  }
+
+  prove every key: TaskKey {
+    if key.0 == team_id and deadline(tasks, key) is some(end) {
+      tasks.rows_with(it => it.unsponsored, (team_id, end)).has(key)
+    }
+  }
+
+  keys
+}
+
+// When the task's grace ends, if it's unstarted and has no sponsor.
+spec fn deadline(tasks: Tasks, key: TaskKey) -> Moment? {
+  task = try unlocked(tasks.row(key))
+  if task.stage is :unstarted(sponsors) and sponsors.is_empty() { task.grace_ends } else { none }
+}
