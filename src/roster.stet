@@ -57,6 +57,10 @@ export mutation remove(
   member_id: Text,
   would_lapse: Seen<Int>,
 ) {
+  claim before departure.end_sponsorships(_, _, _, leaver) {
+    last count_hanging_on(member_id: leaver) returned lapses and lapses == would_lapse.value
+  }
+
   me = access.lead(db, user, team_id)
   var team = without(me, member_id)
   would_lapse.check_unchanged(count_hanging_on(db, me, member_id, tx.now))
@@ -67,6 +71,7 @@ export mutation remove(
   departure.end_sponsorships(edit db, edit tx, me, member_id)
 }
 
+// `would_lapse` is the number that the leaver was warned of.
 export mutation leave(
   user: User,
   edit db: State,
@@ -74,6 +79,10 @@ export mutation leave(
   team_id: Text,
   would_lapse: Seen<Int>,
 ) {
+  claim before departure.end_sponsorships(_, _, _, leaver) {
+    last count_hanging_on(member_id: leaver) returned lapses and lapses == would_lapse.value
+  }
+
   me = access.teammate(db, user, team_id)
   team = without(me, me.id)
   would_lapse.check_unchanged(count_hanging_on(db, me, me.id, tx.now))

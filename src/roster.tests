@@ -5,6 +5,7 @@ import ./main { play }
 import ./backlog
 import ./invitations
 import ./teams
+import ./sponsoring
 
 with scenarios
 
@@ -42,6 +43,32 @@ test "someone who leaves and comes back holds no sponsorships" {
     web.bo.send(Server.invitations.accept(web.id, web.code))
     expect web.ann.send(Server.roster.members(web.id)).map(it => it.sponsorships) == [0, 0, 1]
   })
+}
+
+test "nobody comes off a team on a warning that's out of date" {
+  play(() => {
+    web = crew_that_needs_bo()
+    (bo_id, is_removal) = (web.id_of("Bo"), each(false, true))
+
+    // Logo's grace ends, so it now hangs on Bo as Search does.
+    move_clock(day * 7)
+    expect web.bo.send(Server.roster.members(web.id)).map(it => it.would_lapse) == [0, 2, 0]
+    for warned_of in [0, 1, 3] {
+      expect take_off(web, bo_id, is_removal, warned_of) fails e and e.code == "changed_elsewhere"
+      expect web.bo.send(Server.sponsoring.mine(web.id)).size == 3
+    }
+
+    take_off(web, bo_id, is_removal, 2)
+    expect web.live_titles() == ["Export"]
+  })
+}
+
+fn take_off(web: Crew, bo_id: Str, is_removal: Bool, warned_of: Int) {
+  if is_removal {
+    web.ann.send(Server.roster.remove(web.id, bo_id, Seen.of(warned_of)))
+  } else {
+    web.bo.send(Server.roster.leave(web.id, Seen.of(warned_of)))
+  }
 }
 
 test "only the lead removes people or passes on the lead, which they do before leaving" {
@@ -96,5 +123,16 @@ test "a lead who passes it on loses the lead's controls, and can leave" with tes
     tab.click("Leave the team")
     tab.click("Leave")
     expect tab.address() == "/" and tab.has_text(css("main"), "You aren't on a team yet.")
+  })
+}
+
+test "a member is told how many tasks will lapse before they leave" with test_tabs {
+  play(() => {
+    web = crew_that_needs_bo()
+    tab = web.bo.open_tab(web.path("/members"))
+    tab.click("Leave the team")
+    expect tab.has_text(css("dialog"), "Your sponsorships end, so 1 task will lapse.")
+    tab.click("Leave")
+    expect web.live_titles() == ["Export", "Logo"]
   })
 }
