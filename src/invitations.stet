@@ -7,25 +7,29 @@ import ./state { State }
 import ./teams { Settings }
 
 export query current_code(user: User, db: State, team_id: Text) -> Text? {
+  claim if succeeds { db.saved_team(team_id)?.lead_id == some(user.id) }
+
   access.lead(db, user, team_id).team.invitation_code
 }
 
 // Any earlier link stops working.
 export mutation renew(user: User, edit db: State, edit tx: Tx, team_id: Text) {
   var team = copy access.lead(db, user, team_id).team
-  team.invitation_code = tx.new_id()
+  team.renew_link(edit tx)
   db.teams.put(team_id, Private(team_id, team))
 }
 
 export mutation turn_off(user: User, edit db: State, team_id: Text) {
   var team = copy access.lead(db, user, team_id).team
-  team.invitation_code = none
+  team.turn_off_link()
   db.teams.put(team_id, Private(team_id, team))
 }
 
 pub data Invitation { settings: Settings, lead_name: Text, member_count: Int, is_member: Bool }
 
 export query preview(user: User, db: State, team_id: Text, code: Text) -> Invitation {
+  claim if succeeds { db.saved_team(team_id)?.invitation_code == some(code) }
+
   team = access.inviting_team(db, team_id, code)
   Invitation {
     settings: team.settings,
@@ -36,6 +40,8 @@ export query preview(user: User, db: State, team_id: Text, code: Text) -> Invita
 }
 
 export mutation accept(user: User, edit db: State, team_id: Text, code: Text) {
+  claim if succeeds { (old db).saved_team(team_id)?.invitation_code == some(code) }
+
   var team = access.inviting_team(db, team_id, code)
   team.members.add(user.id)
   db.teams.put(team_id, Private(team_id, team))

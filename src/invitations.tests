@@ -1,8 +1,10 @@
+import calls { Edit, Seen }
 import test_tabs { css, open_tab }
 import server/scenarios { anonymous }
 import ./account { join_by_form, joined }
 import ./crew { Crew, new_code }
 import ./main { play }
+import ./roster
 
 with scenarios
 
@@ -39,6 +41,37 @@ test "a link stops working once it's replaced or turned off" {
       expect di.send(Server.invitations.preview(web.id, code)) fails e and e.kind is :not_found
       expect di.send(Server.invitations.accept(web.id, code)) fails e and e.kind is :not_found
     }
+  })
+}
+
+test "nothing that the team does later lets a removed member back in" {
+  play(() => {
+    web = Crew()
+    (bo_id, cy_id) = (web.id_of("Bo"), web.id_of("Cy"))
+    web.ann.send(Server.roster.remove(web.id, bo_id, Seen.of(0)))
+    settings = web.ann.send(Server.teams.one(web.id)).settings
+    _ = web.ann.send(Server.teams.change_settings(web.id, Edit.of(settings, Settings {
+      ..settings,
+      limit: 5,
+    })))
+
+    web.ann.send(Server.roster.pass_lead(web.id, cy_id))
+    web.ann.send(Server.roster.leave(web.id, Seen.of(0)))
+    expect web.cy.send(Server.invitations.current_code(web.id)) is none
+
+    _ = new_code(web.cy, web.id)
+    for guess in [web.code, web.id, bo_id, cy_id, ""] {
+      expect web.bo.send(Server.invitations.accept(web.id, guess)) fails e and e.kind is :not_found
+    }
+  })
+}
+
+test "one team's link doesn't open another" {
+  play(() => {
+    web = Crew()
+    ops = web.ann.send(Server.teams.create(Settings { name: "Ops", grace_days: 7, limit: 1 }))
+    _ = new_code(web.ann, ops)
+    expect web.bo.send(Server.invitations.accept(ops, web.code)) fails e and e.kind is :not_found
   })
 }
 

@@ -45,7 +45,9 @@ fn count_hanging_on(db: State, me: Teammate, member_id: Str, now: Moment) -> Int
 export mutation pass_lead(user: User, edit db: State, team_id: Text, member_id: Text) {
   me = access.lead(db, user, team_id)
   me.check_is_teammate(member_id)
-  db.teams.put(team_id, Private(team_id, Team { ..me.team, lead_id: member_id }))
+  var team = copy me.team
+  team.lead_id = member_id
+  db.teams.put(team_id, Private(team_id, team))
 }
 
 // `would_lapse` is the number that the lead was warned of.
@@ -66,7 +68,7 @@ export mutation remove(
   would_lapse.check_unchanged(count_hanging_on(db, me, member_id, tx.now))
 
   // They may still have the link that they joined by.
-  team.invitation_code = none
+  team.turn_off_link()
   db.teams.put(team_id, Private(team_id, team))
   departure.end_sponsorships(edit db, edit tx, me, member_id)
 }

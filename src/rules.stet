@@ -31,6 +31,25 @@ pub fn lead_controls_team(before: State, after: State, actor: Str) -> Bool {
   })
 }
 
+pub fn lead_controls_link(before: State, after: State, actor: Str) -> Bool {
+  after.teams.all_changes(before.teams, (_, old_row, new_row) => {
+    team = opened(new_row else return true)
+    earlier = opened(old_row else return true)
+    only_actor_left = earlier.members.all(id => id == actor or team.members.has(id))
+    (team.invitation_code == earlier.invitation_code or earlier.lead_id == actor)
+      and (only_actor_left or team.invitation_code is none)
+  })
+}
+
+// A rule can't see which code was sent, so `invitations.accept` has the claim that it's this one.
+pub fn joining_takes_a_link(before: State, after: State) -> Bool {
+  after.teams.all_changes(before.teams, (_, old_row, new_row) => {
+    team = opened(new_row else return true)
+    earlier = opened(old_row else return true)
+    earlier.invitation_code is not none or team.members.all(id => earlier.members.has(id))
+  })
+}
+
 // ## Tasks
 
 pub fn only_teammates_change_tasks(before: State, after: State, actor: Str) -> Bool {

@@ -16,13 +16,10 @@ fn new_task(author_id: Str, added_at: Moment, grace_days: Int = 7) -> Private<Ta
 // both of their sponsorships, on "search" and "export", and "logo" has lapsed.
 fn sample_state() -> State {
   var db = State {}
-  settings = Settings { name: "Web", grace_days: 7, limit: 2 }
-  members: List<Text> = ["ann", "bo", "cy"]
-  db.teams.insert("web", Private("web", Team {
-    settings,
-    lead_id: "ann",
-    members: Set.of(members),
-  }))
+  var team = Team(Settings { name: "Web", grace_days: 7, limit: 2 }, "ann")
+  for id in ["bo", "cy"] { team.members.add(id) }
+  renew_link_at(edit team, today - 24h * 7)
+  db.teams.insert("web", Private("web", team))
 
   for id in ["search", "export", "logo"] {
     db.tasks.insert(("web", id), new_task("ann", today - 24h * 7))
@@ -33,13 +30,21 @@ fn sample_state() -> State {
   db
 }
 
+fn renew_link_at(edit team: Team, now: Moment) {
+  var tx = saved_state.fake_tx("ann", now)
+  team.renew_link(edit tx)
+}
+
 fn event_by(actor_id: Str) -> Private<Event> {
   Private("web", Event { actor_id, at: today, happening: :added })
 }
 
 // Returns the name of the rule that this edit would break, if any.
 fn broken_by(actor: Str, role: Int = 0, make_edit: fn(edit State)) -> Text? {
-  before = sample_state()
+  broken_in(sample_state(), actor, role, make_edit)
+}
+
+fn broken_in(before: State, actor: Str, role: Int = 0, make_edit: fn(edit State)) -> Text? {
   var after = copy before, tx = saved_state.fake_tx(actor, today, role)
   make_edit(edit after)
   saved_state.run_rules(before, after, edit tx)
@@ -74,7 +79,33 @@ test "only the lead changes the settings, passes on the lead or removes someone"
   expect_only_lead_may(team => { team.settings.grace_days = 30 })
   expect_only_lead_may(team => { team.settings.limit = 10 })
   expect_only_lead_may(team => { team.lead_id = "bo" })
-  expect_only_lead_may(team => { team.members.swap_remove("cy") })
+  expect_only_lead_may(team => take_off(edit team, "cy"))
+}
+
+fn take_off(edit team: Team, member_id: Str) {
+  team.members.swap_remove(member_id)
+  team.turn_off_link()
+}
+
+test "only the lead replaces the link or turns it off, which a removal has to" {
+  rule = "only its lead changes a team's link, and a removal turns it off"
+  (actor, expected) = each(("ann", none), ("bo", some(rule)), ("di", some(rule)))
+  expect broken_by(actor, db => edit_team(edit db, team => renew_link_at(edit team, today)))
+    == expected
+  expect broken_by(actor, db => edit_team(edit db, team => team.turn_off_link())) == expected
+  expect broken_by("ann", db => edit_team(edit db, team => { team.members.swap_remove("cy") }))
+    == rule
+}
+
+test "nobody joins a team that has no link, even by making one" {
+  var closed = sample_state()
+  edit_team(edit closed, team => team.turn_off_link())
+  expect broken_in(closed, "di", db => edit_team(edit db, team => { team.members.add("di") }))
+    == "nobody joins a team that has no link"
+  expect broken_in(closed, "di", db => edit_team(edit db, team => {
+    renew_link_at(edit team, today)
+    team.members.add("di")
+  })) is not none
 }
 
 test "people join and leave by themselves, and no team is removed" {
@@ -156,6 +187,6 @@ test "someone who leaves a team keeps no sponsorships in it" {
 }
 
 fn remove_bo(edit db: State, withdrawn_from: [Str]) {
-  edit_team(edit db, team => { team.members.swap_remove("bo") })
+  edit_team(edit db, team => take_off(edit team, "bo"))
   for id in withdrawn_from { withdraw_bo(edit db, id) }
 }

@@ -89,6 +89,7 @@ pub spec fn unlocked<T: Copy>(row: Private<T>?) -> T? {
   stored.read(private_rows.read_as(stored.owner))
 }
 
+pub spec fn State.saved_team(self, id: Text) -> Team? { unlocked(@teams.row(id)) }
 pub spec fn State.saved_task(self, key: TaskKey) -> Task? { unlocked(@tasks.row(key)) }
 
 pub fn State.sponsorships_held(self, team_id: Str, member_id: Str) -> Int {
@@ -134,6 +135,18 @@ pub State is saved_state.Stored {
       rules.lead_controls_team(before, after, tx.user_id),
     )
     proved require kept_control
+
+    kept_link = tx.keeps_rule(
+      "only its lead changes a team's link, and a removal turns it off",
+      rules.lead_controls_link(before, after, tx.user_id),
+    )
+    proved require kept_link
+
+    kept_door = tx.keeps_rule(
+      "nobody joins a team that has no link",
+      rules.joining_takes_a_link(before, after),
+    )
+    proved require kept_door
 
     kept_teams_apart = tx.keeps_rule(
       "only teammates change a team's tasks",

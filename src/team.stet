@@ -1,4 +1,6 @@
 // A team, as it's saved.
+import server/saved_state { Tx }
+import server/store
 
 // A form shows the message that follows each `where`.
 pub type TeamName = Text
@@ -10,10 +12,27 @@ pub type SponsorshipLimit = Int where 1 <= it <= 10, "Choose from 1 to 10 sponso
 // What the lead decides. `limit` is how many tasks each member may sponsor at a time.
 pub data Settings { name: TeamName, grace_days: GraceDays, limit: SponsorshipLimit }
 
-// `invitation_code` is the secret in the link to join, and is none while there's no link.
-pub data Team {
-  settings: Settings,
-  lead_id: Text,
-  members: Set<Text>,
-  invitation_code: Text? = none,
+// `invitation_code` is the secret in the link to join, and is none while there's no link. It's
+// readonly so that no mutation can choose one, which a removed member might know or guess.
+pub type Team {
+  pub settings: Settings,
+  pub lead_id: Text,
+  pub members: Set<Text>,
+  pub readonly invitation_code: Text? = none,
 } where members.has(lead_id)
+
+pub Team is store.Row
+
+pub fn Team.new(settings: Settings, lead_id: Str) -> Team {
+  var members = Set<Text>()
+  members.add(lead_id)
+  Team { settings, lead_id, members }
+}
+
+pub fn Team.renew_link(edit self, edit tx: Tx) {
+  claim last Tx.new_id returned code and @invitation_code == some(code)
+
+  @invitation_code = tx.new_id()
+}
+
+pub fn Team.turn_off_link(edit self) { @invitation_code = none }

@@ -32,9 +32,7 @@ fn summarize(db: State, me: access.Teammate) -> TeamSummary {
 // Returns the id of the new team, which the user leads.
 export mutation create(user: User, edit db: State, edit tx: Tx, settings: Settings) -> Text {
   team_id = tx.new_id()
-  var members = Set<Text>()
-  members.add(user.id)
-  db.teams.insert(team_id, Private(team_id, Team { settings, lead_id: user.id, members }))
+  db.teams.insert(team_id, Private(team_id, Team(settings, user.id)))
   team_id
 }
 
