@@ -27,6 +27,7 @@ pub fn teammate(db: State, user: User, team_id: Str) -> Teammate {
       and db.teams.row(team_id) is some(row)
       and row.read(result.reader) is some(saved)
       and saved.members.has(user.id)
+      and identical(saved, result.team)
   }
 
   reader = private_rows.read_as(team_id)

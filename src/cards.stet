@@ -54,7 +54,10 @@ pub fn for_keys(db: State, me: Teammate, keys: [state.TaskKey], now: Moment) -> 
   claim if succeeds {
     result.size == keys.size and every i in 0..keys.size { result[i].id == keys[i].1 }
   }
-  claim if succeeds { every card in result { card.is_true_to(db, me.team_id, now) } }
+
+  claim if succeeds {
+    every card in result { card.is_true_to(db, me.team_id, now) }
+  }
 
   keys.map(((_, id)) => Card(db, me, id, me.task(db, id), now))
 }

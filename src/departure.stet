@@ -1,24 +1,68 @@
-// Ends the sponsorships of someone who is coming off a team. This is the only change that edits
-// tasks in a loop, so its claims tell the proof of `State.rules` what the loops do.
-import server/backend { Tx }
+// Takes someone off a team, which ends their sponsorships. This is the only change that edits tasks
+// in a loop, so its claims tell the proof of `State.rules` what it does.
 import server/private_rows { Private }
 import ./access { Teammate }
 import ./event { Event }
-import ./state { EventKey, History, State, TaskKey, Tasks }
+import ./state { EventKey, History, State, TaskKey, Tasks, unlocked }
 import ./task { Task }
+import ./team { Team }
 
-pub fn end_sponsorships(edit db: State, edit tx: Tx, me: Teammate, leaver: Str) {
+pub fn take_off(edit db: State, me: Teammate, leaver: Str, now: Moment, event_id: Str) {
+  proved require identical(db.saved_team(me.team_id), some(me.team))
+  claim identical(db.names, old db.names) and db.teams.differs_only_at(old db.teams, me.team_id)
+  claim db.teams.row(me.team_id) is some(row)
+    and me.read(row) is some(rest)
+    and only_loses_member(me, rest, leaver)
+  claim only_loses_sponsor(old db.tasks, db.tasks, me, leaver)
+  claim db.sponsorships_held(me.team_id, leaver) == 0
+  claim only_gains(old db.history, db.history, Private(me.team_id, Event {
+    actor_id: me.id,
+    at: now,
+    happening: :sponsor_left(leaver),
+  }))
+
+  claim if (old db).is_valid() { db.is_valid() }
+
+  db.teams.put(me.team_id, Private(me.team_id, team_without(me, leaver)))
   keys = db.tasks_sponsored_by(me.team_id, leaver)
-  event = Event { actor_id: me.id, at: tx.now, happening: :sponsor_left(leaver) }
-  strike_off(edit db.tasks, me, keys, leaver, tx.now)
-  record_for_each(edit db.history, keys, tx.new_id(), Private(me.team_id, event))
+  event = Event { actor_id: me.id, at: now, happening: :sponsor_left(leaver) }
+  strike_off(edit db.tasks, me, keys, leaver, now)
+  record_for_each(edit db.history, keys, event_id, Private(me.team_id, event))
+}
+
+fn team_without(me: Teammate, leaver: Str) -> Team {
+  require leaver != me.team.lead_id
+  claim only_loses_member(me, result, leaver)
+
+  var team = copy me.team
+  team.members.swap_remove(leaver)
+
+  // Someone who is removed may still have the link that they joined by.
+  if leaver != me.id { team.turn_off_link() }
+  team
+}
+
+spec fn only_loses_member(me: Teammate, team: Team, leaver: Str) -> Bool {
+  team.settings == me.team.settings
+    and team.lead_id == me.team.lead_id
+    and team.invitation_code == (if leaver == me.id { me.team.invitation_code } else { none })
+    and every id: Text {
+      team.members.has(id) == (me.team.members.has(id) and id != leaver)
+    }
 }
 
 fn strike_off(edit tasks: Tasks, me: Teammate, keys: [TaskKey], leaver: Str, now: Moment) {
-  claim only_loses_sponsor(old tasks, tasks, me, leaver)
+  proved require every id: Text {
+    if sponsors(tasks, (me.team_id, id), leaver) { keys.has((me.team_id, id)) }
+  }
 
-  for (_, id) in keys {
+  claim only_loses_sponsor(old tasks, tasks, me, leaver)
+  claim every id: Text { not sponsors(tasks, (me.team_id, id), leaver) }
+  claim tasks.count_by(it => it.sponsor, (me.team_id, leaver)) == 0
+
+  for done, (_, id) in keys {
     invariant only_loses_sponsor(old tasks, tasks, me, leaver)
+    invariant every i in 0..done { not sponsors(tasks, (me.team_id, keys[i].1), leaver) }
 
     stored = tasks.get((me.team_id, id)) else panic("the index has just found it")
     var task = copy (me.read(stored) else panic("it's this team's"))
@@ -29,6 +73,26 @@ fn strike_off(edit tasks: Tasks, me: Teammate, keys: [TaskKey], leaver: Str, now
     prove row_only_loses_sponsor(some(stored), some(updated), me, leaver)
     tasks.put((me.team_id, id), updated)
   }
+
+  proof none_are_indexed(tasks, me.team_id, leaver)
+}
+
+// If the index had any such task, it would have a first.
+proof fn none_are_indexed(tasks: Tasks, team_id: Text, member_id: Text) {
+  require every id: Text { not sponsors(tasks, (team_id, id), member_id) }
+  claim tasks.rows_with(it => it.sponsor, (team_id, member_id)).size() == 0
+
+  indexed = tasks.rows_with(it => it.sponsor, (team_id, member_id))
+  if indexed.keys().first() is some(key) {
+    prove indexed.has(key)
+    prove key.0 == team_id
+    prove sponsors(tasks, key, member_id)
+    prove sponsors(tasks, (team_id, key.1), member_id)
+  }
+}
+
+spec fn sponsors(tasks: Tasks, key: TaskKey, member_id: Str) -> Bool {
+  unlocked(tasks.row(key)) is some(task) and task.is_sponsored_by(member_id)
 }
 
 spec fn only_loses_sponsor(before: Tasks, after: Tasks, me: Teammate, leaver: Str) -> Bool {

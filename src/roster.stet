@@ -9,7 +9,6 @@ import ./account
 import ./departure
 import ./state { State, TaskKey }
 import ./task { Task }
-import ./team { Team }
 
 pub data Member {
   key id: Text,
@@ -59,18 +58,14 @@ export mutation remove(
   member_id: Text,
   would_lapse: Seen<Int>,
 ) {
-  claim before departure.end_sponsorships(_, _, _, leaver) {
+  claim before departure.take_off(_, _, leaver, _, _) {
     last count_hanging_on(member_id: leaver) returned lapses and lapses == would_lapse.value
   }
 
   me = access.lead(db, user, team_id)
-  var team = without(me, member_id)
+  check_can_go(me, member_id)
   would_lapse.check_unchanged(count_hanging_on(db, me, member_id, tx.now))
-
-  // They may still have the link that they joined by.
-  team.turn_off_link()
-  db.teams.put(team_id, Private(team_id, team))
-  departure.end_sponsorships(edit db, edit tx, me, member_id)
+  departure.take_off(edit db, me, member_id, tx.now, tx.new_id())
 }
 
 // `would_lapse` is the number that the leaver was warned of.
@@ -81,24 +76,19 @@ export mutation leave(
   team_id: Text,
   would_lapse: Seen<Int>,
 ) {
-  claim before departure.end_sponsorships(_, _, _, leaver) {
+  claim before departure.take_off(_, _, leaver, _, _) {
     last count_hanging_on(member_id: leaver) returned lapses and lapses == would_lapse.value
   }
 
   me = access.teammate(db, user, team_id)
-  team = without(me, me.id)
+  check_can_go(me, me.id)
   would_lapse.check_unchanged(count_hanging_on(db, me, me.id, tx.now))
-  db.teams.put(team_id, Private(team_id, team))
-  departure.end_sponsorships(edit db, edit tx, me, me.id)
+  departure.take_off(edit db, me, me.id, tx.now, tx.new_id())
 }
 
-fn without(me: Teammate, member_id: Str) -> Team {
+fn check_can_go(me: Teammate, member_id: Str) {
   me.check_is_teammate(member_id)
   if member_id == me.team.lead_id {
     fail calls.forbidden("Make someone else the lead before you leave.")
   }
-
-  var team = copy me.team
-  team.members.swap_remove(member_id)
-  team
 }

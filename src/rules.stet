@@ -1,7 +1,7 @@
 // The tests that `State.rules` applies to every change. Each compares the State before the change
 // with the one after it, and `actor` is the user who made it.
 import server/private_rows { Private }
-import ./state { State }
+import ./state { State, TaskKey }
 import ./task { Task }
 import ./team { Team }
 
@@ -144,4 +144,22 @@ pub fn leavers_hold_nothing(before: State, after: State) -> Bool {
     team = opened(new_row else return false)
     earlier.members.all(id => team.members.has(id) or after.sponsorships_held(team_id, id) == 0)
   })
+}
+
+// This reads every task, so it's for a start and not for a change.
+pub fn all_sponsorships_fit(db: State) -> Bool {
+  claim if result { db.is_valid() }
+
+  for key in db.tasks.all().keys() {
+    if not sponsorships_fit(db, key) { return false }
+  }
+
+  true
+}
+
+fn sponsorships_fit(db: State, key: TaskKey) -> Bool {
+  claim if result { db.has_only_teammates_as_sponsors(key) }
+
+  task = opened(db.tasks.get(key) else return true)
+  task.sponsors().all(id => is_within_limit(db, key.0, id))
 }

@@ -190,3 +190,10 @@ fn remove_bo(edit db: State, withdrawn_from: [Str]) {
   edit_team(edit db, team => take_off(edit team, "bo"))
   for id in withdrawn_from { withdraw_bo(edit db, id) }
 }
+
+test "a start refuses saved rows in which a sponsor is off the team, or over its limit" {
+  var db = sample_state()
+  expect all_sponsorships_fit(db)
+  edit_task(edit db, "logo", task => task.add_sponsor(each("di", "bo")))
+  expect not all_sponsorships_fit(db)
+}

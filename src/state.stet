@@ -39,9 +39,10 @@ pub data TaskIndexes {
 pub TaskIndexes is store.Indexes<TaskKey, Private<Task>> {
   fn add_keys(edit self, key: TaskKey, stored: Private<Task>) {
     // The limit is tested by counting these keys, so there's one for each sponsor and no other.
-    claim every id: Text {
-      @sponsor.has((key.0, id))
-        == (old @sponsor.has((key.0, id)) or stored.read_for_index(@sponsor).is_sponsored_by(id))
+    claim every entry: (Text, Text) {
+      @sponsor.has(entry)
+        == (old @sponsor.has(entry)
+          or (entry.0 == key.0 and stored.read_for_index(@sponsor).is_sponsored_by(entry.1)))
     }
 
     team_id = key.0
@@ -99,6 +100,23 @@ pub fn State.sponsorships_held(self, team_id: Str, member_id: Str) -> Int {
 pub fn State.tasks_sponsored_by(self, team_id: Str, member_id: Str) -> List<TaskKey> {
   @tasks.all_with_key(it => it.sponsor, (team_id, member_id)).keys()
 }
+
+// Whoever sponsors a task is on its team. So a task is never kept alive by someone who has left,
+// and someone who joins holds nothing, whatever the limit has become.
+pub spec fn State.is_valid(self) -> Bool {
+  opaque
+  every key: TaskKey { @has_only_teammates_as_sponsors(key) }
+}
+
+pub spec fn State.has_only_teammates_as_sponsors(self, key: TaskKey) -> Bool {
+  every id: Text {
+    if @saved_task(key) is some(task) and task.is_sponsored_by(id) {
+      @saved_team(key.0) is some(team) and team.members.has(id)
+    }
+  }
+}
+
+pub proof fn new_state_is_valid() { claim State {}.is_valid() }
 
 pub const database = saved_state.Database<State>.new()
 
@@ -190,15 +208,26 @@ pub State is saved_state.Stored {
     )
     proved require kept_support
 
-    tx.guard_rule(
+    kept_none_behind = tx.keeps_rule(
       "someone who leaves a team keeps no sponsorships in it",
       rules.leavers_hold_nothing(before, after),
     )
+    proved require kept_none_behind
 
     kept_history = tx.keeps_rule(
       "history is only added to, by teammates and in their own name",
       rules.history_only_grows(before, after, tx.user_id),
     )
     proved require kept_history
+  }
+
+  // `before` is empty at a start on rows that another release saved, so those are all tested. From
+  // there on, the last line is proved of every change.
+  fn invariants(before: State, after: State, edit checks: saved_state.Checks) {
+    checks.guard_rule(
+      "only teammates hold sponsorships, and no more than their limit",
+      before.tasks.size() > 0 or rules.all_sponsorships_fit(after),
+    )
+    proved require if before.is_valid() and checks.have_passed() { after.is_valid() }
   }
 }
