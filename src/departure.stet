@@ -113,6 +113,7 @@ spec fn row_only_loses_sponsor(
     and me.read(old_row) is some(earlier)
     and after is some(new_row)
     and me.read(new_row) is some(task)
+    and task.wording == earlier.wording
     and task.author_id == earlier.author_id
     and task.grace_ends == earlier.grace_ends
     and task.stage is :unstarted(_)

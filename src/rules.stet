@@ -2,7 +2,7 @@
 // with the one after it, and `actor` is the user who made it.
 import server/private_rows { Private }
 import ./state { State, TaskKey }
-import ./task { Task }
+import ./task { Task, Work }
 import ./team { Team }
 
 // The claim in main.stet keeps any query or mutation from calling this.
@@ -16,6 +16,10 @@ fn team_in(db: State, team_id: Str) -> Team? { opened(try db.teams.get(team_id))
 
 fn is_member(db: State, team_id: Str, user_id: Str) -> Bool {
   team_in(db, team_id) is some(team) and team.members.has(user_id)
+}
+
+fn is_lead(db: State, team_id: Str, user_id: Str) -> Bool {
+  team_in(db, team_id) is some(team) and team.lead_id == user_id
 }
 
 // ## Teams
@@ -79,6 +83,38 @@ pub fn only_live_tasks_start(before: State, after: State, now: Moment) -> Bool {
       :unstarted(sponsors) => not is_started or now < earlier.grace_ends or sponsors.size > 0
       :started(_) => is_started
     }
+  })
+}
+
+pub fn author_or_lead_rewords(before: State, after: State, actor: Str) -> Bool {
+  after.tasks.all_changes(before.tasks, ((team_id, _), old_row, new_row) => {
+    task = opened(new_row else return true)
+    earlier = opened(old_row else return true)
+    task.wording == earlier.wording or earlier.author_id == actor or is_lead(before, team_id, actor)
+  })
+}
+
+fn work_in(row: Private<Task>?) -> Work? { opened(try row).work() }
+
+pub fn worker_or_lead_ends_work(before: State, after: State, actor: Str) -> Bool {
+  after.tasks.all_changes(before.tasks, ((team_id, _), old_row, new_row) => {
+    earlier = work_in(old_row) else return true
+    work = work_in(new_row) else return false
+    if work == earlier or earlier.closing is not none { return true }
+
+    (earlier.worker_id == actor or is_lead(before, team_id, actor))
+      and (work.worker_id == earlier.worker_id or is_member(after, team_id, work.worker_id))
+  })
+}
+
+pub fn people_take_up_work_themselves(before: State, after: State, actor: Str) -> Bool {
+  after.tasks.all_changes(before.tasks, (_, old_row, new_row) => {
+    work = work_in(new_row) else return true
+    if work_in(old_row) is some(earlier) and (work == earlier or earlier.closing is none) {
+      return true
+    }
+
+    work.worker_id == actor and work.closing is none
   })
 }
 

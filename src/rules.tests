@@ -3,7 +3,7 @@
 import server/saved_state
 import ./roles { Role }
 import ./event { Event }
-import ./task { Task, Wording, Work }
+import ./task { Closing, Task, Wording, Work }
 import ./team { Settings, Team }
 
 const today = Moment.epoch() + 24h * 100
@@ -131,11 +131,7 @@ test "a task gets the team's grace period, keeps it, and is never deleted" {
   expect broken_by("ann", db => db.tasks.remove(("web", "logo"))) is not none
 }
 
-fn start_as_cy(edit db: State, id: Str) {
-  edit_task(edit db, id, task => {
-    task.stage = :started(Work { worker_id: "cy", started_at: today })
-  })
-}
+fn start_as_cy(edit db: State, id: Str) { set_work(edit db, id, begun) }
 
 test "only a live task is started, and it never goes back" {
   expect broken_by("cy", db => start_as_cy(edit db, "search")) is none
@@ -147,6 +143,52 @@ test "only a live task is started, and it never goes back" {
   var after = copy before
   edit_task(edit after, "search", task => { task.stage = :unstarted(Set<Text>()) })
   expect not only_live_tasks_start(before, after, today)
+}
+
+test "only its author or the lead rewords a task" {
+  rule = "only its author or the lead rewords a task"
+  var before = sample_state()
+  before.tasks.put(("web", "logo"), new_task("bo", today))
+  (actor, expected) = each(("ann", none), ("bo", none), ("cy", some(rule)))
+  wording = each(Wording { title: "Mine", notes: "" }, Wording { title: "A task", notes: "Mine" })
+  expect broken_in(before, actor, db => edit_task(edit db, "logo", task => {
+    task.wording = wording
+  })) == expected
+}
+
+const begun = Work { worker_id: "cy", started_at: today }
+const finished = Work { ..begun, closing: Closing { outcome: :finished, at: today } }
+const dropped = Work { ..begun, closing: Closing { outcome: :dropped, at: today } }
+
+// Returns the rule that's broken if the work on "search" goes from `earlier` to `later`.
+fn broken_by_work(actor: Str, earlier: Work?, later: Work) -> Text? {
+  var before = sample_state()
+  if earlier is some(work) { set_work(edit before, "search", work) }
+  broken_in(before, actor, db => set_work(edit db, "search", later))
+}
+
+fn set_work(edit db: State, id: Str, work: Work) {
+  edit_task(edit db, id, task => { task.stage = :started(work) })
+}
+
+test "only its worker or the lead closes a task, or hands it to a teammate" {
+  rule = "only its worker or the lead closes a task, or hands it to a teammate"
+  for later in [finished, dropped, Work { ..begun, worker_id: "bo" }] {
+    expect broken_by_work("ann", begun, later) is none
+    expect broken_by_work("cy", begun, later) is none
+    expect broken_by_work("bo", begun, later) == rule
+  }
+
+  expect broken_by_work("ann", begun, Work { ..begun, worker_id: "di" }) == rule
+}
+
+test "whoever starts or reopens a task is its worker, and closed work isn't altered" {
+  rule = "whoever starts or reopens a task is its worker, and closed work isn't altered"
+  expect broken_by_work("ann", none, begun) == rule
+  expect broken_by_work("cy", none, finished) == rule
+  expect broken_by_work("bo", finished, Work { ..begun, worker_id: "bo" }) is none
+  expect broken_by_work("bo", finished, begun) == rule
+  expect broken_by_work(each("ann", "cy"), finished, dropped) == rule
 }
 
 test "people sponsor in their own name, and within their limit" {

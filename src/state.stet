@@ -184,6 +184,24 @@ pub State is saved_state.Stored {
     )
     proved require kept_starts
 
+    kept_wording = tx.keeps_rule(
+      "only its author or the lead rewords a task",
+      rules.author_or_lead_rewords(before, after, tx.user_id),
+    )
+    proved require kept_wording
+
+    kept_work = tx.keeps_rule(
+      "only its worker or the lead closes a task, or hands it to a teammate",
+      rules.worker_or_lead_ends_work(before, after, tx.user_id),
+    )
+    proved require kept_work
+
+    kept_worker = tx.keeps_rule(
+      "whoever starts or reopens a task is its worker, and closed work isn't altered",
+      rules.people_take_up_work_themselves(before, after, tx.user_id),
+    )
+    proved require kept_worker
+
     kept_own_name = tx.keeps_rule(
       "nobody sponsors a task in someone else's name",
       rules.people_sponsor_as_themselves(before, after, tx.user_id),
