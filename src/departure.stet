@@ -21,10 +21,23 @@ pub fn take_off(edit db: State, me: Teammate, leaver: Str, now: Moment, event_id
     happening: :sponsor_left(leaver),
   }))
 
+  // Just the tasks that lose their sponsor get a line.
+  claim every key: TaskKey {
+    identical(db.tasks.row(key), (old db).tasks.row(key))
+      or lines(db.history, key) > lines(old db.history, key)
+  }
+
+  claim every key: EventKey {
+    identical(db.history.row(key), (old db).history.row(key))
+      or (sponsors(old db.tasks, (key.0, key.1), leaver)
+        and not sponsors(db.tasks, (key.0, key.1), leaver))
+  }
+
   claim if (old db).is_valid() { db.is_valid() }
 
   db.teams.put(me.team_id, Private(me.team_id, team_without(me, leaver)))
   keys = db.tasks_sponsored_by(me.team_id, leaver)
+  prove every key in keys { key.0 == me.team_id and sponsors(db.tasks, key, leaver) }
   event = Event { actor_id: me.id, at: now, happening: :sponsor_left(leaver) }
   strike_off(edit db.tasks, me, keys, leaver, now)
   record_for_each(edit db.history, keys, event_id, Private(me.team_id, event))
@@ -118,6 +131,7 @@ spec fn row_only_loses_sponsor(
     and task.grace_ends == earlier.grace_ends
     and task.stage is :unstarted(_)
     and earlier.stage is :unstarted(_)
+    and earlier.is_sponsored_by(leaver)
     and not task.is_sponsored_by(leaver)
     and task.has_sponsors_of(earlier, leaver)
     and earlier.has_sponsors_of(task, me.id)
@@ -125,10 +139,22 @@ spec fn row_only_loses_sponsor(
 }
 
 fn record_for_each(edit history: History, keys: [TaskKey], event_id: Str, event: Private<Event>) {
+  proved require every key in keys { key.0 == event.owner }
   claim only_gains(old history, history, event)
+  claim every key in keys { lines(history, key) > lines(old history, key) }
+  claim every key: EventKey {
+    identical(history.row(key), (old history).row(key)) or keys.has((key.0, key.1))
+  }
 
-  for (_, id) in keys { history.insert((event.owner, id, event_id), event) }
+  for done, (team_id, id) in keys {
+    invariant every key: TaskKey { lines(history, key) >= lines(old history, key) }
+    invariant every i in 0..done { lines(history, keys[i]) > lines(old history, keys[i]) }
+
+    history.insert((team_id, id, event_id), event)
+  }
 }
+
+spec fn lines(history: History, key: TaskKey) -> Int { history.count_in(:under(key)) }
 
 spec fn only_gains(before: History, after: History, event: Private<Event>) -> Bool {
   after.has_same_origin(before) and every key: EventKey {

@@ -1,6 +1,7 @@
 // The tests that `State.rules` applies to every change. Each compares the State before the change
 // with the one after it, and `actor` is the user who made it.
 import server/private_rows { Private }
+import ./event { Event }
 import ./state { State, TaskKey }
 import ./task { Task, Work }
 import ./team { Team }
@@ -118,6 +119,8 @@ pub fn people_take_up_work_themselves(before: State, after: State, actor: Str) -
   })
 }
 
+// ## History
+
 pub fn history_only_grows(before: State, after: State, actor: Str) -> Bool {
   after.history.all_changes(before.history, ((team_id, _, _), old_row, new_row) => {
     stored = new_row else return false
@@ -126,6 +129,52 @@ pub fn history_only_grows(before: State, after: State, actor: Str) -> Bool {
       and opened(stored).actor_id == actor
       and is_member(before, team_id, actor)
   })
+}
+
+pub fn changes_are_recorded(before: State, after: State) -> Bool {
+  after.tasks.all_changes(before.tasks, (key, _, _) => {
+    after.history.count_under(key) > before.history.count_under(key)
+  })
+}
+
+pub fn history_is_true(before: State, after: State, now: Moment) -> Bool {
+  after.history.all_changes(before.history, ((team_id, id, _), _, new_row) => {
+    event = opened(new_row else return true)
+    task = opened(after.tasks.get((team_id, id)) else return false)
+    if event.at != now { return false }
+
+    earlier = opened(before.tasks.get((team_id, id)) else return event.happening is :added)
+    has_happened(event, earlier, task)
+  })
+}
+
+fn has_happened(event: Event, earlier: Task, task: Task) -> Bool {
+  actor = event.actor_id
+  (was, status) = (earlier.status(event.at), task.status(event.at))
+  match event.happening {
+    :added => false
+    :commented(_) => true
+    :renamed(old_title) => earlier.wording.title == old_title and task.wording.title != old_title
+    :notes_edited => task.wording.notes != earlier.wording.notes
+    :sponsored => has_gained(earlier, task, actor) and was is not :lapsed
+    :revived => has_gained(earlier, task, actor) and was is :lapsed
+    :withdrew => has_lost(earlier, task, actor)
+    :sponsor_left(id) => has_lost(earlier, task, id)
+    :started(freed) => was.is_live() and status is :in_progress and freed == earlier.sponsors().size
+    :handed_over(id) => was is :in_progress and task.work()?.worker_id == id
+    :finished => was is :in_progress and status is :finished
+    :dropped => was is :in_progress and status is :dropped
+    :reopened => was is :finished | :dropped and status is :in_progress
+  }
+}
+
+fn has_gained(earlier: Task, later: Task, sponsor_id: Str) -> Bool {
+  later.is_sponsored_by(sponsor_id) and not earlier.is_sponsored_by(sponsor_id)
+}
+
+// Being started doesn't count.
+fn has_lost(earlier: Task, later: Task, sponsor_id: Str) -> Bool {
+  later.stage is :unstarted(_) and has_gained(later, earlier, sponsor_id)
 }
 
 // ## Sponsorships

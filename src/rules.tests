@@ -2,7 +2,7 @@
 // would notice if a rule were weakened or removed.
 import server/saved_state
 import ./roles { Role }
-import ./event { Event }
+import ./event { Happening }
 import ./task { Closing, Task, Wording, Work }
 import ./team { Settings, Team }
 
@@ -35,8 +35,12 @@ fn renew_link_at(edit team: Team, now: Moment) {
   team.renew_link(edit tx)
 }
 
-fn event_by(actor_id: Str) -> Private<Event> {
-  Private("web", Event { actor_id, at: today, happening: :added })
+fn event_by(
+  actor_id: Str,
+  happening: Happening = :commented("Hello"),
+  at: Moment = today,
+) -> Private<Event> {
+  Private("web", Event { actor_id, at, happening })
 }
 
 // Returns the name of the rule that this edit would break, if any.
@@ -45,8 +49,22 @@ fn broken_by(actor: Str, role: Int = 0, make_edit: fn(edit State)) -> Text? {
 }
 
 fn broken_in(before: State, actor: Str, role: Int = 0, make_edit: fn(edit State)) -> Text? {
-  var after = copy before, tx = saved_state.fake_tx(actor, today, role)
+  var after = copy before
   make_edit(edit after)
+
+  // Each task that has changed gets a line, so that the edit needn't write its own history.
+  for key in after.tasks.all().keys() {
+    if after.tasks.get(key) != before.tasks.get(key) {
+      line = if before.tasks.has(key) { event_by(actor) } else { event_by(actor, :added) }
+      after.history.insert((key.0, key.1, "9"), line)
+    }
+  }
+
+  broken_between(before, after, actor, role)
+}
+
+fn broken_between(before: State, after: State, actor: Str, role: Int = 0) -> Text? {
+  var tx = saved_state.fake_tx(actor, today, role)
   saved_state.run_rules(before, after, edit tx)
   tx.broken_rule.map(rule => "{rule.text()}")
 }
@@ -220,6 +238,70 @@ test "history is only added to, by teammates and in their own name" {
   expect broken_by("di", db => db.history.put(("web", "logo", "2"), event_by("di"))) is not none
   expect broken_by("bo", db => db.history.put(("web", "logo", "1"), event_by("bo"))) is not none
   expect broken_by("ann", db => db.history.remove(("web", "logo", "1"))) is not none
+}
+
+const untrue = "a line of history says what happened to its task, and when"
+
+// Each is a task, and something that Bo can do to it.
+const deeds: List<(Text, Happening)> = [
+  ("new", :added),
+  ("fresh", :renamed("A task")),
+  ("fresh", :notes_edited),
+  ("fresh", :sponsored),
+  ("logo", :revived),
+  ("search", :withdrew),
+  ("search", :started(1)),
+  ("fresh", :started(0)),
+  ("export", :handed_over("cy")),
+  ("export", :finished),
+  ("export", :dropped),
+  ("done", :reopened),
+]
+
+fn state_for_deeds() -> State {
+  var db = sample_state()
+  for id in ["fresh", "done"] { db.tasks.insert(("web", id), new_task("bo", today)) }
+  set_work(edit db, "export", Work { ..begun, worker_id: "bo" })
+  set_work(edit db, "done", finished)
+  db
+}
+
+fn do_as_bo(edit db: State, id: Str, deed: Happening) {
+  match deed {
+    :added => db.tasks.insert(("web", id), new_task("bo", today))
+    :renamed(_) => edit_task(edit db, id, task => { task.wording.title = "Mine" })
+    :notes_edited => edit_task(edit db, id, task => { task.wording.notes = "Mine" })
+    :sponsored | :revived => edit_task(edit db, id, task => task.add_sponsor("bo"))
+    :withdrew | :sponsor_left(_) => withdraw_bo(edit db, id)
+    :started(_) | :reopened => set_work(edit db, id, Work { ..begun, worker_id: "bo" })
+    :handed_over(worker_id) => set_work(edit db, id, Work { ..begun, worker_id })
+    :finished => set_work(edit db, id, Work { ..finished, worker_id: "bo" })
+    :dropped => set_work(edit db, id, Work { ..dropped, worker_id: "bo" })
+    :commented(_) => {}
+  }
+}
+
+test "a change to a task needs a line in its history, and not one for some other change" {
+  before = state_for_deeds()
+  (id, deed) = deeds[each(0..deeds.size)]
+  var after = copy before
+  do_as_bo(edit after, id, deed)
+  expect broken_between(before, after, "bo") == "each change to a task leaves a line in its history"
+
+  for (_, line) in deeds {
+    after.history.put(("web", id, "2"), event_by("bo", line))
+    expect broken_between(before, after, "bo") == if line == deed { none } else { some(untrue) }
+  }
+}
+
+test "no line is backdated, is about a missing task, or names a sponsor who's still there" {
+  for (id, line) in [
+    ("logo", event_by("bo", at: today - 1ms)),
+    ("missing", event_by("bo")),
+    ("search", event_by("bo", :sponsor_left("bo"))),
+  ] {
+    expect broken_by("bo", db => db.history.put(("web", id, "2"), line)) == untrue
+  }
 }
 
 test "someone who leaves a team keeps no sponsorships in it" {

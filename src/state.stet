@@ -237,6 +237,18 @@ pub State is saved_state.Stored {
       rules.history_only_grows(before, after, tx.user_id),
     )
     proved require kept_history
+
+    kept_record = tx.keeps_rule(
+      "each change to a task leaves a line in its history",
+      rules.changes_are_recorded(before, after),
+    )
+    proved require kept_record
+
+    kept_truth = tx.keeps_rule(
+      "a line of history says what happened to its task, and when",
+      rules.history_is_true(before, after, tx.now),
+    )
+    proved require kept_truth
   }
 
   // `before` is empty at a start on rows that another release saved, so those are all tested. From
