@@ -1,51 +1,88 @@
 // Plays generated stories against the real server and against a plain model of the brief. They have
 // to agree on what's refused, and on every list after every step.
-import calls { ExportCall, Seen }
+import calls { Edit, ExportCall, Seen }
 import extra/data_table { Query }
 import server/scenarios { TestClient, day, kill, move_clock, start }
 import ./archive
 import ./backlog
 import ./cards { Card }
 import ./crew { Crew }
+import ./history
 import ./invitations
 import ./main { play }
 import ./roster
 import ./sponsoring
+import ./task { Outcome, Wording, Work }
+import ./tasks
 import ./teams { Settings }
 import ./work
 
 type Person = ann | bo | cy
 
 // Picks one of the tasks so far.
-type Pick = Int where 0 <= it < 4
+type Pick = Int where 0 <= it < 8
 
 type Few = Int where 1 <= it <= 3
 
+// The first Person in a step is the one who takes it.
 type Step =
-  | add
+  | add(Person)
+  | reword(Person, Pick)
   | sponsor(Person, Pick)
   | withdraw(Person, Pick)
   | move(Person, Pick, Pick)
   | begin(Person, Pick)
-  | finish(Pick)
-  | change_settings(Few, Few)
-  | bo_leaves_and_returns
+  | close(Person, Pick, Outcome)
+  | hand_over(Person, Pick, Person)
+  | reopen(Person, Pick)
+  | change_settings(Person, Few, Few)
+  | pass_lead(Person, Person)
+  | remove(Person, Person)
+  | leave(Person)
+  | renew_link(Person)
+  | join(Person)
   | day_passes
   | restart
 
 data Idea {
   id: Text,
+  author: Person,
+  title: Text,
   days_left: Int,
   sponsors: List<Person> = [],
-  is_started: Bool = false,
-  is_done: Bool = false,
+  worker: Person? = none,
+  outcome: Outcome? = none,
+  // Who has made each change to it.
+  history: List<Person>,
 }
 
-fn Idea.is_live(self) -> Bool { not @is_started and (@days_left > 0 or @sponsors.size > 0) }
+fn Idea.is_started(self) -> Bool { @worker is not none }
+fn Idea.is_in_progress(self) -> Bool { @is_started() and @outcome is none }
+fn Idea.is_live(self) -> Bool { not @is_started() and (@days_left > 0 or @sponsors.size > 0) }
 
-data Model { web: Crew, grace_days: Int, limit: Int, ideas: List<Idea> = [] }
+data Model {
+  web: Crew,
+  user_ids: List<Text>,
+  // The latest link, which everyone knows, and which may have been turned off.
+  code: Text,
+  is_link_on: Bool = true,
+  lead: Person = :ann,
+  members: List<Person> = [:ann, :bo, :cy],
+  grace_days: Int = 1,
+  limit: Int = 2,
+  ideas: List<Idea> = [],
+}
+
+fn Model.new() -> Model {
+  web = Crew(grace_days: 1, limit: 2)
+  Model { user_ids: ["Ann", "Bo", "Cy"].map(name => web.id_of(name)), code: web.code, web }
+}
 
 fn Model.held_by(self, person: Person) -> Int { @ideas.count(idea => idea.sponsors.has(person)) }
+
+fn Model.hanging_on(self, person: Person) -> Int {
+  @ideas.count(idea => idea.sponsors == [person] and idea.days_left <= 0)
+}
 
 fn Model.client(self, person: Person) -> TestClient {
   match person {
@@ -55,8 +92,18 @@ fn Model.client(self, person: Person) -> TestClient {
   }
 }
 
-// Sends the call, and expects it to be accepted just if `is_allowed`, which it returns.
+fn Model.card(self, at: Int) -> Card {
+  @client(@lead).send(Server.tasks.one(@web.id, @ideas[at].id))
+}
+
+// Sends the call, and expects it to be accepted just if they're on the team and it `is_allowed`.
+// Returns whether it was.
 fn Model.attempt<T: Owned>(self, person: Person, call: ExportCall<T>, is_allowed: Bool) -> Bool {
+  if not @members.has(person) {
+    expect @client(person).send(call) fails e and e.kind is :not_found
+    return false
+  }
+
   if is_allowed {
     _ = @client(person).send(call)
   } else {
@@ -66,17 +113,30 @@ fn Model.attempt<T: Owned>(self, person: Person, call: ExportCall<T>, is_allowed
   is_allowed
 }
 
+// Returns the idea for this person to change.
+fn Model.changed_by(edit self, person: Person, at: Int) -> edit Idea {
+  @ideas[at].history.push(person)
+  @ideas[at]
+}
+
 fn Model.perform(edit self, step: Step) {
   count = @ideas.size
   match step {
-    :add => @ideas.push(Idea { id: @web.add("Idea {count}"), days_left: @grace_days })
+    :add(person) => @add(person)
+    :reword(person, pick) => @reword(person, pick % count)
     :sponsor(person, pick) => @sponsor(person, pick % count)
     :withdraw(person, pick) => @withdraw(person, pick % count)
     :move(person, source, target) => @move(person, source % count, target % count)
     :begin(person, pick) => @begin(person, pick % count)
-    :finish(pick) => @finish(pick % count)
-    :change_settings(grace_days, limit) => @change_settings(grace_days, limit)
-    :bo_leaves_and_returns => @bo_leaves_and_returns()
+    :close(person, pick, outcome) => @close(person, pick % count, outcome)
+    :hand_over(person, pick, worker) => @hand_over(person, pick % count, worker)
+    :reopen(person, pick) => @reopen(person, pick % count)
+    :change_settings(person, grace_days, limit) => @change_settings(person, grace_days, limit)
+    :pass_lead(person, successor) => @pass_lead(person, successor)
+    :remove(person, leaver) => @remove(person, leaver)
+    :leave(person) => @leave(person)
+    :renew_link(person) => @renew_link(person)
+    :join(person) => @join(person)
     :day_passes => {
       move_clock(day)
       for edit idea in @ideas { idea.days_left -= 1 }
@@ -88,98 +148,252 @@ fn Model.perform(edit self, step: Step) {
   }
 }
 
+// ## The backlog
+
+fn Model.add(edit self, person: Person) {
+  title = "Idea {@ideas.size}"
+  call = Server.tasks.add(@web.id, Wording { title, notes: "" })
+  if @members.has(person) {
+    id = @client(person).send(call)
+    @ideas.push(Idea { id, author: person, title, days_left: @grace_days, history: [person] })
+  } else {
+    _ = @attempt(person, call, false)
+  }
+}
+
+fn Model.reword(edit self, person: Person, at: Int) {
+  idea = copy @ideas[at]
+  title = "{idea.title}!"
+  call =
+    Server.tasks.reword(@web.id, idea.id, Edit.of(@card(at).wording, Wording { title, notes: "" }))
+  if @attempt(person, call, person == idea.author or person == @lead) {
+    @changed_by(person, at).title = title
+  }
+}
+
 fn Model.sponsor(edit self, person: Person, at: Int) {
   idea = copy @ideas[at]
-  is_allowed = not idea.is_started and not idea.sponsors.has(person) and @held_by(person) < @limit
-  if @attempt(person, @web.sponsor(idea.id), is_allowed) { @ideas[at].sponsors.push(person) }
+  call = Server.sponsoring.sponsor(@web.id, idea.id, Seen.of(@card(at).wording))
+  is_allowed = not idea.is_started() and not idea.sponsors.has(person) and @held_by(person) < @limit
+  if @attempt(person, call, is_allowed) { @changed_by(person, at).sponsors.push(person) }
 }
 
 fn Model.withdraw(edit self, person: Person, at: Int) {
   call = Server.sponsoring.withdraw(@web.id, @ideas[at].id)
   if @attempt(person, call, @ideas[at].sponsors.has(person)) {
-    @ideas[at].sponsors.retain(other => other != person)
+    @changed_by(person, at).sponsors.retain(other => other != person)
   }
 }
 
 fn Model.move(edit self, person: Person, from: Int, to: Int) {
   (source, target) = (copy @ideas[from], copy @ideas[to])
-  call =
-    Server.sponsoring.move(@web.id, source.id, target.id, Seen.of(@web.card(target.id).wording))
+  call = Server.sponsoring.move(@web.id, source.id, target.id, Seen.of(@card(to).wording))
   is_allowed =
-    source.sponsors.has(person) and not target.sponsors.has(person) and not target.is_started
+    source.sponsors.has(person) and not target.sponsors.has(person) and not target.is_started()
   if @attempt(person, call, is_allowed) {
-    @ideas[from].sponsors.retain(other => other != person)
-    @ideas[to].sponsors.push(person)
+    @changed_by(person, from).sponsors.retain(other => other != person)
+    @changed_by(person, to).sponsors.push(person)
   }
 }
 
+// ## Work
+
 fn Model.begin(edit self, person: Person, at: Int) {
-  if @attempt(person, @web.start(@ideas[at].id), @ideas[at].is_live()) {
-    @ideas[at].is_started = true
+  call = Server.work.start(@web.id, @ideas[at].id, Seen.of(@card(at).wording))
+  if @attempt(person, call, @ideas[at].is_live()) {
+    @changed_by(person, at).worker = person
     @ideas[at].sponsors.clear()
   }
 }
 
-fn Model.finish(edit self, at: Int) {
-  if @ideas[at].is_started and @attempt(:ann, @web.close(@ideas[at].id), not @ideas[at].is_done) {
-    @ideas[at].is_done = true
+// For an unstarted task, this is made up, as it would be by someone who bypassed the page.
+fn Model.seen_work(self, at: Int) -> Seen<Work> {
+  Seen.of(@card(at).work else Work { worker_id: "", started_at: Moment.epoch() })
+}
+
+fn Model.is_in_charge(self, person: Person, at: Int) -> Bool {
+  @ideas[at].is_in_progress() and (@ideas[at].worker == person or @lead == person)
+}
+
+fn Model.close(edit self, person: Person, at: Int, outcome: Outcome) {
+  call = Server.work.close(@web.id, @ideas[at].id, @seen_work(at), outcome)
+  if @attempt(person, call, @is_in_charge(person, at)) { @changed_by(person, at).outcome = outcome }
+}
+
+fn Model.hand_over(edit self, person: Person, at: Int, worker: Person) {
+  call = Server.work.hand_over(@web.id, @ideas[at].id, @seen_work(at), @user_ids[Int(worker)])
+  if @attempt(person, call, @is_in_charge(person, at) and @members.has(worker)) {
+    @changed_by(person, at).worker = worker
   }
 }
 
-fn Model.change_settings(edit self, grace_days: Few, limit: Few) {
-  current = @web.ann.send(Server.teams.one(@web.id)).settings
-  change = calls.Edit.of(current, Settings { ..current, grace_days, limit })
-  is_allowed = Person.all.all(person => @held_by(person) <= limit)
-  if @attempt(:ann, Server.teams.change_settings(@web.id, change), is_allowed) {
+fn Model.reopen(edit self, person: Person, at: Int) {
+  call = Server.work.reopen(@web.id, @ideas[at].id)
+  if @attempt(person, call, @ideas[at].outcome is not none) {
+    @changed_by(person, at).worker = person
+    @ideas[at].outcome = none
+  }
+}
+
+// ## The team
+
+fn Model.change_settings(edit self, person: Person, grace_days: Few, limit: Few) {
+  current = @client(@lead).send(Server.teams.one(@web.id)).settings
+  change = Edit.of(current, Settings { ..current, grace_days, limit })
+  is_allowed = person == @lead and @members.all(member => @held_by(member) <= limit)
+  if @attempt(person, Server.teams.change_settings(@web.id, change), is_allowed) {
     (@grace_days, @limit) = (grace_days, limit)
   }
 }
 
-fn Model.bo_leaves_and_returns(edit self) {
-  live_before = @ideas.count(idea => idea.is_live())
-  for edit idea in @ideas { idea.sponsors.retain(person => person != :bo) }
-  lapsed = live_before - @ideas.count(idea => idea.is_live())
-  @web.bo.send(Server.roster.leave(@web.id, Seen.of(lapsed)))
-  @web.bo.send(Server.invitations.accept(@web.id, @web.code))
+fn Model.pass_lead(edit self, person: Person, successor: Person) {
+  call = Server.roster.pass_lead(@web.id, @user_ids[Int(successor)])
+  if @attempt(person, call, person == @lead and @members.has(successor)) { @lead = successor }
+}
+
+fn Model.remove(edit self, person: Person, leaver: Person) {
+  call = Server.roster.remove(@web.id, @user_ids[Int(leaver)], Seen.of(@hanging_on(leaver)))
+  if @attempt(person, call, person == @lead and leaver != @lead and @members.has(leaver)) {
+    @take_off(person, leaver)
+    @is_link_on = false
+  }
+}
+
+fn Model.leave(edit self, person: Person) {
+  call = Server.roster.leave(@web.id, Seen.of(@hanging_on(person)))
+  if @attempt(person, call, person != @lead) { @take_off(person, person) }
+}
+
+fn Model.take_off(edit self, person: Person, leaver: Person) {
+  @members.retain(other => other != leaver)
+  for at in 0..@ideas.size {
+    if @ideas[at].sponsors.has(leaver) {
+      @changed_by(person, at).sponsors.retain(other => other != leaver)
+    }
+  }
+}
+
+fn Model.renew_link(edit self, person: Person) {
+  if @attempt(person, Server.invitations.renew(@web.id), person == @lead) {
+    code = @client(person).send(Server.invitations.current_code(@web.id)) else panic("it's on")
+    expect code != @code
+    (@code, @is_link_on) = (code, true)
+  }
+}
+
+fn Model.join(edit self, person: Person) {
+  call = Server.invitations.accept(@web.id, @code)
+  if @is_link_on {
+    @client(person).send(call)
+    if not @members.has(person) { @members.push(person) }
+  } else {
+    expect @client(person).send(call) fails e and e.kind is :not_found
+  }
+}
+
+// ## Comparing
+
+fn named(name: Str) -> Person {
+  Person.from_name(name.lower_ascii()) else panic("it's a stranger")
 }
 
 fn Model.expect_listed(self, shown: List<Card>, belongs: fn(Idea) -> Bool) {
-  expected = @ideas.filter(belongs)
-    .map(idea => (copy idea.id, idea.sponsors.map(it => Text(it.name)).sorted()))
-  expect shown.map(card => (copy card.id, card.sponsor_names.map(it => it.lower_ascii()))).sorted()
-    == expected
+  (in_order, expected) = (shown.sorted_by(card => card.id), @ideas.filter(belongs))
+  expect in_order.map(card => card.id) == expected.map(idea => idea.id)
+  for at, card in in_order {
+    idea = expected[at]
+    expect card.wording.title == idea.title and named(card.author_name) == idea.author
+    expect card.sponsor_names.map(it => named(it)) == idea.sponsors.sorted_by(it => Int(it))
+    expect card.worker_name.map(it => named(it)) == idea.worker
+    expect card.work?.closing?.outcome == idea.outcome
+    expect card.status.is_live() == idea.is_live()
+  }
 }
 
 fn Model.expect_same_lists(self) {
-  (ann, id) = (@web.ann, @web.id)
+  (lead, id) = (@client(@lead), @web.id)
   everything = Query { page_size: 100 }
-  @expect_listed(ann.send(Server.backlog.live_tasks(id)), it => it.is_live())
+  @expect_listed(lead.send(Server.backlog.live_tasks(id)), it => it.is_live())
   @expect_listed(
-    ann.send(Server.archive.shelf(id, everything)).rows,
-    it => not it.is_live() and not it.is_started,
+    lead.send(Server.archive.shelf(id, everything)).rows,
+    it => not it.is_live() and not it.is_started(),
   )
-  @expect_listed(ann.send(Server.work.in_progress(id)), it => it.is_started and not it.is_done)
-  @expect_listed(ann.send(Server.archive.closed(id, everything)).rows, it => it.is_done)
-  @expect_listed(ann.send(Server.sponsoring.mine(id)), it => it.sponsors.has(:ann))
-  expect ann.send(Server.roster.members(id)).map(it => it.sponsorships)
-    == Person.all.map(it => @held_by(it))
+  @expect_listed(lead.send(Server.work.in_progress(id)), it => it.is_in_progress())
+  @expect_listed(
+    lead.send(Server.archive.closed(id, everything)).rows,
+    it => it.outcome is not none,
+  )
+  @expect_listed(lead.send(Server.sponsoring.mine(id)), it => it.sponsors.has(@lead))
 }
+
+fn Model.expect_same_team(self) {
+  lead = @client(@lead)
+  shown = lead.send(Server.roster.members(@web.id))
+  expect shown.map(it => (named(it.name), it.is_lead, it.sponsorships, it.would_lapse))
+    == @members.sorted_by(it => Int(it)).map(it => (it, it == @lead, @held_by(it), @hanging_on(it)))
+  expect lead.send(Server.invitations.current_code(@web.id))
+    == if @is_link_on { some(@code) } else { none }
+}
+
+fn Model.expect_same_histories(self) {
+  for idea in @ideas {
+    lines = @client(@lead).send(Server.history.of_task(@web.id, idea.id))
+    expect lines.map(line => named(line.actor_name)) == idea.history
+  }
+}
+
+// ## Stories
 
 // A longer story could outlast the 30 days for which its people stay signed in.
 type Story = List<Step> where it.size <= 25
 
-// This leaves Bo at the limit, with a task that hangs on them, one on the shelf and one in grace.
+// This leaves Bo at the limit. Task 0 hangs on them, 1 has Ann too, 2 is on the shelf and 3 is in
+// grace. Bo is working on 4, and Cy has finished 5.
 const opening: List<Step> = [
-  :add, :add, :add, :sponsor(:bo, 0), :sponsor(:bo, 1), :sponsor(:ann, 1), :day_passes, :add,
+  :add(:cy), :add(:cy), :add(:bo), :sponsor(:bo, 0), :sponsor(:bo, 1), :sponsor(:ann, 1),
+  :day_passes, :add(:cy), :add(:cy), :add(:ann), :begin(:bo, 4), :begin(:cy, 5),
+  :close(:cy, 5, :finished),
 ]
 
-test "the server does what a plain model of the brief does" (story: Story) with scenarios {
-  set_time_limit(5m)
+fn play_story(story: [Step]) {
   play(() => {
-    var model = Model { web: Crew(grace_days: 1, limit: 2), grace_days: 1, limit: 2 }
+    var model = Model()
     for step in opening + story {
       model.perform(step)
       model.expect_same_lists()
+      model.expect_same_team()
     }
+
+    model.expect_same_histories()
   })
+}
+
+test "the server does what a plain model of the brief does" (story: Story) with scenarios {
+  set_time_limit(5m)
+  play_story(story)
+}
+
+// Each of these needs several steps in just the right order, so they're seldom generated.
+test "someone leaves, the limit is lowered, and they return with nothing" with scenarios {
+  play_story([
+    :leave(:bo), :change_settings(:ann, 1, 1), :join(:bo), :withdraw(:bo, 1), :sponsor(:bo, 0),
+    :sponsor(:bo, 1),
+  ])
+}
+
+test "a removed worker's task waits for the lead, and a new link lets them back" with scenarios {
+  play_story([
+    :remove(:ann, :bo), :join(:bo), :close(:bo, 4, :finished), :close(:cy, 4, :dropped),
+    :hand_over(:ann, 4, :cy), :hand_over(:cy, 4, :bo), :close(:cy, 4, :dropped), :renew_link(:ann),
+    :join(:bo), :reopen(:bo, 4), :close(:cy, 4, :finished), :close(:bo, 4, :finished),
+  ])
+}
+
+test "all of the lead's rights go with the lead" with scenarios {
+  lead = each(Person.ann, :cy)
+  play_story([
+    :pass_lead(:ann, :cy), :reword(lead, 2), :hand_over(lead, 4, :ann), :close(lead, 4, :dropped),
+    :change_settings(lead, 2, 3), :renew_link(lead), :remove(lead, :bo), :pass_lead(lead, :bo),
+    :leave(lead),
+  ])
 }
