@@ -23,6 +23,7 @@ type Person = ann | bo | cy
 type Pick = Int where 0 <= it < 8
 
 type Few = Int where 1 <= it <= 3
+type Minutes = Int where 1 <= it < 24 * 60
 
 // The first Person in a step is the one who takes it.
 type Step =
@@ -42,13 +43,16 @@ type Step =
   | renew_link(Person)
   | join(Person)
   | day_passes
+  | minutes_pass(Minutes)
+  | grace_nearly_ends(Pick)
+  | grace_just_ends(Pick)
   | restart
 
 data Idea {
   id: Text,
   author: Person,
   title: Text,
-  days_left: Int,
+  grace_ends: Moment,
   sponsors: List<Person> = [],
   worker: Person? = none,
   outcome: Outcome? = none,
@@ -58,7 +62,8 @@ data Idea {
 
 fn Idea.is_started(self) -> Bool { @worker is not none }
 fn Idea.is_in_progress(self) -> Bool { @is_started() and @outcome is none }
-fn Idea.is_live(self) -> Bool { not @is_started() and (@days_left > 0 or @sponsors.size > 0) }
+fn Idea.is_in_grace(self) -> Bool { Clock.now() < @grace_ends }
+fn Idea.is_live(self) -> Bool { not @is_started() and (@is_in_grace() or @sponsors.size > 0) }
 
 data Model {
   web: Crew,
@@ -81,7 +86,7 @@ fn Model.new() -> Model {
 fn Model.held_by(self, person: Person) -> Int { @ideas.count(idea => idea.sponsors.has(person)) }
 
 fn Model.hanging_on(self, person: Person) -> Int {
-  @ideas.count(idea => idea.sponsors == [person] and idea.days_left <= 0)
+  @ideas.count(idea => idea.sponsors == [person] and not idea.is_in_grace())
 }
 
 fn Model.client(self, person: Person) -> TestClient {
@@ -137,16 +142,27 @@ fn Model.perform(edit self, step: Step) {
     :leave(person) => @leave(person)
     :renew_link(person) => @renew_link(person)
     :join(person) => @join(person)
-    :day_passes => {
-      move_clock(day)
-      for edit idea in @ideas { idea.days_left -= 1 }
-    }
+    :day_passes => move_clock(day)
+    :minutes_pass(minutes) => move_clock(1m * minutes)
+    :grace_nearly_ends(pick) => move_clock_toward(@ideas[pick % count].grace_ends - margin * 2)
+    :grace_just_ends(pick) => move_clock_toward(@ideas[pick % count].grace_ends + margin)
     :restart => {
       kill()
       start([])
     }
   }
+
+  while @ideas.any(idea => idea.grace_ends - margin < Clock.now() < idea.grace_ends + margin) {
+    move_clock(margin)
+  }
 }
+
+// Each call takes a few milliseconds, so the clock is kept this far from every deadline, or one
+// could pass between two queries. lists.tests tries the very moment.
+const margin = 1s
+
+// No step goes back, or takes over a day.
+fn move_clock_toward(target: Moment) { move_clock(min(max(target - Clock.now(), 0s), day)) }
 
 // ## The backlog
 
@@ -155,7 +171,8 @@ fn Model.add(edit self, person: Person) {
   call = Server.tasks.add(@web.id, Wording { title, notes: "" })
   if @members.has(person) {
     id = @client(person).send(call)
-    @ideas.push(Idea { id, author: person, title, days_left: @grace_days, history: [person] })
+    grace_ends = Clock.now() + day * @grace_days
+    @ideas.push(Idea { id, author: person, title, grace_ends, history: [person] })
   } else {
     _ = @attempt(person, call, false)
   }
@@ -396,4 +413,14 @@ test "all of the lead's rights go with the lead" with scenarios {
     :change_settings(lead, 2, 3), :renew_link(lead), :remove(lead, :bo), :pass_lead(lead, :bo),
     :leave(lead),
   ])
+}
+
+test "a task can be started in its last seconds, and not just after" with scenarios {
+  story: List<Step> = [each(Step.grace_nearly_ends(3), :grace_just_ends(3)), :begin(:cy, 3)]
+  play_story(story)
+}
+
+test "a sponsor who lets go in a task's last seconds leaves it just those" with scenarios {
+  letting_go = each(Step.withdraw(:cy, 3), :move(:cy, 3, 2), :leave(:cy), :remove(:ann, :cy))
+  play_story([:sponsor(:cy, 3), :grace_nearly_ends(3), letting_go, :grace_just_ends(3)])
 }
