@@ -124,7 +124,10 @@ pub fn Teammate.refusal(self, action: Action, task: Task, now: Moment) -> Str? {
         and (work.worker_id == @id or @team.lead_id == @id))
   }
 
-  claim if action is :reword { (result is none) == (task.author_id == @id or @team.lead_id == @id) }
+  claim if action is :reword {
+    (result is none) == (task.author_id == @id or @team.lead_id == @id)
+  }
+
   claim if action is :reopen {
     (result is none) == (task.stage is :started(work) and work.closing is not none)
   }

@@ -16,6 +16,7 @@ import ./work
 import ./roster
 import ./history
 import ./archive
+import ./reset
 
 // This fails if a user can see or change what's another's, or use what's only for staff. It finds
 // each export by itself. If the app is meant to share something, list that here.
@@ -51,13 +52,39 @@ test "nobody outside a team can tell what its tasks say, not even an admin" with
   two_worlds.run(play, worlds => {
     web = Crew()
     web.ann.send(removal_of(web.bo, web.id))
+    outsiders = [copy web.bo, signed_in("admin"), anonymous()]
     _ = worlds.secretly_either(
       owner: web.cy,
-      outsiders: [copy web.bo, signed_in("admin"), anonymous()],
+      outsiders: outsiders,
       () => web.cy.post_call(Server.tasks.add(web.id, Wording { title: "Merge", notes: "" })),
       () => web.cy.post_call(Server.tasks.add(web.id, Wording { title: "Split", notes: "" })),
     )
+    for outsider in outsiders { try_reset(outsider, "Merge") }
   })
+}
+
+test "nobody outside a team can tell what it sponsors or starts, even from a team of their own"
+    with scenarios {
+  set_time_limit(5m)
+  two_worlds.run(play, worlds => {
+    (web, di) = (Crew(), joined("Di"))
+    ops = di.send(Server.teams.create(Settings { name: "Ops", grace_days: 7, limit: 1 }))
+    web.cy.send(Server.invitations.accept(ops, new_code(di, ops)))
+    search = web.add("Search")
+    (sponsoring_it, starting_it) = (web.sponsor(search), web.start(search))
+    _ = worlds.secretly_either(
+      owner: web.cy,
+      outsiders: [di],
+      () => web.cy.post_call(sponsoring_it),
+      () => web.cy.post_call(starting_it),
+    )
+    try_reset(di, search)
+  })
+}
+
+// two_worlds can't make up a call of this by itself.
+fn try_reset(outsider: TestClient, code: Str) {
+  _ = outsider.post_call(Server.reset.set_password(code, "another-password"))
 }
 
 test "someone on two teams can't reach one's tasks through the other" with scenarios {

@@ -5,6 +5,9 @@ import ./account { join_by_form, joined }
 import ./crew { Crew, new_code }
 import ./main { play }
 import ./roster
+import ./backlog
+import ./tasks
+import ./history
 
 with scenarios
 
@@ -72,6 +75,35 @@ test "one team's link doesn't open another" {
     ops = web.ann.send(Server.teams.create(Settings { name: "Ops", grace_days: 7, limit: 1 }))
     _ = new_code(web.ann, ops)
     expect web.bo.send(Server.invitations.accept(ops, web.code)) fails e and e.kind is :not_found
+  })
+}
+
+test "no reply or refusal that a member gets has the code in it" {
+  play(() => {
+    web = Crew()
+    (id, bo, search, cy_id) = (web.id, web.bo, web.add("Search"), web.id_of("Cy"))
+    bo.send(web.sponsor(search))
+    settings = bo.send(Server.teams.one(id)).settings
+    answers = [
+      bo.post_call(Server.teams.mine()),
+      bo.post_call(Server.teams.one(id)),
+      bo.post_call(Server.roster.members(id)),
+      bo.post_call(Server.backlog.live_tasks(id)),
+      bo.post_call(Server.tasks.one(id, search)),
+      bo.post_call(Server.history.of_task(id, search)),
+    ]
+    refusals = [
+      bo.post_call(Server.invitations.current_code(id)),
+      bo.post_call(Server.invitations.renew(id)),
+      bo.post_call(Server.invitations.turn_off(id)),
+      bo.post_call(Server.invitations.preview(id, "a guess")),
+      bo.post_call(Server.invitations.accept(id, "a guess")),
+      bo.post_call(Server.teams.change_settings(id, Edit.of(settings, settings))),
+      bo.post_call(Server.roster.remove(id, cy_id, Seen.of(0))),
+    ]
+    expect answers.all(reply => reply.status() == 200)
+    expect refusals.map(reply => reply.status()) == [403, 403, 403, 404, 404, 403, 403]
+    expect not (answers[..] + refusals).any(reply => reply.contains(web.code))
   })
 }
 
