@@ -1,11 +1,14 @@
+import tasks as concurrently
 import test_tabs { css }
 import server/scenarios { becomes_true, day, move_clock }
+import ./account { signed_in }
 import ./crew { Crew }
 import ./main { play }
 import ./backlog
 import ./invitations
 import ./teams
 import ./sponsoring
+import ./people
 
 with scenarios
 
@@ -90,6 +93,38 @@ test "only the lead removes people or passes on the lead, which they do before l
     expect web.ann.send(Server.invitations.renew(web.id)) fails e and e.message == only_lead
     web.ann.send(Server.roster.leave(web.id, Seen.of(0)))
     expect web.bo.send(Server.teams.one(web.id)).is_lead
+  })
+}
+
+test "someone who sponsors and uses the link as they're removed ends up out, with nothing" {
+  play(() => {
+    web = Crew()
+    search = web.add("Search")
+    (backing, removing) =
+      (web.sponsor(search), Server.roster.remove(web.id, web.id_of("Bo"), Seen.of(0)))
+    simulate(only: [], () => {
+      (backed, joined, removed) = concurrently.all(
+        () => web.bo.post_call(backing),
+        () => web.bo.post_call(Server.invitations.accept(web.id, web.code)),
+        () => web.ann.post_call(removing),
+      )
+      expect removed.status() == 200
+        and backed.status() is 200 | 404
+        and joined.status() is 200 | 404
+    })
+
+    expect web.ann.send(Server.teams.one(web.id)).member_names.sorted() == ["Ann", "Cy"]
+    expect web.card(search).sponsor_names.is_empty()
+  })
+}
+
+test "a disabled account keeps its sponsorships until the lead removes it" {
+  play(() => {
+    web = crew_that_needs_bo()
+    signed_in("admin").send(Server.people.set_disabled(web.id_of("Bo"), true))
+    expect web.live_titles() == ["Export", "Search", "Logo"]
+    web.ann.send(Server.roster.remove(web.id, web.id_of("Bo"), Seen.of(1)))
+    expect web.live_titles() == ["Export", "Logo"]
   })
 }
 

@@ -82,6 +82,29 @@ test "someone who sponsors five tasks at the same moment gets just their two" {
   })
 }
 
+test "if the limit is lowered as someone sponsors, just one of those happens" {
+  play(() => {
+    web = Crew(limit: 2)
+    web.bo.send(web.sponsor(web.add("Search")))
+    backing = web.sponsor(web.add("Logo"))
+    settings = web.ann.send(Server.teams.one(web.id)).settings
+    lowering = Server.teams.change_settings(web.id, calls.Edit.of(settings, Settings {
+      ..settings,
+      limit: 1,
+    }))
+
+    simulate(only: [], () => {
+      (bo, ann) =
+        concurrently.all(() => web.bo.post_call(backing), () => web.ann.post_call(lowering))
+      expect (bo.status() == 200 and ann.contains("Ask Bo to withdraw down to 1 first."))
+        or (ann.status() == 200 and bo.contains(none_left))
+    })
+
+    expect web.bo.send(Server.sponsoring.mine(web.id)).size
+      == web.ann.send(Server.teams.one(web.id)).settings.limit
+  })
+}
+
 test "a move is saved whole and once, even if the server crashes or its disk fails" {
   play(() => {
     web = Crew(limit: 1)
