@@ -26,6 +26,8 @@
 - The **lead** is a member who can also do what any author or worker can. Only they change the
   settings, see and replace the invitation link, remove members and pass on the lead.
 - The site's **staff and admins** look after accounts. That gives them nothing in any team.
+- Removing a member turns the invitation link off, so that they can't use it to come back. A new
+  link never has an old code, or one that could be guessed.
 - Nobody outside a team sees or changes its tasks, and that includes someone who has left.
 
 ### Sponsorships
@@ -41,7 +43,9 @@
   it's on the shelf.
 - A task gets the grace period that the team had when it was added, and that never changes.
 - Only a live task can be started, and a started task never goes back to the backlog or the shelf.
-- No task is ever deleted, and its history is never rewritten.
+- No task is ever deleted. Each change to it adds a true line to its history, which is never
+  rewritten.
+- Whoever starts a task, or reopens a finished or dropped one, becomes its worker.
 - A team always has one lead, who is one of its members.
 
 ## Other rules
@@ -57,8 +61,8 @@
 - Rewording a task keeps its sponsors. Comments can't be edited or deleted.
 - The grace period is from 1 to 90 days, and the limit from 1 to 10. Each team counts separately.
 - The limit can't be lowered below what someone holds. The lead is told who has to withdraw first.
-- Whoever reopens a finished or dropped task becomes its worker.
 - Work that's in progress stays in its worker's name if they leave, until the lead hands it on.
-- Removing a member turns the invitation link off, so that they can't use it to come back.
+- Leaving or removing someone is refused if the number of tasks that would lapse has changed since
+  the warning.
 - The lead has to pass on the lead before leaving.
 - Disabling an account doesn't take it off its teams, so its sponsorships last until a lead does.

@@ -12,19 +12,27 @@ Create an account there, with the code that's printed in the terminal. Then star
 
 **Proved of every change that the server can make,** and checked again as each is saved (src/rules.stet):
 - Nobody gains a sponsorship beyond their limit, and a limit is never lowered below what a member holds.
+- Only teammates hold sponsorships, and someone who leaves or is removed keeps none.
 - Nobody sponsors in someone else's name. A sponsorship ends only if its holder withdraws it, the task is started, or its holder is off the team.
 - A task gets its team's grace period, keeps it, and is never deleted.
 - Only a live task is started, and it never goes back. A started task has no sponsors, since its type has nowhere to keep one.
-- Only teammates change a team's tasks, and history is only added to. Only the lead changes the settings, passes on the lead or removes someone else.
+- Only teammates change a team's tasks. Only a task's author or the lead rewords it. Only its worker or the lead finishes it, drops it or hands it on, and only to a teammate. Whoever starts or reopens it becomes its worker.
+- Each change to a task adds a line to its history, which is never rewritten. A line has the right person and time, and what it says happened to the task did happen. That the line isn't merely a comment is only tested.
+- Only the lead changes the settings or the invitation link, passes on the lead or removes someone else. A removal turns the link off. People join only by themselves, and only while there's a link.
 
-**Proved of the functions that decide** (src/task.stet and src/access.stet):
-- An unstarted task counts as live exactly when it's within its grace period or has a sponsor, and as lapsing soon exactly when, left alone, it would lapse within three days. Finding the tasks for each list is only tested.
-- A member isn't refused permission to start a live task, to withdraw their own sponsorship, or to sponsor another unstarted task while they have one free. That the change is then saved is only tested.
-- Only a current member is given the means to read a team's tasks. The compiler checks that no query opens them another way.
+These say nothing of rows that another release saved. If those have a sponsor who is off the team or over its limit, the server refuses to start.
 
-**Checked on every change, and not proved:** someone who leaves keeps no sponsorships, and a team's lead is one of its members.
+**Proved of particular queries and functions:**
+- An unstarted task counts as live exactly when it's within its grace period or has a sponsor, and as lapsing soon exactly when, left alone, it would lapse within three days (src/task.stet).
+- The backlog that the server sends has all of the team's live tasks and no others, each with its true status. The shelf searches all of its lapsed tasks and no others (src/backlog.stet and src/archive.stet). The search itself, the paging, the order and that no task comes twice are only tested.
+- A member isn't refused permission to do what NOTES.md lets them do to a task: sponsor it while they have a sponsorship free, withdraw, start, reword, close, hand over or reopen it (src/access.stet).
+- An invitation is shown or accepted only with the team's current code, and the query for that code answers only the lead (src/invitations.stet). A new code is always a fresh id from the store, and no module but src/team.stet can set one. That no other reply shows it to a member is only tested.
+- Nobody leaves or is removed unless the warning had the number of lapses that the server counts then (src/roster.stet). The counting is only tested.
+- Only a current member is given the means to read a team's tasks, and the compiler checks that no query opens them another way. Each query that's listed in src/privacy.stet gives a stranger the same refusal, whatever the team has and whether or not it exists. That nothing leaks through a mutation, or through the stranger's own team, is only tested.
 
-**Only tested:** all that the page shows, search, invitations, and that only the right people reword, finish and hand over a task. The tests include races, lost replies, stale screens, crashes and strangers, and src/model.tests compares the server with a plain model on generated stories.
+**Checked on every change, and not proved:** a team's lead is one of its members, and only staff set someone else's name.
+
+**Only tested:** that a permitted request succeeds and saves what was asked for, the lists of work and of one's own sponsorships, and all that the page shows. The tests include races, lost replies, stale screens, crashes and strangers. src/model.tests compares the server with a plain model on generated stories, in which people come and go, the lead changes, and the clock stops within seconds of a deadline.
 
 ## Finding your way
 
