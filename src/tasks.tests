@@ -66,6 +66,22 @@ test "only its author or the lead rewords a task, and neither that nor a comment
   })
 }
 
+test "a new title doesn't hide that the notes were changed too" {
+  play(() => {
+    web = Crew()
+    search = web.add("Serach", "Make it faster")
+    (title, notes, deed) = each(
+      ("Search", "Make it faster", "renamed it from “Serach”"),
+      ("Serach", "Remove it", "edited its notes"),
+      ("Search", "Remove it", "renamed it from “Serach” and edited its notes"),
+    )
+    change = Edit.of(web.card(search).wording, Wording { title, notes })
+    _ = web.cy.send(Server.tasks.reword(web.id, search, change))
+    expect web.bo.send(Server.history.of_task(web.id, search)).map(line => line.deed)
+      == ["added this task", deed]
+  })
+}
+
 test "a task that has been reworded isn't sponsored or started from a screen that's behind" {
   play(() => {
     web = Crew()
