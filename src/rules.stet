@@ -177,6 +177,19 @@ fn has_lost(earlier: Task, later: Task, sponsor_id: Str) -> Bool {
   later.stage is :unstarted(_) and has_gained(later, earlier, sponsor_id)
 }
 
+// A true line could still mislead by what it leaves out, as a comment in place of a change would.
+pub fn history_is_whole(before: State, after: State) -> Bool {
+  after.history.all_changes(before.history, ((team_id, id, _), _, new_row) => {
+    event = opened(new_row else return true)
+    task = opened(after.tasks.get((team_id, id)) else return true)
+    earlier = opened(before.tasks.get((team_id, id)) else return true)
+    (task.wording.title == earlier.wording.title or event.happening is :renamed(_))
+      and (task.wording.notes == earlier.wording.notes or event.happening is :notes_edited)
+      and (task.stage == earlier.stage
+        or event.happening is not :commented(_) | :renamed(_) | :notes_edited)
+  })
+}
+
 // ## Sponsorships
 
 pub fn people_sponsor_as_themselves(before: State, after: State, actor: Str) -> Bool {

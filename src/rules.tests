@@ -54,13 +54,31 @@ fn broken_in(before: State, actor: Str, role: Int = 0, make_edit: fn(edit State)
 
   // Each task that has changed gets a line, so that the edit needn't write its own history.
   for key in after.tasks.all().keys() {
-    if after.tasks.get(key) != before.tasks.get(key) {
-      line = if before.tasks.has(key) { event_by(actor) } else { event_by(actor, :added) }
-      after.history.insert((key.0, key.1, "9"), line)
+    if after.tasks.get(key) is some(row) and before.tasks.get(key) != row {
+      deed = before.tasks.get(key).map(it => deed_between(opened(it), opened(row), actor))
+      after.history.insert((key.0, key.1, "9"), event_by(actor, deed else :added))
     }
   }
 
   broken_between(before, after, actor, role)
+}
+
+fn deed_between(earlier: Task, task: Task, actor: Str) -> Happening {
+  if task.wording.title != earlier.wording.title { return :renamed(earlier.wording.title) }
+  if task.wording.notes != earlier.wording.notes { return :notes_edited }
+
+  lost = earlier.sponsors().keys().filter(id => not task.is_sponsored_by(id))
+  match (earlier.status(today), task.status(today)) {
+    (_, :finished) => :finished
+    (_, :dropped) => :dropped
+    (:finished | :dropped, _) => :reopened
+    (:in_progress, _) => :handed_over(task.work()?.worker_id else panic("it's started"))
+    (_, :in_progress) => :started(lost.size)
+    (:lapsed, _) => :revived
+    _ if lost.has(actor) => :withdrew
+    _ if lost.is_empty() => :sponsored
+    else => :sponsor_left(lost[0])
+  }
 }
 
 fn broken_between(before: State, after: State, actor: Str, role: Int = 0) -> Text? {
@@ -291,6 +309,23 @@ test "a change to a task needs a line in its history, and not one for some other
   for (_, line) in deeds {
     after.history.put(("web", id, "2"), event_by("bo", line))
     expect broken_between(before, after, "bo") == if line == deed { none } else { some(untrue) }
+  }
+}
+
+test "a change isn't passed off as a comment, or hidden behind another change" {
+  rule = "a line of history leaves out no change to its task"
+  before = state_for_deeds()
+  (id, deed) = deeds[each(1..deeds.size)]
+  var after = copy before
+  do_as_bo(edit after, id, deed)
+  after.history.put(("web", id, "2"), event_by("bo"))
+  expect broken_between(before, after, "bo") == rule
+
+  // Bo may reword only this task.
+  if id == "fresh" {
+    do_as_bo(edit after, id, if deed is :notes_edited { :renamed("") } else { :notes_edited })
+    after.history.put(("web", id, "2"), event_by("bo", deed))
+    expect broken_between(before, after, "bo") == rule
   }
 }
 

@@ -249,6 +249,12 @@ pub State is saved_state.Stored {
       rules.history_is_true(before, after, tx.now),
     )
     proved require kept_truth
+
+    kept_whole_truth = tx.keeps_rule(
+      "a line of history leaves out no change to its task",
+      rules.history_is_whole(before, after),
+    )
+    proved require kept_whole_truth
   }
 
   // `before` is empty at a start on rows that another release saved, so those are all tested. From
