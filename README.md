@@ -17,7 +17,7 @@ Create an account there, with the code that's printed in the terminal. Then star
 - A task gets its team's grace period, keeps it, and is never deleted.
 - Only a live task is started, and it never goes back. A started task has no sponsors, since its type has nowhere to keep one.
 - Only teammates change a team's tasks. Only a task's author or the lead rewords it. Only its worker or the lead finishes it, drops it or hands it on, and only to a teammate. Whoever starts or reopens it becomes its worker.
-- Each change to a task adds a line to its history, which is never rewritten. A line has the right person and time, and what it says happened to the task did happen. That the line isn't merely a comment is only tested.
+- Each change to a task adds a line to its history, which is never rewritten. A line has the right person and time, and what it says happened to the task did happen. It leaves out no change to the title or the notes, and no change is passed off as a comment.
 - Only the lead changes the settings or the invitation link, passes on the lead or removes someone else. A removal turns the link off. People join only by themselves, and only while there's a link.
 
 These say nothing of rows that another release saved. If those have a sponsor who is off the team or over its limit, the server refuses to start.

@@ -7,6 +7,7 @@ pub type Happening =
   | added
   | renamed(old_title: Text)
   | notes_edited
+  | rewritten(old_title: Text)  // both its title and its notes
   | commented(Comment)
   | sponsored
   | revived

@@ -32,6 +32,7 @@ fn describe(db: State, actor_id: Str, happening: Happening) -> Text {
     :added => "added this task"
     :renamed(old_title) => "renamed it from “{old_title}”"
     :notes_edited => "edited its notes"
+    :rewritten(old_title) => "renamed it from “{old_title}” and edited its notes"
     :commented(_) => "commented"
     :sponsored => "sponsored it"
     :revived => "sponsored it, which brought it back from the shelf"

@@ -156,6 +156,9 @@ fn has_happened(event: Event, earlier: Task, task: Task) -> Bool {
     :commented(_) => true
     :renamed(old_title) => earlier.wording.title == old_title and task.wording.title != old_title
     :notes_edited => task.wording.notes != earlier.wording.notes
+    :rewritten(old_title) => earlier.wording.title == old_title
+      and task.wording.title != old_title
+      and task.wording.notes != earlier.wording.notes
     :sponsored => has_gained(earlier, task, actor) and was is not :lapsed
     :revived => has_gained(earlier, task, actor) and was is :lapsed
     :withdrew => has_lost(earlier, task, actor)
@@ -183,10 +186,11 @@ pub fn history_is_whole(before: State, after: State) -> Bool {
     event = opened(new_row else return true)
     task = opened(after.tasks.get((team_id, id)) else return true)
     earlier = opened(before.tasks.get((team_id, id)) else return true)
-    (task.wording.title == earlier.wording.title or event.happening is :renamed(_))
-      and (task.wording.notes == earlier.wording.notes or event.happening is :notes_edited)
+    (task.wording.title == earlier.wording.title or event.happening is :renamed(_) | :rewritten(_))
+      and (task.wording.notes == earlier.wording.notes
+        or event.happening is :notes_edited | :rewritten(_))
       and (task.stage == earlier.stage
-        or event.happening is not :commented(_) | :renamed(_) | :notes_edited)
+        or event.happening is not :commented(_) | :renamed(_) | :notes_edited | :rewritten(_))
   })
 }
 

@@ -289,6 +289,8 @@ fn do_as_bo(edit db: State, id: Str, deed: Happening) {
     :added => db.tasks.insert(("web", id), new_task("bo", today))
     :renamed(_) => edit_task(edit db, id, task => { task.wording.title = "Mine" })
     :notes_edited => edit_task(edit db, id, task => { task.wording.notes = "Mine" })
+    :rewritten(_) =>
+      edit_task(edit db, id, task => { task.wording = Wording { title: "Mine", notes: "Mine" } })
     :sponsored | :revived => edit_task(edit db, id, task => task.add_sponsor("bo"))
     :withdrew | :sponsor_left(_) => withdraw_bo(edit db, id)
     :started(_) | :reopened => set_work(edit db, id, Work { ..begun, worker_id: "bo" })
@@ -327,6 +329,16 @@ test "a change isn't passed off as a comment, or hidden behind another change" {
     after.history.put(("web", id, "2"), event_by("bo", deed))
     expect broken_between(before, after, "bo") == rule
   }
+}
+
+test "a task is called rewritten only if its title and its notes have both changed" {
+  before = state_for_deeds()
+  line = Happening.rewritten("A task")
+  deed = each(copy line, :renamed("A task"), :notes_edited)
+  var after = copy before
+  do_as_bo(edit after, "fresh", deed)
+  after.history.put(("web", "fresh", "2"), event_by("bo", line))
+  expect broken_between(before, after, "bo") == if line == deed { none } else { some(untrue) }
 }
 
 test "no line is backdated, is about a missing task, or names a sponsor who's still there" {

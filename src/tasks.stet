@@ -45,8 +45,10 @@ export mutation reword(
     old_title = task.wording.title
     happening: Happening = if wording.title == old_title {
       :notes_edited
-    } else {
+    } else if wording.notes == task.wording.notes {
       :renamed(old_title)
+    } else {
+      :rewritten(old_title)
     }
 
     save(edit db, edit tx, me, id, Task { ..task, wording }, happening)
