@@ -71,6 +71,17 @@ test "only its worker or the lead closes a task or hands it on, and only to a te
   })
 }
 
+test "a task isn't handed to the person who already has it" {
+  play(() => {
+    web = Crew()
+    search = web.add("Search")
+    web.bo.send(web.start(search))
+    handing = Server.work.hand_over(web.id, search, web.seen_work(search), web.id_of("Bo"))
+    expect each(copy web.ann, copy web.bo).send(handing) fails e
+      and e.message == "They're already working on this task."
+  })
+}
+
 test "a lead whose screen is behind can't close work that someone has reopened" {
   play(() => {
     web = Crew()
