@@ -144,7 +144,8 @@ pub fn history_is_true(before: State, after: State, now: Moment) -> Bool {
     if event.at != now { return false }
 
     earlier = opened(before.tasks.get((team_id, id)) else return event.happening is :added)
-    has_happened(event, earlier, task)
+    has_changed = task.wording != earlier.wording or task.stage != earlier.stage
+    has_happened(event, earlier, task) and (has_changed or event.happening is :commented(_))
   })
 }
 

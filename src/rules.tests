@@ -341,6 +341,14 @@ test "a task is called rewritten only if its title and its notes have both chang
   expect broken_between(before, after, "bo") == if line == deed { none } else { some(untrue) }
 }
 
+test "a task that hasn't changed gets no line but a comment" {
+  for (id, deed) in deeds + [("export", :handed_over("bo"))] {
+    line = event_by("bo", deed)
+    expect broken_in(state_for_deeds(), "bo", db => db.history.put(("web", id, "2"), line))
+      == untrue
+  }
+}
+
 test "no line is backdated, is about a missing task, or names a sponsor who's still there" {
   for (id, line) in [
     ("logo", event_by("bo", at: today - 1ms)),
