@@ -22,7 +22,8 @@
   invitation link. That link shows the team's name, its lead, its size and its settings.
 - A **member** sees all of their team's tasks, sponsors and history. They add tasks, comment, sponsor,
   withdraw their own sponsorships, start live tasks, reopen closed ones, and can leave.
-- A task's **author** can reword it. Its **worker** can finish it, drop it or hand it to a teammate.
+- A task's **author** can reword it. Its **worker** can finish it, drop it or hand it to another
+  teammate.
 - The **lead** is a member who can also do what any author or worker can. Only they change the
   settings, see and replace the invitation link, remove members and pass on the lead.
 - The site's **staff and admins** look after accounts. That gives them nothing in any team.

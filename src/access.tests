@@ -8,7 +8,7 @@ import ./crew { Crew, new_code }
 import ./main { play }
 import ./people { invited }
 import ./sponsoring
-import ./task { Wording }
+import ./task { Wording, Work }
 import ./tasks
 import ./teams { Settings }
 import ./invitations
@@ -163,7 +163,11 @@ fn use_backlog(member: TestClient, team_id: Str, name: Str) {
   _ = member.send(Server.sponsoring.move(team_id, ids[0], ids[1], Seen.of(wording)))
   member.send(Server.work.start(team_id, ids[2], Seen.of(wording)))
   seen = Seen.of(member.send(Server.tasks.one(team_id, ids[2])).work else panic("it's started"))
-  member.send(Server.work.hand_over(team_id, ids[2], seen, seen.value.worker_id))
-  member.send(Server.work.close(team_id, ids[2], seen, :finished))
+  worker_id =
+    member.send(Server.roster.members(team_id)).filter(it => it.name == "mate-{name}")[0].id
+  member.send(Server.work.hand_over(team_id, ids[2], seen, worker_id))
+  member.send(
+    Server.work.close(team_id, ids[2], Seen.of(Work { ..seen.value, worker_id }), :finished)
+  )
   member.send(Server.work.reopen(team_id, ids[2]))
 }

@@ -239,7 +239,8 @@ fn Model.close(edit self, person: Person, at: Int, outcome: Outcome) {
 
 fn Model.hand_over(edit self, person: Person, at: Int, worker: Person) {
   call = Server.work.hand_over(@web.id, @ideas[at].id, @seen_work(at), @user_ids[Int(worker)])
-  if @attempt(person, call, @is_in_charge(person, at) and @members.has(worker)) {
+  is_other_teammate = @members.has(worker) and @ideas[at].worker != worker
+  if @attempt(person, call, @is_in_charge(person, at) and is_other_teammate) {
     @changed_by(person, at).worker = worker
   }
 }

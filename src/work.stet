@@ -67,7 +67,9 @@ export mutation hand_over(
   me = access.teammate(db, user, team_id)
   var task = me.task_to(:hand_over, db, id, tx.now)
   me.check_is_teammate(worker_id)
-  task.stage = :started(Work { ..unchanged_work(task, seen), worker_id })
+  work = unchanged_work(task, seen)
+  if work.worker_id == worker_id { fail calls.invalid("They're already working on this task.") }
+  task.stage = :started(Work { ..work, worker_id })
   tasks.save(edit db, edit tx, me, id, task, :handed_over(worker_id))
 }
 
