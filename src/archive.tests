@@ -87,6 +87,18 @@ test "each page of the shelf starts where the last one ended" {
   })
 }
 
+test "a search or an order that's far too long is refused" {
+  play(() => {
+    web = crew_with_shelf()
+    numbers = List.filled_by(1_000, number => "{number}")
+    for query in [Query { search: numbers.join(" ") }, Query { sort: numbers.join(",") }] {
+      for call in [Server.archive.shelf(web.id, query), Server.archive.closed(web.id, query)] {
+        expect web.bo.send(call) fails e and e.message == "That search is too long."
+      }
+    }
+  })
+}
+
 test "someone who is adding a task is shown similar ones on the shelf" with test_tabs {
   play(() => {
     web = crew_with_shelf()
