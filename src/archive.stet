@@ -2,6 +2,7 @@
 import text_search
 import extra/data_table { Query, ServerPage }
 import server/backend { Now, User }
+import ../share/searching { max_search_length }
 import ./access { Teammate }
 import ./account
 import ./cards { Card }
@@ -42,11 +43,21 @@ export query closed(
   search(db, me, db.tasks.all_with_key(it => it.closed, team_id).keys(), query, now)
 }
 
+// Each word is looked for in every task, and reading an order takes the square of its length.
+type ShortQuery = Query
+  where it.search.char_count() <= max_search_length and it.sort.size + it.filter.size <= 200
+
 // What a task is sorted by. A closed one has its worker and the time that it was closed, and a
 // lapsed one has its author and the time that it lapsed.
 data Entry { key: TaskKey, title: Text, person: Text, date: Moment }
 
-fn search(db: State, me: Teammate, keys: [TaskKey], query: Query, now: Moment) -> ServerPage<Card> {
+fn search(
+  db: State,
+  me: Teammate,
+  keys: [TaskKey],
+  query: ShortQuery,
+  now: Moment,
+) -> ServerPage<Card> {
   words = query.search_words()
   var found = keys.filter_map(key => entry_if_matching(db, key, me.task(db, key.1), words))
   order = query.order("-date")
