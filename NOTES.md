@@ -55,7 +55,7 @@
 - "Lapsing soon" means that a task has no sponsor, and three days or less of grace.
 - "On a single sponsor" lists every unstarted task with exactly one, those past their grace first.
 - A search finds the tasks that have each of its words in their title, their notes or the name shown
-  beside them, ignoring case and accents.
+  beside them, ignoring case and accents. It can have up to 200 characters.
 - Someone who has no sponsorship free is offered to move one, which happens whole or not at all.
 - Sponsoring a task on the shelf brings it back, with no new grace period.
 - A person can put only one sponsorship on a task, and may sponsor their own.

@@ -1,4 +1,5 @@
 // The lists that only grow, and so are searched and sent a page at a time.
+import calls
 import text_search
 import extra/data_table { Query, ServerPage }
 import server/backend { Now, User }
@@ -28,7 +29,7 @@ export query shelf(
   }
 
   me = access.teammate(db, user, team_id)
-  search(db, me, lists.lapsed(db.tasks, team_id, now), query, now)
+  search(db, me, lists.lapsed(db.tasks, team_id, now), short(query), now)
 }
 
 // The tasks that have been finished or dropped.
@@ -40,12 +41,16 @@ export query closed(
   query: Query,
 ) -> ServerPage<Card> {
   me = access.teammate(db, user, team_id)
-  search(db, me, db.tasks.all_with_key(it => it.closed, team_id).keys(), query, now)
+  search(db, me, db.tasks.all_with_key(it => it.closed, team_id).keys(), short(query), now)
 }
 
 // Each word is looked for in every task, and reading an order takes the square of its length.
 type ShortQuery = Query
   where it.search.char_count() <= max_search_length and it.sort.size + it.filter.size <= 200
+
+fn short(query: Query) -> ShortQuery {
+  ShortQuery.of(query) else fail calls.invalid("That search is too long.")
+}
 
 // What a task is sorted by. A closed one has its worker and the time that it was closed, and a
 // lapsed one has its author and the time that it lapsed.

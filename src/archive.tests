@@ -108,5 +108,13 @@ test "someone who is adding a task is shown similar ones on the shelf" with test
     tab.type("Title", "logo")
     wait(1s)
     expect tab.texts(css(".similar li")) == ["Logo"]
+
+    // The longest search is answered, and a longer one isn't sent.
+    tab.type("Title", "cafe ".repeat(40))
+    wait(1s)
+    expect tab.texts(css(".similar li")) == ["Café menu"]
+    tab.type("Title", "cafe ".repeat(41))
+    wait(1s)
+    expect not tab.received_text().contains("too long")
   })
 }

@@ -1,6 +1,7 @@
 // A searchable table of tasks, which the server sends a page at a time.
 import locale
 import extra/data_table { Query, ServerPage }
+import ../../share/searching { max_search_length }
 import ../../src/cards { Card }
 import ./task_row { TaskButtons, TaskLink }
 
@@ -31,7 +32,7 @@ pub view ArchiveTable(
   )
 
   <div class="stack archive">
-    <data_table.Search table={@table} label="Search titles, notes and names"/>
+    <data_table.Search table={@table} label="Search titles, notes and names" maxlength={max_search_length}/>
     <data_table.Table table={@table} label={label} empty={empty}>
       view cell(card, field) {
         match field {

@@ -3,6 +3,7 @@ import calls
 import extra/data_table { Query }
 import widgets/dialog
 import widgets/toasts
+import ../../share/searching { max_search_length }
 import ../../src/archive
 import ../../src/tasks
 import ./layout { Field }
@@ -28,7 +29,7 @@ pub view NewTaskDialog(team_id: Text, on.close) {
         autocomplete="off"
         on.input={@title = value}
       />
-      if @title.trim().char_count() >= 3 { <SimilarIdeas team_id={team_id} title={@title}/> }
+      if @title.trim().char_count() >= 3 and @title.char_count() <= max_search_length { <SimilarIdeas team_id={team_id} title={@title}/> }
       <div>
         <label>
           "Why it matters" <textarea name="notes" rows="4" placeholder="Optional"></textarea>
