@@ -1,0 +1,76 @@
+"""Starts the built server for the scripts here, and calls it as the page would."""
+import contextlib, http.client, json, os, re, subprocess, time, urllib.request
+from concurrent.futures import ThreadPoolExecutor
+
+URL = os.environ["URL"]
+
+
+class Refusal(Exception):
+    """Its arguments are the reply's status and its body."""
+
+
+class Person:
+    """Someone who has just created an account."""
+
+    def __init__(self, name):
+        self.headers = {"Content-Type": "application/json", "Origin": URL}
+        account = {"name": name, "email": f"{name}@example.com", "password": "a-long-password"}
+        earlier = len(mailed_codes())
+        self.call("account/join", **account, code=None)
+        [code] = wait_for(lambda: mailed_codes()[earlier:])
+        self.call("account/join", **account, code=code)
+
+    def call(self, export, **arguments):
+        connection = http.client.HTTPConnection(URL.removeprefix("http://"), timeout=60)
+        with contextlib.closing(connection):
+            connection.request("POST", f"/_calls/{export}", json.dumps(arguments), self.headers)
+            reply = connection.getresponse()
+            body = json.load(reply)
+        if reply.status != 200:
+            raise Refusal(reply.status, body)
+        if cookie := reply.headers["Set-Cookie"]:
+            self.headers["Cookie"] = cookie.split(";")[0]
+        return body
+
+
+def new_team(size):
+    """Returns its id and its members, with the lead first."""
+    lead, *others = members = [Person(f"member{number}") for number in range(size)]
+    team_id = lead.call("teams/create", settings={"name": "Web", "grace_days": 90, "limit": 10})
+    lead.call("invitations/renew", team_id=team_id)
+    code = lead.call("invitations/current_code", team_id=team_id)
+    for member in others:
+        member.call("invitations/accept", team_id=team_id, code=code)
+    return team_id, members
+
+
+def all_at_once(act, people):
+    with ThreadPoolExecutor(16) as pool:
+        return list(pool.map(act, people))
+
+
+def mailed_codes():
+    return re.findall(r"mail: +(\w+-\w+-\w+)\n", open("server.log").read())
+
+
+def wait_for(attempt):
+    for _ in range(300):
+        with contextlib.suppress(OSError):
+            if result := attempt():
+                return result
+        time.sleep(0.1)
+    raise TimeoutError(open("server.log").read())
+
+
+@contextlib.contextmanager
+def server(**settings):
+    with open("server.log", "w") as log:
+        process = subprocess.Popen(
+            [os.environ["PROGRAM"]], env={**os.environ, **settings}, stdout=log, stderr=log
+        )
+    try:
+        wait_for(lambda: urllib.request.urlopen(f"{URL}/healthz", timeout=5))
+        yield
+    finally:
+        process.kill()
+        process.wait()
