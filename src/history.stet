@@ -13,6 +13,9 @@ pub data Line { key id: Text, actor_name: Text, at: Moment, deed: Text, comment:
 
 // The oldest line comes first.
 export query of_task(user: User, db: State, team_id: Text, id: Text) -> List<Line> {
+  // However long the history grows, the reply stays small enough to send.
+  claim if succeeds { result.size <= 100 }
+
   me = access.teammate(db, user, team_id)
   db.history.all().under((team_id, id)).map(row => {
     stored = row.value()
