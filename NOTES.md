@@ -60,6 +60,7 @@
 - Sponsoring a task on the shelf brings it back, with no new grace period.
 - A person can put only one sponsorship on a task, and may sponsor their own.
 - Rewording a task keeps its sponsors. Comments can't be edited or deleted.
+- A task's screen shows the latest 100 lines of its history, with a link to earlier ones.
 - The grace period is from 1 to 90 days, and the limit from 1 to 10. Each team counts separately.
 - The limit can't be lowered below what someone holds. The lead is told who has to withdraw first.
 - Work that's in progress stays in its worker's name if they leave, until the lead hands it on.

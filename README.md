@@ -40,7 +40,7 @@ These say nothing of rows that another release saved. If those have a sponsor wh
 - site/ is the page, which starts in site/src/app.stet.
 - The site's admins and staff manage accounts at /people. Any admin can demote or disable another.
 
-The page uses Stet's look, icons, dialogs, menus, toasts and tooltips, and extra/data_table for the shelf, the closed tasks and the members. The backlog is plain lists and not a data_table, since its groups and their order are the point. The screens are links and not tabs, so that each has an address, and there are too few commands to need shortcuts.
+The page uses Stet's look, icons, dialogs, menus, toasts and tooltips, and extra/data_table for the shelf, the closed tasks and the members. The backlog is plain lists and not a data_table, since its groups and their order are the point. A task's history has links and not the table's pagination, since it goes by cursors and has no page numbers. The screens are links and not tabs, so that each has an address, and there are too few commands to need shortcuts.
 
 ## Putting it online
 Stet's pages are experimental, and `stet doc KNOWN.pages` lists their known bugs.

@@ -11,23 +11,27 @@ pub type Comment = event.Comment
 // `deed` follows the name, as in "Ann" and "sponsored it".
 pub data Line { key id: Text, actor_name: Text, at: Moment, deed: Text, comment: Text? }
 
-// The oldest line comes first.
-export query of_task(user: User, db: State, team_id: Text, id: Text) -> List<Line> {
+// The oldest line comes first. `earlier` is the cursor for the lines before these, if there are any.
+pub data Excerpt { lines: List<Line>, earlier: Text? }
+
+// The cursor for the latest lines is "".
+export query of_task(user: User, db: State, team_id: Text, id: Text, cursor: Text = "") -> Excerpt {
   // However long the history grows, the reply stays small enough to send.
-  claim if succeeds { result.size <= 100 }
+  claim if succeeds { result.lines.size <= 100 }
 
   me = access.teammate(db, user, team_id)
-  db.history.all().under((team_id, id)).map(row => {
-    stored = row.value()
+  page = db.history.all().under((team_id, id)).reversed().page(cursor, 100, (key, stored) => {
     Event { actor_id, at, happening } = me.read(stored) else panic("it's under this team's key")
-    Line {
-      id: row.key().2,
+    some(Line {
+      id: key.2,
       actor_name: account.name_of(db, actor_id),
       at,
       deed: describe(db, actor_id, happening),
       comment: if happening is :commented(text) { text } else { none },
-    }
+    })
   })
+
+  Excerpt { lines: page.items.reversed(), earlier: page.next }
 }
 
 fn describe(db: State, actor_id: Str, happening: Happening) -> Text {

@@ -355,7 +355,7 @@ fn Model.expect_same_team(self) {
 
 fn Model.expect_same_histories(self) {
   for idea in @ideas {
-    lines = @client(@lead).send(Server.history.of_task(@web.id, idea.id))
+    lines = @client(@lead).send(Server.history.of_task(@web.id, idea.id)).lines
     expect lines.map(line => named(line.actor_name)) == idea.history
     expect lines.all(line => line.comment is none)
   }

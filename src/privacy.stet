@@ -24,7 +24,7 @@ pub type Question =
   | shelf(Query)
   | closed(Query)
   | task(id: Text)
-  | history(id: Text)
+  | history(id: Text, cursor: Text)
 
 // Returns none if the question is answered, or the server fails.
 fn refusal(user: User, db: State, now: Now, team_id: Text, question: Question) -> CallError? {
@@ -39,7 +39,7 @@ fn refusal(user: User, db: State, now: Now, team_id: Text, question: Question) -
       :shelf(query) => _ = archive.shelf(user, db, now, team_id, query)
       :closed(query) => _ = archive.closed(user, db, now, team_id, query)
       :task(id) => _ = tasks.one(user, db, now, team_id, id)
-      :history(id) => _ = history.of_task(user, db, team_id, id)
+      :history(id, cursor) => _ = history.of_task(user, db, team_id, id, cursor)
     }
   } catch failure {
     if failure is CallError(reason) { return reason }

@@ -37,6 +37,24 @@ test "a task's screen tells its whole story" with test_tabs {
   })
 }
 
+test "a long history is shown a hundred lines at a time, and none is left out" with test_tabs {
+  play(() => {
+    web = Crew()
+    search = web.add("Search")
+    numbers = List.filled_by(102, number => "{number}")
+    for number in numbers { web.bo.send(Server.history.comment(web.id, search, number)) }
+    tab = web.ann.open_tab(web.path("/tasks/{search}"))
+    expect tab.texts(css(".comment")) == numbers[2..] and not tab.is_visible("Latest history")
+
+    tab.type("Your comment", "Enough")
+    tab.click("Earlier history")
+    expect tab.texts(css(".deed")) == ["Cy added this task", "Bo commented", "Bo commented"]
+    expect tab.texts(css(".comment")) == ["0", "1"] and not tab.is_visible("Earlier history")
+    tab.click("Comment")
+    expect tab.texts(css(".comment")) == numbers[3..] + ["Enough"]
+  })
+}
+
 test "a task's screen says what it's waiting for, or what it depends on" with test_tabs {
   play(() => {
     web = Crew()
@@ -77,7 +95,7 @@ test "a new title doesn't hide that the notes were changed too" {
     )
     change = Edit.of(web.card(search).wording, Wording { title, notes })
     _ = web.cy.send(Server.tasks.reword(web.id, search, change))
-    expect web.bo.send(Server.history.of_task(web.id, search)).map(line => line.deed)
+    expect web.bo.send(Server.history.of_task(web.id, search)).lines.map(line => line.deed)
       == ["added this task", deed]
   })
 }

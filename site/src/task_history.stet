@@ -1,13 +1,17 @@
 // A task's history, and the form for commenting on it.
 import avatar { Avatar }
+import router
 import widgets/relative_time { RelativeTime }
-import ../../src/history { Line }
+import ../../src/history { Excerpt }
 
-pub view TaskHistory(team_id: Text, id: Text, lines: List<Line>) {
+pub view TaskHistory(team_id: Text, id: Text, excerpt: Excerpt, is_latest: Bool) {
   <div class="stack history">
     <h2>"History"</h2>
+    if excerpt.earlier is some(cursor) {
+      <a href="/teams/{team_id}/tasks/{id}?cursor={cursor}">"Earlier history"</a>
+    }
     <ol>
-      for line in lines {
+      for line in excerpt.lines {
         <li>
           <Avatar name={line.actor_name}/>
           <div>
@@ -18,10 +22,12 @@ pub view TaskHistory(team_id: Text, id: Text, lines: List<Line>) {
         </li>
       }
     </ol>
+    if not is_latest { <a href="/teams/{team_id}/tasks/{id}">"Latest history"</a> }
     <form
       on.submit={
         await Server.history.comment(team_id, id, form)
         form.reset()
+        if not is_latest { router.replace("/teams/{team_id}/tasks/{id}") }
       }
     >
       <div>

@@ -11,9 +11,9 @@ import ./task_history { TaskHistory }
 import ./task_row { Fuse, TaskButtons }
 import ./team_layout { TeamLayout }
 
-view TaskScreen(team_id: Text, id: Text) at "/teams/{team_id}/tasks/{id}" in TeamLayout {
+view TaskScreen(team_id: Text, id: Text, cursor: Text = "") at "/teams/{team_id}/tasks/{id}" in TeamLayout {
   live card = await Server.tasks.one(team_id, id)
-  live lines = await Server.history.of_task(team_id, id)
+  live excerpt = await Server.history.of_task(team_id, id, cursor)
   var is_editing = false
 
   <title>"{@card.wording.title}"</title>
@@ -34,7 +34,7 @@ view TaskScreen(team_id: Text, id: Text) at "/teams/{team_id}/tasks/{id}" in Tea
       </div>
     }
     <Standing card={@card}/>
-    <TaskHistory team_id={team_id} id={id} lines={@lines}/>
+    <TaskHistory team_id={team_id} id={id} excerpt={@excerpt} is_latest={cursor.is_empty()}/>
   </div>
 }
 
