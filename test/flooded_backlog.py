@@ -1,0 +1,20 @@
+#!/usr/bin/env python3
+"""Has a team try to add 8,000 tasks at once, and expects its backlog to show all that it could."""
+from served import Refusal, all_at_once, new_team, server
+
+wording = {"title": "🔥" * 120, "notes": "🔥" * 4000}
+
+with server(SMTP="log"):
+    team_id, members = new_team(8)
+    added = []
+
+    def flood(member):
+        try:
+            for _ in range(1000):
+                added.append(member.call("tasks/add", team_id=team_id, wording=wording))
+        except Refusal as refusal:
+            assert "This team has too many open tasks." in str(refusal), refusal
+
+    all_at_once(flood, members)
+    cards = members[0].call("backlog/live_tasks", team_id=team_id)
+    assert sorted(card["id"] for card in cards) == sorted(added)
