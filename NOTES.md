@@ -62,6 +62,8 @@
 - Rewording a task keeps its sponsors. Comments can't be edited or deleted.
 - A task's screen shows the latest 100 lines of its history, with a link to earlier ones.
 - The grace period is from 1 to 90 days, and the limit from 1 to 10. Each team counts separately.
+- A team can have 2,000 tasks that are live or in progress. At that limit, none can be added, brought
+  back from the shelf or reopened.
 - The limit can't be lowered below what someone holds. The lead is told who has to withdraw first.
 - Work that's in progress stays in its worker's name if they leave, until the lead hands it on.
 - Leaving or removing someone is refused if the number of tasks that would lapse has changed since

@@ -1,6 +1,7 @@
 // The tests that `State.rules` applies to every change. Each compares the State before the change
 // with the one after it, and `actor` is the user who made it.
 import server/private_rows { Private }
+import ./capacity
 import ./event { Event }
 import ./state { State, TaskKey }
 import ./task { Task, Work }
@@ -85,6 +86,19 @@ pub fn only_live_tasks_start(before: State, after: State, now: Moment) -> Bool {
       :started(_) => is_started
     }
   })
+}
+
+// A team that an earlier release let go over the limit can still work on what it has.
+pub fn open_tasks_fit(before: State, after: State, now: Moment) -> Bool {
+  after.tasks.all_changes(before.tasks, ((team_id, _), old_row, new_row) => {
+    has_opened = is_open(new_row, now) and not is_open(old_row, now)
+    not has_opened or capacity.open_tasks(after, team_id, now) <= capacity.max_open_tasks
+  })
+}
+
+fn is_open(row: Private<Task>?, now: Moment) -> Bool {
+  status = opened(row else return false).status(now)
+  status.is_live() or status is :in_progress
 }
 
 pub fn author_or_lead_rewords(before: State, after: State, actor: Str) -> Bool {

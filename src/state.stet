@@ -148,6 +148,12 @@ pub State is saved_state.Stored {
       only_own_name or tx.role >= Role.staff.rank(),
     )
 
+    tx.guard_rule(
+      "a team has no more open tasks than can be sent",
+      rules.open_tasks_fit(before, after, tx.now),
+      message: "This team has too many open tasks. Finish or drop some first.",
+    )
+
     kept_control = tx.keeps_rule(
       "only its lead changes a team, though anyone may join or leave",
       rules.lead_controls_team(before, after, tx.user_id),

@@ -18,3 +18,4 @@ with server(SMTP="log"):
     all_at_once(flood, members)
     cards = members[0].call("backlog/live_tasks", team_id=team_id)
     assert sorted(card["id"] for card in cards) == sorted(added)
+    assert len(added) == 2000
