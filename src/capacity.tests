@@ -1,8 +1,12 @@
+import calls { Seen }
 import server/scenarios { day, move_clock }
 import ./crew { Crew }
+import ./history
 import ./main { play }
+import ./roster
 import ./task { Wording }
 import ./tasks
+import ./teams
 import ./work
 
 with scenarios
@@ -36,5 +40,27 @@ test "a full team can work on its tasks, and gets room as they're closed or laps
     expect web.cy.send(adding) fails e and e.message == full
     move_clock(day * 7)
     _ = web.cy.send(adding)
+  })
+}
+
+test "someone who has made 2,000 changes waits for tomorrow, but can still run their team" {
+  set_time_limit(5m)
+  play(() => {
+    web = Crew()  // This is Ann's first.
+    search = web.add("Search")
+    commenting = Server.history.comment(web.id, search, "Hello")
+    for _ in 0..1_999 { web.ann.send(commenting) }
+
+    too_many = "You've made too many changes today. Try again tomorrow."
+    settings = web.ann.send(Server.teams.one(web.id)).settings
+    expect web.ann.send(commenting) fails e and e.message == too_many
+    expect web.ann.send(web.sponsor(search)) fails e and e.message == too_many
+    expect web.ann.send(Server.tasks.add(web.id, idea)) fails e and e.message == too_many
+    expect web.ann.send(Server.teams.create(settings)) fails e and e.message == too_many
+
+    web.bo.send(web.sponsor(search))
+    web.ann.send(Server.roster.remove(web.id, web.id_of("Bo"), Seen.of(0)))
+    move_clock(day)
+    web.ann.send(commenting)
   })
 }

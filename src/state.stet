@@ -4,6 +4,7 @@ import server/members
 import server/private_rows { Private }
 import server/saved_state
 import server/store
+import ./capacity { Activity }
 import ./event { Event }
 import ./roles { Role }
 import ./rules
@@ -80,6 +81,7 @@ pub type State {
   pub teams: store.Table<Text, Private<Team>, store.InMemory, TeamIndexes> = store.Table(),
   pub tasks: Tasks = store.Table(),
   pub history: History = store.Table(),
+  pub activity: store.Table<Text, Activity, store.Unsaved> = store.Table(),  // by user id
 }
 
 pub State is store.Tables
@@ -136,11 +138,15 @@ pub State is saved_state.Stored {
   keeps_jobs = true
   staff_role = Role.staff.rank()  // The lowest rank for an export that takes `Staff`.
 
+  fn add_to_change(before: State, edit after: State, edit tx: saved_state.Tx) {
+    capacity.count_addition(before, edit after, tx.user_id, tx.now)
+  }
+
   // This runs after every change, whichever mutation, job or sign-up made it. If a rule is broken,
   // nothing is saved. Each `proved require` also has `stet prove` show that no mutation breaks it.
   fn rules(before: State, after: State, edit tx: saved_state.Tx) {
     // A new table won't compile until it's listed here. Give it a rule, or write `name: _`.
-    State { names, teams: _, tasks: _, history: _ } = after
+    State { names, teams: _, tasks: _, history: _, activity: _ } = after
 
     only_own_name = names.all_changes(before.names, (member_id, _, _) => member_id == tx.user_id)
     tx.guard_rule(
@@ -152,6 +158,12 @@ pub State is saved_state.Stored {
       "a team has no more open tasks than can be sent",
       rules.open_tasks_fit(before, after, tx.now),
       message: "This team has too many open tasks. Finish or drop some first.",
+    )
+
+    tx.guard_rule(
+      "nobody adds more than their share in a day",
+      capacity.addition_fits(before, after, tx.user_id, tx.now),
+      message: "You've made too many changes today. Try again tomorrow.",
     )
 
     kept_control = tx.keeps_rule(
