@@ -21,6 +21,26 @@ test "a member adds a task, and a teammate's screen shows it" with test_tabs {
   })
 }
 
+test "a stray Escape doesn't throw away a task that's being written" with test_tabs {
+  play(() => {
+    web = Crew()
+    tab = web.bo.open_tab(web.path())
+    tab.click("Add a task")
+    tab.press("escape")
+    expect not tab.is_visible("Add to the backlog")
+
+    field = each("Title", "Why it matters")
+    tab.click("Add a task")
+    tab.type(field, "An hour's thought")
+    tab.press("escape")
+    tab.click("Keep writing")
+    expect tab.value(field) == "An hour's thought"
+    tab.press("escape")
+    tab.click("Discard")
+    expect not tab.is_visible("Add to the backlog")
+  })
+}
+
 test "tasks burn down, are flagged, and leave a screen that stays open" with test_tabs {
   play(() => {
     web = Crew(grace_days: 10)
