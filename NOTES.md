@@ -60,6 +60,7 @@
 - Sponsoring a task on the shelf brings it back, with no new grace period.
 - A person can put only one sponsorship on a task, and may sponsor their own.
 - Rewording a task keeps its sponsors. Comments can't be edited or deleted.
+- Escape, or a click beside the dialog, asks before it discards a task that's being written.
 - A task's screen shows the latest 100 lines of its history, with a link to earlier ones.
 - The grace period is from 1 to 90 days, and the limit from 1 to 10. Each team counts separately.
 - A team can have 2,000 tasks that are live or in progress. At that limit, none can be added, brought

@@ -10,8 +10,17 @@ import ./layout { Field }
 
 pub view NewTaskDialog(team_id: Text, on.close) {
   var title = ""
+  var notes = ""
 
-  <dialog.Dialog aria-label="New task" class="wide-dialog" on.close={on.close()}>
+  // Escape or a click beside the dialog may be a slip, unlike Cancel.
+  fn dismiss() {
+    is_empty = @title.is_blank() and @notes.is_blank()
+    if is_empty or await dialog.confirm("Discard this task?", accept: "Discard", decline: "Keep writing", is_destructive: true) {
+      await on.close()
+    }
+  }
+
+  <dialog.Dialog aria-label="New task" class="wide-dialog" on.close={await dismiss()}>
     <form
       on.submit={
         _ = await Server.tasks.add(team_id, form)
@@ -32,7 +41,7 @@ pub view NewTaskDialog(team_id: Text, on.close) {
       if @title.trim().char_count() >= 3 and @title.char_count() <= max_search_length { <SimilarIdeas team_id={team_id} title={@title}/> }
       <div>
         <label>
-          "Why it matters" <textarea name="notes" rows="4" placeholder="Optional"></textarea>
+          "Why it matters" <textarea name="notes" rows="4" placeholder="Optional" on.input={@notes = value}></textarea>
         </label>
       </div>
       <footer>
