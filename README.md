@@ -26,7 +26,7 @@ These say nothing of rows that another release saved. If those have a sponsor wh
 - An unstarted task counts as live exactly when it's within its grace period or has a sponsor, and as lapsing soon exactly when, left alone, it would lapse within three days (src/task.stet).
 - The backlog that the server sends has all of the team's live tasks and no others, each with its true status. The shelf searches all of its lapsed tasks and no others (src/backlog.stet and src/archive.stet). The search itself, the paging, the order and that no task comes twice are only tested.
 - A member isn't refused permission to do what NOTES.md lets them do to a task: sponsor it while they have a sponsorship free, withdraw, start, reword, close, hand over or reopen it (src/access.stet).
-- An invitation is shown or accepted only with the team's current code, and the query for that code answers only the lead (src/invitations.stet). A new code is always a fresh id from the store, and no module but src/team.stet can set one. That no other reply shows it to a member is only tested.
+- An invitation is shown or accepted only with the team's current code, and the query for that code answers only the lead (src/invitations.stet). A new code is always a fresh id from the store, and no module but src/team.stet can set one. The compiler checks that no other query or mutation asks a team for its code.
 - Nobody leaves or is removed unless the warning had the number of lapses that the server counts then (src/roster.stet). The counting is only tested.
 - Only a current member is given the means to read a team's tasks, and the compiler checks that no query opens them another way. Each query that's listed in src/privacy.stet gives a stranger the same refusal, whatever the team has and whether or not it exists. That nothing leaks through a mutation, or through the stranger's own team, is only tested.
 

@@ -54,13 +54,19 @@ pub fn lead(db: State, user: User, team_id: Str) -> Teammate {
   me
 }
 
+pub fn code_for_lead(db: State, user: User, team_id: Text) -> Text? {
+  claim if succeeds { db.saved_team(team_id)?.lead_id == some(user.id) }
+
+  lead(db, user, team_id).team.code()
+}
+
 // A link's holder gets the team's own row, and no way to read its tasks.
 pub fn inviting_team(db: State, team_id: Str, code: Str) -> Team {
-  claim if succeeds { result.invitation_code is some(current) and current == code }
+  claim if succeeds { result.code() is some(current) and current == code }
 
   if db.teams.get(team_id) is some(stored)
       and stored.read(private_rows.read_as(team_id)) is some(team)
-      and team.invitation_code == code {
+      and team.code() == code {
     return team
   }
 

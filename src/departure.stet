@@ -58,7 +58,7 @@ fn team_without(me: Teammate, leaver: Str) -> Team {
 spec fn only_loses_member(me: Teammate, team: Team, leaver: Str) -> Bool {
   team.settings == me.team.settings
     and team.lead_id == me.team.lead_id
-    and team.invitation_code == (if leaver == me.id { me.team.invitation_code } else { none })
+    and team.code() == (if leaver == me.id { me.team.code() } else { none })
     and every id: Text {
       team.members.has(id) == (me.team.members.has(id) and id != leaver)
     }

@@ -7,9 +7,7 @@ import ./state { State }
 import ./teams { Settings }
 
 export query current_code(user: User, db: State, team_id: Text) -> Text? {
-  claim if succeeds { db.saved_team(team_id)?.lead_id == some(user.id) }
-
-  access.lead(db, user, team_id).team.invitation_code
+  access.code_for_lead(db, user, team_id)
 }
 
 // Any earlier link stops working.
@@ -28,7 +26,7 @@ export mutation turn_off(user: User, edit db: State, team_id: Text) {
 pub data Invitation { settings: Settings, lead_name: Text, member_count: Int, is_member: Bool }
 
 export query preview(user: User, db: State, team_id: Text, code: Text) -> Invitation {
-  claim if succeeds { db.saved_team(team_id)?.invitation_code == some(code) }
+  claim if succeeds { db.saved_team(team_id)?.code() == some(code) }
 
   team = access.inviting_team(db, team_id, code)
   Invitation {
@@ -40,7 +38,7 @@ export query preview(user: User, db: State, team_id: Text, code: Text) -> Invita
 }
 
 export mutation accept(user: User, edit db: State, team_id: Text, code: Text) {
-  claim if succeeds { (old db).saved_team(team_id)?.invitation_code == some(code) }
+  claim if succeeds { (old db).saved_team(team_id)?.code() == some(code) }
 
   var team = access.inviting_team(db, team_id, code)
   team.members.add(user.id)

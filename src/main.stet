@@ -17,6 +17,7 @@ import ./people
 import ./privacy
 import ./routes
 import ./state { database }
+import ./team
 
 // Only these can look inside a team's rows. This doesn't cover a copy that one of them gives out.
 claim never uses private_rows.read_as except [
@@ -25,6 +26,9 @@ claim never uses private_rows.read_as except [
   state.State.rules,
   state.State.invariants,
 ]
+
+// Any member's query has their team's row, but only the lead's can get the invitation code from it.
+claim never uses team.Team.code except [access.code_for_lead, access.inviting_team, state.State.rules]
 
 fn main() {
   system.private_file_modes()  // so that this machine's other users can't read what it saves

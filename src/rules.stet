@@ -42,8 +42,8 @@ pub fn lead_controls_link(before: State, after: State, actor: Str) -> Bool {
     team = opened(new_row else return true)
     earlier = opened(old_row else return true)
     only_actor_left = earlier.members.all(id => id == actor or team.members.has(id))
-    (team.invitation_code == earlier.invitation_code or earlier.lead_id == actor)
-      and (only_actor_left or team.invitation_code is none)
+    (team.code() == earlier.code() or earlier.lead_id == actor)
+      and (only_actor_left or team.code() is none)
   })
 }
 
@@ -52,7 +52,7 @@ pub fn joining_takes_a_link(before: State, after: State) -> Bool {
   after.teams.all_changes(before.teams, (_, old_row, new_row) => {
     team = opened(new_row else return true)
     earlier = opened(old_row else return true)
-    earlier.invitation_code is not none or team.members.all(id => earlier.members.has(id))
+    earlier.code() is not none or team.members.all(id => earlier.members.has(id))
   })
 }
 

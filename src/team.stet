@@ -13,12 +13,12 @@ pub type SponsorshipLimit = Int where 1 <= it <= 10, "Choose from 1 to 10 sponso
 pub data Settings { name: TeamName, grace_days: GraceDays, limit: SponsorshipLimit }
 
 // `invitation_code` is the secret in the link to join, and is none while there's no link. It's
-// readonly so that no mutation can choose one, which a removed member might know or guess.
+// private so that no mutation can choose one, which a removed member might know or guess.
 pub type Team {
   pub settings: Settings,
   pub lead_id: Text,
   pub members: Set<Text>,
-  pub readonly invitation_code: Text? = none,
+  invitation_code: Text? = none,
 } where members.has(lead_id)
 
 pub Team is store.Row
@@ -28,6 +28,9 @@ pub fn Team.new(settings: Settings, lead_id: Str) -> Team {
   members.add(lead_id)
   Team { settings, lead_id, members }
 }
+
+// The claim in main.stet says who may call this.
+pub fn Team.code(self) -> Text? { @invitation_code }
 
 pub fn Team.renew_link(edit self, edit tx: Tx) {
   claim last Tx.new_id returned code and @invitation_code == some(code)
