@@ -156,6 +156,9 @@ pub fn history_is_true(before: State, after: State, now: Moment) -> Bool {
     event = opened(new_row else return true)
     task = opened(after.tasks.get((team_id, id)) else return false)
     if event.at != now { return false }
+    if event.happening is :sponsor_left(leaver) and is_member(after, team_id, leaver) {
+      return false
+    }
 
     earlier = opened(before.tasks.get((team_id, id)) else return event.happening is :added)
     has_changed = task.wording != earlier.wording or task.stage != earlier.stage

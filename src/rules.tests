@@ -359,6 +359,13 @@ test "no line is backdated, is about a missing task, or names a sponsor who's st
   }
 }
 
+test "a withdrawal isn't recorded as leaving the team" {
+  expect broken_by("bo", db => {
+    withdraw_bo(edit db, "search")
+    db.history.put(("web", "search", "2"), event_by("bo", :sponsor_left("bo")))
+  }) == untrue
+}
+
 test "someone who leaves a team keeps no sponsorships in it" {
   expect broken_by("ann", db => remove_bo(edit db, ["search", "export"])) is none
   expect broken_by("ann", db => remove_bo(edit db, ["search"]))
