@@ -11,7 +11,8 @@ pub type Comment = event.Comment
 // `deed` follows the name, as in "Ann" and "sponsored it".
 pub data Line { key id: Text, actor_name: Text, at: Moment, deed: Text, comment: Text? }
 
-// The oldest line comes first. `earlier` is the cursor for the lines before these, if there are any.
+// The oldest line comes first. `earlier` is the cursor for the lines before these, if there are
+// any.
 pub data Excerpt { lines: List<Line>, earlier: Text? }
 
 // The cursor for the latest lines is "".

@@ -28,7 +28,11 @@ claim never uses private_rows.read_as except [
 ]
 
 // Any member's query has their team's row, but only the lead's can get the invitation code from it.
-claim never uses team.Team.code except [access.code_for_lead, access.inviting_team, state.State.rules]
+claim never uses team.Team.code except [
+  access.code_for_lead,
+  access.inviting_team,
+  state.State.rules,
+]
 
 fn main() {
   system.private_file_modes()  // so that this machine's other users can't read what it saves

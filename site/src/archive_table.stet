@@ -32,7 +32,11 @@ pub view ArchiveTable(
   )
 
   <div class="stack archive">
-    <data_table.Search table={@table} label="Search titles, notes and names" maxlength={max_search_length}/>
+    <data_table.Search
+      table={@table}
+      label="Search titles, notes and names"
+      maxlength={max_search_length}
+    />
     <data_table.Table table={@table} label={label} empty={empty}>
       view cell(card, field) {
         match field {

@@ -15,7 +15,13 @@ pub view NewTaskDialog(team_id: Text, on.close) {
   // Escape or a click beside the dialog may be a slip, unlike Cancel.
   fn dismiss() {
     is_empty = @title.is_blank() and @notes.is_blank()
-    if is_empty or await dialog.confirm("Discard this task?", accept: "Discard", decline: "Keep writing", is_destructive: true) {
+    if is_empty
+        or await dialog.confirm(
+          "Discard this task?",
+          accept: "Discard",
+          decline: "Keep writing",
+          is_destructive: true,
+        ) {
       await on.close()
     }
   }
@@ -38,10 +44,18 @@ pub view NewTaskDialog(team_id: Text, on.close) {
         autocomplete="off"
         on.input={@title = value}
       />
-      if @title.trim().char_count() >= 3 and @title.char_count() <= max_search_length { <SimilarIdeas team_id={team_id} title={@title}/> }
+      if @title.trim().char_count() >= 3 and @title.char_count() <= max_search_length {
+        <SimilarIdeas team_id={team_id} title={@title}/>
+      }
       <div>
         <label>
-          "Why it matters" <textarea name="notes" rows="4" placeholder="Optional" on.input={@notes = value}></textarea>
+          "Why it matters"
+          <textarea
+            name="notes"
+            rows="4"
+            placeholder="Optional"
+            on.input={@notes = value}
+          ></textarea>
         </label>
       </div>
       <footer>

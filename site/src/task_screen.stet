@@ -11,7 +11,11 @@ import ./task_history { TaskHistory }
 import ./task_row { Fuse, TaskButtons }
 import ./team_layout { TeamLayout }
 
-view TaskScreen(team_id: Text, id: Text, cursor: Text = "") at "/teams/{team_id}/tasks/{id}" in TeamLayout {
+view TaskScreen(
+  team_id: Text,
+  id: Text,
+  cursor: Text = "",
+) at "/teams/{team_id}/tasks/{id}" in TeamLayout {
   live card = await Server.tasks.one(team_id, id)
   live excerpt = await Server.history.of_task(team_id, id, cursor)
   var is_editing = false
