@@ -65,8 +65,8 @@
 - The grace period is from 1 to 90 days, and the limit from 1 to 10. Each team counts separately.
 - A team can have 2,000 tasks that are live or in progress. At that limit, none can be added, brought
   back from the shelf or reopened.
-- Each day (in UTC), an account can make 2,000 changes to tasks, comments and new teams in all. A
-  restart of the server begins that count again.
+- Each day (in UTC), an account can make 2,000 changes to tasks, counting comments. It can be on
+  100 teams.
 - The limit can't be lowered below what someone holds. The lead is told who has to withdraw first.
 - Work that's in progress stays in its worker's name if they leave, until the lead hands it on.
 - Leaving or removing someone is refused if the number of tasks that would lapse has changed since

@@ -30,7 +30,7 @@ These say nothing of rows that another release saved. If those have a sponsor wh
 - Nobody leaves or is removed unless the warning had the number of lapses that the server counts then (src/roster.stet). The counting is only tested.
 - Only a current member is given the means to read a team's tasks, and the compiler checks that no query opens them another way. Each query that's listed in src/privacy.stet gives a stranger the same refusal, whatever the team has and whether or not it exists. That nothing leaks through a mutation, or through the stranger's own team, is only tested.
 
-**Checked on every change, and not proved:** a team's lead is one of its members, only staff set someone else's name, a team gains no open task beyond 2,000, and an account keeps within its changes for the day.
+**Checked on every change, and not proved:** a team's lead is one of its members, only staff set someone else's name, a team gains no open task beyond 2,000, and an account keeps within 2,000 changes a day and 100 teams.
 
 **Only tested:** that a permitted request succeeds and saves what was asked for, the lists of work and of one's own sponsorships, and all that the page shows. The tests include races, lost replies, stale screens, crashes and strangers. src/model.tests compares the server with a plain model on generated stories, in which people come and go, the lead changes, and the clock stops within seconds of a deadline.
 

@@ -12,33 +12,21 @@ pub fn open_tasks(db: State, team_id: Text, now: Moment) -> Int {
     + db.tasks.count_by(it => it.in_progress, team_id)
 }
 
-// Nothing is ever deleted, so this is what slows someone who tries to fill the server.
-const max_daily_additions = 2_000
+// Nothing is ever deleted, so these are what slow someone who tries to fill the server. Every task
+// has a line of history, and every team has a member.
+const max_daily_lines = 2_000
+const max_teams_each = 100
 
-// How many of someone's changes have added rows, on the last day (in UTC) that any did.
-pub data Activity { day: time.Date, additions: Int }
-
-// A change to a team that exists doesn't count, so people can always leave or remove someone.
-fn is_addition(before: State, after: State) -> Bool {
+// Lines that come with a change to a team are let through, so people can always leave or be
+// removed.
+pub fn new_history_fits(before: State, after: State, actor: Str, now: Moment) -> Bool {
   are_teams_same = after.teams.all_changes(before.teams, (_, _, _) => false)
-  after.teams.size() > before.teams.size()
-    or (are_teams_same and after.history.size() > before.history.size())
+  after.history.size() == before.history.size()
+    or not are_teams_same
+    or after.history.count_by(it => it.actor_and_day, (actor, time.date(now))) <= max_daily_lines
 }
 
-fn additions_today(db: State, actor: Str, now: Moment) -> Int {
-  if db.activity.get(actor) is some(latest) and latest.day == time.date(now) {
-    latest.additions
-  } else {
-    0
-  }
-}
-
-pub fn count_addition(before: State, edit after: State, actor: Str, now: Moment) {
-  if not is_addition(before, after) { return }
-  additions = additions_today(before, actor, now) + 1
-  after.activity.put(actor, Activity { day: time.date(now), additions })
-}
-
-pub fn addition_fits(before: State, after: State, actor: Str, now: Moment) -> Bool {
-  not is_addition(before, after) or additions_today(before, actor, now) < max_daily_additions
+pub fn new_membership_fits(before: State, after: State, actor: Str) -> Bool {
+  after.teams.count_by(it => it.member, actor)
+    <= max(before.teams.count_by(it => it.member, actor), max_teams_each)
 }

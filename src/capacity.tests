@@ -1,6 +1,6 @@
 import calls { Seen }
-import server/scenarios { day, move_clock }
-import ./crew { Crew }
+import server/scenarios { day, kill, move_clock, start }
+import ./crew { Crew, new_code }
 import ./history
 import ./main { play }
 import ./roster
@@ -8,6 +8,7 @@ import ./task { Wording }
 import ./tasks
 import ./teams
 import ./work
+import ./invitations
 
 with scenarios
 
@@ -46,21 +47,37 @@ test "a full team can work on its tasks, and gets room as they're closed or laps
 test "someone who has made 2,000 changes waits for tomorrow, but can still run their team" {
   set_time_limit(5m)
   play(() => {
-    web = Crew()  // This is Ann's first.
+    web = Crew()
     search = web.add("Search")
     commenting = Server.history.comment(web.id, search, "Hello")
-    for _ in 0..1_999 { web.ann.send(commenting) }
+    for _ in 0..2_000 { web.ann.send(commenting) }
+    kill()
+    start([])
 
     too_many = "You've made too many changes today. Try again tomorrow."
-    settings = web.ann.send(Server.teams.one(web.id)).settings
     expect web.ann.send(commenting) fails e and e.message == too_many
     expect web.ann.send(web.sponsor(search)) fails e and e.message == too_many
     expect web.ann.send(Server.tasks.add(web.id, idea)) fails e and e.message == too_many
-    expect web.ann.send(Server.teams.create(settings)) fails e and e.message == too_many
 
     web.bo.send(web.sponsor(search))
     web.ann.send(Server.roster.remove(web.id, web.id_of("Bo"), Seen.of(0)))
     move_clock(day)
     web.ann.send(commenting)
+  })
+}
+
+test "someone on 100 teams has to leave one before they start or join another" {
+  play(() => {
+    web = Crew()
+    creating = Server.teams.create(web.ann.send(Server.teams.one(web.id)).settings)
+    for _ in 0..99 { _ = web.bo.send(creating) }
+    other = web.ann.send(creating)
+    joining = Server.invitations.accept(other, new_code(web.ann, other))
+
+    too_many = "You're on too many teams. Leave one first."
+    expect web.bo.send(creating) fails e and e.message == too_many
+    expect web.bo.send(joining) fails e and e.message == too_many
+    web.bo.send(Server.roster.leave(web.id, Seen.of(0)))
+    web.bo.send(joining)
   })
 }

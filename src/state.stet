@@ -1,10 +1,11 @@
 // What the server saves, and the rules that it follows. Rows are held in memory, and each change is
 // synced to a log on disk before the reply is sent.
+import time
 import server/members
 import server/private_rows { Private }
 import server/saved_state
 import server/store
-import ./capacity { Activity }
+import ./capacity
 import ./event { Event }
 import ./roles { Role }
 import ./rules
@@ -72,7 +73,16 @@ fn add_sponsors(edit index: store.Index<(Text, Text)>, team_id: Text, sponsors: 
 // A task's key, and then the event's id, which sorts after earlier ones.
 pub type EventKey = (Text, Text, Text)
 
-pub type History = store.Table<EventKey, Private<Event>>
+pub type History = store.Table<EventKey, Private<Event>, store.InMemory, HistoryIndexes>
+
+pub data HistoryIndexes { actor_and_day: store.Index<(Text, time.Date)> }
+
+pub HistoryIndexes is store.Indexes<EventKey, Private<Event>> {
+  fn add_keys(edit self, _key: EventKey, stored: Private<Event>) {
+    event = stored.read_for_index(@actor_and_day)
+    @actor_and_day.add((event.actor_id, time.date(event.at)))
+  }
+}
 
 // Each private row belongs to a team, and only access.stet can look inside one.
 pub type State {
@@ -81,7 +91,6 @@ pub type State {
   pub teams: store.Table<Text, Private<Team>, store.InMemory, TeamIndexes> = store.Table(),
   pub tasks: Tasks = store.Table(),
   pub history: History = store.Table(),
-  pub activity: store.Table<Text, Activity, store.Unsaved> = store.Table(),  // by user id
 }
 
 pub State is store.Tables
@@ -138,32 +147,16 @@ pub State is saved_state.Stored {
   keeps_jobs = true
   staff_role = Role.staff.rank()  // The lowest rank for an export that takes `Staff`.
 
-  fn add_to_change(before: State, edit after: State, edit tx: saved_state.Tx) {
-    capacity.count_addition(before, edit after, tx.user_id, tx.now)
-  }
-
   // This runs after every change, whichever mutation, job or sign-up made it. If a rule is broken,
   // nothing is saved. Each `proved require` also has `stet prove` show that no mutation breaks it.
   fn rules(before: State, after: State, edit tx: saved_state.Tx) {
     // A new table won't compile until it's listed here. Give it a rule, or write `name: _`.
-    State { names, teams: _, tasks: _, history: _, activity: _ } = after
+    State { names, teams: _, tasks: _, history: _ } = after
 
     only_own_name = names.all_changes(before.names, (member_id, _, _) => member_id == tx.user_id)
     tx.guard_rule(
       "only staff can set someone else's name",
       only_own_name or tx.role >= Role.staff.rank(),
-    )
-
-    tx.guard_rule(
-      "a team has no more open tasks than can be sent",
-      rules.open_tasks_fit(before, after, tx.now),
-      message: "This team has too many open tasks. Finish or drop some first.",
-    )
-
-    tx.guard_rule(
-      "nobody adds more than their share in a day",
-      capacity.addition_fits(before, after, tx.user_id, tx.now),
-      message: "You've made too many changes today. Try again tomorrow.",
     )
 
     kept_control = tx.keeps_rule(
@@ -273,6 +266,25 @@ pub State is saved_state.Stored {
       rules.history_is_whole(before, after),
     )
     proved require kept_whole_truth
+
+    // These come last, since they would get in the way of the proofs above.
+    tx.guard_rule(
+      "a team has no more open tasks than can be sent",
+      rules.open_tasks_fit(before, after, tx.now),
+      message: "This team has too many open tasks. Finish or drop some first.",
+    )
+
+    tx.guard_rule(
+      "nobody adds more than their share in a day",
+      capacity.new_history_fits(before, after, tx.user_id, tx.now),
+      message: "You've made too many changes today. Try again tomorrow.",
+    )
+
+    tx.guard_rule(
+      "nobody is on too many teams",
+      capacity.new_membership_fits(before, after, tx.user_id),
+      message: "You're on too many teams. Leave one first.",
+    )
   }
 
   // `before` is empty at a start on rows that another release saved, so those are all tested. From
