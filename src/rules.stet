@@ -47,7 +47,7 @@ pub fn lead_controls_link(before: State, after: State, actor: Str) -> Bool {
   })
 }
 
-// A rule can't see which code was sent, so `invitations.accept` has the claim that it's this one.
+// A rule can't see which code was sent, so invitations.stet has the claim that it's this one.
 pub fn joining_takes_a_link(before: State, after: State) -> Bool {
   after.teams.all_changes(before.teams, (_, old_row, new_row) => {
     team = opened(new_row else return true)

@@ -290,10 +290,11 @@ pub State is saved_state.Stored {
   // `before` is empty at a start on rows that another release saved, so those are all tested. From
   // there on, the last line is proved of every change.
   fn invariants(before: State, after: State, edit checks: saved_state.Checks) {
-    checks.guard_rule(
-      "only teammates hold sponsorships, and no more than their limit",
-      before.tasks.size() > 0 or rules.all_sponsorships_fit(after),
-    )
+    if before.tasks.size() == 0 {
+      all_fit = rules.all_sponsorships_fit(after)
+      checks.guard_rule("only teammates hold sponsorships, and no more than their limit", all_fit)
+    }
+
     proved require if before.is_valid() and checks.have_passed() { after.is_valid() }
   }
 }

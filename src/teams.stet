@@ -52,6 +52,7 @@ export mutation change_settings(
   }
 
   db.teams.put(team_id, Private(team_id, team))
+  prove if (old db).is_valid() { db.is_valid() }
   team.settings
 }
 
