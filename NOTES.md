@@ -5,14 +5,27 @@
 - **What happens to the sponsorships of someone who is removed from a team?** The brief says that
   only a teammate's sponsorship keeps a task alive, and also that nobody withdraws another's support.
   Here they all end with the membership. The lead is first told how many tasks would lapse, and each
-  task's history says why it lost its sponsor.
+  task's history says why it lost its sponsor. So a lead can strip someone's support by removing
+  them and inviting them back. The alternative is to give those tasks a new grace period.
+- **May a sponsored task be reworded?** Here its author or the lead can turn it into a different idea,
+  and its sponsors stay on it. The history says so and keeps the old title, but the old notes are
+  lost. The alternatives are to freeze a task that others sponsor, or to keep each version.
 - **Can a started task go back to the backlog?** Not here. Starting frees its sponsorships, so
   starting it and putting it back would be a way to withdraw other people's support. It can be handed
-  to a teammate, or dropped.
+  to a teammate, or dropped. But any member can start a task and drop it at once, which ends everyone's
+  support, and it can never be sponsored again. The alternative is to put a dropped task on the shelf.
 - **Does a new grace period apply to older tasks?** Not here. A task keeps the deadline that it was
   given, so the lead can't make tasks lapse, or bring them back, by changing a setting.
 - **Who takes over if a lead vanishes?** Nobody can. The team can go on working, but its settings
-  stay as they are and nobody can be removed.
+  stay as they are, nobody can be removed, and its link goes on working. The same happens if the lead's
+  account is disabled, or the lead is passed to one that is. The alternative is to let an admin name
+  a new lead.
+- **Should leaving turn the link off, as a removal does?** Not here, so someone who leaves just before
+  they're removed can come back, until the lead turns it off.
+- **Are the limits on size right, and should just anyone be able to join the site?** The brief has no
+  limits, and those under "Other rules" only slow an abuser. One account can still add about 33 MB a
+  day, one person can make many accounts, and one member can use up a team's room for open tasks.
+  Nothing can be deleted. The alternatives are to invite everyone, and to let admins delete a team.
 
 ## Rules that always hold
 

@@ -24,8 +24,9 @@ These say nothing of rows that another release saved. If those have a sponsor wh
 
 **Proved of particular queries and functions:**
 - An unstarted task counts as live exactly when it's within its grace period or has a sponsor, and as lapsing soon exactly when, left alone, it would lapse within three days (src/task.stet).
-- The backlog that the server sends has all of the team's live tasks and no others, each with its true status. The shelf searches all of its lapsed tasks and no others (src/backlog.stet and src/archive.stet). The search itself, the paging, the order and that no task comes twice are only tested.
-- A member isn't refused permission to do what NOTES.md lets them do to a task: sponsor it while they have a sponsorship free, withdraw, start, reword, close, hand over or reopen it (src/access.stet).
+- The backlog that the server sends has all of the team's live tasks and no others, each with its true status. The shelf searches all of its lapsed tasks and no others (src/backlog.stet and src/archive.stet). That's of a query that's answered, and the scripts in test/ try the largest backlog. The search itself, the paging, the order and that no task comes twice are only tested.
+- A reply has at most 100 lines of a task's history (src/history.stet). That its pages leave none out is only tested.
+- A member isn't refused permission to do what NOTES.md lets them do to a task: sponsor it while they have a sponsorship free, withdraw, start, reword, close, hand over or reopen it (src/access.stet). A limit on size can still refuse the request.
 - An invitation is shown or accepted only with the team's current code, and the query for that code answers only the lead (src/invitations.stet). A new code is always a fresh id from the store, and no module but src/team.stet can set one. The compiler checks that no other query or mutation asks a team for its code.
 - Nobody leaves or is removed unless the warning had the number of lapses that the server counts then (src/roster.stet). The counting is only tested.
 - Only a current member is given the means to read a team's tasks, and the compiler checks that no query opens them another way. Each query that's listed in src/privacy.stet gives a stranger the same refusal, whatever the team has and whether or not it exists. That nothing leaks through a mutation, or through the stranger's own team, is only tested.
@@ -36,7 +37,7 @@ These say nothing of rows that another release saved. If those have a sponsor wh
 
 ## Finding your way
 
-- src/ is the server. Start with task.stet, then state.stet and rules.stet for what's saved, and access.stet for who may do what.
+- src/ is the server. Start with task.stet, then state.stet and rules.stet for what's saved, access.stet for who may do what, and capacity.stet for the limits on size.
 - site/ is the page, which starts in site/src/app.stet.
 - The site's admins and staff manage accounts at /people. Any admin can demote or disable another.
 
@@ -47,7 +48,7 @@ Stet's pages are experimental, and `stet doc KNOWN.pages` lists their known bugs
 
 For a hosting service, run `stet release --verify --target x86_64-linux-gnu` and then `stet deploy docker`, which adds a Dockerfile and out/backup. Ship everything in out/, and give it these settings. `stet doc DEPLOY BACKUPS` has the rest.
 - HOST=0.0.0.0 serves other machines, and PORT is 8080 by default. HOSTS lists the names that people call it by, separated by commas, such as notes.example.com or a router's nas.lan or nas.fritz.box. The server refuses any other, apart from an address or a local name such as localhost.
-- STET_BEHIND_PROXY=https says that a proxy in front of it handles TLS. With no proxy, as on a local network, set it to `none`. Passwords and cookies then travel unencrypted.
+- STET_BEHIND_PROXY=https says that a proxy in front of it handles TLS. With no proxy, as on a local network, set it to `none`. Passwords and cookies then travel unencrypted. An invitation link has its code in its path, so have a proxy leave /join out of its logs.
 - DATA is the folder that it saves in, which has to be on a disk that lasts. After the first start, set DATA_THERE=1, so that it won't start empty if that disk is missing. Back it up with `out/backup --from FOLDER --to NEW_FOLDER`, and never with cp.
 - ADMIN_EMAIL and ADMIN_PASSWORD add an admin. Use an address that's yours, since its mail can reset the password. If no admin can sign in, a new address adds another.
 - SMTP is the mail relay's HOST:PORT, and SMTP_LOGIN is user:password@HOST if it needs a login. MAIL_FROM is the sender's address, and SITE_URL is where a mail's links lead.
