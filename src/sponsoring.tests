@@ -1,9 +1,15 @@
 import tasks as concurrently
 import test_tabs { css }
+import time
+import extra/data_table { Query }
 import server/scenarios { becomes_true, day, move_clock }
+import ./archive
 import ./crew { Crew, titles }
+import ./history
 import ./main { play }
+import ./roster
 import ./teams { Settings }
+import ./work
 
 with scenarios
 
@@ -119,7 +125,120 @@ test "a move is saved whole and once, even if the server crashes or its disk fai
   })
 }
 
+// ## Dropped tasks
+
+fn start_and_drop(web: Crew, id: Str) {
+  web.cy.send(web.start(id))
+  web.cy.send(web.close(id, :dropped))
+}
+
+test "one sponsorship brings a dropped task back, with no worker and no new grace" {
+  play(() => {
+    web = Crew()
+    export = web.add("Export")
+    web.ann.send(web.sponsor(export))
+    web.bo.send(web.sponsor(export))
+    move_clock(day * 8)
+    start_and_drop(web, export)
+    move_clock(day)
+    web.bo.send(web.sponsor(export))
+
+    card = web.card(export)
+    expect web.live_titles() == ["Export"] and card.status is :single_sponsor
+    expect card.sponsor_names == ["Bo"] and card.work is none and card.worker_name is none
+    expect web.ann.send(Server.archive.closed(web.id, Query {})).total == 0
+    expect web.ann.send(Server.roster.members(web.id)).map(it => it.sponsorships) == [0, 1, 0]
+    lines = web.ann.send(Server.history.of_task(web.id, export)).lines
+    expect lines.map(line => "{line.actor_name} {line.deed}") == [
+      "Cy added this task",
+      "Ann sponsored it",
+      "Bo sponsored it",
+      "Cy started it, which freed 2 sponsorships",
+      "Cy dropped it",
+      "Bo sponsored it, which brought it back after it was dropped",
+    ]
+
+    move_clock(day)
+    expect web.bo.send(Server.sponsoring.withdraw(web.id, export))
+    shelved = web.ann.send(Server.archive.shelf(web.id, Query {})).rows
+    expect shelved.map(it => (it.id, time.date(it.lapses_at)))
+      == [(export, time.date(card.added_at + day * 10))]
+    expect web.cy.send(web.start(export)) fails e
+      and e.message == "This task has lapsed. It needs a sponsor before it can be started."
+  })
+}
+
+test "someone at their limit can move a sponsorship to a dropped task, but not a finished one" {
+  play(() => {
+    web = Crew()
+    (a, b, c, d) = (web.add("A"), web.add("B"), web.add("C"), web.add("D"))
+    start_and_drop(web, a)
+    web.cy.send(web.start(d))
+    web.cy.send(web.close(d))
+    web.bo.send(web.sponsor(b))
+    web.bo.send(web.sponsor(c))
+    expect web.bo.send(web.sponsor(a)) fails e and e.message == none_left
+    expect web.card(a).status is :dropped
+
+    expect web.bo.send(Server.sponsoring.move(web.id, b, d, Seen.of(web.card(d).wording))) fails e
+      and e.message == "This task has been started, so it has no sponsors now."
+    expect web.card(b).sponsor_names == ["Bo"] and web.card(d).status is :finished
+    _ = web.bo.send(Server.sponsoring.move(web.id, b, a, Seen.of(web.card(a).wording)))
+    expect web.card(a).sponsor_names == ["Bo"] and web.card(b).sponsor_names.is_empty()
+
+    move_clock(day)
+    expect not web.bo.send(Server.sponsoring.withdraw(web.id, a))
+    move_clock(day * 6 - 1m)
+    expect web.card(a).status.is_live()
+    move_clock(1m)
+    expect web.card(a).status is :lapsed
+  })
+}
+
+test "if a dropped task is sponsored and reopened at once, just one of those happens" {
+  play(() => {
+    web = Crew()
+    export = web.add("Export")
+    start_and_drop(web, export)
+    backing = web.sponsor(export)
+    simulate(only: [], () => {
+      (bo, ann) = concurrently.all(
+        () => web.bo.post_call(backing),
+        () => web.ann.post_call(Server.work.reopen(web.id, export)),
+      )
+      card = web.card(export)
+      expect (bo.status(), ann.status(), card.sponsor_names.size, card.worker_name) is (
+        200,
+        403,
+        1,
+        none,
+      ) | (403, 200, 0, some("Ann"))
+    })
+  })
+}
+
 // ## Through the page
+
+test "a dropped task is sponsored from its screen or the closed list" with test_tabs {
+  play(() => {
+    web = Crew(limit: 1)
+    (export, search) = (web.add("Export"), web.add("Search"))
+    start_and_drop(web, export)
+    web.cy.send(web.start(search))
+    web.cy.send(web.close(search))
+    is_at_limit = each(false, true)
+    if is_at_limit { web.bo.send(web.sponsor(web.add("Logo"))) }
+
+    tab = web.bo.open_tab(web.path(each("/work", "/tasks/{export}")))
+    expect tab.is_visible("Reopen Export") and not tab.is_visible("Sponsor Search")
+    tab.click("Sponsor Export")
+    if is_at_limit { tab.click("Take it from Logo") }
+    expect is_at_limit or tab.is_visible("“Export” is back in the backlog.")
+    expect not tab.is_visible("Reopen Export") and not tab.is_visible("Dropped")
+    tab.click("Backlog")
+    expect titles(tab, "#single_sponsor") == ["Export"]
+  })
+}
 
 test "the backlog groups tasks by their sponsors, and shows what hangs on the reader"
     with test_tabs {
