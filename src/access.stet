@@ -115,7 +115,9 @@ pub type Action = reword | sponsor | withdraw | start | close | hand_over | reop
 pub fn Teammate.refusal(self, action: Action, task: Task, now: Moment) -> Str? {
   // `State.rules` would hold if everything were refused, so these say just when an action isn't.
   claim if action is :sponsor {
-    (result is none) == (task.stage is :unstarted(sponsors) and not sponsors.has(@id))
+    (result is none)
+      == ((task.stage is :unstarted(sponsors) and not sponsors.has(@id))
+        or (task.stage is :started(work) and work.closing?.outcome == some(:dropped)))
   }
 
   claim if action is :withdraw {
@@ -155,4 +157,11 @@ pub fn Teammate.refusal(self, action: Action, task: Task, now: Moment) -> Str? {
     :reopen if status is not :finished | :dropped => "This task is already open."
     else => none
   }
+}
+
+// Whatever others have done to an idea, a member can back it unless it's being done or is done.
+pub proof fn no_idea_is_a_dead_end(me: Teammate, task: Task, now: Moment) {
+  claim task.status(now) is :in_progress | :finished
+    or task.is_sponsored_by(me.id)
+    or me.refusal(:sponsor, task, now) is none
 }

@@ -65,6 +65,15 @@ fn Idea.is_in_progress(self) -> Bool { @is_started() and @outcome is none }
 fn Idea.is_in_grace(self) -> Bool { Clock.now() < @grace_ends }
 fn Idea.is_live(self) -> Bool { not @is_started() and (@is_in_grace() or @sponsors.size > 0) }
 
+fn Idea.is_open_to(self, sponsor: Person) -> Bool {
+  (not @is_started() or @outcome is some(:dropped)) and not @sponsors.has(sponsor)
+}
+
+fn Idea.gain(edit self, sponsor: Person) {
+  @sponsors.push(sponsor)
+  (@worker, @outcome) = (none, none)
+}
+
 data Model {
   web: Crew,
   user_ids: List<Text>,
@@ -191,8 +200,8 @@ fn Model.reword(edit self, person: Person, at: Int) {
 fn Model.sponsor(edit self, person: Person, at: Int) {
   idea = copy @ideas[at]
   call = Server.sponsoring.sponsor(@web.id, idea.id, Seen.of(@card(at).wording))
-  is_allowed = not idea.is_started() and not idea.sponsors.has(person) and @held_by(person) < @limit
-  if @attempt(person, call, is_allowed) { @changed_by(person, at).sponsors.push(person) }
+  is_allowed = idea.is_open_to(person) and @held_by(person) < @limit
+  if @attempt(person, call, is_allowed) { @changed_by(person, at).gain(person) }
 }
 
 fn Model.withdraw(edit self, person: Person, at: Int) {
@@ -205,11 +214,9 @@ fn Model.withdraw(edit self, person: Person, at: Int) {
 fn Model.move(edit self, person: Person, from: Int, to: Int) {
   (source, target) = (copy @ideas[from], copy @ideas[to])
   call = Server.sponsoring.move(@web.id, source.id, target.id, Seen.of(@card(to).wording))
-  is_allowed =
-    source.sponsors.has(person) and not target.sponsors.has(person) and not target.is_started()
-  if @attempt(person, call, is_allowed) {
+  if @attempt(person, call, source.sponsors.has(person) and target.is_open_to(person)) {
     @changed_by(person, from).sponsors.retain(other => other != person)
-    @changed_by(person, to).sponsors.push(person)
+    @changed_by(person, to).gain(person)
   }
 }
 
@@ -367,11 +374,11 @@ fn Model.expect_same_histories(self) {
 type Story = List<Step> where it.size <= 25
 
 // This leaves Bo at the limit. Task 0 hangs on them, 1 has Ann too, 2 is on the shelf and 3 is in
-// grace. Bo is working on 4, and Cy has finished 5.
+// grace. Bo is working on 4, and Cy has finished 5 and dropped 6.
 const opening: List<Step> = [
   :add(:cy), :add(:cy), :add(:bo), :sponsor(:bo, 0), :sponsor(:bo, 1), :sponsor(:ann, 1),
   :day_passes, :add(:cy), :add(:cy), :add(:ann), :begin(:bo, 4), :begin(:cy, 5),
-  :close(:cy, 5, :finished),
+  :close(:cy, 5, :finished), :add(:bo), :begin(:cy, 6), :close(:cy, 6, :dropped),
 ]
 
 fn play_story(story: [Step]) {
@@ -405,6 +412,15 @@ test "a removed worker's task waits for the lead, and a new link lets them back"
     :remove(:ann, :bo), :join(:bo), :close(:bo, 4, :finished), :close(:cy, 4, :dropped),
     :hand_over(:ann, 4, :cy), :hand_over(:cy, 4, :bo), :close(:cy, 4, :dropped), :renew_link(:ann),
     :join(:bo), :reopen(:bo, 4), :close(:cy, 4, :finished), :close(:bo, 4, :finished),
+  ])
+}
+
+test "a task that's brought back lapses, and is started and dropped, like any other"
+    with scenarios {
+  play_story([
+    :sponsor(:bo, 6), :move(:bo, 0, 6), :reopen(:cy, 6), :sponsor(:ann, 6), :begin(:cy, 6),
+    :sponsor(:bo, 6), :close(:cy, 6, :dropped), :day_passes, :sponsor(:cy, 6), :withdraw(:cy, 6),
+    :begin(:cy, 6),
   ])
 }
 
