@@ -10,10 +10,6 @@
 - **May a sponsored task be reworded?** Here its author or the lead can turn it into a different idea,
   and its sponsors stay on it. The history says so and keeps the old title, but the old notes are
   lost. The alternatives are to freeze a task that others sponsor, or to keep each version.
-- **Can a started task go back to the backlog?** Not here. Starting frees its sponsorships, so
-  starting it and putting it back would be a way to withdraw other people's support. It can be handed
-  to a teammate, or dropped. But any member can start a task and drop it at once, which ends everyone's
-  support, and it can never be sponsored again. The alternative is to put a dropped task on the shelf.
 - **Does a new grace period apply to older tasks?** Not here. A task keeps the deadline that it was
   given, so the lead can't make tasks lapse, or bring them back, by changing a setting.
 - **Who takes over if a lead vanishes?** Nobody can. The team can go on working, but its settings
@@ -56,7 +52,9 @@
 - An unstarted task is live exactly when it's within its grace period or has a sponsor. Otherwise
   it's on the shelf.
 - A task gets the grace period that the team had when it was added, and that never changes.
-- Only a live task can be started, and a started task never goes back to the backlog or the shelf.
+- Only a live task can be started.
+- A started task becomes unstarted only when it has been dropped and a member spends their own
+  sponsorship on it, within their limit. A finished task can't be sponsored.
 - No task is ever deleted. Each change to it adds a true line to its history, which is never
   rewritten.
 - Whoever starts a task, or reopens a finished or dropped one, becomes its worker.
@@ -71,13 +69,15 @@
   beside them, ignoring case and accents. It can have up to 200 characters.
 - Someone who has no sponsorship free is offered to move one, which happens whole or not at all.
 - Sponsoring a task on the shelf brings it back, with no new grace period.
+- Any member can sponsor a dropped task, or move a sponsorship to it. It's then an ordinary unstarted
+  task with that one sponsor, no worker and its original deadline.
 - A person can put only one sponsorship on a task, and may sponsor their own.
 - Rewording a task keeps its sponsors. Comments can't be edited or deleted.
 - Escape, or a click beside the dialog, asks before it discards a task that's being written.
 - A task's screen shows the latest 100 lines of its history, with a link to earlier ones.
 - The grace period is from 1 to 90 days, and the limit from 1 to 10. Each team counts separately.
 - A team can have 2,000 tasks that are live or in progress. At that limit, none can be added, brought
-  back from the shelf or reopened.
+  back by a sponsorship or reopened.
 - Each day (in UTC), an account can make 2,000 changes to tasks, counting comments. It can be on
   100 teams.
 - The limit can't be lowered below what someone holds. The lead is told who has to withdraw first.

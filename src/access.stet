@@ -145,6 +145,7 @@ pub fn Teammate.refusal(self, action: Action, task: Task, now: Moment) -> Str? {
   match action {
     :reword if task.author_id != @id and not @is_lead() =>
       "Only the task's author or the lead can edit it."
+    :sponsor if status is :dropped => none
     :sponsor | :withdraw if is_started => "This task has been started, so it has no sponsors now."
     :sponsor if task.is_sponsored_by(@id) => "You already sponsor this task."
     :withdraw if not task.is_sponsored_by(@id) => "You don't sponsor this task."

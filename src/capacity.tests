@@ -39,6 +39,7 @@ test "a full team can work on its tasks, and gets room as they're closed or laps
     web.bo.send(web.close(backed, :dropped))
     _ = web.cy.send(adding)
     expect web.cy.send(adding) fails e and e.message == full
+    expect web.cy.send(web.sponsor(backed)) fails e and e.message == full
     move_clock(day * 7)
     _ = web.cy.send(adding)
   })

@@ -10,7 +10,8 @@ pub type Happening =
   | rewritten(old_title: Text)  // both its title and its notes
   | commented(Comment)
   | sponsored
-  | revived
+  | revived  // from the shelf
+  | brought_back  // after it was dropped
   | withdrew
   | sponsor_left(member_id: Text)
   | started(freed: Int)

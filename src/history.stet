@@ -44,6 +44,7 @@ fn describe(db: State, actor_id: Str, happening: Happening) -> Text {
     :commented(_) => "commented"
     :sponsored => "sponsored it"
     :revived => "sponsored it, which brought it back from the shelf"
+    :brought_back => "sponsored it, which brought it back after it was dropped"
     :withdrew => "withdrew their sponsorship"
     :sponsor_left(id) if id == actor_id => "left the team, which ended their sponsorship"
     :sponsor_left(id) => "removed its sponsor {account.name_of(db, id)} from the team"

@@ -83,8 +83,18 @@ pub fn only_live_tasks_start(before: State, after: State, now: Moment) -> Bool {
     earlier = opened(old_row else return not is_started)
     match earlier.stage {
       :unstarted(sponsors) => not is_started or now < earlier.grace_ends or sponsors.size > 0
-      :started(_) => is_started
+      :started(_) => true
     }
+  })
+}
+
+// `new_sponsorships_fit` keeps that sponsorship within the limit.
+pub fn only_dropped_tasks_return(before: State, after: State, actor: Str) -> Bool {
+  after.tasks.all_changes(before.tasks, (_, old_row, new_row) => {
+    earlier = work_in(old_row) else return true
+    task = opened(new_row else return true)
+    task.stage is :started(_)
+      or (earlier.closing?.outcome == some(:dropped) and task.is_sponsored_by(actor))
   })
 }
 
@@ -114,8 +124,9 @@ fn work_in(row: Private<Task>?) -> Work? { opened(try row).work() }
 pub fn worker_or_lead_ends_work(before: State, after: State, actor: Str) -> Bool {
   after.tasks.all_changes(before.tasks, ((team_id, _), old_row, new_row) => {
     earlier = work_in(old_row) else return true
+    if earlier.closing is not none { return true }
     work = work_in(new_row) else return false
-    if work == earlier or earlier.closing is not none { return true }
+    if work == earlier { return true }
 
     (earlier.worker_id == actor or is_lead(before, team_id, actor))
       and (work.worker_id == earlier.worker_id or is_member(after, team_id, work.worker_id))
@@ -177,8 +188,9 @@ fn has_happened(event: Event, earlier: Task, task: Task) -> Bool {
     :rewritten(old_title) => earlier.wording.title == old_title
       and task.wording.title != old_title
       and task.wording.notes != earlier.wording.notes
-    :sponsored => has_gained(earlier, task, actor) and was is not :lapsed
+    :sponsored => has_gained(earlier, task, actor) and was.is_live()
     :revived => has_gained(earlier, task, actor) and was is :lapsed
+    :brought_back => has_gained(earlier, task, actor) and was is :dropped
     :withdrew => has_lost(earlier, task, actor)
     :sponsor_left(id) => has_lost(earlier, task, id)
     :started(freed) => was.is_live() and status is :in_progress and freed == earlier.sponsors().size

@@ -66,6 +66,7 @@ fn broken_in(before: State, actor: Str, role: Int = 0, make_edit: fn(edit State)
 fn deed_between(earlier: Task, task: Task, actor: Str) -> Happening {
   if task.wording.title != earlier.wording.title { return :renamed(earlier.wording.title) }
   if task.wording.notes != earlier.wording.notes { return :notes_edited }
+  if earlier.stage is :started(_) and task.stage is :unstarted(_) { return :brought_back }
 
   lost = earlier.sponsors().keys().filter(id => not task.is_sponsored_by(id))
   match (earlier.status(today), task.status(today)) {
@@ -169,16 +170,30 @@ test "a task gets the team's grace period, keeps it, and is never deleted" {
 
 fn start_as_cy(edit db: State, id: Str) { set_work(edit db, id, begun) }
 
-test "only a live task is started, and it never goes back" {
+test "only a live task is started" {
   expect broken_by("cy", db => start_as_cy(edit db, "search")) is none
-  expect broken_by("cy", db => start_as_cy(edit db, "logo"))
-    == "only a live task is started, and it never goes back"
+  expect broken_by("cy", db => start_as_cy(edit db, "logo")) == "only a live task is started"
+}
 
+// Returns the rule that's broken if "logo" goes from `work` to being unstarted.
+fn broken_by_return(actor: Str, work: Work, sponsors: [Text]) -> Text? {
   var before = sample_state()
-  start_as_cy(edit before, "search")
-  var after = copy before
-  edit_task(edit after, "search", task => { task.stage = :unstarted(Set<Text>()) })
-  expect not only_live_tasks_start(before, after, today)
+  set_work(edit before, "logo", work)
+  broken_in(before, actor, db => edit_task(edit db, "logo", task => {
+    task.stage = :unstarted(Set.of(sponsors))
+  }))
+}
+
+test "a started task goes back only if it's dropped, and on the actor's own free sponsorship" {
+  rule = "a started task goes back only if it's dropped and someone sponsors it"
+  expect broken_by_return("cy", dropped, ["cy"]) is none
+  expect broken_by_return("cy", begun, ["cy"]) == rule
+  expect broken_by_return("cy", finished, ["cy"]) == rule
+  expect broken_by_return("ann", dropped, []) == rule
+  expect broken_by_return("ann", dropped, ["cy"]) == rule
+  expect broken_by_return("ann", dropped, ["ann", "cy"])
+    == "nobody sponsors a task in someone else's name"
+  expect broken_by_return("bo", dropped, ["bo"]) == "nobody sponsors more tasks than their limit"
 }
 
 test "only its author or the lead rewords a task" {
@@ -267,6 +282,7 @@ const deeds: List<(Text, Happening)> = [
   ("fresh", :notes_edited),
   ("fresh", :sponsored),
   ("logo", :revived),
+  ("given_up", :brought_back),
   ("search", :withdrew),
   ("search", :started(1)),
   ("fresh", :started(0)),
@@ -278,9 +294,10 @@ const deeds: List<(Text, Happening)> = [
 
 fn state_for_deeds() -> State {
   var db = sample_state()
-  for id in ["fresh", "done"] { db.tasks.insert(("web", id), new_task("bo", today)) }
+  for id in ["fresh", "done", "given_up"] { db.tasks.insert(("web", id), new_task("bo", today)) }
   set_work(edit db, "export", Work { ..begun, worker_id: "bo" })
   set_work(edit db, "done", finished)
+  set_work(edit db, "given_up", dropped)
   db
 }
 
@@ -291,7 +308,7 @@ fn do_as_bo(edit db: State, id: Str, deed: Happening) {
     :notes_edited => edit_task(edit db, id, task => { task.wording.notes = "Mine" })
     :rewritten(_) =>
       edit_task(edit db, id, task => { task.wording = Wording { title: "Mine", notes: "Mine" } })
-    :sponsored | :revived => edit_task(edit db, id, task => task.add_sponsor("bo"))
+    :sponsored | :revived | :brought_back => edit_task(edit db, id, task => task.add_sponsor("bo"))
     :withdrew | :sponsor_left(_) => withdraw_bo(edit db, id)
     :started(_) | :reopened => set_work(edit db, id, Work { ..begun, worker_id: "bo" })
     :handed_over(worker_id) => set_work(edit db, id, Work { ..begun, worker_id })

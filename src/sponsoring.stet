@@ -4,6 +4,7 @@ import calls { Seen }
 import server/backend { Now, Tx, User }
 import ./access { Teammate }
 import ./cards { Card, Wording }
+import ./event { Happening }
 import ./state { State }
 import ./task { Task }
 import ./tasks
@@ -57,9 +58,14 @@ export mutation move(
 
 fn give(edit db: State, edit tx: Tx, me: Teammate, id: Str, take task: Task) {
   me.check_has_free_sponsorship(db)
-  was_lapsed = task.status(tx.now) is :lapsed
+  happening: Happening = match task.status(tx.now) {
+    :lapsed => :revived
+    :dropped => :brought_back
+    else => :sponsored
+  }
+
   task.add_sponsor(me.id)
-  tasks.save(edit db, edit tx, me, id, task, if was_lapsed { :revived } else { :sponsored })
+  tasks.save(edit db, edit tx, me, id, task, happening)
 }
 
 fn take_back(edit db: State, edit tx: Tx, me: Teammate, id: Str, take task: Task) -> Bool {

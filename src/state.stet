@@ -190,10 +190,16 @@ pub State is saved_state.Stored {
     proved require kept_grace
 
     kept_starts = tx.keeps_rule(
-      "only a live task is started, and it never goes back",
+      "only a live task is started",
       rules.only_live_tasks_start(before, after, tx.now),
     )
     proved require kept_starts
+
+    kept_returns = tx.keeps_rule(
+      "a started task goes back only if it's dropped and someone sponsors it",
+      rules.only_dropped_tasks_return(before, after, tx.user_id),
+    )
+    proved require kept_returns
 
     kept_wording = tx.keeps_rule(
       "only its author or the lead rewords a task",

@@ -97,10 +97,12 @@ pub fn Task.work(self) -> Work? {
 // For a task that has no sponsor, this is when it left the backlog, or when it will.
 pub fn Task.lapses_at(self) -> Moment { max(@grace_ends, @last_withdrawal else @grace_ends) }
 
+// A dropped task becomes unstarted again, with the deadline that it always had.
 pub fn Task.add_sponsor(edit self, member_id: Str) {
   claim @has_sponsors_of(old self, member_id) and (old self).has_sponsors_of(self, member_id)
   claim @is_sponsored_by(member_id) == (@stage is :unstarted(_))
 
+  if @work()?.closing?.outcome == some(:dropped) { @stage = :unstarted(Set<Text>()) }
   if edit @stage is :unstarted(sponsors) { sponsors.add(member_id) }
 }
 

@@ -14,11 +14,12 @@ pub view ArchiveTable(
   empty: Str,
   on.query: Query,
 ) {
+  live has_dropped = found.rows.any(card => card.status is :dropped)  // It has two buttons.
   live columns = [
     data_table.column("title", "Task"),
     data_table.column("person", person_heading, width: 170),
     data_table.column("date", date_heading, width: 140),
-    data_table.actions_column("Actions", width: 140),
+    data_table.actions_column("Actions", width: if @has_dropped { 240 } else { 140 }),
   ]
   live table = data_table.table(
     found.rows,

@@ -16,14 +16,14 @@ pub view SponsorButton(card: Card) {
     class="small sponsor"
     aria-label="{@verb} {card.wording.title}"
     on.click={
-      was_lapsed = card.status is :lapsed
+      is_returning = card.status is :lapsed | :dropped
       await Server.sponsoring.sponsor(card.team_id, card.id, @decision.seen) catch refusal {
         if refusal.code != "none_left" { fail refusal }
         @is_moving = true
         return
       }
 
-      if was_lapsed {
+      if is_returning {
         toasts.show("“{card.wording.title}” is back in the backlog.", kind: :success)
       }
     }

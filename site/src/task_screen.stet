@@ -90,7 +90,8 @@ table status_label(status: Status) -> Str {
 fn explanation(card: Card) -> Text {
   if card.work is some(work) and card.worker_name is some(name) {
     closing = work.closing else return "{name} is working on it."
-    return "{name} worked on it until {locale.date_time(closing.at)}."
+    way_back = if closing.outcome is :dropped { " One sponsorship brings it back." } else { "" }
+    return "{name} worked on it until {locale.date_time(closing.at)}.{way_back}"
   }
 
   deadline = locale.date_time(card.lapses_at)

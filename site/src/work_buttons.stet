@@ -35,7 +35,7 @@ fn effect_of_starting(card: Card) -> Text {
     else => " Its {card.sponsor_names.size} sponsorships are freed."
   }
 
-  "It becomes yours, and can't go back to the backlog.{freed}"
+  "It becomes yours, and leaves the backlog.{freed}"
 }
 
 // For the task's worker and the lead.
