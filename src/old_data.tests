@@ -1,0 +1,44 @@
+// Runs this build on a data folder that an earlier release wrote, on 2027-01-08. There,
+// ann@example.com leads a team, and has added two tasks:
+// - The first has one comment. That, its title, her name and the team's are each just U+200E.
+// - The second had its notes edited, was renamed to "Print" with new notes, and was dropped.
+import test_tabs { css }
+import server/scenarios { TestClient, anonymous, checkpoint }
+import ./account { mailed_code, signed_in }
+import ./main { play_on }
+import ./reset
+import ./teams
+
+with scenarios
+
+const state_0: [u8] = embed "../test/earlier_release/state.0"
+const state_1: [u8] = embed "../test/earlier_release/state.1"
+
+// The scene is given Ann and her team's id.
+fn play_as_ann(scene: fn(TestClient, Str)) {
+  play_on([("data/state.0", state_0), ("data/state.1", state_1)], () => {
+    // No password in a scene matches a real hash, so she chooses a new one.
+    since = checkpoint()
+    anonymous().send(Server.reset.send_link("ann@example.com"))
+    anonymous().send(Server.reset.set_password(mailed_code("ann", since), "a-password"))
+    ann = signed_in("ann")
+    scene(ann, ann.send(Server.teams.mine())[0].id)
+  })
+}
+
+test "older lines of history read as before, and an old dropped task can come back" with test_tabs {
+  play_as_ann((ann, team_id) => {
+    tab = ann.open_tab("/teams/{team_id}/work")
+    tab.click("Print")
+    tab.click("Sponsor Print")
+    expect tab.texts(css(".deed")).map(deed => Text(deed.cut(' ').1 else "")) == [
+      "added this task",
+      "edited its notes",
+      "renamed it from “Export” and edited its notes",
+      "started it",
+      "dropped it",
+      "sponsored it, which brought it back after it was dropped",
+    ]
+    expect tab.count(css(".history details")) == 0
+  })
+}
