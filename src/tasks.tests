@@ -1,5 +1,5 @@
 import test_tabs { css }
-import server/scenarios { day, move_clock, wait }
+import server/scenarios { TestClient, day, kill, move_clock, start, wait }
 import ./crew { Crew }
 import ./main { play }
 import ./roster
@@ -97,6 +97,34 @@ test "a new title doesn't hide that the notes were changed too" {
     _ = web.cy.send(Server.tasks.reword(web.id, search, change))
     expect web.bo.send(Server.history.of_task(web.id, search)).lines.map(line => line.deed)
       == ["added this task", deed]
+  })
+}
+
+fn reword_as(editor: TestClient, web: Crew, id: Str, wording: Wording) {
+  _ = editor.send(Server.tasks.reword(web.id, id, Edit.of(web.card(id).wording, wording)))
+}
+
+test "a sponsor can unfold the notes that each rewording replaced" with test_tabs {
+  play(() => {
+    web = Crew()
+    export = web.add("Export", "CSV, with dates")
+    web.bo.send(web.sponsor(export))
+    reword_as(web.cy, web, export, Wording { title: "Export", notes: "PDF only" })
+    reword_as(web.ann, web, export, Wording { title: "Print", notes: "" })
+    kill()
+    start([])
+
+    tab = web.bo.open_tab(web.path("/tasks/{export}"))
+    expect tab.texts(css(".deed"))[2..]
+      == ["Cy edited its notes", "Ann renamed it from “Export” and edited its notes"]
+    expect tab.count(css(".history details")) == 2 and not tab.is_visible("CSV, with dates")
+    for (line, notes) in [(3, "CSV, with dates"), (4, "PDF only")] {
+      tab.click(css(".history li:nth-child({line}) summary"))
+      expect tab.texts(css(".history li:nth-child({line}) details p")) == [notes]
+      expect tab.is_visible(notes)
+    }
+
+    expect tab.is_visible("Withdraw from Print")
   })
 }
 
