@@ -6,8 +6,8 @@ pub type Comment = Text
 pub type Happening =
   | added
   | renamed(old_title: Text)
-  | notes_edited
-  | rewritten(old_title: Text)  // both its title and its notes
+  | notes_replaced(old_notes: Text)
+  | wording_replaced(old_title: Text, old_notes: Text)
   | commented(Comment)
   | sponsored
   | revived  // from the shelf
@@ -19,5 +19,8 @@ pub type Happening =
   | finished
   | dropped
   | reopened
+  // Only earlier releases saved these two, which don't keep the old notes.
+  | notes_edited
+  | rewritten(old_title: Text)
 
 pub data Event { actor_id: Text, at: Moment, happening: Happening }

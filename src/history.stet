@@ -39,8 +39,9 @@ fn describe(db: State, actor_id: Str, happening: Happening) -> Text {
   match happening {
     :added => "added this task"
     :renamed(old_title) => "renamed it from “{old_title}”"
-    :notes_edited => "edited its notes"
-    :rewritten(old_title) => "renamed it from “{old_title}” and edited its notes"
+    :notes_replaced(_) | :notes_edited => "edited its notes"
+    :wording_replaced(old_title, _) | :rewritten(old_title) =>
+      "renamed it from “{old_title}” and edited its notes"
     :commented(_) => "commented"
     :sponsored => "sponsored it"
     :revived => "sponsored it, which brought it back from the shelf"

@@ -181,13 +181,15 @@ fn has_happened(event: Event, earlier: Task, task: Task) -> Bool {
   actor = event.actor_id
   (was, status) = (earlier.status(event.at), task.status(event.at))
   match event.happening {
-    :added => false
+    :added | :notes_edited | :rewritten(_) => false
     :commented(_) => true
     :renamed(old_title) => earlier.wording.title == old_title and task.wording.title != old_title
-    :notes_edited => task.wording.notes != earlier.wording.notes
-    :rewritten(old_title) => earlier.wording.title == old_title
+    :notes_replaced(old_notes) =>
+      earlier.wording.notes == old_notes and task.wording.notes != old_notes
+    :wording_replaced(old_title, old_notes) => earlier.wording.title == old_title
       and task.wording.title != old_title
-      and task.wording.notes != earlier.wording.notes
+      and earlier.wording.notes == old_notes
+      and task.wording.notes != old_notes
     :sponsored => has_gained(earlier, task, actor) and was.is_live()
     :revived => has_gained(earlier, task, actor) and was is :lapsed
     :brought_back => has_gained(earlier, task, actor) and was is :dropped
@@ -216,11 +218,12 @@ pub fn history_is_whole(before: State, after: State) -> Bool {
     event = opened(new_row else return true)
     task = opened(after.tasks.get((team_id, id)) else return true)
     earlier = opened(before.tasks.get((team_id, id)) else return true)
-    (task.wording.title == earlier.wording.title or event.happening is :renamed(_) | :rewritten(_))
-      and (task.wording.notes == earlier.wording.notes
-        or event.happening is :notes_edited | :rewritten(_))
-      and (task.stage == earlier.stage
-        or event.happening is not :commented(_) | :renamed(_) | :notes_edited | :rewritten(_))
+    keeps_title = event.happening is :renamed(_) | :wording_replaced(_, _)
+    keeps_notes = event.happening is :notes_replaced(_) | :wording_replaced(_, _)
+    is_about_words = keeps_title or keeps_notes or event.happening is :commented(_)
+    (task.wording.title == earlier.wording.title or keeps_title)
+      and (task.wording.notes == earlier.wording.notes or keeps_notes)
+      and (task.stage == earlier.stage or not is_about_words)
   })
 }
 

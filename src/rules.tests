@@ -65,7 +65,7 @@ fn broken_in(before: State, actor: Str, role: Int = 0, make_edit: fn(edit State)
 
 fn deed_between(earlier: Task, task: Task, actor: Str) -> Happening {
   if task.wording.title != earlier.wording.title { return :renamed(earlier.wording.title) }
-  if task.wording.notes != earlier.wording.notes { return :notes_edited }
+  if task.wording.notes != earlier.wording.notes { return :notes_replaced(earlier.wording.notes) }
   if earlier.stage is :started(_) and task.stage is :unstarted(_) { return :brought_back }
 
   lost = earlier.sponsors().keys().filter(id => not task.is_sponsored_by(id))
@@ -279,7 +279,7 @@ const untrue = "a line of history says what happened to its task, and when"
 const deeds: List<(Text, Happening)> = [
   ("new", :added),
   ("fresh", :renamed("A task")),
-  ("fresh", :notes_edited),
+  ("fresh", :notes_replaced("")),
   ("fresh", :sponsored),
   ("logo", :revived),
   ("given_up", :brought_back),
@@ -305,8 +305,9 @@ fn do_as_bo(edit db: State, id: Str, deed: Happening) {
   match deed {
     :added => db.tasks.insert(("web", id), new_task("bo", today))
     :renamed(_) => edit_task(edit db, id, task => { task.wording.title = "Mine" })
-    :notes_edited => edit_task(edit db, id, task => { task.wording.notes = "Mine" })
-    :rewritten(_) =>
+    :notes_replaced(_) | :notes_edited =>
+      edit_task(edit db, id, task => { task.wording.notes = "Mine" })
+    :wording_replaced(_, _) | :rewritten(_) =>
       edit_task(edit db, id, task => { task.wording = Wording { title: "Mine", notes: "Mine" } })
     :sponsored | :revived | :brought_back => edit_task(edit db, id, task => task.add_sponsor("bo"))
     :withdrew | :sponsor_left(_) => withdraw_bo(edit db, id)
@@ -342,7 +343,11 @@ test "a change isn't passed off as a comment, or hidden behind another change" {
 
   // Bo may reword only this task.
   if id == "fresh" {
-    do_as_bo(edit after, id, if deed is :notes_edited { :renamed("") } else { :notes_edited })
+    do_as_bo(
+      edit after,
+      id,
+      if deed is :notes_replaced(_) { :renamed("") } else { :notes_replaced("") },
+    )
     after.history.put(("web", id, "2"), event_by("bo", deed))
     expect broken_between(before, after, "bo") == rule
   }
@@ -350,12 +355,30 @@ test "a change isn't passed off as a comment, or hidden behind another change" {
 
 test "a task is called rewritten only if its title and its notes have both changed" {
   before = state_for_deeds()
-  line = Happening.rewritten("A task")
-  deed = each(copy line, :renamed("A task"), :notes_edited)
+  line = Happening.wording_replaced("A task", "")
+  deed = each(copy line, :renamed("A task"), :notes_replaced(""))
   var after = copy before
   do_as_bo(edit after, "fresh", deed)
   after.history.put(("web", "fresh", "2"), event_by("bo", line))
   expect broken_between(before, after, "bo") == if line == deed { none } else { some(untrue) }
+}
+
+test "a line for a change of notes has to keep the old ones, whole" {
+  var before = state_for_deeds()
+  edit_task(edit before, "fresh", task => { task.wording.notes = "CSV, with dates" })
+  (line, expected) = each<(Happening, Text?)>(
+    (:notes_replaced("CSV, with dates"), none),
+    (:notes_replaced("CSV"), some(untrue)),
+    (:notes_edited, some(untrue)),
+    (:wording_replaced("A task", "CSV, with dates"), none),
+    (:wording_replaced("A task", "CSV"), some(untrue)),
+    (:wording_replaced("A", "CSV, with dates"), some(untrue)),
+    (:rewritten("A task"), some(untrue)),
+  )
+  var after = copy before
+  do_as_bo(edit after, "fresh", line)
+  after.history.put(("web", "fresh", "2"), event_by("bo", line))
+  expect broken_between(before, after, "bo") == expected
 }
 
 test "a task that hasn't changed gets no line but a comment" {
