@@ -7,9 +7,6 @@
   Here they all end with the membership. The lead is first told how many tasks would lapse, and each
   task's history says why it lost its sponsor. So a lead can strip someone's support by removing
   them and inviting them back. The alternative is to give those tasks a new grace period.
-- **May a sponsored task be reworded?** Here its author or the lead can turn it into a different idea,
-  and its sponsors stay on it. The history says so and keeps the old title, but the old notes are
-  lost. The alternatives are to freeze a task that others sponsor, or to keep each version.
 - **Does a new grace period apply to older tasks?** Not here. A task keeps the deadline that it was
   given, so the lead can't make tasks lapse, or bring them back, by changing a setting.
 - **Who takes over if a lead vanishes?** Nobody can. The team can go on working, but its settings
@@ -57,6 +54,7 @@
   sponsorship on it, within their limit. A finished task can't be sponsored.
 - No task is ever deleted. Each change to it adds a true line to its history, which is never
   rewritten.
+- Rewording never loses a task's earlier title or notes.
 - Whoever starts a task, or reopens a finished or dropped one, becomes its worker.
 - A team always has one lead, who is one of its members.
 
@@ -73,6 +71,8 @@
   task with that one sponsor, no worker and its original deadline.
 - A person can put only one sponsorship on a task, and may sponsor their own.
 - Rewording a task keeps its sponsors. Comments can't be edited or deleted.
+- Any member can unfold the previous notes on a line of history that changed them. Lines from before
+  those were kept have none.
 - Escape, or a click beside the dialog, asks before it discards a task that's being written.
 - A task's screen shows the latest 100 lines of its history, with a link to earlier ones.
 - The grace period is from 1 to 90 days, and the limit from 1 to 10. Each team counts separately.

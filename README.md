@@ -17,7 +17,7 @@ Create an account there, with the code that's printed in the terminal. Then star
 - A task gets its team's grace period, keeps it, and is never deleted.
 - Only a live task is started. It becomes unstarted again only if it has been dropped and a member spends their own sponsorship on it. A started task has no sponsors, since its type has nowhere to keep one.
 - Only teammates change a team's tasks. Only a task's author or the lead rewords it. Only its worker or the lead finishes it, drops it or hands it on, and only to a teammate. Whoever starts or reopens it becomes its worker.
-- Each change to a task adds a line to its history, which is never rewritten. A line has the right person and time, and what it says happened to the task did happen. It leaves out no change to the title or the notes, and no change is passed off as a comment.
+- Each change to a task adds a line to its history, which is never rewritten. A line has the right person and time, and what it says happened to the task did happen. A line for a change to the title or the notes keeps the earlier ones whole, and no change is passed off as a comment.
 - Only the lead changes the settings or the invitation link, passes on the lead or removes someone else. A removal turns the link off. People join only by themselves, and only while there's a link.
 
 These say nothing of rows that another release saved. If those have a sponsor who is off the team or over its limit, the server refuses to start.
@@ -25,7 +25,7 @@ These say nothing of rows that another release saved. If those have a sponsor wh
 **Proved of particular queries and functions:**
 - An unstarted task counts as live exactly when it's within its grace period or has a sponsor, and as lapsing soon exactly when, left alone, it would lapse within three days (src/task.stet).
 - The backlog that the server sends has all of the team's live tasks and no others, each with its true status. The shelf searches all of its lapsed tasks and no others (src/backlog.stet and src/archive.stet). That's of a query that's answered, and the scripts in test/ try the largest backlog. The search itself, the paging, the order and that no task comes twice are only tested.
-- A reply has at most 100 lines of a task's history (src/history.stet). That its pages leave none out is only tested.
+- A reply has at most 100 lines of a task's history (src/history.stet). That its pages leave none out, and show the earlier title and notes that were saved, is only tested.
 - A member isn't refused permission to do what NOTES.md lets them do to a task: sponsor it while they have a sponsorship free, even if it was dropped, withdraw, start, reword, close, hand over or reopen it (src/access.stet). A limit on size can still refuse the request.
 - An invitation is shown or accepted only with the team's current code, and the query for that code answers only the lead (src/invitations.stet). A new code is always a fresh id from the store, and no module but src/team.stet can set one. The compiler checks that no other query or mutation asks a team for its code.
 - Nobody leaves or is removed unless the warning had the number of lapses that the server counts then (src/roster.stet). The counting is only tested.

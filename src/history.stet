@@ -9,7 +9,14 @@ import ./state { State }
 pub type Comment = event.Comment
 
 // `deed` follows the name, as in "Ann" and "sponsored it".
-pub data Line { key id: Text, actor_name: Text, at: Moment, deed: Text, comment: Text? }
+pub data Line {
+  key id: Text,
+  actor_name: Text,
+  at: Moment,
+  deed: Text,
+  comment: Text?,
+  old_notes: Text?,
+}
 
 // The oldest line comes first. `earlier` is the cursor for the lines before these, if there are
 // any.
@@ -29,6 +36,10 @@ export query of_task(user: User, db: State, team_id: Text, id: Text, cursor: Tex
       at,
       deed: describe(db, actor_id, happening),
       comment: if happening is :commented(text) { text } else { none },
+      old_notes: match happening {
+        :notes_replaced(notes) | :wording_replaced(_, notes) => notes
+        else => none
+      },
     })
   })
 

@@ -22,13 +22,14 @@ type Person = ann | bo | cy
 // Picks one of the tasks so far.
 type Pick = Int where 0 <= it < 8
 
+type Part = title | notes | both
 type Few = Int where 1 <= it <= 3
 type Minutes = Int where 1 <= it < 24 * 60
 
 // The first Person in a step is the one who takes it.
 type Step =
   | add(Person)
-  | reword(Person, Pick)
+  | reword(Person, Pick, Part)
   | sponsor(Person, Pick)
   | withdraw(Person, Pick)
   | move(Person, Pick, Pick)
@@ -52,6 +53,8 @@ data Idea {
   id: Text,
   author: Person,
   title: Text,
+  notes: Text = "",
+  old_notes: List<Text> = [],
   grace_ends: Moment,
   sponsors: List<Person> = [],
   worker: Person? = none,
@@ -137,7 +140,7 @@ fn Model.perform(edit self, step: Step) {
   count = @ideas.size
   match step {
     :add(person) => @add(person)
-    :reword(person, pick) => @reword(person, pick % count)
+    :reword(person, pick, part) => @reword(person, pick % count, part)
     :sponsor(person, pick) => @sponsor(person, pick % count)
     :withdraw(person, pick) => @withdraw(person, pick % count)
     :move(person, source, target) => @move(person, source % count, target % count)
@@ -187,13 +190,15 @@ fn Model.add(edit self, person: Person) {
   }
 }
 
-fn Model.reword(edit self, person: Person, at: Int) {
+fn Model.reword(edit self, person: Person, at: Int, part: Part) {
   idea = copy @ideas[at]
-  title = "{idea.title}!"
-  call =
-    Server.tasks.reword(@web.id, idea.id, Edit.of(@card(at).wording, Wording { title, notes: "" }))
+  title = if part is :notes { idea.title } else { "{idea.title}!" }
+  notes = if part is :title { idea.notes } else { "{idea.notes}?" }
+  call = Server.tasks.reword(@web.id, idea.id, Edit.of(@card(at).wording, Wording { title, notes }))
   if @attempt(person, call, person == idea.author or person == @lead) {
     @changed_by(person, at).title = title
+    @ideas[at].notes = notes
+    if part is not :title { @ideas[at].old_notes.push(idea.notes) }
   }
 }
 
@@ -328,6 +333,7 @@ fn Model.expect_listed(self, shown: List<Card>, belongs: fn(Idea) -> Bool) {
   for at, card in in_order {
     idea = expected[at]
     expect card.wording.title == idea.title and named(card.author_name) == idea.author
+    expect card.wording.notes == idea.notes
     expect card.sponsor_names.map(it => named(it)) == idea.sponsors.sorted_by(it => Int(it))
     expect card.worker_name.map(it => named(it)) == idea.worker
     expect card.work?.closing?.outcome == idea.outcome
@@ -364,6 +370,7 @@ fn Model.expect_same_histories(self) {
   for idea in @ideas {
     lines = @client(@lead).send(Server.history.of_task(@web.id, idea.id)).lines
     expect lines.map(line => named(line.actor_name)) == idea.history
+    expect lines.filter_map(line => line.old_notes) == idea.old_notes
     expect lines.all(line => line.comment is none)
   }
 }
@@ -427,8 +434,14 @@ test "a task that's brought back lapses, and is started and dropped, like any ot
 test "all of the lead's rights go with the lead" with scenarios {
   lead = each(Person.ann, :cy)
   play_story([
-    :pass_lead(:ann, :cy), :reword(lead, 2), :hand_over(lead, 4, :ann), :close(lead, 4, :dropped),
-    :change_settings(lead, 2, 3), :renew_link(lead), :remove(lead, :bo), :pass_lead(lead, :bo),
+    :pass_lead(:ann, :cy),
+    :reword(lead, 2, :both),
+    :hand_over(lead, 4, :ann),
+    :close(lead, 4, :dropped),
+    :change_settings(lead, 2, 3),
+    :renew_link(lead),
+    :remove(lead, :bo),
+    :pass_lead(lead, :bo),
     :leave(lead),
   ])
 }

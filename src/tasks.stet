@@ -42,13 +42,13 @@ export mutation reword(
   task = me.task_to(:reword, db, id, tx.now)
   wording = change.over(task.wording)
   if wording != task.wording {
-    old_title = task.wording.title
+    (old_title, old_notes) = (task.wording.title, task.wording.notes)
     happening: Happening = if wording.title == old_title {
-      :notes_edited
-    } else if wording.notes == task.wording.notes {
+      :notes_replaced(old_notes)
+    } else if wording.notes == old_notes {
       :renamed(old_title)
     } else {
-      :rewritten(old_title)
+      :wording_replaced(old_title, old_notes)
     }
 
     save(edit db, edit tx, me, id, Task { ..task, wording }, happening)

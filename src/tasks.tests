@@ -128,6 +128,30 @@ test "a sponsor can unfold the notes that each rewording replaced" with test_tab
   })
 }
 
+test "a task whose longest notes were changed 300 times opens, and has each version"
+    with test_tabs {
+  set_time_limit(2m)
+  play(() => {
+    web = Crew()
+    export = web.add("Export")
+    versions = [""] + List.filled_by(300, number => "{number}".pad_start(4_000, 'x'))
+    for notes in versions[1..] {
+      reword_as(web.cy, web, export, Wording { title: "Export", notes })
+    }
+
+    tab = web.bo.open_tab(web.path("/tasks/{export}"))
+    expect tab.is_visible(versions[300])
+    for first in [200, 100, 0] {
+      expect tab.count(css(".history details")) == 100
+      tab.click(css(".history li:first-child summary"))
+      expect tab.is_visible(if first == 0 { "There were none." } else { versions[first] })
+      tab.click("Earlier history")
+    }
+
+    expect tab.texts(css(".deed")) == ["Cy added this task"]
+  })
+}
+
 test "a task that has been reworded isn't sponsored or started from a screen that's behind" {
   play(() => {
     web = Crew()

@@ -18,6 +18,7 @@ pub view TaskHistory(team_id: Text, id: Text, excerpt: Excerpt, is_latest: Bool)
             <span class="deed"><strong>{line.actor_name}</strong>" {line.deed}"</span>
             <small class="muted">" · " <RelativeTime at={line.at} is_past={true}/></small>
             if line.comment is some(comment) { <p class="comment as-typed">{comment}</p> }
+            if line.old_notes is some(notes) { <OldNotes notes={notes}/> }
           </div>
         </li>
       }
@@ -41,4 +42,15 @@ pub view TaskHistory(team_id: Text, id: Text, excerpt: Excerpt, is_latest: Bool)
       <button>"Comment"</button>
     </form>
   </div>
+}
+
+view OldNotes(notes: Str) {
+  <details>
+    <summary>"Previous notes"</summary>
+    if notes.is_empty() {
+      <p class="muted">"There were none."</p>
+    } else {
+      <p class="as-typed">{notes}</p>
+    }
+  </details>
 }
