@@ -128,7 +128,57 @@ test "a disabled account keeps its sponsorships until the lead removes it" {
   })
 }
 
+fn set_disabled(id: Str, is_disabled: Bool) {
+  signed_in("admin").send(Server.people.set_disabled(id, is_disabled))
+}
+
+test "the lead isn't passed to a disabled account" {
+  play(() => {
+    web = Crew()
+    cy_id = web.id_of("Cy")
+    set_disabled(cy_id, true)
+    expect web.ann.send(Server.roster.pass_lead(web.id, cy_id)) fails e
+      and e.message == "That person's account is disabled, so they can't be the lead."
+    expect web.ann.send(Server.teams.one(web.id)).is_lead
+
+    set_disabled(cy_id, false)
+    web.ann.send(Server.roster.pass_lead(web.id, cy_id))
+    expect signed_in("Cy").send(Server.teams.one(web.id)).is_lead
+  })
+}
+
 // ## Through the page
+
+test "a disabled account is marked, and isn't offered the lead" with test_tabs {
+  play(() => {
+    web = Crew()
+    (ann, bo) = (web.ann.open_tab(web.path("/members")), web.bo.open_tab(web.path("/members")))
+    set_disabled(web.id_of("Cy"), true)
+    for tab in [ann, bo] {
+      expect becomes_true(10s, () => tab.is_visible("Disabled"))
+      expect tab.texts(css(".person :is(strong, .badge)"))
+        == ["Ann", "Lead", "Bo", "Cy", "Disabled"]
+      expect not tab.is_visible("Take the lead") and not tab.is_visible("Make Cy the lead")
+    }
+
+    expect ann.is_visible("Remove Cy") and ann.is_visible("Make Bo the lead")
+  })
+}
+
+test "a member takes the lead from a disabled account, and can run the team" with test_tabs {
+  play(() => {
+    web = Crew()
+    set_disabled(web.id_of("Ann"), true)
+    tab = web.bo.open_tab(web.path("/members"))
+    expect tab.is_visible("Take the lead")
+    tab.click("Take the lead")
+    expect tab.has_text(css("dialog"), "The invitation link is turned off.")
+    tab.click("Take it")
+    expect tab.texts(css(".person :is(strong, .badge)")) == ["Ann", "Disabled", "Bo", "Lead", "Cy"]
+    expect tab.is_visible("Make a link") and tab.is_visible("Remove Ann")
+    expect not tab.is_visible("Take the lead")
+  })
+}
 
 test "the lead sees what each person holds, and is warned before a removal" with test_tabs {
   play(() => {
