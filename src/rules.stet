@@ -32,8 +32,25 @@ pub fn lead_controls_team(before: State, after: State, actor: Str) -> Bool {
     earlier = opened(old_row else return team.members.all(id => id == actor))
     only_actor_joined = team.members.all(id => id == actor or earlier.members.has(id))
     only_actor_left = earlier.members.all(id => id == actor or team.members.has(id))
-    is_otherwise_same = team.settings == earlier.settings and team.lead_id == earlier.lead_id
-    only_actor_joined and (earlier.lead_id == actor or (only_actor_left and is_otherwise_same))
+    only_actor_joined
+      and (earlier.lead_id == actor or (only_actor_left and team.settings == earlier.settings))
+  })
+}
+
+pub fn lead_is_passed_or_taken(
+  before: State,
+  after: State,
+  actor: Str,
+  is_disabled: fn(Str) -> Bool,
+) -> Bool {
+  after.teams.all_changes(before.teams, (_, old_row, new_row) => {
+    team = opened(new_row else return true)
+    earlier = opened(old_row else return true)
+    if team.lead_id == earlier.lead_id { return true }
+
+    is_passed = earlier.lead_id == actor and not is_disabled(team.lead_id)
+    is_taken = team.lead_id == actor and is_disabled(earlier.lead_id) and team.code() is none
+    earlier.members.has(team.lead_id) and (is_passed or is_taken)
   })
 }
 
@@ -42,7 +59,10 @@ pub fn lead_controls_link(before: State, after: State, actor: Str) -> Bool {
     team = opened(new_row else return true)
     earlier = opened(old_row else return true)
     only_actor_left = earlier.members.all(id => id == actor or team.members.has(id))
-    (team.code() == earlier.code() or earlier.lead_id == actor)
+    may_turn_off = team.lead_id == actor
+    (team.code() == earlier.code()
+        or earlier.lead_id == actor
+        or (may_turn_off and team.code() is none))
       and (only_actor_left or team.code() is none)
   })
 }

@@ -112,11 +112,34 @@ fn expect_only_lead_may(change: fn(edit Team)) {
     == "only its lead changes a team, though anyone may join or leave"
 }
 
-test "only the lead changes the settings, passes on the lead or removes someone" {
+test "only the lead changes the settings or removes someone" {
   expect_only_lead_may(team => { team.settings.grace_days = 30 })
   expect_only_lead_may(team => { team.settings.limit = 10 })
-  expect_only_lead_may(team => { team.lead_id = "bo" })
   expect_only_lead_may(team => take_off(edit team, "cy"))
+}
+
+test "while nobody is disabled, only the lead passes it on" {
+  rule = "the lead is passed to a member who isn't disabled, or taken from one who is"
+  (actor, expected) = each(("ann", none), ("bo", some(rule)), ("cy", some(rule)))
+  expect broken_by(actor, db => edit_team(edit db, team => { team.lead_id = "bo" })) == expected
+}
+
+test "the lead isn't passed to a disabled account, and a member takes it only from one" {
+  before = sample_state()
+  (actor, successor) = (each("ann", "bo", "cy", "di"), each("bo", "di"))
+  (disabled, is_link_on) = (each("", "ann", "bo", "cy"), each(false, true))
+  if actor == disabled { return }
+
+  var after = copy before
+  edit_team(edit after, team => {
+    team.members.add(successor)
+    team.lead_id = successor
+    if not is_link_on { team.turn_off_link() }
+  })
+
+  expect lead_is_passed_or_taken(before, after, actor, id => id == disabled)
+    == ((actor, successor, disabled, is_link_on) is ("ann", "bo", "" | "cy", _)
+      | ("bo", "bo", "ann", false))
 }
 
 fn take_off(edit team: Team, member_id: Str) {

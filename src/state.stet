@@ -5,6 +5,7 @@ import server/members
 import server/private_rows { Private }
 import server/saved_state
 import server/store
+import ./account
 import ./capacity
 import ./event { Event }
 import ./roles { Role }
@@ -164,6 +165,12 @@ pub State is saved_state.Stored {
       rules.lead_controls_team(before, after, tx.user_id),
     )
     proved require kept_control
+
+    kept_lead = tx.keeps_rule(
+      "the lead is passed to a member who isn't disabled, or taken from one who is",
+      rules.lead_is_passed_or_taken(before, after, tx.user_id, id => account.is_disabled(tx.members, id)),
+    )
+    proved require kept_lead
 
     kept_link = tx.keeps_rule(
       "only its lead changes a team's link, and a removal turns it off",
