@@ -9,10 +9,9 @@
   them and inviting them back. The alternative is to give those tasks a new grace period.
 - **Does a new grace period apply to older tasks?** Not here. A task keeps the deadline that it was
   given, so the lead can't make tasks lapse, or bring them back, by changing a setting.
-- **Who takes over if a lead vanishes?** Nobody can. The team can go on working, but its settings
-  stay as they are, nobody can be removed, and its link goes on working. The same happens if the lead's
-  account is disabled, or the lead is passed to one that is. The alternative is to let an admin name
-  a new lead.
+- **May staff who are on a team take its lead?** Here they can, like any member, even if they were
+  the ones who disabled the lead. So can someone who joins by the link while the lead is disabled.
+  The alternatives are to refuse those people, or to have a disabled lead's link stop working.
 - **Should leaving turn the link off, as a removal does?** Not here, so someone who leaves just before
   they're removed can come back, until the lead turns it off.
 - **Are the limits on size right, and should just anyone be able to join the site?** The brief has no
@@ -32,7 +31,8 @@
   teammate.
 - The **lead** is a member who can also do what any author or worker can. Only they change the
   settings, see and replace the invitation link, remove members and pass on the lead.
-- The site's **staff and admins** look after accounts. That gives them nothing in any team.
+- The site's **staff and admins** look after accounts. That gives them nothing in any team, where
+  they can do only what any member can, and only if they're on it.
 - Removing a member turns the invitation link off, so that they can't use it to come back. A new
   link never has an old code, or one that could be guessed.
 - Nobody outside a team sees or changes its tasks, and that includes someone who has left.
@@ -57,6 +57,8 @@
 - Rewording never loses a task's earlier title or notes.
 - Whoever starts a task, or reopens a finished or dropped one, becomes its worker.
 - A team always has one lead, who is one of its members.
+- The lead changes only when its holder passes it to a member who isn't disabled, or a member takes
+  it while the holder is disabled.
 
 ## Other rules
 
@@ -85,4 +87,8 @@
 - Leaving or removing someone is refused if the number of tasks that would lapse has changed since
   the warning.
 - The lead has to pass on the lead before leaving.
-- Disabling an account doesn't take it off its teams, so its sponsorships last until a lead does.
+- Disabling an account doesn't take it off its teams, so its sponsorships last until a lead does. The
+  members screen marks it.
+- If a lead vanishes, the team asks the site's staff to disable that account, and any member can then
+  take the lead on the members screen. That turns the link off. The former lead stays a member, with
+  their sponsorships and work.

@@ -18,7 +18,8 @@ Create an account there, with the code that's printed in the terminal. Then star
 - Only a live task is started. It becomes unstarted again only if it has been dropped and a member spends their own sponsorship on it. A started task has no sponsors, since its type has nowhere to keep one.
 - Only teammates change a team's tasks. Only a task's author or the lead rewords it. Only its worker or the lead finishes it, drops it or hands it on, and only to a teammate. Whoever starts or reopens it becomes its worker.
 - Each change to a task adds a line to its history, which is never rewritten. A line has the right person and time, and what it says happened to the task did happen. A line for a change to the title or the notes keeps the earlier ones whole, and no change is passed off as a comment.
-- Only the lead changes the settings or the invitation link, passes on the lead or removes someone else. A removal turns the link off. People join only by themselves, and only while there's a link.
+- The lead changes only when its holder passes it to a member who isn't disabled, or a member takes it while the holder is disabled. Looking up whether an account is disabled is only tested.
+- Only the lead changes the settings, makes an invitation link or removes someone else. A removal turns the link off, and so does taking the lead. People join only by themselves, and only while there's a link.
 
 These say nothing of rows that another release saved. If those have a sponsor who is off the team or over its limit, the server refuses to start.
 
@@ -39,7 +40,7 @@ These say nothing of rows that another release saved. If those have a sponsor wh
 
 - src/ is the server. Start with task.stet, then state.stet and rules.stet for what's saved, access.stet for who may do what, and capacity.stet for the limits on size.
 - site/ is the page, which starts in site/src/app.stet.
-- The site's admins and staff manage accounts at /people. Any admin can demote or disable another.
+- The site's admins and staff manage accounts at /people. Any admin can demote or disable another. If a team's lead vanishes, disable that account there, and one of its members can take the lead.
 
 The page uses Stet's look, icons, dialogs, menus, toasts and tooltips, and extra/data_table for the shelf, the closed tasks and the members. The backlog is plain lists and not a data_table, since its groups and their order are the point. A task's history has links and not the table's pagination, since it goes by cursors and has no page numbers. The screens are links and not tabs, so that each has an address, and there are too few commands to need shortcuts.
 

@@ -2,7 +2,9 @@
 // test the user themselves.
 import calls
 import server/backend { User }
+import server/members { Members }
 import server/private_rows { Private, Reader }
+import ./account
 import ./state { State }
 import ./task { Task }
 import ./team { Team }
@@ -51,6 +53,16 @@ pub fn lead(db: State, user: User, team_id: Str) -> Teammate {
 
   me = teammate(db, user, team_id)
   if not me.is_lead() { fail calls.forbidden("Only the team's lead can do that.") }
+  me
+}
+
+// Admits a member who may take the lead.
+pub fn successor(db: State, accounts: Members, user: User, team_id: Text) -> Teammate {
+  me = teammate(db, user, team_id)
+  if not account.is_disabled(accounts, me.team.lead_id) {
+    fail calls.forbidden("You can take the lead only while the lead's account is disabled.")
+  }
+
   me
 }
 

@@ -112,7 +112,7 @@ const only_for_admins = """
 
 const only_for_leads = """
   /_calls/invitations/* /_calls/roster/* except /_calls/invitations/preview
-  /_calls/invitations/accept /_calls/roster/members /_calls/roster/leave
+  /_calls/invitations/accept /_calls/roster/members /_calls/roster/leave /_calls/roster/take_lead
   """
 
 // This is called for each of two users, on one server. If the test can't make an export work, it
@@ -132,6 +132,7 @@ fn set_up_users(name: Str) -> Customer {
 
   admin.send(Server.people.invite("new-{name}", "new-{name}@example.com", :member))
   use_backlog(user, team_id, name)
+  take_a_lead(user, admin, name)
   removing_spare = user.new_call(removal_of(spare, team_id))
   user.send(removal_of(removed, team_id))
   Customer {
@@ -153,6 +154,19 @@ fn set_up_users(name: Str) -> Customer {
 fn removal_of(member: TestClient, team_id: Str) -> ExportCall<()> {
   everyone = member.send(Server.roster.members(team_id))
   Server.roster.remove(team_id, everyone.filter(it => it.is_me)[0].id, Seen.of(0))
+}
+
+// The member takes the lead of one team, and is left on another whose lead is there to be taken.
+fn take_a_lead(member: TestClient, admin: TestClient, name: Str) {
+  (former, former_id) = invited("former-{name}")
+  creating = Server.teams.create(Settings { name, grace_days: 1, limit: 2 })
+  ids = [former.send(creating), former.send(creating)]
+  for id in ids {
+    member.send(Server.invitations.accept(id, new_code(former, id)))
+  }
+
+  admin.send(Server.people.set_disabled(former_id, true))
+  member.send(Server.roster.take_lead(ids[0]))
 }
 
 // Sends the calls that the test can't make up by itself.

@@ -3,6 +3,7 @@
 import calls { Edit, ExportCall, Seen }
 import extra/data_table { Query }
 import server/scenarios { TestClient, day, kill, move_clock, start }
+import ./account { signed_in }
 import ./archive
 import ./backlog
 import ./cards { Card }
@@ -10,6 +11,7 @@ import ./crew { Crew }
 import ./history
 import ./invitations
 import ./main { play }
+import ./people
 import ./roster
 import ./sponsoring
 import ./task { Outcome, Wording, Work }
@@ -39,6 +41,9 @@ type Step =
   | reopen(Person, Pick)
   | change_settings(Person, Few, Few)
   | pass_lead(Person, Person)
+  | pass_lead_to_disabled(Person, Person)
+  // The second Person's account is disabled for just this step.
+  | take_lead(Person, Person)
   | remove(Person, Person)
   | leave(Person)
   | renew_link(Person)
@@ -150,6 +155,8 @@ fn Model.perform(edit self, step: Step) {
     :reopen(person, pick) => @reopen(person, pick % count)
     :change_settings(person, grace_days, limit) => @change_settings(person, grace_days, limit)
     :pass_lead(person, successor) => @pass_lead(person, successor)
+    :pass_lead_to_disabled(person, successor) => @pass_lead_to_disabled(person, successor)
+    :take_lead(person, absent) => @take_lead(person, absent)
     :remove(person, leaver) => @remove(person, leaver)
     :leave(person) => @leave(person)
     :renew_link(person) => @renew_link(person)
@@ -279,6 +286,35 @@ fn Model.change_settings(edit self, person: Person, grace_days: Few, limit: Few)
 fn Model.pass_lead(edit self, person: Person, successor: Person) {
   call = Server.roster.pass_lead(@web.id, @user_ids[Int(successor)])
   if @attempt(person, call, person == @lead and @members.has(successor)) { @lead = successor }
+}
+
+fn Model.set_disabled(edit self, person: Person, is_disabled: Bool) {
+  signed_in("admin").send(Server.people.set_disabled(@user_ids[Int(person)], is_disabled))
+  if is_disabled { return }
+
+  // Being disabled ended their session.
+  match person {
+    :ann => @web.ann = signed_in("Ann")
+    :bo => @web.bo = signed_in("Bo")
+    :cy => @web.cy = signed_in("Cy")
+  }
+}
+
+fn Model.pass_lead_to_disabled(edit self, person: Person, successor: Person) {
+  if person == successor { return }
+  @set_disabled(successor, true)
+  _ = @attempt(person, Server.roster.pass_lead(@web.id, @user_ids[Int(successor)]), false)
+  @set_disabled(successor, false)
+}
+
+fn Model.take_lead(edit self, person: Person, absent: Person) {
+  if person == absent { return }
+  @set_disabled(absent, true)
+  if @attempt(person, Server.roster.take_lead(@web.id), absent == @lead) {
+    (@lead, @is_link_on) = (person, false)
+  }
+
+  @set_disabled(absent, false)
 }
 
 fn Model.remove(edit self, person: Person, leaver: Person) {
@@ -433,8 +469,9 @@ test "a task that's brought back lapses, and is started and dropped, like any ot
 
 test "all of the lead's rights go with the lead" with scenarios {
   lead = each(Person.ann, :cy)
+  changing_hands = each(Step.pass_lead(:ann, :cy), :take_lead(:cy, :ann))
   play_story([
-    :pass_lead(:ann, :cy),
+    changing_hands,
     :reword(lead, 2, :both),
     :hand_over(lead, 4, :ann),
     :close(lead, 4, :dropped),

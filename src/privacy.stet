@@ -2,6 +2,7 @@
 import calls { CallError }
 import extra/data_table { Query }
 import server/backend { Now, User }
+import server/members { Members }
 import ./archive
 import ./backlog
 import ./history
@@ -16,7 +17,7 @@ import ./work
 // Every query that names a team, apart from `invitations.preview`. Add a case for each new one.
 pub type Question =
   | team
-  | members
+  | members(Members)
   | invitation_code
   | live_tasks
   | my_sponsorships
@@ -31,7 +32,7 @@ fn refusal(user: User, db: State, now: Now, team_id: Text, question: Question) -
   {
     match question {
       :team => _ = teams.one(user, db, team_id)
-      :members => _ = roster.members(user, db, now, team_id)
+      :members(accounts) => _ = roster.list(user, db, accounts, now, team_id)
       :invitation_code => _ = invitations.current_code(user, db, team_id)
       :live_tasks => _ = backlog.live_tasks(user, db, now, team_id)
       :my_sponsorships => _ = sponsoring.mine(user, db, now, team_id)

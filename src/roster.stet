@@ -2,12 +2,13 @@
 import calls { Seen }
 import fields
 import text_search
-import server/backend { Now, Tx, User }
+import server/backend { Now, Request, Tx, User }
+import server/members { Members }
 import server/private_rows { Private }
 import ./access { Teammate }
 import ./account
 import ./departure
-import ./state { State, TaskKey }
+import ./state { database, State, TaskKey }
 import ./task { Task }
 
 pub data Member {
@@ -15,6 +16,7 @@ pub data Member {
   name: Text,
   is_lead: Bool,
   is_me: Bool,
+  is_disabled: Bool,
   sponsorships: Int,
   // How many tasks would lapse if they left now.
   would_lapse: Int,
@@ -22,13 +24,20 @@ pub data Member {
 
 pub Member is fields.Fields
 
-export query members(user: User, db: State, now: Now, team_id: Text) -> List<Member> {
+// A query that takes `db` can't read the accounts.
+export query members(user: User, request: Request, now: Now, team_id: Text) -> List<Member> {
+  accounts = database.members()
+  database.read(request, db => list(user, db, accounts, now, team_id))
+}
+
+pub fn list(user: User, db: State, accounts: Members, now: Now, team_id: Text) -> List<Member> {
   me = access.teammate(db, user, team_id)
   everyone = me.team.members.map(id => Member {
     id,
     name: account.name_of(db, id),
     is_lead: id == me.team.lead_id,
     is_me: id == me.id,
+    is_disabled: account.is_disabled(accounts, id),
     sponsorships: db.sponsorships_held(team_id, id),
     would_lapse: count_hanging_on(db, me, id, now),
   })
@@ -41,11 +50,23 @@ fn count_hanging_on(db: State, me: Teammate, member_id: Str, now: Moment) -> Int
     .count(((_, id)) => me.task(db, id).hangs_on(member_id, now))
 }
 
-export mutation pass_lead(user: User, edit db: State, team_id: Text, member_id: Text) {
+export mutation pass_lead(user: User, edit db: State, edit tx: Tx, team_id: Text, member_id: Text) {
   me = access.lead(db, user, team_id)
   me.check_is_teammate(member_id)
+  if account.is_disabled(tx.members, member_id) {
+    fail calls.invalid("That person's account is disabled, so they can't be the lead.")
+  }
+
   var team = copy me.team
   team.lead_id = member_id
+  db.teams.put(team_id, Private(team_id, team))
+}
+
+export mutation take_lead(user: User, edit db: State, edit tx: Tx, team_id: Text) {
+  me = access.successor(db, tx.members, user, team_id)
+  var team = copy me.team
+  team.lead_id = me.id
+  team.turn_off_link()  // The new lead doesn't know who has been sent it.
   db.teams.put(team_id, Private(team_id, team))
 }
 

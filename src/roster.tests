@@ -9,6 +9,7 @@ import ./invitations
 import ./teams
 import ./sponsoring
 import ./people
+import ./tasks
 
 with scenarios
 
@@ -128,6 +129,8 @@ test "a disabled account keeps its sponsorships until the lead removes it" {
   })
 }
 
+const lead_is_there = "You can take the lead only while the lead's account is disabled."
+
 fn set_disabled(id: Str, is_disabled: Bool) {
   signed_in("admin").send(Server.people.set_disabled(id, is_disabled))
 }
@@ -139,11 +142,50 @@ test "the lead isn't passed to a disabled account" {
     set_disabled(cy_id, true)
     expect web.ann.send(Server.roster.pass_lead(web.id, cy_id)) fails e
       and e.message == "That person's account is disabled, so they can't be the lead."
+    expect web.bo.send(Server.roster.take_lead(web.id)) fails e and e.message == lead_is_there
     expect web.ann.send(Server.teams.one(web.id)).is_lead
 
     set_disabled(cy_id, false)
     web.ann.send(Server.roster.pass_lead(web.id, cy_id))
     expect signed_in("Cy").send(Server.teams.one(web.id)).is_lead
+  })
+}
+
+test "if two members take the lead at once, one gets it, and the old lead stays a member" {
+  play(() => {
+    web = Crew()
+    (search, logo, ann_id) = (web.add("Search"), web.add("Logo"), web.id_of("Ann"))
+    web.ann.send(web.sponsor(search))
+    web.ann.send(web.start(logo))
+    set_disabled(ann_id, true)
+
+    (admin, taking) = (signed_in("admin"), Server.roster.take_lead(web.id))
+    (real, missing) = (admin.post_call(taking), admin.post_call(Server.roster.take_lead("none")))
+    expect real.status() == 404 and (real.status(), real.body) == (missing.status(), missing.body)
+
+    simulate(only: [], () => {
+      (bo, cy) = concurrently.all(() => web.bo.post_call(taking), () => web.cy.post_call(taking))
+      expect (bo.status(), cy.status()) is (200, 403) | (403, 200)
+      expect web.bo.send(Server.roster.members(web.id)).map(it => it.is_lead)
+        == [false, bo.status() == 200, cy.status() == 200]
+    })
+
+    expect admin.send(Server.invitations.accept(web.id, web.code)) fails e and e.kind is :not_found
+    set_disabled(ann_id, false)
+    ann = signed_in("Ann")
+    expect not ann.send(Server.teams.one(web.id)).is_lead
+    expect ann.send(taking) fails e and e.message == lead_is_there
+    expect ann.send(Server.sponsoring.mine(web.id)).map(card => card.id) == [search]
+    expect ann.send(Server.tasks.one(web.id, logo)).worker_name == "Ann"
+  })
+}
+
+test "the lead can't be taken once its holder is enabled again" {
+  play(() => {
+    web = Crew()
+    for is_disabled in [true, false] { set_disabled(web.id_of("Ann"), is_disabled) }
+    expect web.bo.send(Server.roster.take_lead(web.id)) fails e and e.message == lead_is_there
+    expect signed_in("Ann").send(Server.invitations.current_code(web.id)) == web.code
   })
 }
 

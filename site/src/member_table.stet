@@ -1,4 +1,4 @@
-// A team's members, with the buttons to leave, remove someone or pass on the lead.
+// A team's members, with the buttons to leave, remove someone, or pass on or take the lead.
 import avatar { Avatar }
 import calls
 import icons { Icon }
@@ -23,6 +23,7 @@ pub view MemberTable(team: TeamSummary, members: List<Member>) {
         "sponsorships" => <Flames used={member.sponsorships} limit={team.settings.limit}/>
         else => {
           if team.is_lead and not member.is_me { <LeadButtons team_id={team.id} member={member}/> }
+          if member.is_lead and member.is_disabled { <TakeLeadButton team_id={team.id}/> }
           if member.is_me and not team.is_lead { <LeaveButton team={team} member={member}/> }
         }
       }
@@ -35,6 +36,7 @@ view Name(member: Member) {
     <Avatar name={member.name}/>
     <strong>{member.name}</strong>
     if member.is_lead { <span class="badge">"Lead"</span> }
+    if member.is_disabled { <span class="badge warning">"Disabled"</span> }
   </div>
 }
 
@@ -68,16 +70,31 @@ view LeadButtons(team_id: Text, member: Member) {
   }
 
   <div class="cell-buttons">
-    <button
-      class="ghost small"
-      aria-label="Make {member.name} the lead"
-      on.click={await pass_lead()}
-    >
-      "Make lead"
-    </button>
+    if not member.is_disabled {
+      <button
+        class="ghost small"
+        aria-label="Make {member.name} the lead"
+        on.click={await pass_lead()}
+      >
+        "Make lead"
+      </button>
+    }
     <button class="ghost small" aria-label="Remove {member.name}" on.click={await remove()}>
       "Remove"
     </button>
+  </div>
+}
+
+view TakeLeadButton(team_id: Text) {
+  fn take_lead() {
+    detail = "The former lead stays on the team. The invitation link is turned off."
+    if await dialog.confirm("Take the lead?", detail: detail, accept: "Take it") {
+      await Server.roster.take_lead(team_id)
+    }
+  }
+
+  <div class="cell-buttons">
+    <button class="small" on.click={await take_lead()}>"Take the lead"</button>
   </div>
 }
 
