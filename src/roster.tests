@@ -1,7 +1,7 @@
 import tasks as concurrently
 import test_tabs { css }
 import server/scenarios { becomes_true, day, move_clock }
-import ./account { signed_in }
+import ./account { joined, signed_in }
 import ./crew { Crew }
 import ./main { play }
 import ./backlog
@@ -46,6 +46,25 @@ test "someone who leaves and comes back holds no sponsorships" {
     expect web.bo.send(Server.teams.mine()).is_empty()
     web.bo.send(Server.invitations.accept(web.id, web.code))
     expect web.ann.send(Server.roster.members(web.id)).map(it => it.sponsorships) == [0, 0, 1]
+  })
+}
+
+test "leaving turns the link off, so the way back is by a new one" with test_tabs {
+  play(() => {
+    web = crew_that_needs_bo()
+    web.bo.send(Server.roster.leave(web.id, Seen.of(1)))
+    for outsider in [copy web.bo, joined("Di")] {
+      expect outsider.send(Server.invitations.accept(web.id, web.code)) fails e
+        and e.kind is :not_found
+    }
+
+    tab = web.ann.open_tab(web.path("/members"))
+    expect tab.is_visible("Nobody can join until you make a link and send it to them.")
+    tab.click("Make a link")
+    web.bo.send(
+      Server.invitations.accept(web.id, tab.value("Invitation link").cut_last('/').1 else "")
+    )
+    expect web.bo.send(Server.sponsoring.mine(web.id)).is_empty()
   })
 }
 
@@ -104,14 +123,14 @@ test "someone who sponsors and uses the link as they're removed ends up out, wit
     (backing, removing) =
       (web.sponsor(search), Server.roster.remove(web.id, web.id_of("Bo"), Seen.of(0)))
     simulate(only: [], () => {
-      (backed, joined, removed) = concurrently.all(
+      (backed, accepted, removed) = concurrently.all(
         () => web.bo.post_call(backing),
         () => web.bo.post_call(Server.invitations.accept(web.id, web.code)),
         () => web.ann.post_call(removing),
       )
       expect removed.status() == 200
         and backed.status() is 200 | 404
-        and joined.status() is 200 | 404
+        and accepted.status() is 200 | 404
     })
 
     expect web.ann.send(Server.teams.one(web.id)).member_names.sorted() == ["Ann", "Cy"]
@@ -259,6 +278,7 @@ test "a member is told how many tasks will lapse before they leave" with test_ta
     tab = web.bo.open_tab(web.path("/members"))
     tab.click("Leave the team")
     expect tab.has_text(css("dialog"), "Your sponsorships end, so 1 task will lapse.")
+    expect tab.has_text(css("dialog"), "The invitation link is turned off.")
     tab.click("Leave")
     expect web.live_titles() == ["Export", "Logo"]
   })
