@@ -321,7 +321,6 @@ fn Model.remove(edit self, person: Person, leaver: Person) {
   call = Server.roster.remove(@web.id, @user_ids[Int(leaver)], Seen.of(@hanging_on(leaver)))
   if @attempt(person, call, person == @lead and leaver != @lead and @members.has(leaver)) {
     @take_off(person, leaver)
-    @is_link_on = false
   }
 }
 
@@ -332,6 +331,7 @@ fn Model.leave(edit self, person: Person) {
 
 fn Model.take_off(edit self, person: Person, leaver: Person) {
   @members.retain(other => other != leaver)
+  @is_link_on = false
   for at in 0..@ideas.size {
     if @ideas[at].sponsors.has(leaver) {
       @changed_by(person, at).sponsors.retain(other => other != leaver)
@@ -445,8 +445,8 @@ test "the server does what a plain model of the brief does" (story: Story) with 
 // Each of these needs several steps in just the right order, so they're seldom generated.
 test "someone leaves, the limit is lowered, and they return with nothing" with scenarios {
   play_story([
-    :leave(:bo), :change_settings(:ann, 1, 1), :join(:bo), :withdraw(:bo, 1), :sponsor(:bo, 0),
-    :sponsor(:bo, 1),
+    :leave(:bo), :change_settings(:ann, 1, 1), :join(:bo), :renew_link(:ann), :join(:bo),
+    :withdraw(:bo, 1), :sponsor(:bo, 0), :sponsor(:bo, 1),
   ])
 }
 

@@ -49,7 +49,7 @@ pub fn lead_is_passed_or_taken(
     if team.lead_id == earlier.lead_id { return true }
 
     is_passed = earlier.lead_id == actor and not is_disabled(team.lead_id)
-    is_taken = team.lead_id == actor and is_disabled(earlier.lead_id) and team.code() is none
+    is_taken = team.lead_id == actor and is_disabled(earlier.lead_id)
     earlier.members.has(team.lead_id) and (is_passed or is_taken)
   })
 }
@@ -58,12 +58,11 @@ pub fn lead_controls_link(before: State, after: State, actor: Str) -> Bool {
   after.teams.all_changes(before.teams, (_, old_row, new_row) => {
     team = opened(new_row else return true)
     earlier = opened(old_row else return true)
-    only_actor_left = earlier.members.all(id => id == actor or team.members.has(id))
-    may_turn_off = team.lead_id == actor
-    (team.code() == earlier.code()
-        or earlier.lead_id == actor
-        or (may_turn_off and team.code() is none))
-      and (only_actor_left or team.code() is none)
+    has_anyone_gone = not earlier.members.all(id => team.members.has(id))
+    is_lead_taken = team.lead_id == actor and earlier.lead_id != actor
+    if has_anyone_gone or is_lead_taken { return team.code() is none }
+
+    team.code() == earlier.code() or earlier.lead_id == actor
   })
 }
 

@@ -137,7 +137,9 @@ test "the lead isn't passed to a disabled account, and a member takes it only fr
     if not is_link_on { team.turn_off_link() }
   })
 
-  expect lead_is_passed_or_taken(before, after, actor, id => id == disabled)
+  is_kept = lead_is_passed_or_taken(before, after, actor, id => id == disabled)
+    and lead_controls_link(before, after, actor)
+  expect is_kept
     == ((actor, successor, disabled, is_link_on) is ("ann", "bo", "" | "cy", _)
       | ("bo", "bo", "ann", false))
 }
@@ -147,14 +149,20 @@ fn take_off(edit team: Team, member_id: Str) {
   team.turn_off_link()
 }
 
-test "only the lead replaces the link or turns it off, which a removal has to" {
-  rule = "only its lead changes a team's link, and a removal turns it off"
+test "only the lead replaces the link or turns it off, and nobody goes while it stays on" {
+  rule = "only its lead changes a team's link, but it goes off if someone goes or the lead is taken"
   (actor, expected) = each(("ann", none), ("bo", some(rule)), ("di", some(rule)))
   expect broken_by(actor, db => edit_team(edit db, team => renew_link_at(edit team, today)))
     == expected
   expect broken_by(actor, db => edit_team(edit db, team => team.turn_off_link())) == expected
-  expect broken_by("ann", db => edit_team(edit db, team => { team.members.swap_remove("cy") }))
-    == rule
+  for remover in ["ann", "cy"] {
+    expect broken_by(remover, db => edit_team(edit db, team => { team.members.swap_remove("cy") }))
+      == rule
+    expect broken_by(remover, db => edit_team(edit db, team => {
+      team.members.swap_remove("cy")
+      renew_link_at(edit team, today)
+    })) == rule
+  }
 }
 
 test "nobody joins a team that has no link, even by making one" {
@@ -171,8 +179,7 @@ test "nobody joins a team that has no link, even by making one" {
 test "people join and leave by themselves, and no team is removed" {
   expect broken_by("di", db => edit_team(edit db, team => { team.members.add("di") })) is none
   expect broken_by("ann", db => edit_team(edit db, team => { team.members.add("di") })) is not none
-  expect broken_by("cy", db => edit_team(edit db, team => { team.members.swap_remove("cy") }))
-    is none
+  expect broken_by("cy", db => edit_team(edit db, team => take_off(edit team, "cy"))) is none
   expect broken_by("ann", db => db.teams.remove("web")) is not none
 }
 

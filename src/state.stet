@@ -173,7 +173,7 @@ pub State is saved_state.Stored {
     proved require kept_lead
 
     kept_link = tx.keeps_rule(
-      "only its lead changes a team's link, and a removal turns it off",
+      "only its lead changes a team's link, but it goes off if someone goes or the lead is taken",
       rules.lead_controls_link(before, after, tx.user_id),
     )
     proved require kept_link
