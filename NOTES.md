@@ -12,8 +12,6 @@
 - **May staff who are on a team take its lead?** Here they can, like any member, even if they were
   the ones who disabled the lead. So can someone who joins by the link while the lead is disabled.
   The alternatives are to refuse those people, or to have a disabled lead's link stop working.
-- **Should leaving turn the link off, as a removal does?** Not here, so someone who leaves just before
-  they're removed can come back, until the lead turns it off.
 - **Are the limits on size right, and should just anyone be able to join the site?** The brief has no
   limits, and those under "Other rules" only slow an abuser. One account can still add about 33 MB a
   day, one person can make many accounts, and one member can use up a team's room for open tasks.
@@ -33,8 +31,8 @@
   settings, see and replace the invitation link, remove members and pass on the lead.
 - The site's **staff and admins** look after accounts. That gives them nothing in any team, where
   they can do only what any member can, and only if they're on it.
-- Removing a member turns the invitation link off, so that they can't use it to come back. A new
-  link never has an old code, or one that could be guessed.
+- The invitation link is turned off when a member leaves or is removed, so that they can't use it to
+  come back. A new link never has an old code, or one that could be guessed.
 - Nobody outside a team sees or changes its tasks, and that includes someone who has left.
 
 ### Sponsorships
@@ -84,6 +82,7 @@
   100 teams.
 - The limit can't be lowered below what someone holds. The lead is told who has to withdraw first.
 - Work that's in progress stays in its worker's name if they leave, until the lead hands it on.
+- The warning before leaving or a removal says that the link will be turned off.
 - Leaving or removing someone is refused if the number of tasks that would lapse has changed since
   the warning.
 - The lead has to pass on the lead before leaving.

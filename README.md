@@ -19,7 +19,7 @@ Create an account there, with the code that's printed in the terminal. Then star
 - Only teammates change a team's tasks. Only a task's author or the lead rewords it. Only its worker or the lead finishes it, drops it or hands it on, and only to a teammate. Whoever starts or reopens it becomes its worker.
 - Each change to a task adds a line to its history, which is never rewritten. A line has the right person and time, and what it says happened to the task did happen. A line for a change to the title or the notes keeps the earlier ones whole, and no change is passed off as a comment.
 - The lead changes only when its holder passes it to a member who isn't disabled, or a member takes it while the holder is disabled. Looking up whether an account is disabled is only tested.
-- Only the lead changes the settings, makes an invitation link or removes someone else. A removal turns the link off, and so does taking the lead. People join only by themselves, and only while there's a link.
+- Only the lead changes the settings, makes an invitation link or removes someone else. The link goes off when someone leaves, is removed or takes the lead, and otherwise only the lead changes it. People join only by themselves, and only while there's a link.
 
 These say nothing of rows that another release saved. If those have a sponsor who is off the team or over its limit, the server refuses to start.
 

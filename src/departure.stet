@@ -49,16 +49,14 @@ fn team_without(me: Teammate, leaver: Str) -> Team {
 
   var team = copy me.team
   team.members.swap_remove(leaver)
-
-  // Someone who is removed may still have the link that they joined by.
-  if leaver != me.id { team.turn_off_link() }
+  team.turn_off_link()  // They may still have the link that they joined by.
   team
 }
 
 spec fn only_loses_member(me: Teammate, team: Team, leaver: Str) -> Bool {
   team.settings == me.team.settings
     and team.lead_id == me.team.lead_id
-    and team.code() == (if leaver == me.id { me.team.code() } else { none })
+    and team.code() is none
     and every id: Text {
       team.members.has(id) == (me.team.members.has(id) and id != leaver)
     }

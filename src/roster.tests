@@ -2,7 +2,7 @@ import tasks as concurrently
 import test_tabs { css }
 import server/scenarios { becomes_true, day, move_clock }
 import ./account { joined, signed_in }
-import ./crew { Crew }
+import ./crew { Crew, new_code }
 import ./main { play }
 import ./backlog
 import ./invitations
@@ -44,7 +44,7 @@ test "someone who leaves and comes back holds no sponsorships" {
     web = crew_that_needs_bo()
     web.bo.send(Server.roster.leave(web.id, Seen.of(1)))
     expect web.bo.send(Server.teams.mine()).is_empty()
-    web.bo.send(Server.invitations.accept(web.id, web.code))
+    web.bo.send(Server.invitations.accept(web.id, new_code(web.ann, web.id)))
     expect web.ann.send(Server.roster.members(web.id)).map(it => it.sponsorships) == [0, 0, 1]
   })
 }

@@ -102,7 +102,7 @@ view LeaveButton(team: TeamSummary, member: Member) {
   live decision = calls.deciding_on(member.would_lapse)
 
   fn leave() {
-    detail = "Your sponsorships end, {consequence(member)}"
+    detail = "Your sponsorships end, {consequence(member)} The invitation link is turned off."
     if await dialog.confirm(
       "Leave {team.settings.name}?",
       detail: detail,
