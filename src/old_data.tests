@@ -42,3 +42,34 @@ test "older lines of history read as before, and an old dropped task can come ba
     expect tab.count(css(".history details")) == 0
   })
 }
+
+test "invisible text that's already saved still opens, and blocks nothing" with test_tabs {
+  play_as_ann((ann, team_id) => {
+    tab = ann.open_tab("/")
+    tab.click(css(".team-card a"))
+    expect tab.is_visible("Untitled")
+    tab.click("Untitled")
+    expect tab.texts(css(".comment")) == ["\u{200e}"]
+    tab.click("Sponsor \u{200e}")
+    tab.click("Edit")
+    tab.type("Why it matters", "Nobody knows")
+    tab.click("Save")
+    tab.click("Start \u{200e}")
+    tab.click("Start it")
+    tab.click("Edit")
+    tab.type("Title", "Search")
+    tab.click("Save")
+    expect tab.texts(css(".deed")).map(deed => Text(deed.cut(' ').1 else ""))[2..] == [
+      "sponsored it",
+      "edited its notes",
+      "started it, which freed 1 sponsorship",
+      "renamed it from “\u{200e}”",
+    ]
+
+    tab.click("Team")
+    tab.type("Sponsorships for each person", "5")
+    tab.click("Save settings")
+    tab.click("Make a link")
+    expect tab.texts(css(".flames")) == ["0 of 5"] and tab.is_visible("Turn off")
+  })
+}

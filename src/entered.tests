@@ -1,0 +1,104 @@
+// What people may enter as a title, a comment or a name.
+import calls { Edit, ExportCall }
+import test_tabs
+import server/scenarios { TestClient, anonymous, checkpoint }
+import ./account { mailed_code, signed_in }
+import ./crew { Crew }
+import ./history
+import ./main { play }
+import ./people
+import ./task { Wording }
+import ./tasks
+import ./teams { Settings }
+
+with scenarios
+
+const invisible: List<Text> = [
+  "\u{200e}",
+  "\u{ad}",
+  "\u{3164}",
+  "\u{fe0f}",
+  "\u{200e} \u{200f}",
+  "\u{7}",
+]
+
+const blank_title = "Enter a title of up to 120 characters."
+const blank_comment = "Write a comment of up to 2,000 characters."
+const blank_team_name = "Enter a name of up to 60 characters."
+const blank_name = "Enter a name of up to 100 characters."
+
+fn expect_refused<T: Owned>(sender: TestClient, call: ExportCall<T>, message: Str) {
+  expect sender.send(call) fails e and e.kind is :invalid and e.message == message
+}
+
+test "an invisible title, comment or name is refused as blank" {
+  play(() => {
+    (web, admin) = (Crew(), signed_in("admin"))
+    search = web.add("Search")
+    (wording, settings) =
+      (web.card(search).wording, web.ann.send(Server.teams.one(web.id)).settings)
+    for text in invisible {
+      (retitled, renamed) =
+        (Wording { ..wording, title: text }, Settings { ..settings, name: text })
+      expect_refused(web.ann, Server.tasks.add(web.id, retitled), blank_title)
+      expect_refused(
+        web.ann,
+        Server.tasks.reword(web.id, search, Edit.of(wording, retitled)),
+        blank_title,
+      )
+      expect_refused(web.ann, Server.history.comment(web.id, search, text), blank_comment)
+      expect_refused(web.ann, Server.teams.create(renamed), blank_team_name)
+      expect_refused(
+        web.ann,
+        Server.teams.change_settings(web.id, Edit.of(settings, renamed)),
+        blank_team_name,
+      )
+      expect_refused(
+        anonymous(),
+        Server.account.join(text, "di@example.com", "a-password", none),
+        blank_name,
+      )
+      expect_refused(admin, Server.people.invite(text, "di@example.com", :member), blank_name)
+    }
+  })
+}
+
+test "text that has something visible is kept as it was typed" {
+  play(() => {
+    (web, admin) = (Crew(), signed_in("admin"))
+    text: Text = each("\u{200e} שלום", "👩\u{200d}💻")
+    id = web.add(text)
+    web.bo.send(Server.history.comment(web.id, id, text))
+    team_id = web.bo.send(Server.teams.create(Settings { name: text, grace_days: 1, limit: 1 }))
+    admin.send(Server.people.invite(text, "di@example.com", :member))
+
+    expect web.card(id).wording.title == text
+    expect web.bo.send(Server.history.of_task(web.id, id)).lines[1].comment == text
+    expect web.bo.send(Server.teams.one(team_id)).settings.name == text
+    expect admin.send(Server.people.list()).last()?.name == text
+
+    since = checkpoint()
+    anonymous().send(Server.account.join(text, "eve@example.com", "a-password", none))
+    anonymous()
+      .send(Server.account.join(text, "eve@example.com", "a-password", mailed_code("eve", since)))
+    expect signed_in("eve").send(Server.account.my_name()) == text
+  })
+}
+
+test "a form says which of its fields is invisible" with test_tabs {
+  play(() => {
+    web = Crew()
+    task_path: Text = "/tasks/{web.add("Search")}"
+    (path, opener, field, button, message) = each<(Text, Text?, Text, Text, Text)>(
+      ("", "Add a task", "Title", "Add to the backlog", blank_title),
+      (task_path, "Edit", "Title", "Save", blank_title),
+      (task_path, none, "Your comment", "Comment", blank_comment),
+      ("/members", none, "Team name", "Save settings", blank_team_name),
+    )
+    tab = web.ann.open_tab(web.path(path))
+    if opener is some(label) { tab.click(label) }
+    tab.type(field, "\u{200e}")
+    tab.click(button)
+    expect tab.is_visible(message) and tab.attribute(field, "aria-invalid") == "true"
+  })
+}
