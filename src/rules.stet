@@ -1,6 +1,7 @@
 // The tests that `State.rules` applies to every change. Each compares the State before the change
 // with the one after it, and `actor` is the user who made it.
 import server/private_rows { Private }
+import ../share/visible { is_visible }
 import ./capacity
 import ./event { Event }
 import ./state { State, TaskKey }
@@ -244,6 +245,27 @@ pub fn history_is_whole(before: State, after: State) -> Bool {
       and (task.wording.notes == earlier.wording.notes or keeps_notes)
       and (task.stage == earlier.stage or not is_about_words)
   })
+}
+
+// ## Text
+
+// Text that a change leaves alone isn't tested, so what an earlier release let in blocks nothing.
+pub fn new_text_is_visible(before: State, after: State) -> Bool {
+  after.names.all_new_values(before.names, name => name, name => is_visible(name))
+    and after.teams.all_new_values(
+      before.teams,
+      row => opened(row).settings.name,
+      name => is_visible(name),
+    )
+    and after.tasks.all_new_values(
+      before.tasks,
+      row => opened(row).wording.title,
+      title => is_visible(title),
+    )
+    and after.history.all_changes(before.history, (_, _, new_row) => {
+      :commented(text) = opened(new_row else return true).happening else return true
+      is_visible(text)
+    })
 }
 
 // ## Sponsorships

@@ -447,6 +447,27 @@ fn remove_bo(edit db: State, withdrawn_from: [Str]) {
   for id in withdrawn_from { withdraw_bo(edit db, id) }
 }
 
+test "no invisible title, comment or name is saved, but one that's there can stay" {
+  rule = "a new title, comment or name has something visible"
+  mark = "\u{200e}"
+  var db = sample_state()
+  expect broken_by("ann", it => it.names.put("ann", mark)) == rule
+  expect broken_by("ann", it => edit_team(edit it, team => { team.settings.name = mark })) == rule
+  expect broken_by("ann", it => edit_task(edit it, "logo", task => { task.wording.title = mark }))
+    == rule
+  expect broken_by(
+    "ann",
+    it => it.history.put(("web", "logo", "2"), event_by("ann", :commented(mark))),
+  ) == rule
+
+  edit_team(edit db, team => { team.settings.name = mark })
+  edit_task(edit db, "logo", task => { task.wording.title = mark })
+  expect broken_in(db, "ann", it => {
+    edit_team(edit it, team => { team.settings.limit = 5 })
+    edit_task(edit it, "logo", task => { task.wording.notes = "Why" })
+  }) is none
+}
+
 test "a start refuses saved rows in which a sponsor is off the team, or over its limit" {
   var db = sample_state()
   expect all_sponsorships_fit(db)

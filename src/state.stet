@@ -280,6 +280,12 @@ pub State is saved_state.Stored {
     )
     proved require kept_whole_truth
 
+    kept_visible = tx.keeps_rule(
+      "a new title, comment or name has something visible",
+      rules.new_text_is_visible(before, after),
+    )
+    proved require kept_visible
+
     // These come last, since they would get in the way of the proofs above.
     tx.guard_rule(
       "a team has no more open tasks than can be sent",
