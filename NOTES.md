@@ -60,6 +60,9 @@
 
 ## Other rules
 
+- A newly entered title, comment, team name or person's name needs a character that isn't white space,
+  a control or default-ignorable in Unicode. Otherwise it's refused as blank. Text that's already saved
+  still opens and blocks nothing, and a list shows such a title as "Untitled".
 - A task lapses at the very moment that its grace period ends. A day is 24 hours.
 - "Lapsing soon" means that a task has no sponsor, and three days or less of grace.
 - "On a single sponsor" lists every unstarted task with exactly one, those past their grace first.

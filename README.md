@@ -20,6 +20,7 @@ Create an account there, with the code that's printed in the terminal. Then star
 - Each change to a task adds a line to its history, which is never rewritten. A line has the right person and time, and what it says happened to the task did happen. A line for a change to the title or the notes keeps the earlier ones whole, and no change is passed off as a comment.
 - The lead changes only when its holder passes it to a member who isn't disabled, or a member takes it while the holder is disabled. Looking up whether an account is disabled is only tested.
 - Only the lead changes the settings, makes an invitation link or removes someone else. The link goes off when someone leaves, is removed or takes the lead, and otherwise only the lead changes it. People join only by themselves, and only while there's a link.
+- A newly saved title, comment, team name or person's name has a character that isn't white space, a control or default-ignorable in Unicode 17. Telling those apart is only tested, on every character. The rule goes by those properties and not by how text is drawn, so text can still look empty: a blank Braille pattern (U+2800), a lone combining mark or a character that the reader's font lacks all pass. It doesn't cover notes.
 
 These say nothing of rows that another release saved. If those have a sponsor who is off the team or over its limit, the server refuses to start.
 

@@ -4,6 +4,7 @@ import server/backend { Password, Session, User }
 import server/members { Members }
 import ../share/joining { anyone_may_join }
 import ./account_mail
+import ./entered
 import ./roles { Role }
 import ./state { database, State }
 
@@ -34,6 +35,7 @@ export mutation join(
   safe to repeat
 
   if not anyone_may_join { fail calls.forbidden("You need an invitation to join.") }
+  entered.check_user_name(name, "name")
   account_mail.check_can_send()
   backend.sign_up_with_code(edit session, email, password, code, database, (draft, user) => {
     draft.state.names.insert(user.id, name)

@@ -85,7 +85,7 @@ test "text that has something visible is kept as it was typed" {
   })
 }
 
-test "a form says which of its fields is invisible" with test_tabs {
+test "a form says the same of an invisible field as of a blank one" with test_tabs {
   play(() => {
     web = Crew()
     task_path: Text = "/tasks/{web.add("Search")}"
@@ -93,12 +93,25 @@ test "a form says which of its fields is invisible" with test_tabs {
       ("", "Add a task", "Title", "Add to the backlog", blank_title),
       (task_path, "Edit", "Title", "Save", blank_title),
       (task_path, none, "Your comment", "Comment", blank_comment),
+      ("/", none, "Team name", "Create team", blank_team_name),
       ("/members", none, "Team name", "Save settings", blank_team_name),
     )
-    tab = web.ann.open_tab(web.path(path))
+    tab = web.ann.open_tab(if path == "/" { path } else { web.path(path) })
     if opener is some(label) { tab.click(label) }
-    tab.type(field, "\u{200e}")
+    tab.type(field, each(" ", "\u{200e}"))
     tab.click(button)
     expect tab.is_visible(message) and tab.attribute(field, "aria-invalid") == "true"
+  })
+}
+
+test "someone who joins with an invisible name is told so at that field" with test_tabs {
+  play(() => {
+    tab = test_tabs.open_tab("/")
+    tab.click("Create an account")
+    tab.type("Email", "di@example.com")
+    tab.type("Name", each(" ", "\u{200e}"))
+    tab.type("Password", "a-password")
+    tab.click("Join")
+    expect tab.is_visible(blank_name) and tab.attribute("Name", "aria-invalid") == "true"
   })
 }

@@ -3,6 +3,7 @@ import server/backend { Tx, User }
 import server/private_rows { Private }
 import ./access { Teammate }
 import ./account
+import ./entered
 import ./event { Event, Happening }
 import ./state { State }
 
@@ -79,6 +80,7 @@ export mutation comment(
 ) {
   me = access.teammate(db, user, team_id)
   _ = me.task(db, id)  // This fails if there's no such task.
+  entered.check_comment(text, "text")
   record(edit db, edit tx, me, id, :commented(text))
 }
 

@@ -46,7 +46,7 @@ test "older lines of history read as before, and an old dropped task can come ba
 test "invisible text that's already saved still opens, and blocks nothing" with test_tabs {
   play_as_ann((ann, team_id) => {
     tab = ann.open_tab("/")
-    tab.click(css(".team-card a"))
+    tab.click(css(".team-card"))
     expect tab.is_visible("Untitled")
     tab.click("Untitled")
     expect tab.texts(css(".comment")) == ["\u{200e}"]

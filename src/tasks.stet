@@ -4,6 +4,7 @@ import server/backend { Now, Tx, User }
 import server/private_rows { Private }
 import ./access { Teammate }
 import ./cards { Card, Wording }
+import ./entered
 import ./event { Happening }
 import ./history
 import ./state { State }
@@ -23,6 +24,7 @@ export mutation add(
   wording: Wording,
 ) -> Text {
   me = access.teammate(db, user, team_id)
+  entered.check_title(wording.title, "wording.title")
   id = tx.new_id()
   task = Task(wording, me.id, tx.now, me.team.settings.grace_days)
   db.tasks.insert((team_id, id), Private(team_id, task))
@@ -41,6 +43,7 @@ export mutation reword(
   me = access.teammate(db, user, team_id)
   task = me.task_to(:reword, db, id, tx.now)
   wording = change.over(task.wording)
+  if wording.title != task.wording.title { entered.check_title(wording.title, "change.title") }
   if wording != task.wording {
     (old_title, old_notes) = (task.wording.title, task.wording.notes)
     happening: Happening = if wording.title == old_title {

@@ -4,6 +4,7 @@ import server/backend { Tx, User }
 import server/private_rows { Private }
 import ./access
 import ./account
+import ./entered
 import ./state { State }
 import ./team { Team }
 
@@ -31,6 +32,7 @@ fn summarize(db: State, me: access.Teammate) -> TeamSummary {
 
 // Returns the id of the new team, which the user leads.
 export mutation create(user: User, edit db: State, edit tx: Tx, settings: Settings) -> Text {
+  entered.check_team_name(settings.name, "settings.name")
   team_id = tx.new_id()
   db.teams.insert(team_id, Private(team_id, Team(settings, user.id)))
   team_id
@@ -43,7 +45,12 @@ export mutation change_settings(
   change: Edit<Settings>,
 ) -> Settings {
   var team = copy access.lead(db, user, team_id).team
-  team.settings = change.over(team.settings)
+  settings = change.over(team.settings)
+  if settings.name != team.settings.name {
+    entered.check_team_name(settings.name, "change.name")
+  }
+
+  team.settings = settings
   limit = team.settings.limit
 
   // The only other way to keep everyone within the limit would be to withdraw for them.

@@ -2,6 +2,7 @@
 import avatar { Avatar }
 import locale
 import widgets/relative_time { RelativeTime }
+import ../../share/visible { is_visible }
 import ../../src/cards { Card }
 import ./sponsor_buttons { SponsorButton, WithdrawButton }
 import ./work_buttons { ReopenButton, StartButton, WorkerButtons }
@@ -21,7 +22,10 @@ pub view TaskRow(card: Card) {
 
 pub view TaskLink(card: Card) {
   <h3 class="task-link">
-    <a href="/teams/{card.team_id}/tasks/{card.id}">{card.wording.title}</a>
+    <a href="/teams/{card.team_id}/tasks/{card.id}">
+      // An earlier release took titles that leave nothing to click.
+      if is_visible(card.wording.title) { {card.wording.title} } else { "Untitled" }
+    </a>
   </h3>
 }
 
