@@ -1,3 +1,4 @@
+import calls { Edit }
 import tasks as concurrently
 import test_tabs { css }
 import server/scenarios { becomes_true, day, move_clock, wait }
@@ -94,6 +95,40 @@ test "a lead whose screen is behind can't close work that someone has reopened" 
     expect web.ann.send(closing) fails e and e.code == "changed_elsewhere"
     expect web.card(search).worker_name == "Cy" and web.card(search).status is :in_progress
   })
+}
+
+test "a task keeps its added time, and has the times of its latest start and of its closing" {
+  play(() => {
+    web = Crew()
+    began = Clock.now()
+    (a, b) = (web.add("A"), web.add("B"))
+    move_clock(day)
+    web.cy.send(web.start(a))
+    move_clock(day)
+    web.cy.send(web.close(a))
+    expect days_of(web.card(a), began) == (0, some(1), some(2))
+
+    move_clock(day)
+    web.bo.send(web.start(b))
+    move_clock(day)
+    renaming = Edit.of(web.card(a).wording, Wording { title: "A2", notes: "" })
+    _ = web.cy.send(Server.tasks.reword(web.id, a, renaming))
+    expect days_of(web.card(a), began) == (0, some(1), some(2))
+    web.bo.send(Server.work.reopen(web.id, a))
+    move_clock(day)
+    web.bo.send(Server.work.hand_over(web.id, b, web.seen_work(b), web.id_of("Cy")))
+    expect web.ann.send(Server.work.in_progress(web.id)).map(it => (it.id, days_of(it, began)))
+      == [(b, (0, some(3), none)), (a, (0, some(4), none))]
+  })
+}
+
+// The days on which the task was added, started and closed.
+fn days_of(card: Card, began: Moment) -> (Int, Int?, Int?) {
+  (
+    (card.added_at - began) / day,
+    card.work.map(work => (work.started_at - began) / day),
+    card.work?.closing.map(closing => (closing.at - began) / day),
+  )
 }
 
 // ## Through the page
