@@ -52,6 +52,8 @@
   sponsorship on it, within their limit. A finished task can't be sponsored.
 - No task is ever deleted. Each change to it adds a true line to its history, which is never
   rewritten.
+- A task's added time never changes. Its started time is that of its latest start or reopening, which
+  handing over keeps. Its closed time is when it was closed.
 - Rewording never loses a task's earlier title or notes.
 - Whoever starts a task, or reopens a finished or dropped one, becomes its worker.
 - A team always has one lead, who is one of its members.

@@ -16,6 +16,7 @@ Create an account there, with the code that's printed in the terminal. Then star
 - Nobody sponsors in someone else's name. A sponsorship ends only if its holder withdraws it, the task is started, or its holder is off the team.
 - A task gets its team's grace period, keeps it, and is never deleted.
 - Only a live task is started. It becomes unstarted again only if it has been dropped and a member spends their own sponsorship on it. A started task has no sponsors, since its type has nowhere to keep one.
+- A task's added time never changes. Its started time is that of its latest start or reopening, which handing over keeps, and its closed time is when it was closed.
 - Only teammates change a team's tasks. Only a task's author or the lead rewords it. Only its worker or the lead finishes it, drops it or hands it on, and only to a teammate. Whoever starts or reopens it becomes its worker.
 - Each change to a task adds a line to its history, which is never rewritten. A line has the right person and time, and what it says happened to the task did happen. A line for a change to the title or the notes keeps the earlier ones whole, and no change is passed off as a comment.
 - The lead changes only when its holder passes it to a member who isn't disabled, or a member takes it while the holder is disabled. Looking up whether an account is disabled is only tested.

@@ -126,6 +126,7 @@ spec fn row_only_loses_sponsor(
     and me.read(new_row) is some(task)
     and task.wording == earlier.wording
     and task.author_id == earlier.author_id
+    and task.added_at == earlier.added_at
     and task.grace_ends == earlier.grace_ends
     and task.stage is :unstarted(_)
     and earlier.stage is :unstarted(_)

@@ -164,6 +164,25 @@ pub fn people_take_up_work_themselves(before: State, after: State, actor: Str) -
   })
 }
 
+pub fn times_are_true(before: State, after: State, now: Moment) -> Bool {
+  after.tasks.all_changes(before.tasks, (_, old_row, new_row) => {
+    task = opened(new_row else return true)
+    earlier = opened(old_row else return task.added_at == now)
+    task.added_at == earlier.added_at and work_times_are_true(earlier.work(), task.work(), now)
+  })
+}
+
+fn work_times_are_true(earlier: Work?, later: Work?, now: Moment) -> Bool {
+  work = later else return true
+  if earlier is some(ongoing) and ongoing.closing is none {
+    return work.started_at == ongoing.started_at
+      and (work.closing is none or work.closing?.at == now)
+  }
+
+  // Any other change to work is a start or a reopening.
+  earlier == work or (work.started_at == now and work.closing is none)
+}
+
 // ## History
 
 pub fn history_only_grows(before: State, after: State, actor: Str) -> Bool {

@@ -272,6 +272,26 @@ test "whoever starts or reopens a task is its worker, and closed work isn't alte
   expect broken_by_work(each("ann", "cy"), finished, dropped) == rule
 }
 
+test "a task has the times at which it was added, last started or reopened, and closed" {
+  rule = "a task has the times at which it was added, last started or reopened, and closed"
+  yesterday = today - 24h
+  expect broken_by("bo", db => db.tasks.put(("web", "new"), new_task("bo", yesterday, 8))) == rule
+  expect broken_by("ann", db => edit_task(edit db, "logo", task => { task.added_at = today }))
+    == rule
+
+  older = Work { ..begun, started_at: yesterday }
+  closed = Work { ..older, closing: finished.closing }
+  backdated = Work { ..older, closing: Closing { outcome: :finished, at: yesterday } }
+  expect broken_by_work("cy", none, older) == rule
+  expect broken_by_work("cy", backdated, begun) is none
+  expect broken_by_work("cy", backdated, older) == rule
+  expect broken_by_work("cy", older, Work { ..older, worker_id: "bo" }) is none
+  expect broken_by_work("cy", older, Work { ..begun, worker_id: "bo" }) == rule
+  expect broken_by_work("cy", older, closed) is none
+  expect broken_by_work("cy", older, backdated) == rule
+  expect broken_by_work("cy", older, finished) == rule
+}
+
 test "people sponsor in their own name, and within their limit" {
   expect broken_by("cy", db => edit_task(edit db, "logo", task => task.add_sponsor("cy"))) is none
   expect broken_by("ann", db => edit_task(edit db, "logo", task => task.add_sponsor("cy")))

@@ -226,6 +226,12 @@ pub State is saved_state.Stored {
     )
     proved require kept_worker
 
+    kept_times = tx.keeps_rule(
+      "a task has the times at which it was added, last started or reopened, and closed",
+      rules.times_are_true(before, after, tx.now),
+    )
+    proved require kept_times
+
     kept_own_name = tx.keeps_rule(
       "nobody sponsors a task in someone else's name",
       rules.people_sponsor_as_themselves(before, after, tx.user_id),
