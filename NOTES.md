@@ -2,25 +2,14 @@
 
 ## Open questions
 
-- **What happens to the sponsorships of someone who is removed from a team?** The brief says that
-  only a teammate's sponsorship keeps a task alive, and also that nobody withdraws another's support.
-  Here they all end with the membership. The lead is first told how many tasks would lapse, and each
-  task's history says why it lost its sponsor. So a lead can strip someone's support by removing
-  them and inviting them back. The alternative is to give those tasks a new grace period.
-- **Does a new grace period apply to older tasks?** Not here. A task keeps the deadline that it was
-  given, so the lead can't make tasks lapse, or bring them back, by changing a setting.
 - **May staff who are on a team take its lead?** Here they can, like any member, even if they were
   the ones who disabled the lead. So can someone who joins by the link while the lead is disabled.
   The alternatives are to refuse those people, or to have a disabled lead's link stop working.
-- **Are the limits on size right, and should just anyone be able to join the site?** The brief has no
-  limits, and those under "Other rules" only slow an abuser. One account can still add about 33 MB a
-  day, one person can make many accounts, and one member can use up a team's room for open tasks.
-  Nothing can be deleted. The alternatives are to invite everyone, and to let admins delete a team.
 
 ## Rules that always hold
 
 ### Who may see and do what
-- A **visitor** can only create an account and sign in.
+- A **visitor** can only create an account and sign in. Anyone may create one.
 - **Anyone who is signed in** can start a team, which they then lead, or join one by its current
   invitation link. That link shows the team's name, its lead, its size and its settings.
 - A **member** sees all of their team's tasks, sponsors and history. They add tasks, comment, sponsor,
@@ -40,13 +29,15 @@
 - Nobody sponsors a task in someone else's name.
 - Nobody withdraws someone else's sponsorship, not even the lead. It ends only when its holder
   withdraws it, when the task is started, or when its holder is no longer on the team.
-- Only teammates hold sponsorships.
+- Only teammates hold sponsorships. Removal ends a person's sponsorships, even if they're invited
+  back, and gives their tasks no new grace.
 - Starting a task frees all of its sponsorships.
 
 ### Tasks
 - An unstarted task is live exactly when it's within its grace period or has a sponsor. Otherwise
   it's on the shelf.
-- A task gets the grace period that the team had when it was added, and that never changes.
+- A task gets the grace period that the team had when it was added, and that never changes. A new
+  grace period is only for new tasks.
 - Only a live task can be started.
 - A started task becomes unstarted only when it has been dropped and a member spends their own
   sponsorship on it, within their limit. A finished task can't be sponsored.
@@ -84,7 +75,7 @@
 - A team can have 2,000 tasks that are live or in progress. At that limit, none can be added, brought
   back by a sponsorship or reopened.
 - Each day (in UTC), an account can make 2,000 changes to tasks, counting comments. It can be on
-  100 teams.
+  100 teams. These limits only slow an abuser, who can make more accounts, and nothing is deleted.
 - The limit can't be lowered below what someone holds. The lead is told who has to withdraw first.
 - Work that's in progress stays in its worker's name if they leave, until the lead hands it on.
 - The warning before leaving or a removal says that the link will be turned off.
