@@ -10,7 +10,7 @@ pub type Happening =
   | wording_replaced(old_title: Text, old_notes: Text)
   | commented(Comment)
   | sponsored
-  | revived  // from the shelf
+  | revived       // from the shelf
   | brought_back  // after it was dropped
   | withdrew
   | sponsor_left(member_id: Text)

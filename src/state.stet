@@ -168,7 +168,12 @@ pub State is saved_state.Stored {
 
     kept_lead = tx.keeps_rule(
       "the lead is passed to a member who isn't disabled, or taken from one who is",
-      rules.lead_is_passed_or_taken(before, after, tx.user_id, id => account.is_disabled(tx.members, id)),
+      rules.lead_is_passed_or_taken(
+        before,
+        after,
+        tx.user_id,
+        id => account.is_disabled(tx.members, id),
+      ),
     )
     proved require kept_lead
 

@@ -46,9 +46,7 @@ export mutation change_settings(
 ) -> Settings {
   var team = copy access.lead(db, user, team_id).team
   settings = change.over(team.settings)
-  if settings.name != team.settings.name {
-    entered.check_team_name(settings.name, "change.name")
-  }
+  if settings.name != team.settings.name { entered.check_team_name(settings.name, "change.name") }
 
   team.settings = settings
   limit = team.settings.limit

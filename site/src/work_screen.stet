@@ -26,7 +26,9 @@ view WorkScreen(
   <header>
     <hgroup>
       <h1>"Work"</h1>
-      <p>"Once a task is started, it needs no sponsor and never lapses."</p>
+      <p>
+        "Work in progress needs no sponsor and never lapses. A sponsor can bring back a dropped task."
+      </p>
     </hgroup>
   </header>
   <div class="groups">
