@@ -32,16 +32,16 @@ These say nothing of rows that another release saved. If those have a sponsor wh
 - A member isn't refused permission to do what NOTES.md lets them do to a task: sponsor it while they have a sponsorship free, even if it was dropped, withdraw, start, reword, close, hand over or reopen it (src/access.stet). A limit on size can still refuse the request.
 - An invitation is shown or accepted only with the team's current code, and the query for that code answers only the lead (src/invitations.stet). A new code is always a fresh id from the store, and no module but src/team.stet can set one. The compiler checks that no other query or mutation asks a team for its code.
 - Nobody leaves or is removed unless the warning had the number of lapses that the server counts then (src/roster.stet). The counting is only tested.
-- Only a current member is given the means to read a team's tasks, and the compiler checks that no query opens them another way. Each query that's listed in src/privacy.stet gives a stranger the same refusal, whatever the team has and whether or not it exists. That nothing leaks through a mutation, or through the stranger's own team, is only tested.
+- Only a current member is given the means to read a team's tasks, and the compiler checks that no query opens them another way. Each query that's listed in src/privacy.stet gives a stranger the same refusal, whatever the team has and whether or not it exists. For the list of members, that's of the function that the query hands its work to. That nothing leaks through a mutation, or through the stranger's own team, is only tested.
 
 **Checked on every change, and not proved:** a team's lead is one of its members, only staff set someone else's name, a team gains no open task beyond 2,000, and an account keeps within 2,000 changes a day and 100 teams.
 
-**Only tested:** that a permitted request succeeds and saves what was asked for, the lists of work and of one's own sponsorships, and all that the page shows. The tests include races, lost replies, stale screens, crashes and strangers. src/model.tests compares the server with a plain model on generated stories, in which people come and go, the lead changes, and the clock stops within seconds of a deadline.
+**Only tested:** that a permitted request succeeds and saves what was asked for, the lists of work and of one's own sponsorships, and all that the page shows. The tests include races, lost replies, stale screens, crashes and strangers, and src/old_data.tests runs on a data folder that an earlier release saved. src/model.tests compares the server with a plain model on generated stories, in which people come and go, the lead changes, and the clock stops within seconds of a deadline.
 
 ## Finding your way
 
 - src/ is the server. Start with task.stet, then state.stet and rules.stet for what's saved, access.stet for who may do what, and capacity.stet for the limits on size.
-- site/ is the page, which starts in site/src/app.stet.
+- site/ is the page, which starts in site/src/app.stet. share/ has what both use, such as what counts as visible text.
 - The site's admins and staff manage accounts at /people. Any admin can demote or disable another. If a team's lead vanishes, disable that account there, and one of its members can take the lead.
 
 The page uses Stet's look, icons, dialogs, menus, toasts and tooltips, and extra/data_table for the shelf, the closed tasks and the members. The backlog is plain lists and not a data_table, since its groups and their order are the point. A task's history has links and not the table's pagination, since it goes by cursors and has no page numbers. The screens are links and not tabs, so that each has an address, and there are too few commands to need shortcuts.
