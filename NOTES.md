@@ -13,7 +13,8 @@
 - **Anyone who is signed in** can start a team, which they then lead, or join one by its current
   invitation link. That link shows the team's name, its lead, its size and its settings.
 - A **member** sees all of their team's tasks, sponsors and history. They add tasks, comment, sponsor,
-  withdraw their own sponsorships, start live tasks, reopen closed ones, and can leave.
+  withdraw their own sponsorships, start live tasks, reopen closed ones, and can leave. They can take
+  the lead while the lead's account is disabled.
 - A task's **author** can reword it. Its **worker** can finish it, drop it or hand it to another
   teammate.
 - The **lead** is a member who can also do what any author or worker can. Only they change the
