@@ -2,9 +2,12 @@
 
 ## Open questions
 
-- **May staff who are on a team take its lead?** Here they can, like any member, even if they were
-  the ones who disabled the lead. So can someone who joins by the link while the lead is disabled.
-  The alternatives are to refuse those people, or to have a disabled lead's link stop working.
+- **Should a disabled account's work stall at once?** Here it doesn't, since the account is still on
+  the team. It stalls when its quiet period ends, and until then only the lead can move it.
+- **May a start that's put back straight away cost a task its sponsors?** Here it does, so any member
+  with room for work can send a well-backed task that's past its grace to the shelf. Its sponsors see
+  it under "Put back", and its history says who did it. The alternative is to offer them their
+  sponsorships back in some louder way, since nobody may spend one for them.
 
 ## Rules that always hold
 
@@ -13,12 +16,14 @@
 - **Anyone who is signed in** can start a team, which they then lead, or join one by its current
   invitation link. That link shows the team's name, its lead, its size and its settings.
 - A **member** sees all of their team's tasks, sponsors and history. They add tasks, comment, sponsor,
-  withdraw their own sponsorships, start live tasks, reopen closed ones, and can leave. They can take
-  the lead while the lead's account is disabled.
-- A task's **author** can reword it. Its **worker** can finish it, drop it or hand it to another
-  teammate.
-- The **lead** is a member who can also do what any author or worker can. Only they change the
-  settings, see and replace the invitation link, remove members and pass on the lead.
+  withdraw their own sponsorships, start live tasks, reopen closed ones, and can leave. They can put
+  back a stalled task, or take over one that isn't their own.
+- Any member can take the lead while the lead's account is disabled. That includes staff, even those
+  who disabled it, and someone who has only just joined.
+- A task's **author** can reword it. Its **worker** can check in on it, finish it, drop it, put it back
+  or hand it to another teammate whose account isn't disabled.
+- The **lead** is a member who can also do what any author or worker can, apart from checking in. Only
+  they change the settings, see and replace the invitation link, remove members and pass on the lead.
 - The site's **staff and admins** look after accounts. That gives them nothing in any team, where
   they can do only what any member can, and only if they're on it.
 - The invitation link is turned off when a member leaves or is removed, so that they can't use it to
@@ -40,17 +45,29 @@
 - A task gets the grace period that the team had when it was added, and that never changes. A new
   grace period is only for new tasks.
 - Only a live task can be started.
-- A started task becomes unstarted only when it has been dropped and a member spends their own
-  sponsorship on it, within their limit. A finished task can't be sponsored.
+- A started task becomes unstarted only by being put back while it's in progress, which spends
+  nobody's sponsorship, or when it has been dropped and a member spends their own sponsorship on it,
+  within their limit. A finished task can't be sponsored.
 - No task is ever deleted. Each change to it adds a true line to its history, which is never
   rewritten.
 - A task's added time never changes. Its started time is that of its latest start or reopening, which
-  handing over keeps. Its closed time is when it was closed.
+  handing over and taking over keep. Its closed time is when it was closed.
 - Rewording never loses a task's earlier title or notes.
 - Whoever starts a task, or reopens a finished or dropped one, becomes its worker.
 - A team always has one lead, who is one of its members.
 - The lead changes only when its holder passes it to a member who isn't disabled, or a member takes
   it while the holder is disabled.
+
+### Work in progress
+- Nobody gains a task in progress beyond the team's work limit, whether by a start, a reopening, a
+  handover or a takeover. Stalled work counts. Someone who is over a lowered limit keeps their work.
+- A task in progress is stalled from the very moment that the team's current quiet period has passed
+  since its latest start, reopening, handover, takeover or check-in, and also while its worker is off
+  the team. Nothing else, such as a comment or rewording, makes it less quiet.
+- Unless a task in progress is stalled, only its worker or the lead can take it from its worker.
+- A task that's put back has no worker, no sponsors and its original deadline.
+- For seven days from a task's latest putting back, each member whose sponsorship any start of it
+  freed sees it under "Put back", while it's unstarted and they don't sponsor it.
 
 ## Other rules
 
@@ -73,12 +90,29 @@
 - Escape, or a click beside the dialog, asks before it discards a task that's being written.
 - A task's screen shows the latest 100 lines of its history, with a link to earlier ones.
 - The grace period is from 1 to 90 days, and the limit from 1 to 10. Each team counts separately.
+- The work limit is from 1 to 10 tasks, and the quiet period from 1 to 90 days. They're 3 and 14 by
+  default, and for a team that was saved without them.
+- A refusal at the work limit names all of the tasks that the person is on.
+- Work that was saved before there were check-ins is quiet since its started time, even if it was
+  handed over later. The sponsors that were freed before then aren't shown it under "Put back".
+- A task that's put back with no grace left is on the shelf, as lapsed at that moment. The
+  confirmation says where it will go, and it's refused if that has changed since.
+- Finishing, dropping, handing over, taking over and putting back are refused from a screen that's
+  older than the task's latest check-in.
+- "Put back" has the latest first, 100 at a time. A task returns to it if its old sponsor sponsors it
+  and then withdraws within the seven days.
+- The work screen has stalled tasks first, longest quiet first, with how long that is or that the
+  worker has left. Other work says when it will stall. Finished and dropped tasks are under "Closed".
+- The backlog screen counts the stalled tasks, and the members screen each person's work.
+- A line of history for a takeover or a putting back names the former worker.
 - A team can have 2,000 tasks that are live or in progress. At that limit, none can be added, brought
   back by a sponsorship or reopened.
 - Each day (in UTC), an account can make 2,000 changes to tasks, counting comments. It can be on
   100 teams. These limits only slow an abuser, who can make more accounts, and nothing is deleted.
-- The limit can't be lowered below what someone holds. The lead is told who has to withdraw first.
-- Work that's in progress stays in its worker's name if they leave, until the lead hands it on.
+- The sponsorship limit can't be lowered below what someone holds. The lead is told who has to
+  withdraw first.
+- Work that's in progress stays in its worker's name if they leave, until someone acts on it. If they
+  come back first, it's stalled only once its quiet period has passed.
 - The warning before leaving or a removal says that the link will be turned off.
 - Leaving or removing someone is refused if the number of tasks that would lapse has changed since
   the warning.
