@@ -8,3 +8,8 @@ pub fn is_visible(text: Str) -> Bool {
 
 // `unicode.category` would add its tables to the page.
 fn is_control(c: Char) -> Bool { c is '\u{0}'..='\u{1f}' | '\u{7f}'..='\u{9f}' }
+
+// An earlier release took titles that have nothing to see or click.
+pub fn shown_title(title: Str) -> Text {
+  if is_visible(title) { title } else { "Untitled" }
+}

@@ -4,6 +4,7 @@ import calls
 import server/backend { User }
 import server/members { Members }
 import server/private_rows { Private, Reader }
+import ../share/visible { shown_title }
 import ./account
 import ./state { State }
 import ./task { Task }
@@ -118,6 +119,22 @@ pub fn Teammate.check_has_free_sponsorship(self, db: State) {
 
 pub fn Teammate.free_sponsorships(self, db: State) -> Int {
   @team.settings.limit - db.sponsorships_held(@team_id, @id)
+}
+
+// Refuses if one more task would put this worker over the work limit.
+pub fn Teammate.check_has_room(self, db: State, worker_id: Str) {
+  claim succeeds == (db.workload(@team_id, worker_id) < @team.settings.work_limit)
+
+  if db.workload(@team_id, worker_id) >= @team.settings.work_limit {
+    fail calls.forbidden(@no_room_message(db, worker_id))
+  }
+}
+
+fn Teammate.no_room_message(self, db: State, worker_id: Str) -> Text {
+  titles = db.tasks_worked_on_by(@team_id, worker_id)
+    .map(((_, id)) => "“{shown_title(@task(db, id).wording.title)}”")
+  who: Text = if worker_id == @id { "you're" } else { "{account.name_of(db, worker_id)} is" }
+  "The work limit is {@team.settings.work_limit}, and {who} already on {titles.join(", ")}."
 }
 
 pub type Action = reword | sponsor | withdraw | start | close | hand_over | reopen

@@ -1,5 +1,5 @@
 // The team that most scenes begin with.
-import calls { ExportCall, Seen }
+import calls { Edit, ExportCall, Seen }
 import test_tabs { BrowserTab, css }
 import server/scenarios { TestClient }
 import ./account { joined }
@@ -9,7 +9,7 @@ import ./invitations
 import ./sponsoring
 import ./task { Notes, Outcome, Title, Wording, Work }
 import ./tasks
-import ./team { GraceDays, SponsorshipLimit }
+import ./team { GraceDays, SponsorshipLimit, WorkLimit }
 import ./teams { Settings }
 import ./work
 import ./roster
@@ -17,9 +17,13 @@ import ./roster
 // Ann is the lead.
 pub data Crew { id: Text, code: Text, ann: TestClient, bo: TestClient, cy: TestClient }
 
-pub fn Crew.new(grace_days: GraceDays = 7, limit: SponsorshipLimit = 2) -> Crew {
+pub fn Crew.new(
+  grace_days: GraceDays = 7,
+  limit: SponsorshipLimit = 2,
+  work_limit: WorkLimit = 2,
+) -> Crew {
   (ann, bo, cy) = (joined("Ann"), joined("Bo"), joined("Cy"))
-  id = ann.send(Server.teams.create(Settings { name: "Web", grace_days, limit }))
+  id = ann.send(Server.teams.create(Settings { name: "Web", grace_days, limit, work_limit }))
   code = new_code(ann, id)
   bo.send(Server.invitations.accept(id, code))
   cy.send(Server.invitations.accept(id, code))
@@ -43,6 +47,15 @@ pub fn Crew.add(self, title: Title, notes: Notes = "") -> Text {
   @cy.send(Server.tasks.add(@id, Wording { title, notes }))
 }
 
+// Has Ann add the tasks A, B, C and D, and returns their ids.
+pub fn Crew.add_four(self) -> (Text, Text, Text, Text) {
+  ids = ["A", "B", "C", "D"].map(title => {
+    @ann.send(Server.tasks.add(@id, Wording { title: Title(title), notes: "" }))
+  })
+
+  (ids[0], ids[1], ids[2], ids[3])
+}
+
 // The task as Ann is shown it.
 pub fn Crew.card(self, id: Str) -> Card { @ann.send(Server.tasks.one(@id, id)) }
 
@@ -56,6 +69,17 @@ pub fn Crew.start(self, id: Str) -> ExportCall<()> {
 
 pub fn Crew.close(self, id: Str, outcome: Outcome = :finished) -> ExportCall<()> {
   Server.work.close(@id, id, @seen_work(id), outcome)
+}
+
+pub fn Crew.hand_over(self, id: Str, name: Str) -> ExportCall<()> {
+  Server.work.hand_over(@id, id, @seen_work(id), @id_of(name))
+}
+
+pub fn Crew.change_settings(self, change: fn(edit Settings)) -> ExportCall<Settings> {
+  current = @ann.send(Server.teams.one(@id)).settings
+  var settings = copy current
+  change(edit settings)
+  Server.teams.change_settings(@id, Edit.of(current, settings))
 }
 
 pub fn Crew.seen_work(self, id: Str) -> Seen<Work> {

@@ -40,6 +40,7 @@ type Step =
   | hand_over(Person, Pick, Person)
   | reopen(Person, Pick)
   | change_settings(Person, Few, Few)
+  | change_work_limit(Person, Few)
   | pass_lead(Person, Person)
   | pass_lead_to_disabled(Person, Person)
   // The second Person's account is disabled for just this step.
@@ -92,6 +93,7 @@ data Model {
   members: List<Person> = [:ann, :bo, :cy],
   grace_days: Int = 1,
   limit: Int = 2,
+  work_limit: Int = 2,
   ideas: List<Idea> = [],
 }
 
@@ -101,6 +103,12 @@ fn Model.new() -> Model {
 }
 
 fn Model.held_by(self, person: Person) -> Int { @ideas.count(idea => idea.sponsors.has(person)) }
+
+fn Model.workload(self, person: Person) -> Int {
+  @ideas.count(idea => idea.is_in_progress() and idea.worker == person)
+}
+
+fn Model.has_room(self, person: Person) -> Bool { @workload(person) < @work_limit }
 
 fn Model.hanging_on(self, person: Person) -> Int {
   @ideas.count(idea => idea.sponsors == [person] and not idea.is_in_grace())
@@ -154,6 +162,7 @@ fn Model.perform(edit self, step: Step) {
     :hand_over(person, pick, worker) => @hand_over(person, pick % count, worker)
     :reopen(person, pick) => @reopen(person, pick % count)
     :change_settings(person, grace_days, limit) => @change_settings(person, grace_days, limit)
+    :change_work_limit(person, work_limit) => @change_work_limit(person, work_limit)
     :pass_lead(person, successor) => @pass_lead(person, successor)
     :pass_lead_to_disabled(person, successor) => @pass_lead_to_disabled(person, successor)
     :take_lead(person, absent) => @take_lead(person, absent)
@@ -236,7 +245,7 @@ fn Model.move(edit self, person: Person, from: Int, to: Int) {
 
 fn Model.begin(edit self, person: Person, at: Int) {
   call = Server.work.start(@web.id, @ideas[at].id, Seen.of(@card(at).wording))
-  if @attempt(person, call, @ideas[at].is_live()) {
+  if @attempt(person, call, @ideas[at].is_live() and @has_room(person)) {
     @changed_by(person, at).worker = person
     @ideas[at].sponsors.clear()
   }
@@ -259,14 +268,14 @@ fn Model.close(edit self, person: Person, at: Int, outcome: Outcome) {
 fn Model.hand_over(edit self, person: Person, at: Int, worker: Person) {
   call = Server.work.hand_over(@web.id, @ideas[at].id, @seen_work(at), @user_ids[Int(worker)])
   is_other_teammate = @members.has(worker) and @ideas[at].worker != worker
-  if @attempt(person, call, @is_in_charge(person, at) and is_other_teammate) {
+  if @attempt(person, call, @is_in_charge(person, at) and is_other_teammate and @has_room(worker)) {
     @changed_by(person, at).worker = worker
   }
 }
 
 fn Model.reopen(edit self, person: Person, at: Int) {
   call = Server.work.reopen(@web.id, @ideas[at].id)
-  if @attempt(person, call, @ideas[at].outcome is not none) {
+  if @attempt(person, call, @ideas[at].outcome is not none and @has_room(person)) {
     @changed_by(person, at).worker = person
     @ideas[at].outcome = none
   }
@@ -280,6 +289,14 @@ fn Model.change_settings(edit self, person: Person, grace_days: Few, limit: Few)
   is_allowed = person == @lead and @members.all(member => @held_by(member) <= limit)
   if @attempt(person, Server.teams.change_settings(@web.id, change), is_allowed) {
     (@grace_days, @limit) = (grace_days, limit)
+  }
+}
+
+fn Model.change_work_limit(edit self, person: Person, work_limit: Few) {
+  current = @client(@lead).send(Server.teams.one(@web.id)).settings
+  change = Edit.of(current, Settings { ..current, work_limit })
+  if @attempt(person, Server.teams.change_settings(@web.id, change), person == @lead) {
+    @work_limit = work_limit
   }
 }
 
@@ -398,6 +415,7 @@ fn Model.expect_same_team(self) {
   shown = lead.send(Server.roster.members(@web.id))
   expect shown.map(it => (named(it.name), it.is_lead, it.sponsorships, it.would_lapse))
     == @members.sorted_by(it => Int(it)).map(it => (it, it == @lead, @held_by(it), @hanging_on(it)))
+  expect shown.all(it => it.workload == @workload(named(it.name)))
   expect lead.send(Server.invitations.current_code(@web.id))
     == if @is_link_on { some(@code) } else { none }
 }

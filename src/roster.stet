@@ -18,6 +18,7 @@ pub data Member {
   is_me: Bool,
   is_disabled: Bool,
   sponsorships: Int,
+  workload: Int,
   // How many tasks would lapse if they left now.
   would_lapse: Int,
 }
@@ -39,6 +40,7 @@ pub fn list(user: User, db: State, accounts: Members, now: Now, team_id: Text) -
     is_me: id == me.id,
     is_disabled: account.is_disabled(accounts, id),
     sponsorships: db.sponsorships_held(team_id, id),
+    workload: db.workload(team_id, id),
     would_lapse: count_hanging_on(db, me, id, now),
   })
 

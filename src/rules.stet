@@ -164,6 +164,19 @@ pub fn people_take_up_work_themselves(before: State, after: State, actor: Str) -
   })
 }
 
+fn ongoing_in(row: Private<Task>?) -> Work? { opened(try row).ongoing() }
+
+// Someone who is over a lowered limit keeps what they have, so only a gain is tested.
+pub fn new_work_fits(before: State, after: State) -> Bool {
+  after.tasks.all_changes(before.tasks, ((team_id, _), old_row, new_row) => {
+    work = ongoing_in(new_row) else return true
+    if ongoing_in(old_row) is some(earlier) and earlier.worker_id == work.worker_id { return true }
+
+    team = team_in(after, team_id) else return false
+    after.workload(team_id, work.worker_id) <= team.settings.work_limit
+  })
+}
+
 pub fn times_are_true(before: State, after: State, now: Moment) -> Bool {
   after.tasks.all_changes(before.tasks, (_, old_row, new_row) => {
     task = opened(new_row else return true)

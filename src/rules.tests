@@ -4,7 +4,7 @@ import server/saved_state
 import ./roles { Role }
 import ./event { Happening }
 import ./task { Closing, Task, Wording, Work }
-import ./team { Settings, Team }
+import ./team { Settings, Team, WorkLimit }
 
 const today = Moment.epoch() + 24h * 100
 
@@ -270,6 +270,26 @@ test "whoever starts or reopens a task is its worker, and closed work isn't alte
   expect broken_by_work("bo", finished, Work { ..begun, worker_id: "bo" }) is none
   expect broken_by_work("bo", finished, begun) == rule
   expect broken_by_work(each("ann", "cy"), finished, dropped) == rule
+}
+
+test "nobody gains a task in progress beyond the work limit, but they keep what they have" {
+  rule = "nobody gains a task in progress beyond the work limit"
+  (work_limit, expected) = each<(WorkLimit, Text?)>((1, some(rule)), (2, some(rule)), (3, none))
+  var before = sample_state()
+  edit_team(edit before, team => { team.settings.work_limit = work_limit })
+  for id in ["export", "logo"] { set_work(edit before, id, begun) }
+  expect broken_in(before, "cy", db => set_work(edit db, "logo", finished)) is none
+  expect broken_in(before, "ann", db => edit_task(edit db, "logo", task => {
+    task.wording.title = "Mine"
+  })) is none
+
+  expect broken_in(before, "cy", db => start_as_cy(edit db, "search")) == expected
+
+  // A reopening, and a handover.
+  for (actor, earlier) in [("cy", finished), ("ann", Work { ..begun, worker_id: "bo" })] {
+    set_work(edit before, "search", earlier)
+    expect broken_in(before, actor, db => set_work(edit db, "search", begun)) == expected
+  }
 }
 
 test "a task has the times at which it was added, last started or reopened, and closed" {

@@ -36,6 +36,7 @@ pub data TaskIndexes {
   sponsored: store.Index<Text>,
   unsponsored: store.Index<(Text, Moment)>,  // by the end of the grace period
   in_progress: store.Index<Text>,
+  worker: store.Index<(Text, Text)>,  // only while it's in progress
   closed: store.Index<Text>,
 }
 
@@ -48,6 +49,14 @@ pub TaskIndexes is store.Indexes<TaskKey, Private<Task>> {
           or (entry.0 == key.0 and stored.read_for_index(@sponsor).is_sponsored_by(entry.1)))
     }
 
+    // The work limit is tested by counting these.
+    claim every entry: (Text, Text) {
+      @worker.has(entry)
+        == (old @worker.has(entry)
+          or (entry.0 == key.0
+            and stored.read_for_index(@sponsor).ongoing()?.worker_id == some(entry.1)))
+    }
+
     team_id = key.0
     task = stored.read_for_index(@sponsor)
     match task.stage {
@@ -56,7 +65,10 @@ pub TaskIndexes is store.Indexes<TaskKey, Private<Task>> {
         @sponsored.add(team_id)
         add_sponsors(edit @sponsor, team_id, sponsors)
       }
-      :started(work) if work.closing is none => @in_progress.add(team_id)
+      :started(work) if work.closing is none => {
+        @in_progress.add(team_id)
+        @worker.add((team_id, work.worker_id))
+      }
       :started(_) => @closed.add(team_id)
     }
   }
@@ -111,6 +123,14 @@ pub fn State.sponsorships_held(self, team_id: Str, member_id: Str) -> Int {
 
 pub fn State.tasks_sponsored_by(self, team_id: Str, member_id: Str) -> List<TaskKey> {
   @tasks.all_with_key(it => it.sponsor, (team_id, member_id)).keys()
+}
+
+pub fn State.workload(self, team_id: Str, member_id: Str) -> Int {
+  @tasks.count_by(it => it.worker, (team_id, member_id))
+}
+
+pub fn State.tasks_worked_on_by(self, team_id: Str, member_id: Str) -> List<TaskKey> {
+  @tasks.all_with_key(it => it.worker, (team_id, member_id)).keys()
 }
 
 // Whoever sponsors a task is on its team. So a task is never kept alive by someone who has left,
@@ -230,6 +250,12 @@ pub State is saved_state.Stored {
       rules.people_take_up_work_themselves(before, after, tx.user_id),
     )
     proved require kept_worker
+
+    kept_work_limit = tx.keeps_rule(
+      "nobody gains a task in progress beyond the work limit",
+      rules.new_work_fits(before, after),
+    )
+    proved require kept_work_limit
 
     kept_times = tx.keeps_rule(
       "a task has the times at which it was added, last started or reopened, and closed",

@@ -94,6 +94,11 @@ pub fn Task.work(self) -> Work? {
   if @stage is :started(work) { work } else { none }
 }
 
+// This is none unless the task is in progress.
+pub fn Task.ongoing(self) -> Work? {
+  if @stage is :started(work) and work.closing is none { work } else { none }
+}
+
 // For a task that has no sponsor, this is when it left the backlog, or when it will.
 pub fn Task.lapses_at(self) -> Moment { max(@grace_ends, @last_withdrawal else @grace_ends) }
 

@@ -8,9 +8,16 @@ pub type TeamName = Text
 
 pub type GraceDays = Int where 1 <= it <= 90, "Choose from 1 to 90 days."
 pub type SponsorshipLimit = Int where 1 <= it <= 10, "Choose from 1 to 10 sponsorships."
+pub type WorkLimit = Int where 1 <= it <= 10, "Choose from 1 to 10 tasks."
 
-// What the lead decides. `limit` is how many tasks each member may sponsor at a time.
-pub data Settings { name: TeamName, grace_days: GraceDays, limit: SponsorshipLimit }
+// What the lead decides. `limit` is how many tasks each member may sponsor at a time, and
+// `work_limit` how many they may have in progress. An earlier release's teams get the defaults.
+pub data Settings {
+  name: TeamName,
+  grace_days: GraceDays,
+  limit: SponsorshipLimit,
+  work_limit: WorkLimit = 3,
+}
 
 // `invitation_code` is the secret in the link to join, and is none while there's no link. It's
 // private so that no mutation can choose one, which a removed member might know or guess.

@@ -27,6 +27,7 @@ export mutation start(
   me = access.teammate(db, user, team_id)
   var task = me.task_to(:start, db, id, tx.now)
   seen.check_unchanged(task.wording)
+  me.check_has_room(db, me.id)
   freed = task.sponsors().size
   task.stage = :started(Work { worker_id: me.id, started_at: tx.now })
   tasks.save(edit db, edit tx, me, id, task, :started(freed))
@@ -69,6 +70,7 @@ export mutation hand_over(
   me.check_is_teammate(worker_id)
   work = unchanged_work(task, seen)
   if work.worker_id == worker_id { fail calls.invalid("They're already working on this task.") }
+  me.check_has_room(db, worker_id)
   task.stage = :started(Work { ..work, worker_id })
   tasks.save(edit db, edit tx, me, id, task, :handed_over(worker_id))
 }
@@ -76,6 +78,7 @@ export mutation hand_over(
 export mutation reopen(user: User, edit db: State, edit tx: Tx, team_id: Text, id: Text) {
   me = access.teammate(db, user, team_id)
   var task = me.task_to(:reopen, db, id, tx.now)
+  me.check_has_room(db, me.id)
   task.stage = :started(Work { worker_id: me.id, started_at: tx.now })
   tasks.save(edit db, edit tx, me, id, task, :reopened)
 }

@@ -201,7 +201,7 @@ test "someone whose start is overtaken on its way is told so" with test_tabs {
 
 test "work is listed by when it was started or closed, and not added" with test_tabs {
   play(() => {
-    web = Crew()
+    web = Crew(work_limit: 4)
     ids = ["A", "B", "C", "D"].map(title => web.add(title))
     for call in ids.reversed().map(id => web.start(id)) {
       web.bo.send(call)

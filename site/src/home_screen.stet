@@ -64,6 +64,13 @@ view NewTeamForm() {
       required
     />
     <Field label="Sponsorships for each person" name="limit" type="number" value="3" required/>
+    <Field
+      label="Tasks in progress for each person"
+      name="work_limit"
+      type="number"
+      value="3"
+      required
+    />
     <button class="primary">"Create team"</button>
   </form>
 }

@@ -12,6 +12,7 @@ pub view MemberTable(team: TeamSummary, members: List<Member>) {
   live columns = [
     data_table.column("name", "Name"),
     data_table.column("sponsorships", "Sponsorships in use"),
+    data_table.column("workload", "In progress"),
     data_table.actions_column("Actions", width: 210),
   ]
   live table = data_table.table(members, member => member.id, @columns, is_paged: false)
@@ -21,6 +22,9 @@ pub view MemberTable(team: TeamSummary, members: List<Member>) {
       match field {
         "name" => <Name member={member}/>
         "sponsorships" => <Flames used={member.sponsorships} limit={team.settings.limit}/>
+        "workload" => <span class="workload">
+          "{member.workload} of {team.settings.work_limit}"
+        </span>
         else => {
           if team.is_lead and not member.is_me { <LeadButtons team_id={team.id} member={member}/> }
           if member.is_lead and member.is_disabled { <TakeLeadButton team_id={team.id}/> }

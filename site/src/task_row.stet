@@ -2,7 +2,7 @@
 import avatar { Avatar }
 import locale
 import widgets/relative_time { RelativeTime }
-import ../../share/visible { is_visible }
+import ../../share/visible { shown_title }
 import ../../src/cards { Card }
 import ./sponsor_buttons { SponsorButton, WithdrawButton }
 import ./work_buttons { ReopenButton, StartButton, WorkerButtons }
@@ -22,10 +22,7 @@ pub view TaskRow(card: Card) {
 
 pub view TaskLink(card: Card) {
   <h3 class="task-link">
-    <a href="/teams/{card.team_id}/tasks/{card.id}">
-      // An earlier release took titles that leave nothing to click.
-      if is_visible(card.wording.title) { {card.wording.title} } else { "Untitled" }
-    </a>
+    <a href="/teams/{card.team_id}/tasks/{card.id}">{shown_title(card.wording.title)}</a>
   </h3>
 }
 

@@ -19,7 +19,8 @@ view TeamScreen(team_id: Text) at "/teams/{team_id}/members" in TeamLayout {
       <h1>"Team"</h1>
       <p>
         "Each person has {@settings.limit.with_noun("sponsorship", "sponsorships")}, "
-        "and a new task gets {@settings.grace_days.with_noun("day", "days")} of grace."
+        "and a new task gets {@settings.grace_days.with_noun("day", "days")} of grace. "
+        "The work limit is {@settings.work_limit.with_noun("task", "tasks")} each."
       </p>
     </hgroup>
   </header>
@@ -55,7 +56,15 @@ view SettingsForm(team_id: Text, settings: Settings) {
       required
     />
     <Field label="Sponsorships for each person" type="number" value={edit @draft.limit} required/>
-    <small class="muted">"Tasks that are already here keep their deadlines."</small>
+    <Field
+      label="Tasks in progress for each person"
+      type="number"
+      value={edit @draft.work_limit}
+      required
+    />
+    <small class="muted">
+      "Tasks that are already here keep their deadlines, and people keep the work that they have."
+    </small>
     <button>"Save settings"</button>
   </form>
 }
