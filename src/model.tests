@@ -38,6 +38,7 @@ type Step =
   | begin(Person, Pick)
   | close(Person, Pick, Outcome)
   | hand_over(Person, Pick, Person)
+  | hand_to_disabled(Person, Pick, Person)
   | reopen(Person, Pick)
   | change_settings(Person, Few, Few)
   | change_work_limit(Person, Few)
@@ -160,6 +161,7 @@ fn Model.perform(edit self, step: Step) {
     :begin(person, pick) => @begin(person, pick % count)
     :close(person, pick, outcome) => @close(person, pick % count, outcome)
     :hand_over(person, pick, worker) => @hand_over(person, pick % count, worker)
+    :hand_to_disabled(person, pick, worker) => @hand_to_disabled(person, pick % count, worker)
     :reopen(person, pick) => @reopen(person, pick % count)
     :change_settings(person, grace_days, limit) => @change_settings(person, grace_days, limit)
     :change_work_limit(person, work_limit) => @change_work_limit(person, work_limit)
@@ -271,6 +273,14 @@ fn Model.hand_over(edit self, person: Person, at: Int, worker: Person) {
   if @attempt(person, call, @is_in_charge(person, at) and is_other_teammate and @has_room(worker)) {
     @changed_by(person, at).worker = worker
   }
+}
+
+fn Model.hand_to_disabled(edit self, person: Person, at: Int, worker: Person) {
+  if person == worker { return }
+  call = Server.work.hand_over(@web.id, @ideas[at].id, @seen_work(at), @user_ids[Int(worker)])
+  @set_disabled(worker, true)
+  _ = @attempt(person, call, false)
+  @set_disabled(worker, false)
 }
 
 fn Model.reopen(edit self, person: Person, at: Int) {

@@ -177,6 +177,21 @@ pub fn new_work_fits(before: State, after: State) -> Bool {
   })
 }
 
+pub fn work_goes_to_enabled_accounts(
+  before: State,
+  after: State,
+  actor: Str,
+  is_disabled: fn(Str) -> Bool,
+) -> Bool {
+  after.tasks.all_changes(before.tasks, (_, old_row, new_row) => {
+    work = ongoing_in(new_row) else return true
+    earlier = ongoing_in(old_row) else return true
+    work.worker_id == earlier.worker_id
+      or work.worker_id == actor
+      or not is_disabled(work.worker_id)
+  })
+}
+
 pub fn times_are_true(before: State, after: State, now: Moment) -> Bool {
   after.tasks.all_changes(before.tasks, (_, old_row, new_row) => {
     task = opened(new_row else return true)

@@ -292,6 +292,16 @@ test "nobody gains a task in progress beyond the work limit, but they keep what 
   }
 }
 
+test "a task isn't handed to a disabled account, but can be handed on from one" {
+  var before = sample_state()
+  set_work(edit before, "search", begun)
+  var after = copy before
+  set_work(edit after, "search", Work { ..begun, worker_id: "bo" })
+  disabled = each("", "bo", "cy")
+  expect work_goes_to_enabled_accounts(before, after, "ann", id => id == disabled)
+    == (disabled != "bo")
+}
+
 test "a task has the times at which it was added, last started or reopened, and closed" {
   rule = "a task has the times at which it was added, last started or reopened, and closed"
   yesterday = today - 24h

@@ -257,6 +257,17 @@ pub State is saved_state.Stored {
     )
     proved require kept_work_limit
 
+    kept_handover = tx.keeps_rule(
+      "a task isn't handed to a disabled account",
+      rules.work_goes_to_enabled_accounts(
+        before,
+        after,
+        tx.user_id,
+        id => account.is_disabled(tx.members, id),
+      ),
+    )
+    proved require kept_handover
+
     kept_times = tx.keeps_rule(
       "a task has the times at which it was added, last started or reopened, and closed",
       rules.times_are_true(before, after, tx.now),

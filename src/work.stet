@@ -2,6 +2,7 @@
 import calls { Seen }
 import server/backend { Now, Tx, User }
 import ./access
+import ./account
 import ./cards { Card, Wording, Work }
 import ./state { State }
 import ./task { Closing, Task }
@@ -70,6 +71,10 @@ export mutation hand_over(
   me.check_is_teammate(worker_id)
   work = unchanged_work(task, seen)
   if work.worker_id == worker_id { fail calls.invalid("They're already working on this task.") }
+  if account.is_disabled(tx.members, worker_id) {
+    fail calls.invalid("That person's account is disabled, so they can't be handed a task.")
+  }
+
   me.check_has_room(db, worker_id)
   task.stage = :started(Work { ..work, worker_id })
   tasks.save(edit db, edit tx, me, id, task, :handed_over(worker_id))

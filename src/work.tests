@@ -2,8 +2,10 @@ import calls { Edit }
 import tasks as concurrently
 import test_tabs { css }
 import server/scenarios { becomes_true, day, move_clock, wait }
+import ./account { signed_in }
 import ./crew { Crew, titles }
 import ./main { play }
+import ./people
 import ./sponsoring
 
 with scenarios
@@ -155,6 +157,22 @@ test "a member starts a task and hands it on, and the teammate finishes it" with
     bo.click("Finish Search")
     expect titles(bo, "#in_progress").is_empty()
     expect bo.texts(css("tbody td"))[..3] == ["Search", "Bo", "Mar 3, 2027"]
+  })
+}
+
+test "a task isn't handed to a disabled account, and the menu doesn't offer one" with test_tabs {
+  play(() => {
+    web = Crew()
+    search = web.add("Search")
+    web.bo.send(web.start(search))
+    handing = web.hand_over(search, "Cy")
+    signed_in("admin").send(Server.people.set_disabled(web.id_of("Cy"), true))
+    expect web.bo.send(handing) fails e
+      and e.message == "That person's account is disabled, so they can't be handed a task."
+
+    tab = web.bo.open_tab(web.path("/work"))
+    tab.click("More for Search")
+    expect tab.is_visible("Hand to Ann") and not tab.is_visible("Hand to Cy")
   })
 }
 

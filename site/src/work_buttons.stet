@@ -52,7 +52,7 @@ pub view WorkerButtons(card: Card, assignment: Work) {
   </button>
   <menus.Menu class="ghost icon small" aria-label="More for {card.wording.title}">
     view label() { <Icon name={icons.ellipsis}/> }
-    for member in @members else [] if member.id != assignment.worker_id {
+    for member in @members else [] if member.id != assignment.worker_id and not member.is_disabled {
       <menus.MenuItem
         on.click={await Server.work.hand_over(card.team_id, card.id, @decision.seen, member.id)}
       >
