@@ -137,7 +137,7 @@ fn Teammate.no_room_message(self, db: State, worker_id: Str) -> Text {
   "The work limit is {@team.settings.work_limit}, and {who} already on {titles.join(", ")}."
 }
 
-pub type Action = reword | sponsor | withdraw | start | close | hand_over | reopen
+pub type Action = reword | sponsor | withdraw | start | close | hand_over | reopen | check_in
 
 // Returns why this member may not do `action` to the task, or none if they may. Each card asks this
 // too, so that the page offers only what the server would allow.
@@ -169,6 +169,11 @@ pub fn Teammate.refusal(self, action: Action, task: Task, now: Moment) -> Str? {
     (result is none) == (task.stage is :started(work) and work.closing is not none)
   }
 
+  claim if action is :check_in {
+    (result is none)
+      == (task.stage is :started(work) and work.closing is none and work.worker_id == @id)
+  }
+
   status = task.status(now)
   is_started = status is :in_progress | :finished | :dropped
   match action {
@@ -181,9 +186,11 @@ pub fn Teammate.refusal(self, action: Action, task: Task, now: Moment) -> Str? {
     :start if is_started => "Someone has already started this task."
     :start if status is :lapsed =>
       "This task has lapsed. It needs a sponsor before it can be started."
-    :close | :hand_over if status is not :in_progress => "This task isn't in progress."
+    :close | :hand_over | :check_in if status is not :in_progress => "This task isn't in progress."
     :close | :hand_over if task.work()?.worker_id != @id and not @is_lead() =>
       "Only the person who is working on this, or the lead, can do that."
+    :check_in if task.work()?.worker_id != @id =>
+      "Only the person who is working on this can check in."
     :reopen if status is not :finished | :dropped => "This task is already open."
     else => none
   }

@@ -176,12 +176,15 @@ fn use_backlog(member: TestClient, team_id: Str, name: Str) {
   member.send(Server.sponsoring.sponsor(team_id, ids[0], Seen.of(wording)))
   _ = member.send(Server.sponsoring.move(team_id, ids[0], ids[1], Seen.of(wording)))
   member.send(Server.work.start(team_id, ids[2], Seen.of(wording)))
-  seen = Seen.of(member.send(Server.tasks.one(team_id, ids[2])).work else panic("it's started"))
+  seen = seen_work(member, team_id, ids[2])
   worker_id =
     member.send(Server.roster.members(team_id)).filter(it => it.name == "mate-{name}")[0].id
   member.send(Server.work.hand_over(team_id, ids[2], seen, worker_id))
-  member.send(
-    Server.work.close(team_id, ids[2], Seen.of(Work { ..seen.value, worker_id }), :finished)
-  )
+  member.send(Server.work.close(team_id, ids[2], seen_work(member, team_id, ids[2]), :finished))
   member.send(Server.work.reopen(team_id, ids[2]))
+  member.send(Server.work.check_in(team_id, ids[2]))
+}
+
+fn seen_work(member: TestClient, team_id: Str, id: Str) -> Seen<Work> {
+  Seen.of(member.send(Server.tasks.one(team_id, id)).work else panic("it's started"))
 }

@@ -5,11 +5,15 @@ import ./access { Teammate }
 import ./account
 import ./state { State }
 import ./task { Task }
+import ./team { Team }
 
 pub type Action = access.Action
 pub type Status = task.Status
 pub type Wording = task.Wording
 pub type Work = task.Work
+
+// How work in progress is going. The lengths of time are in whole minutes, as `grace_left` is.
+pub type Pace = active(stalls_at: Moment, left: time.Seconds) | quiet(time.Seconds) | worker_gone
 
 pub data Card {
   key id: Text,
@@ -26,6 +30,8 @@ pub data Card {
   hangs_on_me: Bool,
   work: Work?,
   worker_name: Text?,
+  is_stalled: Bool,
+  pace: Pace?,
   offers: List<Action>,
 }
 
@@ -46,8 +52,17 @@ pub fn Card.new(db: State, me: Teammate, id: Str, task: Task, now: Moment) -> Ca
     hangs_on_me: task.hangs_on(me.id, now),
     work: task.work(),
     worker_name: task.work().map(work => account.name_of(db, work.worker_id)),
+    is_stalled: task.is_stalled(me.team, now),
+    pace: task.ongoing().map(work => pace_of(work, me.team, now)),
     offers: Action.all.filter(action => me.refusal(action, task, now) is none),
   }
+}
+
+fn pace_of(work: Work, team: Team, now: Moment) -> Pace {
+  if not team.members.has(work.worker_id) { return :worker_gone }
+  stalls_at = work.stalls_at(team)
+  if now < stalls_at { return :active(stalls_at, (stalls_at - now).round_up(1m)) }
+  :quiet((now - work.quiet_since()).round_down(1m))
 }
 
 pub fn for_keys(db: State, me: Teammate, keys: [state.TaskKey], now: Moment) -> List<Card> {

@@ -9,7 +9,7 @@ import ./invitations
 import ./sponsoring
 import ./task { Notes, Outcome, Title, Wording, Work }
 import ./tasks
-import ./team { GraceDays, SponsorshipLimit, WorkLimit }
+import ./team { GraceDays, QuietDays, SponsorshipLimit, WorkLimit }
 import ./teams { Settings }
 import ./work
 import ./roster
@@ -21,9 +21,10 @@ pub fn Crew.new(
   grace_days: GraceDays = 7,
   limit: SponsorshipLimit = 2,
   work_limit: WorkLimit = 2,
+  quiet_days: QuietDays = 5,
 ) -> Crew {
   (ann, bo, cy) = (joined("Ann"), joined("Bo"), joined("Cy"))
-  id = ann.send(Server.teams.create(Settings { name: "Web", grace_days, limit, work_limit }))
+  id = ann.send(Server.teams.create(Settings { name: "Web", grace_days, limit, work_limit, quiet_days }))
   code = new_code(ann, id)
   bo.send(Server.invitations.accept(id, code))
   cy.send(Server.invitations.accept(id, code))
@@ -74,6 +75,8 @@ pub fn Crew.close(self, id: Str, outcome: Outcome = :finished) -> ExportCall<()>
 pub fn Crew.hand_over(self, id: Str, name: Str) -> ExportCall<()> {
   Server.work.hand_over(@id, id, @seen_work(id), @id_of(name))
 }
+
+pub fn Crew.check_in(self, id: Str) -> ExportCall<()> { Server.work.check_in(@id, id) }
 
 pub fn Crew.change_settings(self, change: fn(edit Settings)) -> ExportCall<Settings> {
   current = @ann.send(Server.teams.one(@id)).settings

@@ -16,6 +16,7 @@ pub type Happening =
   | sponsor_left(member_id: Text)
   | started(freed: Int)
   | handed_over(member_id: Text)
+  | checked_in
   | finished
   | dropped
   | reopened

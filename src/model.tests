@@ -40,8 +40,9 @@ type Step =
   | hand_over(Person, Pick, Person)
   | hand_to_disabled(Person, Pick, Person)
   | reopen(Person, Pick)
+  | check_in(Person, Pick)
   | change_settings(Person, Few, Few)
-  | change_work_limit(Person, Few)
+  | change_work_settings(Person, Few, Few)
   | pass_lead(Person, Person)
   | pass_lead_to_disabled(Person, Person)
   // The second Person's account is disabled for just this step.
@@ -54,6 +55,8 @@ type Step =
   | minutes_pass(Minutes)
   | grace_nearly_ends(Pick)
   | grace_just_ends(Pick)
+  | nearly_stalls(Pick)
+  | just_stalls(Pick)
   | restart
 
 data Idea {
@@ -66,6 +69,7 @@ data Idea {
   sponsors: List<Person> = [],
   worker: Person? = none,
   outcome: Outcome? = none,
+  quiet_since: Moment = Moment.epoch(),
   // Who has made each change to it.
   history: List<Person>,
 }
@@ -77,6 +81,10 @@ fn Idea.is_live(self) -> Bool { not @is_started() and (@is_in_grace() or @sponso
 
 fn Idea.is_open_to(self, sponsor: Person) -> Bool {
   (not @is_started() or @outcome is some(:dropped)) and not @sponsors.has(sponsor)
+}
+
+fn Idea.give_to(edit self, worker: Person) {
+  (@worker, @outcome, @quiet_since) = (worker, none, Clock.now())
 }
 
 fn Idea.gain(edit self, sponsor: Person) {
@@ -95,11 +103,12 @@ data Model {
   grace_days: Int = 1,
   limit: Int = 2,
   work_limit: Int = 2,
+  quiet_days: Int = 1,
   ideas: List<Idea> = [],
 }
 
 fn Model.new() -> Model {
-  web = Crew(grace_days: 1, limit: 2)
+  web = Crew(grace_days: 1, limit: 2, quiet_days: 1)
   Model { user_ids: ["Ann", "Bo", "Cy"].map(name => web.id_of(name)), code: web.code, web }
 }
 
@@ -110,6 +119,13 @@ fn Model.workload(self, person: Person) -> Int {
 }
 
 fn Model.has_room(self, person: Person) -> Bool { @workload(person) < @work_limit }
+
+fn Model.stalls_at(self, idea: Idea) -> Moment { idea.quiet_since + day * @quiet_days }
+
+fn Model.is_stalled(self, idea: Idea) -> Bool {
+  is_worker_here = @members.any(member => idea.worker == member)
+  idea.is_in_progress() and (Clock.now() >= @stalls_at(idea) or not is_worker_here)
+}
 
 fn Model.hanging_on(self, person: Person) -> Int {
   @ideas.count(idea => idea.sponsors == [person] and not idea.is_in_grace())
@@ -163,8 +179,10 @@ fn Model.perform(edit self, step: Step) {
     :hand_over(person, pick, worker) => @hand_over(person, pick % count, worker)
     :hand_to_disabled(person, pick, worker) => @hand_to_disabled(person, pick % count, worker)
     :reopen(person, pick) => @reopen(person, pick % count)
+    :check_in(person, pick) => @check_in(person, pick % count)
     :change_settings(person, grace_days, limit) => @change_settings(person, grace_days, limit)
-    :change_work_limit(person, work_limit) => @change_work_limit(person, work_limit)
+    :change_work_settings(person, work_limit, quiet_days) =>
+      @change_work_settings(person, work_limit, quiet_days)
     :pass_lead(person, successor) => @pass_lead(person, successor)
     :pass_lead_to_disabled(person, successor) => @pass_lead_to_disabled(person, successor)
     :take_lead(person, absent) => @take_lead(person, absent)
@@ -176,19 +194,23 @@ fn Model.perform(edit self, step: Step) {
     :minutes_pass(minutes) => move_clock(1m * minutes)
     :grace_nearly_ends(pick) => move_clock_toward(@ideas[pick % count].grace_ends - margin * 2)
     :grace_just_ends(pick) => move_clock_toward(@ideas[pick % count].grace_ends + margin)
+    :nearly_stalls(pick) => move_clock_toward(@stalls_at(@ideas[pick % count]) - margin * 2)
+    :just_stalls(pick) => move_clock_toward(@stalls_at(@ideas[pick % count]) + margin)
     :restart => {
       kill()
       start([])
     }
   }
 
-  while @ideas.any(idea => idea.grace_ends - margin < Clock.now() < idea.grace_ends + margin) {
+  while @ideas.any(idea => is_near(idea.grace_ends) or is_near(@stalls_at(idea))) {
     move_clock(margin)
   }
 }
 
+fn is_near(deadline: Moment) -> Bool { deadline - margin < Clock.now() < deadline + margin }
+
 // Each call takes a few milliseconds, so the clock is kept this far from every deadline, or one
-// could pass between two queries. lists.tests tries the very moment.
+// could pass between two queries. lists.tests and task.tests try the very moment.
 const margin = 1s
 
 // No step goes back, or takes over a day.
@@ -248,7 +270,7 @@ fn Model.move(edit self, person: Person, from: Int, to: Int) {
 fn Model.begin(edit self, person: Person, at: Int) {
   call = Server.work.start(@web.id, @ideas[at].id, Seen.of(@card(at).wording))
   if @attempt(person, call, @ideas[at].is_live() and @has_room(person)) {
-    @changed_by(person, at).worker = person
+    @changed_by(person, at).give_to(person)
     @ideas[at].sponsors.clear()
   }
 }
@@ -271,7 +293,7 @@ fn Model.hand_over(edit self, person: Person, at: Int, worker: Person) {
   call = Server.work.hand_over(@web.id, @ideas[at].id, @seen_work(at), @user_ids[Int(worker)])
   is_other_teammate = @members.has(worker) and @ideas[at].worker != worker
   if @attempt(person, call, @is_in_charge(person, at) and is_other_teammate and @has_room(worker)) {
-    @changed_by(person, at).worker = worker
+    @changed_by(person, at).give_to(worker)
   }
 }
 
@@ -286,8 +308,14 @@ fn Model.hand_to_disabled(edit self, person: Person, at: Int, worker: Person) {
 fn Model.reopen(edit self, person: Person, at: Int) {
   call = Server.work.reopen(@web.id, @ideas[at].id)
   if @attempt(person, call, @ideas[at].outcome is not none and @has_room(person)) {
-    @changed_by(person, at).worker = person
-    @ideas[at].outcome = none
+    @changed_by(person, at).give_to(person)
+  }
+}
+
+fn Model.check_in(edit self, person: Person, at: Int) {
+  is_allowed = @ideas[at].is_in_progress() and @ideas[at].worker == person
+  if @attempt(person, Server.work.check_in(@web.id, @ideas[at].id), is_allowed) {
+    @changed_by(person, at).quiet_since = Clock.now()
   }
 }
 
@@ -302,11 +330,11 @@ fn Model.change_settings(edit self, person: Person, grace_days: Few, limit: Few)
   }
 }
 
-fn Model.change_work_limit(edit self, person: Person, work_limit: Few) {
+fn Model.change_work_settings(edit self, person: Person, work_limit: Few, quiet_days: Few) {
   current = @client(@lead).send(Server.teams.one(@web.id)).settings
-  change = Edit.of(current, Settings { ..current, work_limit })
+  change = Edit.of(current, Settings { ..current, work_limit, quiet_days })
   if @attempt(person, Server.teams.change_settings(@web.id, change), person == @lead) {
-    @work_limit = work_limit
+    (@work_limit, @quiet_days) = (work_limit, quiet_days)
   }
 }
 
@@ -401,6 +429,8 @@ fn Model.expect_listed(self, shown: List<Card>, belongs: fn(Idea) -> Bool) {
     expect card.worker_name.map(it => named(it)) == idea.worker
     expect card.work?.closing?.outcome == idea.outcome
     expect card.status.is_live() == idea.is_live()
+    expect card.is_stalled == @is_stalled(idea)
+    expect (card.pace is some(:quiet(_) | :worker_gone)) == @is_stalled(idea)
   }
 }
 

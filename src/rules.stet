@@ -211,6 +211,18 @@ fn work_times_are_true(earlier: Work?, later: Work?, now: Moment) -> Bool {
   earlier == work or (work.started_at == now and work.closing is none)
 }
 
+// Nothing else can put off a stall, or bring one on.
+pub fn quiet_time_is_true(before: State, after: State, actor: Str, now: Moment) -> Bool {
+  after.tasks.all_changes(before.tasks, (_, old_row, new_row) => {
+    work = ongoing_in(new_row) else return true
+    earlier = ongoing_in(old_row) else return work.quiet_since() == now
+    if work.worker_id != earlier.worker_id { return work.quiet_since() == now }
+
+    is_check_in = work.worker_id == actor and work.quiet_since() == now
+    is_check_in or work.quiet_since() == earlier.quiet_since()
+  })
+}
+
 // ## History
 
 pub fn history_only_grows(before: State, after: State, actor: Str) -> Bool {
@@ -240,7 +252,10 @@ pub fn history_is_true(before: State, after: State, now: Moment) -> Bool {
 
     earlier = opened(before.tasks.get((team_id, id)) else return event.happening is :added)
     has_changed = task.wording != earlier.wording or task.stage != earlier.stage
-    has_happened(event, earlier, task) and (has_changed or event.happening is :commented(_))
+
+    // A second check-in at the same moment has nothing to change.
+    has_happened(event, earlier, task)
+      and (has_changed or event.happening is :commented(_) | :checked_in)
   })
 }
 
@@ -263,11 +278,19 @@ fn has_happened(event: Event, earlier: Task, task: Task) -> Bool {
     :withdrew => has_lost(earlier, task, actor)
     :sponsor_left(id) => has_lost(earlier, task, id)
     :started(freed) => was.is_live() and status is :in_progress and freed == earlier.sponsors().size
-    :handed_over(id) => was is :in_progress and task.work()?.worker_id == id
+    :handed_over(id) => was is :in_progress and is_on(task, id) and not is_on(earlier, id)
+    :checked_in => is_on(earlier, actor)
+      and is_on(task, actor)
+      and task.work() is some(work)
+      and work.quiet_since() == event.at
     :finished => was is :in_progress and status is :finished
     :dropped => was is :in_progress and status is :dropped
     :reopened => was is :finished | :dropped and status is :in_progress
   }
+}
+
+fn is_on(task: Task, worker_id: Str) -> Bool {
+  task.ongoing() is some(work) and work.worker_id == worker_id
 }
 
 fn has_gained(earlier: Task, later: Task, sponsor_id: Str) -> Bool {

@@ -73,6 +73,7 @@ fn deed_between(earlier: Task, task: Task, actor: Str) -> Happening {
     (_, :finished) => :finished
     (_, :dropped) => :dropped
     (:finished | :dropped, _) => :reopened
+    (:in_progress, _) if task.work()?.worker_id == earlier.work()?.worker_id => :checked_in
     (:in_progress, _) => :handed_over(task.work()?.worker_id else panic("it's started"))
     (_, :in_progress) => :started(lost.size)
     (:lapsed, _) => :revived
@@ -315,11 +316,23 @@ test "a task has the times at which it was added, last started or reopened, and 
   expect broken_by_work("cy", none, older) == rule
   expect broken_by_work("cy", backdated, begun) is none
   expect broken_by_work("cy", backdated, older) == rule
-  expect broken_by_work("cy", older, Work { ..older, worker_id: "bo" }) is none
+  expect broken_by_work("cy", older, Work { ..older, worker_id: "bo", renewed_at: today }) is none
   expect broken_by_work("cy", older, Work { ..begun, worker_id: "bo" }) == rule
   expect broken_by_work("cy", older, closed) is none
   expect broken_by_work("cy", older, backdated) == rule
   expect broken_by_work("cy", older, finished) == rule
+}
+
+test "work is quiet since it was started, changed hands or had its own worker's check-in" {
+  rule = "work is quiet since it was started, changed hands or had its own worker's check-in"
+  older = Work { ..begun, started_at: today - 24h }
+  expect broken_by_work("cy", older, Work { ..older, renewed_at: today }) is none
+  expect broken_by_work("ann", older, Work { ..older, renewed_at: today }) == rule
+  expect broken_by_work("cy", older, Work { ..older, renewed_at: today + 1ms }) == rule
+  expect broken_by_work("ann", Work { ..older, renewed_at: today }, older) == rule
+  expect broken_by_work("cy", older, Work { ..older, worker_id: "bo" }) == rule
+  expect broken_by_work("cy", none, Work { ..begun, renewed_at: today + 24h }) == rule
+  expect broken_by_work("cy", finished, Work { ..begun, renewed_at: today - 24h }) == rule
 }
 
 test "people sponsor in their own name, and within their limit" {
@@ -367,15 +380,18 @@ const deeds: List<(Text, Happening)> = [
   ("search", :started(1)),
   ("fresh", :started(0)),
   ("export", :handed_over("cy")),
+  ("export", :checked_in),
   ("export", :finished),
   ("export", :dropped),
   ("done", :reopened),
 ]
 
+const bos_work = Work { worker_id: "bo", started_at: today - 24h }
+
 fn state_for_deeds() -> State {
   var db = sample_state()
   for id in ["fresh", "done", "given_up"] { db.tasks.insert(("web", id), new_task("bo", today)) }
-  set_work(edit db, "export", Work { ..begun, worker_id: "bo" })
+  set_work(edit db, "export", bos_work)
   set_work(edit db, "done", finished)
   set_work(edit db, "given_up", dropped)
   db
@@ -392,9 +408,11 @@ fn do_as_bo(edit db: State, id: Str, deed: Happening) {
     :sponsored | :revived | :brought_back => edit_task(edit db, id, task => task.add_sponsor("bo"))
     :withdrew | :sponsor_left(_) => withdraw_bo(edit db, id)
     :started(_) | :reopened => set_work(edit db, id, Work { ..begun, worker_id: "bo" })
-    :handed_over(worker_id) => set_work(edit db, id, Work { ..begun, worker_id })
-    :finished => set_work(edit db, id, Work { ..finished, worker_id: "bo" })
-    :dropped => set_work(edit db, id, Work { ..dropped, worker_id: "bo" })
+    :handed_over(worker_id) =>
+      set_work(edit db, id, Work { ..bos_work, worker_id, renewed_at: today })
+    :checked_in => set_work(edit db, id, Work { ..bos_work, renewed_at: today })
+    :finished => set_work(edit db, id, Work { ..bos_work, closing: finished.closing })
+    :dropped => set_work(edit db, id, Work { ..bos_work, closing: dropped.closing })
     :commented(_) => {}
   }
 }
@@ -467,6 +485,13 @@ test "a task that hasn't changed gets no line but a comment" {
     expect broken_in(state_for_deeds(), "bo", db => db.history.put(("web", id, "2"), line))
       == untrue
   }
+}
+
+test "a worker may check in twice at the same moment" {
+  var before = state_for_deeds()
+  do_as_bo(edit before, "export", :checked_in)
+  line = event_by("bo", :checked_in)
+  expect broken_in(before, "bo", db => db.history.put(("web", "export", "2"), line)) is none
 }
 
 test "no line is backdated, is about a missing task, or names a sponsor who's still there" {

@@ -274,6 +274,12 @@ pub State is saved_state.Stored {
     )
     proved require kept_times
 
+    kept_quiet = tx.keeps_rule(
+      "work is quiet since it was started, changed hands or had its own worker's check-in",
+      rules.quiet_time_is_true(before, after, tx.user_id, tx.now),
+    )
+    proved require kept_quiet
+
     kept_own_name = tx.keeps_rule(
       "nobody sponsors a task in someone else's name",
       rules.people_sponsor_as_themselves(before, after, tx.user_id),

@@ -1,5 +1,6 @@
-// A task as it's saved, and what decides whether it's alive. Lapsing is never saved, but worked out
-// from the time whenever someone asks, so it's exact even if the server was down.
+// A task as it's saved, and what decides whether it's alive. Lapsing and stalling are never saved,
+// but worked out from the time whenever someone asks, so they're exact even if the server was down.
+import ./team { Team }
 
 pub type Title = Text
   where not it.is_blank() and it.char_count() <= 120, "Enter a title of up to 120 characters."
@@ -10,7 +11,20 @@ pub data Wording { title: Title, notes: Notes }
 
 pub type Outcome = finished | dropped
 pub data Closing { outcome: Outcome, at: Moment }
-pub data Work { worker_id: Text, started_at: Moment, closing: Closing? = none }
+
+pub data Work {
+  worker_id: Text,
+  started_at: Moment,
+  closing: Closing? = none,
+  // The latest handover, takeover or check-in, if there has been one since `started_at`.
+  renewed_at: Moment? = none,
+}
+
+pub fn Work.quiet_since(self) -> Moment { @renewed_at else @started_at }
+
+pub fn Work.stalls_at(self, team: Team) -> Moment {
+  @quiet_since() + 24h * team.settings.quiet_days
+}
 
 // A started task has nowhere to keep a sponsor, so starting it can't help but free them all.
 pub type Stage = unstarted(sponsors: Set<Text>) | started(Work)
@@ -97,6 +111,18 @@ pub fn Task.work(self) -> Work? {
 // This is none unless the task is in progress.
 pub fn Task.ongoing(self) -> Work? {
   if @stage is :started(work) and work.closing is none { work } else { none }
+}
+
+pub fn Task.is_stalled(self, team: Team, now: Moment) -> Bool {
+  // Only work in progress stalls: once the quiet period has passed, or while its worker is away.
+  claim result
+    == (@stage is :started(work)
+      and work.closing is none
+      and (now >= (work.renewed_at else work.started_at) + 24h * team.settings.quiet_days
+        or not team.members.has(work.worker_id)))
+
+  work = @ongoing() else return false
+  now >= work.stalls_at(team) or not team.members.has(work.worker_id)
 }
 
 // For a task that has no sponsor, this is when it left the backlog, or when it will.

@@ -1,3 +1,5 @@
+import ./team { Settings }
+
 fn day(number: Int) -> Moment { Moment.epoch() + 24h * number }
 
 // Its grace period ends on day 7.
@@ -38,4 +40,21 @@ test "a sponsor who comes and goes doesn't change the grace period" {
   task.remove_sponsor("bo", day(2))
   expect task.status(day(2)) is :in_grace
   expect task.lapses_at() == day(7)
+}
+
+test "work stalls at the very moment that its quiet period ends, or while its worker is away" {
+  team = Team(Settings { name: "Web", grace_days: 7, limit: 2, quiet_days: 5 }, "ann")
+  var task = sample_task()
+  expect not task.is_stalled(team, day(100))
+
+  work = Work { worker_id: "ann", started_at: day(1) }
+  task.stage = :started(work)
+  expect not task.is_stalled(team, day(6) - 1ms) and task.is_stalled(team, day(6))
+  expect not task.is_stalled(team, day(0)) and task.is_stalled(team, day(100_000))
+  task.stage = :started(Work { ..work, renewed_at: day(2) })
+  expect not task.is_stalled(team, day(7) - 1ms) and task.is_stalled(team, day(7))
+  task.stage = :started(Work { ..work, worker_id: "di" })
+  expect task.is_stalled(team, day(1))
+  task.stage = :started(Work { ..work, closing: Closing { outcome: :dropped, at: day(2) } })
+  expect not task.is_stalled(team, day(100))
 }

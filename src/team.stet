@@ -9,6 +9,7 @@ pub type TeamName = Text
 pub type GraceDays = Int where 1 <= it <= 90, "Choose from 1 to 90 days."
 pub type SponsorshipLimit = Int where 1 <= it <= 10, "Choose from 1 to 10 sponsorships."
 pub type WorkLimit = Int where 1 <= it <= 10, "Choose from 1 to 10 tasks."
+pub type QuietDays = Int where 1 <= it <= 90, "Choose from 1 to 90 days."
 
 // What the lead decides. `limit` is how many tasks each member may sponsor at a time, and
 // `work_limit` how many they may have in progress. An earlier release's teams get the defaults.
@@ -17,6 +18,7 @@ pub data Settings {
   grace_days: GraceDays,
   limit: SponsorshipLimit,
   work_limit: WorkLimit = 3,
+  quiet_days: QuietDays = 14,
 }
 
 // `invitation_code` is the secret in the link to join, and is none while there's no link. It's

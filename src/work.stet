@@ -76,8 +76,15 @@ export mutation hand_over(
   }
 
   me.check_has_room(db, worker_id)
-  task.stage = :started(Work { ..work, worker_id })
+  task.stage = :started(Work { ..work, worker_id, renewed_at: tx.now })
   tasks.save(edit db, edit tx, me, id, task, :handed_over(worker_id))
+}
+
+export mutation check_in(user: User, edit db: State, edit tx: Tx, team_id: Text, id: Text) {
+  me = access.teammate(db, user, team_id)
+  var task = me.task_to(:check_in, db, id, tx.now)
+  task.stage = :started(Work { ..work_on(task), renewed_at: tx.now })
+  tasks.save(edit db, edit tx, me, id, task, :checked_in)
 }
 
 export mutation reopen(user: User, edit db: State, edit tx: Tx, team_id: Text, id: Text) {
@@ -88,8 +95,10 @@ export mutation reopen(user: User, edit db: State, edit tx: Tx, team_id: Text, i
   tasks.save(edit db, edit tx, me, id, task, :reopened)
 }
 
+fn work_on(task: Task) -> Work { task.work() else panic("`task_to` has found it in progress") }
+
 fn unchanged_work(task: Task, seen: Seen<Work>) -> Work {
-  work = task.work() else panic("only a started task is closed or handed over")
+  work = work_on(task)
   seen.check_unchanged(work)
   work
 }
