@@ -34,6 +34,7 @@
 .single_sponsor { --tone: var(--warning-mark) }
 .well_backed, .finished { --tone: var(--success-mark) }
 .in_progress { --tone: var(--primary) }
+.stalled { --tone: var(--warning-mark) }
 
 /* The backlog */
 .stats + .with-aside { margin-block-start: 2rem }

@@ -447,6 +447,7 @@ fn Model.expect_same_lists(self) {
     lead.send(Server.archive.closed(id, everything)).rows,
     it => it.outcome is not none,
   )
+  expect lead.send(Server.work.stalled_count(id)) == @ideas.count(it => @is_stalled(it))
   @expect_listed(lead.send(Server.sponsoring.mine(id)), it => it.sponsors.has(@lead))
 }
 

@@ -22,6 +22,7 @@ pub type Question =
   | live_tasks
   | my_sponsorships
   | in_progress
+  | stalled_count
   | shelf(Query)
   | closed(Query)
   | task(id: Text)
@@ -37,6 +38,7 @@ fn refusal(user: User, db: State, now: Now, team_id: Text, question: Question) -
       :live_tasks => _ = backlog.live_tasks(user, db, now, team_id)
       :my_sponsorships => _ = sponsoring.mine(user, db, now, team_id)
       :in_progress => _ = work.in_progress(user, db, now, team_id)
+      :stalled_count => _ = work.stalled_count(user, db, now, team_id)
       :shelf(query) => _ = archive.shelf(user, db, now, team_id, query)
       :closed(query) => _ = archive.closed(user, db, now, team_id, query)
       :task(id) => _ = tasks.one(user, db, now, team_id, id)

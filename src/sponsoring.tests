@@ -252,7 +252,7 @@ test "the backlog groups tasks by their sponsors, and shows what hangs on the re
     for id in [export, logo] { web.ann.send(web.sponsor(id)) }
 
     tab = web.bo.open_tab(web.path())
-    expect tab.texts(css(".stats dd")) == ["5", "0", "3", "1 of 4"]
+    expect tab.texts(css(".stats dd")) == ["5", "0", "3", "1 of 4", "0"]
     expect titles(tab, "#single_sponsor") == ["Search", "Logo", "Fresh"]
     expect tab.texts(css("#single_sponsor .caption > *")) == ["Bo", "Ann", "Bo", "7d 0h grace"]
     expect titles(tab, "#well_backed") == ["Export"] and tab.is_visible("2 sponsors")

@@ -17,7 +17,7 @@ test "a newcomer starts a team, which nobody else is shown" with scenarios, test
 
     tab.type("Days of grace for a new task", "10")
     tab.click("Create team")
-    expect tab.has_text(css("hgroup"), "The work limit is 3 tasks each.")
+    expect tab.has_text(css("hgroup"), "3 tasks each, and work stalls after 14 quiet days.")
     tab.visit("/")
     expect tab.texts(css(".team-card h2")) == ["Web"]
     expect tab.is_visible("10 days of grace · 3 sponsorships each") and tab.is_visible("You lead")

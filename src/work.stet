@@ -10,11 +10,20 @@ import ./tasks
 
 pub type Outcome = task.Outcome
 
-// The oldest work comes first.
+// Stalled work comes first, with the longest quiet at the top. Then the oldest work comes first.
 export query in_progress(user: User, db: State, now: Now, team_id: Text) -> List<Card> {
   me = access.teammate(db, user, team_id)
   keys = db.tasks.all_with_key(it => it.in_progress, team_id).keys()
-  cards.for_keys(db, me, keys, now).sorted_by(card => card.work?.started_at else card.added_at)
+  cards.for_keys(db, me, keys, now).sorted_by(card => {
+    work = card.work else panic("it's in progress")
+    if card.is_stalled { (0, work.quiet_since()) } else { (1, work.started_at) }
+  })
+}
+
+export query stalled_count(user: User, db: State, now: Now, team_id: Text) -> Int {
+  me = access.teammate(db, user, team_id)
+  keys = db.tasks.all_with_key(it => it.in_progress, team_id).keys()
+  keys.count(((_, id)) => me.task(db, id).is_stalled(me.team, now))
 }
 
 export mutation start(

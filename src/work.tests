@@ -145,7 +145,7 @@ test "a member starts a task and hands it on, and the teammate finishes it" with
     cy.click("Start Search")
     expect cy.has_text(css("dialog"), "Its 2 sponsorships are freed.")
     cy.click("Start it")
-    expect cy.texts(css(".stats dd")) == ["0", "0", "0", "2 of 2"]
+    expect cy.texts(css(".stats dd")) == ["0", "0", "0", "2 of 2", "0"]
 
     cy.click("Work")
     cy.click("More for Search")

@@ -7,6 +7,7 @@ import ../../src/backlog
 import ../../src/cards { Card, Status }
 import ../../src/sponsoring
 import ../../src/teams
+import ../../src/work
 import ./my_sponsorships { MySponsorships }
 import ./new_task { NewTaskDialog }
 import ./task_row { TaskLink, TaskRow }
@@ -17,6 +18,7 @@ view BacklogScreen(team_id: Text) at "/teams/{team_id}" in TeamLayout {
   live tasks = await Server.backlog.live_tasks(team_id)
   live sponsored = await Server.sponsoring.mine(team_id)
   live lapsed = await Server.archive.shelf(team_id, Query { page_size: 3 })
+  live stalled = await Server.work.stalled_count(team_id)
   live limit = @team.settings.limit
   live grace = @team.settings.grace_days.with_noun("day", "days")
   var is_adding = false
@@ -38,6 +40,7 @@ view BacklogScreen(team_id: Text) at "/teams/{team_id}" in TeamLayout {
       <dt>"On a single sponsor"</dt><dd>"{@tasks.count(it => it.status is :single_sponsor)}"</dd>
     </div>
     <div><dt>"Yours to spend"</dt><dd>"{@limit - @sponsored.size} of {@limit}"</dd></div>
+    <div><dt><a href="/teams/{team_id}/work">"Stalled"</a></dt><dd>"{@stalled}"</dd></div>
   </dl>
   <div class="with-aside">
     <div class="groups">

@@ -68,7 +68,9 @@ view JoinScreen(team_id: Text, code: Text) at "/join/{team_id}/{code}" in HomeLa
     </hgroup>
     <p>
       "A new task here has {@settings.grace_days.with_noun("day", "days")} to find a sponsor, "
-      "and each person can sponsor {@settings.limit} at a time."
+      "and each person can sponsor {@settings.limit} at a time. "
+      "The work limit is {@settings.work_limit.with_noun("task", "tasks")} each, "
+      "and work stalls after {@settings.quiet_days.with_noun("quiet day", "quiet days")}."
     </p>
     if @invitation.is_member {
       <p class="muted">"You're already on this team."</p>

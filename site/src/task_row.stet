@@ -3,9 +3,9 @@ import avatar { Avatar }
 import locale
 import widgets/relative_time { RelativeTime }
 import ../../share/visible { shown_title }
-import ../../src/cards { Card }
+import ../../src/cards { Card, Pace }
 import ./sponsor_buttons { SponsorButton, WithdrawButton }
-import ./work_buttons { ReopenButton, StartButton, WorkerButtons }
+import ./work_buttons { CheckInButton, ReopenButton, StartButton, WorkerButtons }
 
 pub view TaskRow(card: Card) {
   <li tabindex="-1">
@@ -31,6 +31,7 @@ pub view TaskButtons(card: Card) {
     if card.offers.has(:sponsor) { <SponsorButton card={card}/> }
     if card.offers.has(:withdraw) { <WithdrawButton card={card}/> }
     if card.offers.has(:start) { <StartButton card={card}/> }
+    if card.offers.has(:check_in) { <CheckInButton card={card}/> }
     if card.offers.has(:close) and card.work is some(work) {
       <WorkerButtons card={card} assignment={work}/>
     }
@@ -41,7 +42,7 @@ pub view TaskButtons(card: Card) {
 // Shows what's keeping a task off the shelf.
 view Lifeline(card: Card) {
   if card.work is some(work) and card.worker_name is some(name) {
-    <Worker name={name} started_at={work.started_at}/>
+    <Worker name={name} started_at={work.started_at} pace={card.pace}/>
   } else if card.sponsor_names.is_empty() {
     <Fuse card={card}/>
   } else {
@@ -49,14 +50,26 @@ view Lifeline(card: Card) {
   }
 }
 
-view Worker(name: Str, started_at: Moment) {
+view Worker(name: Str, started_at: Moment, pace: Pace?) {
   <div class="lifeline people">
     <Avatar name={name}/>
     <div class="caption">
       <span>{name}</span>
       <small class="muted">"started " <RelativeTime at={started_at} is_past={true}/></small>
+      if pace is some(known) { <PaceNote pace={known}/> }
     </div>
   </div>
+}
+
+pub view PaceNote(pace: Pace) {
+  match pace {
+    :active(stalls_at, left) =>
+      <small class="pace" data-tip="It stalls on {locale.date_time(stalls_at)}">
+        "Stalls in {countdown(left)}"
+      </small>
+    :quiet(length) => <small class="pace warning">"Quiet for {countdown(length)}"</small>
+    :worker_gone => <small class="pace warning">"Its worker has left"</small>
+  }
 }
 
 pub view Fuse(card: Card) {

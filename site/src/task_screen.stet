@@ -8,7 +8,7 @@ import ../../src/history
 import ../../src/tasks
 import ./layout { Field }
 import ./task_history { TaskHistory }
-import ./task_row { Fuse, TaskButtons }
+import ./task_row { Fuse, PaceNote, TaskButtons }
 import ./team_layout { TeamLayout }
 
 view TaskScreen(
@@ -65,10 +65,11 @@ view WordingEditor(card: Card, on.close) {
 }
 
 view Standing(card: Card) {
-  <aside class="card stack standing {card.status.name}">
-    <h2>{status_label(card.status)}</h2>
+  <aside class="card stack standing {card.status.name}" class.stalled={card.is_stalled}>
+    <h2>{if card.is_stalled { "Stalled" } else { status_label(card.status) }}</h2>
     <p class="muted">{explanation(card)}</p>
     if card.status is :lapsing_soon | :in_grace { <Fuse card={card}/> }
+    if card.pace is some(pace) { <PaceNote pace={pace}/> }
     for i, name in card.sponsor_names key i {
       <div class="person"><Avatar name={name}/><strong>{name}</strong></div>
     }
@@ -89,6 +90,7 @@ table status_label(status: Status) -> Str {
 
 fn explanation(card: Card) -> Text {
   if card.work is some(work) and card.worker_name is some(name) {
+    if card.is_stalled { return "It's still in {name}'s name." }
     closing = work.closing else return "{name} is working on it."
     way_back = if closing.outcome is :dropped { " One sponsorship brings it back." } else { "" }
     return "{name} worked on it until {locale.date_time(closing.at)}.{way_back}"

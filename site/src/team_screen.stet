@@ -20,7 +20,8 @@ view TeamScreen(team_id: Text) at "/teams/{team_id}/members" in TeamLayout {
       <p>
         "Each person has {@settings.limit.with_noun("sponsorship", "sponsorships")}, "
         "and a new task gets {@settings.grace_days.with_noun("day", "days")} of grace. "
-        "The work limit is {@settings.work_limit.with_noun("task", "tasks")} each."
+        "The work limit is {@settings.work_limit.with_noun("task", "tasks")} each, "
+        "and work stalls after {@settings.quiet_days.with_noun("quiet day", "quiet days")}."
       </p>
     </hgroup>
   </header>
@@ -62,8 +63,15 @@ view SettingsForm(team_id: Text, settings: Settings) {
       value={edit @draft.work_limit}
       required
     />
+    <Field
+      label="Quiet days before work stalls"
+      type="number"
+      value={edit @draft.quiet_days}
+      required
+    />
     <small class="muted">
-      "Tasks that are already here keep their deadlines, and people keep the work that they have."
+      "Tasks that are already here keep their deadlines, and people keep the work that they have. "
+      "A new quiet period applies to all work at once."
     </small>
     <button>"Save settings"</button>
   </form>

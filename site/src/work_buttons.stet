@@ -63,6 +63,19 @@ pub view WorkerButtons(card: Card, assignment: Work) {
   </menus.Menu>
 }
 
+pub view CheckInButton(card: Card) {
+  <button
+    class="small"
+    aria-label="Still on it: {card.wording.title}"
+    on.click={
+      await Server.work.check_in(card.team_id, card.id)
+      toasts.show("You've checked in.", kind: :success)
+    }
+  >
+    "Still on it"
+  </button>
+}
+
 pub view ReopenButton(card: Card) {
   <button
     class="ghost small"
