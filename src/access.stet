@@ -137,7 +137,16 @@ fn Teammate.no_room_message(self, db: State, worker_id: Str) -> Text {
   "The work limit is {@team.settings.work_limit}, and {who} already on {titles.join(", ")}."
 }
 
-pub type Action = reword | sponsor | withdraw | start | close | hand_over | reopen | check_in
+pub type Action =
+  | reword
+  | sponsor
+  | withdraw
+  | start
+  | close
+  | hand_over
+  | reopen
+  | check_in
+  | take_over
 
 // Returns why this member may not do `action` to the task, or none if they may. Each card asks this
 // too, so that the page offers only what the server would allow.
@@ -174,6 +183,10 @@ pub fn Teammate.refusal(self, action: Action, task: Task, now: Moment) -> Str? {
       == (task.stage is :started(work) and work.closing is none and work.worker_id == @id)
   }
 
+  claim if action is :take_over {
+    (result is none) == (task.is_stalled(@team, now) and task.work()?.worker_id != some(@id))
+  }
+
   status = task.status(now)
   is_started = status is :in_progress | :finished | :dropped
   match action {
@@ -186,11 +199,14 @@ pub fn Teammate.refusal(self, action: Action, task: Task, now: Moment) -> Str? {
     :start if is_started => "Someone has already started this task."
     :start if status is :lapsed =>
       "This task has lapsed. It needs a sponsor before it can be started."
-    :close | :hand_over | :check_in if status is not :in_progress => "This task isn't in progress."
+    :close | :hand_over | :check_in | :take_over if status is not :in_progress =>
+      "This task isn't in progress."
     :close | :hand_over if task.work()?.worker_id != @id and not @is_lead() =>
       "Only the person who is working on this, or the lead, can do that."
     :check_in if task.work()?.worker_id != @id =>
       "Only the person who is working on this can check in."
+    :take_over if task.work()?.worker_id == @id => "You're already working on this task."
+    :take_over if not task.is_stalled(@team, now) => "This task isn't stalled."
     :reopen if status is not :finished | :dropped => "This task is already open."
     else => none
   }

@@ -134,7 +134,9 @@ fn set_up_users(name: Str) -> Customer {
   use_backlog(user, team_id, name)
   take_a_lead(user, admin, name)
   removing_spare = user.new_call(removal_of(spare, team_id))
+  abandoned = List.filled_by(2, _ => start_a_task(removed, team_id, name))
   user.send(removal_of(removed, team_id))
+  user.send(Server.work.take_over(team_id, abandoned[0], seen_work(user, team_id, abandoned[0])))
   Customer {
     people: [copy user, copy teammate],
     staff: [copy admin, copy clerk],  // They may see every user's data.
@@ -183,6 +185,13 @@ fn use_backlog(member: TestClient, team_id: Str, name: Str) {
   member.send(Server.work.close(team_id, ids[2], seen_work(member, team_id, ids[2]), :finished))
   member.send(Server.work.reopen(team_id, ids[2]))
   member.send(Server.work.check_in(team_id, ids[2]))
+}
+
+fn start_a_task(member: TestClient, team_id: Str, name: Str) -> Text {
+  wording = Wording { title: "{name}'s other task", notes: "" }
+  id = member.send(Server.tasks.add(team_id, wording))
+  member.send(Server.work.start(team_id, id, Seen.of(wording)))
+  id
 }
 
 fn seen_work(member: TestClient, team_id: Str, id: Str) -> Seen<Work> {

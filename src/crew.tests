@@ -78,6 +78,10 @@ pub fn Crew.hand_over(self, id: Str, name: Str) -> ExportCall<()> {
 
 pub fn Crew.check_in(self, id: Str) -> ExportCall<()> { Server.work.check_in(@id, id) }
 
+pub fn Crew.take_over(self, id: Str) -> ExportCall<()> {
+  Server.work.take_over(@id, id, @seen_work(id))
+}
+
 pub fn Crew.change_settings(self, change: fn(edit Settings)) -> ExportCall<Settings> {
   current = @ann.send(Server.teams.one(@id)).settings
   var settings = copy current

@@ -17,6 +17,7 @@ pub type Happening =
   | started(freed: Int)
   | handed_over(member_id: Text)
   | checked_in
+  | taken_over(former_id: Text)
   | finished
   | dropped
   | reopened

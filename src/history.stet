@@ -65,6 +65,7 @@ fn describe(db: State, actor_id: Str, happening: Happening) -> Text {
     :started(freed) => "started it, which freed {freed.with_noun("sponsorship", "sponsorships")}"
     :handed_over(id) => "handed it to {account.name_of(db, id)}"
     :checked_in => "checked in, and is still on it"
+    :taken_over(id) => "took it over from {account.name_of(db, id)}"
     :finished => "finished it"
     :dropped => "dropped it"
     :reopened => "reopened it"

@@ -41,6 +41,7 @@ type Step =
   | hand_to_disabled(Person, Pick, Person)
   | reopen(Person, Pick)
   | check_in(Person, Pick)
+  | take_over(Person, Pick)
   | change_settings(Person, Few, Few)
   | change_work_settings(Person, Few, Few)
   | pass_lead(Person, Person)
@@ -180,6 +181,7 @@ fn Model.perform(edit self, step: Step) {
     :hand_to_disabled(person, pick, worker) => @hand_to_disabled(person, pick % count, worker)
     :reopen(person, pick) => @reopen(person, pick % count)
     :check_in(person, pick) => @check_in(person, pick % count)
+    :take_over(person, pick) => @take_over(person, pick % count)
     :change_settings(person, grace_days, limit) => @change_settings(person, grace_days, limit)
     :change_work_settings(person, work_limit, quiet_days) =>
       @change_work_settings(person, work_limit, quiet_days)
@@ -317,6 +319,12 @@ fn Model.check_in(edit self, person: Person, at: Int) {
   if @attempt(person, Server.work.check_in(@web.id, @ideas[at].id), is_allowed) {
     @changed_by(person, at).quiet_since = Clock.now()
   }
+}
+
+fn Model.take_over(edit self, person: Person, at: Int) {
+  call = Server.work.take_over(@web.id, @ideas[at].id, @seen_work(at))
+  is_allowed = @is_stalled(@ideas[at]) and @ideas[at].worker != person and @has_room(person)
+  if @attempt(person, call, is_allowed) { @changed_by(person, at).give_to(person) }
 }
 
 // ## The team
@@ -550,4 +558,18 @@ test "a task can be started in its last seconds, and not just after" with scenar
 test "a sponsor who lets go in a task's last seconds leaves it just those" with scenarios {
   letting_go = each(Step.withdraw(:cy, 3), :move(:cy, 3, 2), :leave(:cy), :remove(:ann, :cy))
   play_story([:sponsor(:cy, 3), :grace_nearly_ends(3), letting_go, :grace_just_ends(3)])
+}
+
+test "work can be taken over just after it stalls, by anyone else who has room" with scenarios {
+  play_story([
+    :change_work_settings(:ann, 1, 1),
+    :begin(:ann, 3),
+    each(Step.nearly_stalls(4), :just_stalls(4)),
+    :take_over(:ann, 4),
+    :take_over(:bo, 4),
+    :take_over(:cy, 4),
+    :check_in(:bo, 4),
+    :check_in(:cy, 4),
+    :take_over(:bo, 4),
+  ])
 }

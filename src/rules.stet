@@ -141,16 +141,24 @@ pub fn author_or_lead_rewords(before: State, after: State, actor: Str) -> Bool {
 
 fn work_in(row: Private<Task>?) -> Work? { opened(try row).work() }
 
-pub fn worker_or_lead_ends_work(before: State, after: State, actor: Str) -> Bool {
+pub fn worker_or_lead_ends_work(before: State, after: State, actor: Str, now: Moment) -> Bool {
   after.tasks.all_changes(before.tasks, ((team_id, _), old_row, new_row) => {
     earlier = work_in(old_row) else return true
     if earlier.closing is not none { return true }
     work = work_in(new_row) else return false
     if work == earlier { return true }
+    is_takeover = work.worker_id == actor and work.closing is none
+    if is_takeover and is_stalled(before, team_id, old_row, now) { return true }
 
     (earlier.worker_id == actor or is_lead(before, team_id, actor))
       and (work.worker_id == earlier.worker_id or is_member(after, team_id, work.worker_id))
   })
+}
+
+fn is_stalled(db: State, team_id: Str, row: Private<Task>?, now: Moment) -> Bool {
+  team_in(db, team_id) is some(team)
+    and row is some(stored)
+    and opened(stored).is_stalled(team, now)
 }
 
 pub fn people_take_up_work_themselves(before: State, after: State, actor: Str) -> Bool {
@@ -254,12 +262,12 @@ pub fn history_is_true(before: State, after: State, now: Moment) -> Bool {
     has_changed = task.wording != earlier.wording or task.stage != earlier.stage
 
     // A second check-in at the same moment has nothing to change.
-    has_happened(event, earlier, task)
+    has_happened(event, earlier, task, is_lead(before, team_id, event.actor_id))
       and (has_changed or event.happening is :commented(_) | :checked_in)
   })
 }
 
-fn has_happened(event: Event, earlier: Task, task: Task) -> Bool {
+fn has_happened(event: Event, earlier: Task, task: Task, is_by_lead: Bool) -> Bool {
   actor = event.actor_id
   (was, status) = (earlier.status(event.at), task.status(event.at))
   match event.happening {
@@ -278,7 +286,11 @@ fn has_happened(event: Event, earlier: Task, task: Task) -> Bool {
     :withdrew => has_lost(earlier, task, actor)
     :sponsor_left(id) => has_lost(earlier, task, id)
     :started(freed) => was.is_live() and status is :in_progress and freed == earlier.sponsors().size
-    :handed_over(id) => was is :in_progress and is_on(task, id) and not is_on(earlier, id)
+    :handed_over(id) => was is :in_progress
+      and (is_on(earlier, actor) or is_by_lead)
+      and is_on(task, id)
+      and not is_on(earlier, id)
+    :taken_over(former) => is_on(earlier, former) and is_on(task, actor) and former != actor
     :checked_in => is_on(earlier, actor)
       and is_on(task, actor)
       and task.work() is some(work)

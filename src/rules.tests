@@ -74,6 +74,8 @@ fn deed_between(earlier: Task, task: Task, actor: Str) -> Happening {
     (_, :dropped) => :dropped
     (:finished | :dropped, _) => :reopened
     (:in_progress, _) if task.work()?.worker_id == earlier.work()?.worker_id => :checked_in
+    (:in_progress, _) if is_on(task, actor) =>
+      :taken_over(earlier.work()?.worker_id else panic("it's started"))
     (:in_progress, _) => :handed_over(task.work()?.worker_id else panic("it's started"))
     (_, :in_progress) => :started(lost.size)
     (:lapsed, _) => :revived
@@ -253,8 +255,9 @@ fn set_work(edit db: State, id: Str, work: Work) {
   edit_task(edit db, id, task => { task.stage = :started(work) })
 }
 
-test "only its worker or the lead closes a task, or hands it to a teammate" {
-  rule = "only its worker or the lead closes a task, or hands it to a teammate"
+test "only its worker or the lead closes a task, or hands it to a teammate, while it's active" {
+  rule =
+    "only its worker or the lead closes a task, or takes it from its worker unless it's stalled"
   for later in [finished, dropped, Work { ..begun, worker_id: "bo" }] {
     expect broken_by_work("ann", begun, later) is none
     expect broken_by_work("cy", begun, later) is none
@@ -262,6 +265,22 @@ test "only its worker or the lead closes a task, or hands it to a teammate" {
   }
 
   expect broken_by_work("ann", begun, Work { ..begun, worker_id: "di" }) == rule
+}
+
+test "any member can take over a stalled task, but not close it or hand it to someone else" {
+  rule =
+    "only its worker or the lead closes a task, or takes it from its worker unless it's stalled"
+  (work, expected) = each<(Work, Text?)>(
+    (Work { ..begun, started_at: today - 24h * 14 + 1ms }, some(rule)),
+    (Work { ..begun, started_at: today - 24h * 14 }, none),
+    (Work { ..begun, started_at: today - 24h * 14, renewed_at: today - 1ms }, some(rule)),
+    (Work { ..begun, worker_id: "di" }, none),
+  )
+  taken = Work { ..work, worker_id: "bo", renewed_at: today }
+  expect broken_by_work("bo", work, taken) == expected
+  expect broken_by_work("bo", work, Work { ..taken, worker_id: "ann" }) == rule
+  expect broken_by_work("bo", work, Work { ..taken, closing: dropped.closing }) == rule
+  expect broken_by_work("bo", work, Work { ..work, closing: dropped.closing }) == rule
 }
 
 test "whoever starts or reopens a task is its worker, and closed work isn't altered" {
@@ -286,8 +305,12 @@ test "nobody gains a task in progress beyond the work limit, but they keep what 
 
   expect broken_in(before, "cy", db => start_as_cy(edit db, "search")) == expected
 
-  // A reopening, and a handover.
-  for (actor, earlier) in [("cy", finished), ("ann", Work { ..begun, worker_id: "bo" })] {
+  // A reopening, a handover and a takeover.
+  for (actor, earlier) in [
+    ("cy", finished),
+    ("ann", Work { ..begun, worker_id: "bo" }),
+    ("cy", Work { ..begun, worker_id: "di" }),
+  ] {
     set_work(edit before, "search", earlier)
     expect broken_in(before, actor, db => set_work(edit db, "search", begun)) == expected
   }
@@ -384,16 +407,21 @@ const deeds: List<(Text, Happening)> = [
   ("export", :finished),
   ("export", :dropped),
   ("done", :reopened),
+  ("left", :taken_over("di")),
 ]
 
 const bos_work = Work { worker_id: "bo", started_at: today - 24h }
 
 fn state_for_deeds() -> State {
   var db = sample_state()
-  for id in ["fresh", "done", "given_up"] { db.tasks.insert(("web", id), new_task("bo", today)) }
+  for id in ["fresh", "done", "given_up", "left"] {
+    db.tasks.insert(("web", id), new_task("bo", today))
+  }
+
   set_work(edit db, "export", bos_work)
   set_work(edit db, "done", finished)
   set_work(edit db, "given_up", dropped)
+  set_work(edit db, "left", Work { ..bos_work, worker_id: "di" })
   db
 }
 
@@ -410,7 +438,7 @@ fn do_as_bo(edit db: State, id: Str, deed: Happening) {
     :started(_) | :reopened => set_work(edit db, id, Work { ..begun, worker_id: "bo" })
     :handed_over(worker_id) =>
       set_work(edit db, id, Work { ..bos_work, worker_id, renewed_at: today })
-    :checked_in => set_work(edit db, id, Work { ..bos_work, renewed_at: today })
+    :checked_in | :taken_over(_) => set_work(edit db, id, Work { ..bos_work, renewed_at: today })
     :finished => set_work(edit db, id, Work { ..bos_work, closing: finished.closing })
     :dropped => set_work(edit db, id, Work { ..bos_work, closing: dropped.closing })
     :commented(_) => {}
@@ -485,6 +513,15 @@ test "a task that hasn't changed gets no line but a comment" {
     expect broken_in(state_for_deeds(), "bo", db => db.history.put(("web", id, "2"), line))
       == untrue
   }
+}
+
+test "a takeover's line names the former worker, and doesn't pass for a handover" {
+  before = state_for_deeds()
+  var after = copy before
+  do_as_bo(edit after, "left", :taken_over("di"))
+  line = each(Happening.taken_over("cy"), :taken_over("bo"), :handed_over("bo"))
+  after.history.put(("web", "left", "2"), event_by("bo", line))
+  expect broken_between(before, after, "bo") == untrue
 }
 
 test "a worker may check in twice at the same moment" {

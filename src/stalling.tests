@@ -1,4 +1,5 @@
 import calls { Edit, Seen }
+import tasks as concurrently
 import test_tabs { css }
 import server/scenarios { becomes_true, day, kill, move_clock, start, wait }
 import ./crew { Crew, titles }
@@ -14,11 +15,12 @@ with scenarios
 
 fn move_clock_to(target: Moment) { move_clock(target - Clock.now()) }
 
-test "only its worker's check-in puts off a stall, and a restart doesn't" {
+test "only its worker's check-in puts off a stall, and then a teammate can take it over" {
   play(() => {
     web = Crew()
     (a, _, _, _) = web.add_four()
     web.cy.send(web.start(a))
+    started_at = web.seen_work(a).value.started_at
     move_clock(day * 2)
     day_7 = Clock.now() + day * 5
     web.cy.send(web.check_in(a))
@@ -32,11 +34,56 @@ test "only its worker's check-in puts off a stall, and a restart doesn't" {
 
     move_clock_to(day_7 - 1s)
     expect not web.card(a).is_stalled
+    expect web.bo.send(web.take_over(a)) fails e and e.message == "This task isn't stalled."
     move_clock(2s)
     expect web.card(a).is_stalled
     kill()
     start([])
     expect web.card(a).is_stalled
+
+    expect web.cy.send(web.take_over(a)) fails e
+      and e.message == "You're already working on this task."
+    web.bo.send(web.take_over(a))
+    expect web.card(a).worker_name == "Bo" and web.card(a).work?.started_at == started_at
+    expect web.cy.send(web.check_in(a)) fails e and e.kind is :forbidden
+    expect web.card(a).pace is some(:active(at, _)) and (at - started_at) / 1m == day * 12 / 1m
+  })
+}
+
+test "stalled work counts towards its worker's limit, and goes to just one of two who take it" {
+  play(() => {
+    web = Crew()
+    (a, b, c, _) = web.add_four()
+    for id in [a, b] { web.cy.send(web.start(id)) }
+    move_clock(day * 5)
+    expect web.bo.send(Server.work.stalled_count(web.id)) == 2
+    expect web.cy.send(web.start(c)) fails e and e.message.starts_with("The work limit is 2")
+
+    taking = web.take_over(a)
+    simulate(only: [], () => {
+      (ann, bo) = concurrently.all(() => web.ann.post_call(taking), () => web.bo.post_call(taking))
+      expect (ann.status(), bo.status()) is (200, 403) | (403, 200)
+      expect web.card(a).worker_name == if ann.status() == 200 { "Ann" } else { "Bo" }
+    })
+
+    web.cy.send(web.check_in(b))
+    move_clock(day * 2)
+    expect web.bo.send(Server.work.stalled_count(web.id)) == 0
+    _ = web.ann.send(web.change_settings(settings => { settings.quiet_days = 1 }))
+    expect web.bo.send(Server.work.stalled_count(web.id)) == 2
+  })
+}
+
+test "a takeover beyond the work limit is refused" {
+  play(() => {
+    web = Crew(work_limit: 1)
+    (a, b, _, _) = web.add_four()
+    web.cy.send(web.start(a))
+    web.bo.send(web.start(b))
+    move_clock(day * 5)
+    expect web.bo.send(web.take_over(a)) fails e
+      and e.message == "The work limit is 1, and you're already on “B”."
+    expect web.card(a).worker_name == "Cy"
   })
 }
 
@@ -139,5 +186,19 @@ test "the quiet period is chosen with the team, and a change applies to all work
     tab.type("Quiet days before work stalls", "30")
     tab.click("Create team")
     expect tab.has_text(css("hgroup"), "work stalls after 30 quiet days.")
+  })
+}
+
+test "a member takes over a stalled task, and its history names the former worker" with test_tabs {
+  play(() => {
+    web = Crew()
+    web.cy.send(web.start(web.add("Search")))
+    move_clock(day * 5)
+    tab = web.bo.open_tab(web.path("/work"))
+    tab.click("Take over Search")
+    expect titles(tab, "#in_progress") == ["Search"] and not tab.is_visible("Stalled")
+    expect tab.is_visible("You're working on “Search”.")
+    tab.click("Search")
+    expect tab.texts(css(".deed"))[2..] == ["Bo took it over from Cy"]
   })
 }

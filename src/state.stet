@@ -240,8 +240,8 @@ pub State is saved_state.Stored {
     proved require kept_wording
 
     kept_work = tx.keeps_rule(
-      "only its worker or the lead closes a task, or hands it to a teammate",
-      rules.worker_or_lead_ends_work(before, after, tx.user_id),
+      "only its worker or the lead closes a task, or takes it from its worker unless it's stalled",
+      rules.worker_or_lead_ends_work(before, after, tx.user_id, tx.now),
     )
     proved require kept_work
 

@@ -96,6 +96,22 @@ export mutation check_in(user: User, edit db: State, edit tx: Tx, team_id: Text,
   tasks.save(edit db, edit tx, me, id, task, :checked_in)
 }
 
+export mutation take_over(
+  user: User,
+  edit db: State,
+  edit tx: Tx,
+  team_id: Text,
+  id: Text,
+  seen: Seen<Work>,
+) {
+  me = access.teammate(db, user, team_id)
+  var task = me.task_to(:take_over, db, id, tx.now)
+  work = unchanged_work(task, seen)
+  me.check_has_room(db, me.id)
+  task.stage = :started(Work { ..work, worker_id: me.id, renewed_at: tx.now })
+  tasks.save(edit db, edit tx, me, id, task, :taken_over(work.worker_id))
+}
+
 export mutation reopen(user: User, edit db: State, edit tx: Tx, team_id: Text, id: Text) {
   me = access.teammate(db, user, team_id)
   var task = me.task_to(:reopen, db, id, tx.now)

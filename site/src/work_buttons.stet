@@ -76,6 +76,22 @@ pub view CheckInButton(card: Card) {
   </button>
 }
 
+pub view TakeOverButton(card: Card, assignment: Work) {
+  live decision = calls.deciding_on(assignment)
+
+  <button
+    class="small"
+    aria-label="Take over {card.wording.title}"
+    on.click={
+      title = copy card.wording.title
+      await Server.work.take_over(card.team_id, card.id, @decision.seen)
+      toasts.show("You're working on “{title}”.", kind: :success)
+    }
+  >
+    "Take over"
+  </button>
+}
+
 pub view ReopenButton(card: Card) {
   <button
     class="ghost small"

@@ -37,7 +37,10 @@ view WorkScreen(
   <div class="groups work">
     if not @stalled.is_empty() {
       <section class="group stalled" id="stalled">
-        <hgroup><h2>"Stalled"</h2></hgroup>
+        <hgroup>
+          <h2>"Stalled"</h2>
+          <p>"Any teammate can take one over."</p>
+        </hgroup>
         <ul class="task-list">
           for card in @stalled { <TaskRow card={card}/> }
         </ul>
