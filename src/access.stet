@@ -147,6 +147,7 @@ pub type Action =
   | reopen
   | check_in
   | take_over
+  | put_back
 
 // Returns why this member may not do `action` to the task, or none if they may. Each card asks this
 // too, so that the page offers only what the server would allow.
@@ -187,6 +188,13 @@ pub fn Teammate.refusal(self, action: Action, task: Task, now: Moment) -> Str? {
     (result is none) == (task.is_stalled(@team, now) and task.work()?.worker_id != some(@id))
   }
 
+  claim if action is :put_back {
+    (result is none)
+      == (task.stage is :started(work)
+        and work.closing is none
+        and (work.worker_id == @id or @team.lead_id == @id or task.is_stalled(@team, now)))
+  }
+
   status = task.status(now)
   is_started = status is :in_progress | :finished | :dropped
   match action {
@@ -199,7 +207,7 @@ pub fn Teammate.refusal(self, action: Action, task: Task, now: Moment) -> Str? {
     :start if is_started => "Someone has already started this task."
     :start if status is :lapsed =>
       "This task has lapsed. It needs a sponsor before it can be started."
-    :close | :hand_over | :check_in | :take_over if status is not :in_progress =>
+    :close | :hand_over | :check_in | :take_over | :put_back if status is not :in_progress =>
       "This task isn't in progress."
     :close | :hand_over if task.work()?.worker_id != @id and not @is_lead() =>
       "Only the person who is working on this, or the lead, can do that."
@@ -207,6 +215,9 @@ pub fn Teammate.refusal(self, action: Action, task: Task, now: Moment) -> Str? {
       "Only the person who is working on this can check in."
     :take_over if task.work()?.worker_id == @id => "You're already working on this task."
     :take_over if not task.is_stalled(@team, now) => "This task isn't stalled."
+    :put_back if task.is_stalled(@team, now) => none
+    :put_back if task.work()?.worker_id != @id and not @is_lead() =>
+      "This task isn't stalled, so only its worker or the lead can put it back."
     :reopen if status is not :finished | :dropped => "This task is already open."
     else => none
   }

@@ -12,11 +12,12 @@ import ./task { Wording, Work }
 import ./tasks
 import ./teams { Settings }
 import ./invitations
-import ./work
+import ./work { PuttingBack }
 import ./roster
 import ./history
 import ./archive
 import ./reset
+import ./backlog
 
 // This fails if a user can see or change what's another's, or use what's only for staff. It finds
 // each export by itself. If the app is meant to share something, list that here.
@@ -59,7 +60,18 @@ test "nobody outside a team can tell what its tasks say, not even an admin" with
       () => web.cy.post_call(Server.tasks.add(web.id, Wording { title: "Merge", notes: "" })),
       () => web.cy.post_call(Server.tasks.add(web.id, Wording { title: "Split", notes: "" })),
     )
-    for outsider in outsiders { try_reset(outsider, "Merge") }
+
+    // two_worlds can't make up a putting back either.
+    id = web.ann.send(Server.backlog.live_tasks(web.id))[0].id
+    told = PuttingBack {
+      work: Work { worker_id: "", started_at: Moment.epoch() },
+      would_lapse: false,
+    }
+
+    for outsider in outsiders {
+      try_reset(outsider, "Merge")
+      _ = outsider.post_call(Server.work.put_back(web.id, id, Seen.of(told)))
+    }
   })
 }
 
@@ -185,6 +197,10 @@ fn use_backlog(member: TestClient, team_id: Str, name: Str) {
   member.send(Server.work.close(team_id, ids[2], seen_work(member, team_id, ids[2]), :finished))
   member.send(Server.work.reopen(team_id, ids[2]))
   member.send(Server.work.check_in(team_id, ids[2]))
+  member.send(Server.work.start(team_id, ids[1], Seen.of(wording)))
+  told = PuttingBack { work: seen_work(member, team_id, ids[1]).value, would_lapse: false }
+  member.send(Server.work.put_back(team_id, ids[1], Seen.of(told)))
+  member.send(Server.sponsoring.sponsor(team_id, ids[3], Seen.of(wording)))
 }
 
 fn start_a_task(member: TestClient, team_id: Str, name: Str) -> Text {

@@ -11,7 +11,7 @@ import ./task { Notes, Outcome, Title, Wording, Work }
 import ./tasks
 import ./team { GraceDays, QuietDays, SponsorshipLimit, WorkLimit }
 import ./teams { Settings }
-import ./work
+import ./work { PuttingBack }
 import ./roster
 
 // Ann is the lead.
@@ -80,6 +80,10 @@ pub fn Crew.check_in(self, id: Str) -> ExportCall<()> { Server.work.check_in(@id
 
 pub fn Crew.take_over(self, id: Str) -> ExportCall<()> {
   Server.work.take_over(@id, id, @seen_work(id))
+}
+
+pub fn Crew.put_back(self, id: Str, would_lapse: Bool = false) -> ExportCall<()> {
+  Server.work.put_back(@id, id, Seen.of(PuttingBack { work: @seen_work(id).value, would_lapse }))
 }
 
 pub fn Crew.change_settings(self, change: fn(edit Settings)) -> ExportCall<Settings> {

@@ -128,6 +128,7 @@ spec fn row_only_loses_sponsor(
     and task.author_id == earlier.author_id
     and task.added_at == earlier.added_at
     and task.grace_ends == earlier.grace_ends
+    and task.put_back_at == earlier.put_back_at
     and task.stage is :unstarted(_)
     and earlier.stage is :unstarted(_)
     and earlier.is_sponsored_by(leaver)

@@ -18,6 +18,7 @@ pub type Happening =
   | handed_over(member_id: Text)
   | checked_in
   | taken_over(former_id: Text)
+  | put_back(former_id: Text)
   | finished
   | dropped
   | reopened

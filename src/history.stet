@@ -66,6 +66,7 @@ fn describe(db: State, actor_id: Str, happening: Happening) -> Text {
     :handed_over(id) => "handed it to {account.name_of(db, id)}"
     :checked_in => "checked in, and is still on it"
     :taken_over(id) => "took it over from {account.name_of(db, id)}"
+    :put_back(id) => "put it back, which ended {account.name_of(db, id)}'s work on it"
     :finished => "finished it"
     :dropped => "dropped it"
     :reopened => "reopened it"

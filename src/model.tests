@@ -17,7 +17,7 @@ import ./sponsoring
 import ./task { Outcome, Wording, Work }
 import ./tasks
 import ./teams { Settings }
-import ./work
+import ./work { PuttingBack }
 
 type Person = ann | bo | cy
 
@@ -42,6 +42,7 @@ type Step =
   | reopen(Person, Pick)
   | check_in(Person, Pick)
   | take_over(Person, Pick)
+  | put_back(Person, Pick)
   | change_settings(Person, Few, Few)
   | change_work_settings(Person, Few, Few)
   | pass_lead(Person, Person)
@@ -182,6 +183,7 @@ fn Model.perform(edit self, step: Step) {
     :reopen(person, pick) => @reopen(person, pick % count)
     :check_in(person, pick) => @check_in(person, pick % count)
     :take_over(person, pick) => @take_over(person, pick % count)
+    :put_back(person, pick) => @put_back(person, pick % count)
     :change_settings(person, grace_days, limit) => @change_settings(person, grace_days, limit)
     :change_work_settings(person, work_limit, quiet_days) =>
       @change_work_settings(person, work_limit, quiet_days)
@@ -325,6 +327,14 @@ fn Model.take_over(edit self, person: Person, at: Int) {
   call = Server.work.take_over(@web.id, @ideas[at].id, @seen_work(at))
   is_allowed = @is_stalled(@ideas[at]) and @ideas[at].worker != person and @has_room(person)
   if @attempt(person, call, is_allowed) { @changed_by(person, at).give_to(person) }
+}
+
+fn Model.put_back(edit self, person: Person, at: Int) {
+  told = PuttingBack { work: @seen_work(at).value, would_lapse: not @ideas[at].is_in_grace() }
+  call = Server.work.put_back(@web.id, @ideas[at].id, Seen.of(told))
+  if @attempt(person, call, @is_in_charge(person, at) or @is_stalled(@ideas[at])) {
+    @changed_by(person, at).worker = none
+  }
 }
 
 // ## The team
@@ -571,5 +581,16 @@ test "work can be taken over just after it stalls, by anyone else who has room" 
     :check_in(:bo, 4),
     :check_in(:cy, 4),
     :take_over(:bo, 4),
+  ])
+}
+
+test "work is put back by its worker or the lead, and by anyone just after it stalls"
+    with scenarios {
+  play_story([
+    each(Step.nearly_stalls(4), :just_stalls(4), :leave(:bo)),
+    :put_back(each(Person.ann, :bo, :cy), 4),
+    :begin(:cy, 4),
+    :put_back(:cy, 5),
+    :put_back(:cy, 6),
   ])
 }

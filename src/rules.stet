@@ -108,12 +108,14 @@ pub fn only_live_tasks_start(before: State, after: State, now: Moment) -> Bool {
   })
 }
 
-// `new_sponsorships_fit` keeps that sponsorship within the limit.
-pub fn only_dropped_tasks_return(before: State, after: State, actor: Str) -> Bool {
+// `worker_or_lead_ends_work` says who may put one back, and `new_sponsorships_fit` keeps the
+// sponsorship of a dropped one within the limit.
+pub fn tasks_return_in_two_ways(before: State, after: State, actor: Str) -> Bool {
   after.tasks.all_changes(before.tasks, (_, old_row, new_row) => {
     earlier = work_in(old_row) else return true
     task = opened(new_row else return true)
     task.stage is :started(_)
+      or (earlier.closing is none and task.sponsors().is_empty())
       or (earlier.closing?.outcome == some(:dropped) and task.is_sponsored_by(actor))
   })
 }
@@ -145,12 +147,13 @@ pub fn worker_or_lead_ends_work(before: State, after: State, actor: Str, now: Mo
   after.tasks.all_changes(before.tasks, ((team_id, _), old_row, new_row) => {
     earlier = work_in(old_row) else return true
     if earlier.closing is not none { return true }
-    work = work_in(new_row) else return false
+    is_in_charge = earlier.worker_id == actor or is_lead(before, team_id, actor)
+    work = work_in(new_row) else return is_in_charge or is_stalled(before, team_id, old_row, now)
     if work == earlier { return true }
     is_takeover = work.worker_id == actor and work.closing is none
     if is_takeover and is_stalled(before, team_id, old_row, now) { return true }
 
-    (earlier.worker_id == actor or is_lead(before, team_id, actor))
+    is_in_charge
       and (work.worker_id == earlier.worker_id or is_member(after, team_id, work.worker_id))
   })
 }
@@ -217,6 +220,15 @@ fn work_times_are_true(earlier: Work?, later: Work?, now: Moment) -> Bool {
 
   // Any other change to work is a start or a reopening.
   earlier == work or (work.started_at == now and work.closing is none)
+}
+
+pub fn putting_back_is_dated(before: State, after: State, now: Moment) -> Bool {
+  after.tasks.all_changes(before.tasks, (_, old_row, new_row) => {
+    task = opened(new_row else return true)
+    earlier = opened(old_row else return task.put_back_at is none)
+    is_put_back = earlier.ongoing() is not none and task.stage is :unstarted(_)
+    task.put_back_at == if is_put_back { some(now) } else { earlier.put_back_at }
+  })
 }
 
 // Nothing else can put off a stall, or bring one on.
@@ -291,6 +303,7 @@ fn has_happened(event: Event, earlier: Task, task: Task, is_by_lead: Bool) -> Bo
       and is_on(task, id)
       and not is_on(earlier, id)
     :taken_over(former) => is_on(earlier, former) and is_on(task, actor) and former != actor
+    :put_back(former) => is_on(earlier, former) and task.stage is :unstarted(_)
     :checked_in => is_on(earlier, actor)
       and is_on(task, actor)
       and task.work() is some(work)

@@ -66,6 +66,10 @@ fn broken_in(before: State, actor: Str, role: Int = 0, make_edit: fn(edit State)
 fn deed_between(earlier: Task, task: Task, actor: Str) -> Happening {
   if task.wording.title != earlier.wording.title { return :renamed(earlier.wording.title) }
   if task.wording.notes != earlier.wording.notes { return :notes_replaced(earlier.wording.notes) }
+  if earlier.ongoing() is some(work) and task.stage is :unstarted(_) {
+    return :put_back(work.worker_id)
+  }
+
   if earlier.stage is :started(_) and task.stage is :unstarted(_) { return :brought_back }
 
   lost = earlier.sponsors().keys().filter(id => not task.is_sponsored_by(id))
@@ -214,11 +218,15 @@ fn broken_by_return(actor: Str, work: Work, sponsors: [Text]) -> Text? {
   set_work(edit before, "logo", work)
   broken_in(before, actor, db => edit_task(edit db, "logo", task => {
     task.stage = :unstarted(Set.of(sponsors))
+    if work.closing is none { task.put_back_at = today }
   }))
 }
 
-test "a started task goes back only if it's dropped, and on the actor's own free sponsorship" {
-  rule = "a started task goes back only if it's dropped and someone sponsors it"
+test "a started task is put back with no sponsors, or if dropped takes the actor's own free one" {
+  rule = "a started task is put back with no sponsors, or goes back once it's dropped and sponsored"
+  expect broken_by_return("cy", begun, []) is none
+  expect broken_by_return("cy", begun, ["bo"]) == rule
+  expect broken_by_return("cy", finished, []) == rule
   expect broken_by_return("cy", dropped, ["cy"]) is none
   expect broken_by_return("cy", begun, ["cy"]) == rule
   expect broken_by_return("cy", finished, ["cy"]) == rule
@@ -227,6 +235,30 @@ test "a started task goes back only if it's dropped, and on the actor's own free
   expect broken_by_return("ann", dropped, ["ann", "cy"])
     == "nobody sponsors a task in someone else's name"
   expect broken_by_return("bo", dropped, ["bo"]) == "nobody sponsors more tasks than their limit"
+}
+
+test "only its worker or the lead puts back a task, unless it's stalled" {
+  rule =
+    "only its worker or the lead closes a task, or takes it from its worker unless it's stalled"
+  expect broken_by_return("ann", begun, []) is none
+  expect broken_by_return("bo", Work { ..begun, started_at: today - 24h * 14 + 1ms }, []) == rule
+  expect broken_by_return("bo", Work { ..begun, started_at: today - 24h * 14 }, []) is none
+  expect broken_by_return("bo", Work { ..begun, worker_id: "di" }, []) is none
+}
+
+test "a task has the time at which it was last put back" {
+  rule = "a task has the time at which it was last put back"
+  var before = sample_state()
+  set_work(edit before, "logo", begun)
+  expect broken_in(
+    before,
+    "cy",
+    db => edit_task(edit db, "logo", task => task.put_back(today - 1ms)),
+  ) == rule
+  expect broken_by("cy", db => edit_task(edit db, "logo", task => {
+    task.add_sponsor("cy")
+    task.put_back_at = today
+  })) == rule
 }
 
 test "only its author or the lead rewords a task" {
@@ -408,6 +440,8 @@ const deeds: List<(Text, Happening)> = [
   ("export", :dropped),
   ("done", :reopened),
   ("left", :taken_over("di")),
+  ("left", :put_back("di")),
+  ("export", :put_back("bo")),
 ]
 
 const bos_work = Work { worker_id: "bo", started_at: today - 24h }
@@ -441,6 +475,7 @@ fn do_as_bo(edit db: State, id: Str, deed: Happening) {
     :checked_in | :taken_over(_) => set_work(edit db, id, Work { ..bos_work, renewed_at: today })
     :finished => set_work(edit db, id, Work { ..bos_work, closing: finished.closing })
     :dropped => set_work(edit db, id, Work { ..bos_work, closing: dropped.closing })
+    :put_back(_) => edit_task(edit db, id, task => task.put_back(today))
     :commented(_) => {}
   }
 }

@@ -2,14 +2,17 @@ import calls { Edit, Seen }
 import tasks as concurrently
 import test_tabs { css }
 import server/scenarios { becomes_true, day, kill, move_clock, start, wait }
-import ./crew { Crew, titles }
+import ./account { joined, signed_in }
+import ./crew { Crew, new_code, titles }
 import ./history
+import ./invitations
 import ./main { play }
+import ./people
 import ./roster
 import ./task { Wording }
 import ./tasks
 import ./teams
-import ./work
+import ./work { PuttingBack }
 
 with scenarios
 
@@ -35,6 +38,7 @@ test "only its worker's check-in puts off a stall, and then a teammate can take 
     move_clock_to(day_7 - 1s)
     expect not web.card(a).is_stalled
     expect web.bo.send(web.take_over(a)) fails e and e.message == "This task isn't stalled."
+    expect web.bo.send(web.put_back(a)) fails e and e.message.starts_with("This task isn't stalled")
     move_clock(2s)
     expect web.card(a).is_stalled
     kill()
@@ -66,7 +70,10 @@ test "stalled work counts towards its worker's limit, and goes to just one of tw
       expect web.card(a).worker_name == if ann.status() == 200 { "Ann" } else { "Bo" }
     })
 
+    putting_back = web.put_back(b)
     web.cy.send(web.check_in(b))
+    expect web.bo.send(putting_back) fails e and e.message.starts_with("This task isn't stalled")
+    expect web.ann.send(putting_back) fails e and e.code == "changed_elsewhere"
     move_clock(day * 2)
     expect web.bo.send(Server.work.stalled_count(web.id)) == 0
     _ = web.ann.send(web.change_settings(settings => { settings.quiet_days = 1 }))
@@ -84,6 +91,50 @@ test "a takeover beyond the work limit is refused" {
     expect web.bo.send(web.take_over(a)) fails e
       and e.message == "The work limit is 1, and you're already on “B”."
     expect web.card(a).worker_name == "Cy"
+  })
+}
+
+test "work is stalled while its worker is away, and nobody acts on it once it's dropped" {
+  play(() => {
+    web = Crew()
+    (a, b, _, _) = web.add_four()
+    for id in [a, b] { web.cy.send(web.start(id)) }
+    move_clock(day)
+    web.cy.send(Server.roster.leave(web.id, Seen.of(0)))
+    expect web.card(a).is_stalled and web.card(b).is_stalled
+    web.bo.send(web.take_over(a))
+
+    move_clock(day)
+    web.cy.send(Server.invitations.accept(web.id, new_code(web.ann, web.id)))
+    expect not web.card(b).is_stalled
+    move_clock_to(web.seen_work(b).value.started_at + day * 5 - 1s)
+    expect not web.card(b).is_stalled
+    move_clock(1s)
+    expect web.card(b).is_stalled
+
+    (handing, cy_id) = (web.hand_over(a, "Cy"), web.id_of("Cy"))
+    signed_in("admin").send(Server.people.set_disabled(cy_id, true))
+    expect web.bo.send(handing) fails e and e.message.contains("account is disabled")
+    signed_in("admin").send(Server.people.set_disabled(cy_id, false))
+
+    web.ann.send(web.close(b, :dropped))
+    for member in [copy web.ann, copy web.bo, signed_in("Cy")] {
+      for call in [web.put_back(b), web.take_over(b), web.check_in(b)] {
+        expect member.send(call) fails e and e.message == "This task isn't in progress."
+      }
+    }
+
+    move_clock(day)
+    (di, nowhere, seen) = (joined("Di"), "no-such-team", web.seen_work(a))
+    told = Seen.of(PuttingBack { work: seen.value, would_lapse: false })
+    for (real_call, missing_call) in [
+      (web.put_back(a), Server.work.put_back(nowhere, a, told)),
+      (web.take_over(a), Server.work.take_over(nowhere, a, seen)),
+      (web.check_in(a), Server.work.check_in(nowhere, a)),
+    ] {
+      (real, missing) = (di.post_call(real_call), di.post_call(missing_call))
+      expect real.status() == 404 and (real.status(), real.body) == (missing.status(), missing.body)
+    }
   })
 }
 

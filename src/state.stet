@@ -228,8 +228,8 @@ pub State is saved_state.Stored {
     proved require kept_starts
 
     kept_returns = tx.keeps_rule(
-      "a started task goes back only if it's dropped and someone sponsors it",
-      rules.only_dropped_tasks_return(before, after, tx.user_id),
+      "a started task is put back with no sponsors, or goes back once it's dropped and sponsored",
+      rules.tasks_return_in_two_ways(before, after, tx.user_id),
     )
     proved require kept_returns
 
@@ -273,6 +273,12 @@ pub State is saved_state.Stored {
       rules.times_are_true(before, after, tx.now),
     )
     proved require kept_times
+
+    kept_put_back_time = tx.keeps_rule(
+      "a task has the time at which it was last put back",
+      rules.putting_back_is_dated(before, after, tx.now),
+    )
+    proved require kept_put_back_time
 
     kept_quiet = tx.keeps_rule(
       "work is quiet since it was started, changed hands or had its own worker's check-in",

@@ -36,6 +36,7 @@ pub data Task {
   grace_ends: Moment,
   stage: Stage,
   last_withdrawal: Moment? = none,
+  put_back_at: Moment? = none,  // the latest time
 }
 
 pub type Status =
@@ -126,7 +127,28 @@ pub fn Task.is_stalled(self, team: Team, now: Moment) -> Bool {
 }
 
 // For a task that has no sponsor, this is when it left the backlog, or when it will.
-pub fn Task.lapses_at(self) -> Moment { max(@grace_ends, @last_withdrawal else @grace_ends) }
+pub fn Task.lapses_at(self) -> Moment {
+  max(@grace_ends, max(@last_withdrawal else @grace_ends, @put_back_at else @grace_ends))
+}
+
+pub fn Task.put_back(edit self, now: Moment) {
+  @stage = :unstarted(Set<Text>())
+  @put_back_at = now
+}
+
+// The confirmation goes by whether there's grace left, so that has to be what decides.
+pub proof fn putting_back_gives_no_grace(task: Task, now: Moment) {
+  claim after_putting_back(task, now).status(now).is_live() == (now < task.grace_ends)
+  claim (after_putting_back(task, now).status(now) is :lapsed) == (now >= task.grace_ends)
+  claim if (task.last_withdrawal else now) <= now {
+    after_putting_back(task, now).lapses_at() == max(task.grace_ends, now)
+  }
+}
+
+fn after_putting_back(take task: Task, now: Moment) -> Task {
+  task.put_back(now)
+  task
+}
 
 // A dropped task becomes unstarted again, with the deadline that it always had.
 pub fn Task.add_sponsor(edit self, member_id: Str) {

@@ -112,6 +112,25 @@ export mutation take_over(
   tasks.save(edit db, edit tx, me, id, task, :taken_over(work.worker_id))
 }
 
+// What someone was told before they put a task back.
+pub data PuttingBack { work: Work, would_lapse: Bool }
+
+export mutation put_back(
+  user: User,
+  edit db: State,
+  edit tx: Tx,
+  team_id: Text,
+  id: Text,
+  seen: Seen<PuttingBack>,
+) {
+  me = access.teammate(db, user, team_id)
+  var task = me.task_to(:put_back, db, id, tx.now)
+  work = work_on(task)
+  task.put_back(tx.now)
+  seen.check_unchanged(PuttingBack { work, would_lapse: task.status(tx.now) is :lapsed })
+  tasks.save(edit db, edit tx, me, id, task, :put_back(work.worker_id))
+}
+
 export mutation reopen(user: User, edit db: State, edit tx: Tx, team_id: Text, id: Text) {
   me = access.teammate(db, user, team_id)
   var task = me.task_to(:reopen, db, id, tx.now)

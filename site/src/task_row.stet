@@ -5,7 +5,7 @@ import widgets/relative_time { RelativeTime }
 import ../../share/visible { shown_title }
 import ../../src/cards { Card, Pace }
 import ./sponsor_buttons { SponsorButton, WithdrawButton }
-import ./work_buttons { CheckInButton, ReopenButton, StartButton, TakeOverButton, WorkerButtons }
+import ./work_buttons { CheckInButton, PutBackButton, ReopenButton, StartButton, TakeOverButton, WorkerButtons }
 
 pub view TaskRow(card: Card) {
   <li tabindex="-1">
@@ -34,6 +34,9 @@ pub view TaskButtons(card: Card) {
     if card.offers.has(:check_in) { <CheckInButton card={card}/> }
     if card.offers.has(:take_over) and card.work is some(work) {
       <TakeOverButton card={card} assignment={work}/>
+    }
+    if card.offers.has(:put_back) and card.work is some(work) {
+      <PutBackButton card={card} assignment={work}/>
     }
     if card.offers.has(:close) and card.work is some(work) {
       <WorkerButtons card={card} assignment={work}/>

@@ -1,12 +1,13 @@
 // The buttons that start a task, and those for what follows.
 import calls
 import icons { Icon }
+import locale
 import widgets/dialog
 import widgets/menus
 import widgets/toasts
 import ../../src/cards { Card, Work }
 import ../../src/roster
-import ../../src/work { Outcome }
+import ../../src/work { Outcome, PuttingBack }
 
 pub view StartButton(card: Card) {
   live decision = calls.deciding_on(card.wording)
@@ -90,6 +91,32 @@ pub view TakeOverButton(card: Card, assignment: Work) {
   >
     "Take over"
   </button>
+}
+
+pub view PutBackButton(card: Card, assignment: Work) {
+  live would_lapse = card.grace_left == 0s
+  live decision = calls.deciding_on(PuttingBack { work: assignment, would_lapse: @would_lapse })
+
+  fn put_back() {
+    (title, detail) = (copy card.wording.title, effect_of_putting_back(card, @would_lapse))
+    if await dialog.confirm("Put back “{title}”?", detail: detail, accept: "Put it back") {
+      await Server.work.put_back(card.team_id, card.id, @decision.seen)
+      toasts.show("“{title}” has been put back.", kind: :success)
+    }
+  }
+
+  <button class="ghost small" aria-label="Put back {card.wording.title}" on.click={await put_back()}>
+    "Put back"
+  </button>
+}
+
+fn effect_of_putting_back(card: Card, would_lapse: Bool) -> Text {
+  if would_lapse {
+    return "Its grace period is over, so it goes to the shelf, with no worker and no sponsors."
+  }
+
+  deadline = locale.date_time(card.lapses_at)
+  "It stays in the backlog, with no worker and no sponsors. Its grace period ends on {deadline}."
 }
 
 pub view ReopenButton(card: Card) {

@@ -39,7 +39,7 @@ view WorkScreen(
       <section class="group stalled" id="stalled">
         <hgroup>
           <h2>"Stalled"</h2>
-          <p>"Any teammate can take one over."</p>
+          <p>"Any teammate can take one over, or put it back."</p>
         </hgroup>
         <ul class="task-list">
           for card in @stalled { <TaskRow card={card}/> }

@@ -1,0 +1,96 @@
+import tasks as concurrently
+import test_tabs { css }
+import server/scenarios { day, move_clock, wait }
+import ./crew { Crew, titles }
+import ./main { play }
+import ./roster
+
+with scenarios
+
+test "a task that's put back in its grace period is live, with no sponsors" with test_tabs {
+  play(() => {
+    web = Crew()
+    (a, _, _, _) = web.add_four()
+    for member in [copy web.ann, copy web.bo] { member.send(web.sponsor(a)) }
+    move_clock(day)
+    web.cy.send(web.start(a))
+    move_clock(day)
+
+    cy = web.cy.open_tab(web.path("/work"))
+    cy.click("Put back A")
+    expect cy.has_text(css("dialog"), "It stays in the backlog")
+    cy.click("Put it back")
+    card = web.card(a)
+    expect card.status is :in_grace and card.work is none and card.sponsor_names.is_empty()
+    expect card.lapses_at == card.added_at + day * 7
+    expect web.ann.send(Server.roster.members(web.id)).map(it => (it.sponsorships, it.workload))
+      == [(0, 0), (0, 0), (0, 0)]
+  })
+}
+
+test "a task that's put back with no grace left lapses at that moment" with test_tabs {
+  play(() => {
+    web = Crew()
+    (a, b, c, _) = web.add_four()
+    for id in [a, b] { web.bo.send(web.sponsor(id)) }
+    move_clock(day * 8)
+    web.cy.send(web.start(a))
+    web.bo.send(web.sponsor(c))
+    move_clock(day * 5)
+
+    bo = web.bo.open_tab(web.path("/work"))
+    bo.click("Put back A")
+    expect bo.has_text(css("dialog"), "Its grace period is over, so it goes to the shelf")
+    bo.click("Put it back")
+    expect web.cy.send(web.start(a)) fails e and e.message.starts_with("This task has lapsed.")
+    bo.click("Shelf")
+    expect titles(bo, "table") == ["A", "D"] and bo.texts(css("tbody td"))[2] == "Mar 14, 2027"
+    bo.click("A")
+    expect bo.texts(css(".deed"))[3..] == ["Bo put it back, which ended Cy's work on it"]
+  })
+}
+
+test "a task isn't sent to the shelf by someone who was told that it would stay" with test_tabs {
+  play(() => {
+    web = Crew(quiet_days: 30)
+    search = web.add("Search")
+    web.cy.send(web.start(search))
+    putting_back = web.put_back(search)
+    move_clock(day * 7 - 10s)
+    tab = web.cy.open_tab(web.path("/work"))
+    tab.click("Put back Search")
+    expect tab.has_text(css("dialog"), "It stays in the backlog")
+    wait(15s)
+    tab.click("Put it back")
+    expect web.cy.send(putting_back) fails e and e.code == "changed_elsewhere"
+    expect web.card(search).status is :in_progress
+
+    tab.click("Put back Search")
+    expect tab.has_text(css("dialog"), "it goes to the shelf")
+    tab.click("Put it back")
+    expect web.card(search).status is :lapsed
+  })
+}
+
+test "if stalled work is checked in on, put back and taken over at once, just one happens" {
+  play(() => {
+    web = Crew()
+    search = web.add("Search")
+    web.cy.send(web.start(search))
+    move_clock(day * 5)
+    (putting_back, taking) = (web.put_back(search), web.take_over(search))
+    simulate(only: [], () => {
+      (ann, bo, cy) = concurrently.all(
+        () => web.ann.post_call(putting_back),
+        () => web.bo.post_call(taking),
+        () => web.cy.post_call(web.check_in(search)),
+      )
+      expect (
+        ann.status(),
+        bo.status(),
+        cy.status(),
+        web.card(search).worker_name else "nobody",
+      ) is (200, 403, 403, "nobody") | (400, 200, 403, "Bo") | (400, 403, 200, "Cy")
+    })
+  })
+}
