@@ -33,7 +33,7 @@
 .lapsing_soon { --tone: var(--destructive) }
 .single_sponsor { --tone: var(--warning-mark) }
 .well_backed, .finished { --tone: var(--success-mark) }
-.in_progress { --tone: var(--primary) }
+.in_progress, .put_back { --tone: var(--primary) }
 .stalled { --tone: var(--warning-mark) }
 
 /* The backlog */

@@ -129,6 +129,7 @@ spec fn row_only_loses_sponsor(
     and task.added_at == earlier.added_at
     and task.grace_ends == earlier.grace_ends
     and task.put_back_at == earlier.put_back_at
+    and identical(task.freed, earlier.freed)
     and task.stage is :unstarted(_)
     and earlier.stage is :unstarted(_)
     and earlier.is_sponsored_by(leaver)

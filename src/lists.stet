@@ -96,6 +96,51 @@ pub fn lapsed(tasks: Tasks, team_id: Text, now: Moment) -> List<TaskKey> {
   keys
 }
 
+pub fn put_back_after(tasks: Tasks, team_id: Text, since: Moment) -> List<TaskKey> {
+  claim every key: TaskKey {
+    result.has(key) == (key.0 == team_id and returned_at(tasks, key) is some(at) and since < at)
+  }
+
+  keys = tasks.all_by(it => it.put_back).after((team_id, since)).through(team_id).keys()
+
+  // These are the same steps, for another index.
+  prove every key: TaskKey {
+    every at: Moment {
+      if tasks.rows_with(it => it.put_back, (team_id, at)).has(key) and since < at { keys.has(key) }
+    }
+  }
+
+  prove every key: TaskKey {
+    if keys.has(key) {
+      any at: Moment {
+        tasks.rows_with(it => it.put_back, (team_id, at)).has(key) and since < at
+      }
+    }
+  }
+
+  prove every key: TaskKey {
+    every at: Moment {
+      if tasks.rows_with(it => it.put_back, (team_id, at)).has(key) {
+        key.0 == team_id and returned_at(tasks, key) == some(at)
+      }
+    }
+  }
+
+  prove every key: TaskKey {
+    if key.0 == team_id and returned_at(tasks, key) is some(at) {
+      tasks.rows_with(it => it.put_back, (team_id, at)).has(key)
+    }
+  }
+
+  keys
+}
+
+// When the task was last put back, if it's unstarted.
+spec fn returned_at(tasks: Tasks, key: TaskKey) -> Moment? {
+  task = try unlocked(tasks.row(key))
+  if task.stage is :unstarted(_) { task.put_back_at } else { none }
+}
+
 // When the task's grace ends, if it's unstarted and has no sponsor.
 spec fn deadline(tasks: Tasks, key: TaskKey) -> Moment? {
   task = try unlocked(tasks.row(key))

@@ -33,6 +33,31 @@ test "a task goes from the backlog to the shelf at the very moment that its grac
   }
 }
 
+test "an old sponsor is told of a putting back until the very moment that seven days have passed" {
+  ann = backend.fake_user("ann")
+  var db = State {}, tx = saved_state.fake_tx("ann", today)
+  var task = Task(Wording { title: "Search", notes: "" }, "ann", today - 24h, 1)
+  task.add_sponsor("ann")
+  task.start("ann", today - 1h)
+  task.put_back(today)
+
+  // The middle team has a neighbor on each side of it in the index.
+  var team_ids = List<Text>()
+  for _ in 0..3 {
+    team_id = teams.create(ann, edit db, edit tx, Settings { name: "Web", grace_days: 1, limit: 1 })
+    db.tasks.insert((team_id, "search"), Private(team_id, task))
+    team_ids.push(team_id)
+  }
+
+  (age, count) = each((0s, 1), (24h * 7 - 1ms, 1), (24h * 7, 0), (24h * 99_999, 0))
+  for team_id in team_ids {
+    for page in [Int.min_value(), 1, Int.max_value()] {
+      found = backlog.put_back(ann, db, today + age, team_id, page)
+      expect found.cards.size == count and not found.has_earlier
+    }
+  }
+}
+
 // They're in alphabetical order once case and accents are ignored, and none is part of another.
 table Word | written: Str | typed: Str {
   apple    | "apple"      | "APPLE"

@@ -72,6 +72,8 @@ data Idea {
   worker: Person? = none,
   outcome: Outcome? = none,
   quiet_since: Moment = Moment.epoch(),
+  freed: List<Person> = [],
+  notice_ends: Moment = Moment.epoch(),
   // Who has made each change to it.
   history: List<Person>,
 }
@@ -206,7 +208,7 @@ fn Model.perform(edit self, step: Step) {
     }
   }
 
-  while @ideas.any(idea => is_near(idea.grace_ends) or is_near(@stalls_at(idea))) {
+  while @ideas.any(idea => [idea.grace_ends, @stalls_at(idea), idea.notice_ends].any(is_near)) {
     move_clock(margin)
   }
 }
@@ -275,7 +277,7 @@ fn Model.begin(edit self, person: Person, at: Int) {
   call = Server.work.start(@web.id, @ideas[at].id, Seen.of(@card(at).wording))
   if @attempt(person, call, @ideas[at].is_live() and @has_room(person)) {
     @changed_by(person, at).give_to(person)
-    @ideas[at].sponsors.clear()
+    @ideas[at].freed += replace(edit @ideas[at].sponsors, [])
   }
 }
 
@@ -334,6 +336,7 @@ fn Model.put_back(edit self, person: Person, at: Int) {
   call = Server.work.put_back(@web.id, @ideas[at].id, Seen.of(told))
   if @attempt(person, call, @is_in_charge(person, at) or @is_stalled(@ideas[at])) {
     @changed_by(person, at).worker = none
+    @ideas[at].notice_ends = Clock.now() + day * 7
   }
 }
 
@@ -467,6 +470,14 @@ fn Model.expect_same_lists(self) {
   )
   expect lead.send(Server.work.stalled_count(id)) == @ideas.count(it => @is_stalled(it))
   @expect_listed(lead.send(Server.sponsoring.mine(id)), it => it.sponsors.has(@lead))
+  for member in @members {
+    @expect_listed(@client(member).send(Server.backlog.put_back(id)).cards, it => {
+      Clock.now() < it.notice_ends
+        and it.freed.has(member)
+        and not it.is_started()
+        and not it.sponsors.has(member)
+    })
+  }
 }
 
 fn Model.expect_same_team(self) {
@@ -592,5 +603,15 @@ test "work is put back by its worker or the lead, and by anyone just after it st
     :begin(:cy, 4),
     :put_back(:cy, 5),
     :put_back(:cy, 6),
+  ])
+}
+
+test "the sponsors that any start freed are told of the latest putting back" with scenarios {
+  play_story([
+    :begin(:cy, 1), :put_back(:cy, 1), :sponsor(:cy, 1), :day_passes, :begin(:ann, 1),
+    :put_back(:ann, 1), :sponsor(:bo, 1), :withdraw(:bo, 1), :sponsor(:ann, 1), :begin(:cy, 1),
+    :close(:cy, 1, :dropped), :sponsor(:cy, 1), :leave(:bo), :renew_link(:ann), :join(:bo),
+    :restart, :day_passes, :day_passes, :day_passes, :day_passes, :day_passes, :day_passes,
+    :day_passes,
   ])
 }

@@ -20,6 +20,7 @@ pub type Question =
   | members(Members)
   | invitation_code
   | live_tasks
+  | put_back(page: Int)
   | my_sponsorships
   | in_progress
   | stalled_count
@@ -36,6 +37,7 @@ fn refusal(user: User, db: State, now: Now, team_id: Text, question: Question) -
       :members(accounts) => _ = roster.list(user, db, accounts, now, team_id)
       :invitation_code => _ = invitations.current_code(user, db, team_id)
       :live_tasks => _ = backlog.live_tasks(user, db, now, team_id)
+      :put_back(page) => _ = backlog.put_back(user, db, now, team_id, page)
       :my_sponsorships => _ = sponsoring.mine(user, db, now, team_id)
       :in_progress => _ = work.in_progress(user, db, now, team_id)
       :stalled_count => _ = work.stalled_count(user, db, now, team_id)

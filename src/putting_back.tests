@@ -1,13 +1,15 @@
 import tasks as concurrently
 import test_tabs { css }
-import server/scenarios { day, move_clock, wait }
+import server/scenarios { becomes_true, day, move_clock, wait }
 import ./crew { Crew, titles }
 import ./main { play }
 import ./roster
+import ./history
 
 with scenarios
 
-test "a task that's put back in its grace period is live, with no sponsors" with test_tabs {
+test "a task that's put back in its grace period is live, and its old sponsors are told"
+    with test_tabs {
   play(() => {
     web = Crew()
     (a, _, _, _) = web.add_four()
@@ -25,6 +27,20 @@ test "a task that's put back in its grace period is live, with no sponsors" with
     expect card.lapses_at == card.added_at + day * 7
     expect web.ann.send(Server.roster.members(web.id)).map(it => (it.sponsorships, it.workload))
       == [(0, 0), (0, 0), (0, 0)]
+
+    cy.click("Backlog")
+    (ann, bo) = (web.ann.open_tab(web.path()), web.bo.open_tab(web.path()))
+    expect titles(ann, "#put_back") == ["A"] and titles(bo, "#put_back") == ["A"]
+    expect not cy.is_visible("Put back")
+    bo.click(css("#put_back button.sponsor"))
+    expect not bo.is_visible("Put back") and titles(bo, "#single_sponsor") == ["A"]
+    expect web.bo.send(Server.history.of_task(web.id, a)).lines.size == 6
+
+    move_clock(day * 7 - 1m)
+    ann.reload()
+    expect titles(ann, "#put_back") == ["A"]
+    wait(1m)
+    expect becomes_true(3s, () => not ann.is_visible("Put back"))
   })
 }
 
@@ -47,6 +63,13 @@ test "a task that's put back with no grace left lapses at that moment" with test
     expect titles(bo, "table") == ["A", "D"] and bo.texts(css("tbody td"))[2] == "Mar 14, 2027"
     bo.click("A")
     expect bo.texts(css(".deed"))[3..] == ["Bo put it back, which ended Cy's work on it"]
+
+    bo.click("Backlog")
+    expect bo.texts(css("#put_back :is(h3, .lifeline)")) == ["A", "On the shelf"]
+    bo.click("Revive A")
+    bo.click("Take it from B")
+    expect web.live_titles() == ["A", "C"] and web.card(b).status is :lapsed
+    expect not bo.is_visible("Put back") and bo.is_visible("“B” has lapsed, and is on the shelf.")
   })
 }
 
@@ -92,5 +115,24 @@ test "if stalled work is checked in on, put back and taken over at once, just on
         web.card(search).worker_name else "nobody",
       ) is (200, 403, 403, "nobody") | (400, 200, 403, "Bo") | (400, 403, 200, "Cy")
     })
+  })
+}
+
+test "a long list of what was put back has the latest first, and leaves none out" with test_tabs {
+  play(() => {
+    web = Crew()
+    for number in 0..=100 {
+      id = web.add("Idea {number}")
+      for call in [web.sponsor(id), web.start(id)] { web.bo.send(call) }
+      web.bo.send(web.put_back(id))
+    }
+
+    move_clock(day * 7 - 1h)
+    tab = web.bo.open_tab(web.path())
+    expect titles(tab, "#put_back") == List.filled_by(100, at => "Idea {100 - at}")
+    tab.click("Put back earlier")
+    expect titles(tab, "#put_back") == ["Idea 0"] and not tab.is_visible("Put back earlier")
+    tab.click("Latest put back")
+    expect titles(tab, "#put_back").size == 100
   })
 }

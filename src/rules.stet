@@ -409,6 +409,19 @@ pub fn support_stays(before: State, after: State, actor: Str) -> Bool {
   })
 }
 
+pub fn freed_sponsors_are_remembered(before: State, after: State) -> Bool {
+  after.tasks.all_changes(before.tasks, (_, old_row, new_row) => {
+    task = opened(new_row else return true)
+    earlier = opened(old_row else return task.freed.is_empty())
+    is_started = task.stage is :started(_)
+    earlier.freed.all(id => task.freed.has(id))
+      and (not is_started or earlier.sponsors().all(id => task.freed.has(id)))
+      and task.freed.all(
+        id => earlier.freed.has(id) or (is_started and earlier.is_sponsored_by(id))
+      )
+  })
+}
+
 pub fn leavers_hold_nothing(before: State, after: State) -> Bool {
   after.teams.all_changes(before.teams, (team_id, old_row, new_row) => {
     earlier = opened(old_row else return true)

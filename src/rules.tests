@@ -284,7 +284,10 @@ fn broken_by_work(actor: Str, earlier: Work?, later: Work) -> Text? {
 }
 
 fn set_work(edit db: State, id: Str, work: Work) {
-  edit_task(edit db, id, task => { task.stage = :started(work) })
+  edit_task(edit db, id, task => {
+    for sponsor_id in task.sponsors() { task.freed.add(sponsor_id) }
+    task.stage = :started(work)
+  })
 }
 
 test "only its worker or the lead closes a task, or hands it to a teammate, while it's active" {
@@ -411,6 +414,26 @@ test "nobody withdraws someone else's sponsorship, not even the lead" {
   expect broken_by("bo", db => withdraw_bo(edit db, "search")) is none
   expect broken_by(each("ann", "cy"), db => withdraw_bo(edit db, "search"))
     == "nobody withdraws someone else's sponsorship"
+}
+
+test "a task remembers just those whose sponsorships its starts have freed" {
+  rule = "a task remembers just those whose sponsorships its starts have freed"
+  var before = sample_state()
+  edit_task(edit before, "search", task => { task.freed.add("ann") })
+  (freed, expected) = each<(List<Text>, Text?)>(
+    (["ann", "bo"], none),
+    (["ann"], some(rule)),
+    (["bo"], some(rule)),
+    (["ann", "bo", "cy"], some(rule)),
+  )
+  expect broken_in(before, "cy", db => edit_task(edit db, "search", task => {
+    (task.stage, task.freed) = (:started(begun), Set.of(freed))
+  })) == expected
+
+  expect broken_by("bo", db => edit_task(edit db, "search", task => {
+    task.remove_sponsor("bo", today)
+    task.freed.add("bo")
+  })) == rule
 }
 
 test "history is only added to, by teammates and in their own name" {

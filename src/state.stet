@@ -38,6 +38,7 @@ pub data TaskIndexes {
   in_progress: store.Index<Text>,
   worker: store.Index<(Text, Text)>,  // only while it's in progress
   closed: store.Index<Text>,
+  put_back: store.Index<(Text, Moment)>,  // by when, and only while it's unstarted
 }
 
 pub TaskIndexes is store.Indexes<TaskKey, Private<Task>> {
@@ -59,6 +60,7 @@ pub TaskIndexes is store.Indexes<TaskKey, Private<Task>> {
 
     team_id = key.0
     task = stored.read_for_index(@sponsor)
+    if task.stage is :unstarted(_) and task.put_back_at is some(at) { @put_back.add((team_id, at)) }
     match task.stage {
       :unstarted(sponsors) if sponsors.is_empty() => @unsponsored.add((team_id, task.grace_ends))
       :unstarted(sponsors) => {
@@ -309,6 +311,12 @@ pub State is saved_state.Stored {
       rules.support_stays(before, after, tx.user_id),
     )
     proved require kept_support
+
+    kept_freed = tx.keeps_rule(
+      "a task remembers just those whose sponsorships its starts have freed",
+      rules.freed_sponsors_are_remembered(before, after),
+    )
+    proved require kept_freed
 
     kept_none_behind = tx.keeps_rule(
       "someone who leaves a team keeps no sponsorships in it",

@@ -37,6 +37,8 @@ pub data Task {
   stage: Stage,
   last_withdrawal: Moment? = none,
   put_back_at: Moment? = none,  // the latest time
+  // Everyone whose sponsorship any start has freed. Earlier releases didn't keep them.
+  freed: Set<Text> = Set(),
 }
 
 pub type Status =
@@ -129,6 +131,11 @@ pub fn Task.is_stalled(self, team: Team, now: Moment) -> Bool {
 // For a task that has no sponsor, this is when it left the backlog, or when it will.
 pub fn Task.lapses_at(self) -> Moment {
   max(@grace_ends, max(@last_withdrawal else @grace_ends, @put_back_at else @grace_ends))
+}
+
+pub fn Task.start(edit self, worker_id: Str, now: Moment) {
+  @freed.add_all(@sponsors())
+  @stage = :started(Work { worker_id, started_at: now })
 }
 
 pub fn Task.put_back(edit self, now: Moment) {

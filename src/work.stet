@@ -39,7 +39,7 @@ export mutation start(
   seen.check_unchanged(task.wording)
   me.check_has_room(db, me.id)
   freed = task.sponsors().size
-  task.stage = :started(Work { worker_id: me.id, started_at: tx.now })
+  task.start(me.id, tx.now)
   tasks.save(edit db, edit tx, me, id, task, :started(freed))
 }
 

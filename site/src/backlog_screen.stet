@@ -3,7 +3,7 @@ import icons { Icon }
 import extra/data_table { Query }
 import widgets/relative_time { RelativeTime }
 import ../../src/archive
-import ../../src/backlog
+import ../../src/backlog { PutBack }
 import ../../src/cards { Card, Status }
 import ../../src/sponsoring
 import ../../src/teams
@@ -13,9 +13,10 @@ import ./new_task { NewTaskDialog }
 import ./task_row { TaskLink, TaskRow }
 import ./team_layout { TeamLayout }
 
-view BacklogScreen(team_id: Text) at "/teams/{team_id}" in TeamLayout {
+view BacklogScreen(team_id: Text, put_back_page: Int = 1) at "/teams/{team_id}" in TeamLayout {
   live team = await Server.teams.one(team_id)
   live tasks = await Server.backlog.live_tasks(team_id)
+  live put_back = await Server.backlog.put_back(team_id, put_back_page)
   live sponsored = await Server.sponsoring.mine(team_id)
   live lapsed = await Server.archive.shelf(team_id, Query { page_size: 3 })
   live stalled = await Server.work.stalled_count(team_id)
@@ -44,6 +45,9 @@ view BacklogScreen(team_id: Text) at "/teams/{team_id}" in TeamLayout {
   </dl>
   <div class="with-aside">
     <div class="groups">
+      if not @put_back.cards.is_empty() {
+        <PutBackGroup team_id={team_id} found={@put_back} page={put_back_page}/>
+      }
       if @tasks.is_empty() {
         <p class="empty">"Nothing is live right now. Add the first thing that comes to mind."</p>
       }
@@ -85,6 +89,26 @@ view Group(tasks: List<Card>, status: Status, title: Str, children: view()) {
       </ul>
     </section>
   }
+}
+
+view PutBackGroup(team_id: Text, found: PutBack, page: Int) {
+  <section class="group put_back" id="put_back">
+    <hgroup>
+      <h2>"Put back"</h2>
+      <p>"You sponsored these before they were started. Nobody is working on them now."</p>
+    </hgroup>
+    <ul class="task-list">
+      for card in found.cards { <TaskRow card={card}/> }
+    </ul>
+    if page > 1 or found.has_earlier {
+      <p class="row">
+        if page > 1 { <a href="/teams/{team_id}">"Latest put back"</a> }
+        if found.has_earlier {
+          <a href="/teams/{team_id}?put_back_page={page + 1}">"Put back earlier"</a>
+        }
+      </p>
+    }
+  </section>
 }
 
 // Without this, a task would leave the screen with no trace.

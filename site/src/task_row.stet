@@ -1,4 +1,4 @@
-// One task in the backlog or in progress.
+// One task in the backlog, put back or in progress.
 import avatar { Avatar }
 import locale
 import widgets/relative_time { RelativeTime }
@@ -49,6 +49,8 @@ pub view TaskButtons(card: Card) {
 view Lifeline(card: Card) {
   if card.work is some(work) and card.worker_name is some(name) {
     <Worker name={name} started_at={work.started_at} pace={card.pace}/>
+  } else if card.status is :lapsed {
+    <div class="lifeline muted">"On the shelf"</div>
   } else if card.sponsor_names.is_empty() {
     <Fuse card={card}/>
   } else {
