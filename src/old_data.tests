@@ -2,12 +2,16 @@
 // ann@example.com leads a team, and has added two tasks:
 // - The first has one comment. That, its title, her name and the team's are each just U+200E.
 // - The second had its notes edited, was renamed to "Print" with new notes, and was dropped.
+import calls { Seen }
 import test_tabs { css }
-import server/scenarios { TestClient, anonymous, checkpoint }
+import server/scenarios { TestClient, anonymous, checkpoint, move_clock }
 import ./account { mailed_code, signed_in }
+import ./backlog
+import ./crew { titles }
 import ./main { play_on }
 import ./reset
 import ./teams
+import ./work
 
 with scenarios
 
@@ -71,5 +75,35 @@ test "invisible text that's already saved still opens, and blocks nothing" with 
     tab.click("Save settings")
     tab.click("Make a link")
     expect tab.texts(css(".flames")) == ["0 of 5"] and tab.is_visible("Turn off")
+  })
+}
+
+// The release before the work limit wrote this folder, in a scene 20 days before this one begins.
+// Ann leads Bo and Cy. Cy started the tasks A to E, which freed Bo's sponsorship of C, and Ann
+// sponsors F.
+const busy_0: [u8] = embed "../test/before_work_limit/state.0"
+const busy_1: [u8] = embed "../test/before_work_limit/state.1"
+
+test "an old team gets the default settings, and someone over the limit keeps their stalled work"
+    with test_tabs {
+  play_on([("data/state.0", busy_0), ("data/state.1", busy_1)], () => {
+    move_clock(1m)  // They were started in the first second of their scene.
+    cy = signed_in("Cy")
+    team = cy.send(Server.teams.mine())[0]
+    expect (team.settings.work_limit, team.settings.quiet_days) == (3, 14)
+    tab = cy.open_tab("/teams/{team.id}/work")
+    expect titles(tab, "#stalled") == ["A", "B", "C", "D", "E"]
+    expect tab.texts(css(".pace")) == List.filled(5, Text("Quiet for 20d 0h"))
+
+    for label in ["Still on it: A", "Finish B", "Put back C", "Put it back"] { tab.click(label) }
+    expect titles(tab, "#stalled") == ["D", "E"] and titles(tab, "#in_progress") == ["A"]
+    expect signed_in("Bo").send(Server.backlog.put_back(team.id)).cards.is_empty()
+
+    f = cy.send(Server.backlog.live_tasks(team.id))[0]
+    starting = Server.work.start(team.id, f.id, Seen.of(f.wording))
+    expect cy.send(starting) fails e
+      and e.message == "The work limit is 3, and you're already on “A”, “D”, “E”."
+    tab.click("Finish D")
+    cy.send(starting)
   })
 }
