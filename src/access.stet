@@ -1,6 +1,6 @@
 // Who may see and do what. Queries and mutations get their rows from these functions, and don't
 // test the user themselves.
-import calls
+import calls { CallError }
 import server/backend { User }
 import server/members { Members }
 import server/private_rows { Private, Reader }
@@ -40,7 +40,11 @@ pub fn teammate(db: State, user: User, team_id: Str) -> Teammate {
     return Teammate { id: user.id, team_id, team, reader }
   }
 
-  fail calls.not_found("You aren't on this team. Its lead can send you an invitation link.")
+  fail stranger_refusal()
+}
+
+pub fn stranger_refusal() -> CallError {
+  calls.not_found("You aren't on this team. Its lead can send you an invitation link.")
 }
 
 pub fn Teammate.is_lead(self) -> Bool { @team.lead_id == @id }

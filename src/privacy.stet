@@ -1,8 +1,9 @@
 // Proves that a query about a team tells nothing to someone who isn't on it. Nothing calls this.
 import calls { CallError }
 import extra/data_table { Query }
-import server/backend { Now, User }
-import server/members { Members }
+import server/backend { Now, Request, User }
+import server/saved_state { Database }
+import ./access
 import ./archive
 import ./backlog
 import ./history
@@ -14,10 +15,10 @@ import ./tasks
 import ./teams
 import ./work
 
-// Every query that names a team, apart from `invitations.preview`. Add a case for each new one.
+// Every query that names a team, apart from `invitations.preview` and `roster.members`, which is
+// below. Add a case for each new one.
 pub type Question =
   | team
-  | members(Members)
   | invitation_code
   | live_tasks
   | put_back(page: Int)
@@ -34,7 +35,6 @@ fn refusal(user: User, db: State, now: Now, team_id: Text, question: Question) -
   {
     match question {
       :team => _ = teams.one(user, db, team_id)
-      :members(accounts) => _ = roster.list(user, db, accounts, now, team_id)
       :invitation_code => _ = invitations.current_code(user, db, team_id)
       :live_tasks => _ = backlog.live_tasks(user, db, now, team_id)
       :put_back(page) => _ = backlog.put_back(user, db, now, team_id, page)
@@ -71,6 +71,16 @@ pub fn stranger_learns_nothing(
       or is_member(other_db, team_id, user)
       or (first is not none and identical(first, second))
   )
+}
+
+// This query fetches the State itself. Whatever that holds, a stranger gets the one fixed refusal.
+pub fn stranger_gets_no_members(user: User, request: Request, now: Now, team_id: Text) {
+  claim Database<State>.state.calls.size == 1
+  claim every Database<State>.state() returned db {
+    is_member(db, team_id, user) or (fails CallError(reason) and identical(reason, access.stranger_refusal()))
+  }
+
+  _ = roster.members(user, request, now, team_id)
 }
 
 spec fn is_member(db: State, team_id: Text, user: User) -> Bool {

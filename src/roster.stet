@@ -5,6 +5,7 @@ import text_search
 import server/backend { Now, Request, Tx, User }
 import server/members { Members }
 import server/private_rows { Private }
+import server/saved_state
 import ./access { Teammate }
 import ./account
 import ./departure
@@ -25,22 +26,23 @@ pub data Member {
 
 pub Member is fields.Fields
 
-// A query that takes `db` can't read the accounts.
+// A query that takes `db` can't read the accounts. A proof can't see into `read`, so a stranger is
+// refused before that.
 export query members(user: User, request: Request, now: Now, team_id: Text) -> List<Member> {
-  accounts = database.members()
-  database.read(request, db => list(user, db, accounts, now, team_id))
+  (snapshot, accounts) = (database.state(), database.members())
+  me = access.teammate(snapshot, user, team_id)
+  saved_state.read(request, snapshot, db => list(db, me, accounts, now))
 }
 
-pub fn list(user: User, db: State, accounts: Members, now: Now, team_id: Text) -> List<Member> {
-  me = access.teammate(db, user, team_id)
+fn list(db: State, me: Teammate, accounts: Members, now: Moment) -> List<Member> {
   everyone = me.team.members.map(id => Member {
     id,
     name: account.name_of(db, id),
     is_lead: id == me.team.lead_id,
     is_me: id == me.id,
     is_disabled: account.is_disabled(accounts, id),
-    sponsorships: db.sponsorships_held(team_id, id),
-    workload: db.workload(team_id, id),
+    sponsorships: db.sponsorships_held(me.team_id, id),
+    workload: db.workload(me.team_id, id),
     would_lapse: count_hanging_on(db, me, id, now),
   })
 

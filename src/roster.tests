@@ -94,6 +94,18 @@ fn take_off(web: Crew, bo_id: Str, is_removal: Bool, warned_of: Int) {
   }
 }
 
+test "an outsider who asks for a team's members can't tell whether it exists" {
+  play(() => {
+    web = Crew()
+    web.bo.send(Server.roster.leave(web.id, Seen.of(0)))
+    for outsider in [copy web.bo, joined("Di"), signed_in("admin")] {
+      real = outsider.post_call(Server.roster.members(web.id))
+      missing = outsider.post_call(Server.roster.members("no-such-team"))
+      expect real.status() == 404 and (real.status(), real.body) == (missing.status(), missing.body)
+    }
+  })
+}
+
 test "only the lead removes people or passes on the lead, which they do before leaving" {
   play(() => {
     web = Crew()
@@ -196,6 +208,17 @@ test "if two members take the lead at once, one gets it, and the old lead stays 
     expect ann.send(taking) fails e and e.message == lead_is_there
     expect ann.send(Server.sponsoring.mine(web.id)).map(card => card.id) == [search]
     expect ann.send(Server.tasks.one(web.id, logo)).worker_name == "Ann"
+  })
+}
+
+test "staff who disabled the lead can take it if they're on the team, and so can a newcomer" {
+  play(() => {
+    web = Crew()
+    set_disabled(web.id_of("Ann"), true)
+    taker = if each(false, true) { signed_in("admin") } else { joined("Di") }
+    taker.send(Server.invitations.accept(web.id, web.code))
+    taker.send(Server.roster.take_lead(web.id))
+    expect taker.send(Server.teams.one(web.id)).is_lead
   })
 }
 
