@@ -66,6 +66,18 @@
   .task-list .task-heading { grid-column: span 2 }
 }
 
+/* Work has up to four buttons, which get a line of their own if there's little room. */
+.work .task-list > li { grid-template-columns: minmax(0, 1fr) 10.5rem 19rem }
+
+@container (width < 46rem) {
+  .work .task-list > li { grid-template-columns: minmax(0, 1fr) }
+  .work .task-list .task-heading { grid-column: auto }
+  .work .task-list .task-buttons { flex-wrap: wrap; justify-content: start }
+}
+
+/* A refusal that names a great deal of work scrolls, and its Dismiss button has to stay in view. */
+[role=alert] button { position: sticky; inset-block: 0.5rem }
+
 /* What's about to lapse has already begun to fade. */
 .lapsing_soon .task-list { background: none; border-style: dashed; border-color: var(--input) }
 .lapsing_soon .task-list > li + li { border-block-start-style: dashed }
@@ -97,7 +109,7 @@ aside .task-link { font-size: 0.875rem }
 .task-title h1 { overflow-wrap: anywhere }
 .as-typed { white-space: pre-wrap; overflow-wrap: anywhere }
 .standing { grid-row: span 2; --gap: 0.75rem }
-.standing .task-buttons { justify-content: start }
+.standing .task-buttons { flex-wrap: wrap; justify-content: start }
 .task-buttons:empty { display: none }
 .history ol { display: grid; gap: 0.75rem; margin: 0; padding: 0; list-style: none }
 .history li { display: grid; grid-template-columns: auto minmax(0, 1fr); align-items: baseline; gap: 0.75rem; margin: 0 }

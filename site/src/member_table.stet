@@ -11,9 +11,9 @@ import ../../src/teams { TeamSummary }
 pub view MemberTable(team: TeamSummary, members: List<Member>) {
   live columns = [
     data_table.column("name", "Name"),
-    data_table.column("sponsorships", "Sponsorships in use"),
-    data_table.column("workload", "In progress"),
-    data_table.actions_column("Actions", width: 210),
+    data_table.column("sponsorships", "Sponsorships in use", width: 180),
+    data_table.column("workload", "In progress", width: 115),
+    data_table.actions_column("Actions", width: 190),
   ]
   live table = data_table.table(members, member => member.id, @columns, is_paged: false)
 
