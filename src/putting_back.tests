@@ -136,3 +136,20 @@ test "a long list of what was put back has the latest first, and leaves none out
     expect titles(tab, "#put_back").size == 100
   })
 }
+
+test "someone who is putting back a stalled task is told if its worker checks in first"
+    with test_tabs {
+  play(() => {
+    web = Crew()
+    search = web.add("Search")
+    web.cy.send(web.start(search))
+    move_clock(day * 5)
+    bo = web.bo.open_tab(web.path("/work"))
+    bo.click("Put back Search")
+    bo.set_network(:late_request(2s))
+    bo.click("Put it back")
+    web.cy.send(web.check_in(search))
+    expect becomes_true(5s, () => bo.screen().contains("This task isn't stalled"))
+    expect web.card(search).worker_name == "Cy"
+  })
+}
