@@ -24,7 +24,14 @@ pub fn Crew.new(
   quiet_days: QuietDays = 5,
 ) -> Crew {
   (ann, bo, cy) = (joined("Ann"), joined("Bo"), joined("Cy"))
-  id = ann.send(Server.teams.create(Settings { name: "Web", grace_days, limit, work_limit, quiet_days }))
+  id = ann.send(Server.teams.create(Settings {
+    name: "Web",
+    grace_days,
+    limit,
+    work_limit,
+    quiet_days,
+  }))
+
   code = new_code(ann, id)
   bo.send(Server.invitations.accept(id, code))
   cy.send(Server.invitations.accept(id, code))

@@ -77,7 +77,8 @@ pub fn stranger_learns_nothing(
 pub fn stranger_gets_no_members(user: User, request: Request, now: Now, team_id: Text) {
   claim Database<State>.state.calls.size == 1
   claim every Database<State>.state() returned db {
-    is_member(db, team_id, user) or (fails CallError(reason) and identical(reason, access.stranger_refusal()))
+    is_member(db, team_id, user)
+      or (fails CallError(reason) and identical(reason, access.stranger_refusal()))
   }
 
   _ = roster.members(user, request, now, team_id)

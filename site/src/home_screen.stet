@@ -71,7 +71,13 @@ view NewTeamForm() {
       value="3"
       required
     />
-    <Field label="Quiet days before work stalls" name="quiet_days" type="number" value="14" required/>
+    <Field
+      label="Quiet days before work stalls"
+      name="quiet_days"
+      type="number"
+      value="14"
+      required
+    />
     <button class="primary">"Create team"</button>
   </form>
 }

@@ -5,7 +5,9 @@ import widgets/relative_time { RelativeTime }
 import ../../share/visible { shown_title }
 import ../../src/cards { Card, Pace }
 import ./sponsor_buttons { SponsorButton, WithdrawButton }
-import ./work_buttons { CheckInButton, PutBackButton, ReopenButton, StartButton, TakeOverButton, WorkerButtons }
+import ./work_buttons {
+  CheckInButton, PutBackButton, ReopenButton, StartButton, TakeOverButton, WorkerButtons,
+}
 
 pub view TaskRow(card: Card) {
   <li tabindex="-1">
@@ -71,10 +73,12 @@ view Worker(name: Str, started_at: Moment, pace: Pace?) {
 
 pub view PaceNote(pace: Pace) {
   match pace {
-    :active(stalls_at, left) =>
-      <small class="pace" data-tip="It stalls on {locale.date_time(stalls_at)}">
-        "Stalls in {countdown(left)}"
-      </small>
+    :active(stalls_at, left) => <small
+      class="pace"
+      data-tip="It stalls on {locale.date_time(stalls_at)}"
+    >
+      "Stalls in {countdown(left)}"
+    </small>
     :quiet(length) => <small class="pace warning">"Quiet for {countdown(length)}"</small>
     :worker_gone => <small class="pace warning">"Its worker has left"</small>
   }

@@ -66,7 +66,9 @@ view WordingEditor(card: Card, on.close) {
 
 view Standing(card: Card) {
   <aside class="card stack standing {card.status.name}" class.stalled={card.is_stalled}>
-    <h2>{if card.is_stalled { "Stalled" } else { status_label(card.status) }}</h2>
+    <h2>
+      {if card.is_stalled { "Stalled" } else { status_label(card.status) }}
+    </h2>
     <p class="muted">{explanation(card)}</p>
     if card.status is :lapsing_soon | :in_grace { <Fuse card={card}/> }
     if card.pace is some(pace) { <PaceNote pace={pace}/> }

@@ -105,7 +105,11 @@ pub view PutBackButton(card: Card, assignment: Work) {
     }
   }
 
-  <button class="ghost small" aria-label="Put back {card.wording.title}" on.click={await put_back()}>
+  <button
+    class="ghost small"
+    aria-label="Put back {card.wording.title}"
+    on.click={await put_back()}
+  >
     "Put back"
   </button>
 }
