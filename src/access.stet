@@ -233,3 +233,21 @@ pub proof fn no_idea_is_a_dead_end(me: Teammate, task: Task, now: Moment) {
     or task.is_sponsored_by(me.id)
     or me.refusal(:sponsor, task, now) is none
 }
+
+// Whatever the lead has chosen, any member can free a task that its worker has sat on for 90 days.
+pub proof fn no_task_is_held_for_ever(me: Teammate, task: Task, now: Moment) {
+  claim if task.ongoing() is some(work) and now >= work.quiet_since() + 24h * 90 {
+    me.refusal(:put_back, task, now) is none
+  }
+}
+
+// And nobody but the lead can touch the work of a teammate who has been on it within a day.
+pub proof fn fresh_work_is_safe(me: Teammate, action: Action, task: Task, now: Moment) {
+  claim if task.ongoing() is some(work)
+      and me.team.members.has(work.worker_id)
+      and now < work.quiet_since() + 24h
+      and me.id != work.worker_id
+      and not me.is_lead() {
+    action is :reword or me.refusal(action, task, now) is not none
+  }
+}

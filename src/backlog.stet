@@ -51,12 +51,29 @@ export query put_back(user: User, db: State, now: Now, team_id: Text, page: Int 
 
   me = access.teammate(db, user, team_id)
   recent = lists.put_back_after(db.tasks, team_id, now - notice_period)
-  keys = recent.filter(((_, id)) => {
-    task = me.task(db, id)
-    task.freed.has(me.id) and not task.is_sponsored_by(me.id)
-  })
+  page_of(db, me, once_sponsored(db, me, recent), page, now)
+}
 
-  page_of(db, me, keys, page, now)
+fn once_sponsored(db: State, me: Teammate, keys: [TaskKey]) -> List<TaskKey> {
+  claim if succeeds {
+    every key: TaskKey {
+      result.has(key) == (keys.has(key) and is_former_sponsor(db, me, key.1))
+    }
+  }
+
+  var found = List<TaskKey>()
+  for key in keys {
+    task = me.task(db, key.1)
+    if task.freed.has(me.id) and not task.is_sponsored_by(me.id) { found.push(key) }
+  }
+
+  found
+}
+
+spec fn is_former_sponsor(db: State, me: Teammate, id: Text) -> Bool {
+  db.saved_task((me.team_id, id)) is some(task)
+    and task.freed.has(me.id)
+    and not task.is_sponsored_by(me.id)
 }
 
 fn page_of(db: State, me: Teammate, keys: [TaskKey], page: Int, now: Moment) -> PutBack {

@@ -72,7 +72,6 @@ export mutation take_lead(user: User, edit db: State, edit tx: Tx, team_id: Text
   team.lead_id = me.id
   team.turn_off_link()  // The new lead doesn't know who has been sent it.
   db.teams.put(team_id, Private(team_id, team))
-  prove if (old db).is_valid() { db.is_valid() }
 }
 
 // `would_lapse` is the number that the lead was warned of.

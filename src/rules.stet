@@ -271,15 +271,20 @@ pub fn history_is_true(before: State, after: State, now: Moment) -> Bool {
     }
 
     earlier = opened(before.tasks.get((team_id, id)) else return event.happening is :added)
+    if event.happening is :handed_over(_) and not is_on(earlier, event.actor_id) {
+      // Otherwise it's a takeover, whose line has to name the former worker.
+      if not is_lead(before, team_id, event.actor_id) { return false }
+    }
+
     has_changed = task.wording != earlier.wording or task.stage != earlier.stage
 
     // A second check-in at the same moment has nothing to change.
-    has_happened(event, earlier, task, is_lead(before, team_id, event.actor_id))
+    has_happened(event, earlier, task)
       and (has_changed or event.happening is :commented(_) | :checked_in)
   })
 }
 
-fn has_happened(event: Event, earlier: Task, task: Task, is_by_lead: Bool) -> Bool {
+fn has_happened(event: Event, earlier: Task, task: Task) -> Bool {
   actor = event.actor_id
   (was, status) = (earlier.status(event.at), task.status(event.at))
   match event.happening {
@@ -298,10 +303,7 @@ fn has_happened(event: Event, earlier: Task, task: Task, is_by_lead: Bool) -> Bo
     :withdrew => has_lost(earlier, task, actor)
     :sponsor_left(id) => has_lost(earlier, task, id)
     :started(freed) => was.is_live() and status is :in_progress and freed == earlier.sponsors().size
-    :handed_over(id) => was is :in_progress
-      and (is_on(earlier, actor) or is_by_lead)
-      and is_on(task, id)
-      and not is_on(earlier, id)
+    :handed_over(id) => was is :in_progress and is_on(task, id) and not is_on(earlier, id)
     :taken_over(former) => is_on(earlier, former) and is_on(task, actor) and former != actor
     :put_back(former) => is_on(earlier, former) and task.stage is :unstarted(_)
     :checked_in => is_on(earlier, actor)
@@ -338,7 +340,7 @@ pub fn history_is_whole(before: State, after: State) -> Bool {
     is_about_words = keeps_title or keeps_notes or event.happening is :commented(_)
     (task.wording.title == earlier.wording.title or keeps_title)
       and (task.wording.notes == earlier.wording.notes or keeps_notes)
-      and (task.stage == earlier.stage or not is_about_words)
+      and (not is_about_words or task.stage == earlier.stage)
   })
 }
 
@@ -413,13 +415,20 @@ pub fn freed_sponsors_are_remembered(before: State, after: State) -> Bool {
   after.tasks.all_changes(before.tasks, (_, old_row, new_row) => {
     task = opened(new_row else return true)
     earlier = opened(old_row else return task.freed.is_empty())
-    is_started = task.stage is :started(_)
+    is_start = earlier.stage is :unstarted(_) and task.stage is :started(_)
+    if not is_start { return are_same(task.freed, earlier.freed) }
+
     earlier.freed.all(id => task.freed.has(id))
-      and (not is_started or earlier.sponsors().all(id => task.freed.has(id)))
-      and task.freed.all(
-        id => earlier.freed.has(id) or (is_started and earlier.is_sponsored_by(id))
-      )
+      and earlier.sponsors().all(id => task.freed.has(id))
+      and task.freed.all(id => earlier.freed.has(id) or earlier.is_sponsored_by(id))
   })
+}
+
+// The claim spares each mutation's proof from showing that a set is equal to itself.
+fn are_same(ids: Set<Text>, others: Set<Text>) -> Bool {
+  claim if identical(ids, others) { result }
+
+  ids == others
 }
 
 pub fn leavers_hold_nothing(before: State, after: State) -> Bool {

@@ -385,12 +385,22 @@ test "work is quiet since it was started, changed hands or had its own worker's 
   rule = "work is quiet since it was started, changed hands or had its own worker's check-in"
   older = Work { ..begun, started_at: today - 24h }
   expect broken_by_work("cy", older, Work { ..older, renewed_at: today }) is none
-  expect broken_by_work("ann", older, Work { ..older, renewed_at: today }) == rule
-  expect broken_by_work("cy", older, Work { ..older, renewed_at: today + 1ms }) == rule
-  expect broken_by_work("ann", Work { ..older, renewed_at: today }, older) == rule
   expect broken_by_work("cy", older, Work { ..older, worker_id: "bo" }) == rule
   expect broken_by_work("cy", none, Work { ..begun, renewed_at: today + 24h }) == rule
   expect broken_by_work("cy", finished, Work { ..begun, renewed_at: today - 24h }) == rule
+
+  // A false check-in breaks this rule too, but its line of history is tested first.
+  for (actor, earlier, later) in [
+    ("ann", older, Work { ..older, renewed_at: today }),
+    ("cy", older, Work { ..older, renewed_at: today + 1ms }),
+    ("ann", Work { ..older, renewed_at: today }, older),
+  ] {
+    var before = sample_state(), after = sample_state()
+    set_work(edit before, "search", earlier)
+    set_work(edit after, "search", later)
+    expect broken_by_work(actor, earlier, later) == untrue
+    expect not quiet_time_is_true(before, after, actor, today)
+  }
 }
 
 test "people sponsor in their own name, and within their limit" {

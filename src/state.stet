@@ -172,6 +172,8 @@ pub State is saved_state.Stored {
 
   // This runs after every change, whichever mutation, job or sign-up made it. If a rule is broken,
   // nothing is saved. Each `proved require` also has `stet prove` show that no mutation breaks it.
+  // Each proof has the facts of those above it to search through, so the order can decide whether
+  // one is found.
   fn rules(before: State, after: State, edit tx: saved_state.Tx) {
     // A new table won't compile until it's listed here. Give it a rule, or write `name: _`.
     State { names, teams: _, tasks: _, history: _ } = after
@@ -211,6 +213,18 @@ pub State is saved_state.Stored {
     )
     proved require kept_door
 
+    kept_new_limit = tx.keeps_rule(
+      "a limit isn't lowered below what someone holds",
+      rules.new_limit_fits(before, after),
+    )
+    proved require kept_new_limit
+
+    kept_visible = tx.keeps_rule(
+      "a new title, comment or name has something visible",
+      rules.new_text_is_visible(before, after),
+    )
+    proved require kept_visible
+
     kept_teams_apart = tx.keeps_rule(
       "only teammates change a team's tasks",
       rules.only_teammates_change_tasks(before, after, tx.user_id),
@@ -222,6 +236,18 @@ pub State is saved_state.Stored {
       rules.grace_is_fixed(before, after, tx.user_id, tx.now),
     )
     proved require kept_grace
+
+    kept_support = tx.keeps_rule(
+      "nobody withdraws someone else's sponsorship",
+      rules.support_stays(before, after, tx.user_id),
+    )
+    proved require kept_support
+
+    kept_freed = tx.keeps_rule(
+      "a task remembers just those whose sponsorships its starts have freed",
+      rules.freed_sponsors_are_remembered(before, after),
+    )
+    proved require kept_freed
 
     kept_starts = tx.keeps_rule(
       "only a live task is started",
@@ -253,40 +279,11 @@ pub State is saved_state.Stored {
     )
     proved require kept_worker
 
-    kept_work_limit = tx.keeps_rule(
-      "nobody gains a task in progress beyond the work limit",
-      rules.new_work_fits(before, after),
-    )
-    proved require kept_work_limit
-
-    kept_handover = tx.keeps_rule(
-      "a task isn't handed to a disabled account",
-      rules.work_goes_to_enabled_accounts(
-        before,
-        after,
-        tx.user_id,
-        id => account.is_disabled(tx.members, id),
-      ),
-    )
-    proved require kept_handover
-
     kept_times = tx.keeps_rule(
       "a task has the times at which it was added, last started or reopened, and closed",
       rules.times_are_true(before, after, tx.now),
     )
     proved require kept_times
-
-    kept_put_back_time = tx.keeps_rule(
-      "a task has the time at which it was last put back",
-      rules.putting_back_is_dated(before, after, tx.now),
-    )
-    proved require kept_put_back_time
-
-    kept_quiet = tx.keeps_rule(
-      "work is quiet since it was started, changed hands or had its own worker's check-in",
-      rules.quiet_time_is_true(before, after, tx.user_id, tx.now),
-    )
-    proved require kept_quiet
 
     kept_own_name = tx.keeps_rule(
       "nobody sponsors a task in someone else's name",
@@ -299,24 +296,6 @@ pub State is saved_state.Stored {
       rules.new_sponsorships_fit(before, after, tx.user_id),
     )
     proved require kept_limit
-
-    kept_new_limit = tx.keeps_rule(
-      "a limit isn't lowered below what someone holds",
-      rules.new_limit_fits(before, after),
-    )
-    proved require kept_new_limit
-
-    kept_support = tx.keeps_rule(
-      "nobody withdraws someone else's sponsorship",
-      rules.support_stays(before, after, tx.user_id),
-    )
-    proved require kept_support
-
-    kept_freed = tx.keeps_rule(
-      "a task remembers just those whose sponsorships its starts have freed",
-      rules.freed_sponsors_are_remembered(before, after),
-    )
-    proved require kept_freed
 
     kept_none_behind = tx.keeps_rule(
       "someone who leaves a team keeps no sponsorships in it",
@@ -348,11 +327,34 @@ pub State is saved_state.Stored {
     )
     proved require kept_whole_truth
 
-    kept_visible = tx.keeps_rule(
-      "a new title, comment or name has something visible",
-      rules.new_text_is_visible(before, after),
+    kept_put_back_time = tx.keeps_rule(
+      "a task has the time at which it was last put back",
+      rules.putting_back_is_dated(before, after, tx.now),
     )
-    proved require kept_visible
+    proved require kept_put_back_time
+
+    kept_quiet = tx.keeps_rule(
+      "work is quiet since it was started, changed hands or had its own worker's check-in",
+      rules.quiet_time_is_true(before, after, tx.user_id, tx.now),
+    )
+    proved require kept_quiet
+
+    kept_handover = tx.keeps_rule(
+      "a task isn't handed to a disabled account",
+      rules.work_goes_to_enabled_accounts(
+        before,
+        after,
+        tx.user_id,
+        id => account.is_disabled(tx.members, id),
+      ),
+    )
+    proved require kept_handover
+
+    kept_work_limit = tx.keeps_rule(
+      "nobody gains a task in progress beyond the work limit",
+      rules.new_work_fits(before, after),
+    )
+    proved require kept_work_limit
 
     // These come last, since they would get in the way of the proofs above.
     tx.guard_rule(

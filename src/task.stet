@@ -161,6 +161,8 @@ fn after_putting_back(take task: Task, now: Moment) -> Task {
 pub fn Task.add_sponsor(edit self, member_id: Str) {
   claim @has_sponsors_of(old self, member_id) and (old self).has_sponsors_of(self, member_id)
   claim @is_sponsored_by(member_id) == (@stage is :unstarted(_))
+  claim identical(self, Task { ..old self, stage: @stage })
+  claim @stage is :unstarted(_) or identical(self, old self)
 
   if @work()?.closing?.outcome == some(:dropped) { @stage = :unstarted(Set<Text>()) }
   if edit @stage is :unstarted(sponsors) { sponsors.add(member_id) }
@@ -169,6 +171,8 @@ pub fn Task.add_sponsor(edit self, member_id: Str) {
 pub fn Task.remove_sponsor(edit self, member_id: Str, now: Moment) {
   claim @has_sponsors_of(old self, member_id) and (old self).has_sponsors_of(self, member_id)
   claim not @is_sponsored_by(member_id)
+  claim identical(self, Task { ..old self, stage: @stage, last_withdrawal: @last_withdrawal })
+  claim (@stage is :unstarted(_)) == (old @stage is :unstarted(_))
 
   if not @is_sponsored_by(member_id) { return }
   if edit @stage is :unstarted(sponsors) { sponsors.swap_remove(member_id) }
