@@ -33,10 +33,11 @@ class Person:
         return body
 
 
-def new_team(size):
+def new_team(size, **chosen):
     """Returns its id and its members, with the lead first."""
     lead, *others = members = [Person(f"member{number}") for number in range(size)]
-    team_id = lead.call("teams/create", settings={"name": "Web", "grace_days": 90, "limit": 10})
+    settings = {"name": "Web", "grace_days": 90, "limit": 10, **chosen}
+    team_id = lead.call("teams/create", settings=settings)
     lead.call("invitations/renew", team_id=team_id)
     code = lead.call("invitations/current_code", team_id=team_id)
     for member in others:
