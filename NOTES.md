@@ -6,8 +6,8 @@
   the team. It stalls when its quiet period ends, and until then only the lead can move it.
 - **May a start that's put back straight away cost a task its sponsors?** Here it does, so any member
   with room for work can send a well-backed task that's past its grace to the shelf. Its sponsors see
-  it under "Put back", and its history says who did it. The alternative is to offer them their
-  sponsorships back in some louder way, since nobody may spend one for them.
+  it under "Put back", and its history says who did it. The alternative is to refuse a worker's own
+  putting back for a while after a start that freed someone else's sponsorship.
 
 ## Rules that always hold
 
