@@ -2,12 +2,10 @@
 
 ## Open questions
 
-- **Should a disabled account's work stall at once?** Here it doesn't, since the account is still on
-  the team. It stalls when its quiet period ends, and until then only the lead can move it.
-- **May a start that's put back straight away cost a task its sponsors?** Here it does, so any member
-  with room for work can send a well-backed task that's past its grace to the shelf. Its sponsors see
-  it under "Put back", and its history says who did it. The alternative is to refuse a worker's own
-  putting back for a while after a start that freed someone else's sponsorship.
+- **Should someone who has left a team be mailed about a task that they added, backed or worked on?**
+  The ticket on mail leaves out only the person who did it and disabled accounts. Here they aren't
+  mailed, since nobody outside a team may see its tasks, and a mail has a task's current title and
+  what became of it. So a worker who has left isn't told that their task was put back.
 
 ## Rules that always hold
 
@@ -37,7 +35,7 @@
   withdraws it, when the task is started, or when its holder is no longer on the team.
 - Only teammates hold sponsorships. Removal ends a person's sponsorships, even if they're invited
   back, and gives their tasks no new grace.
-- Starting a task frees all of its sponsorships.
+- Starting a task frees all of its sponsorships, even if it's put straight back.
 
 ### Tasks
 - An unstarted task is live exactly when it's within its grace period or has a sponsor. Otherwise
@@ -64,10 +62,18 @@
 - A task in progress is stalled from the very moment that the team's current quiet period has passed
   since its latest start, reopening, handover, takeover or check-in, and also while its worker is off
   the team. Nothing else, such as a comment or rewording, makes it less quiet.
+- A disabled account's work doesn't stall any sooner.
 - Unless a task in progress is stalled, only its worker or the lead can take it from its worker.
 - A task that's put back has no worker, no sponsors and its original deadline.
 - For seven days from a task's latest putting back, each member whose sponsorship any start of it
   freed sees it under "Put back", while it's unstarted and they don't sponsor it.
+
+### Mail about tasks
+- When a task is finished, dropped or put back, its author, its worker and everyone whose sponsorship
+  any start of it freed each get one mail of their own. Nothing else about a task sends mail.
+- The person who did it gets none, and nor does a disabled account or someone who is off the team.
+- A mail tells only of a change that was saved. A refused or repeated request adds none.
+- Trouble with mail never delays, refuses or undoes a change to a task.
 
 ## Other rules
 
@@ -122,3 +128,11 @@
 - If a lead vanishes, the team asks the site's staff to disable that account, and any member can then
   take the lead on the members screen. That turns the link off. The former lead stays a member, with
   their sponsorships and work.
+- A mail's subject is like "[Web] Finished: Export", or has "Dropped" or "Put back". It has the team's
+  name and the task's title as they were at that moment, with a space for each line break.
+- Its plain text says who did it, and links to the task. It says that a sponsorship would bring back a
+  dropped task, and whether one that's put back went to the backlog or the shelf.
+- Mail that can't be sent, even if the relay refuses it or a mail setting is wrong, is tried again for
+  three days, also after a restart. It's dropped if at a try its reader is disabled or off the team.
+- Work that ends while a site has no mail settings is never mailed about, and nor is work that ended
+  before there were such mails. No setting turns off just these mails.
