@@ -153,3 +153,16 @@ test "someone who is putting back a stalled task is told if its worker checks in
     expect web.card(search).worker_name == "Cy"
   })
 }
+
+test "a start that's put straight back still frees the task's sponsors" {
+  play(() => {
+    web = Crew()
+    search = web.add("Search")
+    for member in [copy web.ann, copy web.bo] { member.send(web.sponsor(search)) }
+    move_clock(day * 8)
+    web.cy.send(web.start(search))
+    web.cy.send(web.put_back(search, would_lapse: true))
+    expect web.card(search).status is :lapsed
+    expect web.ann.send(Server.roster.members(web.id)).map(it => it.sponsorships) == [0, 0, 0]
+  })
+}

@@ -253,3 +253,17 @@ test "a member takes over a stalled task, and its history names the former worke
     expect tab.texts(css(".deed"))[2..] == ["Bo took it over from Cy"]
   })
 }
+
+test "a disabled account's work doesn't stall any sooner" {
+  play(() => {
+    web = Crew()
+    search = web.add("Search")
+    web.bo.send(web.start(search))
+    day_5 = web.seen_work(search).value.started_at + day * 5
+    signed_in("admin").send(Server.people.set_disabled(web.id_of("Bo"), true))
+    move_clock_to(day_5 - 1s)
+    expect web.cy.send(web.take_over(search)) fails e and e.message == "This task isn't stalled."
+    move_clock(2s)
+    web.cy.send(web.take_over(search))
+  })
+}
