@@ -251,3 +251,14 @@ pub proof fn fresh_work_is_safe(me: Teammate, action: Action, task: Task, now: M
     action is :reword or me.refusal(action, task, now) is not none
   }
 }
+
+// ## Mail
+
+// Who is mailed when this member ends the work of `worker_id` on the task. A mail shows some of the
+// task, so it's only for people who are still on the team.
+pub fn Teammate.people_to_tell(self, accounts: Members, task: Task, worker_id: Str) -> Set<Text> {
+  var involved = copy task.freed
+  involved.add(task.author_id)
+  involved.add(worker_id)
+  involved.filter(id => id != @id and @team.members.has(id) and not account.is_disabled(accounts, id))
+}

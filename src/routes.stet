@@ -12,6 +12,7 @@ import ./reset
 import ./roster
 import ./sponsoring
 import ./state { database }
+import ./task_mail
 import ./tasks
 import ./teams
 import ./work
@@ -39,6 +40,7 @@ pub fn add(edit router: backend.Router) {
   backend.add_sign_out(edit router, database)
   router.background(() => account_mail.send_codes(database))
   router.background(() => account_mail.send_links(database))
+  router.background(() => task_mail.send_queued())
 }
 
 // Says who sent each request.

@@ -4,8 +4,10 @@ import server/backend { Now, Tx, User }
 import ./access
 import ./account
 import ./cards { Card, Wording, Work }
+import ./notice { Ending }
 import ./state { State }
 import ./task { Closing, Task }
+import ./task_mail
 import ./tasks
 
 pub type Outcome = task.Outcome
@@ -54,8 +56,8 @@ export mutation close(
 ) {
   me = access.teammate(db, user, team_id)
   var task = me.task_to(:close, db, id, tx.now)
-  task.stage =
-    :started(Work { ..unchanged_work(task, seen), closing: Closing { outcome, at: tx.now } })
+  work = unchanged_work(task, seen)
+  task.stage = :started(Work { ..work, closing: Closing { outcome, at: tx.now } })
   tasks.save(
     edit db,
     edit tx,
@@ -64,6 +66,9 @@ export mutation close(
     task,
     if outcome is :finished { :finished } else { :dropped },
   )
+
+  ending: Ending = if outcome is :finished { :finished } else { :dropped }
+  task_mail.announce(db, edit tx, me, id, task, work.worker_id, ending)
 }
 
 export mutation hand_over(
