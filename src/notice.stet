@@ -1,7 +1,7 @@
 // What a mail about the end of work on a task says.
 import json { Json }
 
-pub type Ending = finished | dropped
+pub type Ending = finished | dropped | back_in_backlog | back_on_shelf
 
 // It has the names as they were when the work ended, so it reads the same however late it's sent.
 pub data Notice {
@@ -20,6 +20,7 @@ pub fn Notice.subject(self) -> Text {
   label = match @ending {
     :finished => "Finished"
     :dropped => "Dropped"
+    :back_in_backlog | :back_on_shelf => "Put back"
   }
 
   "[{on_one_line(@team_name)}] {label}: {on_one_line(@title)}"
@@ -30,6 +31,8 @@ pub fn Notice.body(self, site_url: Href) -> Text {
   news: Text = match @ending {
     :finished => "{actor} finished “{title}”."
     :dropped => "{actor} dropped “{title}”. A sponsorship would bring it back."
+    :back_in_backlog => "{actor} put back “{title}”. It went to the backlog."
+    :back_on_shelf => "{actor} put back “{title}”. It went to the shelf."
   }
 
   link: Href = "{site_url}/teams/{@team_id}/tasks/{@task_id}"

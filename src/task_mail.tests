@@ -1,6 +1,6 @@
 import calls { Edit, Seen }
 import test_tabs { css }
-import server/scenarios { Checkpoint, OutgoingCall, TestClient, checkpoint, wait }
+import server/scenarios { Checkpoint, OutgoingCall, TestClient, checkpoint, day, move_clock, wait }
 import ./account { joined, signed_in }
 import ./crew { Crew }
 import ./history
@@ -79,6 +79,27 @@ test "dropping a task mails its author and its old sponsors, once each" {
     web.bo.send(web.close(id, :dropped))
     news = "Bo dropped “Export”. A sponsorship would bring it back."
     scene.expect_mail(["Ann", "Cy"], "[Web] Dropped: Export", news)
+  })
+}
+
+test "putting a task back says where it went, to the sponsors that any start freed" {
+  play(() => {
+    var scene = Scene()
+    Scene { web, di, id, .. } = copy scene
+    web.bo.send(web.sponsor(id))
+    web.cy.send(web.start(id))
+    move_clock(day * 2)
+    web.cy.send(web.put_back(id))
+    subject = "[Web] Put back: Export"
+    scene.expect_mail(["Ann", "Bo"], subject, "Cy put back “Export”. It went to the backlog.")
+
+    move_clock(day)
+    di.send(web.sponsor(id))
+    web.cy.send(web.start(id))
+    move_clock(day * 5)
+    expect di.send(web.put_back(id)) fails e and e.code == "changed_elsewhere"
+    di.send(web.put_back(id, would_lapse: true))
+    scene.expect_mail(["Ann", "Bo", "Cy"], subject, "Di put back “Export”. It went to the shelf.")
   })
 }
 

@@ -132,8 +132,11 @@ export mutation put_back(
   var task = me.task_to(:put_back, db, id, tx.now)
   work = work_on(task)
   task.put_back(tx.now)
-  seen.check_unchanged(PuttingBack { work, would_lapse: task.status(tx.now) is :lapsed })
+  would_lapse = task.status(tx.now) is :lapsed
+  seen.check_unchanged(PuttingBack { work, would_lapse })
   tasks.save(edit db, edit tx, me, id, task, :put_back(work.worker_id))
+  ending: Ending = if would_lapse { :back_on_shelf } else { :back_in_backlog }
+  task_mail.announce(db, edit tx, me, id, task, work.worker_id, ending)
 }
 
 export mutation reopen(user: User, edit db: State, edit tx: Tx, team_id: Text, id: Text) {
