@@ -262,3 +262,10 @@ pub fn Teammate.people_to_tell(self, accounts: Members, task: Task, worker_id: S
   involved.add(worker_id)
   involved.filter(id => id != @id and @team.members.has(id) and not account.is_disabled(accounts, id))
 }
+
+// Mail can wait for days, so this is asked at each try. It's none if they may no longer be told.
+pub fn address_to_tell(db: State, accounts: Members, team_id: Text, reader_id: Text) -> Text? {
+  reader = try accounts.get(reader_id)
+  is_on_team = db.teams.all_with_key(it => it.member, reader_id).keys().has(team_id)
+  if is_on_team and not reader.disabled { reader.name } else { none }
+}

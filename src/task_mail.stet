@@ -49,14 +49,18 @@ pub fn announce(
   }
 }
 
-// Runs until the server stops.
-pub fn send_queued() { Outbox {}.run_calls(database, :one_peer, send) }
+// Runs until the server stops. Nothing here can resend a mail that's given up, so it isn't kept.
+pub fn send_queued() {
+  options = jobs.Options { give_up: :after(72h), keep_given_up_for: 0s }
+  Outbox {}.run_calls(database, :one_peer, send, options: options)
+}
 
 // If this fails, it's called again later.
 fn send(job: jobs.Job<Letter>) {
   Letter { reader_id, notice } = job.value
-  reader = database.members().get(reader_id) else return
-  address = smtp.Address.parse_international(reader.name)
+  email = access.address_to_tell(database.state(), database.members(), notice.team_id, reader_id)
+    else return
+  address = smtp.Address.parse_international(email)
     else fail jobs.give_up(error.other("the account's address can't be mailed"))
   mailer = mail_settings.mailer()
   message = smtp.Mail {
@@ -67,7 +71,8 @@ fn send(job: jobs.Job<Letter>) {
   }
 
   // Mail that was held up goes out in any order, so each is dated when its work ended.
-  jobs.require_sent(
-    mail.try_send_smtp(mailer.relay, job.idempotency_key, message, date: job.added_at)
-  )
+  verdict = mail.try_send_smtp(mailer.relay, job.idempotency_key, message, date: job.added_at)
+
+  // A relay may refuse for good in the same words as for a full mailbox or a spent quota.
+  jobs.require_sent(if verdict is :give_up(refusal, _) { :retry(refusal) } else { verdict })
 }

@@ -1,6 +1,10 @@
 import calls { Edit, Seen }
+import tasks as concurrently
 import test_tabs { css }
-import server/scenarios { Checkpoint, OutgoingCall, TestClient, checkpoint, day, move_clock, wait }
+import server/scenarios {
+  Checkpoint, OutgoingCall, PeerResponse, TestClient, checkpoint, day, kill, move_clock, set_peer,
+  start, wait,
+}
 import ./account { joined, signed_in }
 import ./crew { Crew }
 import ./history
@@ -35,7 +39,7 @@ fn Scene.link(self) -> Text { "https://app.example{@web.path("/tasks/{@id}")}" }
 
 // The mail that has reached the relay since this was last asked, in order of address.
 fn Scene.new_mail(edit self) -> List<OutgoingCall> {
-  wait(1m)
+  wait(11m)  // A try that fails is repeated within ten minutes.
   mails = @since.outgoing_calls("MAIL").sorted_by(it => it.header("to"))
   @since = checkpoint()
   mails
@@ -160,5 +164,97 @@ test "a line break in a title adds no header" {
     web.cy.send(web.close(id))
     title = "Café Bcc: x@example.com"
     scene.expect_mail(["Ann"], "[Web] Finished: {title}", "Cy finished “{title}”.")
+  })
+}
+
+// ## Trouble with mail
+
+// Cy starts and finishes the task, and isn't kept waiting.
+fn Scene.finish_at_once(self) {
+  began = Clock.now()
+  @web.cy.send(@web.start(@id))
+  @web.cy.send(@web.close(@id))
+  expect Clock.now() - began < 1s and @web.card(@id).status is :finished
+}
+
+test "mail outlasts an outage and a restart, with the names that it had" {
+  outage = each(1h, 25h)
+  play(() => {
+    var scene = Scene()
+    set_peer("smtp", :down)
+    scene.finish_at_once()
+    scene.rename("Reports")
+    _ = scene.web.ann.send(scene.web.change_settings(it => it.name = "Site"))
+    kill()
+    start([])
+    wait(outage)
+    set_peer("smtp", :ok)
+    scene.expect_mail(["Ann"], "[Web] Finished: Export", "Cy finished “Export”.")
+    expect scene.new_mail().is_empty()
+  })
+}
+
+test "a relay that hangs, hangs up or refuses holds up no change, and is tried a day later" {
+  trouble = each(PeerResponse.stall, :drop, :status(451), :status(550))
+  play(() => {
+    var scene = Scene()
+    set_peer("smtp", trouble)
+    scene.finish_at_once()
+    wait(25h)
+    set_peer("smtp", :ok)
+    scene.since = checkpoint()
+    wait(15m)  // This is how long a try waits for a relay that has hung.
+    scene.expect_mail(["Ann"], "[Web] Finished: Export", "Cy finished “Export”.")
+  })
+}
+
+test "mail waits while a setting is wrong" {
+  play(() => {
+    var scene = Scene()
+    start(["MAIL_FROM=nobody"])
+    scene.finish_at_once()
+    expect scene.new_mail().is_empty()
+    start(["MAIL_FROM=app@example.com"])
+    scene.expect_mail(["Ann"], "[Web] Finished: Export", "Cy finished “Export”.")
+  })
+}
+
+test "mail that has waited isn't sent to someone who has since been disabled or removed" {
+  play(() => {
+    var scene = Scene()
+    Scene { web, di, id, .. } = copy scene
+    for member in [copy web.bo, di] { member.send(web.sponsor(id)) }
+    set_peer("smtp", :down)
+    scene.finish_at_once()
+    signed_in("admin").send(Server.people.set_disabled(web.id_of("Bo"), true))
+    web.ann.send(Server.roster.remove(web.id, web.id_of("Di"), Seen.of(0)))
+    set_peer("smtp", :ok)
+    scene.expect_mail(["Ann"], "[Web] Finished: Export", "Cy finished “Export”.")
+  })
+}
+
+test "whatever fails while two people end the same work, only the saved change is mailed" {
+  set_time_limit(5m)
+  play(() => {
+    var scene = Scene()
+    Scene { web, id, .. } = copy scene
+    web.bo.send(web.sponsor(id))
+    web.cy.send(web.start(id))
+    (finishing, putting_back) = (web.close(id), web.put_back(id))
+    simulate(() => {
+      _ = concurrently.all(() => web.cy.post_call(finishing), () => web.ann.post_call(putting_back))
+      wait(1s)
+    })
+
+    // A mail whose receipt was lost is sent again, under an id by which a mailbox hides the copy.
+    wait(15m)
+    mails = Map.of(scene.new_mail(), it => (it.header("message-id"), it)).values()
+    expected: List<Text> = match web.card(id).status {
+      :finished => ["Ann", "Bo"].map(name => "{name}@example.com [Web] Finished: Export")
+      :in_progress => []
+      else => ["Bo", "Cy"].map(name => "{name}@example.com [Web] Put back: Export")
+    }
+
+    expect mails.map(it => "{it.header("to")} {it.header("subject")}") == expected
   })
 }
