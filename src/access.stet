@@ -260,7 +260,9 @@ pub fn Teammate.people_to_tell(self, accounts: Members, task: Task, worker_id: S
   var involved = copy task.freed
   involved.add(task.author_id)
   involved.add(worker_id)
-  involved.filter(id => id != @id and @team.members.has(id) and not account.is_disabled(accounts, id))
+  involved.filter(
+    id => id != @id and @team.members.has(id) and not account.is_disabled(accounts, id)
+  )
 }
 
 // Mail can wait for days, so this is asked at each try. It's none if they may no longer be told.

@@ -2,6 +2,7 @@
 // so the two are saved together or not at all, and no change waits for the relay.
 import error
 import json { Json }
+import settings { Given }
 import smtp
 import server/backend { Tx }
 import server/jobs
@@ -9,7 +10,7 @@ import server/mail
 import ../share/visible { shown_title }
 import ./access { Teammate }
 import ./account
-import ./mail_settings
+import ./mail_settings { SetUp }
 import ./notice { Ending, Notice }
 import ./state { database, State }
 import ./task { Task }
@@ -34,6 +35,9 @@ pub fn announce(
   worker_id: Str,
   ending: Ending,
 ) {
+  // Otherwise it would pile up, and all go out on the day that the site got its settings.
+  if not Given<SetUp>.get().has_mail { return }
+
   notice = Notice {
     team_id: me.team_id,
     task_id: id,

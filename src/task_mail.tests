@@ -167,6 +167,19 @@ test "a line break in a title adds no header" {
   })
 }
 
+// A test's build prints the mail, as `stet run` does. test/task_mail.py tries the real one.
+test "a site with no mail settings works as before" {
+  play(() => {
+    var scene = Scene()
+    Scene { web, id, .. } = copy scene
+    start(["SMTP=", "MAIL_FROM=", "SITE_URL="])
+    web.cy.send(web.start(id))
+    web.cy.send(web.put_back(id))
+    scene.finish_at_once()
+    expect scene.new_mail().is_empty()
+  })
+}
+
 // ## Trouble with mail
 
 // Cy starts and finishes the task, and isn't kept waiting.
