@@ -1,8 +1,8 @@
 // Plays generated stories against the real server and against a plain model of the brief. They have
-// to agree on what's refused, and on every list after every step.
+// to agree on what's refused, and on every list and the mail after every step.
 import calls { Edit, ExportCall, Seen }
 import extra/data_table { Query }
-import server/scenarios { TestClient, day, kill, move_clock, start }
+import server/scenarios { Checkpoint, TestClient, checkpoint, day, kill, move_clock, start, wait }
 import ./account { signed_in }
 import ./archive
 import ./backlog
@@ -109,11 +109,19 @@ data Model {
   work_limit: Int = 2,
   quiet_days: Int = 1,
   ideas: List<Idea> = [],
+  // Each mail's reader, subject and first line.
+  mails: List<(Person, Text, Text)> = [],
+  since: Checkpoint,
 }
 
 fn Model.new() -> Model {
   web = Crew(grace_days: 1, limit: 2, quiet_days: 1)
-  Model { user_ids: ["Ann", "Bo", "Cy"].map(name => web.id_of(name)), code: web.code, web }
+  Model {
+    user_ids: ["Ann", "Bo", "Cy"].map(name => web.id_of(name)),
+    code: web.code,
+    web,
+    since: checkpoint(),
+  }
 }
 
 fn Model.held_by(self, person: Person) -> Int { @ideas.count(idea => idea.sponsors.has(person)) }
@@ -292,7 +300,28 @@ fn Model.is_in_charge(self, person: Person, at: Int) -> Bool {
 
 fn Model.close(edit self, person: Person, at: Int, outcome: Outcome) {
   call = Server.work.close(@web.id, @ideas[at].id, @seen_work(at), outcome)
-  if @attempt(person, call, @is_in_charge(person, at)) { @changed_by(person, at).outcome = outcome }
+  if @attempt(person, call, @is_in_charge(person, at)) {
+    match outcome {
+      :finished => @tell(person, at, "Finished", "")
+      :dropped => @tell(person, at, "Dropped", " A sponsorship would bring it back.")
+    }
+
+    @changed_by(person, at).outcome = outcome
+  }
+}
+
+// Call this while the idea still has its worker.
+fn Model.tell(edit self, person: Person, at: Int, deed: Str, sequel: Str) {
+  idea = copy @ideas[at]
+  news = "{["Ann", "Bo", "Cy"][Int(person)]} {deed.lower_ascii()} “{idea.title}”.{sequel}"
+  for member in copy @members {
+    is_involved = member == idea.author or member == idea.worker or idea.freed.has(member)
+    if is_involved and member != person {
+      @mails.push((member, "[Web] {deed}: {idea.title}", news))
+    }
+  }
+
+  wait(100ms)  // for the mail to arrive
 }
 
 fn Model.hand_over(edit self, person: Person, at: Int, worker: Person) {
@@ -335,6 +364,8 @@ fn Model.put_back(edit self, person: Person, at: Int) {
   told = PuttingBack { work: @seen_work(at).value, would_lapse: not @ideas[at].is_in_grace() }
   call = Server.work.put_back(@web.id, @ideas[at].id, Seen.of(told))
   if @attempt(person, call, @is_in_charge(person, at) or @is_stalled(@ideas[at])) {
+    place = if @ideas[at].is_in_grace() { "backlog" } else { "shelf" }
+    @tell(person, at, "Put back", " It went to the {place}.")
     @changed_by(person, at).worker = none
     @ideas[at].notice_ends = Clock.now() + day * 7
   }
@@ -490,6 +521,17 @@ fn Model.expect_same_team(self) {
     == if @is_link_on { some(@code) } else { none }
 }
 
+fn Model.expect_same_mail(self) {
+  sent = @since.outgoing_calls("MAIL").map(it => {
+    (named(it.header("to").cut('@').0), it.header("subject"), Text(it.body.lines()[0]))
+  })
+
+  expect sent.size == @mails.size
+  for mail in @mails {
+    expect sent.count(it => it == mail) == @mails.count(it => it == mail)
+  }
+}
+
 fn Model.expect_same_histories(self) {
   for idea in @ideas {
     lines = @client(@lead).send(Server.history.of_task(@web.id, idea.id)).lines
@@ -519,6 +561,7 @@ fn play_story(story: [Step]) {
       model.perform(step)
       model.expect_same_lists()
       model.expect_same_team()
+      model.expect_same_mail()
     }
 
     model.expect_same_histories()
