@@ -4,7 +4,7 @@
 // - The second had its notes edited, was renamed to "Print" with new notes, and was dropped.
 import calls { Seen }
 import test_tabs { css }
-import server/scenarios { TestClient, anonymous, checkpoint, move_clock }
+import server/scenarios { Checkpoint, TestClient, anonymous, checkpoint, move_clock, wait }
 import ./account { mailed_code, signed_in }
 import ./backlog
 import ./crew { titles }
@@ -105,5 +105,28 @@ test "an old team gets the default settings, and someone over the limit keeps th
       and e.message == "The work limit is 3, and you're already on “A”, “D”, “E”."
     tab.click("Finish D")
     cy.send(starting)
+  })
+}
+
+test "upgrading sends no mail about the past" {
+  play_as_ann((_, _) => {
+    wait(1h)
+    expect Checkpoint {}.outgoing_calls("MAIL").map(it => it.header("subject"))
+      == ["Reset your password"]
+  })
+}
+
+test "work that was started before the upgrade is mailed about when it ends" {
+  play_on([("data/state.0", busy_0), ("data/state.1", busy_1)], () => {
+    ann = signed_in("Ann")
+    team = ann.send(Server.teams.mine())[0]
+    c = ann.send(Server.work.in_progress(team.id))[2]
+    ann.send(Server.work.close(team.id, c.id, Seen.of(c.work else panic("it's started")), :dropped))
+    wait(1m)
+
+    // That release didn't keep the sponsors that a start freed, so Bo isn't told.
+    expect Checkpoint {}.outgoing_calls("MAIL")
+        .map(it => "{it.header("to")} {it.header("subject")}")
+      == ["Cy@example.com [Web] Dropped: C"]
   })
 }
