@@ -257,6 +257,14 @@ pub proof fn fresh_work_is_safe(me: Teammate, action: Action, task: Task, now: M
 // Who is mailed when this member ends the work of `worker_id` on the task. A mail shows some of the
 // task, so it's only for people who are still on the team.
 pub fn Teammate.people_to_tell(self, accounts: Members, task: Task, worker_id: Str) -> Set<Text> {
+  claim every id: Text {
+    result.has(id)
+      == ((id == task.author_id or id == worker_id or task.freed.has(id))
+        and id != @id
+        and @team.members.has(id)
+        and accounts.get(id)?.disabled != some(true))
+  }
+
   var involved = copy task.freed
   involved.add(task.author_id)
   involved.add(worker_id)
@@ -267,6 +275,12 @@ pub fn Teammate.people_to_tell(self, accounts: Members, task: Task, worker_id: S
 
 // Mail can wait for days, so this is asked at each try. It's none if they may no longer be told.
 pub fn address_to_tell(db: State, accounts: Members, team_id: Text, reader_id: Text) -> Text? {
+  claim (result is not none)
+    == (db.saved_team(team_id) is some(team)
+      and team.members.has(reader_id)
+      and accounts.get(reader_id)?.disabled == some(false))
+  claim result is none or result == accounts.get(reader_id)?.name
+
   reader = try accounts.get(reader_id)
   is_on_team = db.teams.all_with_key(it => it.member, reader_id).keys().has(team_id)
   if is_on_team and not reader.disabled { reader.name } else { none }

@@ -18,7 +18,9 @@ import ./people
 import ./privacy
 import ./routes
 import ./state { database }
+import ./task_mail
 import ./team
+import ./work
 
 // Only these can look inside a team's rows. This doesn't cover a copy that one of them gives out.
 claim never uses private_rows.read_as except [
@@ -34,6 +36,10 @@ claim never uses team.Team.code except [
   access.inviting_team,
   state.State.rules,
 ]
+
+// Only finishing, dropping and putting back queue mail about a task.
+claim never uses task_mail.announce except [work.close, work.put_back]
+claim never uses task_mail.enqueue except [task_mail.announce]
 
 fn main() {
   system.private_file_modes()  // so that this machine's other users can't read what it saves

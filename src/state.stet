@@ -21,6 +21,11 @@ pub data TeamIndexes { member: store.Index<Text> }
 
 pub TeamIndexes is store.Indexes<Text, Private<Team>> {
   fn add_keys(edit self, _id: Text, stored: Private<Team>) {
+    // Whether someone may still be mailed goes by these keys.
+    claim every id: Text {
+      @member.has(id) == (old @member.has(id) or stored.read_for_index(@member).members.has(id))
+    }
+
     for member_id in stored.read_for_index(@member).members { @member.add(member_id) }
   }
 }

@@ -34,7 +34,16 @@ pub fn announce(
   task: Task,
   worker_id: Str,
   ending: Ending,
-) {
+) fails nothing {
+  // On a site that has mail, each of the people to tell gets one letter. Nobody else gets any.
+  spec readers = me.people_to_tell(old tx.members, task, worker_id)
+  claim before enqueue(_, reader_id, told) {
+    readers.has(reader_id) and told.team_id == me.team_id and told.task_id == id
+  }
+
+  claim (any Given<SetUp>.get() returned set_up { not set_up.has_mail })
+    or (enqueue.calls.size == readers.size and every one in readers { enqueue(_, one, _) called })
+
   // Otherwise it would pile up, and all go out on the day that the site got its settings.
   if not Given<SetUp>.get().has_mail { return }
 
@@ -47,10 +56,18 @@ pub fn announce(
     ending,
   }
 
-  // The team owns the jobs, so that a busy one doesn't hold up the others' mail.
-  for reader_id in me.people_to_tell(tx.members, task, worker_id) {
-    Outbox {}.add(edit tx, me.team_id, Letter { reader_id, notice })
+  reader_ids = me.people_to_tell(tx.members, task, worker_id)
+  for reader_id in reader_ids {
+    invariant enqueue.calls.size == readers.size - _rest.size()
+    invariant every one in readers { _rest.has(one) or enqueue(_, one, _) called }
+
+    enqueue(edit tx, reader_id, notice)
   }
+}
+
+// The team owns the job, so that a busy one doesn't hold up the others' mail.
+fn enqueue(edit tx: Tx, reader_id: Str, notice: Notice) {
+  Outbox {}.add(edit tx, notice.team_id, Letter { reader_id, notice })
 }
 
 // Runs until the server stops. Nothing here can resend a mail that's given up, so it isn't kept.
@@ -61,6 +78,16 @@ pub fn send_queued() {
 
 // If this fails, it's called again later.
 fn send(job: jobs.Job<Letter>) {
+  // A mail goes to one address, which has just been looked up for its reader and its team.
+  spec letter = job.value
+  claim before mail.try_send_smtp(_, _, sent, _, _) {
+    last access.address_to_tell(_, _, letter.notice.team_id, letter.reader_id) returned some(found)
+      and sent.to.size == 1
+      and smtp.Address.parse_international(found) == some(sent.to[0].address)
+      and sent.cc.is_empty()
+      and sent.bcc.is_empty()
+  }
+
   Letter { reader_id, notice } = job.value
   email = access.address_to_tell(database.state(), database.members(), notice.team_id, reader_id)
     else return
@@ -77,6 +104,7 @@ fn send(job: jobs.Job<Letter>) {
   // Mail that was held up goes out in any order, so each is dated when its work ended.
   verdict = mail.try_send_smtp(mailer.relay, job.idempotency_key, message, date: job.added_at)
 
-  // A relay may refuse for good in the same words as for a full mailbox or a spent quota.
+  // A refusal is tried again too, since a full mailbox or a spent quota can look like a bad
+  // address.
   jobs.require_sent(if verdict is :give_up(refusal, _) { :retry(refusal) } else { verdict })
 }

@@ -54,6 +54,15 @@ export mutation close(
   seen: Seen<Work>,
   outcome: Outcome,
 ) {
+  // The mail is about the task as it has just been saved, and the person who was working on it.
+  claim before task_mail.announce(_, _, actor, told_id, told, worker_id, _) {
+    tasks.save(_, _, actor, told_id, told, _) returned _
+      and (actor.id, actor.team_id, told_id) == (user.id, team_id, id)
+      and (old db).saved_task((team_id, id))?.ongoing()?.worker_id == some(worker_id)
+  }
+
+  claim if succeeds { task_mail.announce.calls.size == 1 }
+
   me = access.teammate(db, user, team_id)
   var task = me.task_to(:close, db, id, tx.now)
   work = unchanged_work(task, seen)
@@ -128,6 +137,15 @@ export mutation put_back(
   id: Text,
   seen: Seen<PuttingBack>,
 ) {
+  // The mail is about the task as it has just been saved, and the person who was working on it.
+  claim before task_mail.announce(_, _, actor, told_id, told, worker_id, _) {
+    tasks.save(_, _, actor, told_id, told, _) returned _
+      and (actor.id, actor.team_id, told_id) == (user.id, team_id, id)
+      and (old db).saved_task((team_id, id))?.ongoing()?.worker_id == some(worker_id)
+  }
+
+  claim if succeeds { task_mail.announce.calls.size == 1 }
+
   me = access.teammate(db, user, team_id)
   var task = me.task_to(:put_back, db, id, tx.now)
   work = work_on(task)
