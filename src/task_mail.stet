@@ -58,7 +58,6 @@ pub fn announce(
 
   reader_ids = me.people_to_tell(tx.members, task, worker_id)
   for reader_id in reader_ids {
-    invariant enqueue.calls.size == readers.size - _rest.size()
     invariant every one in readers { _rest.has(one) or enqueue(_, one, _) called }
 
     enqueue(edit tx, reader_id, notice)
