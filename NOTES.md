@@ -79,7 +79,7 @@
 
 - A newly entered title, comment, team name or person's name needs a character that isn't white space,
   a control or default-ignorable in Unicode. Otherwise it's refused as blank. Text that's already saved
-  still opens and blocks nothing, and a list shows such a title as "Untitled".
+  still opens and blocks nothing, and a list or a mail shows such a title as "Untitled".
 - A task lapses at the very moment that its grace period ends. A day is 24 hours.
 - "Lapsing soon" means that a task has no sponsor, and three days or less of grace.
 - "On a single sponsor" lists every unstarted task with exactly one, those past their grace first.
@@ -133,6 +133,7 @@
 - Its plain text says who did it, and links to the task. It says that a sponsorship would bring back a
   dropped task, and whether one that's put back went to the backlog or the shelf.
 - Mail that can't be sent, even if the relay refuses it or a mail setting is wrong, is tried again for
-  three days, also after a restart. It's dropped if at a try its reader is disabled or off the team.
+  three days from its first failure, also after a restart. It's dropped if at a try its reader is
+  disabled or off the team. Mail may arrive in any order, and each is dated when its work ended.
 - Work that ends while a site has no mail settings is never mailed about, and nor is work that ended
   before there were such mails. No setting turns off just these mails.
