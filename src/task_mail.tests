@@ -221,6 +221,18 @@ test "a relay that hangs, hangs up or refuses holds up no change, and is tried a
   })
 }
 
+test "mail is dated when its work ended, and is given up after three days" {
+  (outage, dates): (Duration, List<Text>) = each((71h, ["Mon, 01 Mar 2027 09:00"]), (73h, []))
+  play(() => {
+    var scene = Scene()
+    set_peer("smtp", :down)
+    scene.finish_at_once()
+    wait(outage)
+    set_peer("smtp", :ok)
+    expect scene.new_mail().map(it => Text(it.header("date").cut_last(':').0)) == dates
+  })
+}
+
 test "mail waits while a setting is wrong" {
   play(() => {
     var scene = Scene()
