@@ -15,36 +15,59 @@ Create an account there, with the code that's printed in the terminal. Then star
 - Only teammates hold sponsorships, and someone who leaves or is removed keeps none.
 - Nobody sponsors in someone else's name. A sponsorship ends only if its holder withdraws it, the task is started, or its holder is off the team.
 - A task gets its team's grace period, keeps it, and is never deleted.
-- Only a live task is started. It becomes unstarted again only by being put back while it's in progress, which leaves it with no sponsors, or if it has been dropped and a member spends their own sponsorship on it. A started task has no sponsors, since its type has nowhere to keep one.
-- A task's added time never changes. Its started time is that of its latest start or reopening, which handing over and taking over keep, and its closed time is when it was closed.
-- Only teammates change a team's tasks. Only a task's author or the lead rewords it. Only its worker or the lead finishes it, drops it or hands it on, and only to a teammate who isn't disabled. Whoever starts or reopens it becomes its worker.
+- Only a live task is started, and a started task has no sponsors.
+- A started task becomes unstarted in just two ways. It's put back while it's in progress, which leaves it with no sponsors. Or it has been dropped, and a member spends their own sponsorship on it.
+- A task has the true times at which it was added, last started or reopened, closed and last put back. Handing over and taking over keep its started time.
+- Only teammates change a team's tasks, and only a task's author or the lead rewords it.
+- Whoever starts or reopens a task becomes its worker. Only its worker or the lead finishes it, drops it or hands it on. It's handed only to a teammate who isn't disabled.
 - Nobody gains a task in progress beyond the work limit, by any route.
-- Unless a task in progress is stalled, only its worker or the lead takes it from its worker. If it is, another member can only put it back or become its worker.
+- Only its worker or the lead takes a task from its worker, unless it's stalled. Then another member can also put it back or become its worker.
 - Work is quiet since it was last started, reopened, handed over, taken over or checked in on by its own worker. No other change moves that time.
-- A task remembers when it was last put back, and just those whose sponsorships its starts have freed.
-- Each change to a task adds a line to its history, which is never rewritten. A line has the right person and time, and what it says happened to the task did happen. A line for a takeover or a putting back has the former worker. A line for a change to the title or the notes keeps the earlier ones whole, and no change is passed off as a comment.
-- The lead changes only when its holder passes it to a member who isn't disabled, or a member takes it while the holder is disabled. Looking up whether an account is disabled is only tested.
-- Only the lead changes the settings, makes an invitation link or removes someone else. The link goes off when someone leaves, is removed or takes the lead, and otherwise only the lead changes it. People join only by themselves, and only while there's a link.
-- A newly saved title, comment, team name or person's name has a character that isn't white space, a control or default-ignorable in Unicode 17. Telling those apart is only tested, on every character. The rule goes by those properties and not by how text is drawn, so text can still look empty: a blank Braille pattern (U+2800), a lone combining mark or a character that the reader's font lacks all pass. It doesn't cover notes.
+- A task's old sponsors are exactly those whose sponsorships its starts have freed.
+- Each change to a task adds a true line to its history, with the right person and time. No line is ever rewritten, and no change is passed off as a comment.
+- A line for a takeover or a putting back has the former worker. A line for a new title or new notes keeps the earlier ones whole.
+- The lead changes only when its holder passes it to a member who isn't disabled, or a member takes it while the holder is disabled.
+- Only the lead changes the settings, makes an invitation link or removes someone else. The link goes off when someone leaves, is removed or takes the lead, and otherwise only the lead changes it.
+- Nobody is put on a team by someone else, and nobody joins while there's no link.
+- A new title, comment, team name or person's name has a character that isn't white space, a control or default-ignorable in Unicode 17. It can still look empty, as a blank Braille pattern (U+2800) or a lone combining mark does.
 
-These say nothing of rows that another release saved. If those have a sponsor who is off the team or over its limit, the server refuses to start.
+Two things that these rules rely on are only tested: looking up whether an account is disabled, and telling which characters are visible. The rules say nothing of rows that another release saved, but the server refuses to start if those have a sponsor who is off the team or over its limit.
 
-**Proved of particular queries and functions:**
-- An unstarted task counts as live exactly when it's within its grace period or has a sponsor, and as lapsing soon exactly when, left alone, it would lapse within three days (src/task.stet).
-- A task counts as stalled exactly when it's in progress, and its quiet period has passed or its worker is off the team. One that's put back is live exactly if it has grace left, and otherwise lapsed (src/task.stet).
-- The list "Put back" is paged from just the unstarted tasks that were put back in the last seven days, whose starts freed the reader's sponsorship, and that they don't sponsor (src/backlog.stet). The paging and the order are only tested.
-- The backlog that the server sends has all of the team's live tasks and no others, each with its true status. The shelf searches all of its lapsed tasks and no others (src/backlog.stet and src/archive.stet). That's of a query that's answered, and the scripts in test/ try the largest backlog. The search itself, the paging, the order and that no task comes twice are only tested.
-- A reply has at most 100 lines of a task's history (src/history.stet). That its pages leave none out, and show the earlier title and notes that were saved, is only tested.
-- A member isn't refused permission to do what NOTES.md lets them do to a task: sponsor it while they have a sponsorship free, even if it was dropped, withdraw, start, reword, close, hand over, reopen, check in on, take over or put back (src/access.stet). Whatever the settings, any member may put back work that has been quiet for 90 days, and none but the lead may take a teammate's that has been quiet for under a day. The work limit refuses only someone who is at it or over it. That, a screen that's behind, or a limit on size can still refuse the request.
-- An invitation is shown or accepted only with the team's current code, and the query for that code answers only the lead (src/invitations.stet). A new code is always a fresh id from the store, and no module but src/team.stet can set one. The compiler checks that no other query or mutation asks a team for its code.
-- Nobody leaves or is removed unless the warning had the number of lapses that the server counts then (src/roster.stet). The counting is only tested.
-- Only finishing, dropping or putting back a task queues mail about it, in the change that saves the task (src/main.stet and src/work.stet). If the site has mail, one is queued for each of the task's author, its worker and the sponsors that its starts freed, apart from whoever did it, disabled accounts and people who are off the team, and for nobody else (src/access.stet and src/task_mail.stet). Queueing has no refusal of its own, though waiting mail takes memory (see below). Telling whether the site has mail is only tested.
-- A mail about a task goes to one address, which is its reader's, and only if they're on the team and not disabled when that try begins (src/task_mail.stet). What it says, that it's sent at all and that it's tried again are only tested.
-- Only a current member is given the means to read a team's tasks, and the compiler checks that no query opens them another way. Each query that's listed in src/privacy.stet gives a stranger the same refusal, whatever the team has and whether or not it exists. That includes the whole query for a team's members. That nothing leaks through a mutation, or through the stranger's own team, is only tested.
+**Proved of tasks and lists** (src/task.stet, src/backlog.stet, src/archive.stet and src/history.stet):
+- An unstarted task is live exactly when it's within its grace period or has a sponsor. It's lapsing soon exactly when, left alone, it would lapse within three days.
+- A task is stalled exactly when it's in progress, and its quiet period has passed or its worker is off the team.
+- A task that's put back is live if it has grace left, and otherwise lapsed.
+- The backlog has all of the team's live tasks and no others, each with its true status.
+- The shelf searches all of the team's lapsed tasks and no others.
+- Your list "Put back" is drawn from exactly the unstarted tasks that were put back in the last seven days, of which you're an old sponsor and not a current one.
+- A reply has at most 100 lines of a task's history.
+
+For every list, the searching, the paging, the order and that nothing comes twice are only tested.
+
+**Proved of who may see and do what** (src/access.stet, src/invitations.stet, src/roster.stet and src/privacy.stet):
+- Only a current member is given the means to read a team's tasks, and the compiler checks that no query opens them another way.
+- Each query in src/privacy.stet gives a stranger the same refusal, whatever the team has and whether or not it exists. That nothing leaks through a mutation, or through the stranger's own team, is only tested.
+- An invitation is shown or accepted only with the team's current code, and the query for that code answers only the lead. A new code is always a fresh id from the store.
+- Nobody leaves or is removed on a warning that had a different number of lapses from the server's own count. The counting is only tested.
+- The permission check lets a member do all that NOTES.md allows with a task. The limits on sponsorships and work refuse only someone who has reached them.
+- Whatever the settings, that check lets any member put back work that has been quiet for 90 days. It lets nobody but the lead take a teammate's work that has been quiet for under a day.
+
+It's only tested that a member is let into their team, that each request asks for the right permission, and that it then succeeds. A screen that's out of date, a limit on size or waiting mail can still refuse it.
+
+**Proved of mail about tasks** (src/main.stet, src/work.stet and src/task_mail.stet):
+- Only finishing, dropping or putting back a task asks for mail about it, in the same change that saves the task.
+- If the site has mail, that change asks for one mail each for the task's author, its worker and its old sponsors. It asks for none for anyone else, or for whoever did it, a disabled account or someone who is off the team.
+- A queued mail goes only to its reader's address, and only if they're on the team and not disabled when that try begins.
+
+The rest is only tested: telling whether the site has mail, putting each mail in the queue under the right reader, what it says, sending it and trying again.
+
+**It isn't proved that trouble with mail never refuses a change, and it can.** If much of a team's mail is waiting and the server's memory is mostly in use, that team can't finish, drop or put back its tasks. REVIEWS.md has the case.
 
 **Checked on every change, and not proved:** a team's lead is one of its members, only staff set someone else's name, a team gains no open task beyond 2,000, and an account keeps within 2,000 changes a day and 100 teams.
 
-**Only tested:** that a permitted request succeeds and saves what was asked for, the lists of work and of one's own sponsorships, the counts of stalled work and of each person's, the tasks that a refusal names, that a putting back is refused if its confirmation is no longer true, and all that the page shows. The tests include races, lost replies, stale screens, crashes, strangers and a mail relay that's down, hangs or refuses, and src/old_data.tests runs on data folders that two earlier releases saved. src/model.tests compares the server with a plain model on generated stories, in which people come and go, the lead changes, and the clock stops within seconds of a deadline.
+**Also only tested:** that a request saves what was asked for, the words in which history is shown, the lists of work and of one's own sponsorships, the counts of stalled work and of each person's, the tasks that a refusal names, that a putting back is refused if its confirmation is no longer true, and all that the page shows.
+
+The tests include races, lost replies, stale screens, crashes, strangers and a mail relay that's down, hangs or refuses, and src/old_data.tests runs on data folders that two earlier releases saved. src/model.tests compares the server with a plain model on generated stories, in which people come and go, the lead changes, and the clock stops within seconds of a deadline.
 
 ## Finding your way
 
@@ -63,4 +86,4 @@ For a hosting service, run `stet release --verify --target x86_64-linux-gnu` and
 - DATA is the folder that it saves in, which has to be on a disk that lasts. After the first start, set DATA_THERE=1, so that it won't start empty if that disk is missing. Back it up with `out/backup --from FOLDER --to NEW_FOLDER`, and never with cp.
 - ADMIN_EMAIL and ADMIN_PASSWORD add an admin. Use an address that's yours, since its mail can reset the password. If no admin can sign in, a new address adds another.
 - SMTP is the mail relay's HOST:PORT, and SMTP_LOGIN is user:password@HOST if it needs a login. MAIL_FROM is the sender's address, and SITE_URL is where a mail's links lead. With none of these four, no mail about tasks is sent or kept.
-- Mail about tasks that can't be sent waits in the store, and the log says why under `task_mail`. Each takes about 0.5 KB of memory, or 1.2 KB with the longest names, and a server that's short of memory refuses changes, so leave room for a few days of it. If the relay's receipt is lost, a mail is sent again with the same Message-ID, and some mailboxes show both.
+- Mail about tasks that can't be sent waits in the store, and the log says why under `task_mail`. Each takes about 0.5 KB of memory, or 1.2 KB with the longest names, so leave room for a few days of it. As memory runs short, the server first refuses to end the work of a team that has much mail waiting, and then refuses other changes too. If the relay's receipt is lost, a mail is sent again with the same Message-ID, and some mailboxes show both.
