@@ -76,3 +76,82 @@ run the tests on that copy.
 - A line of history said "dropped it" for a finish.
 
 Letting an invisible name in by joining or by an invitation did fail the proofs, as it should.
+
+## 2027-01-08, at 280bbd1
+
+This looked where the review above didn't. The code is the same, so that review's bug is still open.
+I found three small bugs, all in what the page shows, and no lost data, leak or broken limit.
+
+### Bug 1: the members screen cuts off ordinary names, and hides "Disabled" and "Lead"
+
+**Input.** Alexandra Johnson leads a team with Alexandra Johnston and Christopher Martinez, whose
+account an admin has disabled. She opens Team in a window that's 1,280 pixels wide.
+
+**Right answer.** She can read each name, and see that Christopher is disabled. NOTES.md says that a
+disabled account's "sponsorships last until a lead" removes it, and that "the members screen marks it".
+
+**What it did.** His row read "Christopher Martin", with no mark and no sign that anything was cut off.
+Her own row had no "Lead". At 1,180 and 820 pixels both women read "Alexandra J". At 1,440 it all fits.
+
+### Bug 2: a Hebrew name is mixed up with the time that follows it
+
+**Input.** A member named דנה לוי adds a task, and Bo hands her another. Three days later, open the
+backlog and the second task's history.
+
+**Right answer.** "Added by NAME · 3 days ago" and "Bo handed it to NAME · 3 days ago", as for any
+other name.
+
+**What it did.** Chromium drew "Added by 3 · NAME days ago" and "Bo handed it to 3 · NAME days ago".
+
+### Bug 3: the list for moving a sponsorship doesn't say "Untitled"
+
+**Input.** On the data in test/earlier_release, Ann sponsors the task whose title is only U+200E, and
+lowers the limit to 1. She then presses Sponsor on the dropped task Print.
+
+**Right answer.** The dialog lists her task as "Untitled". NOTES.md says that a list shows such a title
+that way, and the backlog does.
+
+**What it did.** The row had no title, only "It's still in its grace period" and "Take this one".
+
+### For the owner to decide
+
+I saw each of these in a run.
+
+1. **One stranger can stop every team from saving.** NOTES.md names this gap. With `STET_MEMORY=256M`,
+   six new accounts added about 10,250 tasks with the longest notes in 18 to 38 s. Another team then
+   got "This site has no room to save that" for adding, sponsoring, finishing and checking in.
+   Nothing can be deleted, so after the accounts were disabled only three more changes fitted, and
+   after a restart 462 short comments. Should joining need an invitation, or should an admin be able
+   to delete a team?
+2. **Anyone who has the link can pass for a teammate.** A newcomer joined under the lead's name, and
+   their comment was shown as from that name. Members see no addresses, so two people of one name
+   have rows that look alike, each with "Make lead" and "Remove". Nobody can change their name either.
+3. **Someone who is alone on a team can't get rid of it.** Leaving says "Make someone else the lead
+   before you leave". So a team that was started by mistake stays on their first screen.
+4. **Staff can enable a member whom an admin has disabled.** NOTES.md doesn't say whether they may.
+
+A smaller thing: following a link under "Already on the shelf" closes the task that's being written,
+without asking. Going back quotes the text in a notice, but the form is empty.
+
+### What I tried, and found nothing in
+
+- **The page, in Chromium:** double clicks on Sponsor, Finish and Reopen; odd numbers in the settings;
+  searches with `%`, `&`, `+`, `#` and quotes, typed over a slow line; a team of 40 on a phone; nine
+  tabs in one browser; and a server that froze for 45 s.
+- **A shared computer:** going back after signing out, and someone else signing in over a half-written
+  comment. Nothing of the first person's was shown.
+- **Scenes:** a co-sponsor withdrawing while the dialog to move is open, losing the lead while editing,
+  and the clock set back eight days, which makes a lapsed task live again until it catches up.
+- **Accounts:** two admins demoting or disabling each other at once, 15 times; a reset link after a
+  disabling or a new password; deleting an account that's in use; and another team's history cursor.
+- **Mail settings:** empty ones, wrong ones that were then put right, and a SITE_URL that ends in a
+  slash or has a path. Only one with a query, such as `?x=1`, went wrong: its links are `about:invalid`.
+- **The data folder:** a log cut short starts with a warning, and a damaged or empty one is refused. A
+  second server waits, a link works, and DATA_THERE refuses a missing folder. I also upgraded from
+  4775f54 with a page open. I couldn't try out/backup, since this toolchain can't run `stet deploy`.
+- **Size:** 2,000 tasks of control characters with 512 MB of memory, and twelve open backlogs of some
+  940 tasks while people sponsored and commented. None of those changes took over 0.05 s.
+
+A scene that does `wait(day * 6)` with the work screen open fails with "The page sent more than 1000
+requests with no time passing". It passes with `jumps: 3` or `move_clock`, and in Chromium that screen
+sent one request in 40 idle seconds, so I don't count it.
