@@ -2,10 +2,7 @@
 
 ## Open questions
 
-- **Should someone who has left a team be mailed about a task that they added, backed or worked on?**
-  The ticket on mail leaves out only the person who did it and disabled accounts. Here they aren't
-  mailed, since nobody outside a team may see its tasks, and a mail has a task's current title and
-  what became of it. So a worker who has left isn't told that their task was put back.
+None.
 
 ## Rules that always hold
 
@@ -24,6 +21,7 @@
   they change the settings, see and replace the invitation link, remove members and pass on the lead.
 - The site's **staff and admins** look after accounts. That gives them nothing in any team, where
   they can do only what any member can, and only if they're on it.
+- Staff may enable any ordinary member's account, even one that an admin disabled.
 - The invitation link is turned off when a member leaves or is removed, so that they can't use it to
   come back. A new link never has an old code, or one that could be guessed.
 - Nobody outside a team sees or changes its tasks, and that includes someone who has left.
@@ -71,7 +69,9 @@
 ### Mail about tasks
 - When a task is finished, dropped or put back, its author, its worker and everyone whose sponsorship
   any start of it freed each get one mail of their own. Nothing else about a task sends mail.
-- The person who did it gets none, and nor does a disabled account or someone who is off the team.
+- The person who did it gets none, and nor does a disabled account.
+- Someone who is off a team gets no mail about its tasks, even one that they added, backed or were
+  working on.
 - A mail tells only of a change that was saved. A refused or repeated request adds none.
 - Trouble with mail never delays, refuses or undoes a change to a task.
 
