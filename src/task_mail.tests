@@ -15,6 +15,7 @@ import ./roster
 import ./sponsoring
 import ./task { Title, Wording }
 import ./tasks
+import ./teams
 import ./work
 
 with scenarios
@@ -281,5 +282,75 @@ test "whatever fails while two people end the same work, only the saved change i
     }
 
     expect mails.map(it => "{it.header("to")} {it.header("subject")}") == expected
+  })
+}
+
+// ## The limit on waiting mail
+
+fn finish_again(web: Crew, worker: TestClient, id: Str) {
+  worker.send(Server.work.reopen(web.id, id))
+  worker.send(web.close(id))
+}
+
+// Ann leads it, and everyone on Web is on it.
+fn Scene.second_team(self) -> Crew {
+  settings = @web.ann.send(Server.teams.one(@web.id)).settings
+  id = @web.ann.send(Server.teams.create(teams.Settings { ..settings, name: "Ops" }))
+  code = crew.new_code(@web.ann, id)
+  for member in [copy @web.bo, copy @web.cy, copy @di] {
+    member.send(Server.invitations.accept(id, code))
+  }
+
+  Crew { ..@web, id, code }
+}
+
+// How many of each mail have arrived, by its reader's name and its subject.
+fn Scene.count_new_mail(edit self) -> Map<Text, Int> {
+  var counts = Map<Text, Int>()
+  for sent in @new_mail() {
+    counts.get_or_insert("{sent.header("to").cut('@').0} {sent.header("subject")}", 0) += 1
+  }
+
+  counts
+}
+
+test "while 50 of a team's mails wait for someone, they get no more from that team" {
+  play(() => {
+    var scene = Scene()
+    Scene { web, di, id, .. } = copy scene
+    set_peer("smtp", :down)
+    web.bo.send(web.sponsor(id))
+    scene.finish_at_once()
+    for _ in 1..50 { finish_again(web, web.cy, id) }
+    expect not scene.since.was_logged("skipped")
+
+    scene.rename("Reports")
+    for _ in 0..10 { finish_again(web, web.cy, id) }
+    skips = scene.since.log_lines().filter(line => line.contains("task_mail: skipped"))
+    expect skips.size == 20 and skips.all(line => line.contains(web.id) and line.contains(id))
+    expect ["Ann", "Bo"].all(name => skips.count(line => line.contains(web.id_of(name))) == 10)
+
+    ops = scene.second_team()
+    print = di.send(Server.tasks.add(web.id, Wording { title: "Print", notes: "" }))
+    backup = web.ann.send(Server.tasks.add(ops.id, Wording { title: "Backup", notes: "" }))
+    for (team, task_id) in [(copy web, print), (ops, backup)] {
+      team.cy.send(team.start(task_id))
+      team.cy.send(team.close(task_id))
+    }
+
+    kill()
+    start([])
+    wait(1h)
+    set_peer("smtp", :ok)
+    expect scene.count_new_mail() == Map.of(
+      [
+        ("Ann [Web] Finished: Export", 50), ("Bo [Web] Finished: Export", 50),
+        ("Di [Web] Finished: Print", 1), ("Ann [Ops] Finished: Backup", 1),
+      ],
+      ((mail, count)) => (Text(mail), count),
+    )
+
+    finish_again(web, web.cy, id)
+    scene.expect_mail(["Ann", "Bo"], "[Web] Finished: Reports", "Cy finished “Reports”.")
   })
 }
