@@ -10,12 +10,15 @@ import server/compression
 import server/config
 import server/earlier_pages
 import server/http
+import server/jobs
 import server/private_rows
 import server/saved_state
 import ./access
+import ./account
 import ./mail_settings
 import ./people
 import ./privacy
+import ./reset
 import ./routes
 import ./state { database }
 import ./task_mail
@@ -40,6 +43,15 @@ claim never uses team.Team.code except [
 // Only finishing, dropping and putting back queue mail about a task.
 claim never uses task_mail.announce except [work.close, work.put_back]
 claim never uses task_mail.enqueue except [task_mail.announce]
+
+// A queue refuses to add to a long backlog when memory is short, and that refuses the whole change.
+// So apart from the mail about accounts, jobs are added only where their number is kept small.
+claim never uses jobs.Queue.add except [
+  task_mail.enqueue,
+  account.join,
+  people.Invitation.save,
+  reset.send_link,
+]
 
 fn main() {
   system.private_file_modes()  // so that this machine's other users can't read what it saves

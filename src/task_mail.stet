@@ -66,6 +66,20 @@ pub fn announce(
 
 // The team owns the job, so that a busy one doesn't hold up the others' mail.
 fn enqueue(edit tx: Tx, reader_id: Str, notice: Notice) {
+  // A letter is queued exactly when fewer than 50 of its team's are waiting for its reader.
+  spec owner = "{notice.team_id}/{reader_id}"
+  claim before jobs.Queue.add(_, _, added_for, _) {
+    added_for == owner
+      and last jobs.Queue.count_for(_, _, added_for) returned waiting
+      and waiting < 50
+  }
+
+  claim any jobs.Queue.count_for(_, _, counted_for) returned waiting {
+    counted_for == owner
+      and jobs.Queue.add.calls.size == (if waiting < 50 { 1 } else { 0 })
+      and (waiting < 50 or Tx.log_after_commit called)
+  }
+
   Outbox {}.add(edit tx, notice.team_id, Letter { reader_id, notice })
 }
 

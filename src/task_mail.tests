@@ -13,7 +13,7 @@ import ./main { play }
 import ./people
 import ./roster
 import ./sponsoring
-import ./task { Title, Wording }
+import ./task { Outcome, Title, Wording }
 import ./tasks
 import ./teams
 import ./work
@@ -352,5 +352,53 @@ test "while 50 of a team's mails wait for someone, they get no more from that te
 
     finish_again(web, web.cy, id)
     scene.expect_mail(["Ann", "Bo"], "[Web] Finished: Reports", "Cy finished “Reports”.")
+  })
+}
+
+// Bo or Cy reopens a task of Ann's that Bo once sponsored, and closes it.
+data Round { is_in_ops: Bool, is_by_cy: Bool, outcome: Outcome }
+
+test "however work ends in an outage, it succeeds, and each team's first 50 mails reach each reader" (
+  rounds: List<Round>,
+) {
+  set_time_limit(5m)
+  play(() => {
+    var scene = Scene()
+    crews = [copy scene.web, scene.second_team()]
+    ids = crews.map(team => {
+      id = team.ann.send(Server.tasks.add(team.id, Wording { title: "Print", notes: "" }))
+      team.bo.send(team.sponsor(id))
+      team.cy.send(team.start(id))
+      team.cy.send(team.close(id))
+      id
+    })
+
+    _ = scene.new_mail()
+    set_peer("smtp", :down)
+
+    // This leaves Ann at the limit in both teams, and Bo one short of it in Web.
+    opening = List.filled(49, Round { is_in_ops: false, is_by_cy: true, outcome: :finished })
+      + List.filled(50, Round { is_in_ops: true, is_by_cy: false, outcome: :finished })
+      + [Round { is_in_ops: false, is_by_cy: false, outcome: :finished }]
+    var due = Map<(Str, Str), Int>(), expected = Map<Text, Int>()
+    for round in opening + rounds {
+      (at, name): (Int, Str) = if round.is_in_ops { (1, "Ops") } else { (0, "Web") }
+      (team, id) = (crews[at], ids[at])
+      worker = if round.is_by_cy { team.cy } else { team.bo }
+      worker.send(Server.work.reopen(team.id, id))
+      worker.send(team.close(id, round.outcome))
+
+      label: Str = if round.outcome is :dropped { "Dropped" } else { "Finished" }
+      readers: List<Str> = if round.is_by_cy { ["Ann", "Bo"] } else { ["Ann"] }
+      for reader in readers {
+        due.get_or_insert((name, reader), 0) += 1
+        if due[(name, reader)] <= 50 {
+          expected.get_or_insert("{reader} [{name}] {label}: Print", 0) += 1
+        }
+      }
+    }
+
+    set_peer("smtp", :ok)
+    expect scene.count_new_mail() == expected
   })
 }
