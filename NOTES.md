@@ -2,7 +2,11 @@
 
 ## Open questions
 
-None.
+- **Should all waiting mail have a limit too?** The limit of 50 is for each person in each team, and
+  mail waits in the same memory as everything else. So an outage can still fill a server if thousands
+  of people each have 50 waiting, and a full server refuses every change. With 256 MB that took some
+  130,000 mails with the longest names. Only skipping mail that's due would prevent it, and the rules
+  below forbid both that and the refusal. Here no mail is skipped for lack of room.
 
 ## Rules that always hold
 
@@ -72,6 +76,11 @@ None.
 - The person who did it gets none, and nor does a disabled account.
 - Someone who is off a team gets no mail about its tasks, even one that they added, backed or were
   working on.
+- While 50 of one team's mails are waiting for a person, a change in that team is saved with no mail
+  for them, then or later, and the log says so. That doesn't affect their teammates, or their mail
+  from other teams.
+- Everyone who is due a mail gets it, unless 50 from that team were waiting for them, it's given up
+  after three days, or they've since left or been disabled.
 - A mail tells only of a change that was saved. A refused or repeated request adds none.
 - Trouble with mail never delays, refuses or undoes a change to a task.
 
@@ -135,5 +144,6 @@ None.
 - Mail that can't be sent, even if the relay refuses it or a mail setting is wrong, is tried again for
   three days from its first failure, also after a restart. It's dropped if at a try its reader is
   disabled or off the team. Mail may arrive in any order, and each is dated when its work ended.
+- Mail that was waiting before there was a limit still goes out, and doesn't count towards the 50.
 - Work that ends while a site has no mail settings is never mailed about, and nor is work that ended
   before there were such mails. No setting turns off just these mails.

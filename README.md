@@ -52,22 +52,23 @@ For every list, the searching, the paging, the order and that nothing comes twic
 - The permission check lets a member do all that NOTES.md allows with a task. The limits on sponsorships and work refuse only someone who has reached them.
 - Whatever the settings, that check lets any member put back work that has been quiet for 90 days. It lets nobody but the lead take a teammate's work that has been quiet for under a day.
 
-It's only tested that a member is let into their team, that each request asks for the right permission, and that it then succeeds. A screen that's out of date, a limit on size or waiting mail can still refuse it.
+It's only tested that a member is let into their team, that each request asks for the right permission, and that it then succeeds. A screen that's out of date or a limit on size can still refuse it.
 
 **Proved of mail about tasks** (src/main.stet, src/work.stet and src/task_mail.stet):
 - Only finishing, dropping or putting back a task asks for mail about it, in the same change that saves the task.
 - If the site has mail, that change asks for one mail each for the task's author, its worker and its old sponsors. It asks for none for anyone else, or for whoever did it, a disabled account or someone who is off the team.
+- A mail that's asked for is queued exactly when the queue counts fewer than 50 from that team for that reader. Otherwise a line is logged in its place. No other change to a task queues anything.
 - A queued mail goes only to its reader's address, and only if they're on the team and not disabled when that try begins.
 
-The rest is only tested: telling whether the site has mail, putting each mail in the queue under the right reader, what it says, sending it and trying again.
+The rest is only tested: telling whether the site has mail, that a queued mail names the right reader, what it and the log say, sending it and trying again.
 
-**It isn't proved that trouble with mail never refuses a change, and it can.** If much of a team's mail is waiting and the server's memory is mostly in use, that team can't finish, drop or put back its tasks. REVIEWS.md has the case.
+**That waiting mail doesn't refuse a change is only tested,** by test/waiting_mail.py, which fills a server while its relay is down. Mail does take memory, and a full server refuses every change. NOTES.md has that as an open question.
 
 **Checked on every change, and not proved:** a team's lead is one of its members, only staff set someone else's name, a team gains no open task beyond 2,000, and an account keeps within 2,000 changes a day and 100 teams.
 
 **Also only tested:** that a request saves what was asked for, the words in which history is shown, the lists of work and of one's own sponsorships, the counts of stalled work and of each person's, the tasks that a refusal names, that a putting back is refused if its confirmation is no longer true, and all that the page shows.
 
-The tests include races, lost replies, stale screens, crashes, strangers and a mail relay that's down, hangs or refuses, and src/old_data.tests runs on data folders that two earlier releases saved. src/model.tests compares the server with a plain model on generated stories, in which people come and go, the lead changes, and the clock stops within seconds of a deadline.
+The tests include races, lost replies, stale screens, crashes, strangers and a mail relay that's down, hangs or refuses, and src/old_data.tests runs on data folders that three earlier releases saved. src/model.tests compares the server with a plain model on generated stories, in which people come and go, the lead changes, and the clock stops within seconds of a deadline.
 
 ## Finding your way
 
@@ -86,4 +87,4 @@ For a hosting service, run `stet release --verify --target x86_64-linux-gnu` and
 - DATA is the folder that it saves in, which has to be on a disk that lasts. After the first start, set DATA_THERE=1, so that it won't start empty if that disk is missing. Back it up with `out/backup --from FOLDER --to NEW_FOLDER`, and never with cp.
 - ADMIN_EMAIL and ADMIN_PASSWORD add an admin. Use an address that's yours, since its mail can reset the password. If no admin can sign in, a new address adds another.
 - SMTP is the mail relay's HOST:PORT, and SMTP_LOGIN is user:password@HOST if it needs a login. MAIL_FROM is the sender's address, and SITE_URL is where a mail's links lead. With none of these four, no mail about tasks is sent or kept.
-- Mail about tasks that can't be sent waits in the store, and the log says why under `task_mail`. Each takes about 0.5 KB of memory, or 1.2 KB with the longest names, so leave room for a few days of it. As memory runs short, the server first refuses to end the work of a team that has much mail waiting, and then refuses other changes too. If the relay's receipt is lost, a mail is sent again with the same Message-ID, and some mailboxes show both.
+- Mail about tasks that can't be sent waits in the store, and the log says why under `task_mail`. At most 50 of one team's mails wait for each person. Beyond that, the change is saved with no mail for them, and the log says `task_mail: skipped`. Each takes about 0.5 KB of memory, or 1.2 KB with the longest names, so leave up to 60 KB for each member of each team. If the relay's receipt is lost, a mail is sent again with the same Message-ID, and some mailboxes show both.

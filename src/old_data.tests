@@ -130,3 +130,17 @@ test "work that was started before the upgrade is mailed about when it ends" {
       == ["Cy@example.com [Web] Dropped: C"]
   })
 }
+
+// The release before the limit on waiting mail wrote this folder. Its relay was down when member1
+// finished Export, which member0 had added.
+const mail_0: [u8] = embed "../test/before_mail_limit/state.0"
+const mail_1: [u8] = embed "../test/before_mail_limit/state.1"
+
+test "mail that was waiting before the upgrade still goes out" {
+  play_on([("data/state.0", mail_0), ("data/state.1", mail_1)], () => {
+    wait(1m)
+    expect Checkpoint {}.outgoing_calls("MAIL")
+        .map(it => "{it.header("to")} {it.header("subject")}")
+      == ["member0@example.com [Web] Finished: Export"]
+  })
+}

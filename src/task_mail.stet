@@ -35,7 +35,7 @@ pub fn announce(
   worker_id: Str,
   ending: Ending,
 ) fails nothing {
-  // On a site that has mail, each of the people to tell gets one letter. Nobody else gets any.
+  // On a site that has mail, one letter is asked for each of the people to tell, and no other.
   spec readers = me.people_to_tell(old tx.members, task, worker_id)
   claim before enqueue(_, reader_id, told) {
     readers.has(reader_id) and told.team_id == me.team_id and told.task_id == id
@@ -64,23 +64,34 @@ pub fn announce(
   }
 }
 
-// The team owns the job, so that a busy one doesn't hold up the others' mail.
+// When memory is short, the queue refuses a change that takes one owner past about 100 jobs.
+const max_waiting = 50
+
+// Each reader in each team is an owner, so their mail is counted apart and holds up no other.
 fn enqueue(edit tx: Tx, reader_id: Str, notice: Notice) {
   // A letter is queued exactly when fewer than 50 of its team's are waiting for its reader.
-  spec owner = "{notice.team_id}/{reader_id}"
+  spec pair = "{notice.team_id}/{reader_id}"
   claim before jobs.Queue.add(_, _, added_for, _) {
-    added_for == owner
+    added_for == pair
       and last jobs.Queue.count_for(_, _, added_for) returned waiting
       and waiting < 50
   }
 
   claim any jobs.Queue.count_for(_, _, counted_for) returned waiting {
-    counted_for == owner
+    counted_for == pair
       and jobs.Queue.add.calls.size == (if waiting < 50 { 1 } else { 0 })
       and (waiting < 50 or Tx.log_after_commit called)
   }
 
-  Outbox {}.add(edit tx, notice.team_id, Letter { reader_id, notice })
+  (team_id, task_id) = (notice.team_id, notice.task_id)
+  owner: Text = "{team_id}/{reader_id}"
+  if Outbox {}.count_for(tx, owner) < max_waiting {
+    Outbox {}.add(edit tx, owner, Letter { reader_id, notice })
+  } else {
+    tx.log_after_commit(
+      "task_mail: skipped a mail about task {task_id}, since {max_waiting} from team {team_id} are waiting for {reader_id}"
+    )
+  }
 }
 
 // Runs until the server stops. Nothing here can resend a mail that's given up, so it isn't kept.

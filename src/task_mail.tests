@@ -355,6 +355,43 @@ test "while 50 of a team's mails wait for someone, they get no more from that te
   })
 }
 
+test "of two changes at once, just one gets the last place, and a refused one logs no skip" {
+  play(() => {
+    var scene = Scene()
+    Scene { web, id, .. } = copy scene
+    set_peer("smtp", :down)
+    scene.finish_at_once()
+    for _ in 1..49 { finish_again(web, web.cy, id) }
+    (a, b, _, _) = web.add_four()
+    web.bo.send(web.start(a))
+    web.cy.send(web.start(b))
+    (dropping, putting_back) = (web.close(a, :dropped), web.put_back(b))
+    _ = concurrently.all(() => web.bo.send(dropping), () => web.cy.send(putting_back))
+    expect web.bo.send(dropping) fails e and e.kind is :forbidden
+    expect scene.since.log_lines().count(line => line.contains("task_mail: skipped")) == 1
+    set_peer("smtp", :ok)
+    expect scene.new_mail().size == 50
+  })
+}
+
+test "mail that's given up makes room for more" {
+  play(() => {
+    var scene = Scene()
+    Scene { web, id, .. } = copy scene
+    set_peer("smtp", :down)
+    scene.finish_at_once()
+    for _ in 1..50 { finish_again(web, web.cy, id) }
+
+    // A longer wait goes in jumps, which leave too few turns to try 50 mails.
+    wait(10m)
+    move_clock(72h)
+    wait(10m)
+    finish_again(web, web.cy, id)
+    set_peer("smtp", :ok)
+    scene.expect_mail(["Ann"], "[Web] Finished: Export", "Cy finished “Export”.")
+  })
+}
+
 // Bo or Cy reopens a task of Ann's that Bo once sponsored, and closes it.
 data Round { is_in_ops: Bool, is_by_cy: Bool, outcome: Outcome }
 

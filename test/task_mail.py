@@ -7,7 +7,7 @@ from served import new_team, server, wait_for
 
 RELAY_PORT = int(os.environ["PORT"]) + 1
 MAIL = {"SMTP": f"127.0.0.1:{RELAY_PORT}", "MAIL_FROM": "app@example.com", "SITE_URL": "https://app.example"}
-SIZE, ROUNDS = 12, 200
+SIZE, ROUNDS, MAX_WAITING = 42, 200, 50
 
 # The names are as long as they can be. The title has what a mail reader would decode, if it came raw.
 team_name = "🔥" * 60
@@ -42,17 +42,19 @@ with server(**MAIL):
         act("work/reopen")
         finish()
     print(f"With the relay down, {ROUNDS} rounds took {time.monotonic() - began:.2f} s.")
+    skips = (ROUNDS - MAX_WAITING) * len(sponsors)
+    wait_for(lambda: open("server.log").read().count("task_mail: skipped") == skips)
 
 # One address is refused, which mustn't hold up the others.
 refused, *readers = [f"member{number}@example.com" for number in range(1, SIZE)]
 with relay(RELAY_PORT, [refused]) as mails, server(**MAIL):
     began = time.monotonic()
     for count in range(1, len(readers) + 1):
-        wait_for(lambda: len(mails) >= count * ROUNDS)
+        wait_for(lambda: len(mails) >= count * MAX_WAITING)
     print(f"{len(mails)} mails took {time.monotonic() - began:.2f} s.")
     time.sleep(2)
 
-assert Counter(message["To"] for _, message in mails) == {reader: ROUNDS for reader in readers}
+assert Counter(message["To"] for _, message in mails) == {reader: MAX_WAITING for reader in readers}
 assert len({message["Message-ID"] for _, message in mails}) == len(mails)
 shown = title.replace("\r\n", " ")
 link = f"https://app.example/teams/{team_id}/tasks/{task_id}"
