@@ -7,16 +7,21 @@ import ./invitations
 import ./main { play }
 import ./people
 import ./roster
-import ./team { SponsorshipLimit }
+import ./team { SponsorshipLimit, TeamName }
 import ./teams { Settings }
 
 with scenarios, test_tabs
 
 // Returns the screen's path, and the members. The first leads, and the one at `disabled_at` is
 // disabled.
-fn team_of(names: [Str], limit: SponsorshipLimit, disabled_at: Int) -> (Text, List<TestClient>) {
+fn team_of(
+  names: [Str],
+  limit: SponsorshipLimit,
+  disabled_at: Int,
+  team_name: TeamName = "Web",
+) -> (Text, List<TestClient>) {
   members = List.filled_by(names.size, at => joined_as("member{at}", names[at]))
-  settings = Settings { name: "Web", grace_days: 7, limit, work_limit: 10, quiet_days: 5 }
+  settings = Settings { name: team_name, grace_days: 7, limit, work_limit: 10, quiet_days: 5 }
   id = members[0].send(Server.teams.create(settings))
   code = new_code(members[0], id)
   for member in members[1..] { member.send(Server.invitations.accept(id, code)) }
@@ -58,6 +63,66 @@ test "every name, mark, count and button is in view, for the lead and for a memb
         expect tab.texts(css("td :is(.flames, .workload)")) == List.filled(8, Text("0 of 10"))
         expect tab.texts(css("td button")) == expected
       }
+    }
+  })
+}
+
+type Width = Int where 390 <= it <= 2_000
+type Length = Int where 1 <= it <= 100
+
+// It has wide letters, and a space after each `word` of them.
+data Name { length: Length, word: Length }
+
+fn Name.text(self) -> Text { ("W".repeat(@word) + " ").repeat(100).first_bytes(@length) }
+
+// The lead is disabled in turn, so that one row has both marks and "Take the lead".
+fn expect_readable(name: Name, limit: SponsorshipLimit, widths: [Int]) {
+  play(() => {
+    text = name.text()
+    team_name = TeamName.of(text.first_bytes(60)) else panic("it fits")
+    (path, members) = team_of([text, text, text], limit, 2, team_name: team_name)
+    lead = members[0].open_tab(path)
+    for width in widths { expect_all_in_view(lead, width) }
+
+    // The lead has to see whom they're removing.
+    lead.click(css("tr:has(.badge.warning) button"))
+    for width in widths {
+      lead.resize(width, 800)
+      expect not lead.overflows_horizontally(css("dialog, dialog *"))
+    }
+
+    lead.close()
+    admin = signed_in("admin")
+    first = admin.send(Server.people.list()).first_where(it => it.email == "member0@example.com")
+    admin.send(Server.people.set_disabled(first?.id else panic("they've joined"), true))
+    member = members[1].open_tab(path)
+    expect member.is_visible("Take the lead")
+    for width in widths { expect_all_in_view(member, width) }
+  })
+}
+
+test "any name is in view at any width" (name: Name, limit: SponsorshipLimit, width: Width) {
+  set_time_limit(5m)
+  expect_readable(name, limit, [width])
+}
+
+test "the longest names are in view at widths from 390 pixels up" {
+  set_time_limit(5m)
+  name = Name { length: 100, word: each(9, 100) }
+  expect_readable(name, 10, List.filled_by(28, step => 390 + step * 40))
+}
+
+// The table draws only the rows that are near the window.
+test "the last of many long names can be scrolled to" {
+  set_time_limit(2m)
+  play(() => {
+    names = List.filled_by(40, at => "{10 + at} {"W".repeat(at * 37 % 97)}")
+    (path, members) = team_of(names.map(name => name[..]), 10, 1)
+    tab = members[0].open_tab(path)
+    for width in [390, 1280] {
+      tab.resize(width, 800)
+      for _ in 0..20 { tab.scroll_by(css("main"), 0.0, 500.0) }
+      expect tab.texts(css("td strong")).last() == names.last()
     }
   })
 }
