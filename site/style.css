@@ -9,6 +9,7 @@
 }
 
 /* The frame */
+.team-name, dialog h2 { overflow-wrap: anywhere }
 .account-links { flex-wrap: nowrap; justify-content: space-between }
 .account-links > a { display: flex; align-items: center; gap: 0.5rem; min-width: 0; color: inherit; text-decoration: none }
 .account-links .wide-only { overflow: hidden; text-overflow: ellipsis; white-space: nowrap }
@@ -18,6 +19,11 @@
 
 @media (width < 72rem) {
   .with-aside { grid-template-columns: minmax(0, 1fr) }
+}
+
+/* A phone's bar has room for two lines. */
+@media (width < 48rem) {
+  .team-name { display: -webkit-box; -webkit-box-orient: vertical; -webkit-line-clamp: 2; overflow: hidden }
 }
 
 /* Your teams */
@@ -119,7 +125,8 @@ aside .task-link { font-size: 0.875rem }
 .person { display: flex; align-items: center; gap: 0.6rem }
 .person strong { font-weight: 550; overflow-wrap: anywhere }
 .flames { display: flex; flex-wrap: wrap; align-items: center; color: var(--input) }
-td .person { padding-block: 0.3rem }
+.members .person { padding-block: 0.3rem; white-space: normal }
+.members .person > .row { --gap: 0.15rem 0.6rem }
 .flames small { margin-inline-start: 0.5rem; color: var(--muted-foreground) }
 .archive input[type=search] { width: 24rem; max-width: 100% }
 .excerpt { width: 100%; display: -webkit-box; -webkit-box-orient: vertical; -webkit-line-clamp: 1; overflow: hidden; overflow-wrap: anywhere }
@@ -127,7 +134,7 @@ td .person { padding-block: 0.3rem }
 .cell-buttons { display: flex; justify-content: end; gap: 0.25rem }
 
 /* The table puts a number's heading at the end of its column. */
-@media (width >= 48rem) {
+@container (width >= 48rem) {
   .flames { justify-content: end }
 }
 

@@ -118,3 +118,21 @@ test "someone who is adding a task is shown similar ones on the shelf" with test
     expect not tab.received_text().contains("too long")
   })
 }
+
+test "the buttons of lapsed and closed tasks are in view at any width" with test_tabs {
+  set_time_limit(2m)
+  play(() => {
+    web = crew_with_shelf()
+    id = web.add("Print")
+    web.cy.send(web.start(id))
+    web.cy.send(web.close(id, :dropped))
+    for screen in ["/shelf", "/work"] {
+      tab = web.cy.open_tab(web.path(screen))
+      for width in [390, 780, 820, 940, 1100, 1280] {
+        tab.resize(width, 800)
+        expect tab.count(css("td button")) > 0
+        expect not tab.overflows_horizontally(css("html, .archive [role=region]"))
+      }
+    }
+  })
+}

@@ -38,7 +38,7 @@ pub view ArchiveTable(
       label="Search titles, notes and names"
       maxlength={max_search_length}
     />
-    <data_table.Table table={@table} label={label} empty={empty}>
+    <data_table.Table table={@table} label={label} empty={empty} class="in-pane">
       view cell(card, field) {
         match field {
           "title" => <Summary card={card}/>

@@ -17,7 +17,7 @@ pub view MemberTable(team: TeamSummary, members: List<Member>) {
   ]
   live table = data_table.table(members, member => member.id, @columns, is_paged: false)
 
-  <data_table.Table table={@table} label="Members">
+  <data_table.Table table={@table} label="Members" class="in-pane members">
     view cell(member, field) {
       match field {
         "name" => <Name member={member}/>
@@ -38,9 +38,11 @@ pub view MemberTable(team: TeamSummary, members: List<Member>) {
 view Name(member: Member) {
   <div class="person">
     <Avatar name={member.name}/>
-    <strong>{member.name}</strong>
-    if member.is_lead { <span class="badge">"Lead"</span> }
-    if member.is_disabled { <span class="badge warning">"Disabled"</span> }
+    <div class="row">
+      <strong>{member.name}</strong>
+      if member.is_lead { <span class="badge">"Lead"</span> }
+      if member.is_disabled { <span class="badge warning">"Disabled"</span> }
+    </div>
   </div>
 }
 

@@ -17,7 +17,7 @@ pub view TeamLayout(team_id: Text, children: view()) at "/teams/{team_id}" in La
   <div class="shell side">
     <header>
       <a class="brand" href="/" title="All your teams">
-        <Icon name={icons.flame}/>{@team.settings.name}
+        <Icon name={icons.flame}/><span class="team-name">{@team.settings.name}</span>
       </a>
       <nav>
         <NavLink section="" href="/teams/{team_id}">
