@@ -35,3 +35,22 @@ test "a similar idea opens in a new tab, and the form stays as it is" {
     expect web.bo.send(Server.backlog.live_tasks(web.id)).map(card => card.wording) == [wording]
   })
 }
+
+// It finds the form's links and buttons by itself, so it covers any that are added later.
+test "only Cancel and saving close a form that has been written in" (presses: List<u8>) {
+  set_time_limit(2m)
+  play(() => {
+    web = Crew()
+    for number in 0..4 { _ = web.add("Export {number}") }
+    move_clock(day * 8)
+    tab = writing(web, Wording { title: "Export", notes: "Finance needs PDF" })
+    controls = "dialog :is(a, button, summary)"
+    labels = tab.texts(css(controls)).filter(it => it != "Cancel" and it != "Add to the backlog")
+    expect labels.size >= 3
+    for press in presses {
+      tab.click(css(controls, text: labels[Int(press) % labels.size]))
+      expect tab.address() == web.path()
+      expect (tab.value("Title"), tab.value("Why it matters")) == ("Export", "Finance needs PDF")
+    }
+  })
+}
