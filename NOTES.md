@@ -103,6 +103,7 @@
 - Any member can unfold the previous notes on a line of history that changed them. Lines from before
   those were kept have none.
 - Escape, or a click beside the dialog, asks before it discards a task that's being written.
+- A link under "Already on the shelf" opens the old task in a new tab, and leaves the form as it is.
 - A task's screen shows the latest 100 lines of its history, with a link to earlier ones.
 - The grace period is from 1 to 90 days, and the limit from 1 to 10. Each team counts separately.
 - The work limit is from 1 to 10 tasks, and the quiet period from 1 to 90 days. They're 3 and 14 by

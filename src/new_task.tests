@@ -37,7 +37,7 @@ test "a similar idea opens in a new tab, and the form stays as it is" {
 }
 
 // It finds the form's links and buttons by itself, so it covers any that are added later.
-test "only Cancel and saving close a form that has been written in" (presses: List<u8>) {
+test "only Cancel and saving close a form that has been written in" {
   set_time_limit(2m)
   play(() => {
     web = Crew()
@@ -47,8 +47,8 @@ test "only Cancel and saving close a form that has been written in" (presses: Li
     controls = "dialog :is(a, button, summary)"
     labels = tab.texts(css(controls)).filter(it => it != "Cancel" and it != "Add to the backlog")
     expect labels.size >= 3
-    for press in presses {
-      tab.click(css(controls, text: labels[Int(press) % labels.size]))
+    for label in labels {
+      tab.click(css(controls, text: label))
       expect tab.address() == web.path()
       expect (tab.value("Title"), tab.value("Why it matters")) == ("Export", "Finance needs PDF")
     }

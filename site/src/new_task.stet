@@ -74,9 +74,10 @@ view SimilarIdeas(team_id: Text, title: Text) {
   if @found.value is some(page) and page.total > 0 {
     <div class="similar" role="status">
       <strong>"Already on the shelf"</strong>
+      <div>"Each opens in a new tab."</div>
       <ul>
         for card in page.rows {
-          <li><a href="/teams/{team_id}/tasks/{card.id}">{card.wording.title}</a></li>
+          <li><a href="/teams/{team_id}/tasks/{card.id}" target="_blank">{card.wording.title}</a></li>
         }
       </ul>
     </div>
