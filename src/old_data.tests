@@ -78,6 +78,32 @@ test "invisible text that's already saved still opens, and blocks nothing" with 
   })
 }
 
+test "an invisible title is Untitled on its screen, its buttons and in the dialog for moving"
+    with test_tabs {
+  play_as_ann((ann, team_id) => {
+    tab = ann.open_tab("/teams/{team_id}")
+    tab.click("Untitled")
+    expect tab.texts(css("h1")) == ["Untitled"] and tab.title() == "Untitled"
+    tab.click("Sponsor Untitled")
+    tab.click("Team")
+    tab.type("Sponsorships for each person", "1")
+    tab.click("Save settings")
+    tab.click("Work")
+    tab.click("Sponsor Print")
+    expect tab.texts(css("dialog li > div")) == ["Untitled It's still in its grace period"]
+    tab.click("Cancel")
+
+    tab.visit("/teams/{team_id}")
+    tab.click(css(".task-list a"))
+    tab.click("Edit")
+    expect tab.value("Title") == "\u{200e}"
+    tab.type("Why it matters", "Nobody knows")
+    tab.click("Save")
+    wording = ann.send(Server.backlog.live_tasks(team_id))[0].wording
+    expect (wording.title, wording.notes) == ("\u{200e}", "Nobody knows")
+  })
+}
+
 // The release before the work limit wrote this folder, in a scene 20 days before this one begins.
 // Ann leads Bo and Cy. Cy started the tasks A to E, which freed Bo's sponsorship of C, and Ann
 // sponsors F.
