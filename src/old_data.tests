@@ -5,12 +5,15 @@
 import calls { Seen }
 import test_tabs { css }
 import server/scenarios { Checkpoint, TestClient, anonymous, checkpoint, move_clock, wait }
-import ./account { mailed_code, signed_in }
+import ./account { joined, mailed_code, signed_in }
 import ./backlog
 import ./crew { titles }
 import ./main { play_on }
 import ./reset
-import ./teams
+import ./task { Wording }
+import ./tasks
+import ./teams { Settings }
+import ./tour { tour_task }
 import ./work
 
 with scenarios
@@ -101,6 +104,30 @@ test "an invisible title is Untitled on its screen, its buttons and in the dialo
     tab.click("Save")
     wording = ann.send(Server.backlog.live_tasks(team_id))[0].wording
     expect (wording.title, wording.notes) == ("\u{200e}", "Nobody knows")
+  })
+}
+
+// How often the screen, its labels and its tab say "Untitled", at each stop of the tour.
+fn count_mentions(team_id: Str, id: Str, mate: TestClient) -> List<Int> {
+  var counts = List<Int>()
+  tour_task(team_id, id, mate, tab => {
+    counts.push("{tab.title()} {tab.screen()}".split_text("Untitled").list().size - 1)
+  })
+
+  counts
+}
+
+test "an invisible title is shown everywhere just as the title Untitled would be" with test_tabs {
+  set_time_limit(3m)
+  play_as_ann((ann, old_team_id) => {
+    old_id = ann.send(Server.backlog.live_tasks(old_team_id))[0].id
+    found = count_mentions(old_team_id, old_id, joined("Bo"))
+
+    again = signed_in("ann")
+    settings = again.send(Server.teams.one(old_team_id)).settings
+    team_id = again.send(Server.teams.create(Settings { ..settings, name: "Web" }))
+    id = again.send(Server.tasks.add(team_id, Wording { title: "Untitled", notes: "" }))
+    expect found == count_mentions(team_id, id, joined("Cy"))
   })
 }
 
