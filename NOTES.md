@@ -88,7 +88,9 @@
 
 - A newly entered title, comment, team name or person's name needs a character that isn't white space,
   a control or default-ignorable in Unicode. Otherwise it's refused as blank. Text that's already saved
-  still opens and blocks nothing, and a list or a mail shows such a title as "Untitled".
+  still opens and blocks nothing.
+- An old title with nothing visible is "Untitled" in mail, and wherever the page names its task. The
+  form for rewording it, and the earlier titles in its history, have what was saved.
 - A task lapses at the very moment that its grace period ends. A day is 24 hours.
 - "Lapsing soon" means that a task has no sponsor, and three days or less of grace.
 - "On a single sponsor" lists every unstarted task with exactly one, those past their grace first.

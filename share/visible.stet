@@ -13,3 +13,6 @@ fn is_control(c: Char) -> Bool { c is '\u{0}'..='\u{1f}' | '\u{7f}'..='\u{9f}' }
 pub fn shown_title(title: Str) -> Text {
   if is_visible(title) { title } else { "Untitled" }
 }
+
+// For a sentence that names the task.
+pub fn quoted_title(title: Str) -> Text { "“{shown_title(title)}”" }

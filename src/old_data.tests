@@ -57,11 +57,11 @@ test "invisible text that's already saved still opens, and blocks nothing" with 
     expect tab.is_visible("Untitled")
     tab.click("Untitled")
     expect tab.texts(css(".comment")) == ["\u{200e}"]
-    tab.click("Sponsor \u{200e}")
+    tab.click("Sponsor Untitled")
     tab.click("Edit")
     tab.type("Why it matters", "Nobody knows")
     tab.click("Save")
-    tab.click("Start \u{200e}")
+    tab.click("Start Untitled")
     tab.click("Start it")
     tab.click("Edit")
     tab.type("Title", "Search")

@@ -4,6 +4,7 @@ import extra/data_table { Query }
 import widgets/dialog
 import widgets/toasts
 import ../../share/searching { max_search_length }
+import ../../share/visible { shown_title }
 import ../../src/archive
 import ../../src/tasks
 import ./layout { Field }
@@ -77,7 +78,11 @@ view SimilarIdeas(team_id: Text, title: Text) {
       <div>"Each opens in a new tab."</div>
       <ul>
         for card in page.rows {
-          <li><a href="/teams/{team_id}/tasks/{card.id}" target="_blank">{card.wording.title}</a></li>
+          <li>
+            <a href="/teams/{team_id}/tasks/{card.id}" target="_blank">
+              {shown_title(card.wording.title)}
+            </a>
+          </li>
         }
       </ul>
     </div>

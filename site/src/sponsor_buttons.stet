@@ -3,6 +3,7 @@ import calls { Seen }
 import icons { Icon }
 import widgets/dialog
 import widgets/toasts
+import ../../share/visible { quoted_title, shown_title }
 import ../../src/cards { Card }
 import ../../src/sponsoring
 
@@ -14,7 +15,7 @@ pub view SponsorButton(card: Card) {
 
   <button
     class="small sponsor"
-    aria-label="{@verb} {card.wording.title}"
+    aria-label="{@verb} {shown_title(card.wording.title)}"
     on.click={
       is_returning = card.status is :lapsed | :dropped
       await Server.sponsoring.sponsor(card.team_id, card.id, @decision.seen) catch refusal {
@@ -24,7 +25,7 @@ pub view SponsorButton(card: Card) {
       }
 
       if is_returning {
-        toasts.show("“{card.wording.title}” is back in the backlog.", kind: :success)
+        toasts.show("{quoted_title(card.wording.title)} is back in the backlog.", kind: :success)
       }
     }
   >
@@ -43,15 +44,15 @@ view MoveDialog(target: Card, on.close) {
     <div class="stack">
       <hgroup>
         <h2>"You've used all of your sponsorships"</h2>
-        <p>"To back “{target.wording.title}”, take one from another task."</p>
+        <p>"To back {quoted_title(target.wording.title)}, take one from another task."</p>
       </hgroup>
       <ul class="list">
         for source in @mine else [] {
           <li>
-            <div>{source.wording.title} <Stake card={source}/></div>
+            <div>{shown_title(source.wording.title)} <Stake card={source}/></div>
             <button
               class="small"
-              aria-label="Take it from {source.wording.title}"
+              aria-label="Take it from {shown_title(source.wording.title)}"
               on.click={
                 has_lapsed =
                   await Server.sponsoring.move(target.team_id, source.id, target.id, @decision.seen)
@@ -72,7 +73,7 @@ view MoveDialog(target: Card, on.close) {
 pub view WithdrawButton(card: Card) {
   <button
     class="small sponsoring"
-    aria-label="Withdraw from {card.wording.title}"
+    aria-label="Withdraw from {shown_title(card.wording.title)}"
     on.click={if await Server.sponsoring.withdraw(card.team_id, card.id) { offer_undo(card) }}
   >
     <Icon name={icons.flame}/>"Withdraw"
@@ -89,7 +90,9 @@ action offer_undo(card: Card) {
   }
 }
 
-fn lapse_notice(card: Card) -> Text { "“{card.wording.title}” has lapsed, and is on the shelf." }
+fn lapse_notice(card: Card) -> Text {
+  "{quoted_title(card.wording.title)} has lapsed, and is on the shelf."
+}
 
 // Says how much a task depends on the reader's own sponsorship.
 pub view Stake(card: Card) {

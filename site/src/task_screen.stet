@@ -3,6 +3,7 @@ import avatar { Avatar }
 import editing { Draft }
 import icons { Icon }
 import locale
+import ../../share/visible { shown_title }
 import ../../src/cards { Card, Status }
 import ../../src/history
 import ../../src/tasks
@@ -20,14 +21,14 @@ view TaskScreen(
   live excerpt = await Server.history.of_task(team_id, id, cursor)
   var is_editing = false
 
-  <title>"{@card.wording.title}"</title>
+  <title>"{shown_title(@card.wording.title)}"</title>
   <div class="with-aside task-screen">
     if @is_editing {
       <WordingEditor card={@card} on.close={@is_editing = false}/>
     } else {
       <div class="stack">
         <div class="task-title">
-          <h1>{@card.wording.title}</h1>
+          <h1>{shown_title(@card.wording.title)}</h1>
           if @card.offers.has(:reword) {
             <button class="ghost small" on.click={@is_editing = true}>
               <Icon name={icons.pencil}/>"Edit"

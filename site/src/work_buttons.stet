@@ -5,6 +5,7 @@ import locale
 import widgets/dialog
 import widgets/menus
 import widgets/toasts
+import ../../share/visible { quoted_title, shown_title }
 import ../../src/cards { Card, Work }
 import ../../src/roster
 import ../../src/work { Outcome, PuttingBack }
@@ -13,18 +14,22 @@ pub view StartButton(card: Card) {
   live decision = calls.deciding_on(card.wording)
 
   fn start() {
-    title = copy card.wording.title
+    title = quoted_title(card.wording.title)
     if await dialog.confirm(
-      "Start “{title}”?",
+      "Start {title}?",
       detail: effect_of_starting(card),
       accept: "Start it",
     ) {
       await Server.work.start(card.team_id, card.id, @decision.seen)
-      toasts.show("You're working on “{title}”.", kind: :success)
+      toasts.show("You're working on {title}.", kind: :success)
     }
   }
 
-  <button class="ghost small" aria-label="Start {card.wording.title}" on.click={await start()}>
+  <button
+    class="ghost small"
+    aria-label="Start {shown_title(card.wording.title)}"
+    on.click={await start()}
+  >
     <Icon name={icons.play}/>"Start"
   </button>
 }
@@ -48,10 +53,14 @@ pub view WorkerButtons(card: Card, assignment: Work) {
     await Server.work.close(card.team_id, card.id, @decision.seen, outcome)
   }
 
-  <button class="small" aria-label="Finish {card.wording.title}" on.click={await close(:finished)}>
+  <button
+    class="small"
+    aria-label="Finish {shown_title(card.wording.title)}"
+    on.click={await close(:finished)}
+  >
     <Icon name={icons.check}/>"Finish"
   </button>
-  <menus.Menu class="ghost icon small" aria-label="More for {card.wording.title}">
+  <menus.Menu class="ghost icon small" aria-label="More for {shown_title(card.wording.title)}">
     view label() { <Icon name={icons.ellipsis}/> }
     for member in @members else [] if member.id != assignment.worker_id and not member.is_disabled {
       <menus.MenuItem
@@ -67,7 +76,7 @@ pub view WorkerButtons(card: Card, assignment: Work) {
 pub view CheckInButton(card: Card) {
   <button
     class="small"
-    aria-label="Still on it: {card.wording.title}"
+    aria-label="Still on it: {shown_title(card.wording.title)}"
     on.click={
       await Server.work.check_in(card.team_id, card.id)
       toasts.show("You've checked in.", kind: :success)
@@ -82,11 +91,11 @@ pub view TakeOverButton(card: Card, assignment: Work) {
 
   <button
     class="small"
-    aria-label="Take over {card.wording.title}"
+    aria-label="Take over {shown_title(card.wording.title)}"
     on.click={
-      title = copy card.wording.title
+      title = quoted_title(card.wording.title)
       await Server.work.take_over(card.team_id, card.id, @decision.seen)
-      toasts.show("You're working on “{title}”.", kind: :success)
+      toasts.show("You're working on {title}.", kind: :success)
     }
   >
     "Take over"
@@ -98,16 +107,16 @@ pub view PutBackButton(card: Card, assignment: Work) {
   live decision = calls.deciding_on(PuttingBack { work: assignment, would_lapse: @would_lapse })
 
   fn put_back() {
-    (title, detail) = (copy card.wording.title, effect_of_putting_back(card, @would_lapse))
-    if await dialog.confirm("Put back “{title}”?", detail: detail, accept: "Put it back") {
+    (title, detail) = (quoted_title(card.wording.title), effect_of_putting_back(card, @would_lapse))
+    if await dialog.confirm("Put back {title}?", detail: detail, accept: "Put it back") {
       await Server.work.put_back(card.team_id, card.id, @decision.seen)
-      toasts.show("“{title}” has been put back.", kind: :success)
+      toasts.show("{title} has been put back.", kind: :success)
     }
   }
 
   <button
     class="ghost small"
-    aria-label="Put back {card.wording.title}"
+    aria-label="Put back {shown_title(card.wording.title)}"
     on.click={await put_back()}
   >
     "Put back"
@@ -126,7 +135,7 @@ fn effect_of_putting_back(card: Card, would_lapse: Bool) -> Text {
 pub view ReopenButton(card: Card) {
   <button
     class="ghost small"
-    aria-label="Reopen {card.wording.title}"
+    aria-label="Reopen {shown_title(card.wording.title)}"
     on.click={await Server.work.reopen(card.team_id, card.id)}
   >
     <Icon name={icons.rotate_ccw}/>"Reopen"
