@@ -91,6 +91,8 @@
   still opens and blocks nothing.
 - An old title with nothing visible is "Untitled" in mail, and wherever the page names its task. The
   form for rewording it, and the earlier titles in its history, have what was saved.
+- A name or a title that the page sets among other words is drawn in one piece and in its own place,
+  whatever its script or direction marks. That changes nothing that's saved, searched or mailed.
 - A task lapses at the very moment that its grace period ends. A day is 24 hours.
 - "Lapsing soon" means that a task has no sponsor, and three days or less of grace.
 - "On a single sponsor" lists every unstarted task with exactly one, those past their grace first.

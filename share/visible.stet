@@ -1,6 +1,7 @@
 // A title, a comment or a name needs something to see. Their types can't say so, since rows that
 // were saved before this rule still have to be read.
 import unicode
+import ./isolating { isolated }
 
 pub fn is_visible(text: Str) -> Bool {
   text.chars.any(c => not (c.is_space() or is_control(c) or unicode.is_default_ignorable(c)))
@@ -15,4 +16,4 @@ pub fn shown_title(title: Str) -> Text {
 }
 
 // For a sentence that names the task.
-pub fn quoted_title(title: Str) -> Text { "“{shown_title(title)}”" }
+pub fn quoted_title(title: Str) -> Text { "“{isolated(shown_title(title))}”" }

@@ -4,6 +4,7 @@ import calls { CallError }
 import server/backend { User }
 import server/members { Members }
 import server/private_rows { Private, Reader }
+import ../share/isolating { isolated }
 import ../share/visible { quoted_title }
 import ./account
 import ./state { State }
@@ -137,7 +138,12 @@ pub fn Teammate.check_has_room(self, db: State, worker_id: Str) {
 fn Teammate.no_room_message(self, db: State, worker_id: Str) -> Text {
   titles = db.tasks_worked_on_by(@team_id, worker_id)
     .map(((_, id)) => quoted_title(@task(db, id).wording.title))
-  who: Text = if worker_id == @id { "you're" } else { "{account.name_of(db, worker_id)} is" }
+  who: Text = if worker_id == @id {
+    "you're"
+  } else {
+    "{isolated(account.name_of(db, worker_id))} is"
+  }
+
   "The work limit is {@team.settings.work_limit}, and {who} already on {titles.join(", ")}."
 }
 

@@ -1,6 +1,7 @@
 // What has happened to a task, and what people have said about it.
 import server/backend { Tx, User }
 import server/private_rows { Private }
+import ../share/isolating { isolated }
 import ./access { Teammate }
 import ./account
 import ./entered
@@ -50,23 +51,23 @@ export query of_task(user: User, db: State, team_id: Text, id: Text, cursor: Tex
 fn describe(db: State, actor_id: Str, happening: Happening) -> Text {
   match happening {
     :added => "added this task"
-    :renamed(old_title) => "renamed it from “{old_title}”"
+    :renamed(old_title) => "renamed it from “{isolated(old_title)}”"
     :notes_replaced(_) | :notes_edited => "edited its notes"
     :wording_replaced(old_title, _) | :rewritten(old_title) =>
-      "renamed it from “{old_title}” and edited its notes"
+      "renamed it from “{isolated(old_title)}” and edited its notes"
     :commented(_) => "commented"
     :sponsored => "sponsored it"
     :revived => "sponsored it, which brought it back from the shelf"
     :brought_back => "sponsored it, which brought it back after it was dropped"
     :withdrew => "withdrew their sponsorship"
     :sponsor_left(id) if id == actor_id => "left the team, which ended their sponsorship"
-    :sponsor_left(id) => "removed its sponsor {account.name_of(db, id)} from the team"
+    :sponsor_left(id) => "removed its sponsor {isolated(account.name_of(db, id))} from the team"
     :started(0) => "started it"
     :started(freed) => "started it, which freed {freed.with_noun("sponsorship", "sponsorships")}"
-    :handed_over(id) => "handed it to {account.name_of(db, id)}"
+    :handed_over(id) => "handed it to {isolated(account.name_of(db, id))}"
     :checked_in => "checked in, and is still on it"
-    :taken_over(id) => "took it over from {account.name_of(db, id)}"
-    :put_back(id) => "put it back, which ended {account.name_of(db, id)}'s work on it"
+    :taken_over(id) => "took it over from {isolated(account.name_of(db, id))}"
+    :put_back(id) => "put it back, which ended {isolated(account.name_of(db, id))}'s work on it"
     :finished => "finished it"
     :dropped => "dropped it"
     :reopened => "reopened it"

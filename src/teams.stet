@@ -2,6 +2,7 @@
 import calls { Edit }
 import server/backend { Tx, User }
 import server/private_rows { Private }
+import ../share/isolating { isolated }
 import ./access
 import ./account
 import ./entered
@@ -64,6 +65,6 @@ export mutation change_settings(
 fn too_low_message(db: State, team_id: Str, team: Team) -> Text {
   limit = team.settings.limit
   over = team.members.filter(id => db.sponsorships_held(team_id, id) > limit)
-  names = over.map(id => account.name_of(db, id)).join(" and ")
+  names = over.map(id => isolated(account.name_of(db, id))).join(" and ")
   "The limit can't be lower than what someone holds. Ask {names} to withdraw down to {limit} first."
 }

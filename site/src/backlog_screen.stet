@@ -2,6 +2,7 @@
 import icons { Icon }
 import extra/data_table { Query }
 import widgets/relative_time { RelativeTime }
+import ../../share/isolating { isolated }
 import ../../src/archive
 import ../../src/backlog { PutBack }
 import ../../src/cards { Card, Status }
@@ -24,7 +25,7 @@ view BacklogScreen(team_id: Text, put_back_page: Int = 1) at "/teams/{team_id}" 
   live grace = @team.settings.grace_days.with_noun("day", "days")
   var is_adding = false
 
-  <title>"Backlog · {@team.settings.name}"</title>
+  <title>"Backlog · {isolated(@team.settings.name)}"</title>
   <header>
     <hgroup>
       <h1>"Backlog"</h1>

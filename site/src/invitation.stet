@@ -3,6 +3,7 @@ import browser
 import icons { Icon }
 import router
 import widgets/toasts
+import ../../share/isolating { isolated }
 import ../../src/invitations
 import ./layout { HomeLayout }
 
@@ -58,12 +59,12 @@ view JoinScreen(team_id: Text, code: Text) at "/join/{team_id}/{code}" in HomeLa
   live invitation = await Server.invitations.preview(team_id, code)
   live settings = @invitation.settings
 
-  <title>"Join {@settings.name}"</title>
+  <title>"Join {isolated(@settings.name)}"</title>
   <div class="card stack lone-card">
     <hgroup>
       <h1>{@settings.name}</h1>
       <p>
-        "Led by {@invitation.lead_name} · {@invitation.member_count.with_noun("member", "members")}"
+        "Led by {isolated(@invitation.lead_name)} · {@invitation.member_count.with_noun("member", "members")}"
       </p>
     </hgroup>
     <p>

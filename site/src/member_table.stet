@@ -5,6 +5,7 @@ import icons { Icon }
 import router
 import extra/data_table
 import widgets/dialog
+import ../../share/isolating { isolated }
 import ../../src/roster { Member }
 import ../../src/teams { TeamSummary }
 
@@ -58,7 +59,11 @@ view LeadButtons(team_id: Text, member: Member) {
 
   fn pass_lead() {
     detail = "You'll be an ordinary member, and only they can give it back."
-    if await dialog.confirm("Make {member.name} the lead?", detail: detail, accept: "Pass it on") {
+    if await dialog.confirm(
+      "Make {isolated(member.name)} the lead?",
+      detail: detail,
+      accept: "Pass it on",
+    ) {
       await Server.roster.pass_lead(team_id, member.id)
     }
   }
@@ -66,7 +71,7 @@ view LeadButtons(team_id: Text, member: Member) {
   fn remove() {
     detail = "Their sponsorships end, {consequence(member)} The invitation link is turned off."
     if await dialog.confirm(
-      "Remove {member.name}?",
+      "Remove {isolated(member.name)}?",
       detail: detail,
       accept: "Remove them",
       is_destructive: true,
@@ -110,7 +115,7 @@ view LeaveButton(team: TeamSummary, member: Member) {
   fn leave() {
     detail = "Your sponsorships end, {consequence(member)} The invitation link is turned off."
     if await dialog.confirm(
-      "Leave {team.settings.name}?",
+      "Leave {isolated(team.settings.name)}?",
       detail: detail,
       accept: "Leave",
       is_destructive: true,

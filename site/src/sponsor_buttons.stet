@@ -3,6 +3,7 @@ import calls { Seen }
 import icons { Icon }
 import widgets/dialog
 import widgets/toasts
+import ../../share/isolating { isolated }
 import ../../share/visible { quoted_title, shown_title }
 import ../../src/cards { Card }
 import ../../src/sponsoring
@@ -49,7 +50,7 @@ view MoveDialog(target: Card, on.close) {
       <ul class="list">
         for source in @mine else [] {
           <li>
-            <div>{shown_title(source.wording.title)} <Stake card={source}/></div>
+            <div>{isolated(shown_title(source.wording.title))} <Stake card={source}/></div>
             <button
               class="small"
               aria-label="Take it from {shown_title(source.wording.title)}"

@@ -2,6 +2,7 @@
 import avatar { Avatar }
 import router
 import widgets/relative_time { RelativeTime }
+import ../../share/isolating { isolated }
 import ../../src/history { Excerpt }
 
 pub view TaskHistory(team_id: Text, id: Text, excerpt: Excerpt, is_latest: Bool) {
@@ -15,7 +16,7 @@ pub view TaskHistory(team_id: Text, id: Text, excerpt: Excerpt, is_latest: Bool)
         <li>
           <Avatar name={line.actor_name}/>
           <div>
-            <span class="deed"><strong>{line.actor_name}</strong>" {line.deed}"</span>
+            <span class="deed"><strong>{isolated(line.actor_name)}</strong>" {line.deed}"</span>
             <small class="muted">" · " <RelativeTime at={line.at} is_past={true}/></small>
             if line.comment is some(comment) { <p class="comment as-typed">{comment}</p> }
             if line.old_notes is some(notes) { <OldNotes notes={notes}/> }

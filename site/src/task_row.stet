@@ -2,6 +2,7 @@
 import avatar { Avatar }
 import locale
 import widgets/relative_time { RelativeTime }
+import ../../share/isolating { isolated }
 import ../../share/visible { shown_title }
 import ../../src/cards { Card, Pace }
 import ./sponsor_buttons { SponsorButton, WithdrawButton }
@@ -14,7 +15,7 @@ pub view TaskRow(card: Card) {
     <div class="task-heading">
       <TaskLink card={card}/>
       <small class="muted">
-        "Added by {card.author_name} · " <RelativeTime at={card.added_at} is_past={true}/>
+        "Added by {isolated(card.author_name)} · " <RelativeTime at={card.added_at} is_past={true}/>
       </small>
     </div>
     <Lifeline card={card}/>
@@ -96,7 +97,10 @@ pub view Fuse(card: Card) {
 view Sponsors(card: Card) {
   live names = card.sponsor_names
 
-  <div class="lifeline people" data-tip="Sponsored by {locale.list(@names)}">
+  <div
+    class="lifeline people"
+    data-tip="Sponsored by {locale.list(@names.map(name => isolated(name)))}"
+  >
     <div class="faces">
       for i, name in @names if i < 3 key i { <Avatar name={name}/> }
     </div>

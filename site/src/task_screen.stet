@@ -3,6 +3,7 @@ import avatar { Avatar }
 import editing { Draft }
 import icons { Icon }
 import locale
+import ../../share/isolating { isolated }
 import ../../share/visible { shown_title }
 import ../../src/cards { Card, Status }
 import ../../src/history
@@ -92,7 +93,8 @@ table status_label(status: Status) -> Str {
 }
 
 fn explanation(card: Card) -> Text {
-  if card.work is some(work) and card.worker_name is some(name) {
+  if card.work is some(work) and card.worker_name is some(worker_name) {
+    name = isolated(worker_name)
     if card.is_stalled { return "It's still in {name}'s name." }
     closing = work.closing else return "{name} is working on it."
     way_back = if closing.outcome is :dropped { " One sponsorship brings it back." } else { "" }

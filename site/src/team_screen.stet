@@ -1,6 +1,7 @@
 // Who is on the team, and what its lead can change.
 import editing { Draft }
 import widgets/toasts
+import ../../share/isolating { isolated }
 import ../../src/roster
 import ../../src/teams { Settings }
 import ./invitation { InvitationCard }
@@ -13,7 +14,7 @@ view TeamScreen(team_id: Text) at "/teams/{team_id}/members" in TeamLayout {
   live members = await Server.roster.members(team_id)
   live settings = @team.settings
 
-  <title>"Team · {@settings.name}"</title>
+  <title>"Team · {isolated(@settings.name)}"</title>
   <header>
     <hgroup>
       <h1>"Team"</h1>

@@ -5,6 +5,7 @@ import locale
 import widgets/dialog
 import widgets/menus
 import widgets/toasts
+import ../../share/isolating { isolated }
 import ../../share/visible { quoted_title, shown_title }
 import ../../src/cards { Card, Work }
 import ../../src/roster
@@ -66,7 +67,7 @@ pub view WorkerButtons(card: Card, assignment: Work) {
       <menus.MenuItem
         on.click={await Server.work.hand_over(card.team_id, card.id, @decision.seen, member.id)}
       >
-        "Hand to {member.name}"
+        "Hand to {isolated(member.name)}"
       </menus.MenuItem>
     }
     <menus.MenuItem on.click={await close(:dropped)}>"Drop it unfinished"</menus.MenuItem>
