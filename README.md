@@ -68,12 +68,12 @@ The rest is only tested: telling whether the site has mail, that a queued mail n
 
 **Also only tested:** that a request saves what was asked for, the words in which history is shown, the lists of work and of one's own sponsorships, the counts of stalled work and of each person's, the tasks that a refusal names, that a putting back is refused if its confirmation is no longer true, and all that the page shows.
 
-The tests include races, lost replies, stale screens, crashes, strangers and a mail relay that's down, hangs or refuses, and src/old_data.tests runs on data folders that three earlier releases saved. src/model.tests compares the server with a plain model on generated stories, in which people come and go, the lead changes, and the clock stops within seconds of a deadline.
+The tests include races, lost replies, stale screens, crashes, strangers and a mail relay that's down, hangs or refuses, and src/old_data.tests runs on data folders that three earlier releases saved. src/model.tests compares the server with a plain model on generated stories, in which people come and go, the lead changes, and the clock stops within seconds of a deadline. src/members_screen.tests and src/direction.tests measure the page in Chromium, and src/tour.tests takes a task through each place that names it.
 
 ## Finding your way
 
 - src/ is the server. Start with task.stet, then state.stet and rules.stet for what's saved, access.stet for who may do what, capacity.stet for the limits on size, and task_mail.stet for mail about tasks.
-- site/ is the page, which starts in site/src/app.stet. share/ has what both use, such as what counts as visible text.
+- site/ is the page, which starts in site/src/app.stet. share/ has what both use, such as what counts as visible text, and how a name is kept apart from the words around it.
 - The site's admins and staff manage accounts at /people. Any admin can demote or disable another. If a team's lead vanishes, disable that account there, and one of its members can take the lead.
 
 The page uses Stet's look, icons, dialogs, menus, toasts and tooltips, and extra/data_table for the shelf, the closed tasks and the members. The backlog is plain lists and not a data_table, since its groups and their order are the point. A task's history has links and not the table's pagination, since it goes by cursors and has no page numbers, and "Put back" has the same links since it's one of the backlog's lists. The screens are links and not tabs, so that each has an address, and there are too few commands to need shortcuts.

@@ -168,6 +168,15 @@ test "a line break in a title adds no header" {
   })
 }
 
+test "a title that runs from right to left is mailed as it was saved" {
+  play(() => {
+    var scene = Scene()
+    scene.rename("דוח 3")
+    scene.finish_at_once()
+    scene.expect_mail(["Ann"], "[Web] Finished: דוח 3", "Cy finished “דוח 3”.")
+  })
+}
+
 // A test's build prints the mail, as `stet run` does. test/task_mail.py tries the real one.
 test "a site with no mail settings works as before" {
   play(() => {
