@@ -126,6 +126,7 @@
 - The backlog screen counts the stalled tasks, and the members screen each person's work.
 - From 390 pixels up, the members screen shows each member's whole name, marks, counts and buttons,
   with no sideways scrolling. A long name wraps, and the rows become cards where there's little room.
+  So do those of lapsed and closed tasks. A phone's top bar shows two lines of the team's name.
 - A line of history for a takeover or a putting back names the former worker.
 - A team can have 2,000 tasks that are live or in progress. At that limit, none can be added, brought
   back by a sponsorship or reopened.
