@@ -1,6 +1,6 @@
 # The Backlog That Fades
 
-A team backlog where tasks lapse unless someone spends one of their few sponsorships to keep them alive. It shows what will lapse soon and what hangs on a single sponsor, and keeps lapsed ideas on a searchable shelf, from which one sponsorship brings them back. Each person can have only a few tasks in progress, and work that goes quiet can be taken over or put back. When work on a task ends, its author, its worker and its old sponsors get a mail. SPEC.md is the brief, and NOTES.md has the rules and the open questions.
+A team backlog where tasks lapse unless someone spends one of their few sponsorships to keep them alive. It shows what will lapse soon and what hangs on a single sponsor, and keeps lapsed ideas on a searchable shelf, from which one sponsorship brings them back. Each person can have only a few tasks in progress, and work that goes quiet can be taken over or put back. When work on a task ends, its author, its worker and its old sponsors get a mail. SPEC.md is the brief, and NOTES.md has the rules.
 
     stet run --watch    # serves it at http://127.0.0.1:8081, and needs Node 22.15 or later
 
@@ -62,13 +62,23 @@ It's only tested that a member is let into their team, that each request asks fo
 
 The rest is only tested: telling whether the site has mail, that a queued mail names the right reader, what it and the log say, sending it and trying again.
 
-**That waiting mail doesn't refuse a change is only tested,** by test/waiting_mail.py, which fills a server while its relay is down. Mail does take memory, and a full server refuses every change. NOTES.md has that as an open question.
+**That waiting mail doesn't refuse a change is only tested,** by test/waiting_mail.py, which fills a server while its relay is down.
 
 **Checked on every change, and not proved:** a team's lead is one of its members, only staff set someone else's name, a team gains no open task beyond 2,000, and an account keeps within 2,000 changes a day and 100 teams.
 
 **Also only tested:** that a request saves what was asked for, the words in which history is shown, the lists of work and of one's own sponsorships, the counts of stalled work and of each person's, the tasks that a refusal names, that a putting back is refused if its confirmation is no longer true, and all that the page shows.
 
 The tests include races, lost replies, stale screens, crashes, strangers and a mail relay that's down, hangs or refuses, and src/old_data.tests runs on data folders that three earlier releases saved. src/model.tests compares the server with a plain model on generated stories, in which people come and go, the lead changes, and the clock stops within seconds of a deadline. src/members_screen.tests and src/direction.tests measure the page in Chromium, and src/tour.tests takes a task through each place that names it.
+
+## Known limits
+
+These stay as they're built.
+- A stranger with a few accounts can fill the server, and then no team can save, since nothing is ever deleted. To make joining need an invitation, set `anyone_may_join` to false in share/joining.stet.
+- Waiting mail has no overall limit, and a full server refuses every change, even if mail filled it. With 256 MB of memory, that took some 130,000 mails with the longest names.
+- One member can flood their teammates with mail, or use up the team's 2,000 open tasks.
+- Two members can have the same name, and nobody can change theirs.
+- Someone who is alone on a team can't leave it.
+- A title that's only a combining mark is hard to click, and a long name with no space overruns the backlog's rows.
 
 ## Finding your way
 
