@@ -4,14 +4,13 @@ import server/access_test { Customer }
 import server/scenarios { TestClient, anonymous, day, move_clock }
 import server/two_worlds
 import ./account { joined, signed_in }
-import ./crew { Crew, new_code }
+import ./crew { Crew, start_team, work_seen_by }
 import ./main { play }
-import ./people { invited }
+import ./people { disable, invited }
 import ./sponsoring
 import ./task { Wording, Work }
 import ./tasks
 import ./teams { Settings }
-import ./invitations
 import ./work { PuttingBack }
 import ./roster
 import ./history
@@ -80,8 +79,7 @@ test "nobody outside a team can tell what it sponsors or starts, even from a tea
   set_time_limit(5m)
   two_worlds.run(play, worlds => {
     (web, di) = (Crew(), joined("Di"))
-    ops = di.send(Server.teams.create(Settings { name: "Ops", grace_days: 7, limit: 1 }))
-    web.cy.send(Server.invitations.accept(ops, new_code(di, ops)))
+    _ = start_team(di, Settings { name: "Ops", grace_days: 7, limit: 1 }, [copy web.cy])
     search = web.add("Search")
     (sponsoring_it, starting_it) = (web.sponsor(search), web.start(search))
     _ = worlds.secretly_either(
@@ -134,21 +132,17 @@ fn set_up_users(name: Str) -> Customer {
   expect signed_out.post("/_calls/sign_out", "").status() == 204
   ((clerk, _), (leaver, leaver_id)) =
     (invited("clerk-{name}", :staff), invited("left-{name}", :staff))
-  team_id = user.send(Server.teams.create(Settings { name, grace_days: 1, limit: 2 }))
   (teammate, spare, removed) =
     (joined("mate-{name}"), joined("spare-{name}"), joined("gone-{name}"))
-  code = new_code(user, team_id)
-  for member in [copy teammate, copy spare, copy removed, copy leaver] {
-    member.send(Server.invitations.accept(team_id, code))
-  }
-
+  others = [copy teammate, copy spare, copy removed, copy leaver]
+  (team_id, _) = start_team(user, Settings { name, grace_days: 1, limit: 2 }, others)
   admin.send(Server.people.invite("new-{name}", "new-{name}@example.com", :member))
   use_backlog(user, team_id, name)
-  take_a_lead(user, admin, name)
+  take_a_lead(user, name)
   removing_spare = user.new_call(removal_of(spare, team_id))
   abandoned = List.filled_by(2, _ => start_a_task(removed, team_id, name))
   user.send(removal_of(removed, team_id))
-  user.send(Server.work.take_over(team_id, abandoned[0], seen_work(user, team_id, abandoned[0])))
+  user.send(Server.work.take_over(team_id, abandoned[0], work_seen_by(user, team_id, abandoned[0])))
   Customer {
     people: [copy user, copy teammate],
     staff: [copy admin, copy clerk],  // They may see every user's data.
@@ -171,15 +165,11 @@ fn removal_of(member: TestClient, team_id: Str) -> ExportCall<()> {
 }
 
 // The member takes the lead of one team, and is left on another whose lead is there to be taken.
-fn take_a_lead(member: TestClient, admin: TestClient, name: Str) {
+fn take_a_lead(member: TestClient, name: Str) {
   (former, former_id) = invited("former-{name}")
-  creating = Server.teams.create(Settings { name, grace_days: 1, limit: 2 })
-  ids = [former.send(creating), former.send(creating)]
-  for id in ids {
-    member.send(Server.invitations.accept(id, new_code(former, id)))
-  }
-
-  admin.send(Server.people.set_disabled(former_id, true))
+  settings = Settings { name, grace_days: 1, limit: 2 }
+  ids = List.filled_by(2, _ => start_team(former, settings, [copy member]).0)
+  disable(former_id)
   member.send(Server.roster.take_lead(ids[0]))
 }
 
@@ -190,15 +180,15 @@ fn use_backlog(member: TestClient, team_id: Str, name: Str) {
   member.send(Server.sponsoring.sponsor(team_id, ids[0], Seen.of(wording)))
   _ = member.send(Server.sponsoring.move(team_id, ids[0], ids[1], Seen.of(wording)))
   member.send(Server.work.start(team_id, ids[2], Seen.of(wording)))
-  seen = seen_work(member, team_id, ids[2])
+  seen = work_seen_by(member, team_id, ids[2])
   worker_id =
     member.send(Server.roster.members(team_id)).filter(it => it.name == "mate-{name}")[0].id
   member.send(Server.work.hand_over(team_id, ids[2], seen, worker_id))
-  member.send(Server.work.close(team_id, ids[2], seen_work(member, team_id, ids[2]), :finished))
+  member.send(Server.work.close(team_id, ids[2], work_seen_by(member, team_id, ids[2]), :finished))
   member.send(Server.work.reopen(team_id, ids[2]))
   member.send(Server.work.check_in(team_id, ids[2]))
   member.send(Server.work.start(team_id, ids[1], Seen.of(wording)))
-  told = PuttingBack { work: seen_work(member, team_id, ids[1]).value, would_lapse: false }
+  told = PuttingBack { work: work_seen_by(member, team_id, ids[1]).value, would_lapse: false }
   member.send(Server.work.put_back(team_id, ids[1], Seen.of(told)))
   member.send(Server.sponsoring.sponsor(team_id, ids[3], Seen.of(wording)))
 }
@@ -208,8 +198,4 @@ fn start_a_task(member: TestClient, team_id: Str, name: Str) -> Text {
   id = member.send(Server.tasks.add(team_id, wording))
   member.send(Server.work.start(team_id, id, Seen.of(wording)))
   id
-}
-
-fn seen_work(member: TestClient, team_id: Str, id: Str) -> Seen<Work> {
-  Seen.of(member.send(Server.tasks.one(team_id, id)).work else panic("it's started"))
 }

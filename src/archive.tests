@@ -2,9 +2,7 @@ import test_tabs { BrowserTab, css }
 import server/scenarios { day, move_clock, wait }
 import ./crew { Crew, titles }
 import ./main { play }
-import ./task { Wording }
 import ./team { SponsorshipLimit }
-import ./tasks
 import ./sponsoring
 
 with scenarios
@@ -18,7 +16,7 @@ fn crew_with_shelf(limit: SponsorshipLimit = 2) -> Crew {
   web.ann.send(web.sponsor(kept))
   web.ann.send(web.start(started))
   move_clock(day * 2)
-  _ = web.bo.send(Server.tasks.add(web.id, Wording { title: "Logo", notes: "Dark and light" }))
+  _ = web.add("Logo", "Dark and light", by: web.bo)
   move_clock(day * 10)
   _ = web.bo.send(Server.sponsoring.withdraw(web.id, export))
   _ = web.add("Fresh")

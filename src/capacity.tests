@@ -1,6 +1,6 @@
 import calls { Seen }
 import server/scenarios { day, kill, move_clock, start }
-import ./crew { Crew, new_code }
+import ./crew { Crew, start_team }
 import ./history
 import ./main { play }
 import ./roster
@@ -70,10 +70,10 @@ test "someone who has made 2,000 changes waits for tomorrow, but can still run t
 test "someone on 100 teams has to leave one before they start or join another" {
   play(() => {
     web = Crew()
-    creating = Server.teams.create(web.ann.send(Server.teams.one(web.id)).settings)
+    creating = Server.teams.create(web.settings())
     for _ in 0..99 { _ = web.bo.send(creating) }
-    other = web.ann.send(creating)
-    joining = Server.invitations.accept(other, new_code(web.ann, other))
+    (other, code) = start_team(web.ann, web.settings())
+    joining = Server.invitations.accept(other, code)
 
     too_many = "You're on too many teams. Leave one first."
     expect web.bo.send(creating) fails e and e.message == too_many

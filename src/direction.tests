@@ -5,11 +5,11 @@ import extra/data_table { Query }
 import server/scenarios { day, move_clock }
 import ./account { joined_as, signed_in }
 import ./archive
-import ./crew { Crew, new_code }
+import ./crew { Crew, new_code, rewording, start_team }
 import ./invitations
 import ./main { play }
 import ./sponsoring
-import ./task { Notes, Title, Wording }
+import ./task { Title, Wording }
 import ./tasks
 import ./teams { Settings }
 import ./tour { stop, tour_task }
@@ -34,10 +34,7 @@ test "the time after a name is drawn whole, at the end of its line" {
     (web, member) = (Crew(), joined_as("member", name))
     member.send(Server.invitations.accept(web.id, web.code))
     id = web.add("Export")
-    for author in [copy web.ann, copy member] {
-      _ = author.send(Server.tasks.add(web.id, Wording { title: "Print", notes: "" }))
-    }
-
+    for author in [copy web.ann, copy member] { _ = web.add("Print", by: author) }
     web.bo.send(web.start(id))
     web.bo.send(web.hand_over(id, name))
     member.send(web.check_in(id))
@@ -103,7 +100,7 @@ fn expect_names_apart(tab: BrowserTab) {
 fn hebrew_team() -> (Text, Text) {
   ann = joined_as("ann", hebrew)
   settings = Settings { name: hebrew, grace_days: 90, limit: 2, work_limit: 2, quiet_days: 5 }
-  team_id = ann.send(Server.teams.create(settings))
+  (team_id, _) = start_team(ann, settings)
   (team_id, ann.send(Server.tasks.add(team_id, Wording { title: hebrew, notes: "" })))
 }
 
@@ -140,15 +137,9 @@ test "so is each name on the screens about people, and in the lines that they le
     expect lead.has_text(css("form"), "to withdraw down to 1")
     expect_names_apart(lead)
 
-    var wording = Wording { title: hebrew, notes: "" }
-    for (title, notes) in [
-      (Title("A"), Notes("")),
-      (Title(hebrew), Notes("")),
-      (Title("B"), Notes("C")),
-    ] {
-      change = Edit.of(wording, Wording { title, notes })
-      wording = ann.send(Server.tasks.reword(team_id, id, change))
-    }
+    _ = ann.send(rewording(ann, team_id, id, title: "A"))
+    _ = ann.send(rewording(ann, team_id, id, title: hebrew))
+    wording = ann.send(rewording(ann, team_id, id, title: "B", notes: "C"))
 
     last_id = bo.send(Server.sponsoring.mine(team_id))[0].id
     _ = bo.send(Server.sponsoring.move(team_id, last_id, id, Seen.of(wording)))

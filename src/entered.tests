@@ -35,24 +35,17 @@ test "an invisible title, comment or name is refused as blank" {
   play(() => {
     (web, admin) = (Crew(), signed_in("admin"))
     search = web.add("Search")
-    (wording, settings) =
-      (web.card(search).wording, web.ann.send(Server.teams.one(web.id)).settings)
     for text in invisible {
-      (retitled, renamed) =
-        (Wording { ..wording, title: text }, Settings { ..settings, name: text })
-      expect_refused(web.ann, Server.tasks.add(web.id, retitled), blank_title)
       expect_refused(
         web.ann,
-        Server.tasks.reword(web.id, search, Edit.of(wording, retitled)),
+        Server.tasks.add(web.id, Wording { title: text, notes: "" }),
         blank_title,
       )
+      expect_refused(web.ann, web.reword(search, title: text), blank_title)
       expect_refused(web.ann, Server.history.comment(web.id, search, text), blank_comment)
+      renamed = Settings { ..web.settings(), name: text }
       expect_refused(web.ann, Server.teams.create(renamed), blank_team_name)
-      expect_refused(
-        web.ann,
-        Server.teams.change_settings(web.id, Edit.of(settings, renamed)),
-        blank_team_name,
-      )
+      expect_refused(web.ann, web.change_settings(it => it.name = text), blank_team_name)
       expect_refused(
         anonymous(),
         Server.account.join(text, "di@example.com", "a-password", none),

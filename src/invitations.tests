@@ -2,7 +2,7 @@ import calls { Edit, Seen }
 import test_tabs { css, open_tab }
 import server/scenarios { anonymous }
 import ./account { join_by_form, joined }
-import ./crew { Crew, new_code }
+import ./crew { Crew, new_code, start_team }
 import ./main { play }
 import ./roster
 import ./backlog
@@ -52,12 +52,7 @@ test "nothing that the team does later lets a removed member back in" {
     web = Crew()
     (bo_id, cy_id) = (web.id_of("Bo"), web.id_of("Cy"))
     web.ann.send(Server.roster.remove(web.id, bo_id, Seen.of(0)))
-    settings = web.ann.send(Server.teams.one(web.id)).settings
-    _ = web.ann.send(Server.teams.change_settings(web.id, Edit.of(settings, Settings {
-      ..settings,
-      limit: 5,
-    })))
-
+    _ = web.ann.send(web.change_settings(it => it.limit = 5))
     web.ann.send(Server.roster.pass_lead(web.id, cy_id))
     web.ann.send(Server.roster.leave(web.id, Seen.of(0)))
     expect web.cy.send(Server.invitations.current_code(web.id)) is none
@@ -72,8 +67,7 @@ test "nothing that the team does later lets a removed member back in" {
 test "one team's link doesn't open another" {
   play(() => {
     web = Crew()
-    ops = web.ann.send(Server.teams.create(Settings { name: "Ops", grace_days: 7, limit: 1 }))
-    _ = new_code(web.ann, ops)
+    (ops, _) = start_team(web.ann, Settings { name: "Ops", grace_days: 7, limit: 1 })
     expect web.bo.send(Server.invitations.accept(ops, web.code)) fails e and e.kind is :not_found
   })
 }
@@ -83,7 +77,6 @@ test "no reply or refusal that a member gets has the code in it" {
     web = Crew()
     (id, bo, search, cy_id) = (web.id, web.bo, web.add("Search"), web.id_of("Cy"))
     bo.send(web.sponsor(search))
-    settings = bo.send(Server.teams.one(id)).settings
     answers = [
       bo.post_call(Server.teams.mine()),
       bo.post_call(Server.teams.one(id)),
@@ -98,7 +91,7 @@ test "no reply or refusal that a member gets has the code in it" {
       bo.post_call(Server.invitations.turn_off(id)),
       bo.post_call(Server.invitations.preview(id, "a guess")),
       bo.post_call(Server.invitations.accept(id, "a guess")),
-      bo.post_call(Server.teams.change_settings(id, Edit.of(settings, settings))),
+      bo.post_call(web.change_settings(_ => {})),
       bo.post_call(Server.roster.remove(id, cy_id, Seen.of(0))),
     ]
     expect answers.all(reply => reply.status() == 200)

@@ -2,11 +2,9 @@
 import test_tabs { BrowserTab, css }
 import server/scenarios { TestClient }
 import ./account { joined_as, signed_in }
-import ./crew { new_code }
-import ./invitations
+import ./crew { start_team }
 import ./main { play }
-import ./people
-import ./roster
+import ./people { account_id, disable }
 import ./team { SponsorshipLimit, TeamName }
 import ./teams { Settings }
 
@@ -22,11 +20,8 @@ fn team_of(
 ) -> (Text, List<TestClient>) {
   members = List.filled_by(names.size, at => joined_as("member{at}", names[at]))
   settings = Settings { name: team_name, grace_days: 7, limit, work_limit: 10, quiet_days: 5 }
-  id = members[0].send(Server.teams.create(settings))
-  code = new_code(members[0], id)
-  for member in members[1..] { member.send(Server.invitations.accept(id, code)) }
-  me = members[disabled_at].send(Server.roster.members(id)).first_where(it => it.is_me)
-  signed_in("admin").send(Server.people.set_disabled(me?.id else panic("they've joined"), true))
+  (id, _) = start_team(members[0], settings, members[1..])
+  disable(account_id("member{disabled_at}"))
   ("/teams/{id}/members", members)
 }
 
@@ -92,9 +87,7 @@ fn expect_readable(name: Name, limit: SponsorshipLimit, widths: [Int]) {
     }
 
     lead.close()
-    admin = signed_in("admin")
-    first = admin.send(Server.people.list()).first_where(it => it.email == "member0@example.com")
-    admin.send(Server.people.set_disabled(first?.id else panic("they've joined"), true))
+    disable(account_id("member0"))
     member = members[1].open_tab(path)
     expect member.is_visible("Take the lead")
     for width in widths { expect_all_in_view(member, width) }

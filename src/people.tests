@@ -11,12 +11,21 @@ pub fn invited(name: Str, role: Role = :member) -> (TestClient, Text) {
   (admin, since) = (signed_in("admin"), checkpoint())
   admin.send(Server.people.invite(name, "{name}@example.com", role))
   anonymous().send(Server.reset.set_password(mailed_code(name, since), "a-password"))
-  (signed_in(name), id_of(admin, name))
+  (signed_in(name), account_id(name))
 }
 
-fn id_of(staff: TestClient, name: Str) -> Text {
-  everyone = staff.send(Server.people.list())
-  copy (everyone.first_where(it => it.email == "{name}@example.com") else panic("not listed")).id
+// The admin disables an account, which ends its sessions.
+pub fn disable(id: Str) {
+  signed_in("admin").send(Server.people.set_disabled(id, true))
+}
+
+pub fn enable(id: Str) {
+  signed_in("admin").send(Server.people.set_disabled(id, false))
+}
+
+pub fn account_id(login: Str) -> Text {
+  everyone = signed_in("admin").send(Server.people.list())
+  copy (everyone.first_where(it => it.email == "{login}@example.com") else panic("not listed")).id
 }
 
 test "an admin invites someone as staff, demotes them, and disables them"
@@ -53,7 +62,7 @@ test "staff can't give a role, or change their equals or an admin" with scenario
 test "an admin can disable another, even the first, but not themselves" with scenarios {
   play(() => {
     ((ann, ann_id), first) = (invited("ann", :admin), signed_in("admin"))
-    ann.send(Server.people.set_disabled(id_of(ann, "admin"), true))
+    ann.send(Server.people.set_disabled(account_id("admin"), true))
     expect first.send(Server.people.list()) fails e and e.kind is :signed_out
     expect ann.send(Server.people.set_disabled(ann_id, true)) fails e and e.kind is :forbidden
   })
@@ -62,7 +71,7 @@ test "an admin can disable another, even the first, but not themselves" with sce
 test "staff can enable a member whom an admin disabled" with scenarios {
   play(() => {
     ((ann, _), (_, bo_id)) = (invited("ann", :staff), invited("bo"))
-    signed_in("admin").send(Server.people.set_disabled(bo_id, true))
+    disable(bo_id)
     expect ann.send(Server.people.list()).any(it => it.id == bo_id and it.is_disabled)
     ann.send(Server.people.set_disabled(bo_id, false))
     expect signed_in("bo").send(Server.account.my_name()) == "bo"

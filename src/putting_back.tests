@@ -12,7 +12,7 @@ test "a task that's put back in its grace period is live, and its old sponsors a
     with test_tabs {
   play(() => {
     web = Crew()
-    (a, _, _, _) = web.add_four()
+    (a, _, _, _) = web.add_four(by: web.ann)
     for member in [copy web.ann, copy web.bo] { member.send(web.sponsor(a)) }
     move_clock(day)
     web.cy.send(web.start(a))
@@ -47,7 +47,7 @@ test "a task that's put back in its grace period is live, and its old sponsors a
 test "a task that's put back with no grace left lapses at that moment" with test_tabs {
   play(() => {
     web = Crew()
-    (a, b, c, _) = web.add_four()
+    (a, b, c, _) = web.add_four(by: web.ann)
     for id in [a, b] { web.bo.send(web.sponsor(id)) }
     move_clock(day * 8)
     web.cy.send(web.start(a))

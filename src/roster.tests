@@ -8,7 +8,7 @@ import ./backlog
 import ./invitations
 import ./teams
 import ./sponsoring
-import ./people
+import ./people { disable, enable }
 import ./tasks
 
 with scenarios
@@ -153,7 +153,7 @@ test "someone who sponsors and uses the link as they're removed ends up out, wit
 test "a disabled account keeps its sponsorships until the lead removes it" {
   play(() => {
     web = crew_that_needs_bo()
-    signed_in("admin").send(Server.people.set_disabled(web.id_of("Bo"), true))
+    disable(web.id_of("Bo"))
     expect web.live_titles() == ["Export", "Search", "Logo"]
     web.ann.send(Server.roster.remove(web.id, web.id_of("Bo"), Seen.of(1)))
     expect web.live_titles() == ["Export", "Logo"]
@@ -162,21 +162,17 @@ test "a disabled account keeps its sponsorships until the lead removes it" {
 
 const lead_is_there = "You can take the lead only while the lead's account is disabled."
 
-fn set_disabled(id: Str, is_disabled: Bool) {
-  signed_in("admin").send(Server.people.set_disabled(id, is_disabled))
-}
-
 test "the lead isn't passed to a disabled account" {
   play(() => {
     web = Crew()
     cy_id = web.id_of("Cy")
-    set_disabled(cy_id, true)
+    disable(cy_id)
     expect web.ann.send(Server.roster.pass_lead(web.id, cy_id)) fails e
       and e.message == "That person's account is disabled, so they can't be the lead."
     expect web.bo.send(Server.roster.take_lead(web.id)) fails e and e.message == lead_is_there
     expect web.ann.send(Server.teams.one(web.id)).is_lead
 
-    set_disabled(cy_id, false)
+    enable(cy_id)
     web.ann.send(Server.roster.pass_lead(web.id, cy_id))
     expect signed_in("Cy").send(Server.teams.one(web.id)).is_lead
   })
@@ -188,7 +184,7 @@ test "if two members take the lead at once, one gets it, and the old lead stays 
     (search, logo, ann_id) = (web.add("Search"), web.add("Logo"), web.id_of("Ann"))
     web.ann.send(web.sponsor(search))
     web.ann.send(web.start(logo))
-    set_disabled(ann_id, true)
+    disable(ann_id)
 
     (admin, taking) = (signed_in("admin"), Server.roster.take_lead(web.id))
     (real, missing) = (admin.post_call(taking), admin.post_call(Server.roster.take_lead("none")))
@@ -202,7 +198,7 @@ test "if two members take the lead at once, one gets it, and the old lead stays 
     })
 
     expect admin.send(Server.invitations.accept(web.id, web.code)) fails e and e.kind is :not_found
-    set_disabled(ann_id, false)
+    enable(ann_id)
     ann = signed_in("Ann")
     expect not ann.send(Server.teams.one(web.id)).is_lead
     expect ann.send(taking) fails e and e.message == lead_is_there
@@ -214,7 +210,7 @@ test "if two members take the lead at once, one gets it, and the old lead stays 
 test "staff who disabled the lead can take it if they're on the team, and so can a newcomer" {
   play(() => {
     web = Crew()
-    set_disabled(web.id_of("Ann"), true)
+    disable(web.id_of("Ann"))
     taker = if each(false, true) { signed_in("admin") } else { joined("Di") }
     taker.send(Server.invitations.accept(web.id, web.code))
     taker.send(Server.roster.take_lead(web.id))
@@ -225,7 +221,8 @@ test "staff who disabled the lead can take it if they're on the team, and so can
 test "the lead can't be taken once its holder is enabled again" {
   play(() => {
     web = Crew()
-    for is_disabled in [true, false] { set_disabled(web.id_of("Ann"), is_disabled) }
+    disable(web.id_of("Ann"))
+    enable(web.id_of("Ann"))
     expect web.bo.send(Server.roster.take_lead(web.id)) fails e and e.message == lead_is_there
     expect signed_in("Ann").send(Server.invitations.current_code(web.id)) == web.code
   })
@@ -237,7 +234,7 @@ test "a disabled account is marked, and isn't offered the lead" with test_tabs {
   play(() => {
     web = Crew()
     (ann, bo) = (web.ann.open_tab(web.path("/members")), web.bo.open_tab(web.path("/members")))
-    set_disabled(web.id_of("Cy"), true)
+    disable(web.id_of("Cy"))
     for tab in [ann, bo] {
       expect becomes_true(10s, () => tab.is_visible("Disabled"))
       expect tab.texts(css(".person :is(strong, .badge)"))
@@ -252,7 +249,7 @@ test "a disabled account is marked, and isn't offered the lead" with test_tabs {
 test "a member takes the lead from a disabled account, and can run the team" with test_tabs {
   play(() => {
     web = Crew()
-    set_disabled(web.id_of("Ann"), true)
+    disable(web.id_of("Ann"))
     tab = web.bo.open_tab(web.path("/members"))
     expect tab.is_visible("Take the lead")
     tab.click("Take the lead")

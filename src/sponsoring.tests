@@ -93,12 +93,7 @@ test "if the limit is lowered as someone sponsors, just one of those happens" {
     web = Crew(limit: 2)
     web.bo.send(web.sponsor(web.add("Search")))
     backing = web.sponsor(web.add("Logo"))
-    settings = web.ann.send(Server.teams.one(web.id)).settings
-    lowering = Server.teams.change_settings(web.id, calls.Edit.of(settings, Settings {
-      ..settings,
-      limit: 1,
-    }))
-
+    lowering = web.change_settings(it => it.limit = 1)
     simulate(only: [], () => {
       (bo, ann) =
         concurrently.all(() => web.bo.post_call(backing), () => web.ann.post_call(lowering))
@@ -106,8 +101,7 @@ test "if the limit is lowered as someone sponsors, just one of those happens" {
         or (ann.status() == 200 and bo.contains(none_left))
     })
 
-    expect web.bo.send(Server.sponsoring.mine(web.id)).size
-      == web.ann.send(Server.teams.one(web.id)).settings.limit
+    expect web.bo.send(Server.sponsoring.mine(web.id)).size == web.settings().limit
   })
 }
 

@@ -7,11 +7,8 @@ import ./crew { Crew, new_code, titles }
 import ./history
 import ./invitations
 import ./main { play }
-import ./people
+import ./people { disable, enable }
 import ./roster
-import ./task { Wording }
-import ./tasks
-import ./teams
 import ./work { PuttingBack }
 
 with scenarios
@@ -21,7 +18,7 @@ fn move_clock_to(target: Moment) { move_clock(target - Clock.now()) }
 test "only its worker's check-in puts off a stall, and then a teammate can take it over" {
   play(() => {
     web = Crew()
-    (a, _, _, _) = web.add_four()
+    (a, _, _, _) = web.add_four(by: web.ann)
     web.cy.send(web.start(a))
     started_at = web.seen_work(a).value.started_at
     move_clock(day * 2)
@@ -30,8 +27,7 @@ test "only its worker's check-in puts off a stall, and then a teammate can take 
 
     move_clock(day * 2)
     web.cy.send(Server.history.comment(web.id, a, "Nearly there"))
-    renaming = Edit.of(web.card(a).wording, Wording { title: "A2", notes: "" })
-    _ = web.ann.send(Server.tasks.reword(web.id, a, renaming))
+    _ = web.ann.send(web.reword(a, title: "A2"))
     expect web.ann.send(web.check_in(a)) fails e
       and e.message == "Only the person who is working on this can check in."
 
@@ -57,7 +53,7 @@ test "only its worker's check-in puts off a stall, and then a teammate can take 
 test "stalled work counts towards its worker's limit, and goes to just one of two who take it" {
   play(() => {
     web = Crew()
-    (a, b, c, _) = web.add_four()
+    (a, b, c, _) = web.add_four(by: web.ann)
     for id in [a, b] { web.cy.send(web.start(id)) }
     move_clock(day * 5)
     expect web.bo.send(Server.work.stalled_count(web.id)) == 2
@@ -84,7 +80,7 @@ test "stalled work counts towards its worker's limit, and goes to just one of tw
 test "a takeover beyond the work limit is refused" {
   play(() => {
     web = Crew(work_limit: 1)
-    (a, b, _, _) = web.add_four()
+    (a, b, _, _) = web.add_four(by: web.ann)
     web.cy.send(web.start(a))
     web.bo.send(web.start(b))
     move_clock(day * 5)
@@ -97,7 +93,7 @@ test "a takeover beyond the work limit is refused" {
 test "work is stalled while its worker is away, and nobody acts on it once it's dropped" {
   play(() => {
     web = Crew()
-    (a, b, _, _) = web.add_four()
+    (a, b, _, _) = web.add_four(by: web.ann)
     for id in [a, b] { web.cy.send(web.start(id)) }
     move_clock(day)
     web.cy.send(Server.roster.leave(web.id, Seen.of(0)))
@@ -113,9 +109,9 @@ test "work is stalled while its worker is away, and nobody acts on it once it's 
     expect web.card(b).is_stalled
 
     (handing, cy_id) = (web.hand_over(a, "Cy"), web.id_of("Cy"))
-    signed_in("admin").send(Server.people.set_disabled(cy_id, true))
+    disable(cy_id)
     expect web.bo.send(handing) fails e and e.message.contains("account is disabled")
-    signed_in("admin").send(Server.people.set_disabled(cy_id, false))
+    enable(cy_id)
 
     web.ann.send(web.close(b, :dropped))
     for member in [copy web.ann, copy web.bo, signed_in("Cy")] {
@@ -162,7 +158,7 @@ test "only the lead sets the quiet period, from 1 to 90 days" {
       expect web.ann.post(request.path, body).contains("Choose from 1 to 90 days.")
     }
 
-    expect web.ann.send(Server.teams.one(web.id)).settings.quiet_days == 5
+    expect web.settings().quiet_days == 5
     expect web.ann.send(raising).quiet_days == 90
   })
 }
@@ -173,7 +169,7 @@ test "stalled work is counted on the backlog, and listed first with the longest 
     with test_tabs {
   play(() => {
     web = Crew()
-    (a, b, c, d) = web.add_four()
+    (a, b, c, d) = web.add_four(by: web.ann)
     for (member, id) in [(copy web.ann, a), (copy web.ann, b), (copy web.bo, c), (copy web.cy, d)] {
       member.send(web.start(id))
       move_clock(1h)
@@ -260,7 +256,7 @@ test "a disabled account's work doesn't stall any sooner" {
     search = web.add("Search")
     web.bo.send(web.start(search))
     day_5 = web.seen_work(search).value.started_at + day * 5
-    signed_in("admin").send(Server.people.set_disabled(web.id_of("Bo"), true))
+    disable(web.id_of("Bo"))
     move_clock_to(day_5 - 1s)
     expect web.cy.send(web.take_over(search)) fails e and e.message == "This task isn't stalled."
     move_clock(2s)

@@ -6,15 +6,14 @@ import server/scenarios {
   start, wait,
 }
 import ./account { joined, signed_in }
-import ./crew { Crew }
+import ./crew { Crew, start_team }
 import ./history
 import ./invitations
 import ./main { play }
-import ./people
+import ./people { disable }
 import ./roster
 import ./sponsoring
 import ./task { Outcome, Title, Wording }
-import ./tasks
 import ./teams
 import ./work
 
@@ -27,13 +26,8 @@ fn Scene.new() -> Scene {
   (web, di) = (Crew(), joined("Di"))
   di.send(Server.invitations.accept(web.id, web.code))
   since = checkpoint()
-  id = web.ann.send(Server.tasks.add(web.id, Wording { title: "Export", notes: "" }))
+  id = web.add("Export", by: web.ann)
   Scene { web, di, id, since }
-}
-
-fn Scene.rename(self, title: Title) {
-  change = Edit.of(@web.card(@id).wording, Wording { title, notes: "" })
-  _ = @web.ann.send(Server.tasks.reword(@web.id, @id, change))
 }
 
 fn Scene.link(self) -> Text { "https://app.example{@web.path("/tasks/{@id}")}" }
@@ -133,7 +127,7 @@ test "a refused or repeated request adds no mail, and a disabled account gets no
     scene.expect_mail(["Ann", "Bo"], "[Web] Finished: Export", "Cy finished “Export”.")
 
     web.cy.send(Server.work.reopen(web.id, id))
-    signed_in("admin").send(Server.people.set_disabled(web.id_of("Bo"), true))
+    disable(web.id_of("Bo"))
     web.cy.send(web.close(id))
     scene.expect_mail(["Ann"], "[Web] Finished: Export", "Cy finished “Export”.")
   })
@@ -160,7 +154,7 @@ test "a line break in a title adds no header" {
   play(() => {
     var scene = Scene()
     Scene { web, id, .. } = copy scene
-    scene.rename("Café\nBcc: x@example.com")
+    _ = web.ann.send(web.reword(id, title: "Café\nBcc: x@example.com"))
     web.cy.send(web.start(id))
     web.cy.send(web.close(id))
     title = "Café Bcc: x@example.com"
@@ -171,7 +165,8 @@ test "a line break in a title adds no header" {
 test "a title that runs from right to left is mailed as it was saved" {
   play(() => {
     var scene = Scene()
-    scene.rename("דוח 3")
+    Scene { web, id, .. } = copy scene
+    _ = web.ann.send(web.reword(id, title: "דוח 3"))
     scene.finish_at_once()
     scene.expect_mail(["Ann"], "[Web] Finished: דוח 3", "Cy finished “דוח 3”.")
   })
@@ -204,10 +199,11 @@ test "mail outlasts an outage and a restart, with the names that it had" {
   outage = each(1h, 25h)
   play(() => {
     var scene = Scene()
+    Scene { web, id, .. } = copy scene
     set_peer("smtp", :down)
     scene.finish_at_once()
-    scene.rename("Reports")
-    _ = scene.web.ann.send(scene.web.change_settings(it => it.name = "Site"))
+    _ = web.ann.send(web.reword(id, title: "Reports"))
+    _ = web.ann.send(web.change_settings(it => it.name = "Site"))
     kill()
     start([])
     wait(outage)
@@ -261,7 +257,7 @@ test "mail that has waited isn't sent to someone who has since been disabled or 
     for member in [copy web.bo, di] { member.send(web.sponsor(id)) }
     set_peer("smtp", :down)
     scene.finish_at_once()
-    signed_in("admin").send(Server.people.set_disabled(web.id_of("Bo"), true))
+    disable(web.id_of("Bo"))
     web.ann.send(Server.roster.remove(web.id, web.id_of("Di"), Seen.of(0)))
     set_peer("smtp", :ok)
     scene.expect_mail(["Ann"], "[Web] Finished: Export", "Cy finished “Export”.")
@@ -303,13 +299,8 @@ fn finish_again(web: Crew, worker: TestClient, id: Str) {
 
 // Ann leads it, and everyone on Web is on it.
 fn Scene.second_team(self) -> Crew {
-  settings = @web.ann.send(Server.teams.one(@web.id)).settings
-  id = @web.ann.send(Server.teams.create(teams.Settings { ..settings, name: "Ops" }))
-  code = crew.new_code(@web.ann, id)
-  for member in [copy @web.bo, copy @web.cy, copy @di] {
-    member.send(Server.invitations.accept(id, code))
-  }
-
+  settings = teams.Settings { ..@web.settings(), name: "Ops" }
+  (id, code) = start_team(@web.ann, settings, [copy @web.bo, copy @web.cy, copy @di])
   Crew { ..@web, id, code }
 }
 
@@ -333,15 +324,15 @@ test "while 50 of a team's mails wait for someone, they get no more from that te
     for _ in 1..50 { finish_again(web, web.cy, id) }
     expect not scene.since.was_logged("skipped")
 
-    scene.rename("Reports")
+    _ = web.ann.send(web.reword(id, title: "Reports"))
     for _ in 0..10 { finish_again(web, web.cy, id) }
     skips = scene.since.log_lines().filter(line => line.contains("task_mail: skipped"))
     expect skips.size == 20 and skips.all(line => line.contains(web.id) and line.contains(id))
     expect ["Ann", "Bo"].all(name => skips.count(line => line.contains(web.id_of(name))) == 10)
 
     ops = scene.second_team()
-    print = di.send(Server.tasks.add(web.id, Wording { title: "Print", notes: "" }))
-    backup = web.ann.send(Server.tasks.add(ops.id, Wording { title: "Backup", notes: "" }))
+    print = web.add("Print", by: di)
+    backup = ops.add("Backup", by: web.ann)
     for (team, task_id) in [(copy web, print), (ops, backup)] {
       team.cy.send(team.start(task_id))
       team.cy.send(team.close(task_id))
@@ -371,7 +362,7 @@ test "of two changes at once, just one gets the last place, and a refused one lo
     set_peer("smtp", :down)
     scene.finish_at_once()
     for _ in 1..49 { finish_again(web, web.cy, id) }
-    (a, b, _, _) = web.add_four()
+    (a, b, _, _) = web.add_four(by: web.ann)
     web.bo.send(web.start(a))
     web.cy.send(web.start(b))
     (dropping, putting_back) = (web.close(a, :dropped), web.put_back(b))
@@ -412,7 +403,7 @@ test "however work ends in an outage, it succeeds, and each team's first 50 mail
     var scene = Scene()
     crews = [copy scene.web, scene.second_team()]
     ids = crews.map(team => {
-      id = team.ann.send(Server.tasks.add(team.id, Wording { title: "Print", notes: "" }))
+      id = team.add("Print", by: team.ann)
       team.bo.send(team.sponsor(id))
       team.cy.send(team.start(id))
       team.cy.send(team.close(id))

@@ -73,10 +73,10 @@ test "only its author or the lead rewords a task, and neither that nor a comment
     web = Crew()
     search = web.add("Search")
     move_clock(day * 6)
-    change = Edit.of(web.card(search).wording, Wording { title: "Faster search", notes: "" })
-    expect web.bo.send(Server.tasks.reword(web.id, search, change)) fails e
+    renaming = web.reword(search, title: "Faster search")
+    expect web.bo.send(renaming) fails e
       and e.message == "Only the task's author or the lead can edit it."
-    _ = each(copy web.ann, copy web.cy).send(Server.tasks.reword(web.id, search, change))
+    _ = each(copy web.ann, copy web.cy).send(renaming)
     web.bo.send(Server.history.comment(web.id, search, "Please!"))
     expect web.live_titles() == ["Faster search"]
     move_clock(day)
@@ -93,15 +93,10 @@ test "a new title doesn't hide that the notes were changed too" {
       ("Serach", "Remove it", "edited its notes"),
       ("Search", "Remove it", "renamed it from “Serach” and edited its notes"),
     )
-    change = Edit.of(web.card(search).wording, Wording { title, notes })
-    _ = web.cy.send(Server.tasks.reword(web.id, search, change))
+    _ = web.cy.send(web.reword(search, title: title, notes: notes))
     expect web.bo.send(Server.history.of_task(web.id, search)).lines.map(line => line.deed)
       == ["added this task", deed]
   })
-}
-
-fn reword_as(editor: TestClient, web: Crew, id: Str, wording: Wording) {
-  _ = editor.send(Server.tasks.reword(web.id, id, Edit.of(web.card(id).wording, wording)))
 }
 
 test "a sponsor can unfold the notes that each rewording replaced" with test_tabs {
@@ -109,8 +104,8 @@ test "a sponsor can unfold the notes that each rewording replaced" with test_tab
     web = Crew()
     export = web.add("Export", "CSV, with dates")
     web.bo.send(web.sponsor(export))
-    reword_as(web.cy, web, export, Wording { title: "Export", notes: "PDF only" })
-    reword_as(web.ann, web, export, Wording { title: "Print", notes: "" })
+    _ = web.cy.send(web.reword(export, notes: "PDF only"))
+    _ = web.ann.send(web.reword(export, title: "Print", notes: ""))
     kill()
     start([])
 
@@ -135,9 +130,7 @@ test "a task whose longest notes were changed 300 times opens, and has each vers
     web = Crew()
     export = web.add("Export")
     versions = [""] + List.filled_by(300, number => "{number}".pad_start(4_000, 'x'))
-    for notes in versions[1..] {
-      reword_as(web.cy, web, export, Wording { title: "Export", notes })
-    }
+    for notes in versions[1..] { _ = web.cy.send(web.reword(export, notes: notes)) }
 
     tab = web.bo.open_tab(web.path("/tasks/{export}"))
     expect tab.is_visible(versions[300])
@@ -157,8 +150,7 @@ test "a task that has been reworded isn't sponsored or started from a screen tha
     web = Crew()
     search = web.add("Search")
     outdated = each(web.sponsor(search), web.start(search))
-    change = Edit.of(web.card(search).wording, Wording { title: "Rewrite it all", notes: "" })
-    _ = web.cy.send(Server.tasks.reword(web.id, search, change))
+    _ = web.cy.send(web.reword(search, title: "Rewrite it all"))
     expect web.bo.send(outdated) fails e and e.code == "changed_elsewhere"
   })
 }

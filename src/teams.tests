@@ -48,11 +48,9 @@ test "only the lead sets the grace period, and older tasks keep theirs" with sce
   play(() => {
     web = Crew(grace_days: 7)
     _ = web.add("Old")
-    settings = web.bo.send(Server.teams.one(web.id)).settings
-    change = Edit.of(settings, Settings { ..settings, grace_days: 2 })
-    expect web.bo.send(Server.teams.change_settings(web.id, change)) fails e
-      and e.kind is :forbidden
-    _ = web.ann.send(Server.teams.change_settings(web.id, change))
+    shortening = web.change_settings(it => it.grace_days = 2)
+    expect web.bo.send(shortening) fails e and e.kind is :forbidden
+    _ = web.ann.send(shortening)
     _ = web.add("New")
     move_clock(day * 3)
     expect web.live_titles() == ["Old"]

@@ -4,22 +4,17 @@ import calls { Edit }
 import test_tabs { BrowserTab, css }
 import server/scenarios { TestClient, day, move_clock, wait }
 import ./account { signed_in }
-import ./crew { new_code }
+import ./crew { changing_settings, new_code, rewording }
 import ./invitations
 import ./task { Wording }
 import ./tasks
-import ./teams { Settings }
 
 // Ann leads the team, and is alone on it. The task `id` is live, and has no sponsors. `mate` joins.
 pub fn tour_task(team_id: Str, id: Str, mate: TestClient, look: fn(BrowserTab)) {
   ann = signed_in("ann")
   mate.send(Server.invitations.accept(team_id, new_code(ann, team_id)))
-  settings = ann.send(Server.teams.one(team_id)).settings
-  tight = Settings { ..settings, limit: 1, work_limit: 1 }
-  _ = ann.send(Server.teams.change_settings(team_id, Edit.of(settings, tight)))
-  wording = ann.send(Server.tasks.one(team_id, id)).wording
-  noted = Wording { ..wording, notes: "Ledger" }
-  _ = ann.send(Server.tasks.reword(team_id, id, Edit.of(wording, noted)))
+  _ = ann.send(changing_settings(ann, team_id, it => { (it.limit, it.work_limit) = (1, 1) }))
+  _ = ann.send(rewording(ann, team_id, id, notes: "Ledger"))
   other_id = mate.send(Server.tasks.add(team_id, Wording { title: "Backup", notes: "" }))
 
   backlog: Text = "/teams/{team_id}"

@@ -2,10 +2,9 @@ import calls { Edit }
 import tasks as concurrently
 import test_tabs { css }
 import server/scenarios { becomes_true, day, move_clock, wait }
-import ./account { signed_in }
 import ./crew { Crew, titles }
 import ./main { play }
-import ./people
+import ./people { disable }
 import ./sponsoring
 
 with scenarios
@@ -65,8 +64,7 @@ test "only its worker or the lead closes a task or hands it on, and only to a te
     seen = web.seen_work(search)
     expect web.cy.send(web.close(search)) fails e
       and e.message == "Only the person who is working on this, or the lead, can do that."
-    expect web.cy.send(Server.work.hand_over(web.id, search, seen, seen.value.worker_id)) fails e
-      and e.kind is :forbidden
+    expect web.cy.send(web.hand_over(search, "Bo")) fails e and e.kind is :forbidden
     expect web.bo.send(Server.work.hand_over(web.id, search, seen, "a stranger")) fails e
       and e.message == "That person isn't on the team."
     each(copy web.ann, copy web.bo).send(web.close(search))
@@ -79,7 +77,7 @@ test "a task isn't handed to the person who already has it" {
     web = Crew()
     search = web.add("Search")
     web.bo.send(web.start(search))
-    handing = Server.work.hand_over(web.id, search, web.seen_work(search), web.id_of("Bo"))
+    handing = web.hand_over(search, "Bo")
     expect each(copy web.ann, copy web.bo).send(handing) fails e
       and e.message == "They're already working on this task."
   })
@@ -113,12 +111,11 @@ test "a task keeps its added time, and has the times of its latest start and of 
     move_clock(day)
     web.bo.send(web.start(b))
     move_clock(day)
-    renaming = Edit.of(web.card(a).wording, Wording { title: "A2", notes: "" })
-    _ = web.cy.send(Server.tasks.reword(web.id, a, renaming))
+    _ = web.cy.send(web.reword(a, title: "A2"))
     expect days_of(web.card(a), began) == (0, some(1), some(2))
     web.bo.send(Server.work.reopen(web.id, a))
     move_clock(day)
-    web.bo.send(Server.work.hand_over(web.id, b, web.seen_work(b), web.id_of("Cy")))
+    web.bo.send(web.hand_over(b, "Cy"))
     expect web.ann.send(Server.work.in_progress(web.id)).map(it => (it.id, days_of(it, began)))
       == [(b, (0, some(3), none)), (a, (0, some(4), none))]
   })
@@ -166,7 +163,7 @@ test "a task isn't handed to a disabled account, and the menu doesn't offer one"
     search = web.add("Search")
     web.bo.send(web.start(search))
     handing = web.hand_over(search, "Cy")
-    signed_in("admin").send(Server.people.set_disabled(web.id_of("Cy"), true))
+    disable(web.id_of("Cy"))
     expect web.bo.send(handing) fails e
       and e.message == "That person's account is disabled, so they can't be handed a task."
 

@@ -4,7 +4,6 @@ import server/scenarios
 import ./crew { Crew }
 import ./main { play }
 import ./roster
-import ./teams
 import ./work
 
 with scenarios
@@ -13,7 +12,7 @@ test "a start, a handover or a reopening beyond the limit is refused, and names 
     with test_tabs {
   play(() => {
     web = Crew()
-    (a, b, c, d) = web.add_four()
+    (a, b, c, d) = web.add_four(by: web.ann)
     web.bo.send(web.sponsor(c))
     for id in [a, b] { web.cy.send(web.start(id)) }
     tab = web.cy.open_tab(web.path())
@@ -38,7 +37,7 @@ test "a start, a handover or a reopening beyond the limit is refused, and names 
 test "if someone starts a task as they're handed another, just one of the two fits" {
   play(() => {
     web = Crew()
-    (a, b, c, _) = web.add_four()
+    (a, b, c, _) = web.add_four(by: web.ann)
     web.cy.send(web.start(a))
     web.ann.send(web.start(c))
     (starting, handing) = (web.start(b), web.hand_over(c, "Cy"))
@@ -56,7 +55,7 @@ test "someone who is over a lowered limit keeps their work, and gains none until
     with test_tabs {
   play(() => {
     web = Crew()
-    (a, b, _, d) = web.add_four()
+    (a, b, _, d) = web.add_four(by: web.ann)
     for id in [a, b] { web.cy.send(web.start(id)) }
     tab = web.ann.open_tab(web.path("/members"))
     tab.type("Tasks in progress for each person", "1")
@@ -84,7 +83,7 @@ test "only the lead sets the work limit, from 1 to 10" {
       expect web.ann.post(request.path, body).contains("Choose from 1 to 10 tasks.")
     }
 
-    expect web.ann.send(Server.teams.one(web.id)).settings.work_limit == 2
+    expect web.settings().work_limit == 2
     expect web.ann.send(raising).work_limit == 10
   })
 }
