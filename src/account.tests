@@ -1,20 +1,20 @@
 // Scenes get their users from `joined`, `signed_in` and `join_by_form`, and from people.tests.
+// While `anyone_may_join` is off, these have the admin invite each of them instead.
 import test_tabs { BrowserTab, open_tab }
 import server/scenarios {
-  Checkpoint, Reply, TestClient, anonymous, as_user, becomes_true, checkpoint, last_as_reply,
+  Checkpoint, OutgoingCall, Reply, TestClient, anonymous, as_user, becomes_true, checkpoint,
+  last_as_reply,
 }
 import ./main { play }
-import ./people { invited }
+import ./people { invited, invited_as }
 
 // `Server.FILE.NAME(…)` makes the call that the page would. A client's `send` sends it and returns
 // the result, or fails as it would on the page. `post_call` returns the whole reply.
-pub fn joined(name: Str) -> TestClient {
-  if not anyone_may_join { return invited(name).0 }
-  joined_as(name, name)
-}
+pub fn joined(name: Str) -> TestClient { joined_as(name, name) }
 
 // For a name that can't be part of an address. Theirs begins with `login`.
 pub fn joined_as(login: Str, name: Str) -> TestClient {
+  if not anyone_may_join { return invited_as(login, name) }
   since = checkpoint()
   _ = post_join(login, name, none)
   as_user(login).with_login(post_join(login, name, mailed_code(login, since)))
@@ -26,11 +26,16 @@ fn post_join(login: Str, name: Str, code: Text?) -> Reply {
 
 // Returns the code in the newest mail to them, which starts with that or with a link that ends in
 // it.
-pub fn mailed_code(name: Str, since: Checkpoint) -> Text {
-  to_them: Text = "MAIL {name.lower_ascii()}@example.com"
-  expect becomes_true(20s, () => not since.outgoing_calls(to_them).is_empty())
-  line = copy last_as_reply(since.outgoing_calls(to_them)).body.lines()[0]
+pub fn mailed_code(login: Str, since: Checkpoint) -> Text {
+  expect becomes_true(20s, () => not mail_to(login, since).is_empty())
+  line = copy last_as_reply(mail_to(login, since)).body.lines()[0]
   Text(line.cut('#').1 else line)
+}
+
+// A code to join goes to the address in lower case, and a link goes to it as it was typed.
+fn mail_to(login: Str, since: Checkpoint) -> List<OutgoingCall> {
+  since.outgoing_calls("MAIL")
+    .filter(it => it.header("to").equals_no_case_ascii("{login}@example.com"))
 }
 
 // The settings in `play` add an admin, who is `signed_in("admin")`.

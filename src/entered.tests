@@ -1,8 +1,9 @@
 // What people may enter as a title, a comment or a name.
 import calls { Edit, ExportCall }
 import test_tabs
-import server/scenarios { TestClient, anonymous, checkpoint }
-import ./account { mailed_code, signed_in }
+import server/scenarios { TestClient, anonymous }
+import ../share/joining { anyone_may_join }
+import ./account { joined_as, signed_in }
 import ./crew { Crew }
 import ./history
 import ./main { play }
@@ -46,11 +47,8 @@ test "an invisible title, comment or name is refused as blank" {
       renamed = Settings { ..web.settings(), name: text }
       expect_refused(web.ann, Server.teams.create(renamed), blank_team_name)
       expect_refused(web.ann, web.change_settings(it => it.name = text), blank_team_name)
-      expect_refused(
-        anonymous(),
-        Server.account.join(text, "di@example.com", "a-password", none),
-        blank_name,
-      )
+      joining = Server.account.join(text, "di@example.com", "a-password", none)
+      if anyone_may_join { expect_refused(anonymous(), joining, blank_name) }
       expect_refused(admin, Server.people.invite(text, "di@example.com", :member), blank_name)
     }
   })
@@ -69,12 +67,7 @@ test "text that has something visible is kept as it was typed" {
     expect web.bo.send(Server.history.of_task(web.id, id)).lines[1].comment == text
     expect web.bo.send(Server.teams.one(team_id)).settings.name == text
     expect admin.send(Server.people.list()).last()?.name == text
-
-    since = checkpoint()
-    anonymous().send(Server.account.join(text, "eve@example.com", "a-password", none))
-    anonymous()
-      .send(Server.account.join(text, "eve@example.com", "a-password", mailed_code("eve", since)))
-    expect signed_in("eve").send(Server.account.my_name()) == text
+    expect joined_as("eve", text).send(Server.account.my_name()) == text
   })
 }
 
@@ -98,6 +91,7 @@ test "a form says the same of an invisible field as of a blank one" with test_ta
 }
 
 test "someone who joins with an invisible name is told so at that field" with test_tabs {
+  if not anyone_may_join { return }  // There's then no such form.
   play(() => {
     tab = test_tabs.open_tab("/")
     tab.click("Create an account")

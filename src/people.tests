@@ -8,10 +8,15 @@ import ./roles { Role }
 
 // Returns someone whom the admin has invited, and their account's id.
 pub fn invited(name: Str, role: Role = :member) -> (TestClient, Text) {
+  (invited_as(name, name, role), account_id(name))
+}
+
+// For a name that can't be part of an address. Theirs begins with `login`.
+pub fn invited_as(login: Str, name: Str, role: Role = :member) -> TestClient {
   (admin, since) = (signed_in("admin"), checkpoint())
-  admin.send(Server.people.invite(name, "{name}@example.com", role))
-  anonymous().send(Server.reset.set_password(mailed_code(name, since), "a-password"))
-  (signed_in(name), account_id(name))
+  admin.send(Server.people.invite(name, "{login}@example.com", role))
+  anonymous().send(Server.reset.set_password(mailed_code(login, since), "a-password"))
+  signed_in(login)
 }
 
 // The admin disables an account, which ends its sessions.
