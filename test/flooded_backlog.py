@@ -1,8 +1,6 @@
 #!/usr/bin/env python3
 """Has a team try to add 8,000 tasks at once, and expects its backlog to show all that it could."""
-from served import Refusal, all_at_once, new_team, server
-
-wording = {"title": "🔥" * 120, "notes": "🔥" * 4000}
+from served import LARGEST_WORDING, Refusal, all_at_once, new_team, server
 
 with server(SMTP="log"):
     team_id, members = new_team(8)
@@ -11,7 +9,7 @@ with server(SMTP="log"):
     def flood(member):
         try:
             for _ in range(1000):
-                added.append(member.call("tasks/add", team_id=team_id, wording=wording))
+                added.append(member.call("tasks/add", team_id=team_id, wording=LARGEST_WORDING))
         except Refusal as refusal:
             assert "This team has too many open tasks." in str(refusal), refusal
 

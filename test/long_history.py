@@ -1,6 +1,6 @@
 #!/usr/bin/env python3
 """Gives one task 20,000 comments of the largest size, and then asks for its history."""
-from served import all_at_once, new_team, server
+from served import LARGEST_COMMENT, all_at_once, new_team, server
 
 with server(SMTP="log"):
     team_id, members = new_team(16)
@@ -9,7 +9,7 @@ with server(SMTP="log"):
 
     def comment(member):
         for _ in range(1250):
-            member.call("history/comment", team_id=team_id, id=task_id, text="🔥" * 2000)
+            member.call("history/comment", team_id=team_id, id=task_id, text=LARGEST_COMMENT)
 
     all_at_once(comment, members)
     lead.call("history/comment", team_id=team_id, id=task_id, text="The last word")

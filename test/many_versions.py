@@ -1,8 +1,8 @@
 #!/usr/bin/env python3
 """Changes a task's largest notes 300 times, kills the server, and reads each version back."""
-from served import new_team, server
+from served import LARGEST_WORDING, new_team, server
 
-versions = [{"title": "🔥" * 120, "notes": chr(0x1F300 + n) * 4000} for n in range(301)]
+versions = [{**LARGEST_WORDING, "notes": chr(0x1F300 + n) * 4000} for n in range(301)]
 
 with server(SMTP="log"):
     team_id, [ann, bo] = new_team(2)

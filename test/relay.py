@@ -1,5 +1,10 @@
 """A mail relay on the loopback address, which keeps what it's sent."""
-import contextlib, email, email.policy, socketserver, threading
+import contextlib, email, email.policy, os, socketserver, threading
+
+PORT = int(os.environ["PORT"]) + 1
+
+# A server with these settings sends its mail here, so its relay is down unless `relay` is running.
+MAIL = {"SMTP": f"127.0.0.1:{PORT}", "MAIL_FROM": "app@example.com", "SITE_URL": "https://app.example"}
 
 
 class Session(socketserver.StreamRequestHandler):
@@ -36,9 +41,9 @@ class Relay(socketserver.ThreadingTCPServer):
 
 
 @contextlib.contextmanager
-def relay(port, refused=()):
+def relay(refused=()):
     """Gives a list that gains each mail, as its envelope's readers and its message."""
-    with Relay(("127.0.0.1", port), Session) as running:
+    with Relay(("127.0.0.1", PORT), Session) as running:
         running.mails, running.refused = [], refused
         threading.Thread(target=running.serve_forever).start()
         try:

@@ -1,8 +1,13 @@
-"""Starts the built server for the scripts here, and calls it as the page would."""
+"""Starts the built server for the scripts here, and calls it as the page would.
+
+Their people create their own accounts, so the scripts need `anyone_may_join` to be on.
+"""
 import contextlib, http.client, json, os, re, subprocess, time, urllib.request
 from concurrent.futures import ThreadPoolExecutor
 
 URL = os.environ["URL"]
+LARGEST_WORDING = {"title": "🔥" * 120, "notes": "🔥" * 4000}
+LARGEST_COMMENT = "🔥" * 2000
 
 
 class Refusal(Exception):
@@ -31,6 +36,30 @@ class Person:
         if cookie := reply.headers["Set-Cookie"]:
             self.headers["Cookie"] = cookie.split(";")[0]
         return body
+
+
+class Task:
+    """A task that `author` has just added."""
+
+    def __init__(self, author, team_id, wording):
+        self.team_id = team_id
+        self.id = author.call("tasks/add", team_id=team_id, wording=wording)
+
+    def act(self, person, export, **arguments):
+        return person.call(export, team_id=self.team_id, id=self.id, **arguments)
+
+    def finish(self, person):
+        work = self.act(person, "tasks/one")["work"]
+        self.act(person, "work/close", seen=work, outcome="finished")
+
+    def finish_again(self, person):
+        self.act(person, "work/reopen")
+        self.finish(person)
+
+    def put_back(self, person):
+        """It has to be in its grace period."""
+        work = self.act(person, "tasks/one")["work"]
+        self.act(person, "work/put_back", seen={"work": work, "would_lapse": False})
 
 
 def new_team(size, **chosen):

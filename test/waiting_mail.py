@@ -1,18 +1,9 @@
 #!/usr/bin/env python3
 """Fills a small server while the relay is down, and expects finishing to work until it's full."""
-import os
-from served import Refusal, all_at_once, new_team, server
+from relay import MAIL
+from served import LARGEST_COMMENT, Refusal, Task, all_at_once, new_team, server
 
-MAIL = {"SMTP": f"127.0.0.1:{int(os.environ['PORT']) + 1}", "MAIL_FROM": "app@example.com", "SITE_URL": "https://app.example"}
 wording = {"title": "Export", "notes": ""}
-
-
-def act(person, export, **arguments):
-    return person.call(export, team_id=team_id, id=task_id, **arguments)
-
-
-def finish():
-    act(cy, "work/close", seen=act(cy, "tasks/one")["work"], outcome="finished")
 
 
 def has_room_for(change):
@@ -25,28 +16,23 @@ def has_room_for(change):
 
 
 def comment(person):
-    return has_room_for(lambda: act(person, "history/comment", text="🔥" * 2000))
-
-
-def finish_again():
-    act(cy, "work/reopen")
-    finish()
+    return has_room_for(lambda: task.act(person, "history/comment", text=LARGEST_COMMENT))
 
 
 with server(SMTP="log"):
     team_id, [ann, bo, cy, di, *others] = new_team(44)
-    task_id = ann.call("tasks/add", team_id=team_id, wording=wording)
+    task = Task(ann, team_id, wording)
     for sponsor in [ann, bo, di]:
-        act(sponsor, "sponsoring/sponsor", seen=wording)
+        task.act(sponsor, "sponsoring/sponsor", seen=wording)
 
 with server(**MAIL, STET_MEMORY="256M"):
-    act(cy, "work/start", seen=wording)
-    finish()
+    task.act(cy, "work/start", seen=wording)
+    task.finish(cy)
     for _ in range(59):
-        finish_again()
+        task.finish_again(cy)
 
     saved = 0
-    while has_room_for(finish_again):
+    while has_room_for(lambda: task.finish_again(cy)):
         saved += sum(all_at_once(comment, (others * 3)[:100]))
 
     left = sum(all_at_once(comment, others * 5))
