@@ -49,6 +49,40 @@ test "the shelf can be sorted by title, or by who added each task" with test_tab
   })
 }
 
+test "closed tasks are listed, searched and sorted by their worker, whoever closed them"
+    with test_tabs {
+  play(() => {
+    web = Crew()
+    print = web.add("Print", by: web.ann)
+    export = web.add("Export", by: web.ann)
+    logo = web.add("Logo", by: web.ann)
+    web.cy.send(web.start(print))
+    web.cy.send(web.close(print))
+    move_clock(1h)
+    web.bo.send(web.start(export))
+    web.bo.send(web.close(export, :dropped))
+    move_clock(1h)
+    web.bo.send(web.start(logo))
+    web.bo.send(web.hand_over(logo, "Cy"))
+    web.ann.send(web.close(logo))
+
+    tab = web.bo.open_tab(web.path("/work"))
+    expect titles(tab, "#closed") == ["Logo", "Export", "Print"]
+    expect tab.texts(css("tbody td:nth-child(2)")) == ["Cy", "Bo", "Cy"]
+    expect found_by(tab, "cy") == ["Logo", "Print"]
+    expect found_by(tab, "ann").is_empty()
+    expect found_by(tab, "").size == 3
+    tab.click("Task")
+    expect titles(tab, "#closed") == ["Export", "Logo", "Print"]
+
+    tab.click("Logo")
+    expect tab.texts(css(".standing p")) == ["Cy worked on it until Mar 1, 2027, 11:00 AM."]
+    tab.click("Reopen Logo")
+    expect tab.texts(css(".deed"))[2..]
+      == ["Bo handed it to Cy", "Ann finished it", "Bo reopened it"]
+  })
+}
+
 fn found_by(tab: BrowserTab, words: Str) -> List<Text> {
   tab.type("Search titles, notes and names", words)
   wait(1s)

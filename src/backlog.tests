@@ -62,6 +62,19 @@ test "tasks burn down, are flagged, and leave a screen that stays open" with tes
   })
 }
 
+test "the backlog names just the last three tasks to lapse, latest first" with test_tabs {
+  play(() => {
+    web = Crew()
+    for title in ["A", "B", "C", "D"] {
+      _ = web.add(title, by: web.ann)
+      move_clock(day)
+    }
+
+    move_clock(day * 7)
+    expect titles(web.bo.open_tab(web.path()), ".latest-lapses") == ["D", "C", "B"]
+  })
+}
+
 test "a task lapses on time even if the server is down" {
   play(() => {
     web = Crew()

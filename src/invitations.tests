@@ -1,5 +1,5 @@
 import calls { Edit, Seen }
-import test_tabs { css, open_tab }
+import test_tabs { BrowserTab, css, open_tab }
 import server/scenarios { anonymous }
 import ./account { join_by_form, joined }
 import ./crew { Crew, new_code, start_team }
@@ -21,7 +21,7 @@ test "a newcomer follows the lead's link, creates an account, and joins" with te
     link = lead.value("Invitation link")
     expect lead.copied() == link and link.starts_with("http")
 
-    newcomer = open_tab("/join/{link.cut_text("/join/").1 else ""}")
+    newcomer = open_tab(link_path(lead))
     join_by_form(newcomer, "Di")
     expect newcomer.is_visible("Led by Ann · 3 members")
     expect newcomer.has_text(
@@ -45,6 +45,31 @@ test "a link stops working once it's replaced or turned off" {
       expect di.send(Server.invitations.accept(web.id, code)) fails e and e.kind is :not_found
     }
   })
+}
+
+test "a member who opens a replaced link is refused, and the new one leads them to the team"
+    with test_tabs {
+  play(() => {
+    web = Crew()
+    lead = web.ann.open_tab(web.path("/members"))
+    old_path = link_path(lead)
+    lead.click("Replace")
+
+    bo = web.bo.open_tab(old_path)
+    expect bo.has_text(css("h1"), "This invitation link no longer works.")
+    bo.visit(link_path(lead))
+    expect bo.has_text(
+      css("main"),
+      "The work limit is 2 tasks each, and work stalls after 5 quiet days.",
+    )
+    expect bo.is_visible("You're already on this team.") and not bo.is_visible("Join the team")
+    bo.click("Open the team")
+    expect bo.address() == web.path() and bo.texts(css("h1")) == ["Backlog"]
+  })
+}
+
+fn link_path(lead: BrowserTab) -> Text {
+  "/join/{lead.value("Invitation link").cut_text("/join/").1 else ""}"
 }
 
 test "nothing that the team does later lets a removed member back in" {

@@ -7,7 +7,8 @@ import test_tabs { css }
 import server/scenarios { Checkpoint, TestClient, anonymous, checkpoint, move_clock, wait }
 import ./account { joined, mailed_code, signed_in }
 import ./backlog
-import ./crew { titles }
+import ./crew { new_code, titles, work_seen_by }
+import ./invitations
 import ./main { play_on }
 import ./reset
 import ./task { Wording }
@@ -104,6 +105,20 @@ test "an invisible title is Untitled on its screen, its buttons and in the dialo
     tab.click("Save")
     wording = ann.send(Server.backlog.live_tasks(team_id))[0].wording
     expect (wording.title, wording.notes) == ("\u{200e}", "Nobody knows")
+  })
+}
+
+test "an invisible title is Untitled in mail" {
+  play_as_ann((ann, team_id) => {
+    bo = joined("Bo")
+    bo.send(Server.invitations.accept(team_id, new_code(ann, team_id)))
+    (card, since) = (bo.send(Server.backlog.live_tasks(team_id))[0], checkpoint())
+    bo.send(Server.work.start(team_id, card.id, Seen.of(card.wording)))
+    bo.send(Server.work.close(team_id, card.id, work_seen_by(bo, team_id, card.id), :finished))
+    wait(1m)
+    expect since.outgoing_calls("MAIL")
+        .map(it => (it.header("to"), it.header("subject"), Text(it.body.lines()[0])))
+      == [("ann@example.com", "[\u{200e}] Finished: Untitled", "Bo finished “Untitled”.")]
   })
 }
 

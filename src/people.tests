@@ -1,6 +1,6 @@
-import test_tabs { open_tab }
+import test_tabs { css }
 import server/scenarios { TestClient, anonymous, checkpoint }
-import ./account { mailed_code, signed_in }
+import ./account { joined, mailed_code, signed_in }
 import ./main { play }
 import ./people
 import ./reset
@@ -50,6 +50,23 @@ test "an admin invites someone as staff, demotes them, and disables them"
     expect ann.send(Server.people.list()) fails e and e.kind is :forbidden
     office.click("Disable ann@example.com")
     expect ann.send(Server.people.list()) fails e and e.kind is :signed_out
+  })
+}
+
+test "deleting an invitation ends its link, and frees its address" with scenarios, test_tabs {
+  play(() => {
+    (office, since) = (signed_in("admin").open_tab("/people"), checkpoint())
+    office.type("Their name", "di")
+    office.type("Their email", "di@example.com")
+    office.click("Invite")
+    code = mailed_code("di", since)
+    office.click("Delete di@example.com")
+    expect office.texts(css("main li > div")) == ["Admin (admin@example.com) admin"]
+
+    expect anonymous().send(Server.reset.set_password(code, "a-password")) fails e
+      and e.kind is :invalid
+    expect anonymous().send(Server.account.sign_in("di@example.com", "a-password")) fails _
+    expect joined("di").send(Server.account.my_name()) == "di"
   })
 }
 

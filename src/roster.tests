@@ -1,7 +1,7 @@
 import tasks as concurrently
 import test_tabs { css }
 import server/scenarios { becomes_true, day, move_clock }
-import ./account { joined, signed_in }
+import ./account { joined, joined_as, signed_in }
 import ./crew { Crew, new_code }
 import ./main { play }
 import ./backlog
@@ -301,5 +301,38 @@ test "a member is told how many tasks will lapse before they leave" with test_ta
     expect tab.has_text(css("dialog"), "The invitation link is turned off.")
     tab.click("Leave")
     expect web.live_titles() == ["Export", "Logo"]
+  })
+}
+
+test "a task that's in its grace period outlasts a sponsor who leaves, and its history says so"
+    with test_tabs {
+  play(() => {
+    web = Crew()
+    export = web.add("Export", by: web.ann)
+    web.bo.send(web.sponsor(export))
+    move_clock(day)
+    bo = web.bo.open_tab(web.path("/members"))
+    bo.click("Leave the team")
+    expect bo.has_text(
+      css("dialog"),
+      "Your sponsorships end, and no task will lapse straight away.",
+    )
+    bo.click("Leave")
+
+    ann = web.ann.open_tab(web.path("/tasks/{export}"))
+    expect ann.texts(css(".standing h2")) == ["In its grace period"]
+    expect ann.texts(css(".deed")).last() == "Bo left the team, which ended their sponsorship"
+  })
+}
+
+test "members are listed by name, whatever its case and accents" with test_tabs {
+  play(() => {
+    web = Crew()
+    for member in [joined("Fay"), joined_as("emile", "émile")] {
+      member.send(Server.invitations.accept(web.id, web.code))
+    }
+
+    expect web.bo.open_tab(web.path("/members")).texts(css(".person strong"))
+      == ["Ann", "Bo", "Cy", "émile", "Fay"]
   })
 }

@@ -44,6 +44,37 @@ test "the lead can't lower the limit until those above it have withdrawn"
   })
 }
 
+test "a limit that's too low names everyone above it, and no other setting is saved"
+    with scenarios, test_tabs {
+  play(() => {
+    web = Crew()
+    (a, b, c, d) = web.add_four()
+    for id in [a, b] { web.bo.send(web.sponsor(id)) }
+    for id in [c, d] { web.cy.send(web.sponsor(id)) }
+    tab = web.ann.open_tab(web.path("/members"))
+    tab.type("Sponsorships for each person", "1")
+    tab.type("Quiet days before work stalls", "9")
+    tab.click("Save settings")
+    expect tab.has_text(css("form"), "Ask Bo and Cy to withdraw down to 1 first.")
+    expect (web.settings().limit, web.settings().quiet_days) == (2, 5)
+  })
+}
+
+test "a new team's form opens with the defaults, and a team's settings with its own"
+    with scenarios, test_tabs {
+  play(() => {
+    web = Crew()
+    labels = [
+      "Team name", "Days of grace for a new task", "Sponsorships for each person",
+      "Tasks in progress for each person", "Quiet days before work stalls",
+    ]
+    tab = web.ann.open_tab("/")
+    expect labels.map(label => tab.value(label)) == ["", "14", "3", "3", "14"]
+    tab.visit(web.path("/members"))
+    expect labels.map(label => tab.value(label)) == ["Web", "7", "2", "2", "5"]
+  })
+}
+
 test "only the lead sets the grace period, and older tasks keep theirs" with scenarios {
   play(() => {
     web = Crew(grace_days: 7)

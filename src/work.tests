@@ -230,3 +230,29 @@ test "work is listed by when it was started or closed, and not added" with test_
     expect titles(tab, "#in_progress") == ["B", "A"] and titles(tab, "#closed") == ["C", "D"]
   })
 }
+
+test "a start says what it frees, and the work screen says if there's no work or all has stalled"
+    with test_tabs {
+  play(() => {
+    web = Crew()
+    _ = web.add("Export", by: web.ann)
+    tab = web.cy.open_tab(web.path("/work"))
+    expect tab.is_visible("Nobody is working on anything. Start a task from the backlog.")
+
+    tab.click("Backlog")
+    tab.click("Start Export")
+    expect tab.texts(css("dialog p")) == ["It becomes yours, and leaves the backlog."]
+    tab.click("Cancel")
+    tab.click("Sponsor Export")
+    tab.click("Start Export")
+    expect tab.texts(css("dialog p"))
+      == ["It becomes yours, and leaves the backlog. Its sponsorship is freed."]
+    tab.click("Start it")
+
+    move_clock(day * 6)
+    tab.visit(web.path("/work"))
+    expect titles(tab, "#stalled") == ["Export"] and tab.is_visible("All of the work has stalled.")
+    tab.click("Export")
+    expect tab.is_visible("It's still in Cy's name.")
+  })
+}
