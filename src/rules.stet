@@ -1,15 +1,64 @@
-// The tests that `State.rules` applies to every change. Each compares the State before the change
-// with the one after it, and `actor` is the user who made it.
+// The rules that `State.rules` applies to every change. Each has one name, which is both its row in
+// `Rule` and the function that tests it. That function compares the State before the change with
+// the one after it, and `actor` is the user who made it.
+//
+// This file, `State.rules` and rules.tests have the rules under the same headings, in the same
+// order. The limits on size are in capacity.stet.
 import server/private_rows { Private }
 import ../share/visible { is_visible }
-import ./capacity
 import ./event { Event }
+import ./roles { Role }
 import ./state { State, TaskKey }
 import ./task { Task, Work }
 import ./team { Team }
 
+// The log has a rule's sentence if a change breaks it.
+pub table Rule                   | sentence: Literal {
+  // Names and text
+  people_name_themselves         | "only staff can set someone else's name"
+  new_text_is_visible            | "a new title, comment or name has something visible"
+
+  // Teams
+  lead_controls_team             | "only its lead changes a team, though anyone may join or leave"
+  lead_is_passed_or_taken        | "the lead is passed to a member who isn't disabled, or taken from one who is"
+  lead_controls_link             | "only its lead changes a team's link, but it goes off if someone goes or the lead is taken"
+  joining_takes_a_link           | "nobody joins a team that has no link"
+
+  // Tasks
+  only_teammates_change_tasks    | "only teammates change a team's tasks"
+  grace_is_fixed                 | "a task keeps its author and its grace period, and is never deleted"
+  author_or_lead_rewords         | "only its author or the lead rewords a task"
+  only_live_tasks_start          | "only a live task is started"
+  tasks_return_in_two_ways       | "a started task is put back with no sponsors, or goes back once it's dropped and sponsored"
+
+  // Work
+  others_take_only_stalled_work  | "only its worker or the lead closes a task, or takes it from its worker unless it's stalled"
+  people_take_up_work_themselves | "whoever starts or reopens a task is its worker, and closed work isn't altered"
+  work_goes_to_enabled_accounts  | "a task isn't handed to a disabled account"
+  new_work_fits                  | "nobody gains a task in progress beyond the work limit"
+
+  // Times
+  times_are_true                 | "a task has the times at which it was added, last started or reopened, and closed"
+  putting_back_is_dated          | "a task has the time at which it was last put back"
+  quiet_time_is_true             | "work is quiet since it was started, changed hands or had its own worker's check-in"
+
+  // Sponsorships
+  people_sponsor_as_themselves   | "nobody sponsors a task in someone else's name"
+  new_sponsorships_fit           | "nobody sponsors more tasks than their limit"
+  new_limit_fits                 | "a limit isn't lowered below what someone holds"
+  support_stays                  | "nobody withdraws someone else's sponsorship"
+  leavers_hold_nothing           | "someone who leaves a team keeps no sponsorships in it"
+  freed_sponsors_are_remembered  | "a task remembers just those whose sponsorships its starts have freed"
+
+  // History
+  history_only_grows             | "history is only added to, by teammates and in their own name"
+  changes_are_recorded           | "each change to a task leaves a line in its history"
+  history_is_true                | "a line of history says what happened to its task, and when"
+  history_is_whole               | "a line of history leaves out no change to its task"
+}
+
 // The claim in main.stet keeps any query or mutation from calling this.
-fn opened<T>(stored: Private<T>) -> read T {
+pub fn opened<T>(stored: Private<T>) -> read T {
   from stored
 
   stored.read(private_rows.read_as(stored.owner)) else panic("a row's owner can read it")
@@ -23,6 +72,36 @@ fn is_member(db: State, team_id: Str, user_id: Str) -> Bool {
 
 fn is_lead(db: State, team_id: Str, user_id: Str) -> Bool {
   team_in(db, team_id) is some(team) and team.lead_id == user_id
+}
+
+fn work_in(row: Private<Task>?) -> Work? { opened(try row).work() }
+
+fn ongoing_in(row: Private<Task>?) -> Work? { opened(try row).ongoing() }
+
+// ## Names and text
+
+pub fn people_name_themselves(before: State, after: State, actor: Str, role: Int) -> Bool {
+  after.names.all_changes(before.names, (member_id, _, _) => member_id == actor)
+    or role >= Role.staff.rank()
+}
+
+// Text that a change leaves alone isn't tested, so what an earlier release let in blocks nothing.
+pub fn new_text_is_visible(before: State, after: State) -> Bool {
+  after.names.all_new_values(before.names, name => name, name => is_visible(name))
+    and after.teams.all_new_values(
+      before.teams,
+      row => opened(row).settings.name,
+      name => is_visible(name),
+    )
+    and after.tasks.all_new_values(
+      before.tasks,
+      row => opened(row).wording.title,
+      title => is_visible(title),
+    )
+    and after.history.all_changes(before.history, (_, _, new_row) => {
+      :commented(text) = opened(new_row else return true).happening else return true
+      is_visible(text)
+    })
 }
 
 // ## Teams
@@ -97,6 +176,14 @@ pub fn grace_is_fixed(before: State, after: State, actor: Str, now: Moment) -> B
   })
 }
 
+pub fn author_or_lead_rewords(before: State, after: State, actor: Str) -> Bool {
+  after.tasks.all_changes(before.tasks, ((team_id, _), old_row, new_row) => {
+    task = opened(new_row else return true)
+    earlier = opened(old_row else return true)
+    task.wording == earlier.wording or earlier.author_id == actor or is_lead(before, team_id, actor)
+  })
+}
+
 pub fn only_live_tasks_start(before: State, after: State, now: Moment) -> Bool {
   after.tasks.all_changes(before.tasks, (_, old_row, new_row) => {
     is_started = opened(new_row else return true).stage is :started(_)
@@ -108,7 +195,7 @@ pub fn only_live_tasks_start(before: State, after: State, now: Moment) -> Bool {
   })
 }
 
-// `worker_or_lead_ends_work` says who may put one back, and `new_sponsorships_fit` keeps the
+// `others_take_only_stalled_work` says who may put one back, and `new_sponsorships_fit` keeps the
 // sponsorship of a dropped one within the limit.
 pub fn tasks_return_in_two_ways(before: State, after: State, actor: Str) -> Bool {
   after.tasks.all_changes(before.tasks, (_, old_row, new_row) => {
@@ -120,30 +207,9 @@ pub fn tasks_return_in_two_ways(before: State, after: State, actor: Str) -> Bool
   })
 }
 
-// A team that an earlier release let go over the limit can still work on what it has.
-pub fn open_tasks_fit(before: State, after: State, now: Moment) -> Bool {
-  after.tasks.all_changes(before.tasks, ((team_id, _), old_row, new_row) => {
-    has_opened = is_open(new_row, now) and not is_open(old_row, now)
-    not has_opened or capacity.open_tasks(after, team_id, now) <= capacity.max_open_tasks
-  })
-}
+// ## Work
 
-fn is_open(row: Private<Task>?, now: Moment) -> Bool {
-  status = opened(row else return false).status(now)
-  status.is_live() or status is :in_progress
-}
-
-pub fn author_or_lead_rewords(before: State, after: State, actor: Str) -> Bool {
-  after.tasks.all_changes(before.tasks, ((team_id, _), old_row, new_row) => {
-    task = opened(new_row else return true)
-    earlier = opened(old_row else return true)
-    task.wording == earlier.wording or earlier.author_id == actor or is_lead(before, team_id, actor)
-  })
-}
-
-fn work_in(row: Private<Task>?) -> Work? { opened(try row).work() }
-
-pub fn worker_or_lead_ends_work(before: State, after: State, actor: Str, now: Moment) -> Bool {
+pub fn others_take_only_stalled_work(before: State, after: State, actor: Str, now: Moment) -> Bool {
   after.tasks.all_changes(before.tasks, ((team_id, _), old_row, new_row) => {
     earlier = work_in(old_row) else return true
     if earlier.closing is not none { return true }
@@ -175,19 +241,6 @@ pub fn people_take_up_work_themselves(before: State, after: State, actor: Str) -
   })
 }
 
-fn ongoing_in(row: Private<Task>?) -> Work? { opened(try row).ongoing() }
-
-// Someone who is over a lowered limit keeps what they have, so only a gain is tested.
-pub fn new_work_fits(before: State, after: State) -> Bool {
-  after.tasks.all_changes(before.tasks, ((team_id, _), old_row, new_row) => {
-    work = ongoing_in(new_row) else return true
-    if ongoing_in(old_row) is some(earlier) and earlier.worker_id == work.worker_id { return true }
-
-    team = team_in(after, team_id) else return false
-    after.workload(team_id, work.worker_id) <= team.settings.work_limit
-  })
-}
-
 pub fn work_goes_to_enabled_accounts(
   before: State,
   after: State,
@@ -202,6 +255,19 @@ pub fn work_goes_to_enabled_accounts(
       or not is_disabled(work.worker_id)
   })
 }
+
+// Someone who is over a lowered limit keeps what they have, so only a gain is tested.
+pub fn new_work_fits(before: State, after: State) -> Bool {
+  after.tasks.all_changes(before.tasks, ((team_id, _), old_row, new_row) => {
+    work = ongoing_in(new_row) else return true
+    if ongoing_in(old_row) is some(earlier) and earlier.worker_id == work.worker_id { return true }
+
+    team = team_in(after, team_id) else return false
+    after.workload(team_id, work.worker_id) <= team.settings.work_limit
+  })
+}
+
+// ## Times
 
 pub fn times_are_true(before: State, after: State, now: Moment) -> Bool {
   after.tasks.all_changes(before.tasks, (_, old_row, new_row) => {
@@ -241,6 +307,80 @@ pub fn quiet_time_is_true(before: State, after: State, actor: Str, now: Moment) 
     is_check_in = work.worker_id == actor and work.quiet_since() == now
     is_check_in or work.quiet_since() == earlier.quiet_since()
   })
+}
+
+// ## Sponsorships
+
+pub fn people_sponsor_as_themselves(before: State, after: State, actor: Str) -> Bool {
+  after.tasks.all_changes(before.tasks, (_, old_row, new_row) => {
+    task = opened(new_row else return true)
+    earlier = opened(old_row else return task.sponsors().is_empty())
+    earlier.has_sponsors_of(task, actor)
+  })
+}
+
+// By the rule above, the actor is the only one who can have gained a sponsorship.
+pub fn new_sponsorships_fit(before: State, after: State, actor: Str) -> Bool {
+  after.tasks.all_changes(before.tasks, ((team_id, _), old_row, new_row) => {
+    is_new = has_sponsor(new_row, actor) and not has_sponsor(old_row, actor)
+    not is_new or is_within_limit(after, team_id, actor)
+  })
+}
+
+fn has_sponsor(row: Private<Task>?, member_id: Str) -> Bool {
+  row is some(stored) and opened(stored).is_sponsored_by(member_id)
+}
+
+fn is_within_limit(db: State, team_id: Str, member_id: Str) -> Bool {
+  team = team_in(db, team_id) else return false
+  team.members.has(member_id) and db.sponsorships_held(team_id, member_id) <= team.settings.limit
+}
+
+pub fn new_limit_fits(before: State, after: State) -> Bool {
+  after.teams.all_changes(before.teams, (team_id, old_row, new_row) => {
+    old_limit = opened(old_row else return true).settings.limit
+    team = opened(new_row else return false)
+    team.settings.limit >= old_limit
+      or team.members.all(id => after.sponsorships_held(team_id, id) <= team.settings.limit)
+  })
+}
+
+pub fn support_stays(before: State, after: State, actor: Str) -> Bool {
+  after.tasks.all_changes(before.tasks, ((team_id, _), old_row, new_row) => {
+    earlier = opened(old_row else return true)
+    task = opened(new_row else return false)
+    task.stage is :started(_) or earlier.sponsors().all(id => {
+      task.is_sponsored_by(id) or id == actor or not is_member(after, team_id, id)
+    })
+  })
+}
+
+pub fn leavers_hold_nothing(before: State, after: State) -> Bool {
+  after.teams.all_changes(before.teams, (team_id, old_row, new_row) => {
+    earlier = opened(old_row else return true)
+    team = opened(new_row else return false)
+    earlier.members.all(id => team.members.has(id) or after.sponsorships_held(team_id, id) == 0)
+  })
+}
+
+pub fn freed_sponsors_are_remembered(before: State, after: State) -> Bool {
+  after.tasks.all_changes(before.tasks, (_, old_row, new_row) => {
+    task = opened(new_row else return true)
+    earlier = opened(old_row else return task.freed.is_empty())
+    is_start = earlier.stage is :unstarted(_) and task.stage is :started(_)
+    if not is_start { return are_same(task.freed, earlier.freed) }
+
+    earlier.freed.all(id => task.freed.has(id))
+      and earlier.sponsors().all(id => task.freed.has(id))
+      and task.freed.all(id => earlier.freed.has(id) or earlier.is_sponsored_by(id))
+  })
+}
+
+// The claim spares each mutation's proof from showing that a set is equal to itself.
+fn are_same(ids: Set<Text>, others: Set<Text>) -> Bool {
+  claim if identical(ids, others) { result }
+
+  ids == others
 }
 
 // ## History
@@ -344,100 +484,7 @@ pub fn history_is_whole(before: State, after: State) -> Bool {
   })
 }
 
-// ## Text
-
-// Text that a change leaves alone isn't tested, so what an earlier release let in blocks nothing.
-pub fn new_text_is_visible(before: State, after: State) -> Bool {
-  after.names.all_new_values(before.names, name => name, name => is_visible(name))
-    and after.teams.all_new_values(
-      before.teams,
-      row => opened(row).settings.name,
-      name => is_visible(name),
-    )
-    and after.tasks.all_new_values(
-      before.tasks,
-      row => opened(row).wording.title,
-      title => is_visible(title),
-    )
-    and after.history.all_changes(before.history, (_, _, new_row) => {
-      :commented(text) = opened(new_row else return true).happening else return true
-      is_visible(text)
-    })
-}
-
-// ## Sponsorships
-
-pub fn people_sponsor_as_themselves(before: State, after: State, actor: Str) -> Bool {
-  after.tasks.all_changes(before.tasks, (_, old_row, new_row) => {
-    task = opened(new_row else return true)
-    earlier = opened(old_row else return task.sponsors().is_empty())
-    earlier.has_sponsors_of(task, actor)
-  })
-}
-
-// By the rule above, the actor is the only one who can have gained a sponsorship.
-pub fn new_sponsorships_fit(before: State, after: State, actor: Str) -> Bool {
-  after.tasks.all_changes(before.tasks, ((team_id, _), old_row, new_row) => {
-    is_new = has_sponsor(new_row, actor) and not has_sponsor(old_row, actor)
-    not is_new or is_within_limit(after, team_id, actor)
-  })
-}
-
-fn has_sponsor(row: Private<Task>?, member_id: Str) -> Bool {
-  row is some(stored) and opened(stored).is_sponsored_by(member_id)
-}
-
-fn is_within_limit(db: State, team_id: Str, member_id: Str) -> Bool {
-  team = team_in(db, team_id) else return false
-  team.members.has(member_id) and db.sponsorships_held(team_id, member_id) <= team.settings.limit
-}
-
-pub fn new_limit_fits(before: State, after: State) -> Bool {
-  after.teams.all_changes(before.teams, (team_id, old_row, new_row) => {
-    old_limit = opened(old_row else return true).settings.limit
-    team = opened(new_row else return false)
-    team.settings.limit >= old_limit
-      or team.members.all(id => after.sponsorships_held(team_id, id) <= team.settings.limit)
-  })
-}
-
-pub fn support_stays(before: State, after: State, actor: Str) -> Bool {
-  after.tasks.all_changes(before.tasks, ((team_id, _), old_row, new_row) => {
-    earlier = opened(old_row else return true)
-    task = opened(new_row else return false)
-    task.stage is :started(_) or earlier.sponsors().all(id => {
-      task.is_sponsored_by(id) or id == actor or not is_member(after, team_id, id)
-    })
-  })
-}
-
-pub fn freed_sponsors_are_remembered(before: State, after: State) -> Bool {
-  after.tasks.all_changes(before.tasks, (_, old_row, new_row) => {
-    task = opened(new_row else return true)
-    earlier = opened(old_row else return task.freed.is_empty())
-    is_start = earlier.stage is :unstarted(_) and task.stage is :started(_)
-    if not is_start { return are_same(task.freed, earlier.freed) }
-
-    earlier.freed.all(id => task.freed.has(id))
-      and earlier.sponsors().all(id => task.freed.has(id))
-      and task.freed.all(id => earlier.freed.has(id) or earlier.is_sponsored_by(id))
-  })
-}
-
-// The claim spares each mutation's proof from showing that a set is equal to itself.
-fn are_same(ids: Set<Text>, others: Set<Text>) -> Bool {
-  claim if identical(ids, others) { result }
-
-  ids == others
-}
-
-pub fn leavers_hold_nothing(before: State, after: State) -> Bool {
-  after.teams.all_changes(before.teams, (team_id, old_row, new_row) => {
-    earlier = opened(old_row else return true)
-    team = opened(new_row else return false)
-    earlier.members.all(id => team.members.has(id) or after.sponsorships_held(team_id, id) == 0)
-  })
-}
+// ## Rows that another release saved
 
 // This reads every task, so it's for a start and not for a change.
 pub fn all_sponsorships_fit(db: State) -> Bool {

@@ -9,7 +9,7 @@ import ./account
 import ./capacity
 import ./event { Event }
 import ./roles { Role }
-import ./rules
+import ./rules { Rule }
 import ./task { Task }
 import ./team { Team }
 
@@ -178,25 +178,32 @@ pub State is saved_state.Stored {
   // This runs after every change, whichever mutation, job or sign-up made it. If a rule is broken,
   // nothing is saved. Each `proved require` also has `stet prove` show that no mutation breaks it.
   // Each proof has the facts of those above it to search through, so the order can decide whether
-  // one is found.
+  // one is found. rules.stet says what each rule is, under these same headings.
   fn rules(before: State, after: State, edit tx: saved_state.Tx) {
     // A new table won't compile until it's listed here. Give it a rule, or write `name: _`.
-    State { names, teams: _, tasks: _, history: _ } = after
+    State { names: _, teams: _, tasks: _, history: _ } = after
 
-    only_own_name = names.all_changes(before.names, (member_id, _, _) => member_id == tx.user_id)
+    // ## Names and text
+
     tx.guard_rule(
-      "only staff can set someone else's name",
-      only_own_name or tx.role >= Role.staff.rank(),
+      Rule.people_name_themselves.sentence,
+      rules.people_name_themselves(before, after, tx.user_id, tx.role),
     )
 
+    kept_visible =
+      tx.keeps_rule(Rule.new_text_is_visible.sentence, rules.new_text_is_visible(before, after))
+    proved require kept_visible
+
+    // ## Teams
+
     kept_control = tx.keeps_rule(
-      "only its lead changes a team, though anyone may join or leave",
+      Rule.lead_controls_team.sentence,
       rules.lead_controls_team(before, after, tx.user_id),
     )
     proved require kept_control
 
     kept_lead = tx.keeps_rule(
-      "the lead is passed to a member who isn't disabled, or taken from one who is",
+      Rule.lead_is_passed_or_taken.sentence,
       rules.lead_is_passed_or_taken(
         before,
         after,
@@ -207,145 +214,63 @@ pub State is saved_state.Stored {
     proved require kept_lead
 
     kept_link = tx.keeps_rule(
-      "only its lead changes a team's link, but it goes off if someone goes or the lead is taken",
+      Rule.lead_controls_link.sentence,
       rules.lead_controls_link(before, after, tx.user_id),
     )
     proved require kept_link
 
-    kept_door = tx.keeps_rule(
-      "nobody joins a team that has no link",
-      rules.joining_takes_a_link(before, after),
-    )
+    kept_door =
+      tx.keeps_rule(Rule.joining_takes_a_link.sentence, rules.joining_takes_a_link(before, after))
     proved require kept_door
 
-    kept_new_limit = tx.keeps_rule(
-      "a limit isn't lowered below what someone holds",
-      rules.new_limit_fits(before, after),
-    )
-    proved require kept_new_limit
-
-    kept_visible = tx.keeps_rule(
-      "a new title, comment or name has something visible",
-      rules.new_text_is_visible(before, after),
-    )
-    proved require kept_visible
+    // ## Tasks
 
     kept_teams_apart = tx.keeps_rule(
-      "only teammates change a team's tasks",
+      Rule.only_teammates_change_tasks.sentence,
       rules.only_teammates_change_tasks(before, after, tx.user_id),
     )
     proved require kept_teams_apart
 
     kept_grace = tx.keeps_rule(
-      "a task keeps its author and its grace period, and is never deleted",
+      Rule.grace_is_fixed.sentence,
       rules.grace_is_fixed(before, after, tx.user_id, tx.now),
     )
     proved require kept_grace
 
-    kept_support = tx.keeps_rule(
-      "nobody withdraws someone else's sponsorship",
-      rules.support_stays(before, after, tx.user_id),
+    kept_wording = tx.keeps_rule(
+      Rule.author_or_lead_rewords.sentence,
+      rules.author_or_lead_rewords(before, after, tx.user_id),
     )
-    proved require kept_support
-
-    kept_freed = tx.keeps_rule(
-      "a task remembers just those whose sponsorships its starts have freed",
-      rules.freed_sponsors_are_remembered(before, after),
-    )
-    proved require kept_freed
+    proved require kept_wording
 
     kept_starts = tx.keeps_rule(
-      "only a live task is started",
+      Rule.only_live_tasks_start.sentence,
       rules.only_live_tasks_start(before, after, tx.now),
     )
     proved require kept_starts
 
     kept_returns = tx.keeps_rule(
-      "a started task is put back with no sponsors, or goes back once it's dropped and sponsored",
+      Rule.tasks_return_in_two_ways.sentence,
       rules.tasks_return_in_two_ways(before, after, tx.user_id),
     )
     proved require kept_returns
 
-    kept_wording = tx.keeps_rule(
-      "only its author or the lead rewords a task",
-      rules.author_or_lead_rewords(before, after, tx.user_id),
-    )
-    proved require kept_wording
+    // ## Work
 
     kept_work = tx.keeps_rule(
-      "only its worker or the lead closes a task, or takes it from its worker unless it's stalled",
-      rules.worker_or_lead_ends_work(before, after, tx.user_id, tx.now),
+      Rule.others_take_only_stalled_work.sentence,
+      rules.others_take_only_stalled_work(before, after, tx.user_id, tx.now),
     )
     proved require kept_work
 
     kept_worker = tx.keeps_rule(
-      "whoever starts or reopens a task is its worker, and closed work isn't altered",
+      Rule.people_take_up_work_themselves.sentence,
       rules.people_take_up_work_themselves(before, after, tx.user_id),
     )
     proved require kept_worker
 
-    kept_times = tx.keeps_rule(
-      "a task has the times at which it was added, last started or reopened, and closed",
-      rules.times_are_true(before, after, tx.now),
-    )
-    proved require kept_times
-
-    kept_own_name = tx.keeps_rule(
-      "nobody sponsors a task in someone else's name",
-      rules.people_sponsor_as_themselves(before, after, tx.user_id),
-    )
-    proved require kept_own_name
-
-    kept_limit = tx.keeps_rule(
-      "nobody sponsors more tasks than their limit",
-      rules.new_sponsorships_fit(before, after, tx.user_id),
-    )
-    proved require kept_limit
-
-    kept_none_behind = tx.keeps_rule(
-      "someone who leaves a team keeps no sponsorships in it",
-      rules.leavers_hold_nothing(before, after),
-    )
-    proved require kept_none_behind
-
-    kept_history = tx.keeps_rule(
-      "history is only added to, by teammates and in their own name",
-      rules.history_only_grows(before, after, tx.user_id),
-    )
-    proved require kept_history
-
-    kept_record = tx.keeps_rule(
-      "each change to a task leaves a line in its history",
-      rules.changes_are_recorded(before, after),
-    )
-    proved require kept_record
-
-    kept_truth = tx.keeps_rule(
-      "a line of history says what happened to its task, and when",
-      rules.history_is_true(before, after, tx.now),
-    )
-    proved require kept_truth
-
-    kept_whole_truth = tx.keeps_rule(
-      "a line of history leaves out no change to its task",
-      rules.history_is_whole(before, after),
-    )
-    proved require kept_whole_truth
-
-    kept_put_back_time = tx.keeps_rule(
-      "a task has the time at which it was last put back",
-      rules.putting_back_is_dated(before, after, tx.now),
-    )
-    proved require kept_put_back_time
-
-    kept_quiet = tx.keeps_rule(
-      "work is quiet since it was started, changed hands or had its own worker's check-in",
-      rules.quiet_time_is_true(before, after, tx.user_id, tx.now),
-    )
-    proved require kept_quiet
-
     kept_handover = tx.keeps_rule(
-      "a task isn't handed to a disabled account",
+      Rule.work_goes_to_enabled_accounts.sentence,
       rules.work_goes_to_enabled_accounts(
         before,
         after,
@@ -355,16 +280,86 @@ pub State is saved_state.Stored {
     )
     proved require kept_handover
 
-    kept_work_limit = tx.keeps_rule(
-      "nobody gains a task in progress beyond the work limit",
-      rules.new_work_fits(before, after),
-    )
+    kept_work_limit = tx.keeps_rule(Rule.new_work_fits.sentence, rules.new_work_fits(before, after))
     proved require kept_work_limit
 
-    // These come last, since they would get in the way of the proofs above.
+    // ## Times
+
+    kept_times =
+      tx.keeps_rule(Rule.times_are_true.sentence, rules.times_are_true(before, after, tx.now))
+    proved require kept_times
+
+    kept_put_back_time = tx.keeps_rule(
+      Rule.putting_back_is_dated.sentence,
+      rules.putting_back_is_dated(before, after, tx.now),
+    )
+    proved require kept_put_back_time
+
+    kept_quiet = tx.keeps_rule(
+      Rule.quiet_time_is_true.sentence,
+      rules.quiet_time_is_true(before, after, tx.user_id, tx.now),
+    )
+    proved require kept_quiet
+
+    // ## Sponsorships
+
+    kept_own_name = tx.keeps_rule(
+      Rule.people_sponsor_as_themselves.sentence,
+      rules.people_sponsor_as_themselves(before, after, tx.user_id),
+    )
+    proved require kept_own_name
+
+    kept_limit = tx.keeps_rule(
+      Rule.new_sponsorships_fit.sentence,
+      rules.new_sponsorships_fit(before, after, tx.user_id),
+    )
+    proved require kept_limit
+
+    kept_new_limit =
+      tx.keeps_rule(Rule.new_limit_fits.sentence, rules.new_limit_fits(before, after))
+    proved require kept_new_limit
+
+    kept_support =
+      tx.keeps_rule(Rule.support_stays.sentence, rules.support_stays(before, after, tx.user_id))
+    proved require kept_support
+
+    kept_none_behind =
+      tx.keeps_rule(Rule.leavers_hold_nothing.sentence, rules.leavers_hold_nothing(before, after))
+    proved require kept_none_behind
+
+    kept_freed = tx.keeps_rule(
+      Rule.freed_sponsors_are_remembered.sentence,
+      rules.freed_sponsors_are_remembered(before, after),
+    )
+    proved require kept_freed
+
+    // ## History
+
+    kept_history = tx.keeps_rule(
+      Rule.history_only_grows.sentence,
+      rules.history_only_grows(before, after, tx.user_id),
+    )
+    proved require kept_history
+
+    kept_record =
+      tx.keeps_rule(Rule.changes_are_recorded.sentence, rules.changes_are_recorded(before, after))
+    proved require kept_record
+
+    kept_truth =
+      tx.keeps_rule(Rule.history_is_true.sentence, rules.history_is_true(before, after, tx.now))
+    proved require kept_truth
+
+    kept_whole_truth =
+      tx.keeps_rule(Rule.history_is_whole.sentence, rules.history_is_whole(before, after))
+    proved require kept_whole_truth
+
+    // ## Limits on size
+
+    // These come last, since they would get in the way of the proofs above. An ordinary request can
+    // reach one, so each has a message for the person.
     tx.guard_rule(
       "a team has no more open tasks than can be sent",
-      rules.open_tasks_fit(before, after, tx.now),
+      capacity.open_tasks_fit(before, after, tx.now),
       message: "This team has too many open tasks. Finish or drop some first.",
     )
 
