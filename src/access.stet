@@ -8,7 +8,7 @@ import ../share/isolating { isolated }
 import ../share/visible { quoted_title }
 import ./account
 import ./state { State }
-import ./task { Task }
+import ./task { Task, Work }
 import ./team { Team }
 
 // ## Teams
@@ -206,32 +206,61 @@ pub fn Teammate.refusal(self, action: Action, task: Task, now: Moment) -> Str? {
   }
 
   status = task.status(now)
-  is_started = status is :in_progress | :finished | :dropped
   match action {
-    :reword if task.author_id != @id and not @is_lead() =>
-      "Only the task's author or the lead can edit it."
-    :sponsor if status is :dropped => none
-    :sponsor | :withdraw if is_started => "This task has been started, so it has no sponsors now."
-    :sponsor if task.is_sponsored_by(@id) => "You already sponsor this task."
-    :withdraw if not task.is_sponsored_by(@id) => "You don't sponsor this task."
-    :start if is_started => "Someone has already started this task."
-    :start if status is :lapsed =>
-      "This task has lapsed. It needs a sponsor before it can be started."
-    :close | :hand_over | :check_in | :take_over | :put_back if status is not :in_progress =>
-      "This task isn't in progress."
-    :close | :hand_over if task.work()?.worker_id != @id and not @is_lead() =>
-      "Only the person who is working on this, or the lead, can do that."
-    :check_in if task.work()?.worker_id != @id =>
-      "Only the person who is working on this can check in."
-    :take_over if task.work()?.worker_id == @id => "You're already working on this task."
-    :take_over if not task.is_stalled(@team, now) => "This task isn't stalled."
-    :put_back if task.is_stalled(@team, now) => none
-    :put_back if task.work()?.worker_id != @id and not @is_lead() =>
-      "This task isn't stalled, so only its worker or the lead can put it back."
-    :reopen if status is not :finished | :dropped => "This task is already open."
-    else => none
+    :reword => {
+      if task.author_id != @id and not @is_lead() {
+        return "Only the task's author or the lead can edit it."
+      }
+    }
+    :sponsor => {
+      if status is :in_progress | :finished { return has_no_sponsors }
+      if task.is_sponsored_by(@id) { return "You already sponsor this task." }
+    }
+    :withdraw => {
+      if task.stage is :started(_) { return has_no_sponsors }
+      if not task.is_sponsored_by(@id) { return "You don't sponsor this task." }
+    }
+    :start => {
+      if task.stage is :started(_) { return "Someone has already started this task." }
+      if status is :lapsed {
+        return "This task has lapsed. It needs a sponsor before it can be started."
+      }
+    }
+    :close | :hand_over => {
+      work = task.ongoing() else return not_in_progress
+      if not @is_in_charge_of(work) {
+        return "Only the person who is working on this, or the lead, can do that."
+      }
+    }
+    :reopen => {
+      if status is not :finished | :dropped { return "This task is already open." }
+    }
+    :check_in => {
+      work = task.ongoing() else return not_in_progress
+      if work.worker_id != @id {
+        return "Only the person who is working on this can check in."
+      }
+    }
+    :take_over => {
+      work = task.ongoing() else return not_in_progress
+      if work.worker_id == @id { return "You're already working on this task." }
+      if not task.is_stalled(@team, now) { return "This task isn't stalled." }
+    }
+    :put_back => {
+      work = task.ongoing() else return not_in_progress
+      if not @is_in_charge_of(work) and not task.is_stalled(@team, now) {
+        return "This task isn't stalled, so only its worker or the lead can put it back."
+      }
+    }
   }
+
+  none
 }
+
+const has_no_sponsors = "This task has been started, so it has no sponsors now."
+const not_in_progress = "This task isn't in progress."
+
+fn Teammate.is_in_charge_of(self, work: Work) -> Bool { work.worker_id == @id or @is_lead() }
 
 // Whatever others have done to an idea, a member can back it unless it's being done or is done.
 pub proof fn no_idea_is_a_dead_end(me: Teammate, task: Task, now: Moment) {
