@@ -4,7 +4,7 @@ import time
 import ./access { Teammate }
 import ./account
 import ./state { State }
-import ./task { Task }
+import ./task { after_putting_back, Task }
 import ./team { Team }
 
 pub type Action = access.Action
@@ -47,7 +47,7 @@ pub fn Card.new(db: State, me: Teammate, id: Str, task: Task, now: Moment) -> Ca
     status: task.status(now),
     lapses_at: task.lapses_at(),
     grace: task.grace_ends - task.added_at,
-    grace_left: max(task.grace_ends - now, 0s).round_up(1m),
+    grace_left: grace_left(task, now),
     sponsor_names: task.sponsors().map(member_id => account.name_of(db, member_id)).sorted(),
     hangs_on_me: task.hangs_on(me.id, now),
     work: task.work(),
@@ -56,6 +56,15 @@ pub fn Card.new(db: State, me: Teammate, id: Str, task: Task, now: Moment) -> Ca
     pace: task.ongoing().map(work => pace_of(work, me.team, now)),
     offers: Action.all.filter(action => me.refusal(action, task, now) is none),
   }
+}
+
+fn grace_left(task: Task, now: Moment) -> time.Seconds {
+  max(task.grace_ends - now, 0s).round_up(1m)
+}
+
+// The page goes by the first of these, and the server by the second (see `work.PuttingBack`).
+pub proof fn no_grace_left_means_lapsing(task: Task, now: Moment) {
+  claim (grace_left(task, now) == 0s) == (after_putting_back(task, now).status(now) is :lapsed)
 }
 
 fn pace_of(work: Work, team: Team, now: Moment) -> Pace {

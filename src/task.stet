@@ -152,7 +152,7 @@ pub proof fn putting_back_gives_no_grace(task: Task, now: Moment) {
   }
 }
 
-fn after_putting_back(take task: Task, now: Moment) -> Task {
+pub fn after_putting_back(take task: Task, now: Moment) -> Task {
   task.put_back(now)
   task
 }

@@ -13,7 +13,7 @@ import ./account
 import ./mail_settings { SetUp }
 import ./notice { Ending, Notice }
 import ./state { database, State }
-import ./task { Task }
+import ./task { Status, Task }
 
 data Letter { reader_id: Text, notice: Notice }
 Letter is Json { is_saved = true }
@@ -25,16 +25,9 @@ Outbox is jobs.Queue {
   Value = Letter
 }
 
-// `worker_id` is the person whose work has ended.
-pub fn announce(
-  db: State,
-  edit tx: Tx,
-  me: Teammate,
-  id: Str,
-  task: Task,
-  worker_id: Str,
-  ending: Ending,
-) fails nothing {
+// `task` is as the change has left it, and `worker_id` is the person whose work on it has ended.
+pub fn announce(db: State, edit tx: Tx, me: Teammate, id: Str, task: Task, worker_id: Str)
+    fails nothing {
   // On a site that has mail, one letter is asked for each of the people to tell, and no other.
   spec readers = me.people_to_tell(old tx.members, task, worker_id)
   claim before enqueue(_, reader_id, told) {
@@ -53,7 +46,7 @@ pub fn announce(
     team_name: me.team.settings.name,
     title: shown_title(task.wording.title),
     actor_name: account.name_of(db, me.id),
-    ending,
+    ending: ending_of(task.status(tx.now)),
   }
 
   reader_ids = me.people_to_tell(tx.members, task, worker_id)
@@ -61,6 +54,16 @@ pub fn announce(
     invariant every one in readers { _rest.has(one) or enqueue(_, one, _) called }
 
     enqueue(edit tx, reader_id, notice)
+  }
+}
+
+fn ending_of(status: Status) -> Ending {
+  match status {
+    :finished => :finished
+    :dropped => :dropped
+    :lapsed => :back_on_shelf
+    :lapsing_soon | :in_grace | :single_sponsor | :well_backed => :back_in_backlog
+    :in_progress => panic("its work has ended")
   }
 }
 

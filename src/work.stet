@@ -1,10 +1,10 @@
 // Starting a task, and all that follows.
 import calls { Seen }
 import server/backend { Now, Tx, User }
-import ./access
+import ./access { Teammate }
 import ./account
 import ./cards { Card, Wording, Work }
-import ./notice { Ending }
+import ./event { Happening }
 import ./state { State }
 import ./task { Closing, Task }
 import ./task_mail
@@ -54,11 +54,8 @@ export mutation close(
   seen: Seen<Work>,
   outcome: Outcome,
 ) {
-  // The mail is about the task as it has just been saved, and the person who was working on it.
-  claim before task_mail.announce(_, _, actor, told_id, told, worker_id, _) {
-    tasks.save(_, _, actor, told_id, told, _) returned _
-      and (actor.id, actor.team_id, told_id) == (user.id, team_id, id)
-      and (old db).saved_task((team_id, id))?.ongoing()?.worker_id == some(worker_id)
+  claim before task_mail.announce(_, _, actor, told_id, told, worker_id) {
+    is_what_was_saved(old db, (user.id, team_id, id), actor, told_id, told, worker_id)
   }
 
   claim if succeeds { task_mail.announce.calls.size == 1 }
@@ -67,17 +64,9 @@ export mutation close(
   var task = me.task_to(:close, db, id, tx.now)
   work = unchanged_work(task, seen)
   task.stage = :started(Work { ..work, closing: Closing { outcome, at: tx.now } })
-  tasks.save(
-    edit db,
-    edit tx,
-    me,
-    id,
-    task,
-    if outcome is :finished { :finished } else { :dropped },
-  )
-
-  ending: Ending = if outcome is :finished { :finished } else { :dropped }
-  task_mail.announce(db, edit tx, me, id, task, work.worker_id, ending)
+  happening: Happening = if outcome is :finished { :finished } else { :dropped }
+  tasks.save(edit db, edit tx, me, id, task, happening)
+  task_mail.announce(db, edit tx, me, id, task, work.worker_id)
 }
 
 export mutation hand_over(
@@ -126,7 +115,10 @@ export mutation take_over(
   tasks.save(edit db, edit tx, me, id, task, :taken_over(work.worker_id))
 }
 
-// What someone was told before they put a task back.
+// What someone was told before they put a task back. `PutBackButton` has only the task's card, so
+// it takes `would_lapse` to be `grace_left == 0s`. That has to agree with the status that
+// `put_back` goes by, or every putting back would be refused, and
+// `cards.no_grace_left_means_lapsing` proves it.
 pub data PuttingBack { work: Work, would_lapse: Bool }
 
 export mutation put_back(
@@ -137,11 +129,8 @@ export mutation put_back(
   id: Text,
   seen: Seen<PuttingBack>,
 ) {
-  // The mail is about the task as it has just been saved, and the person who was working on it.
-  claim before task_mail.announce(_, _, actor, told_id, told, worker_id, _) {
-    tasks.save(_, _, actor, told_id, told, _) returned _
-      and (actor.id, actor.team_id, told_id) == (user.id, team_id, id)
-      and (old db).saved_task((team_id, id))?.ongoing()?.worker_id == some(worker_id)
+  claim before task_mail.announce(_, _, actor, told_id, told, worker_id) {
+    is_what_was_saved(old db, (user.id, team_id, id), actor, told_id, told, worker_id)
   }
 
   claim if succeeds { task_mail.announce.calls.size == 1 }
@@ -153,8 +142,7 @@ export mutation put_back(
   would_lapse = task.status(tx.now) is :lapsed
   seen.check_unchanged(PuttingBack { work, would_lapse })
   tasks.save(edit db, edit tx, me, id, task, :put_back(work.worker_id))
-  ending: Ending = if would_lapse { :back_on_shelf } else { :back_in_backlog }
-  task_mail.announce(db, edit tx, me, id, task, work.worker_id, ending)
+  task_mail.announce(db, edit tx, me, id, task, work.worker_id)
 }
 
 export mutation reopen(user: User, edit db: State, edit tx: Tx, team_id: Text, id: Text) {
@@ -165,10 +153,28 @@ export mutation reopen(user: User, edit db: State, edit tx: Tx, team_id: Text, i
   tasks.save(edit db, edit tx, me, id, task, :reopened)
 }
 
-fn work_on(task: Task) -> Work { task.work() else panic("`task_to` has found it in progress") }
+fn work_on(task: Task) -> Work {
+  task.ongoing() else panic("`task_to` has found it in progress")
+}
 
 fn unchanged_work(task: Task, seen: Seen<Work>) -> Work {
   work = work_on(task)
   seen.check_unchanged(work)
   work
+}
+
+// A mail is about the task as it has just been saved, and the person who was working on it.
+// `request` is who asked, and for which team and task. A `before` has to be a whole claim, so only
+// its condition can be shared.
+spec fn is_what_was_saved(
+  earlier: State,
+  request: (Text, Text, Text),
+  actor: Teammate,
+  id: Text,
+  task: Task,
+  worker_id: Text,
+) -> Bool {
+  tasks.save(_, _, actor, id, task, _) returned _
+    and (actor.id, actor.team_id, id) == request
+    and earlier.saved_task((actor.team_id, id))?.ongoing()?.worker_id == some(worker_id)
 }

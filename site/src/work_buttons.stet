@@ -104,6 +104,7 @@ pub view TakeOverButton(card: Card, assignment: Work) {
 }
 
 pub view PutBackButton(card: Card, assignment: Work) {
+  // The server refuses unless it finds the same (see `work.PuttingBack`).
   live would_lapse = card.grace_left == 0s
   live decision = calls.deciding_on(PuttingBack { work: assignment, would_lapse: @would_lapse })
 
