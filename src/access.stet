@@ -5,7 +5,7 @@ import server/backend { User }
 import server/members { Members }
 import server/private_rows { Private, Reader }
 import ../share/isolating { isolated }
-import ../share/visible { quoted_title }
+import ../share/titles { quoted_title }
 import ./account
 import ./state { State }
 import ./task { Task, Work }

@@ -23,10 +23,11 @@ const invisible: List<Text> = [
   "\u{7}",
 ]
 
-const blank_title = "Enter a title of up to 120 characters."
-const blank_comment = "Write a comment of up to 2,000 characters."
-const blank_team_name = "Enter a name of up to 60 characters."
-const blank_name = "Enter a name of up to 100 characters."
+// These are spelled out, so that they don't depend on how the server gets them.
+const title_message = "Enter a title of up to 120 characters."
+const comment_message = "Write a comment of up to 2,000 characters."
+const team_name_message = "Enter a name of up to 60 characters."
+const name_message = "Enter a name of up to 100 characters."
 
 fn expect_refused<T: Owned>(sender: TestClient, call: ExportCall<T>, message: Str) {
   expect sender.send(call) fails e and e.kind is :invalid and e.message == message
@@ -40,16 +41,16 @@ test "an invisible title, comment or name is refused as blank" {
       expect_refused(
         web.ann,
         Server.tasks.add(web.id, Wording { title: text, notes: "" }),
-        blank_title,
+        title_message,
       )
-      expect_refused(web.ann, web.reword(search, title: text), blank_title)
-      expect_refused(web.ann, Server.history.comment(web.id, search, text), blank_comment)
+      expect_refused(web.ann, web.reword(search, title: text), title_message)
+      expect_refused(web.ann, Server.history.comment(web.id, search, text), comment_message)
       renamed = Settings { ..web.settings(), name: text }
-      expect_refused(web.ann, Server.teams.create(renamed), blank_team_name)
-      expect_refused(web.ann, web.change_settings(it => it.name = text), blank_team_name)
+      expect_refused(web.ann, Server.teams.create(renamed), team_name_message)
+      expect_refused(web.ann, web.change_settings(it => it.name = text), team_name_message)
       joining = Server.account.join(text, "di@example.com", "a-password", none)
-      if anyone_may_join { expect_refused(anonymous(), joining, blank_name) }
-      expect_refused(admin, Server.people.invite(text, "di@example.com", :member), blank_name)
+      if anyone_may_join { expect_refused(anonymous(), joining, name_message) }
+      expect_refused(admin, Server.people.invite(text, "di@example.com", :member), name_message)
     }
   })
 }
@@ -76,11 +77,11 @@ test "a form says the same of an invisible field as of a blank one" with test_ta
     web = Crew()
     task_path: Text = "/tasks/{web.add("Search")}"
     (path, opener, field, button, message) = each<(Text, Text?, Text, Text, Text)>(
-      ("", "Add a task", "Title", "Add to the backlog", blank_title),
-      (task_path, "Edit", "Title", "Save", blank_title),
-      (task_path, none, "Your comment", "Comment", blank_comment),
-      ("/", none, "Team name", "Create team", blank_team_name),
-      ("/members", none, "Team name", "Save settings", blank_team_name),
+      ("", "Add a task", "Title", "Add to the backlog", title_message),
+      (task_path, "Edit", "Title", "Save", title_message),
+      (task_path, none, "Your comment", "Comment", comment_message),
+      ("/", none, "Team name", "Create team", team_name_message),
+      ("/members", none, "Team name", "Save settings", team_name_message),
     )
     tab = web.ann.open_tab(if path == "/" { path } else { web.path(path) })
     if opener is some(label) { tab.click(label) }
@@ -99,6 +100,6 @@ test "someone who joins with an invisible name is told so at that field" with te
     tab.type("Name", each(" ", "\u{200e}"))
     tab.type("Password", "a-password")
     tab.click("Join")
-    expect tab.is_visible(blank_name) and tab.attribute("Name", "aria-invalid") == "true"
+    expect tab.is_visible(name_message) and tab.attribute("Name", "aria-invalid") == "true"
   })
 }

@@ -7,7 +7,7 @@ import smtp
 import server/backend { Tx }
 import server/jobs
 import server/mail
-import ../share/visible { shown_title }
+import ../share/titles { shown_title }
 import ./access { Teammate }
 import ./account
 import ./mail_settings { SetUp }

@@ -4,7 +4,7 @@ import extra/data_table { Query }
 import widgets/dialog
 import widgets/toasts
 import ../../share/searching { max_search_length }
-import ../../share/visible { shown_title }
+import ../../share/titles { shown_title }
 import ../../src/archive
 import ../../src/tasks
 import ./layout { Field }

@@ -4,7 +4,7 @@ import icons { Icon }
 import widgets/dialog
 import widgets/toasts
 import ../../share/isolating { isolated }
-import ../../share/visible { quoted_title, shown_title }
+import ../../share/titles { quoted_title, shown_title }
 import ../../src/cards { Card }
 import ../../src/sponsoring
 

@@ -3,7 +3,7 @@ import avatar { Avatar }
 import locale
 import widgets/relative_time { RelativeTime }
 import ../../share/isolating { isolated }
-import ../../share/visible { shown_title }
+import ../../share/titles { shown_title }
 import ../../src/cards { Card, Pace }
 import ./sponsor_buttons { SponsorButton, WithdrawButton }
 import ./work_buttons {

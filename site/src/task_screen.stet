@@ -4,7 +4,7 @@ import editing { Draft }
 import icons { Icon }
 import locale
 import ../../share/isolating { isolated }
-import ../../share/visible { shown_title }
+import ../../share/titles { shown_title }
 import ../../src/cards { Card, Status }
 import ../../src/history
 import ../../src/tasks

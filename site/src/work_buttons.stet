@@ -6,7 +6,7 @@ import widgets/dialog
 import widgets/menus
 import widgets/toasts
 import ../../share/isolating { isolated }
-import ../../share/visible { quoted_title, shown_title }
+import ../../share/titles { quoted_title, shown_title }
 import ../../src/cards { Card, Work }
 import ../../src/roster
 import ../../src/work { Outcome, PuttingBack }
