@@ -1,5 +1,6 @@
 // A title, a comment or a name needs something to see. Their types can't say so, since rows that
-// were saved before this rule still have to be read, so src/entered.stet refuses what's newly entered.
+// were saved before this rule still have to be read, so src/entered.stet refuses what's newly
+// entered.
 import unicode
 
 pub fn is_visible(text: Str) -> Bool {

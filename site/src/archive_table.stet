@@ -3,7 +3,8 @@ import locale
 import extra/data_table { Query, ServerPage }
 import ../../share/searching { max_search_length }
 import ../../src/cards { Card }
-import ./task_row { TaskButtons, TaskLink }
+import ./task_buttons { TaskButtons }
+import ./task_title { TaskLink }
 
 pub view ArchiveTable(
   found: ServerPage<Card>,

@@ -11,7 +11,8 @@ import ../../src/teams
 import ../../src/work
 import ./my_sponsorships { MySponsorships }
 import ./new_task { NewTaskDialog }
-import ./task_row { TaskLink, TaskRow }
+import ./task_group { TaskGroup, TaskList }
+import ./task_title { TaskLink }
 import ./team_layout { TeamLayout }
 
 view BacklogScreen(team_id: Text, put_back_page: Int = 1) at "/teams/{team_id}" in TeamLayout {
@@ -52,18 +53,30 @@ view BacklogScreen(team_id: Text, put_back_page: Int = 1) at "/teams/{team_id}" 
       if @tasks.is_empty() {
         <p class="empty">"Nothing is live right now. Add the first thing that comes to mind."</p>
       }
-      <Group tasks={@tasks} status={:lapsing_soon} title="Lapsing soon">
-        "No sponsor, and three days or less to find one."
-      </Group>
-      <Group tasks={@tasks} status={:single_sponsor} title="On a single sponsor">
-        "After its grace period, each lasts only as long as one person wants."
-      </Group>
-      <Group tasks={@tasks} status={:well_backed} title="Well backed">
-        "Starting one of these frees several sponsorships."
-      </Group>
-      <Group tasks={@tasks} status={:in_grace} title="In their grace period">
-        "No sponsor yet, and no hurry."
-      </Group>
+      <StatusGroup
+        tasks={@tasks}
+        status={:lapsing_soon}
+        title="Lapsing soon"
+        note="No sponsor, and three days or less to find one."
+      />
+      <StatusGroup
+        tasks={@tasks}
+        status={:single_sponsor}
+        title="On a single sponsor"
+        note="After its grace period, each lasts only as long as one person wants."
+      />
+      <StatusGroup
+        tasks={@tasks}
+        status={:well_backed}
+        title="Well backed"
+        note="Starting one of these frees several sponsorships."
+      />
+      <StatusGroup
+        tasks={@tasks}
+        status={:in_grace}
+        title="In their grace period"
+        note="No sponsor yet, and no hurry."
+      />
     </div>
     <aside>
       <MySponsorships sponsored={@sponsored} limit={@limit}/>
@@ -76,31 +89,24 @@ view BacklogScreen(team_id: Text, put_back_page: Int = 1) at "/teams/{team_id}" 
 }
 
 // Lists the tasks that have this status, if there are any.
-view Group(tasks: List<Card>, status: Status, title: Str, children: view()) {
+view StatusGroup(tasks: List<Card>, status: Status, title: Str, note: Str) {
   live members = tasks.filter(card => card.status == status)
 
   if not @members.is_empty() {
-    <section class="group {status.name}" id={status.name}>
-      <hgroup>
-        <h2>{title}</h2>
-        <p>children()</p>
-      </hgroup>
-      <ul class="task-list">
-        for card in @members { <TaskRow card={card}/> }
-      </ul>
-    </section>
+    <TaskGroup id={status.name} class={status.name} title={title} note={note}>
+      <TaskList cards={@members}/>
+    </TaskGroup>
   }
 }
 
 view PutBackGroup(team_id: Text, found: PutBack, page: Int) {
-  <section class="group put_back" id="put_back">
-    <hgroup>
-      <h2>"Put back"</h2>
-      <p>"You sponsored these before they were started. Nobody is working on them now."</p>
-    </hgroup>
-    <ul class="task-list">
-      for card in found.cards { <TaskRow card={card}/> }
-    </ul>
+  <TaskGroup
+    id="put_back"
+    class="put_back"
+    title="Put back"
+    note="You sponsored these before they were started. Nobody is working on them now."
+  >
+    <TaskList cards={found.cards}/>
     if page > 1 or found.has_earlier {
       <p class="row">
         if page > 1 { <a href="/teams/{team_id}">"Latest put back"</a> }
@@ -109,7 +115,7 @@ view PutBackGroup(team_id: Text, found: PutBack, page: Int) {
         }
       </p>
     }
-  </section>
+  </TaskGroup>
 }
 
 // Without this, a task would leave the screen with no trace.

@@ -2,7 +2,7 @@
 import icons { Icon }
 import ../../src/cards { Card }
 import ./sponsor_buttons { Stake }
-import ./task_row { TaskLink }
+import ./task_title { TaskLink }
 
 pub view MySponsorships(sponsored: List<Card>, limit: Int) {
   <div class="stack my-sponsorships">

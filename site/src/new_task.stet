@@ -4,10 +4,10 @@ import extra/data_table { Query }
 import widgets/dialog
 import widgets/toasts
 import ../../share/searching { max_search_length }
-import ../../share/titles { shown_title }
 import ../../src/archive
 import ../../src/tasks
 import ./layout { Field }
+import ./task_title { title_of }
 
 pub view NewTaskDialog(team_id: Text, on.close) {
   var title = ""
@@ -79,9 +79,7 @@ view SimilarIdeas(team_id: Text, title: Text) {
       <ul>
         for card in page.rows {
           <li>
-            <a href="/teams/{team_id}/tasks/{card.id}" target="_blank">
-              {shown_title(card.wording.title)}
-            </a>
+            <a href="/teams/{team_id}/tasks/{card.id}" target="_blank">{title_of(card)}</a>
           </li>
         }
       </ul>

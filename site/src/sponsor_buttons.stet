@@ -4,9 +4,9 @@ import icons { Icon }
 import widgets/dialog
 import widgets/toasts
 import ../../share/isolating { isolated }
-import ../../share/titles { quoted_title, shown_title }
 import ../../src/cards { Card }
 import ../../src/sponsoring
+import ./task_title { quoted, title_of }
 
 // If the person has no sponsorship left, this offers to move one.
 pub view SponsorButton(card: Card) {
@@ -16,7 +16,7 @@ pub view SponsorButton(card: Card) {
 
   <button
     class="small sponsor"
-    aria-label="{@verb} {shown_title(card.wording.title)}"
+    aria-label="{@verb} {title_of(card)}"
     on.click={
       is_returning = card.status is :lapsed | :dropped
       await Server.sponsoring.sponsor(card.team_id, card.id, @decision.seen) catch refusal {
@@ -26,7 +26,7 @@ pub view SponsorButton(card: Card) {
       }
 
       if is_returning {
-        toasts.show("{quoted_title(card.wording.title)} is back in the backlog.", kind: :success)
+        toasts.show("{quoted(card)} is back in the backlog.", kind: :success)
       }
     }
   >
@@ -45,15 +45,15 @@ view MoveDialog(target: Card, on.close) {
     <div class="stack">
       <hgroup>
         <h2>"You've used all of your sponsorships"</h2>
-        <p>"To back {quoted_title(target.wording.title)}, take one from another task."</p>
+        <p>"To back {quoted(target)}, take one from another task."</p>
       </hgroup>
       <ul class="list">
         for source in @mine else [] {
           <li>
-            <div>{isolated(shown_title(source.wording.title))} <Stake card={source}/></div>
+            <div>{isolated(title_of(source))} <Stake card={source}/></div>
             <button
               class="small"
-              aria-label="Take it from {shown_title(source.wording.title)}"
+              aria-label="Take it from {title_of(source)}"
               on.click={
                 has_lapsed =
                   await Server.sponsoring.move(target.team_id, source.id, target.id, @decision.seen)
@@ -74,7 +74,7 @@ view MoveDialog(target: Card, on.close) {
 pub view WithdrawButton(card: Card) {
   <button
     class="small sponsoring"
-    aria-label="Withdraw from {shown_title(card.wording.title)}"
+    aria-label="Withdraw from {title_of(card)}"
     on.click={if await Server.sponsoring.withdraw(card.team_id, card.id) { offer_undo(card) }}
   >
     <Icon name={icons.flame}/>"Withdraw"
@@ -91,9 +91,7 @@ action offer_undo(card: Card) {
   }
 }
 
-fn lapse_notice(card: Card) -> Text {
-  "{quoted_title(card.wording.title)} has lapsed, and is on the shelf."
-}
+fn lapse_notice(card: Card) -> Text { "{quoted(card)} has lapsed, and is on the shelf." }
 
 // Says how much a task depends on the reader's own sponsorship.
 pub view Stake(card: Card) {

@@ -4,13 +4,14 @@ import editing { Draft }
 import icons { Icon }
 import locale
 import ../../share/isolating { isolated }
-import ../../share/titles { shown_title }
 import ../../src/cards { Card, Status }
 import ../../src/history
 import ../../src/tasks
 import ./layout { Field }
+import ./lifeline { Fuse, PaceNote }
+import ./task_buttons { TaskButtons }
 import ./task_history { TaskHistory }
-import ./task_row { Fuse, PaceNote, TaskButtons }
+import ./task_title { title_of }
 import ./team_layout { TeamLayout }
 
 view TaskScreen(
@@ -22,14 +23,14 @@ view TaskScreen(
   live excerpt = await Server.history.of_task(team_id, id, cursor)
   var is_editing = false
 
-  <title>"{shown_title(@card.wording.title)}"</title>
+  <title>"{title_of(@card)}"</title>
   <div class="with-aside task-screen">
     if @is_editing {
       <WordingEditor card={@card} on.close={@is_editing = false}/>
     } else {
       <div class="stack">
         <div class="task-title">
-          <h1>{shown_title(@card.wording.title)}</h1>
+          <h1>{title_of(@card)}</h1>
           if @card.offers.has(:reword) {
             <button class="ghost small" on.click={@is_editing = true}>
               <Icon name={icons.pencil}/>"Edit"

@@ -6,7 +6,7 @@ import widgets/toasts
 import widgets/tooltips
 import ../../src/account
 import ../../src/teams
-import ./layout { AccountLinks, Brand, Layout }
+import ./layout { AccountLinks, Layout }
 
 pub view TeamLayout(team_id: Text, children: view()) at "/teams/{team_id}" in Layout {
   live team = await Server.teams.one(team_id)

@@ -6,16 +6,16 @@ import widgets/dialog
 import widgets/menus
 import widgets/toasts
 import ../../share/isolating { isolated }
-import ../../share/titles { quoted_title, shown_title }
 import ../../src/cards { Card, Work }
 import ../../src/roster
 import ../../src/work { Outcome, PuttingBack }
+import ./task_title { quoted, title_of }
 
 pub view StartButton(card: Card) {
   live decision = calls.deciding_on(card.wording)
 
   fn start() {
-    title = quoted_title(card.wording.title)
+    title = quoted(card)
     if await dialog.confirm(
       "Start {title}?",
       detail: effect_of_starting(card),
@@ -26,11 +26,7 @@ pub view StartButton(card: Card) {
     }
   }
 
-  <button
-    class="ghost small"
-    aria-label="Start {shown_title(card.wording.title)}"
-    on.click={await start()}
-  >
+  <button class="ghost small" aria-label="Start {title_of(card)}" on.click={await start()}>
     <Icon name={icons.play}/>"Start"
   </button>
 }
@@ -54,14 +50,10 @@ pub view WorkerButtons(card: Card, assignment: Work) {
     await Server.work.close(card.team_id, card.id, @decision.seen, outcome)
   }
 
-  <button
-    class="small"
-    aria-label="Finish {shown_title(card.wording.title)}"
-    on.click={await close(:finished)}
-  >
+  <button class="small" aria-label="Finish {title_of(card)}" on.click={await close(:finished)}>
     <Icon name={icons.check}/>"Finish"
   </button>
-  <menus.Menu class="ghost icon small" aria-label="More for {shown_title(card.wording.title)}">
+  <menus.Menu class="ghost icon small" aria-label="More for {title_of(card)}">
     view label() { <Icon name={icons.ellipsis}/> }
     for member in @members else [] if member.id != assignment.worker_id and not member.is_disabled {
       <menus.MenuItem
@@ -77,7 +69,7 @@ pub view WorkerButtons(card: Card, assignment: Work) {
 pub view CheckInButton(card: Card) {
   <button
     class="small"
-    aria-label="Still on it: {shown_title(card.wording.title)}"
+    aria-label="Still on it: {title_of(card)}"
     on.click={
       await Server.work.check_in(card.team_id, card.id)
       toasts.show("You've checked in.", kind: :success)
@@ -92,9 +84,9 @@ pub view TakeOverButton(card: Card, assignment: Work) {
 
   <button
     class="small"
-    aria-label="Take over {shown_title(card.wording.title)}"
+    aria-label="Take over {title_of(card)}"
     on.click={
-      title = quoted_title(card.wording.title)
+      title = quoted(card)
       await Server.work.take_over(card.team_id, card.id, @decision.seen)
       toasts.show("You're working on {title}.", kind: :success)
     }
@@ -109,18 +101,14 @@ pub view PutBackButton(card: Card, assignment: Work) {
   live decision = calls.deciding_on(PuttingBack { work: assignment, would_lapse: @would_lapse })
 
   fn put_back() {
-    (title, detail) = (quoted_title(card.wording.title), effect_of_putting_back(card, @would_lapse))
+    (title, detail) = (quoted(card), effect_of_putting_back(card, @would_lapse))
     if await dialog.confirm("Put back {title}?", detail: detail, accept: "Put it back") {
       await Server.work.put_back(card.team_id, card.id, @decision.seen)
       toasts.show("{title} has been put back.", kind: :success)
     }
   }
 
-  <button
-    class="ghost small"
-    aria-label="Put back {shown_title(card.wording.title)}"
-    on.click={await put_back()}
-  >
+  <button class="ghost small" aria-label="Put back {title_of(card)}" on.click={await put_back()}>
     "Put back"
   </button>
 }
@@ -137,7 +125,7 @@ fn effect_of_putting_back(card: Card, would_lapse: Bool) -> Text {
 pub view ReopenButton(card: Card) {
   <button
     class="ghost small"
-    aria-label="Reopen {shown_title(card.wording.title)}"
+    aria-label="Reopen {title_of(card)}"
     on.click={await Server.work.reopen(card.team_id, card.id)}
   >
     <Icon name={icons.rotate_ccw}/>"Reopen"

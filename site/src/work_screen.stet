@@ -3,7 +3,7 @@ import extra/data_table { Query }
 import ../../src/archive
 import ../../src/work
 import ./archive_table { ArchiveTable }
-import ./task_row { TaskRow }
+import ./task_group { TaskGroup, TaskList }
 import ./team_layout { TeamLayout }
 
 view WorkScreen(
@@ -36,30 +36,25 @@ view WorkScreen(
   </header>
   <div class="groups work">
     if not @stalled.is_empty() {
-      <section class="group stalled" id="stalled">
-        <hgroup>
-          <h2>"Stalled"</h2>
-          <p>"Any teammate can take one over, or put it back."</p>
-        </hgroup>
-        <ul class="task-list">
-          for card in @stalled { <TaskRow card={card}/> }
-        </ul>
-      </section>
+      <TaskGroup
+        id="stalled"
+        class="stalled"
+        title="Stalled"
+        note="Any teammate can take one over, or put it back."
+      >
+        <TaskList cards={@stalled}/>
+      </TaskGroup>
     }
-    <section class="group in_progress" id="in_progress">
-      <hgroup><h2>"In progress"</h2></hgroup>
+    <TaskGroup id="in_progress" class="in_progress" title="In progress">
       if @in_progress.is_empty() {
         <p class="empty">"Nobody is working on anything. Start a task from the backlog."</p>
       } else if @active.is_empty() {
         <p class="empty">"All of the work has stalled."</p>
       } else {
-        <ul class="task-list">
-          for card in @active { <TaskRow card={card}/> }
-        </ul>
+        <TaskList cards={@active}/>
       }
-    </section>
-    <section class="group finished" id="closed">
-      <hgroup><h2>"Closed"</h2></hgroup>
+    </TaskGroup>
+    <TaskGroup id="closed" class="finished" title="Closed">
       <ArchiveTable
         found={@closed}
         query={@query}
@@ -72,6 +67,6 @@ view WorkScreen(
             (value.search, value.sort, value.page, value.page_size)
         }
       />
-    </section>
+    </TaskGroup>
   </div>
 }

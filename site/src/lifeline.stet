@@ -1,55 +1,11 @@
-// One task in the backlog, put back or in progress.
+// What's keeping a task off the shelf: its grace period, its sponsors or its worker.
 import avatar { Avatar }
 import locale
 import widgets/relative_time { RelativeTime }
 import ../../share/isolating { isolated }
-import ../../share/titles { shown_title }
 import ../../src/cards { Card, Pace }
-import ./sponsor_buttons { SponsorButton, WithdrawButton }
-import ./work_buttons {
-  CheckInButton, PutBackButton, ReopenButton, StartButton, TakeOverButton, WorkerButtons,
-}
 
-pub view TaskRow(card: Card) {
-  <li tabindex="-1">
-    <div class="task-heading">
-      <TaskLink card={card}/>
-      <small class="muted">
-        "Added by {isolated(card.author_name)} · " <RelativeTime at={card.added_at} is_past={true}/>
-      </small>
-    </div>
-    <Lifeline card={card}/>
-    <TaskButtons card={card}/>
-  </li>
-}
-
-pub view TaskLink(card: Card) {
-  <h3 class="task-link">
-    <a href="/teams/{card.team_id}/tasks/{card.id}">{shown_title(card.wording.title)}</a>
-  </h3>
-}
-
-pub view TaskButtons(card: Card) {
-  <div class="task-buttons">
-    if card.offers.has(:sponsor) { <SponsorButton card={card}/> }
-    if card.offers.has(:withdraw) { <WithdrawButton card={card}/> }
-    if card.offers.has(:start) { <StartButton card={card}/> }
-    if card.offers.has(:check_in) { <CheckInButton card={card}/> }
-    if card.offers.has(:take_over) and card.work is some(work) {
-      <TakeOverButton card={card} assignment={work}/>
-    }
-    if card.offers.has(:put_back) and card.work is some(work) {
-      <PutBackButton card={card} assignment={work}/>
-    }
-    if card.offers.has(:close) and card.work is some(work) {
-      <WorkerButtons card={card} assignment={work}/>
-    }
-    if card.offers.has(:reopen) { <ReopenButton card={card}/> }
-  </div>
-}
-
-// Shows what's keeping a task off the shelf.
-view Lifeline(card: Card) {
+pub view Lifeline(card: Card) {
   if card.work is some(work) and card.worker_name is some(name) {
     <Worker name={name} started_at={work.started_at} pace={card.pace}/>
   } else if card.status is :lapsed {
