@@ -1,9 +1,11 @@
 // The first screen: the teams that someone is on, and a form to start one.
 import avatar { Avatar }
+import editing { Draft }
 import router
 import ../../src/backlog
-import ../../src/teams { TeamSummary }
-import ./layout { Field, HomeLayout }
+import ../../src/teams { Settings, TeamSummary }
+import ./layout { HomeLayout }
+import ./team_settings { SettingsFields }
 
 view HomeScreen() at "/" in HomeLayout {
   live my_teams = await Server.teams.mine()
@@ -47,37 +49,24 @@ view TeamCard(team: TeamSummary) {
 }
 
 view NewTeamForm() {
+  var draft = Draft<Settings>.blank().preset((edit new) => {
+    new.grace_days.set(14)
+    new.limit.set(3)
+    new.work_limit.set(3)
+    new.quiet_days.set(14)
+  })
+
   <form
     class="card"
+    edits={edit @draft}
+    key="new"
     on.submit={
       team_id = await Server.teams.create(form)
       router.push("/teams/{team_id}/members")
     }
   >
     <h2>"Start a team"</h2>
-    <Field label="Team name" name="name" required autocomplete="off"/>
-    <Field
-      label="Days of grace for a new task"
-      name="grace_days"
-      type="number"
-      value="14"
-      required
-    />
-    <Field label="Sponsorships for each person" name="limit" type="number" value="3" required/>
-    <Field
-      label="Tasks in progress for each person"
-      name="work_limit"
-      type="number"
-      value="3"
-      required
-    />
-    <Field
-      label="Quiet days before work stalls"
-      name="quiet_days"
-      type="number"
-      value="14"
-      required
-    />
+    <SettingsFields draft={edit @draft} autocomplete="off"/>
     <button class="primary">"Create team"</button>
   </form>
 }

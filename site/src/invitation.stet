@@ -6,6 +6,7 @@ import widgets/toasts
 import ../../share/isolating { isolated }
 import ../../src/invitations
 import ./layout { HomeLayout }
+import ./team_settings { work_rules }
 
 pub view InvitationCard(team_id: Text) {
   live answer = Server.invitations.current_code(team_id)
@@ -70,8 +71,7 @@ view JoinScreen(team_id: Text, code: Text) at "/join/{team_id}/{code}" in HomeLa
     <p>
       "A new task here has {@settings.grace_days.with_noun("day", "days")} to find a sponsor, "
       "and each person can sponsor {@settings.limit} at a time. "
-      "The work limit is {@settings.work_limit.with_noun("task", "tasks")} each, "
-      "and work stalls after {@settings.quiet_days.with_noun("quiet day", "quiet days")}."
+      {work_rules(@settings)}
     </p>
     if @invitation.is_member {
       <p class="muted">"You're already on this team."</p>

@@ -5,9 +5,9 @@ import ../../share/isolating { isolated }
 import ../../src/roster
 import ../../src/teams { Settings }
 import ./invitation { InvitationCard }
-import ./layout { Field }
 import ./member_table { MemberTable }
 import ./team_layout { TeamLayout }
+import ./team_settings { SettingsFields, work_rules }
 
 view TeamScreen(team_id: Text) at "/teams/{team_id}/members" in TeamLayout {
   live team = await Server.teams.one(team_id)
@@ -21,8 +21,7 @@ view TeamScreen(team_id: Text) at "/teams/{team_id}/members" in TeamLayout {
       <p>
         "Each person has {@settings.limit.with_noun("sponsorship", "sponsorships")}, "
         "and a new task gets {@settings.grace_days.with_noun("day", "days")} of grace. "
-        "The work limit is {@settings.work_limit.with_noun("task", "tasks")} each, "
-        "and work stalls after {@settings.quiet_days.with_noun("quiet day", "quiet days")}."
+        {work_rules(@settings)}
       </p>
     </hgroup>
   </header>
@@ -50,26 +49,7 @@ view SettingsForm(team_id: Text, settings: Settings) {
     }
   >
     <h2>"Settings"</h2>
-    <Field label="Team name" value={edit @draft.name} required/>
-    <Field
-      label="Days of grace for a new task"
-      type="number"
-      value={edit @draft.grace_days}
-      required
-    />
-    <Field label="Sponsorships for each person" type="number" value={edit @draft.limit} required/>
-    <Field
-      label="Tasks in progress for each person"
-      type="number"
-      value={edit @draft.work_limit}
-      required
-    />
-    <Field
-      label="Quiet days before work stalls"
-      type="number"
-      value={edit @draft.quiet_days}
-      required
-    />
+    <SettingsFields draft={edit @draft}/>
     <small class="muted">
       "Tasks that are already here keep their deadlines, and people keep the work that they have. "
       "A new quiet period applies to all work at once."
