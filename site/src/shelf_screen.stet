@@ -11,6 +11,7 @@ view ShelfScreen(
   edit page: Int = 1,
   edit page_size: Int = 25,
 ) at "/teams/{team_id}/shelf" in TeamLayout {
+  // This is written twice, since an awaited query can use the view's parameters but not `@query`.
   live query = Query { search: @search, sort: @sort, page: @page, page_size: @page_size }
   live found = await Server.archive.shelf(team_id, Query {
     search: @search,

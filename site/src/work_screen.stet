@@ -16,6 +16,8 @@ view WorkScreen(
   live in_progress = await Server.work.in_progress(team_id)
   live stalled = @in_progress.filter(card => card.is_stalled)
   live active = @in_progress.filter(card => not card.is_stalled)
+
+  // This is written twice, since an awaited query can use the view's parameters but not `@query`.
   live query = Query { search: @search, sort: @sort, page: @page, page_size: @page_size }
   live closed = await Server.archive.closed(team_id, Query {
     search: @search,
