@@ -1,7 +1,5 @@
-// Runs this build on a data folder that an earlier release wrote, on 2027-01-08. There,
-// ann@example.com leads a team, and has added two tasks:
-// - The first has one comment. That, its title, her name and the team's are each just U+200E.
-// - The second had its notes edited, was renamed to "Print" with new notes, and was dropped.
+// Runs this build on the data folders in test/, which three earlier releases wrote. Each is named
+// for what its release didn't yet have, and has a section here.
 import calls { Seen }
 import test_tabs { css }
 import server/scenarios { Checkpoint, TestClient, anonymous, checkpoint, move_clock, wait }
@@ -19,12 +17,21 @@ import ./work
 
 with scenarios
 
-const state_0: [u8] = embed "../test/earlier_release/state.0"
-const state_1: [u8] = embed "../test/earlier_release/state.1"
+fn play_on_data(state_0: [u8], state_1: [u8], scene: fn()) {
+  play_on([("data/state.0", state_0), ("data/state.1", state_1)], scene)
+}
+
+// ## Before text had to be visible
+// This was written on 2027-01-08. There, ann@example.com leads a team, and has added two tasks:
+// - The first has one comment. That, its title, her name and the team's are each just U+200E.
+// - The second had its notes edited, was renamed to "Print" with new notes, and was dropped.
+
+const before_visible_text_0: [u8] = embed "../test/before_visible_text/state.0"
+const before_visible_text_1: [u8] = embed "../test/before_visible_text/state.1"
 
 // The scene is given Ann and her team's id.
 fn play_as_ann(scene: fn(TestClient, Str)) {
-  play_on([("data/state.0", state_0), ("data/state.1", state_1)], () => {
+  play_on_data(before_visible_text_0, before_visible_text_1, () => {
     // No password in a scene matches a real hash, so she chooses a new one.
     since = checkpoint()
     anonymous().send(Server.reset.send_link("ann@example.com"))
@@ -51,17 +58,35 @@ test "older lines of history read as before, and an old dropped task can come ba
   })
 }
 
-test "invisible text that's already saved still opens, and blocks nothing" with test_tabs {
+test "invisible text that's already saved opens and blocks nothing, and its task is Untitled"
+    with test_tabs {
   play_as_ann((ann, team_id) => {
     tab = ann.open_tab("/")
     tab.click(css(".team-card"))
     expect tab.is_visible("Untitled")
     tab.click("Untitled")
+    expect tab.texts(css("h1")) == ["Untitled"] and tab.title() == "Untitled"
     expect tab.texts(css(".comment")) == ["\u{200e}"]
     tab.click("Sponsor Untitled")
+
+    // With a limit of 1, sponsoring Print opens the dialog for moving.
+    tab.click("Team")
+    tab.type("Sponsorships for each person", "1")
+    tab.click("Save settings")
+    tab.click("Work")
+    tab.click("Sponsor Print")
+    expect tab.texts(css("dialog li > div")) == ["Untitled It's still in its grace period"]
+    tab.click("Cancel")
+
+    // The form and the history have the title that was saved.
+    tab.visit("/teams/{team_id}")
+    tab.click(css(".task-list a"))
     tab.click("Edit")
+    expect tab.value("Title") == "\u{200e}"
     tab.type("Why it matters", "Nobody knows")
     tab.click("Save")
+    wording = ann.send(Server.backlog.live_tasks(team_id))[0].wording
+    expect (wording.title, wording.notes) == ("\u{200e}", "Nobody knows")
     tab.click("Start Untitled")
     tab.click("Start it")
     tab.click("Edit")
@@ -79,32 +104,6 @@ test "invisible text that's already saved still opens, and blocks nothing" with 
     tab.click("Save settings")
     tab.click("Make a link")
     expect tab.texts(css(".flames")) == ["0 of 5"] and tab.is_visible("Turn off")
-  })
-}
-
-test "an invisible title is Untitled on its screen, its buttons and in the dialog for moving"
-    with test_tabs {
-  play_as_ann((ann, team_id) => {
-    tab = ann.open_tab("/teams/{team_id}")
-    tab.click("Untitled")
-    expect tab.texts(css("h1")) == ["Untitled"] and tab.title() == "Untitled"
-    tab.click("Sponsor Untitled")
-    tab.click("Team")
-    tab.type("Sponsorships for each person", "1")
-    tab.click("Save settings")
-    tab.click("Work")
-    tab.click("Sponsor Print")
-    expect tab.texts(css("dialog li > div")) == ["Untitled It's still in its grace period"]
-    tab.click("Cancel")
-
-    tab.visit("/teams/{team_id}")
-    tab.click(css(".task-list a"))
-    tab.click("Edit")
-    expect tab.value("Title") == "\u{200e}"
-    tab.type("Why it matters", "Nobody knows")
-    tab.click("Save")
-    wording = ann.send(Server.backlog.live_tasks(team_id))[0].wording
-    expect (wording.title, wording.notes) == ("\u{200e}", "Nobody knows")
   })
 }
 
@@ -146,15 +145,24 @@ test "an invisible title is shown everywhere just as the title Untitled would be
   })
 }
 
-// The release before the work limit wrote this folder, in a scene 20 days before this one begins.
-// Ann leads Bo and Cy. Cy started the tasks A to E, which freed Bo's sponsorship of C, and Ann
-// sponsors F.
-const busy_0: [u8] = embed "../test/before_work_limit/state.0"
-const busy_1: [u8] = embed "../test/before_work_limit/state.1"
+test "upgrading sends no mail about the past" {
+  play_as_ann((_, _) => {
+    wait(1h)
+    expect Checkpoint {}.outgoing_calls("MAIL").map(it => it.header("subject"))
+      == ["Reset your password"]
+  })
+}
+
+// ## Before the work limit
+// This was written in a scene 20 days before these begin. Ann leads Bo and Cy. Cy started the tasks
+// A to E, which freed Bo's sponsorship of C, and Ann sponsors F.
+
+const before_work_limit_0: [u8] = embed "../test/before_work_limit/state.0"
+const before_work_limit_1: [u8] = embed "../test/before_work_limit/state.1"
 
 test "an old team gets the default settings, and someone over the limit keeps their stalled work"
     with test_tabs {
-  play_on([("data/state.0", busy_0), ("data/state.1", busy_1)], () => {
+  play_on_data(before_work_limit_0, before_work_limit_1, () => {
     move_clock(1m)  // They were started in the first second of their scene.
     cy = signed_in("Cy")
     team = cy.send(Server.teams.mine())[0]
@@ -176,16 +184,8 @@ test "an old team gets the default settings, and someone over the limit keeps th
   })
 }
 
-test "upgrading sends no mail about the past" {
-  play_as_ann((_, _) => {
-    wait(1h)
-    expect Checkpoint {}.outgoing_calls("MAIL").map(it => it.header("subject"))
-      == ["Reset your password"]
-  })
-}
-
 test "work that was started before the upgrade is mailed about when it ends" {
-  play_on([("data/state.0", busy_0), ("data/state.1", busy_1)], () => {
+  play_on_data(before_work_limit_0, before_work_limit_1, () => {
     ann = signed_in("Ann")
     team = ann.send(Server.teams.mine())[0]
     c = ann.send(Server.work.in_progress(team.id))[2]
@@ -199,13 +199,14 @@ test "work that was started before the upgrade is mailed about when it ends" {
   })
 }
 
-// The release before the limit on waiting mail wrote this folder. Its relay was down when member1
-// finished Export, which member0 had added.
-const mail_0: [u8] = embed "../test/before_mail_limit/state.0"
-const mail_1: [u8] = embed "../test/before_mail_limit/state.1"
+// ## Before the limit on waiting mail
+// The relay was down when member1 finished Export, which member0 had added.
+
+const before_mail_limit_0: [u8] = embed "../test/before_mail_limit/state.0"
+const before_mail_limit_1: [u8] = embed "../test/before_mail_limit/state.1"
 
 test "mail that was waiting before the upgrade still goes out" {
-  play_on([("data/state.0", mail_0), ("data/state.1", mail_1)], () => {
+  play_on_data(before_mail_limit_0, before_mail_limit_1, () => {
     wait(1m)
     expect Checkpoint {}.outgoing_calls("MAIL")
         .map(it => "{it.header("to")} {it.header("subject")}")
