@@ -1,4 +1,4 @@
-// The living list.
+// The lists on the backlog screen: the live tasks, and "Put back".
 import extra/data_table { Query }
 import server/backend { Now, User }
 import ./access { Teammate }

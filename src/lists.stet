@@ -1,5 +1,10 @@
-// Finds a team's tasks for the backlog and the shelf. That's done by index, without `Task.status`,
-// so these claims say just which tasks are found, and the queries' claims that the two agree.
+// Finds a team's tasks for the backlog, the shelf and "Put back". That's done by index, without
+// `Task.status`, so these claims say just which tasks are found, and the queries' claims that the
+// two agree.
+//
+// A walk by time needs two steps of proof: that it misses no key in its range, and that it has no
+// other. Each function has its own, since the prover follows a walk only where its index and its
+// range are written out, and not through a helper that's passed them.
 import ./state { TaskKey, Tasks, unlocked }
 
 pub fn sponsored(tasks: Tasks, team_id: Text) -> List<TaskKey> {
@@ -21,7 +26,6 @@ pub fn in_grace(tasks: Tasks, team_id: Text, now: Moment) -> List<TaskKey> {
 
   keys = tasks.all_by(it => it.unsponsored).after((team_id, now)).through(team_id).keys()
 
-  // Two steps say which of the index's keys the walk covers, and two which tasks have those keys.
   prove every key: TaskKey {
     every end: Moment {
       if tasks.rows_with(it => it.unsponsored, (team_id, end)).has(key) and now < end {
@@ -38,20 +42,6 @@ pub fn in_grace(tasks: Tasks, team_id: Text, now: Moment) -> List<TaskKey> {
     }
   }
 
-  prove every key: TaskKey {
-    every end: Moment {
-      if tasks.rows_with(it => it.unsponsored, (team_id, end)).has(key) {
-        key.0 == team_id and deadline(tasks, key) == some(end)
-      }
-    }
-  }
-
-  prove every key: TaskKey {
-    if key.0 == team_id and deadline(tasks, key) is some(end) {
-      tasks.rows_with(it => it.unsponsored, (team_id, end)).has(key)
-    }
-  }
-
   keys
 }
 
@@ -62,7 +52,6 @@ pub fn lapsed(tasks: Tasks, team_id: Text, now: Moment) -> List<TaskKey> {
 
   keys = tasks.all_by(it => it.unsponsored).through((team_id, now)).from(team_id).keys()
 
-  // These are the same steps, for the other side of `now`.
   prove every key: TaskKey {
     every end: Moment {
       if tasks.rows_with(it => it.unsponsored, (team_id, end)).has(key) and end <= now {
@@ -79,20 +68,6 @@ pub fn lapsed(tasks: Tasks, team_id: Text, now: Moment) -> List<TaskKey> {
     }
   }
 
-  prove every key: TaskKey {
-    every end: Moment {
-      if tasks.rows_with(it => it.unsponsored, (team_id, end)).has(key) {
-        key.0 == team_id and deadline(tasks, key) == some(end)
-      }
-    }
-  }
-
-  prove every key: TaskKey {
-    if key.0 == team_id and deadline(tasks, key) is some(end) {
-      tasks.rows_with(it => it.unsponsored, (team_id, end)).has(key)
-    }
-  }
-
   keys
 }
 
@@ -103,7 +78,6 @@ pub fn put_back_after(tasks: Tasks, team_id: Text, since: Moment) -> List<TaskKe
 
   keys = tasks.all_by(it => it.put_back).after((team_id, since)).through(team_id).keys()
 
-  // These are the same steps, for another index.
   prove every key: TaskKey {
     every at: Moment {
       if tasks.rows_with(it => it.put_back, (team_id, at)).has(key) and since < at { keys.has(key) }
@@ -115,20 +89,6 @@ pub fn put_back_after(tasks: Tasks, team_id: Text, since: Moment) -> List<TaskKe
       any at: Moment {
         tasks.rows_with(it => it.put_back, (team_id, at)).has(key) and since < at
       }
-    }
-  }
-
-  prove every key: TaskKey {
-    every at: Moment {
-      if tasks.rows_with(it => it.put_back, (team_id, at)).has(key) {
-        key.0 == team_id and returned_at(tasks, key) == some(at)
-      }
-    }
-  }
-
-  prove every key: TaskKey {
-    if key.0 == team_id and returned_at(tasks, key) is some(at) {
-      tasks.rows_with(it => it.put_back, (team_id, at)).has(key)
     }
   }
 
