@@ -1,74 +1,77 @@
 # The Backlog That Fades
 
-A team backlog where tasks lapse unless someone spends one of their few sponsorships to keep them alive. It shows what will lapse soon and what hangs on a single sponsor, and keeps lapsed ideas on a searchable shelf, from which one sponsorship brings them back. Each person can have only a few tasks in progress, and work that goes quiet can be taken over or put back. When work on a task ends, its author, its worker and its old sponsors get a mail. SPEC.md is the brief, and NOTES.md has the rules.
+This is a web app for a team whose backlog only ever grows. Anyone on the team can add a task, and it stays in the backlog for a grace period. After that, it stays only while someone spends one of their few sponsorships on it. A task that nobody backs lapses onto a searchable shelf, from which one sponsorship brings it back.
 
-    stet run --watch    # serves it at http://127.0.0.1:8081, and needs Node 22.15 or later
+Starting a task frees its sponsorships. Each person can have only a few tasks in progress, and work that goes quiet stalls, so that a teammate can take it over or put it back. When work on a task ends, its author, its worker and its old sponsors get a mail.
 
-Create an account there, with the code that's printed in the terminal. Then start a team, and send the others its invitation link. The built server starts with no settings too, but nobody can create an account until it can send mail (see below). To try it on your own machine, `SMTP=log` prints the mail instead.
+SPEC.md is the owner's brief, and NOTES.md has the rules in full.
 
-## How far to trust it
+## Trying it
 
-`stet prove --thorough` and `stet test --thorough --scripts` check all of this. The proofs take Stet's store, its job queue and sign-in on trust.
+You need Stet, and Node 22.15 or later. Start the server from this folder. It saves its data in data/, and prints any mail in the terminal instead of sending it.
 
-**Proved of every change that the server can make,** and checked again as each is saved (src/rules.stet):
-- Nobody gains a sponsorship beyond their limit, and a limit is never lowered below what a member holds.
-- Only teammates hold sponsorships, and someone who leaves or is removed keeps none.
-- Nobody sponsors in someone else's name. A sponsorship ends only if its holder withdraws it, the task is started, or its holder is off the team.
-- A task gets its team's grace period, keeps it, and is never deleted.
-- Only a live task is started, and a started task has no sponsors.
-- A started task becomes unstarted in just two ways. It's put back while it's in progress, which leaves it with no sponsors. Or it has been dropped, and a member spends their own sponsorship on it.
-- A task has the true times at which it was added, last started or reopened, closed and last put back. Handing over and taking over keep its started time.
-- Only teammates change a team's tasks, and only a task's author or the lead rewords it.
-- Whoever starts or reopens a task becomes its worker. Only its worker or the lead finishes it, drops it or hands it on. It's handed only to a teammate who isn't disabled.
-- Nobody gains a task in progress beyond the work limit, by any route.
-- Only its worker or the lead takes a task from its worker, unless it's stalled. Then another member can also put it back or become its worker.
-- Work is quiet since it was last started, reopened, handed over, taken over or checked in on by its own worker. No other change moves that time.
-- A task's old sponsors are exactly those whose sponsorships its starts have freed.
-- Each change to a task adds a true line to its history, with the right person and time. No line is ever rewritten, and no change is passed off as a comment.
-- A line for a takeover or a putting back has the former worker. A line for a new title or new notes keeps the earlier ones whole.
-- The lead changes only when its holder passes it to a member who isn't disabled, or a member takes it while the holder is disabled.
-- Only the lead changes the settings, makes an invitation link or removes someone else. The link goes off when someone leaves, is removed or takes the lead, and otherwise only the lead changes it.
-- Nobody is put on a team by someone else, and nobody joins while there's no link.
-- A new title, comment, team name or person's name has a character that isn't white space, a control or default-ignorable in Unicode 17. It can still look empty, as a blank Braille pattern (U+2800) or a lone combining mark does.
+    stet run --watch
 
-Two things that these rules rely on are only tested: looking up whether an account is disabled, and telling which characters are visible. The rules say nothing of rows that another release saved, but the server refuses to start if those have a sponsor who is off the team or over its limit.
+When it says to, open http://127.0.0.1:8081, and take a task from an idea to being finished:
 
-**Proved of tasks and lists** (src/task.stet, src/backlog.stet, src/archive.stet and src/history.stet):
-- An unstarted task is live exactly when it's within its grace period or has a sponsor. It's lapsing soon exactly when, left alone, it would lapse within three days.
-- A task is stalled exactly when it's in progress, and its quiet period has passed or its worker is off the team.
-- A task that's put back is live if it has grace left, and otherwise lapsed.
-- The backlog has all of the team's live tasks and no others, each with its true status.
-- The shelf searches all of the team's lapsed tasks and no others.
-- Your list "Put back" is drawn from exactly the unstarted tasks that were put back in the last seven days, of which you're an old sponsor and not a current one.
-- A reply has at most 100 lines of a task's history.
+1. Press **Create an account**. Enter `ann@example.com`, the name `Ann` and a password such as `a-long-password`, and press **Join**.
+2. The terminal prints a code like `iyrn-inpf-mwnk`, under "Your code to join". Enter it, and press **Join** again.
+3. Under "Start a team", enter the name `Web`, and press **Create team**. You're now its lead.
+4. Open **Backlog**, and press **Add a task**. Enter the title `Export`, and press **Add to the backlog**. It's listed under "In their grace period", with 14 days to find a sponsor.
+5. Press **Sponsor**. The task moves to "On a single sponsor", and you have 2 of your 3 sponsorships left.
+6. Press **Start**, and then **Start it**. The task leaves the backlog, and you have all 3 again.
+7. Open **Work**, and press **Finish**. The task is now under "Closed", and its title leads to its history.
 
-For every list, the searching, the paging, the order and that nothing comes twice are only tested.
+To bring in a teammate, open **Team**, press **Make a link**, and send it to them. You can play them yourself in a private window.
 
-**Proved of who may see and do what** (src/access.stet, src/invitations.stet, src/roster.stet and src/privacy.stet):
-- Only a current member is given the means to read a team's tasks, and the compiler checks that no query opens them another way.
-- Each query in src/privacy.stet gives a stranger the same refusal, whatever the team has and whether or not it exists. That nothing leaks through a mutation, or through the stranger's own team, is only tested.
-- An invitation is shown or accepted only with the team's current code, and the query for that code answers only the lead. A new code is always a fresh id from the store.
-- Nobody leaves or is removed on a warning that had a different number of lapses from the server's own count. The counting is only tested.
-- The permission check lets a member do all that NOTES.md allows with a task. The limits on sponsorships and work refuse only someone who has reached them.
-- Whatever the settings, that check lets any member put back work that has been quiet for 90 days. It lets nobody but the lead take a teammate's work that has been quiet for under a day.
+## What is proved, and what is only tested
 
-It's only tested that a member is let into their team, that each request asks for the right permission, and that it then succeeds. A screen that's out of date or a limit on size can still refuse it.
+A proof covers every input, and a test only those that it tries. These two commands check everything below, and can take a quarter of an hour:
 
-**Proved of mail about tasks** (src/main.stet, src/work.stet and src/task_mail.stet):
-- Only finishing, dropping or putting back a task asks for mail about it, in the same change that saves the task.
-- If the site has mail, that change asks for one mail each for the task's author, its worker and its old sponsors. It asks for none for anyone else, or for whoever did it, a disabled account or someone who is off the team.
-- A mail that's asked for is queued exactly when the queue counts fewer than 50 from that team for that reader. Otherwise a line is logged in its place. No other change to a task queues anything.
-- A queued mail goes only to its reader's address, and only if they're on the team and not disabled when that try begins.
+    stet prove --thorough
+    stet test --thorough --scripts
 
-The rest is only tested: telling whether the site has mail, that a queued mail names the right reader, what it and the log say, sending it and trying again.
+The proofs take Stet's store, its job queue and its sign-in on trust.
 
-**That waiting mail doesn't refuse a change is only tested,** by test/waiting_mail.py, which fills a server while its relay is down.
+### Proved of every change
 
-**Checked on every change, and not proved:** a team's lead is one of its members, only staff set someone else's name, a team gains no open task beyond 2,000, and an account keeps within 2,000 changes a day and 100 teams.
+No request can break the following rules. The server also checks them again before it saves each change. src/rules.stet has them all, each in one sentence.
 
-**Also only tested:** that a request saves what was asked for, the words in which history is shown, the lists of work and of one's own sponsorships, the counts of stalled work and of each person's, the tasks that a refusal names, that a putting back is refused if its confirmation is no longer true, and all that the page shows.
+**Sponsorships.** Nobody gains a sponsorship beyond their limit, and a limit is never lowered below what someone holds. Only teammates hold sponsorships, and nobody sponsors in another's name. A sponsorship ends only when its holder withdraws it or is off the team, or the task is started. A task remembers exactly whose sponsorships its starts have freed.
 
-The tests include races, lost replies, stale screens, crashes, strangers and a mail relay that's down, hangs or refuses, and src/old_data.tests runs on data folders that three earlier releases saved. src/model.tests compares the server with a plain model on generated stories, in which people come and go, the lead changes, and the clock stops within seconds of a deadline. src/members_screen.tests and src/direction.tests measure the page in Chromium, and src/tour.tests takes a task through each place that names it.
+**Tasks.** Only teammates change a team's tasks, and only its author or the lead rewords one. A task keeps the grace period that it was given, and is never deleted. Only a live task is started, and it then has no sponsors. It becomes unstarted again only by being put back, or by being sponsored after it's dropped.
+
+**Work.** Whoever starts or reopens a task becomes its worker, and nobody gains work beyond the work limit. Only the worker or the lead finishes a task, drops it or hands it on, and only to a teammate who isn't disabled. Anyone else can take it over or put it back only once it has stalled. A task has the true times at which it was added, started, closed and put back. Only a start, a reopening, a change of worker or its worker's check-in restarts its quiet period.
+
+**History.** Each change to a task adds a true line to its history, with the right person and time, and no line is ever rewritten. A rewording's line keeps the earlier words, and no change is passed off as a comment.
+
+**Teams.** Only the lead changes the settings, makes an invitation link or removes someone else. The lead changes only when it's passed to a member who isn't disabled, or taken from one who is. Nobody is put on a team by someone else, or joins while it has no link. The link goes off when someone leaves, is removed or takes the lead.
+
+**Names.** A new title, comment or name has a character that isn't white space, a control or default-ignorable in Unicode 17. It can still look empty, as a blank Braille pattern does.
+
+Two things that these rules rely on are only tested: looking up whether an account is disabled, and telling which characters are visible. The rules say nothing of data that another release saved, but the server won't start on data in which a sponsor is off the team or over its limit.
+
+### Also proved
+
+**What is live.** An unstarted task is live exactly when it's within its grace period or has a sponsor, even after it's put back. It's lapsing soon exactly when, left alone, it would lapse within three days. Work is stalled exactly when its quiet period has passed or its worker is off the team.
+
+**What is listed.** The backlog has all of the team's live tasks and no others, each with its true status. The shelf searches exactly its lapsed tasks. "Put back" is drawn from exactly the unstarted tasks that were put back in the last seven days, of which you're an old sponsor and not a current one. A reply has at most 100 lines of history. Searching, paging and order are only tested, and so is that nothing is listed twice.
+
+**Who sees what.** Only a current member can read a team's tasks. Each query in src/privacy.stet gives a stranger the same refusal, whether or not the team exists. An invitation works only with the team's current code, which is always a fresh one, and only the lead can ask for that code. It's only tested that nothing leaks through a change, or through the stranger's own team.
+
+**Who may do what.** The permission check lets a member do all that NOTES.md allows with a task, and the limits on sponsorships and work refuse only someone who has reached them. Whatever the settings, any member may put back work that has been quiet for 90 days, and nobody but the lead may take a teammate's work that has been quiet for under a day. Nobody leaves or is removed on a warning whose number of lapses differs from the server's count. The counting is only tested, and so is that each request asks for the right permission and then succeeds.
+
+**Who is mailed.** Only finishing, dropping or putting back a task asks for mail about it, in the same change that saves it. If the site has mail, that asks for one each for the author, the worker and the old sponsors, apart from whoever did it and anyone who is disabled or off the team. Each is queued exactly when the queue counts fewer than 50 from that team for its reader, and otherwise a line is logged. A queued mail goes only to its reader's address, and only if they're still on the team and not disabled. The rest is only tested: telling whether the site has mail, that a queued mail names the right reader, what it says, sending it and trying again.
+
+### Checked on every change, but not proved
+
+The server refuses a change unless a team's lead is one of its members, and only staff set someone else's name. In the same way, it keeps a team to 2,000 open tasks, and an account to 2,000 changes a day and 100 teams.
+
+### Only tested
+
+Everything else is only tested. That includes all that the page shows, that a member is let into their team, that a request saves what was asked for, and the wording of history and refusals. It also includes the lists and counts of work and of one's own sponsorships, that a putting back is refused once its confirmation is out of date, and that waiting mail refuses no change until the server is full.
+
+Most tests are scenes, which run the real page and server through races, lost replies, stale screens, crashes and trouble with mail. One compares the server with a plain model on generated stories, some measure the page in Chromium, and some open data that three earlier releases saved. The scripts in test/ try the built server at its largest sizes.
 
 ## Known limits
 
@@ -82,13 +85,15 @@ These stay as they're built.
 
 ## Finding your way
 
-- src/ is the server. Start with task.stet, then state.stet and rules.stet for what's saved, access.stet for who may do what, capacity.stet for the limits on size, and task_mail.stet for mail about tasks.
-- site/ is the page, which starts in site/src/app.stet. share/ has what both use, such as what counts as visible text, and how a name is kept apart from the words around it.
-- The site's admins and staff manage accounts at /people. Any admin can demote or disable another. If a team's lead vanishes, disable that account there, and one of its members can take the lead.
+- src/ is the server. Start with task.stet, which decides whether a task is live. Then read state.stet and rules.stet for what's saved, access.stet for who may do what, capacity.stet for the limits on size, and task_mail.stet for mail.
+- site/ is the page, which starts in site/src/app.stet.
+- share/ has what both use, such as what counts as visible text and how a title is shown.
+- The tests are the .tests files beside the code, and the scripts in test/. AGENTS.md says what to do when you change something.
 
 The page uses Stet's look, icons, dialogs, menus, toasts and tooltips, and extra/data_table for the shelf, the closed tasks and the members. The backlog is plain lists and not a data_table, since its groups and their order are the point. A task's history has links and not the table's pagination, since it goes by cursors and has no page numbers, and "Put back" has the same links since it's one of the backlog's lists. The screens are links and not tabs, so that each has an address, and there are too few commands to need shortcuts.
 
 ## Putting it online
+
 Stet's pages are experimental, and `stet doc KNOWN.pages` lists their known bugs.
 
 For a hosting service, run `stet release --verify --target x86_64-linux-gnu` and then `stet deploy docker`, which adds a Dockerfile and out/backup. Ship everything in out/, and give it these settings. `stet doc DEPLOY BACKUPS` has the rest.
@@ -98,3 +103,7 @@ For a hosting service, run `stet release --verify --target x86_64-linux-gnu` and
 - ADMIN_EMAIL and ADMIN_PASSWORD add an admin. Use an address that's yours, since its mail can reset the password. If no admin can sign in, a new address adds another.
 - SMTP is the mail relay's HOST:PORT, and SMTP_LOGIN is user:password@HOST if it needs a login. MAIL_FROM is the sender's address, and SITE_URL is where a mail's links lead. With none of these four, no mail about tasks is sent or kept.
 - Mail about tasks that can't be sent waits in the store, and the log says why under `task_mail`. At most 50 of one team's mails wait for each person. Beyond that, the change is saved with no mail for them, and the log says `task_mail: skipped`. Each takes about 0.5 KB of memory, or 1.2 KB with the longest names, so leave up to 60 KB for each member of each team. If the relay's receipt is lost, a mail is sent again with the same Message-ID, and some mailboxes show both.
+
+The built server starts with no settings, but nobody can create an account until it can send mail. To try it on your own machine, `SMTP=log` prints the mail instead.
+
+The site's admins and staff manage accounts at /people, and any admin can demote or disable another. If a team's lead vanishes, disable that account there, and one of the team's members can then take the lead.
