@@ -92,9 +92,10 @@ test "a form says the same of an invisible field as of a blank one" with test_ta
 }
 
 test "someone who joins with an invisible name is told so at that field" with test_tabs {
-  if not anyone_may_join { return }  // There's then no such form.
   play(() => {
     tab = test_tabs.open_tab("/")
+    expect tab.is_visible("Create an account") == anyone_may_join
+    if not anyone_may_join { return }
     tab.click("Create an account")
     tab.type("Email", "di@example.com")
     tab.type("Name", each(" ", "\u{200e}"))
